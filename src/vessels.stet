@@ -1,0 +1,36 @@
+// The camp's bowls, ladles and pots.
+import calls
+import unicode
+import server/backend { Tx, User }
+import ../share/vessel { Vessel, VesselDetails }
+import ./access
+import ./state { SavedVessel, State }
+
+// Every form that picks a vessel lists them all.
+const max_vessels = 100
+
+// They're in alphabetical order.
+export query list(user: User, db: State) -> List<Vessel> {
+  access.vessels(db, user).sorted_by(vessel => unicode.name_key(vessel.details.name))
+}
+
+export mutation add(edit db: State, edit tx: Tx, _user: User, details: VesselDetails) -> Text {
+  if db.vessels.size() >= max_vessels {
+    fail calls.invalid("The camp already has {max_vessels} vessels, which is all that it can list.")
+  }
+
+  id = tx.new_id()
+  check_name_is_free(db, id, details.name)
+  db.vessels.insert(id, SavedVessel { details, added_by: tx.user_id })
+  id
+}
+
+// A recipe that's copied out has only the vessel's name to go by.
+fn check_name_is_free(db: State, id: Str, name: Str) {
+  wanted = unicode.name_key(name)
+  for row in db.vessels.all() {
+    if row.key() != id and unicode.name_key(row.value().details.name) == wanted {
+      fail calls.invalid("Another vessel already has that name.", field: "name")
+    }
+  }
+}

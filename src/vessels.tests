@@ -1,0 +1,46 @@
+import test_tabs { css, open_tab }
+import server/scenarios { TestClient, anonymous }
+import ../share/vessel { Kind }
+import ./account { join_by_form, joined }
+import ./main { play }
+
+pub fn add_vessel(cook: TestClient, name: Str, kind: Kind) -> Text {
+  cook.send(Server.vessels.add(VesselDetails { name, kind, color: :blue }))
+}
+
+test "two vessels can't have the same name, however it's typed" with scenarios {
+  play(() => {
+    (ann, bo) = (joined("ann"), joined("bo"))
+    _ = add_vessel(ann, "Хөх аяга", :bowl)
+    expect add_vessel(bo, " хөх АЯГА", :cup) fails e
+      and e.message == "Another vessel already has that name."
+    expect anonymous().send(Server.vessels.list()) fails e and e.kind is :signed_out
+  })
+}
+
+test "the list of vessels has an end" with scenarios {
+  play(() => {
+    ann = joined("ann")
+    for number in 1..=100 { _ = add_vessel(ann, "Cup {number}", :cup) }
+    expect add_vessel(ann, "One more", :cup) fails e and e.message.contains("has 100 vessels")
+  })
+}
+
+// ## Through the page
+
+test "a cook adds vessels, and a sign-out clears every tab" with scenarios, test_tabs {
+  play(() => {
+    tab = open_tab("/vessels")
+    join_by_form(tab, "ann")
+    expect tab.is_visible("The shelf is bare")
+    for name in ["Wooden ladle", "blue bowl"] {
+      tab.click("Add a vessel")
+      tab.type("Name", name)
+      tab.click("Add it")
+    }
+
+    expect tab.texts(css(".shelf strong")) == ["blue bowl", "Wooden ladle"]
+    open_tab("/vessels").click("Sign out")
+    expect tab.is_visible("Sign in") and not tab.is_visible("blue bowl")
+  })
+}
