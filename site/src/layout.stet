@@ -27,6 +27,7 @@ pub view Narrow(children: view()) in Layout { <main class="flow narrow">children
 // Goes around the screens that need an account.
 pub view Shell(children: view()) in Layout {
   live name = await Server.account.my_name()
+  live is_head_cook = await Server.account.is_head_cook()
 
   // Shows what the other cooks have done meanwhile.
   task live { await Server.follow_changes() }
@@ -35,10 +36,10 @@ pub view Shell(children: view()) in Layout {
     <header>
       <a class="brand" href="/"><Icon name={icons.cooking_pot}/>"Ladles, Bowls and Pots"</a>
       <nav>
-        <a href="/vessels" aria-current={if is_in("vessels") { "page" }}>
-          <Icon name={icons.soup}/>
-          "Vessels"
-        </a>
+        <Section path="vessels" icon={icons.soup}>"Vessels"</Section>
+        if @is_head_cook {
+          <Section path="people" icon={icons.users}>"Cooks"</Section>
+        }
       </nav>
       <div class="row account">
         <a href="/account" aria-label="Your account">
@@ -53,7 +54,12 @@ pub view Shell(children: view()) in Layout {
   </div>
 }
 
-fn is_in(section: Str) -> Bool { router.segments().first() == section }
+view Section(path: Str, icon: icons.Drawing, children: view()) {
+  <a href="/{path}" aria-current={if router.segments().first() == path { "page" }}>
+    <Icon name={icon}/>
+    children()
+  </a>
+}
 
 // An input and its label. If what's typed is refused, Stet puts the reason after the label, inside
 // the div.

@@ -1,20 +1,26 @@
-// The staff's list of accounts. For anyone else the query is refused, and they get the error page.
-import ../../src/account
+// The head cook's list of accounts. For anyone else the query is refused, and they get the error
+// page.
+import avatar { Avatar }
 import ../../src/people { Person }
 import ../../src/roles { Role }
-import ./layout { Field, Narrow }
+import ./layout { Field, Shell }
 
-view PeopleScreen() at "/people" in Narrow {
+view PeopleScreen() at "/people" in Shell {
   live everyone = await Server.people.list()
-  live is_admin = await Server.account.is_admin()
 
-  <title>"People"</title>
-  <nav><a href="/account">"Back"</a></nav>
-  <h1>"People"</h1>
-  <ul class="list">
-    for person in @everyone { <PersonRow person={person} is_admin={@is_admin}/> }
-  </ul>
-  <h2>"Invite someone"</h2>
+  <title>"Cooks"</title>
+  <main class="flow">
+    <h1>"Cooks"</h1>
+    <div class="columns">
+      <ul class="list wide">
+        for person in @everyone { <PersonRow person={person}/> }
+      </ul>
+      <InvitationForm/>
+    </div>
+  </main>
+}
+
+view InvitationForm() {
   <form
     class="card"
     on.submit={
@@ -22,56 +28,58 @@ view PeopleScreen() at "/people" in Narrow {
       form.reset()
     }
   >
+    <h2>"Invite someone"</h2>
     <Field label="Their name" name="name" required autocomplete="off"/>
     <Field label="Their email" name="email" type="email" required autocomplete="off"/>
     <label>
       "Their role"
       <select name="role">
-        for role in Role.all.filter(it => @is_admin or it is :member) key role {
-          <option value={role}>{role.name}</option>
-        }
+        <option value={Role.cook}>"Cook"</option>
+        <option value={Role.head_cook}>"Head cook"</option>
       </select>
     </label>
-    if @is_admin {
-      <p class="muted">"An admin can demote or disable any other admin, including you."</p>
-    }
+    <p class="muted">"A head cook can demote or disable any other, including you."</p>
     <button class="primary">"Invite"</button>
   </form>
 }
 
-view PersonRow(person: Person, is_admin: Bool) {
+view PersonRow(person: Person) {
   <li tabindex="-1">
-    <div>
-      "{person.name} ({person.email})"
-      <small>
-        {person.role.name}
-        if person.is_invited { ", invited" }
-      </small>
-    </div>
-    if person.may_change {
-      for role in Role.all.filter(it => is_admin and it != person.role) key role {
-        <button
-          aria-label="Make {person.email} {role.name}"
-          on.click={await Server.people.set_role(person.id, role)}
-        >
-          "Make {role.name}"
-        </button>
-      }
-      verb = if person.is_disabled { "Enable" } else { "Disable" }
-      <button
-        aria-label="{verb} {person.email}"
-        on.click={await Server.people.set_disabled(person.id, not person.is_disabled)}
-      >
-        {verb}
-      </button>
-      if person.is_invited {
-        <button
-          aria-label="Delete {person.email}"
-          on.click={await Server.people.withdraw(person.id)}
-        >
-          "Delete"
-        </button>
-      }
-    }
+    <Avatar name={person.name}/>
+    <div>{person.name} <small>{person.email}</small></div>
+    if person.role is :head_cook { <span class="badge primary">"Head cook"</span> }
+    if person.is_invited { <span class="badge">"Invited"</span> }
+    if person.is_disabled { <span class="badge danger">"Disabled"</span> }
+    if person.may_change { <PersonButtons person={person}/> }
   </li>
+}
+
+view PersonButtons(person: Person) {
+  live other_role = if person.role is :cook { Role.head_cook } else { Role.cook }
+  live title = if @other_role is :cook { "a cook" } else { "a head cook" }
+  live verb = if person.is_disabled { "Enable" } else { "Disable" }
+
+  <button
+    class="small"
+    aria-label="Make {person.email} {@title}"
+    on.click={await Server.people.set_role(person.id, @other_role)}
+  >
+    "Make {@title}"
+  </button>
+  <button
+    class="small"
+    aria-label="{@verb} {person.email}"
+    on.click={await Server.people.set_disabled(person.id, not person.is_disabled)}
+  >
+    {@verb}
+  </button>
+  if person.is_invited {
+    <button
+      class="small"
+      aria-label="Delete {person.email}"
+      on.click={await Server.people.withdraw(person.id)}
+    >
+      "Delete"
+    </button>
+  }
 }
