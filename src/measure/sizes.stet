@@ -1,0 +1,108 @@
+// Works out how large vessels are, compared with each other. There's no outside unit such as a
+// liter, so two vessels can be compared only if a chain of comparisons joins them.
+import big { Nat }
+import ../../share/figures { Figures }
+import ./exact { nat, times }
+
+// A confirmed comparison.
+pub data Link { id: Text, figures: Figures }
+
+// `chain` has the ids of the links that lead to this vessel from the first of its family.
+pub data Member { vessel: Text, size: Nat, chain: List<Text> } where not size.is_zero()
+
+// The vessels that are joined to each other. Their sizes are in a unit of the family's own, which
+// is small enough to make them all whole numbers.
+pub type Family { pub readonly members: List<Member> }
+
+pub fn Family.member(self, vessel: Str) -> Member? {
+  @members.first_where(member => member.vessel == vessel)
+}
+
+pub fn Family.has(self, vessel: Str) -> Bool { @members.any(member => member.vessel == vessel) }
+
+// Returns `origin`, and then every vessel that the links join to it.
+pub fn family_of(origin: Str, links: [Link]) -> Family {
+  claim result.members.size > 0 and result.members[0].vessel == origin
+
+  // No link is overlooked.
+  claim every link in links {
+    result.has(link.figures.poured) == result.has(link.figures.filled)
+  }
+
+  // Whatever the vessels really hold, if the links are true of them then so are these sizes. That
+  // couldn't be so for a size that was rounded, or guessed without a link.
+  claim every truth: Map<Text, Int> {
+    if links.all(link => is_true(link.figures, truth)) { is_to_scale(result.members, truth) }
+  }
+
+  var family = Family { members: [Member { vessel: origin, size: nat(1), chain: [] }] }
+  loop {
+    link = links.first_where(it => family.has(it.figures.poured) != family.has(it.figures.filled))
+      else return family
+    family = family.joined_by(link)
+  }
+}
+
+// Adds the vessel at the link's far end. The family's unit shrinks so that its size is whole too.
+fn Family.joined_by(self, link: Link) -> Family {
+  near = if @has(link.figures.poured) { link.figures } else { reversed(link.figures) }
+  known = @member(near.poured) else panic("one end of the link is in the family")
+  newcomer = Member {
+    vessel: near.filled,
+    size: times(known.size, near.poured_count.parts),
+    chain: known.chain + [link.id],
+  }
+
+  rescaled = @members.map(it => Member { ..it, size: times(it.size, near.filled_count.parts) })
+  Family { members: rescaled + [newcomer] }
+}
+
+fn reversed(figures: Figures) -> Figures {
+  Figures {
+    poured_count: figures.filled_count,
+    poured: figures.filled,
+    filled_count: figures.poured_count,
+    filled: figures.poured,
+  }
+}
+
+// Returns each family that has any of these vessels. A vessel with no links is a family by itself.
+pub fn families_of(vessels: [Text], links: [Link]) -> List<Family> {
+  var families = List<Family>()
+  for vessel in vessels {
+    if not families.any(family => family.has(vessel)) { families.push(family_of(vessel, links)) }
+  }
+
+  families
+}
+
+// True if the family has both vessels, and gives them sizes that the figures don't fit.
+pub fn Family.contradicts(self, figures: Figures) -> Bool {
+  poured = @member(figures.poured) else return false
+  filled = @member(figures.filled) else return false
+  times(poured.size, figures.poured_count.parts) != times(filled.size, figures.filled_count.parts)
+}
+
+// True if every way from one vessel to another gives the same answer.
+pub fn all_agree(links: [Link]) -> Bool {
+  families = families_of(links.map(link => link.figures.poured), links)
+  not families.any(family => links.any(link => family.contradicts(link.figures)))
+}
+
+// ## What the claims mean
+
+// `truth` says what each vessel really holds, in any unit.
+spec fn holds(truth: Map<Text, Int>, vessel: Str) -> Int { truth.get(vessel) else 0 }
+
+spec fn is_true(figures: Figures, truth: Map<Text, Int>) -> Bool {
+  figures.poured_count.parts * holds(truth, figures.poured)
+    == figures.filled_count.parts * holds(truth, figures.filled)
+}
+
+// Each member's size is to the first one's as what it holds is to what the first one holds.
+spec fn is_to_scale(members: [Member], truth: Map<Text, Int>) -> Bool {
+  members.size > 0 and every member in members {
+    member.size.value() * holds(truth, members[0].vessel)
+      == members[0].size.value() * holds(truth, member.vessel)
+  }
+}

@@ -1,0 +1,42 @@
+// Puts exact numbers into words. Nothing is ever worked out from these words.
+import big { Nat }
+import ../../share/amount { mixed_number }
+import ./exact { divide_down, divide_nearest, is_less, nat, times }
+
+// Writes top / bottom as a plain fraction if it is one. Any other number begins with "about".
+pub fn fraction(top: Nat, bottom: Nat) -> Text {
+  shared = top.gcd(bottom)
+  (least_top, least_bottom) = (divide_down(top, shared), divide_down(bottom, shared))
+  if not is_less(nat(16), least_bottom) {
+    (whole, rest) = split(least_top, small(least_bottom))
+    return mixed_number("{whole}", rest, small(least_bottom))
+  }
+
+  if least_top == nat(1) { return "1/{least_bottom}" }
+  if is_less(times(top, 10), bottom) { return "about 1/{divide_nearest(bottom, top)}" }
+  (whole, hundredths) = split(divide_nearest(times(top, 100), bottom), 100)
+  "about {whole}.{hundredths.zero_pad(2)}"
+}
+
+// A small share is never shown as 0%, which would read as exact.
+pub fn percent(part: Nat, whole: Nat) -> Text {
+  if is_less(times(part, 100), whole) { return "under 1%" }
+  "{divide_nearest(times(part, 100), whole)}%"
+}
+
+// Returns the quotient and the remainder.
+fn split(number: Nat, divisor: Int) -> (Nat, Int) {
+  division = number.div_rem(nat(divisor)) else panic("the divisor isn't zero")
+  (division.quotient, small(division.remainder))
+}
+
+fn small(number: Nat) -> Int { Int(number.to_u64() else panic("it's at most 100")) }
+
+expect fraction(nat(600), nat(120)) == "5"
+expect fraction(nat(30), nat(8)) == "3¾"
+expect fraction(nat(9), nat(7)) == "1 2/7"
+expect fraction(nat(3), nat(120)) == "1/40"
+expect fraction(nat(3), nat(100)) == "about 1/33"
+expect fraction(nat(52), nat(17)) == "about 3.06"
+expect percent(nat(1), nat(101)) == "under 1%"
+expect percent(nat(1), nat(15)) == "7%"
