@@ -36,10 +36,14 @@ test "a cook adds vessels, and a sign-out clears every tab" with scenarios, test
     for name in ["Wooden ladle", "blue bowl"] {
       tab.click("Add a vessel")
       tab.type("Name", name)
+      tab.click("Ladle")
+      tab.click("Copper")
       tab.click("Add it")
     }
 
     expect tab.texts(css(".shelf strong")) == ["blue bowl", "Wooden ladle"]
+    added = joined("bo").send(Server.vessels.list())[1].details
+    expect added.kind is :ladle and added.color is :copper
     open_tab("/vessels").click("Sign out")
     expect tab.is_visible("Sign in") and not tab.is_visible("blue bowl")
   })

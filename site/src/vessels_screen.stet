@@ -1,10 +1,9 @@
 // The shelf, which has all of the camp's vessels.
-import editing { Draft }
 import icons { Icon }
-import widgets/dialog
-import ../../share/vessel { Color, Kind, VesselDetails }
 import ../../src/vessels
-import ./layout { Field, Shell }
+import ./drawing { Drawing }
+import ./layout { Shell }
+import ./vessel_form { NewVesselDialog }
 
 view Home() at "/" in Shell {
   <main class="flow"><a href="/vessels">"See the shelf"</a></main>
@@ -30,45 +29,13 @@ view VesselsScreen() at "/vessels" in Shell {
       </div>
     }
     <ul class="shelf">
-      for vessel in @shelf { <li><strong>{vessel.details.name}</strong></li> }
+      for vessel in @shelf {
+        <li>
+          <span class="plank"><Drawing kind={vessel.details.kind} color={vessel.details.color}/></span>
+          <strong>{vessel.details.name}</strong>
+        </li>
+      }
     </ul>
     if @is_adding { <NewVesselDialog on.close={@is_adding = false}/> }
   </main>
-}
-
-view NewVesselDialog(on.close) {
-  var draft = Draft<VesselDetails>.blank().preset((edit new) => {
-    new.kind.set(:bowl)
-    new.color.set(:blue)
-  })
-
-  <dialog.Dialog aria-label="New vessel" on.close={on.close()}>
-    <form
-      edits={edit @draft}
-      key={1}
-      on.submit={
-        _ = await Server.vessels.add(form)
-        await on.close()
-      }
-    >
-      <h2>"New vessel"</h2>
-      <Field label="Name" value={edit @draft.name} required autofocus/>
-      <label>
-        "Kind"
-        <select value={edit @draft.kind}>
-          for kind in Kind.all { <option value={kind.name}>{kind.label}</option> }
-        </select>
-      </label>
-      <label>
-        "Color"
-        <select value={edit @draft.color}>
-          for color in Color.all { <option value={color.name}>{color.label}</option> }
-        </select>
-      </label>
-      <footer>
-        <button type="button" on.click={on.close()}>"Cancel"</button>
-        <button class="primary">"Add it"</button>
-      </footer>
-    </form>
-  </dialog.Dialog>
 }
