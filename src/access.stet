@@ -1,10 +1,50 @@
-// Who may do what. Queries and mutations get their rows from these functions, and don't test the
-// user themselves.
-import server/backend { User }
-import ../share/vessel { Vessel }
-import ./state { State }
+// Who may do what. Every cook may read every vessel, comparison and recipe, so most of this is
+// about changing them. Mutations get their rows from here, and don't test the user themselves.
+import calls
+import server/backend { Tx, User }
+import ./roles
+import ./state { SavedComparison, State }
 
-// Every cook may see every vessel.
-pub fn vessels(db: State, _user: User) -> List<Vessel> {
-  db.vessels.all().map(row => Vessel { id: row.key(), details: row.value().details })
+// Whoever is asking. Only this module can make one, so an export can't ask as someone else.
+pub check Cook { pub readonly id: Text, pub readonly is_head: Bool }
+
+// A query knows its caller as a User, and a mutation by its Tx.
+pub fn reader(user: User) -> Cook { Cook { id: user.id, is_head: roles.is_head_cook(user.role) } }
+
+pub fn writer(tx: Tx) -> Cook {
+  Cook { id: tx.user_id, is_head: roles.is_head_cook(tx.role) }
+}
+
+// ## Comparisons
+
+// Each `…_refusal` says why the cook may not do something, or none if they may. The queries ask
+// these too, so the page offers only what the server would allow.
+pub fn comparison_delete_refusal(cook: Cook, saved: SavedComparison) -> Str? {
+  if saved.recorded_by != cook.id and not cook.is_head {
+    return "Only the cook who recorded a comparison, or the head cook, can delete it."
+  }
+
+  if saved.status is :confirmed {
+    return "That comparison is confirmed. The head cook has to set it aside first."
+  }
+
+  none
+}
+
+pub fn comparison_to_delete(db: State, cook: Cook, id: Str) -> SavedComparison {
+  saved = comparison(db, id)
+  if comparison_delete_refusal(cook, saved) is some(reason) { fail calls.forbidden(reason) }
+  saved
+}
+
+pub fn comparison_to_decide(db: State, cook: Cook, id: Str) -> SavedComparison {
+  if not cook.is_head {
+    fail calls.forbidden("Only the head cook can decide on a comparison.")
+  }
+
+  comparison(db, id)
+}
+
+fn comparison(db: State, id: Str) -> SavedComparison {
+  db.comparisons.get(id) else fail calls.not_found("That comparison has been deleted.")
 }

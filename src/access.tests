@@ -1,9 +1,11 @@
 import server/access_test { Customer }
-import server/scenarios { anonymous }
+import server/scenarios { TestClient, anonymous }
 import server/two_worlds
 import ./account { joined, signed_in }
+import ./comparisons { compare, confirm_as, seen }
 import ./main { play }
 import ./people { invited }
+import ./vessels { add_vessel }
 
 // This fails if a user can see or change what's another's, or use what's only for head cooks. It
 // finds each export by itself, so keep it when you replace the example. If the app is meant to
@@ -14,6 +16,8 @@ test "each route keeps users apart" with scenarios {
     :shared("/_calls/account/join"),
     :shared("/_calls/reset/*"),
     :shared("/_calls/vessels/*"),
+    :shared("/_calls/comparisons/list"),
+    :shared("/_calls/comparisons/record"),
   ])
 }
 
@@ -39,11 +43,23 @@ fn set_up_users(name: Str) -> Customer {
   (user, signed_out, admin) = (joined(name), joined("old-{name}"), signed_in("admin"))
   expect signed_out.post("/_calls/sign_out", "").status() == 204
   (leaver, leaver_id) = invited("left-{name}", :head_cook)
+  compare_vessels(user, admin, name)
   Customer {
     people: [user],
     staff: [copy admin],
-    staff_only: ["/_calls/people/*"],
+    staff_only: [
+      "/_calls/people/*", "/_calls/comparisons/confirm", "/_calls/comparisons/set_aside",
+    ],
     refused: [(signed_out, "/_calls/account/my_name")],
     leavers: [(leaver, admin.new_call(Server.people.set_disabled(leaver_id, true)))],
   }
+}
+
+fn compare_vessels(user: TestClient, admin: TestClient, name: Str) {
+  _ = (add_vessel(user, "{name}-cup", :cup), add_vessel(user, "{name}-pot", :pot))
+  text: Text = "9 {name}-cup = 1 {name}-pot"
+  (decided, deleted, _) = (compare(user, text), compare(user, text), compare(user, text))
+  confirm_as(admin, decided)
+  admin.send(Server.comparisons.set_aside(seen(admin, decided)))
+  user.send(Server.comparisons.delete(seen(user, deleted)))
 }

@@ -3,8 +3,11 @@
 import server/members
 import server/saved_state
 import server/store
-import ../share/vessel { VesselDetails }
+import ../share/figures { Figures }
+import ../share/vessel { Remark, Vessel, VesselDetails }
+import ./measure/sizes { Link }
 import ./roles { Role }
+import ./rules
 
 // A form shows the message that follows each `where`.
 pub type UserName = Text
@@ -12,14 +15,51 @@ pub type UserName = Text
 
 pub data SavedVessel { details: VesselDetails, added_by: Text }
 
+pub type Status = waiting | confirmed | set_aside
+
+// `revision` goes up with each decision, so that a late one can't undo a newer one.
+pub data SavedComparison {
+  figures: Figures,
+  note: Remark,
+  recorded_by: Text,
+  recorded_at: Moment,
+  status: Status = :waiting,
+  decided_by: Text? = none,
+  revision: Int = 0,
+} where figures.poured != figures.filled
+
 // Each table is keyed by id.
 pub type State {
   // Show these to other cooks, and not email addresses.
   pub names: store.Table<Text, UserName> = store.Table(),
   pub vessels: store.Table<Text, SavedVessel> = store.Table(),
+  pub comparisons: store.Table<Text, SavedComparison> = store.Table(),
 }
 
 pub State is store.Tables
+
+pub fn State.all_vessels(self) -> List<Vessel> {
+  @vessels.all().map(row => Vessel { id: row.key(), details: row.value().details })
+}
+
+// For an id that's in a saved row. A vessel that's in use can't be deleted.
+pub fn State.vessel(self, id: Str) -> Vessel {
+  Vessel { id, details: (@vessels.get(id) else panic("a vessel in use exists")).details }
+}
+
+// All that's known about the vessels' sizes comes from here.
+pub fn State.confirmed_links(self) -> List<Link> {
+  claim every link in result {
+    @comparisons.get(link.id) is some(saved)
+      and saved.status is :confirmed
+      and saved.figures == link.figures
+  }
+
+  @comparisons.all().keys().filter_map(id => {
+    saved = try @comparisons.get(id)
+    if saved.status is :confirmed { some(Link { id, figures: saved.figures }) } else { none }
+  })
+}
 
 pub const database = saved_state.Database<State>.new()
 
@@ -38,20 +78,36 @@ pub State is saved_state.Stored {
   keeps_jobs = true
   staff_role = Role.head_cook.rank()  // The lowest rank for an export that takes `Staff`.
 
-  // This runs after every change, whichever mutation, job or sign-up made it. If a rule is broken,
-  // nothing is saved. To add a rule, copy one of these, and test it in state.tests.
+  // This runs after every change. If a rule is broken, nothing is saved.
   fn rules(before: State, after: State, edit tx: saved_state.Tx) {
-    // A new table won't compile until it's listed here. Give it a rule, or write `name: _`.
-    State { names, vessels } = after
-    is_head_cook = roles.is_head_cook(tx.role)
+    // A new table won't compile until it's listed here, which is the time to give it a rule.
+    State { names: _, vessels: _, comparisons: _ } = after
 
-    only_own_name = names.all_changes(before.names, (member_id, _, _) => member_id == tx.user_id)
-    tx.guard_rule("only a head cook can set someone else's name", only_own_name or is_head_cook)
+    tx.guard_rule(
+      "only a head cook can set someone else's name",
+      rules.names_are_own(before, after, tx),
+    )
+    tx.guard_rule(
+      "a vessel stays in the name of the cook who added it",
+      rules.vessels_keep_adders(before, after, tx),
+    )
+    tx.guard_rule(
+      "a comparison stays as its cook recorded it",
+      rules.figures_are_fixed(before, after, tx),
+    )
+    tx.guard_rule(
+      "only a head cook decides on a comparison",
+      rules.head_cook_decides(before, after, tx),
+    )
+    tx.guard_rule(
+      "only its cook or a head cook deletes a comparison, and not while it's confirmed",
+      rules.comparisons_are_deleted_fairly(before, after, tx),
+    )
+  }
 
-    in_own_name = vessels.all_changes(before.vessels, (_, old_row, new_row) => {
-      new_row is none or new_row?.added_by == (old_row?.added_by else tx.user_id)
-    })
-
-    tx.guard_rule("a vessel stays in the name of the cook who added it", in_own_name)
+  // These run after every change too, and a new release tests them on all the rows.
+  fn invariants(before: State, after: State, edit checks: saved_state.Checks) {
+    checks.guard_rule("confirmed comparisons agree", rules.confirmed_agree(before, after))
+    checks.guard_rule("a comparison's vessels exist", rules.compared_vessels_exist(before, after))
   }
 }

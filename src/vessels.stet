@@ -3,15 +3,14 @@ import calls
 import unicode
 import server/backend { Tx, User }
 import ../share/vessel { Vessel, VesselDetails }
-import ./access
 import ./state { SavedVessel, State }
 
 // Every form that picks a vessel lists them all.
 const max_vessels = 100
 
 // They're in alphabetical order.
-export query list(user: User, db: State) -> List<Vessel> {
-  access.vessels(db, user).sorted_by(vessel => unicode.name_key(vessel.details.name))
+export query list(_user: User, db: State) -> List<Vessel> {
+  db.all_vessels().sorted_by(vessel => unicode.name_key(vessel.details.name))
 }
 
 export mutation add(edit db: State, edit tx: Tx, _user: User, details: VesselDetails) -> Text {

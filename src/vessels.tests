@@ -8,6 +8,11 @@ pub fn add_vessel(cook: TestClient, name: Str, kind: Kind) -> Text {
   cook.send(Server.vessels.add(VesselDetails { name, kind, color: :blue }))
 }
 
+pub fn vessel_id(cook: TestClient, name: Str) -> Text {
+  all = cook.send(Server.vessels.list())
+  copy (all.first_where(it => it.details.name == name) else panic("there's no such vessel")).id
+}
+
 test "two vessels can't have the same name, however it's typed" with scenarios {
   play(() => {
     (ann, bo) = (joined("ann"), joined("bo"))

@@ -31,7 +31,9 @@ view VesselsScreen() at "/vessels" in Shell {
     <ul class="shelf">
       for vessel in @shelf {
         <li>
-          <span class="plank"><Drawing kind={vessel.details.kind} color={vessel.details.color}/></span>
+          <span class="plank">
+            <Drawing kind={vessel.details.kind} color={vessel.details.color}/>
+          </span>
           <strong>{vessel.details.name}</strong>
         </li>
       }

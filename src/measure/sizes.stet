@@ -76,6 +76,12 @@ pub fn families_of(vessels: [Text], links: [Link]) -> List<Family> {
   families
 }
 
+// The ids of the links that lead from one member to another of the same family.
+pub fn chain_between(from: Member, to: Member) -> List<Text> {
+  from.chain.filter(id => not to.chain.has(id)).reversed()
+    + to.chain.filter(id => not from.chain.has(id))
+}
+
 // True if the family has both vessels, and gives them sizes that the figures don't fit.
 pub fn Family.contradicts(self, figures: Figures) -> Bool {
   poured = @member(figures.poured) else return false

@@ -1,0 +1,106 @@
+import tasks
+import server/scenarios { TestClient }
+import ./account { joined, signed_in }
+import ./main { play }
+import ./measure/sizes { figures }
+import ./vessels { add_vessel, vessel_id }
+
+// Records a comparison such as "5 ladle = 1 bowl", between vessels that have those names.
+pub fn compare(cook: TestClient, text: Str) -> Text {
+  named = figures(text)
+  (poured, filled) = (vessel_id(cook, named.poured), vessel_id(cook, named.filled))
+  cook.send(Server.comparisons.record(Figures { ..named, poured, filled }))
+}
+
+pub fn entry(cook: TestClient, id: Str) -> Entry {
+  entries = cook.send(Server.comparisons.list())
+  copy (entries.first_where(it => it.version.id == id) else panic("it isn't listed"))
+}
+
+pub fn seen(cook: TestClient, id: Str) -> Seen<Version> { Seen.of(entry(cook, id).version) }
+
+pub fn confirm_as(head: TestClient, id: Str) {
+  head.send(Server.comparisons.confirm(seen(head, id), none))
+}
+
+// Returns Ann and the head cook, with a ladle, a bowl and a pot that Ann has added.
+pub fn small_camp() -> (TestClient, TestClient) {
+  ann = joined("ann")
+  _ = (
+    add_vessel(ann, "ladle", :ladle),
+    add_vessel(ann, "bowl", :bowl),
+    add_vessel(ann, "pot", :pot),
+  )
+  (ann, signed_in("admin"))
+}
+
+test "a cook can't confirm a comparison or set one aside, even her own" with scenarios {
+  play(() => {
+    (ann, head) = small_camp()
+    id = compare(ann, "5 ladle = 1 bowl")
+    refusal = "Only the head cook can decide on a comparison."
+    expect confirm_as(ann, id) fails e and e.message == refusal
+    confirm_as(head, id)
+    expect ann.send(Server.comparisons.set_aside(seen(ann, id))) fails e and e.message == refusal
+    expect entry(ann, id).status is :confirmed and entry(ann, id).decided_by == "Head cook"
+  })
+}
+
+test "the list offers Delete just when the server allows it" with scenarios {
+  play(() => {
+    (ann, head) = small_camp()
+    for (cook, may_delete) in [(copy ann, true), (joined("bo"), false), (copy head, true)] {
+      (waiting, confirmed) = (compare(ann, "5 ladle = 1 bowl"), compare(ann, "5 ladle = 1 bowl"))
+      confirm_as(head, confirmed)
+      for (id, is_allowed) in [(waiting, may_delete), (confirmed, false)] {
+        expect entry(cook, id).may_delete == is_allowed
+        expect is_allowed != (cook.send(Server.comparisons.delete(seen(cook, id))) fails _)
+      }
+    }
+  })
+}
+
+test "a late decision doesn't undo a newer one, even if the status is back as it was"
+    with scenarios {
+  play(() => {
+    (ann, head) = small_camp()
+    id = compare(ann, "5 ladle = 1 bowl")
+    confirm_as(head, id)
+    stale = seen(head, id)
+    head.send(Server.comparisons.set_aside(stale))
+    confirm_as(head, id)
+    expect head.send(Server.comparisons.set_aside(stale)) fails e
+      and e.message.contains("changed since")
+  })
+}
+
+test "a replacement changes nothing if another comparison still disagrees" with scenarios {
+  play(() => {
+    (ann, head) = small_camp()
+    (first, second) = (compare(ann, "5 ladle = 1 bowl"), compare(ann, "2 bowl = 10 ladle"))
+    for id in [copy first, second] { confirm_as(head, id) }
+    newer = compare(ann, "6 ladle = 1 bowl")
+    expect head.send(Server.comparisons.confirm(seen(head, newer), first)) fails e
+      and e.message.contains("would disagree")
+    expect entry(ann, first).status is :confirmed and entry(ann, newer).status is :waiting
+  })
+}
+
+test "of two that disagree and are confirmed at once, just one stands" with scenarios {
+  play(() => {
+    (ann, head) = small_camp()
+    rivals = [compare(ann, "5 ladle = 1 bowl"), compare(ann, "6 ladle = 1 bowl")]
+    refused = tasks.map_index(2, i => confirm_as(head, rivals[i]) fails _)
+    expect refused.count(it => it) == 1
+    expect rivals.count(id => entry(ann, id).status is :confirmed) == 1
+  })
+}
+
+test "a comparison needs two vessels that exist" with scenarios {
+  play(() => {
+    (ann, _) = small_camp()
+    expect compare(ann, "2 bowl = 1 bowl") fails e and e.message == "Choose two different vessels."
+    expect ann.send(Server.comparisons.record(figures("2 no = 1 such"))) fails e
+      and e.message.contains("has just been deleted")
+  })
+}

@@ -1,0 +1,58 @@
+// What every change to the saved data has to satisfy, whichever mutation or job made it. `State`
+// in state.stet names each of these, and refuses a change that breaks one.
+import server/saved_state { Tx }
+import ./measure/sizes
+import ./roles { is_head_cook }
+import ./state { State }
+
+pub fn names_are_own(before: State, after: State, tx: Tx) -> Bool {
+  is_head_cook(tx.role) or after.names.all_changes(before.names, (id, _, _) => id == tx.user_id)
+}
+
+// ## Vessels
+
+pub fn vessels_keep_adders(before: State, after: State, tx: Tx) -> Bool {
+  after.vessels.all_changes(before.vessels, (_, old_row, new_row) => {
+    new_row is none or new_row?.added_by == (old_row?.added_by else tx.user_id)
+  })
+}
+
+// ## Comparisons
+
+pub fn figures_are_fixed(before: State, after: State, tx: Tx) -> Bool {
+  after.comparisons.all_changes(before.comparisons, (_, old_row, new_row) => {
+    saved = new_row else return true
+    earlier = old_row else return saved.recorded_by == tx.user_id
+    saved.figures == earlier.figures and saved.recorded_by == earlier.recorded_by
+  })
+}
+
+pub fn head_cook_decides(before: State, after: State, tx: Tx) -> Bool {
+  is_head_cook(tx.role)
+    or after.comparisons.all_changes(before.comparisons, (_, old_row, new_row) => {
+      new_row is none or (old_row is none and new_row?.status == :waiting)
+    })
+}
+
+pub fn comparisons_are_deleted_fairly(before: State, after: State, tx: Tx) -> Bool {
+  after.comparisons.all_changes(before.comparisons, (_, old_row, new_row) => {
+    (some(deleted), none) = (old_row, new_row) else return true
+    deleted.status != :confirmed and (deleted.recorded_by == tx.user_id or is_head_cook(tx.role))
+  })
+}
+
+// Taking a comparison away can't make the rest disagree, so this looks only when one is confirmed.
+pub fn confirmed_agree(before: State, after: State) -> Bool {
+  after.comparisons.all_new_values(before.comparisons, row => row.status, it => it != :confirmed)
+    or sizes.all_agree(after.confirmed_links())
+}
+
+pub fn compared_vessels_exist(before: State, after: State) -> Bool {
+  after.comparisons.all_new_values(
+    before.comparisons,
+    row => row.figures,
+    figures => {
+      after.vessels.has(figures.poured) and after.vessels.has(figures.filled)
+    },
+  )
+}

@@ -1,0 +1,90 @@
+// These tests break each rule on purpose. The mutations never do, so nothing else would notice if a
+// rule were weakened or removed.
+import server/saved_state
+import ../share/vessel { VesselDetails }
+import ./measure/sizes { figures }
+import ./roles { Role }
+import ./state { SavedComparison, SavedVessel, Status }
+
+fn vessel_of(added_by: Str) -> SavedVessel {
+  SavedVessel { details: VesselDetails { name: "Bowl", kind: :bowl, color: :blue }, added_by }
+}
+
+fn comparison(text: Str, status: Status, recorded_by: Str = "ann") -> SavedComparison {
+  SavedComparison {
+    figures: figures(text),
+    note: "",
+    recorded_by,
+    recorded_at: Moment.epoch(),
+    status,
+  }
+}
+
+// Everything here is Ann's.
+fn camp() -> State {
+  var db = State {}
+  for id in ["bowl", "ladle", "cup", "jug"] { db.vessels.insert(id, vessel_of("ann")) }
+  db.comparisons.insert("sure", comparison("5 ladle = 1 bowl", :confirmed))
+  db.comparisons.insert("unsure", comparison("2 ladle = 1 bowl", :waiting))
+  db
+}
+
+// Whether the rules let this user make this edit to the camp. "head" is the head cook.
+fn is_allowed(user_id: Str, make_edit: fn(edit State)) -> Bool {
+  role = if user_id == "head" { Role.head_cook } else { Role.cook }
+  before = camp()
+  var after = copy before, tx = saved_state.fake_tx(user_id, Moment.epoch(), role.rank())
+  make_edit(edit after)
+  saved_state.run_rules(before, after, edit tx)
+  tx.broken_rule is none
+}
+
+fn allowed_for(make_edit: fn(edit State)) -> List<Str> {
+  users: List<Str> = ["ann", "bo", "head"]
+  users.filter(user_id => is_allowed(user_id, make_edit))
+}
+
+test "only a head cook can set someone else's name" {
+  expect allowed_for(db => db.names.put("ann", "Ann")) == ["ann", "head"]
+}
+
+test "a vessel stays in the name of the cook who added it" {
+  expect allowed_for(db => db.vessels.put("new", vessel_of("bo"))) == ["bo"]
+  expect allowed_for(db => db.vessels.put("jug", vessel_of("bo"))).is_empty()
+}
+
+test "a comparison stays as its cook recorded it, between vessels that exist" {
+  recorded = comparison("3 cup = 1 bowl", :waiting)
+  expect allowed_for(db => db.comparisons.put("new", recorded)) == ["ann"]
+  expect allowed_for(db => db.comparisons.put("unsure", recorded)).is_empty()
+  expect allowed_for(db => db.comparisons.put("new", comparison("3 cup = 1 vat", :waiting)))
+    .is_empty()
+}
+
+test "only a head cook decides on a comparison" {
+  expect allowed_for(db => db.comparisons.put("sure", comparison("5 ladle = 1 bowl", :set_aside)))
+    == ["head"]
+  expect not is_allowed(
+    "ann",
+    db => db.comparisons.put("new", comparison("3 cup = 1 bowl", :confirmed)),
+  )
+}
+
+test "only its cook or a head cook deletes a comparison, and not while it's confirmed" {
+  expect allowed_for(db => db.comparisons.remove("unsure")) == ["ann", "head"]
+  expect allowed_for(db => db.comparisons.remove("sure")).is_empty()
+}
+
+test "confirmed comparisons agree" {
+  expect is_allowed(
+    "head",
+    db => db.comparisons.put(
+      "new",
+      comparison("10 ladle = 2 bowl", :confirmed, recorded_by: "head"),
+    ),
+  )
+  expect not is_allowed(
+    "head",
+    db => db.comparisons.put("unsure", comparison("2 ladle = 1 bowl", :confirmed)),
+  )
+}
