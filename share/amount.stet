@@ -54,6 +54,9 @@ pub fn mixed_number(whole: Str, top: Int, bottom: Int) -> Text {
 }
 
 fn common_factor(a: Int, b: Int) -> Int {
+  require a >= 0 and b >= 0
+  claim terminates
+
   if b == 0 { a } else { common_factor(b, a % b) }
 }
 

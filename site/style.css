@@ -33,6 +33,10 @@ h1 { font-size: 2rem }
 .brand { font-family: var(--font-heading); font-size: 1.125rem }
 .account > a { display: flex; align-items: center; gap: .5rem; color: inherit; text-decoration: none }
 
+dialog.roomy { width: 36rem }
+.buttons { --gap: .25rem }
+.equation > span { display: inline-block }
+
 /* Signing in */
 .sign-in { width: 100%; max-width: 24rem; margin-inline: auto }
 .signed-out { visibility: hidden }

@@ -18,6 +18,7 @@ test "each route keeps users apart" with scenarios {
     :shared("/_calls/vessels/*"),
     :shared("/_calls/comparisons/list"),
     :shared("/_calls/comparisons/record"),
+    :shared("/_calls/comparisons/waiting_count"),
   ])
 }
 

@@ -65,6 +65,10 @@ export query list(user: User, db: State) -> List<Entry> {
   })
 }
 
+export query waiting_count(_user: User, db: State) -> Int {
+  db.comparisons.all().values().count(saved => saved.status is :waiting)
+}
+
 pub fn shown(db: State, id: Str) -> Comparison {
   figures = (db.comparisons.get(id) else panic("the id came from this table")).figures
   Comparison {

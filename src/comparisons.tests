@@ -1,5 +1,6 @@
 import tasks
-import server/scenarios { TestClient }
+import test_tabs { css }
+import server/scenarios { TestClient, becomes_true, wait }
 import ./account { joined, signed_in }
 import ./main { play }
 import ./measure/sizes { figures }
@@ -102,5 +103,58 @@ test "a comparison needs two vessels that exist" with scenarios {
     expect compare(ann, "2 bowl = 1 bowl") fails e and e.message == "Choose two different vessels."
     expect ann.send(Server.comparisons.record(figures("2 no = 1 such"))) fails e
       and e.message.contains("has just been deleted")
+  })
+}
+
+// ## Through the page
+
+test "a cook records a comparison, and sees the head cook confirm it" with scenarios, test_tabs {
+  play(() => {
+    (ann, head) = small_camp()
+    (tab, office) = (ann.open_tab("/comparisons"), head.open_tab("/comparisons"))
+    tab.type("How many", "lots")
+    tab.type("Of this vessel", "ladle")
+    tab.type("Of this one", "bowl")
+    tab.click("Record it")
+    expect tab.has_text(css(".field-error"), "a number up to 999")
+    tab.type("How many", "4 1/2")
+    tab.set_network(:lost_reply(1))
+    tab.click("Record it")
+    wait(20s)
+    expect tab.texts(css(".waiting h3")) == ["4½ × ladle = 1 × bowl"]
+    expect not tab.is_visible("Confirm 4½ × ladle = 1 × bowl")
+    expect office.texts(css("nav .badge")) == ["1"]
+
+    office.click("Confirm 4½ × ladle = 1 × bowl")
+    expect becomes_true(5s, () => tab.is_visible("Nothing is waiting."))
+    expect tab.texts(css("td .badge")) == ["Confirmed"]
+    expect office.count(css("nav .badge")) == 0
+  })
+}
+
+test "the head cook is shown a disagreement, and chooses what it replaces"
+    with scenarios, test_tabs {
+  play(() => {
+    (ann, head) = small_camp()
+    _ = add_vessel(ann, "cup", :cup)
+    (cups, ladles, bowls) = (
+      compare(ann, "3 cup = 1 ladle"),
+      compare(ann, "5 ladle = 1 bowl"),
+      compare(ann, "8 bowl = 1 pot"),
+    )
+    for id in [copy cups, copy ladles, copy bowls] { confirm_as(head, id) }
+    _ = (compare(ann, "1 pot = 40 ladle"), compare(ann, "21 ladle = ½ pot"))
+    tab = head.open_tab("/comparisons")
+    expect tab.texts(css(".waiting .status")) == [
+      "Disagrees with what's confirmed, which makes it 20, not 21.",
+      "Agrees with what's confirmed.",
+    ]
+
+    tab.click("Resolve 21 × ladle = ½ × pot")
+    expect tab.texts(css("dialog li .equation")) == ["5 × ladle = 1 × bowl", "8 × bowl = 1 × pot"]
+    tab.click("Replace 8 × bowl = 1 × pot")
+    expect entry(ann, bowls).status is :set_aside and entry(ann, ladles).status is :confirmed
+    expect tab.texts(css(".waiting .status"))
+      == ["Disagrees with what's confirmed, which makes it about 0.95, not 1."]
   })
 }

@@ -4,6 +4,7 @@ import calls { CallError }
 import site
 import ./layout { Narrow }
 import ./account_screen
+import ./comparisons_screen
 import ./people_screen
 import ./reset_screens
 import ./sign_in { SignInForm }

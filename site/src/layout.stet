@@ -5,6 +5,7 @@ import router
 import widgets/dialog
 import widgets/toasts
 import ../../src/account
+import ../../src/comparisons
 import ./sign_in { SignInAgain }
 
 // Goes around every screen, including the sign-in form.
@@ -28,6 +29,7 @@ pub view Narrow(children: view()) in Layout { <main class="flow narrow">children
 pub view Shell(children: view()) in Layout {
   live name = await Server.account.my_name()
   live is_head_cook = await Server.account.is_head_cook()
+  live waiting = await Server.comparisons.waiting_count()
 
   // Shows what the other cooks have done meanwhile.
   task live { await Server.follow_changes() }
@@ -37,6 +39,12 @@ pub view Shell(children: view()) in Layout {
       <a class="brand" href="/"><Icon name={icons.cooking_pot}/>"Ladles, Bowls and Pots"</a>
       <nav>
         <Section path="vessels" icon={icons.soup}>"Vessels"</Section>
+        <Section path="comparisons" icon={icons.scale}>
+          "Comparisons"
+          if @is_head_cook and @waiting > 0 {
+            <span class="badge warning" title="Waiting for you">"{@waiting}"</span>
+          }
+        </Section>
         if @is_head_cook {
           <Section path="people" icon={icons.users}>"Cooks"</Section>
         }

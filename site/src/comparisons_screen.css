@@ -1,0 +1,4 @@
+.columns { align-items: start }
+.waiting { --gap: .375rem }
+.waiting h3 { font-size: 1.0625rem; font-family: var(--font-sans); font-weight: 400 }
+.note { display: block; white-space: normal }
