@@ -53,11 +53,10 @@ pub fn mixed_number(whole: Str, top: Int, bottom: Int) -> Text {
   if whole == "0" { fraction } else { "{whole} {fraction}" }
 }
 
-fn common_factor(a: Int, b: Int) -> Int {
-  require a >= 0 and b >= 0
-  claim terminates
-
-  if b == 0 { a } else { common_factor(b, a % b) }
+fn common_factor(first: Int, second: Int) -> Int {
+  var a = first, b = second
+  while b != 0 { (a, b) = (b, a % b) }
+  a
 }
 
 // ## Reading

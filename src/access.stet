@@ -1,9 +1,12 @@
 // Who may do what. Every cook may read every vessel, comparison and recipe, so most of this is
 // about changing them. Mutations get their rows from here, and don't test the user themselves.
+//
+// Each `…_refusal` says why the cook may not do something, or none if they may. The queries ask
+// these too, so the page offers only what the server would allow.
 import calls
 import server/backend { Tx, User }
 import ./roles
-import ./state { SavedComparison, State }
+import ./state { SavedComparison, SavedVessel, State }
 
 // Whoever is asking. Only this module can make one, so an export can't ask as someone else.
 pub check Cook { pub readonly id: Text, pub readonly is_head: Bool }
@@ -15,10 +18,41 @@ pub fn writer(tx: Tx) -> Cook {
   Cook { id: tx.user_id, is_head: roles.is_head_cook(tx.role) }
 }
 
+// ## Vessels
+
+pub type VesselAction = update | delete
+
+pub fn vessel(db: State, id: Str) -> SavedVessel {
+  db.vessels.get(id) else fail calls.not_found("That vessel has been deleted.")
+}
+
+pub fn vessel_refusal(
+  db: State,
+  cook: Cook,
+  id: Str,
+  saved: SavedVessel,
+  action: VesselAction,
+) -> Str? {
+  vessel_rules(action, cook.is_head, saved.added_by == cook.id, db.is_in_use(id))
+}
+
+// The first row that matches wins. Renaming a vessel changes how other people's recipes read, so
+// once it's in use that's left to the head cook.
+table vessel_rules(action: VesselAction, is_head: Bool, is_adder: Bool, is_in_use: Bool) -> Str? {
+  _       | false | false | _    => "Only the cook who added a vessel, or the head cook, can change it."
+  :delete | _     | _     | true => "A recipe or a comparison uses that vessel, so it can't be deleted."
+  :update | false | _     | true => "That vessel is in use now, so only the head cook can change it."
+  _       | _     | _     | _    => none
+}
+
+pub fn vessel_to_change(db: State, cook: Cook, id: Str, action: VesselAction) -> SavedVessel {
+  saved = vessel(db, id)
+  if vessel_refusal(db, cook, id, saved, action) is some(reason) { fail calls.forbidden(reason) }
+  saved
+}
+
 // ## Comparisons
 
-// Each `…_refusal` says why the cook may not do something, or none if they may. The queries ask
-// these too, so the page offers only what the server would allow.
 pub fn comparison_delete_refusal(cook: Cook, saved: SavedComparison) -> Str? {
   if saved.recorded_by != cook.id and not cook.is_head {
     return "Only the cook who recorded a comparison, or the head cook, can delete it."

@@ -1,3 +1,4 @@
+import calls { Edit, Seen }
 import server/access_test { Customer }
 import server/scenarios { TestClient, anonymous }
 import server/two_worlds
@@ -6,6 +7,7 @@ import ./comparisons { compare, confirm_as, seen }
 import ./main { play }
 import ./people { invited }
 import ./vessels { add_vessel }
+import ./shelf
 
 // This fails if a user can see or change what's another's, or use what's only for head cooks. It
 // finds each export by itself, so keep it when you replace the example. If the app is meant to
@@ -15,7 +17,9 @@ test "each route keeps users apart" with scenarios {
   access_test.run(play, set_up_users, [
     :shared("/_calls/account/join"),
     :shared("/_calls/reset/*"),
-    :shared("/_calls/vessels/*"),
+    :shared("/_calls/shelf/*"),
+    :shared("/_calls/vessels/add"),
+    :shared("/_calls/vessels/list"),
     :shared("/_calls/comparisons/list"),
     :shared("/_calls/comparisons/record"),
     :shared("/_calls/comparisons/waiting_count"),
@@ -29,6 +33,7 @@ test "only a head cook can tell what a cook's email address is" with scenarios {
   set_time_limit(5m)
   two_worlds.run(play, worlds => {
     (admin, (bo, _)) = (signed_in("admin"), invited("bo"))
+    compare_vessels(bo, admin, "bo")
     _ = worlds.secretly_either(
       owner: admin,
       outsiders: [bo, anonymous()],
@@ -44,6 +49,7 @@ fn set_up_users(name: Str) -> Customer {
   (user, signed_out, admin) = (joined(name), joined("old-{name}"), signed_in("admin"))
   expect signed_out.post("/_calls/sign_out", "").status() == 204
   (leaver, leaver_id) = invited("left-{name}", :head_cook)
+  change_a_vessel(user, name)
   compare_vessels(user, admin, name)
   Customer {
     people: [user],
@@ -56,11 +62,19 @@ fn set_up_users(name: Str) -> Customer {
   }
 }
 
+fn change_a_vessel(user: TestClient, name: Str) {
+  spare = user.send(Server.shelf.profile(add_vessel(user, "{name}-jug", :jug))).vessel
+  _ = user.send(Server.vessels.update(spare.id, Edit.of(spare.details, spare.details)))
+  user.send(Server.vessels.delete(Seen.of(spare)))
+}
+
 fn compare_vessels(user: TestClient, admin: TestClient, name: Str) {
   _ = (add_vessel(user, "{name}-cup", :cup), add_vessel(user, "{name}-pot", :pot))
   text: Text = "9 {name}-cup = 1 {name}-pot"
-  (decided, deleted, _) = (compare(user, text), compare(user, text), compare(user, text))
-  confirm_as(admin, decided)
+  (replaced, decided, deleted, _) =
+    (compare(user, text), compare(user, text), compare(user, text), compare(user, text))
+  confirm_as(admin, replaced)
+  admin.send(Server.comparisons.confirm(seen(admin, decided), replaced))
   admin.send(Server.comparisons.set_aside(seen(admin, decided)))
   user.send(Server.comparisons.delete(seen(user, deleted)))
 }

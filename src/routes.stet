@@ -6,6 +6,7 @@ import ./account_mail
 import ./comparisons
 import ./people
 import ./reset
+import ./shelf
 import ./state { database }
 import ./vessels
 
@@ -20,6 +21,7 @@ pub fn config() -> http.Config {
 pub fn add(edit router: backend.Router) {
   account.add_routes(edit router)
   comparisons.add_routes(edit router)
+  shelf.add_routes(edit router)
   vessels.add_routes(edit router)
   people.add_routes(edit router)
   reset.add_routes(edit router)

@@ -17,6 +17,19 @@ pub fn vessels_keep_adders(before: State, after: State, tx: Tx) -> Bool {
   })
 }
 
+pub fn vessels_are_changed_fairly(before: State, after: State, tx: Tx) -> Bool {
+  is_head_cook(tx.role) or after.vessels.all_changes(before.vessels, (id, old_row, _) => {
+    old_row is none or (old_row?.added_by == tx.user_id and not before.is_in_use(id))
+  })
+}
+
+pub fn used_vessels_stay(before: State, after: State) -> Bool {
+  after.vessels.all_changes(
+    before.vessels,
+    (id, _, new_row) => new_row is not none or not after.is_in_use(id),
+  )
+}
+
 // ## Comparisons
 
 pub fn figures_are_fixed(before: State, after: State, tx: Tx) -> Bool {

@@ -53,6 +53,16 @@ test "a vessel stays in the name of the cook who added it" {
   expect allowed_for(db => db.vessels.put("jug", vessel_of("bo"))).is_empty()
 }
 
+test "only a head cook changes a vessel that's in use or is another's, and none deletes one in use" {
+  var renamed = vessel_of("ann")
+  renamed.details.name = "Vat"
+  expect allowed_for(db => db.vessels.put("jug", renamed)) == ["ann", "head"]
+  expect allowed_for(db => db.vessels.remove("jug")) == ["ann", "head"]
+  used = each("ladle", "bowl")
+  expect allowed_for(db => db.vessels.put(used, renamed)) == ["head"]
+  expect allowed_for(db => db.vessels.remove(used)).is_empty()
+}
+
 test "a comparison stays as its cook recorded it, between vessels that exist" {
   recorded = comparison("3 cup = 1 bowl", :waiting)
   expect allowed_for(db => db.comparisons.put("new", recorded)) == ["ann"]

@@ -28,12 +28,22 @@ pub data SavedComparison {
   revision: Int = 0,
 } where figures.poured != figures.filled
 
+pub data ComparisonIndexes { vessel: store.Index<Text> }
+
+pub ComparisonIndexes is store.Indexes<Text, SavedComparison> {
+  fn add_keys(edit self, _id: Text, saved: SavedComparison) {
+    @vessel.add(saved.figures.poured)
+    @vessel.add(saved.figures.filled)
+  }
+}
+
 // Each table is keyed by id.
 pub type State {
   // Show these to other cooks, and not email addresses.
   pub names: store.Table<Text, UserName> = store.Table(),
   pub vessels: store.Table<Text, SavedVessel> = store.Table(),
-  pub comparisons: store.Table<Text, SavedComparison> = store.Table(),
+  pub comparisons: store.Table<Text, SavedComparison, store.InMemory, ComparisonIndexes> =
+    store.Table(),
 }
 
 pub State is store.Tables
@@ -45,6 +55,10 @@ pub fn State.all_vessels(self) -> List<Vessel> {
 // For an id that's in a saved row. A vessel that's in use can't be deleted.
 pub fn State.vessel(self, id: Str) -> Vessel {
   Vessel { id, details: (@vessels.get(id) else panic("a vessel in use exists")).details }
+}
+
+pub fn State.is_in_use(self, vessel_id: Str) -> Bool {
+  @comparisons.count_by(it => it.vessel, vessel_id) > 0
 }
 
 // All that's known about the vessels' sizes comes from here.
@@ -92,6 +106,10 @@ pub State is saved_state.Stored {
       rules.vessels_keep_adders(before, after, tx),
     )
     tx.guard_rule(
+      "only a head cook changes a vessel that's in use or is another's",
+      rules.vessels_are_changed_fairly(before, after, tx),
+    )
+    tx.guard_rule(
       "a comparison stays as its cook recorded it",
       rules.figures_are_fixed(before, after, tx),
     )
@@ -108,6 +126,10 @@ pub State is saved_state.Stored {
   // These run after every change too, and a new release tests them on all the rows.
   fn invariants(before: State, after: State, edit checks: saved_state.Checks) {
     checks.guard_rule("confirmed comparisons agree", rules.confirmed_agree(before, after))
+    checks.guard_rule(
+      "a vessel that's in use isn't deleted",
+      rules.used_vessels_stay(before, after),
+    )
     checks.guard_rule("a comparison's vessels exist", rules.compared_vessels_exist(before, after))
   }
 }

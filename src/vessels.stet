@@ -1,8 +1,9 @@
 // The camp's bowls, ladles and pots.
-import calls
+import calls { Edit, Seen }
 import unicode
 import server/backend { Tx, User }
 import ../share/vessel { Vessel, VesselDetails }
+import ./access
 import ./state { SavedVessel, State }
 
 // Every form that picks a vessel lists them all.
@@ -13,7 +14,7 @@ export query list(_user: User, db: State) -> List<Vessel> {
   db.all_vessels().sorted_by(vessel => unicode.name_key(vessel.details.name))
 }
 
-export mutation add(edit db: State, edit tx: Tx, _user: User, details: VesselDetails) -> Text {
+export mutation add(_user: User, edit db: State, edit tx: Tx, details: VesselDetails) -> Text {
   if db.vessels.size() >= max_vessels {
     fail calls.invalid("The camp already has {max_vessels} vessels, which is all that it can list.")
   }
@@ -22,6 +23,27 @@ export mutation add(edit db: State, edit tx: Tx, _user: User, details: VesselDet
   check_name_is_free(db, id, details.name)
   db.vessels.insert(id, SavedVessel { details, added_by: tx.user_id })
   id
+}
+
+export mutation update(
+  _user: User,
+  edit db: State,
+  edit tx: Tx,
+  id: Text,
+  change: Edit<VesselDetails>,
+) -> VesselDetails {
+  saved = access.vessel_to_change(db, access.writer(tx), id, :update)
+  details = change.over(saved.details)
+  check_name_is_free(db, id, details.name)
+  db.vessels.put(id, SavedVessel { ..saved, details })
+  details
+}
+
+export mutation delete(_user: User, edit db: State, edit tx: Tx, seen: Seen<Vessel>) {
+  id = seen.value.id
+  saved = access.vessel_to_change(db, access.writer(tx), id, :delete)
+  seen.check_unchanged(Vessel { id, details: saved.details })
+  db.vessels.remove(id)
 }
 
 // A recipe that's copied out has only the vessel's name to go by.

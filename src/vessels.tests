@@ -2,7 +2,9 @@ import test_tabs { css, open_tab }
 import server/scenarios { TestClient, anonymous }
 import ../share/vessel { Kind }
 import ./account { join_by_form, joined }
+import ./comparisons { compare, small_camp }
 import ./main { play }
+import ./shelf
 
 pub fn add_vessel(cook: TestClient, name: Str, kind: Kind) -> Text {
   cook.send(Server.vessels.add(VesselDetails { name, kind, color: :blue }))
@@ -31,6 +33,32 @@ test "the list of vessels has an end" with scenarios {
   })
 }
 
+test "a vessel's page offers just what the server allows, before and after it's in use"
+    with scenarios {
+  play(() => {
+    (ann, head) = small_camp()
+    (who, is_used) = (each("ann", "bo", "head"), each(false, true))
+    cook = match who {
+      "ann" => copy ann
+      "bo" => joined("bo")
+      else => head
+    }
+
+    if is_used { _ = compare(ann, "5 ladle = 1 bowl") }
+    profile = cook.send(Server.shelf.profile(vessel_id(ann, "bowl")))
+    expect profile.may_edit == (who == "head" or (who == "ann" and not is_used))
+    expect profile.may_delete == (who != "bo" and not is_used)
+
+    (id, details) = (profile.vessel.id, profile.vessel.details)
+    expect profile.may_edit
+      != (cook.send(Server.vessels.update(id, Edit.of(details, details))) fails e
+        and e.kind is :forbidden)
+    expect profile.may_delete
+      != (cook.send(Server.vessels.delete(Seen.of(profile.vessel))) fails e
+        and e.kind is :forbidden)
+  })
+}
+
 // ## Through the page
 
 test "a cook adds vessels, and a sign-out clears every tab" with scenarios, test_tabs {
@@ -51,5 +79,19 @@ test "a cook adds vessels, and a sign-out clears every tab" with scenarios, test
     expect added.kind is :ladle and added.color is :copper
     open_tab("/vessels").click("Sign out")
     expect tab.is_visible("Sign in") and not tab.is_visible("blue bowl")
+  })
+}
+
+test "a cook edits and deletes her own vessel" with scenarios, test_tabs {
+  play(() => {
+    ann = joined("ann")
+    tab = ann.open_tab("/vessels/{add_vessel(ann, "Blue bwol", :bowl)}")
+    tab.click("Edit")
+    tab.type("Name", "Blue bowl")
+    tab.click("Save")
+    expect tab.texts(css("h1")) == ["Blue bowl"]
+    tab.click("Delete")
+    tab.click("Delete it")
+    expect tab.is_visible("The shelf is bare")
   })
 }

@@ -8,7 +8,8 @@ import ./comparisons_screen
 import ./people_screen
 import ./reset_screens
 import ./sign_in { SignInForm }
-import ./vessels_screen
+import ./vessel_screen
+import ./shelf_screen
 
 // The page's settings, which an ordinary app leaves as they are.
 const config = site.Config {}

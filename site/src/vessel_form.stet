@@ -1,7 +1,7 @@
-// The dialog that adds a vessel.
+// The dialogs that add a vessel and edit one.
 import editing { Draft }
 import widgets/dialog
-import ../../share/vessel { Color, Kind, VesselDetails }
+import ../../share/vessel { Color, Kind, Vessel, VesselDetails }
 import ../../src/vessels
 import ./drawing { Drawing }
 import ./layout { Field }
@@ -26,6 +26,28 @@ pub view NewVesselDialog(on.close) {
       <footer>
         <button type="button" on.click={on.close()}>"Cancel"</button>
         <button class="primary">"Add it"</button>
+      </footer>
+    </form>
+  </dialog.Dialog>
+}
+
+pub view EditVesselDialog(vessel: Vessel, on.close) {
+  var draft = Draft.of(vessel.details)
+
+  <dialog.Dialog aria-label="Edit vessel" on.close={on.close()}>
+    <form
+      edits={edit @draft}
+      key={vessel.id}
+      on.submit={
+        await Server.vessels.update(vessel.id, form)
+        await on.close()
+      }
+    >
+      <h2>"Edit vessel"</h2>
+      <VesselFields details={edit @draft}/>
+      <footer>
+        <button type="button" on.click={on.close()}>"Cancel"</button>
+        <button class="primary">"Save"</button>
       </footer>
     </form>
   </dialog.Dialog>

@@ -1,4 +1,0 @@
-.shelf { display: grid; grid-template-columns: repeat(auto-fill, minmax(9.5rem, 1fr)); gap: 1.5rem 0; padding: 0; list-style: none }
-.shelf li { display: grid; align-content: start; justify-items: center; text-align: center; overflow-wrap: anywhere; --drawing-size: 5rem }
-.plank { display: grid; place-items: end center; width: 100%; height: 7.5rem; margin-bottom: .5rem; border-bottom: 7px solid var(--plank) }
-.plank > :global(svg) { margin-bottom: calc(var(--drawing-size) * -.09) }
