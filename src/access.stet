@@ -6,7 +6,7 @@
 import calls
 import server/backend { Tx, User }
 import ./roles
-import ./state { SavedComparison, SavedVessel, State }
+import ./state { SavedComparison, SavedRecipe, SavedVessel, State }
 
 // Whoever is asking. Only this module can make one, so an export can't ask as someone else.
 pub check Cook { pub readonly id: Text, pub readonly is_head: Bool }
@@ -81,4 +81,23 @@ pub fn comparison_to_decide(db: State, cook: Cook, id: Str) -> SavedComparison {
 
 fn comparison(db: State, id: Str) -> SavedComparison {
   db.comparisons.get(id) else fail calls.not_found("That comparison has been deleted.")
+}
+
+// ## Recipes
+
+pub fn recipe(db: State, id: Str) -> SavedRecipe {
+  db.recipes.get(id) else fail calls.not_found("That recipe has been deleted.")
+}
+
+pub fn may_change_recipe(cook: Cook, saved: SavedRecipe) -> Bool {
+  cook.is_head or saved.author_id == cook.id
+}
+
+pub fn recipe_to_change(db: State, cook: Cook, id: Str) -> SavedRecipe {
+  saved = recipe(db, id)
+  if not may_change_recipe(cook, saved) {
+    fail calls.forbidden("Only a recipe's author or the head cook can change it.")
+  }
+
+  saved
 }

@@ -6,6 +6,7 @@ import ./account { joined, signed_in }
 import ./comparisons { compare, confirm_as, seen }
 import ./main { play }
 import ./people { invited }
+import ./recipes { add_recipe, delete_recipe, rename }
 import ./vessels { add_vessel }
 import ./shelf
 
@@ -17,6 +18,10 @@ test "each route keeps users apart" with scenarios {
   access_test.run(play, set_up_users, [
     :shared("/_calls/account/join"),
     :shared("/_calls/reset/*"),
+    :shared("/_calls/recipes/add"),
+    :shared("/_calls/recipes/list"),
+    :shared("/_calls/recipes/one"),
+    :shared_input("/_calls/recipes/update", "vessel"),
     :shared("/_calls/shelf/*"),
     :shared("/_calls/vessels/add"),
     :shared("/_calls/vessels/list"),
@@ -51,6 +56,7 @@ fn set_up_users(name: Str) -> Customer {
   (leaver, leaver_id) = invited("left-{name}", :head_cook)
   change_a_vessel(user, name)
   compare_vessels(user, admin, name)
+  change_a_recipe(user, name)
   Customer {
     people: [user],
     staff: [copy admin],
@@ -77,4 +83,10 @@ fn compare_vessels(user: TestClient, admin: TestClient, name: Str) {
   admin.send(Server.comparisons.confirm(seen(admin, decided), replaced))
   admin.send(Server.comparisons.set_aside(seen(admin, decided)))
   user.send(Server.comparisons.delete(seen(user, deleted)))
+}
+
+fn change_a_recipe(user: TestClient, name: Str) {
+  id = add_recipe(user, "Tea", 2, ["1 {name}-cup milk"])
+  rename(user, id, "Milk tea")
+  delete_recipe(user, id)
 }

@@ -5,6 +5,7 @@ import ./account
 import ./account_mail
 import ./comparisons
 import ./people
+import ./recipes
 import ./reset
 import ./shelf
 import ./state { database }
@@ -21,6 +22,7 @@ pub fn config() -> http.Config {
 pub fn add(edit router: backend.Router) {
   account.add_routes(edit router)
   comparisons.add_routes(edit router)
+  recipes.add_routes(edit router)
   shelf.add_routes(edit router)
   vessels.add_routes(edit router)
   people.add_routes(edit router)

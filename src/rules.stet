@@ -69,3 +69,30 @@ pub fn compared_vessels_exist(before: State, after: State) -> Bool {
     },
   )
 }
+
+// ## Recipes
+
+pub fn recipes_are_changed_fairly(before: State, after: State, tx: Tx) -> Bool {
+  is_head_cook(tx.role)
+    or after.recipes.all_old_rows(before.recipes, row => row.author_id == tx.user_id)
+}
+
+pub fn recipes_keep_authors(before: State, after: State, tx: Tx) -> Bool {
+  after.recipes.all_changes(before.recipes, (_, old_row, new_row) => {
+    new_row is none or new_row?.author_id == (old_row?.author_id else tx.user_id)
+  })
+}
+
+pub fn recipe_vessels_exist(before: State, after: State) -> Bool {
+  after.recipes.all_new_values(
+    before.recipes,
+    row => row.details,
+    details => {
+      details.ingredients.all(it => if it.vessel is some(id) {
+        after.vessels.has(id)
+      } else {
+        true
+      })
+    },
+  )
+}

@@ -3,8 +3,9 @@
 import server/saved_state
 import ../share/vessel { VesselDetails }
 import ./measure/sizes { figures }
+import ./recipes { written }
 import ./roles { Role }
-import ./state { SavedComparison, SavedVessel, Status }
+import ./state { SavedComparison, SavedRecipe, SavedVessel, Status }
 
 fn vessel_of(added_by: Str) -> SavedVessel {
   SavedVessel { details: VesselDetails { name: "Bowl", kind: :bowl, color: :blue }, added_by }
@@ -20,12 +21,22 @@ fn comparison(text: Str, status: Status, recorded_by: Str = "ann") -> SavedCompa
   }
 }
 
+fn recipe(line: Str, author_id: Str = "ann") -> SavedRecipe {
+  SavedRecipe {
+    details: written("Tea", 2, [line]),
+    author_id,
+    changed_by: author_id,
+    changed_at: Moment.epoch(),
+  }
+}
+
 // Everything here is Ann's.
 fn camp() -> State {
   var db = State {}
   for id in ["bowl", "ladle", "cup", "jug"] { db.vessels.insert(id, vessel_of("ann")) }
   db.comparisons.insert("sure", comparison("5 ladle = 1 bowl", :confirmed))
   db.comparisons.insert("unsure", comparison("2 ladle = 1 bowl", :waiting))
+  db.recipes.insert("tea", recipe("2 cup milk"))
   db
 }
 
@@ -58,7 +69,7 @@ test "only a head cook changes a vessel that's in use or is another's, and none 
   renamed.details.name = "Vat"
   expect allowed_for(db => db.vessels.put("jug", renamed)) == ["ann", "head"]
   expect allowed_for(db => db.vessels.remove("jug")) == ["ann", "head"]
-  used = each("ladle", "bowl")
+  used = each("ladle", "bowl", "cup")
   expect allowed_for(db => db.vessels.put(used, renamed)) == ["head"]
   expect allowed_for(db => db.vessels.remove(used)).is_empty()
 }
@@ -97,4 +108,15 @@ test "confirmed comparisons agree" {
     "head",
     db => db.comparisons.put("unsure", comparison("2 ladle = 1 bowl", :confirmed)),
   )
+}
+
+test "only its author or a head cook changes a recipe" {
+  expect allowed_for(db => db.recipes.put("tea", recipe("3 cup milk"))) == ["ann", "head"]
+  expect allowed_for(db => db.recipes.remove("tea")) == ["ann", "head"]
+}
+
+test "a recipe stays in its author's name, and in vessels that exist" {
+  expect allowed_for(db => db.recipes.put("new", recipe("salt", author_id: "bo"))) == ["bo"]
+  expect allowed_for(db => db.recipes.put("tea", recipe("salt", author_id: "head"))).is_empty()
+  expect allowed_for(db => db.recipes.put("tea", recipe("1 vat milk"))).is_empty()
 }

@@ -4,6 +4,7 @@ import server/members
 import server/saved_state
 import server/store
 import ../share/figures { Figures }
+import ../share/recipe { RecipeDetails }
 import ../share/vessel { Remark, Vessel, VesselDetails }
 import ./measure/sizes { Link }
 import ./roles { Role }
@@ -37,6 +38,22 @@ pub ComparisonIndexes is store.Indexes<Text, SavedComparison> {
   }
 }
 
+pub data SavedRecipe {
+  details: RecipeDetails,
+  author_id: Text,
+  changed_by: Text,
+  changed_at: Moment,
+  revision: Int = 0,
+}
+
+pub data RecipeIndexes { vessel: store.Index<Text> }
+
+pub RecipeIndexes is store.Indexes<Text, SavedRecipe> {
+  fn add_keys(edit self, _id: Text, saved: SavedRecipe) {
+    for id in saved.details.vessels() { @vessel.add(id) }
+  }
+}
+
 // Each table is keyed by id.
 pub type State {
   // Show these to other cooks, and not email addresses.
@@ -44,6 +61,7 @@ pub type State {
   pub vessels: store.Table<Text, SavedVessel> = store.Table(),
   pub comparisons: store.Table<Text, SavedComparison, store.InMemory, ComparisonIndexes> =
     store.Table(),
+  pub recipes: store.Table<Text, SavedRecipe, store.InMemory, RecipeIndexes> = store.Table(),
 }
 
 pub State is store.Tables
@@ -59,6 +77,7 @@ pub fn State.vessel(self, id: Str) -> Vessel {
 
 pub fn State.is_in_use(self, vessel_id: Str) -> Bool {
   @comparisons.count_by(it => it.vessel, vessel_id) > 0
+    or @recipes.count_by(it => it.vessel, vessel_id) > 0
 }
 
 // All that's known about the vessels' sizes comes from here.
@@ -95,7 +114,7 @@ pub State is saved_state.Stored {
   // This runs after every change. If a rule is broken, nothing is saved.
   fn rules(before: State, after: State, edit tx: saved_state.Tx) {
     // A new table won't compile until it's listed here, which is the time to give it a rule.
-    State { names: _, vessels: _, comparisons: _ } = after
+    State { names: _, vessels: _, comparisons: _, recipes: _ } = after
 
     tx.guard_rule(
       "only a head cook can set someone else's name",
@@ -121,6 +140,14 @@ pub State is saved_state.Stored {
       "only its cook or a head cook deletes a comparison, and not while it's confirmed",
       rules.comparisons_are_deleted_fairly(before, after, tx),
     )
+    tx.guard_rule(
+      "only its author or a head cook changes a recipe",
+      rules.recipes_are_changed_fairly(before, after, tx),
+    )
+    tx.guard_rule(
+      "a recipe stays in its author's name",
+      rules.recipes_keep_authors(before, after, tx),
+    )
   }
 
   // These run after every change too, and a new release tests them on all the rows.
@@ -130,6 +157,7 @@ pub State is saved_state.Stored {
       "a vessel that's in use isn't deleted",
       rules.used_vessels_stay(before, after),
     )
+    checks.guard_rule("a recipe's vessels exist", rules.recipe_vessels_exist(before, after))
     checks.guard_rule("a comparison's vessels exist", rules.compared_vessels_exist(before, after))
   }
 }

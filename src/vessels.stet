@@ -7,7 +7,7 @@ import ./access
 import ./state { SavedVessel, State }
 
 // Every form that picks a vessel lists them all.
-const max_vessels = 100
+const max_vessels = 300
 
 // They're in alphabetical order.
 export query list(_user: User, db: State) -> List<Vessel> {

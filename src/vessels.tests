@@ -28,8 +28,8 @@ test "two vessels can't have the same name, however it's typed" with scenarios {
 test "the list of vessels has an end" with scenarios {
   play(() => {
     ann = joined("ann")
-    for number in 1..=100 { _ = add_vessel(ann, "Cup {number}", :cup) }
-    expect add_vessel(ann, "One more", :cup) fails e and e.message.contains("has 100 vessels")
+    for number in 1..=300 { _ = add_vessel(ann, "Cup {number}", :cup) }
+    expect add_vessel(ann, "One more", :cup) fails e and e.message.contains("has 300 vessels")
   })
 }
 

@@ -1,0 +1,108 @@
+import server/scenarios { TestClient, kill, start }
+import ../share/amount { amount }
+import ../share/recipe { Ingredient }
+import ./account { joined }
+import ./comparisons { small_camp }
+import ./main { play }
+import ./vessels { vessel_id }
+
+// Each line is such as "2 bowl rice", "3 onions" or "salt", and names its vessel. One that ends in
+// "aside" doesn't go in the pot.
+pub fn written(title: Str, serves: Int, lines: [Str]) -> RecipeDetails {
+  ingredients = List.filled_by(lines.size, id => match lines[id].words().list() {
+    [name] => Ingredient { id, name }
+    [count, name] => Ingredient { id, name, amount: amount(count) }
+    [count, vessel, name] => Ingredient { id, name, amount: amount(count), vessel }
+    [count, vessel, name, "aside"] => Ingredient {
+      id,
+      name,
+      amount: amount(count),
+      vessel,
+      in_pot: false,
+    }
+    else => panic("misspelled")
+  })
+
+  RecipeDetails { title, course: :main, serves, ingredients, method: "Boil.\n\n Serve." }
+}
+
+pub fn add_recipe(cook: TestClient, title: Str, serves: Int, lines: [Str]) -> Text {
+  var details = written(title, serves, lines)
+  for edit ingredient in details.ingredients {
+    ingredient.vessel = ingredient.vessel.map(name => vessel_id(cook, name))
+  }
+
+  cook.send(Server.recipes.add(details))
+}
+
+pub fn rename(cook: TestClient, id: Str, title: Str) {
+  details = cook.send(Server.recipes.one(id)).details
+  _ = cook.send(Server.recipes.update(id, Edit.of(details, RecipeDetails { ..details, title })))
+}
+
+pub fn delete_recipe(cook: TestClient, id: Str) {
+  cook.send(Server.recipes.delete(Seen.of(cook.send(Server.recipes.one(id)).version)))
+}
+
+test "only a recipe's author or the head cook can change or delete it" with scenarios {
+  play(() => {
+    ((ann, head), bo) = (small_camp(), joined("bo"))
+    id = add_recipe(ann, "Rice", 4, ["2 bowl rice"])
+    refusal = "Only a recipe's author or the head cook can change it."
+    expect rename(bo, id, "Bo's rice") fails e and e.message == refusal
+    expect delete_recipe(bo, id) fails e and e.message == refusal
+    expect [copy ann, copy bo, copy head].map(it => it.send(Server.recipes.one(id)).may_change)
+      == [true, false, true]
+
+    rename(head, id, "Plain rice")
+    changed = bo.send(Server.recipes.one(id))
+    expect changed.author == "ann" and changed.changed_by == "Head cook"
+    rename(ann, id, "My rice")
+    delete_recipe(head, id)
+    expect bo.send(Server.recipes.one(id)) fails e and e.message == "That recipe has been deleted."
+  })
+}
+
+test "a screen that's out of date can't overwrite or delete a newer version" with scenarios {
+  play(() => {
+    (ann, head) = small_camp()
+    id = add_recipe(ann, "Rice", 4, ["2 bowl rice"])
+    stale = ann.send(Server.recipes.one(id))
+    rename(head, id, "Plain rice")
+    change = Edit.of(stale.details, RecipeDetails { ..stale.details, title: "Ann's rice" })
+    expect ann.send(Server.recipes.update(id, change)) fails _
+    expect ann.send(Server.recipes.delete(Seen.of(stale.version))) fails _
+    expect ann.send(Server.recipes.one(id)).details.title == "Plain rice"
+  })
+}
+
+test "a recipe is added once, even if it's sent again after the server is killed" with scenarios {
+  play(() => {
+    ann = joined("ann")
+    (same_call, tea) = (ann.with_header("idempotency-key", "k1"), written("Tea", 2, ["tea"]))
+    _ = same_call.send(Server.recipes.add(tea))
+    kill()
+    start([])
+    _ = same_call.send(Server.recipes.add(tea))
+    expect ann.send(Server.recipes.list()).size == 1
+  })
+}
+
+test "ingredients that make no sense are refused" with scenarios {
+  play(() => {
+    (ann, _) = small_camp()
+    rice = Ingredient { id: 1, name: "rice" }
+    mistakes: List<(List<Ingredient>, Text)> = [
+      ([], "from 1 to 30"),
+      (List.filled_by(31, id => Ingredient { ..rice, id }), "from 1 to 30"),
+      ([rice, rice], "sent twice"),
+      ([Ingredient { ..rice, vessel: vessel_id(ann, "bowl") }], "Say how many"),
+      ([Ingredient { ..rice, amount: amount("1"), vessel: "gone" }], "has been deleted"),
+    ]
+
+    for (ingredients, reason) in mistakes {
+      details = RecipeDetails { ..written("Rice", 4, []), ingredients }
+      expect ann.send(Server.recipes.add(details)) fails e and e.message.contains(reason)
+    }
+  })
+}
