@@ -37,6 +37,28 @@ dialog.roomy { width: 36rem }
 .buttons { --gap: .25rem }
 .equation > span { display: inline-block }
 
+.eyebrow { color: var(--ochre); font-size: .75rem; font-weight: 600; letter-spacing: .06em; text-transform: uppercase }
+.filters > input { flex: 0 1 20rem; min-width: 9rem }
+.filters > select { width: auto }
+
+/* A tile's title is a link that covers the whole tile. */
+.tiles { display: grid; grid-template-columns: repeat(auto-fill, minmax(min(19rem, 100%), 1fr)); gap: 1rem; padding: 0; list-style: none }
+.tile { position: relative; display: flex; flex-direction: column; gap: .375rem; overflow-wrap: anywhere }
+.tile:hover { border-color: var(--ochre) }
+.tile h2 { font-family: var(--font-heading); font-size: 1.375rem }
+.tile h2 a { color: inherit; text-decoration: none }
+.tile h2 a::after { content: ""; position: absolute; inset: 0 }
+.tile-foot { display: flex; align-items: end; justify-content: space-between; gap: .75rem; margin-top: auto; padding-top: .5rem }
+.drawings { display: flex; flex-wrap: wrap; justify-content: end; --drawing-size: 1.875rem }
+
+/* A recipe's ingredients and steps, whether it's the original or is rewritten */
+.lines { padding: 0; list-style: none }
+.lines > li { display: grid; grid-template-columns: minmax(0, 2fr) minmax(0, 3fr); gap: 0 1rem; align-items: baseline; padding: .5rem 0; border-top: 1px solid var(--border); overflow-wrap: anywhere }
+.lines b { font-size: 1.125em }
+.steps { display: grid; gap: .375rem; padding-inline-start: 1.5rem; overflow-wrap: anywhere }
+.steps:empty { display: none }
+.steps ::marker { color: var(--ochre); font-weight: 600 }
+
 /* Signing in */
 .sign-in { width: 100%; max-width: 24rem; margin-inline: auto }
 .signed-out { visibility: hidden }

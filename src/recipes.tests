@@ -1,3 +1,4 @@
+import test_tabs { css }
 import server/scenarios { TestClient, kill, start }
 import ../share/amount { amount }
 import ../share/recipe { Ingredient }
@@ -104,5 +105,44 @@ test "ingredients that make no sense are refused" with scenarios {
       details = RecipeDetails { ..written("Rice", 4, []), ingredients }
       expect ann.send(Server.recipes.add(details)) fails e and e.message.contains(reason)
     }
+  })
+}
+
+// ## Through the page
+
+test "the book is in order of title, and is searched by ingredient and cook"
+    with scenarios, test_tabs {
+  play(() => {
+    ((ann, _), bo) = (small_camp(), joined("bo"))
+    tab = ann.open_tab("/")
+    expect tab.is_visible("The book is empty")
+    _ = add_recipe(ann, "Tsuivan", 4, ["2 bowl flour", "1 bowl mutton"])
+    _ = add_recipe(bo, "bantan", 1, ["1 ladle flour"])
+    tab.reload()
+    expect tab.texts(css(".tile h2")) == ["bantan", "Tsuivan"]
+    expect tab.texts(css(".tile small")) == ["bo · for 1 rider", "ann · for 4 riders"]
+    tab.type("Search", "FLOUR ann")
+    expect tab.texts(css(".tile h2")) == ["Tsuivan"]
+    tab.type("Course", "drink")
+    expect tab.is_visible("No recipe matches that.")
+  })
+}
+
+test "a recipe is shown as it was written, and only its author is offered Delete"
+    with scenarios, test_tabs {
+  play(() => {
+    (ann, _) = small_camp()
+    id = add_recipe(ann, "Rice", 4, ["2⅓ bowl rice", "1 ladle curds aside", "3 onions", "salt"])
+    tab = joined("bo").open_tab("/recipes/{id}")
+    expect tab.is_visible("As ann wrote it, for 4 riders")
+    expect tab.texts(css(".what")) == ["rice", "curds (not in the pot)", "onions", "salt"]
+    expect tab.texts(css(".how-much")) == ["2⅓ × bowl", "1 × ladle", "3", "to taste"]
+    expect tab.texts(css(".steps li")) == ["Boil.", "Serve."]
+    expect not tab.is_visible("Delete")
+
+    own = ann.open_tab("/recipes/{id}")
+    own.click("Delete")
+    own.click("Delete it")
+    expect own.is_visible("The book is empty")
   })
 }

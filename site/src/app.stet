@@ -4,8 +4,10 @@ import calls { CallError }
 import site
 import ./layout { Narrow }
 import ./account_screen
+import ./book_screen
 import ./comparisons_screen
 import ./people_screen
+import ./recipe_screen
 import ./reset_screens
 import ./sign_in { SignInForm }
 import ./vessel_screen

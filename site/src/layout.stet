@@ -38,6 +38,7 @@ pub view Shell(children: view()) in Layout {
     <header>
       <a class="brand" href="/"><Icon name={icons.cooking_pot}/>"Ladles, Bowls and Pots"</a>
       <nav>
+        <Section path="recipes" icon={icons.book_open}>"Recipes"</Section>
         <Section path="vessels" icon={icons.soup}>"Vessels"</Section>
         <Section path="comparisons" icon={icons.scale}>
           "Comparisons"
@@ -63,7 +64,13 @@ pub view Shell(children: view()) in Layout {
 }
 
 view Section(path: Str, icon: icons.Drawing, children: view()) {
-  <a href="/{path}" aria-current={if router.segments().first() == path { "page" }}>
+  // The recipes' list is the first screen, though each recipe is under /recipes.
+  live first = Text(router.segments().first() else "recipes")
+
+  <a
+    href={if path == "recipes" { "/" } else { "/{path}" }}
+    aria-current={if @first == path { "page" }}
+  >
     <Icon name={icon}/>
     children()
   </a>

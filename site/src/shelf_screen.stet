@@ -5,10 +5,6 @@ import ./drawing { Drawing }
 import ./layout { Shell }
 import ./vessel_form { NewVesselDialog }
 
-view Home() at "/" in Shell {
-  <main class="flow"><a href="/vessels">"See the shelf"</a></main>
-}
-
 view ShelfScreen() at "/vessels" in Shell {
   live shelves = await Server.shelf.overview()
   var is_adding = false
