@@ -66,6 +66,11 @@ export query one(user: User, db: State, id: Text) -> Recipe {
   }
 }
 
+// Refuses whoever couldn't save their changes, before they've typed any.
+export query to_edit(user: User, db: State, id: Text) -> RecipeDetails {
+  access.recipe_to_change(db, access.reader(user), id).details
+}
+
 export mutation add(_user: User, edit db: State, edit tx: Tx, details: RecipeDetails) -> Text {
   if db.recipes.size() >= max_recipes {
     fail calls.invalid("The book is full, at {max_recipes} recipes. Delete an old one first.")

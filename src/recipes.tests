@@ -1,5 +1,5 @@
 import test_tabs { css }
-import server/scenarios { TestClient, kill, start }
+import server/scenarios { TestClient, kill, start, wait }
 import ../share/amount { amount }
 import ../share/recipe { Ingredient }
 import ./account { joined }
@@ -144,5 +144,69 @@ test "a recipe is shown as it was written, and only its author is offered Delete
     own.click("Delete")
     own.click("Delete it")
     expect own.is_visible("The book is empty")
+  })
+}
+
+test "a cook writes a recipe, and is told what's missing without losing it"
+    with scenarios, test_tabs {
+  play(() => {
+    tab = small_camp().0.open_tab("/")
+    tab.click("Write a recipe")
+    tab.type("Name of the dish", "Bantan")
+    tab.type("Riders it feeds", "6")
+    tab.type("Ingredient 1", "salt")
+    tab.click("Add an ingredient")
+    expect tab.is_focused("Ingredient 2")
+    tab.type("Ingredient 2", "flour")
+    tab.type("Vessel 2", "bowl")
+    tab.click("Add it to the book")
+    expect tab.texts(css(".ingredient .field-error")) == ["Say how many."]
+
+    tab.type("Amount 2", "1.5")
+    wait(2s)
+    tab.reload()
+    tab.click("Add it to the book")
+    expect tab.is_visible("As ann wrote it, for 6 riders")
+    expect tab.texts(css(".what")) == ["salt", "flour"]
+    expect tab.texts(css(".how-much")) == ["to taste", "1½ × bowl"]
+  })
+}
+
+test "the author reorders a recipe while the head cook edits it, and both changes stay"
+    with scenarios, test_tabs {
+  play(() => {
+    (ann, head) = small_camp()
+    id = add_recipe(ann, "Rice", 4, ["2 bowl rice", "3 onions", "salt"])
+    tab = ann.open_tab("/recipes/{id}")
+    tab.click("Edit")
+    tab.click("Remove ingredient 2")
+    tab.press_in("Move ingredient 1", "space")
+    tab.press("down")
+    tab.press("space")
+    tab.type("Vessel 2", "No vessel")
+    rename(head, id, "Plain rice")
+    wait(5s)
+    tab.click("Save")  // The first press stops to point out the other change.
+    tab.click("Save")
+    expect tab.texts(css("h1")) == ["Plain rice"]
+    expect tab.texts(css(".what")) == ["salt", "rice"]
+    expect tab.texts(css(".how-much")) == ["to taste", "2"]
+  })
+}
+
+test "another cook can't open the editor, but can write his own version" with scenarios, test_tabs {
+  play(() => {
+    (ann, _) = small_camp()
+    id = add_recipe(ann, "Rice", 4, ["2 bowl rice"])
+    tab = joined("bo").open_tab("/recipes/{id}/edit")
+    expect tab.is_visible("Only a recipe's author or the head cook can change it.")
+    tab.visit("/recipes/{id}")
+    expect not tab.is_visible("Edit")
+    tab.click("Write my own version")
+    tab.type("Amount 1", "3")
+    tab.click("Add it to the book")
+    expect tab.is_visible("As bo wrote it, for 4 riders")
+      and tab.texts(css(".how-much")) == ["3 × bowl"]
+    expect ann.send(Server.recipes.one(id)).details.ingredients[0].amount == amount("2")
   })
 }

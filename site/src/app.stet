@@ -7,6 +7,7 @@ import ./account_screen
 import ./book_screen
 import ./comparisons_screen
 import ./people_screen
+import ./recipe_editors
 import ./recipe_screen
 import ./reset_screens
 import ./sign_in { SignInForm }

@@ -1,4 +1,5 @@
 // The first screen, which lists the recipes.
+import icons { Icon }
 import text_search
 import ../../share/recipe { Course }
 import ../../src/recipes { Summary }
@@ -16,6 +17,7 @@ view BookScreen(edit search: Text = "", edit course: Course? = none) at "/" in S
       <hgroup>
         <h1>"Recipes"</h1><p>"As their cooks wrote them, in the camp's own vessels."</p>
       </hgroup>
+      <a class="button primary" href="/recipes/new"><Icon name={icons.plus}/>"Write a recipe"</a>
     </header>
     if @book.is_empty() {
       <div class="empty">

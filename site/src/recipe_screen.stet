@@ -53,7 +53,9 @@ view RecipeButtons(original: Recipe) {
     }
   }
 
+  <a class="button" href="/recipes/{original.version.id}/adapt">"Write my own version"</a>
   if original.may_change {
+    <a class="button" href="/recipes/{original.version.id}/edit">"Edit"</a>
     <button class="ghost" on.click={await delete()}>"Delete"</button>
   }
 }

@@ -1,0 +1,1 @@
+.editor { max-width: 58rem }
