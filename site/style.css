@@ -35,7 +35,8 @@ h1 { font-size: 2rem }
 
 dialog.roomy { width: 36rem }
 .buttons { --gap: .25rem }
-.equation > span { display: inline-block }
+a.unmarked { color: inherit; text-decoration: none }
+a.unmarked:hover { text-decoration: underline }
 
 .eyebrow { color: var(--ochre); font-size: .75rem; font-weight: 600; letter-spacing: .06em; text-transform: uppercase }
 .filters > input { flex: 0 1 20rem; min-width: 9rem }

@@ -1,6 +1,7 @@
 // What the confirmed comparisons say about each vessel's size.
 import unicode
 import server/backend { User }
+import ../share/line { Count }
 import ../share/vessel { Vessel }
 import ./access
 import ./account
@@ -9,9 +10,6 @@ import ./measure/exact { is_less }
 import ./measure/sizes { Family, Member }
 import ./measure/wording
 import ./state { State }
-
-// So many of another vessel.
-pub data Count { count: Text, vessel: Vessel }
 
 // `holds` is in terms of the vessel before it on the shelf.
 pub data Shelved { key id: Text, vessel: Vessel, holds: Count? }
@@ -45,7 +43,7 @@ fn smallest_first(members: [Member]) -> List<Member> {
 }
 
 fn count_of(db: State, unit: Member, filling: Member) -> Count {
-  Count { count: wording.fraction(filling.size, unit.size), vessel: db.vessel(unit.vessel) }
+  Count { number: wording.fraction(filling.size, unit.size), vessel: db.vessel(unit.vessel) }
 }
 
 // How many of another vessel this one holds, and the comparisons that say so.

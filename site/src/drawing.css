@@ -11,3 +11,4 @@
 .lines { fill: none }
 
 .vessel-name .drawing { display: inline-block; margin-inline-end: .25em; vertical-align: -.4em; stroke-width: 2.4 }
+.count { display: inline-block }

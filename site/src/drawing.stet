@@ -1,4 +1,5 @@
 // Each vessel is drawn in its own shape and color, since that's how cooks know them.
+import ../../share/line { Count }
 import ../../share/vessel { Color, Kind, Vessel }
 
 // These are SVG paths in a square of 64. `lines` are handles and patterns, which aren't filled.
@@ -56,5 +57,12 @@ pub view VesselName(vessel: Vessel) {
   <span class="vessel-name">
     <Drawing kind={vessel.details.kind} color={vessel.details.color}/>
     {vessel.details.name}
+  </span>
+}
+
+pub view Counted(count: Count) {
+  <span class="count">
+    <b>{count.number}</b>
+    if count.vessel is some(vessel) { " × " <VesselName vessel={vessel}/> }
   </span>
 }

@@ -1,16 +1,24 @@
 // How a comparison is written.
+import ../../share/line { Count }
 import ../../src/comparisons { Comparison }
-import ./drawing { VesselName }
+import ./drawing { Counted }
 
 pub view Equation(comparison: Comparison) {
   <span class="equation">
-    <span><b>"{comparison.poured_count}"</b> " × " <VesselName vessel={comparison.poured}/></span>
+    <Counted count={poured(comparison)}/>
     " = "
-    <span><b>"{comparison.filled_count}"</b> " × " <VesselName vessel={comparison.filled}/></span>
+    <Counted count={filled(comparison)}/>
   </span>
 }
 
 pub fn as_text(comparison: Comparison) -> Text {
-  poured: Text = "{comparison.poured_count} × {comparison.poured.details.name}"
-  "{poured} = {comparison.filled_count} × {comparison.filled.details.name}"
+  "{poured(comparison).text()} = {filled(comparison).text()}"
+}
+
+fn poured(comparison: Comparison) -> Count {
+  Count { number: "{comparison.poured_count}", vessel: comparison.poured }
+}
+
+fn filled(comparison: Comparison) -> Count {
+  Count { number: "{comparison.filled_count}", vessel: comparison.filled }
 }

@@ -61,7 +61,7 @@ view Shelf(items: [Shelved], is_in_order: Bool) {
           <strong>{details.name}</strong>
         </a>
         if item.holds is some(holds) {
-          <small class="muted">"{holds.count} × {holds.vessel.details.name}"</small>
+          <small class="muted">{holds.text()}</small>
         }
       </li>
     }

@@ -4,7 +4,7 @@ import router
 import widgets/dialog
 import ../../src/shelf { Equivalent }
 import ../../src/vessels
-import ./drawing { Drawing, VesselName }
+import ./drawing { Counted, Drawing }
 import ./equation { as_text }
 import ./layout { Shell }
 import ./vessel_form { EditVesselDialog }
@@ -58,9 +58,7 @@ view EquivalentRow(equivalent: Equivalent) {
   <li>
     <div>
       <p>
-        <b>{equivalent.holds.count}</b>
-        " × "
-        <a href="/vessels/{equivalent.id}"><VesselName vessel={equivalent.holds.vessel}/></a>
+        <a class="unmarked" href="/vessels/{equivalent.id}"><Counted count={equivalent.holds}/></a>
       </p>
       <small>"Since {equivalent.chain.map(as_text).join(", and ")}"</small>
     </div>

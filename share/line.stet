@@ -1,0 +1,48 @@
+// One ingredient of a recipe that has been rewritten for a trip. Its numbers are ready to show.
+import ./vessel { Vessel }
+
+// So many of a vessel, or else of the ingredient itself, as with onions.
+pub data Count { number: Text, vessel: Vessel? }
+
+pub fn Count.text(self) -> Text {
+  if @vessel is some(vessel) { "{@number} × {vessel.details.name}" } else { @number }
+}
+
+// How far the rounded measures are from the exact amount. A large one would change the dish.
+pub data Difference { is_short: Bool, by: Count, percent: Text, is_large: Bool }
+
+pub fn Difference.text(self) -> Text {
+  "{if @is_short { "short" } else { "over" }} by {@by.text()} ({@percent})"
+}
+
+// `counts` are whole and half measures, to be added together.
+pub data Measured { counts: List<Count>, difference: Difference? }
+
+pub type Quantity =
+  | to_taste
+  | measured(Measured)
+  // It would round to nothing, so this is the exact amount, in the smallest vessel that's packed.
+  | too_little(Count)
+  // No confirmed comparison leads to a packed vessel, so this is in the recipe's own.
+  | unconverted(Count)
+
+// `written` is the original's amount.
+pub data Line { key id: Int, name: Text, is_aside: Bool, written: Count?, quantity: Quantity }
+
+// What's said beside a quantity, both on the screen and when it's copied.
+pub fn Quantity.remark(self) -> Text? {
+  match self {
+    :to_taste => none
+    :measured(measured) => measured.difference.map(difference => difference.text())
+    :too_little(_) => "too little to measure in halves, so judge it by eye"
+    :unconverted(_) => "not packed, and no confirmed comparison leads to anything that is"
+  }
+}
+
+pub fn Quantity.text(self) -> Text {
+  match self {
+    :to_taste => "to taste"
+    :measured(measured) => measured.counts.map(count => count.text()).join(" + ")
+    :too_little(count) | :unconverted(count) => count.text()
+  }
+}
