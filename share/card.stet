@@ -1,0 +1,87 @@
+// A recipe that has been rewritten for a trip, and the plain text to copy it out as.
+import ./line { Line }
+import ./recipe { steps_of }
+import ./vessel { Vessel }
+
+// `count` equal batches in this pot, each of which fills it to `fullness`.
+pub data PotUse { pot: Vessel, count: Text, fullness: Text }
+
+// `best` takes the fewest potfuls, and `others` are the other packed pots.
+pub data PotChoice { best: PotUse, others: List<PotUse> }
+
+pub type Potfuls =
+  | counted(PotChoice)
+  | nothing_in_pot
+  | no_pot
+  // These ingredients' vessels haven't been compared with a packed pot.
+  | unknown(List<Text>)
+
+// `overflows` is true if the exact amounts fit the potfuls, but the rounded ones don't quite.
+pub data Amounts { lines: List<Line>, overflows: Bool }
+
+// `each_potful` is there if the meal takes more than one.
+pub data Card {
+  title: Text,
+  serves: Int,
+  riders: Int,
+  potfuls: Potfuls,
+  whole_meal: Amounts,
+  each_potful: Amounts?,
+  method: Text,
+}
+
+pub const overflow_warning =
+  "Rounded like this it comes to just over the brim, so hold a little back."
+
+pub fn PotUse.text(self) -> Text {
+  "{@count} {if @count == "1" { "potful" } else { "potfuls" }} in {@pot.details.name}"
+}
+
+pub fn Potfuls.headline(self) -> Text {
+  match self {
+    :counted(choice) => choice.best.text()
+    :nothing_in_pot => "No potfuls"
+    :no_pot | :unknown(_) => "Potfuls unknown"
+  }
+}
+
+pub fn Potfuls.detail(self) -> Text {
+  match self {
+    :counted(choice) => {
+      others = choice.others.map(other => " Or {other.text()}.").join("")
+      "{if choice.best.count == "1" { "It's" } else { "Each is" }} {choice.best.fullness} full.{others}"
+    }
+    :nothing_in_pot => "Nothing is measured into a pot."
+    :no_pot => "No pot is packed."
+    :unknown(names) =>
+      "No confirmed comparison leads from the measure of {names.join(", ")} to a packed pot."
+  }
+}
+
+pub fn Card.amounts(self, by_potful: Bool) -> Amounts {
+  if by_potful and @each_potful is some(batch) { batch } else { @whole_meal }
+}
+
+pub fn Card.text(self, by_potful: Bool) -> Text {
+  amounts = @amounts(by_potful)
+  is_split = by_potful and @each_potful is not none
+  var lines: List<Text> = [
+    "{@title}, for {@riders.with_noun("rider", "riders")}",
+    "{@potfuls.headline()}. {@potfuls.detail()}",
+    "",
+    if is_split { "For each potful:" } else { "For the whole meal:" },
+  ]
+
+  for line in amounts.lines { lines.push(line_text(line)) }
+  if amounts.overflows { lines.push(overflow_warning) }
+  steps = steps_of(@method)
+  if not steps.is_empty() { lines.push("") }
+  for at, step in steps { lines.push("{at + 1}. {step}") }
+  lines.join("\n")
+}
+
+fn line_text(line: Line) -> Text {
+  aside = if line.is_aside { " (not in the pot)" } else { "" }
+  remark = line.quantity.remark().map(it => " — {it}") else ""
+  "- {line.name}{aside}: {line.quantity.text()}{remark}"
+}

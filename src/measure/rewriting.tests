@@ -1,0 +1,71 @@
+import ../recipes { written }
+import ./lines { kit_of, usual }
+
+// The recipe is for 4. A pot holds 8 bowls, and a big pot 20.
+fn card_for(ingredients: [Str], riders: Int, packed: [Text]) -> Card {
+  rewrite(written("Soup", 4, ingredients), kit_of(packed, usual), riders)
+}
+
+fn potfuls_for(ingredients: [Str], riders: Int, packed: [Text]) -> Text {
+  potfuls = card_for(ingredients, riders, packed).potfuls
+  "{potfuls.headline()}. {potfuls.detail()}"
+}
+
+test "a pot that's exactly full is one potful, and a drop more is two" {
+  expect potfuls_for(["7 bowl water", "5 ladle milk"], 4, ["pot"])
+    == "1 potful in pot. It's 100% full."
+  expect potfuls_for(["8 bowl water", "¼ spoon salt"], 4, ["pot"])
+    == "2 potfuls in pot. Each is 50% full."
+}
+
+test "only what's measured into the pot counts" {
+  meal: [Str] = ["6 bowl water", "9 bowl dough aside", "1 flask oil aside", "40 onions", "salt"]
+  expect potfuls_for(meal, 4, ["pot", "bowl"]) == "1 potful in pot. It's 75% full."
+  expect potfuls_for(meal[1..], 4, ["pot"]) == "No potfuls. Nothing is measured into a pot."
+}
+
+test "the best pot takes the fewest potfuls, and is the smaller in a tie" {
+  packed: List<Text> = each(["pot", "big-pot"], ["big-pot", "pot"])
+  expect potfuls_for(["4 bowl water"], 4, packed)
+    == "1 potful in pot. It's 50% full. Or 1 potful in big-pot."
+  expect potfuls_for(["4 bowl water"], 25, packed)
+    == "2 potfuls in big-pot. Each is 63% full. Or 4 potfuls in pot."
+}
+
+test "potfuls aren't guessed" {
+  expect potfuls_for(["4 bowl water"], 4, ["bowl"]) == "Potfuls unknown. No pot is packed."
+  expect potfuls_for(["4 bowl water", "1 flask oil"], 4, ["pot", "flask"])
+    == "Potfuls unknown. No confirmed comparison leads from the measure of oil to a packed pot."
+}
+
+test "there's a warning if rounding takes the meal over the brim" {
+  // 3¾ and 4¼ bowls fill the pot, but both round up. So do the halves of 7½ and 8½.
+  meal: [Str] = ["3¾ bowl water", "4¼ bowl milk"]
+  expect card_for(meal, 4, ["pot", "bowl"]).whole_meal.overflows
+  expect not card_for(meal, 4, ["pot", "bowl", "spoon"]).whole_meal.overflows
+  doubled = card_for(meal, 8, ["pot", "bowl"])
+  expect not doubled.whole_meal.overflows and doubled.amounts(true).overflows
+}
+
+test "a card is copied with its differences, for the meal or for each potful" {
+  card = card_for(["5 bowl water", "1 cup curds aside", "1 onions", "salt"], 10, ["pot", "bowl"])
+  expect card.text(false) == """
+    Soup, for 10 riders
+    2 potfuls in pot. Each is 78% full.
+
+    For the whole meal:
+    - water: 1½ × pot + ½ × bowl
+    - curds (not in the pot): 1 × bowl — over by 1/6 × bowl (20%)
+    - onions: 2½
+    - salt: to taste
+
+    1. Boil.
+    2. Serve.
+    """
+  expect card.text(true).lines()[3..7] == [
+    "For each potful:",
+    "- water: 6½ × bowl — over by ¼ × bowl (4%)",
+    "- curds (not in the pot): ½ × bowl — over by 1/12 × bowl (20%)",
+    "- onions: 1½ — over by ¼ (20%)",
+  ]
+}
