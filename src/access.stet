@@ -5,8 +5,9 @@
 // these too, so the page offers only what the server would allow.
 import calls
 import server/backend { Tx, User }
+import server/private_rows
 import ./roles
-import ./state { SavedComparison, SavedRecipe, SavedVessel, State }
+import ./state { SavedComparison, SavedRecipe, SavedTrip, SavedVessel, State }
 
 // Whoever is asking. Only this module can make one, so an export can't ask as someone else.
 pub check Cook { pub readonly id: Text, pub readonly is_head: Bool }
@@ -100,4 +101,21 @@ pub fn recipe_to_change(db: State, cook: Cook, id: Str) -> SavedRecipe {
   }
 
   saved
+}
+
+// ## Trips
+
+// This is the only way to look inside a trip. Deleting a vessel or a recipe can't reach into other
+// cooks' trips, so those that have gone are left out here.
+pub fn own_trip(db: State, cook: Cook, id: Str) -> SavedTrip {
+  claim if succeeds { db.trips.get((cook.id, id))?.owner == cook.id }
+
+  missing = "You have no such trip. It may have been deleted."
+  stored = db.trips.get((cook.id, id)) else fail calls.not_found(missing)
+  trip = stored.read(private_rows.read_as(cook.id)) else fail calls.not_found(missing)
+  SavedTrip {
+    ..trip,
+    packed: trip.packed.filter(vessel => db.vessels.has(vessel)),
+    menu: trip.menu.filter(recipe => db.recipes.has(recipe)),
+  }
 }

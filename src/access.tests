@@ -7,6 +7,7 @@ import ./comparisons { compare, confirm_as, seen }
 import ./main { play }
 import ./people { invited }
 import ./recipes { add_recipe, delete_recipe, rename }
+import ./trips { plan }
 import ./vessels { add_vessel }
 import ./shelf
 
@@ -23,6 +24,8 @@ test "each route keeps users apart" with scenarios {
     :shared("/_calls/recipes/one"),
     :shared_input("/_calls/recipes/update", "vessel"),
     :shared("/_calls/shelf/*"),
+    :shared_input("/_calls/trips/set_on_menu", "recipe"),
+    :shared_input("/_calls/trips/set_packed", "vessel"),
     :shared("/_calls/vessels/add"),
     :shared("/_calls/vessels/list"),
     :shared("/_calls/comparisons/list"),
@@ -48,6 +51,18 @@ test "only a head cook can tell what a cook's email address is" with scenarios {
   })
 }
 
+test "nobody can tell that a cook has planned a trip" with scenarios {
+  set_time_limit(5m)
+  two_worlds.run(play, worlds => {
+    (ann, bo, admin) = (joined("ann"), joined("bo"), signed_in("admin"))
+    _ = worlds.secretly(
+      owner: ann,
+      outsiders: [bo, admin],
+      () => ann.post_call(Server.trips.add("Khövsgöl", 7)),
+    )
+  })
+}
+
 // This is called for each of two users, on one server. If the test can't make an export work, it
 // prints a line to add here, and a release waits for that.
 fn set_up_users(name: Str) -> Customer {
@@ -57,6 +72,7 @@ fn set_up_users(name: Str) -> Customer {
   change_a_vessel(user, name)
   compare_vessels(user, admin, name)
   change_a_recipe(user, name)
+  plan_a_trip(user, name)
   Customer {
     people: [user],
     staff: [copy admin],
@@ -89,4 +105,12 @@ fn change_a_recipe(user: TestClient, name: Str) {
   id = add_recipe(user, "Tea", 2, ["1 {name}-cup milk"])
   rename(user, id, "Milk tea")
   delete_recipe(user, id)
+}
+
+fn plan_a_trip(user: TestClient, name: Str) {
+  _ = user.send(Server.trips.add("{name}'s trek", 6))
+  id = plan(user, 6, ["{name}-cup"])
+  user.send(Server.trips.set_on_menu(add_recipe(user, "{name}'s soup", 2, ["salt"]), id, true))
+  _ = user.send(Server.trips.rename(id, Edit.of("Orkhon", "Terelj")))
+  user.send(Server.trips.delete(Seen.of(user.send(Server.trips.one(id)))))
 }

@@ -9,6 +9,7 @@ import ./recipes
 import ./reset
 import ./shelf
 import ./state { database }
+import ./trips
 import ./vessels
 
 // To keep one user from filling the server, add `calls_per_tenant` (`stet doc OVERLOAD`).
@@ -24,6 +25,7 @@ pub fn add(edit router: backend.Router) {
   comparisons.add_routes(edit router)
   recipes.add_routes(edit router)
   shelf.add_routes(edit router)
+  trips.add_routes(edit router)
   vessels.add_routes(edit router)
   people.add_routes(edit router)
   reset.add_routes(edit router)

@@ -96,3 +96,17 @@ pub fn recipe_vessels_exist(before: State, after: State) -> Bool {
     },
   )
 }
+
+// ## Trips
+
+pub fn trips_are_own(before: State, after: State, tx: Tx) -> Bool {
+  after.trips.all_changes(before.trips, (key, _, new_row) => {
+    key.0 == tx.user_id and (new_row is none or new_row?.owner == tx.user_id)
+  })
+}
+
+// Viewing a recipe is a query, which can't change anything at all.
+pub fn trips_leave_recipes_alone(before: State, after: State) -> Bool {
+  after.trips.all_changes(before.trips, (_, _, _) => false)
+    or after.recipes.all_changes(before.recipes, (_, _, _) => false)
+}

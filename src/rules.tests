@@ -1,11 +1,12 @@
 // These tests break each rule on purpose. The mutations never do, so nothing else would notice if a
 // rule were weakened or removed.
+import server/private_rows { Private }
 import server/saved_state
 import ../share/vessel { VesselDetails }
 import ./measure/sizes { figures }
 import ./recipes { written }
 import ./roles { Role }
-import ./state { SavedComparison, SavedRecipe, SavedVessel, Status }
+import ./state { SavedComparison, SavedRecipe, SavedTrip, SavedVessel, Status }
 
 fn vessel_of(added_by: Str) -> SavedVessel {
   SavedVessel { details: VesselDetails { name: "Bowl", kind: :bowl, color: :blue }, added_by }
@@ -30,6 +31,10 @@ fn recipe(line: Str, author_id: Str = "ann") -> SavedRecipe {
   }
 }
 
+fn trip(owner: Str, riders: Int) -> Private<SavedTrip> {
+  Private(owner, SavedTrip { name: "Orkhon", riders })
+}
+
 // Everything here is Ann's.
 fn camp() -> State {
   var db = State {}
@@ -37,6 +42,7 @@ fn camp() -> State {
   db.comparisons.insert("sure", comparison("5 ladle = 1 bowl", :confirmed))
   db.comparisons.insert("unsure", comparison("2 ladle = 1 bowl", :waiting))
   db.recipes.insert("tea", recipe("2 cup milk"))
+  db.trips.insert(("ann", "trek"), trip("ann", 4))
   db
 }
 
@@ -119,4 +125,18 @@ test "a recipe stays in its author's name, and in vessels that exist" {
   expect allowed_for(db => db.recipes.put("new", recipe("salt", author_id: "bo"))) == ["bo"]
   expect allowed_for(db => db.recipes.put("tea", recipe("salt", author_id: "head"))).is_empty()
   expect allowed_for(db => db.recipes.put("tea", recipe("1 vat milk"))).is_empty()
+}
+
+test "only its own cook changes a trip" {
+  id = each("trek", "new")
+  expect allowed_for(db => db.trips.put(("ann", id), trip("ann", 9))) == ["ann"]
+  expect allowed_for(db => db.trips.remove(("ann", "trek"))) == ["ann"]
+  expect allowed_for(db => db.trips.put(("ann", "trek"), trip("bo", 4))).is_empty()
+}
+
+test "planning a trip alters no recipe" {
+  expect not is_allowed("ann", db => {
+    db.trips.put(("ann", "trek"), trip("ann", 9))
+    db.recipes.put("tea", recipe("9 cup milk"))
+  })
 }

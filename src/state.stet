@@ -1,10 +1,11 @@
 // What the server saves, and the rules that it follows. Rows are held in memory, and each change is
 // synced to a log on disk before the reply is sent.
 import server/members
+import server/private_rows { Private }
 import server/saved_state
 import server/store
 import ../share/figures { Figures }
-import ../share/recipe { RecipeDetails }
+import ../share/recipe { RecipeDetails, Riders, Title }
 import ../share/vessel { Remark, Vessel, VesselDetails }
 import ./measure/sizes { Link }
 import ./roles { Role }
@@ -54,7 +55,10 @@ pub RecipeIndexes is store.Indexes<Text, SavedRecipe> {
   }
 }
 
-// Each table is keyed by id.
+// `packed` has the ids of vessels, and `menu` of recipes.
+pub data SavedTrip { name: Title, riders: Riders, packed: List<Text> = [], menu: List<Text> = [] }
+
+// Each table is keyed by id, and the trips by their cook's id and then their own.
 pub type State {
   // Show these to other cooks, and not email addresses.
   pub names: store.Table<Text, UserName> = store.Table(),
@@ -62,6 +66,7 @@ pub type State {
   pub comparisons: store.Table<Text, SavedComparison, store.InMemory, ComparisonIndexes> =
     store.Table(),
   pub recipes: store.Table<Text, SavedRecipe, store.InMemory, RecipeIndexes> = store.Table(),
+  pub trips: store.Table<(Text, Text), Private<SavedTrip>> = store.Table(),
 }
 
 pub State is store.Tables
@@ -114,7 +119,7 @@ pub State is saved_state.Stored {
   // This runs after every change. If a rule is broken, nothing is saved.
   fn rules(before: State, after: State, edit tx: saved_state.Tx) {
     // A new table won't compile until it's listed here, which is the time to give it a rule.
-    State { names: _, vessels: _, comparisons: _, recipes: _ } = after
+    State { names: _, vessels: _, comparisons: _, recipes: _, trips: _ } = after
 
     tx.guard_rule(
       "only a head cook can set someone else's name",
@@ -147,6 +152,11 @@ pub State is saved_state.Stored {
     tx.guard_rule(
       "a recipe stays in its author's name",
       rules.recipes_keep_authors(before, after, tx),
+    )
+    tx.guard_rule("only its own cook changes a trip", rules.trips_are_own(before, after, tx))
+    tx.guard_rule(
+      "planning a trip alters no recipe",
+      rules.trips_leave_recipes_alone(before, after),
     )
   }
 

@@ -1,0 +1,115 @@
+// A cook's own trips. Each has its riders, the vessels that she's packing, and a menu.
+import calls { Edit, Seen }
+import server/backend { Tx, User }
+import server/private_rows { Private }
+import ../share/recipe { Riders, Title }
+import ../share/vessel { Vessel }
+import ./access
+import ./state { SavedTrip, State }
+
+// These bound the work of rewriting a menu, which grows with the square of what's packed.
+const max_packed = 20
+const max_on_menu = 30
+const max_trips = 100
+
+pub data Trip { key id: Text, name: Title, riders: Riders, packed: List<Vessel>, menu: List<Text> }
+
+// The newest comes first.
+export query mine(user: User, db: State) -> List<Trip> {
+  ids = db.trips.all().under(user.id).reversed().keys()
+  ids.map(key => shown(db, key.1, access.own_trip(db, access.reader(user), key.1)))
+}
+
+export query one(user: User, db: State, id: Text) -> Trip {
+  shown(db, id, access.own_trip(db, access.reader(user), id))
+}
+
+fn shown(db: State, id: Str, saved: SavedTrip) -> Trip {
+  Trip {
+    id,
+    name: saved.name,
+    riders: saved.riders,
+    packed: saved.packed.map(it => db.vessel(it)),
+    menu: saved.menu,
+  }
+}
+
+export mutation add(_user: User, edit db: State, edit tx: Tx, name: Title, riders: Riders) -> Text {
+  if db.trips.count_under(tx.user_id) >= max_trips {
+    fail calls.invalid("You have {max_trips} trips. Delete an old one first.")
+  }
+
+  id = tx.new_id()
+  save(edit db, tx, id, SavedTrip { name, riders })
+  id
+}
+
+export mutation rename(
+  _user: User,
+  edit db: State,
+  edit tx: Tx,
+  id: Text,
+  change: Edit<Title>,
+) -> Title {
+  trip = access.own_trip(db, access.writer(tx), id)
+  name = change.over(trip.name)
+  save(edit db, tx, id, SavedTrip { ..trip, name })
+  name
+}
+
+export mutation set_riders(_user: User, edit db: State, edit tx: Tx, id: Text, riders: Riders) {
+  trip = access.own_trip(db, access.writer(tx), id)
+  save(edit db, tx, id, SavedTrip { ..trip, riders })
+}
+
+// A tick sends only its own vessel, so that ticks from two devices don't undo each other.
+export mutation set_packed(
+  _user: User,
+  edit db: State,
+  edit tx: Tx,
+  vessel: Text,
+  id: Text,
+  is_packed: Bool,
+) {
+  trip = access.own_trip(db, access.writer(tx), id)
+  if is_packed { _ = access.vessel(db, vessel) }
+  packed = ticked(trip.packed, vessel, is_packed)
+  if packed.size > max_packed {
+    fail calls.invalid("A trip can have up to {max_packed} vessels.")
+  }
+
+  save(edit db, tx, id, SavedTrip { ..trip, packed })
+}
+
+export mutation set_on_menu(
+  _user: User,
+  edit db: State,
+  edit tx: Tx,
+  recipe: Text,
+  id: Text,
+  is_on_menu: Bool,
+) {
+  trip = access.own_trip(db, access.writer(tx), id)
+  if is_on_menu { _ = access.recipe(db, recipe) }
+  menu = ticked(trip.menu, recipe, is_on_menu)
+  if menu.size > max_on_menu {
+    fail calls.invalid("A menu can have up to {max_on_menu} recipes.")
+  }
+
+  save(edit db, tx, id, SavedTrip { ..trip, menu })
+}
+
+export mutation delete(_user: User, edit db: State, edit tx: Tx, seen: Seen<Trip>) {
+  id = seen.value.id
+  seen.check_unchanged(shown(db, id, access.own_trip(db, access.writer(tx), id)))
+  db.trips.remove((tx.user_id, id))
+}
+
+fn ticked(ids: [Text], id: Str, is_ticked: Bool) -> List<Text> {
+  if is_ticked and not ids.has(id) { return ids + [Text(id)] }
+  ids.filter(other => is_ticked or other != id)
+}
+
+fn save(edit db: State, tx: Tx, id: Str, trip: SavedTrip) {
+  db.trips.put((tx.user_id, id), Private(tx.user_id, trip))
+}

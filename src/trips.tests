@@ -1,0 +1,82 @@
+import tasks
+import server/scenarios { TestClient, power_loss, start }
+import ./account { joined }
+import ./comparisons { small_camp }
+import ./main { play }
+import ./recipes { add_recipe, delete_recipe }
+import ./vessels { add_vessel, vessel_id }
+import ./shelf
+
+// Plans a trip with the vessels that have these names.
+pub fn plan(cook: TestClient, riders: Int, packed: [Str]) -> Text {
+  id = cook.send(Server.trips.add("Orkhon", riders))
+  for name in packed {
+    cook.send(Server.trips.set_packed(vessel_id(cook, name), id, true))
+  }
+
+  id
+}
+
+fn packed_names(cook: TestClient, id: Str) -> List<Text> {
+  cook.send(Server.trips.one(id)).packed.map(it => Text(it.details.name)).sorted()
+}
+
+test "nobody else can see or change a trip, not even the head cook" with scenarios {
+  play(() => {
+    (ann, head) = small_camp()
+    id = plan(ann, 6, ["bowl"])
+    (trip, pot) = (ann.send(Server.trips.one(id)), vessel_id(ann, "pot"))
+    for other in [joined("bo"), head] {
+      expect other.send(Server.trips.mine()).is_empty()
+      expect other.send(Server.trips.one(id)) fails e and e.kind is :not_found
+      expect other.send(Server.trips.set_riders(id, 2)) fails e and e.kind is :not_found
+      expect other.send(Server.trips.set_packed(pot, id, true)) fails e and e.kind is :not_found
+      expect other.send(Server.trips.delete(Seen.of(trip))) fails e and e.kind is :not_found
+    }
+
+    expect ann.send(Server.trips.mine()) == [trip]
+  })
+}
+
+test "ticks that arrive together, or twice, all count once and outlast a power cut" with scenarios {
+  play(() => {
+    (ann, _) = small_camp()
+    id = plan(ann, 6, ["ladle"])
+    ticks = [("bowl", true), ("pot", true), ("bowl", true), ("ladle", false)]
+    _ = tasks.map_index(
+      4,
+      i => ann.send(Server.trips.set_packed(vessel_id(ann, ticks[i].0), id, ticks[i].1)),
+    )
+    power_loss()
+    start([])
+    expect packed_names(ann, id) == ["bowl", "pot"]
+  })
+}
+
+test "a vessel or a recipe that's deleted leaves the trips that had it" with scenarios {
+  play(() => {
+    ((ann, _), bo) = (small_camp(), joined("bo"))
+    (id, tea) = (plan(bo, 6, ["bowl", "pot"]), add_recipe(ann, "Tea", 2, ["tea"]))
+    bo.send(Server.trips.set_on_menu(tea, id, true))
+    pot = ann.send(Server.shelf.profile(vessel_id(ann, "pot"))).vessel
+    ann.send(Server.vessels.delete(Seen.of(pot)))
+    delete_recipe(ann, tea)
+    expect packed_names(bo, id) == ["bowl"] and bo.send(Server.trips.one(id)).menu.is_empty()
+    expect bo.send(Server.trips.set_packed(pot.id, id, true)) fails e
+      and e.message == "That vessel has been deleted."
+    expect bo.send(Server.trips.set_on_menu(tea, id, true)) fails e
+      and e.message == "That recipe has been deleted."
+  })
+}
+
+test "a trip takes 20 vessels and 30 recipes, and no more" with scenarios {
+  play(() => {
+    ann = joined("ann")
+    id = plan(ann, 6, [])
+    for n in 1..=31 {
+      (cup, tea) = (add_vessel(ann, "Cup {n}", :cup), add_recipe(ann, "Tea", 2, ["tea"]))
+      expect (ann.send(Server.trips.set_packed(cup, id, true)) fails _) == (n > 20)
+      expect (ann.send(Server.trips.set_on_menu(tea, id, true)) fails _) == (n > 30)
+    }
+  })
+}
