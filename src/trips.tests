@@ -1,5 +1,6 @@
 import tasks
-import server/scenarios { TestClient, power_loss, start }
+import test_tabs { css }
+import server/scenarios { TestClient, power_loss, start, wait }
 import ./account { joined }
 import ./comparisons { small_camp }
 import ./main { play }
@@ -78,5 +79,53 @@ test "a trip takes 20 vessels and 30 recipes, and no more" with scenarios {
       expect (ann.send(Server.trips.set_packed(cup, id, true)) fails _) == (n > 20)
       expect (ann.send(Server.trips.set_on_menu(tea, id, true)) fails _) == (n > 30)
     }
+  })
+}
+
+// ## Through the page
+
+test "a cook plans a trip, packs for it, renames it and deletes it" with scenarios, test_tabs {
+  play(() => {
+    tab = small_camp().0.open_tab("/trips")
+    tab.type("Where to", "Orkhon")
+    tab.type("Riders", "6")
+    tab.click("Start packing")
+    for step in ["bowl", "pot", "ladle", "pot", "One more rider"] { tab.click(step) }
+    tab.click("Rename")
+    tab.type("Where to", "Terelj")
+    tab.click("Save")
+    tab.click("My trips")
+    expect tab.texts(css(".tile p")) == ["7 riders", "2 vessels packed, 0 recipes on the menu"]
+
+    tab.click("Terelj")
+    expect tab.is_checked("bowl") and tab.is_checked("ladle") and not tab.is_checked("pot")
+    tab.click("Delete")
+    tab.click("Delete it")
+    expect tab.address() == "/trips" and tab.count(css(".tile")) == 0
+  })
+}
+
+test "a number of riders that makes no sense is explained, and isn't saved"
+    with scenarios, test_tabs {
+  play(() => {
+    ann = joined("ann")
+    id = plan(ann, 6, [])
+    tab = ann.open_tab("/trips/{id}")
+    tab.type("Riders", each("0", "201", "2.5", ""))
+    tab.press("enter")
+    expect tab.is_visible("Enter a number of riders from 1 to 200.")
+    expect ann.send(Server.trips.one(id)).riders == 6
+  })
+}
+
+test "a tick shows at once, and goes back if it can't be saved" with scenarios, test_tabs {
+  play(() => {
+    (ann, _) = small_camp()
+    tab = ann.open_tab("/trips/{plan(ann, 6, [])}")
+    tab.set_network(:offline)
+    tab.click("bowl")
+    expect tab.is_checked("bowl")
+    wait(1m)
+    expect not tab.is_checked("bowl")
   })
 }

@@ -11,6 +11,8 @@ import ./recipe_editors
 import ./recipe_screen
 import ./reset_screens
 import ./sign_in { SignInForm }
+import ./trip_screen
+import ./trips_screen
 import ./vessel_screen
 import ./shelf_screen
 

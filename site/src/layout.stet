@@ -40,6 +40,7 @@ pub view Shell(children: view()) in Layout {
       <a class="brand" href="/"><Icon name={icons.cooking_pot}/>"Ladles, Bowls and Pots"</a>
       <nav>
         <Section path="recipes" icon={icons.book_open}>"Recipes"</Section>
+        <Section path="trips" icon={icons.tent}>"My trips"</Section>
         <Section path="vessels" icon={icons.soup}>"Vessels"</Section>
         <Section path="comparisons" icon={icons.scale}>
           "Comparisons"
