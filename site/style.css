@@ -53,12 +53,19 @@ a.unmarked:hover { text-decoration: underline }
 .drawings { display: flex; flex-wrap: wrap; justify-content: end; --drawing-size: 1.875rem }
 
 /* A recipe's ingredients and steps, whether it's the original or is rewritten */
+.recipe { --gap: .75rem; break-inside: avoid }
+.recipe h2 { font-family: var(--font-heading); font-size: 1.375rem; overflow-wrap: anywhere }
 .lines { padding: 0; list-style: none }
 .lines > li { display: grid; grid-template-columns: minmax(0, 2fr) minmax(0, 3fr); gap: 0 1rem; align-items: baseline; padding: .5rem 0; border-top: 1px solid var(--border); overflow-wrap: anywhere }
 .lines b { font-size: 1.125em }
 .steps { display: grid; gap: .375rem; padding-inline-start: 1.5rem; overflow-wrap: anywhere }
 .steps:empty { display: none }
 .steps ::marker { color: var(--ochre); font-weight: 600 }
+
+@media print {
+  .no-print, .shell > header { display: none }
+  body, .shell, .card { background: none }
+}
 
 /* Signing in */
 .sign-in { width: 100%; max-width: 24rem; margin-inline: auto }

@@ -28,6 +28,7 @@ test "each route keeps users apart" with scenarios {
     :shared_input("/_calls/trips/set_packed", "vessel"),
     :shared("/_calls/vessels/add"),
     :shared("/_calls/vessels/list"),
+    :shared_reply("/_calls/cards/book"),
     :shared("/_calls/comparisons/list"),
     :shared("/_calls/comparisons/record"),
     :shared("/_calls/comparisons/waiting_count"),

@@ -3,6 +3,7 @@ import server/backend
 import server/http
 import ./account
 import ./account_mail
+import ./cards
 import ./comparisons
 import ./people
 import ./recipes
@@ -22,6 +23,7 @@ pub fn config() -> http.Config {
 // A file's add_routes serves its queries and mutations.
 pub fn add(edit router: backend.Router) {
   account.add_routes(edit router)
+  cards.add_routes(edit router)
   comparisons.add_routes(edit router)
   recipes.add_routes(edit router)
   shelf.add_routes(edit router)

@@ -9,5 +9,3 @@
 .tick:hover { background: var(--secondary) }
 .tick:has(:checked) { background: var(--selected) }
 .tick:not(:has(:checked)) > :global(svg) { opacity: .45 }
-
-@media print { aside { display: none } }

@@ -7,7 +7,7 @@ import ../../src/trips { Trip }
 import ./drawing { Drawing }
 
 pub view KitPanel(trip: Trip, vessels: [Vessel]) {
-  <aside class="card stack" aria-label="Your kit">
+  <aside class="card stack no-print" aria-label="Your kit">
     <RiderCount trip={trip}/>
     <fieldset>
       <legend>"Vessels you're packing"</legend>

@@ -3,20 +3,45 @@ import calls
 import editing { Draft }
 import router
 import widgets/dialog
+import widgets/tabs
 import ../../src/trips { Trip }
 import ../../src/vessels
 import ./kit_panel { KitPanel }
 import ./layout { Field, Shell }
+import ./trip_cards { BookCards, MenuCards }
 
-view TripScreen(id: Text) at "/trips/{id}" in Shell {
+type Part = book | menu
+
+view TripScreen(id: Text, edit show: Part = :book) at "/trips/{id}" in Shell {
   live trip = await Server.trips.one(id)
   live shelf = await Server.vessels.list()
+  var by_potful = false
 
   <title>{@trip.name}</title>
   <main class="flow">
     <TripHeader trip={@trip}/>
     <div class="trip">
       <KitPanel trip={@trip} vessels={@shelf}/>
+      <div>
+        <tabs.Tabs
+          id="cards"
+          class="no-print"
+          aria-label="Recipes"
+          items={Part.all}
+          selected={@show}
+          on.select={@show = value}
+        >
+          view label(part) {
+            if part is :book { "Whole book" } else { "Menu ({@trip.menu.size})" }
+          }
+        </tabs.Tabs>
+        <tabs.Panel id="cards" class="stack">
+          match @show {
+            :book => <BookCards trip={@trip} by_potful={edit @by_potful}/>
+            :menu => <MenuCards trip={@trip} by_potful={edit @by_potful}/>
+          }
+        </tabs.Panel>
+      </div>
     </div>
   </main>
 }
@@ -40,8 +65,8 @@ view TripHeader(trip: Trip) {
 
   <header>
     <h1>{trip.name}</h1>
-    <button class="ghost" on.click={@is_renaming = true}>"Rename"</button>
-    <button class="ghost" on.click={await delete()}>"Delete"</button>
+    <button class="ghost no-print" on.click={@is_renaming = true}>"Rename"</button>
+    <button class="ghost no-print" on.click={await delete()}>"Delete"</button>
   </header>
   if @is_renaming {
     <RenameDialog trip={trip} on.close={@is_renaming = false}/>

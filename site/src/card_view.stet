@@ -1,0 +1,97 @@
+// A recipe as it's rewritten for a trip.
+import icons { Icon }
+import widgets/toasts
+import ../../share/card { Card, overflow_warning, Potfuls }
+import ../../share/line { Line, Quantity }
+import ./drawing { Counted, Drawing }
+
+pub view CardBody(card: Card, by_potful: Bool) {
+  live amounts = card.amounts(by_potful)
+
+  <PotfulsNote potfuls={card.potfuls}/>
+  <p class="eyebrow">
+    if by_potful and card.each_potful is not none {
+      "For each potful"
+    } else {
+      "For {card.riders.with_noun("rider", "riders")}"
+    }
+  </p>
+  <ul class="lines rewritten">
+    for line in @amounts.lines { <LineRow line={line} serves={card.serves}/> }
+  </ul>
+  if @amounts.overflows { <p class="alert warning">{overflow_warning}</p> }
+}
+
+view PotfulsNote(potfuls: Potfuls) {
+  <div class="potfuls" class.unknown={potfuls is :no_pot | :unknown(_)}>
+    if potfuls is :counted(choice) {
+      <span class="pots">
+        for _ in 0..min(choice.best.count.to_int() else 1, 5) {
+          <Drawing kind={:pot} color={choice.best.pot.details.color}/>
+        }
+      </span>
+    }
+    <div><strong>{potfuls.headline()}</strong><small>{potfuls.detail()}</small></div>
+  </div>
+}
+
+view LineRow(line: Line, serves: Int) {
+  <li>
+    <div>
+      <span class="what">
+        {line.name} if line.is_aside { <small class="muted">" (not in the pot)"</small> }
+      </span>
+      if line.written is some(written) {
+        <small class="muted written">"Written as {written.text()} for {serves}"</small>
+      }
+    </div>
+    <div>
+      <span class="how-much" class.muted={line.quantity is :unconverted(_)}>
+        match line.quantity {
+          :to_taste => "to taste"
+          :measured(measured) => {
+            for at, count in measured.counts key at {
+              if at > 0 { " + " }
+              <Counted count={count}/>
+            }
+          }
+          :too_little(count) | :unconverted(count) => <Counted count={count}/>
+        }
+      </span>
+      if line.quantity.remark() is some(remark) {
+        <small class="remark {tone_of(line.quantity)}">{remark}</small>
+      }
+    </div>
+  </li>
+}
+
+fn tone_of(quantity: Quantity) -> Literal {
+  match quantity {
+    :unconverted(_) => "danger"
+    :measured(measured) if measured.difference?.is_large != true => "slight"
+    else => "warning"
+  }
+}
+
+pub view CopyButton(text: Str, children: view(), ...button) {
+  <button
+    on.click={
+      if await Clipboard.write(text) {
+        toasts.show("Copied.", kind: :success)
+      } else {
+        toasts.show("This browser wouldn't copy it. Select the text instead.", kind: :error)
+      }
+    }
+    ...
+  >
+    <Icon name={icons.clipboard_copy}/>
+    children()
+  </button>
+}
+
+pub view PotfulSwitch(edit by_potful: Bool) {
+  <label class="no-print">
+    <input type="checkbox" role="switch" checked={edit @by_potful}/>
+    "Amounts for each potful"
+  </label>
+}

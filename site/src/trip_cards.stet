@@ -1,0 +1,89 @@
+// The two lists of cards on a trip's screen, which are the whole book and the trip's menu.
+import icons { Icon }
+import extra/data_table/pagination { Pagination }
+import ../../src/cards { RecipeCard }
+import ../../src/trips { Trip }
+import ./card_view { CardBody, CopyButton, PotfulSwitch }
+import ./recipe_screen { Steps }
+
+pub view BookCards(trip: Trip, edit by_potful: Bool) {
+  var search = ""
+  var page = 1
+  live found = Server.cards.book(trip.id, @search, @page)
+
+  <div class="row filters no-print">
+    <input
+      type="search"
+      aria-label="Search"
+      placeholder="Find a dish"
+      value={edit @search}
+      on.input={@page = 1}
+    />
+    <PotfulSwitch by_potful={edit @by_potful}/>
+  </div>
+
+  shown = @found else return
+
+  if shown.cards.is_empty() {
+    <p class="empty">
+      if @search.is_blank() { "The book has no recipes yet." } else { "No recipe matches that." }
+    </p>
+  }
+  for item in shown.cards {
+    <TripCard trip={trip} item={item} by_potful={@by_potful} has_steps={false}/>
+  }
+  if shown.page_count > 1 {
+    <Pagination page={shown.number} page_count={shown.page_count} on.change={@page = value}/>
+  }
+}
+
+pub view MenuCards(trip: Trip, edit by_potful: Bool) {
+  live menu = Server.cards.menu(trip.id)
+
+  items = @menu else return
+
+  if items.is_empty() {
+    <p class="empty">
+      "Tick “On the menu” on the recipes that you'll cook, and copy or print them together here."
+    </p>
+  } else {
+    <div class="row no-print">
+      <PotfulSwitch by_potful={edit @by_potful}/>
+      <button class="end" on.click={Window.print()}><Icon name={icons.printer}/>"Print"</button>
+      <CopyButton class="primary" text={items.map(it => it.card.text(@by_potful)).join("\n\n\n")}>
+        "Copy the menu"
+      </CopyButton>
+    </div>
+  }
+  for item in items {
+    <TripCard trip={trip} item={item} by_potful={@by_potful} has_steps={true}/>
+  }
+}
+
+view TripCard(trip: Trip, item: RecipeCard, by_potful: Bool, has_steps: Bool) {
+  live title = item.card.title
+  live is_on_menu =
+    Server.trips.set_on_menu.pending_for(item.id)?.is_on_menu else trip.menu.has(item.id)
+
+  <article class="card stack recipe">
+    <div class="row">
+      <h2><a class="unmarked" href="/recipes/{item.id}?trip={trip.id}">{@title}</a></h2>
+      <div class="row end no-print">
+        <label>
+          <input
+            type="checkbox"
+            aria-label="{@title} is on the menu"
+            checked={@is_on_menu}
+            on.change={Server.trips.set_on_menu(item.id, trip.id, checked)}
+          />
+          "On the menu"
+        </label>
+        <CopyButton class="small" aria-label="Copy {@title}" text={item.card.text(by_potful)}>
+          "Copy"
+        </CopyButton>
+      </div>
+    </div>
+    <CardBody card={item.card} by_potful={by_potful}/>
+    if has_steps { <Steps method={item.card.method}/> }
+  </article>
+}

@@ -1,0 +1,95 @@
+import test_tabs { BrowserTab, css }
+import server/scenarios { TestClient, becomes_true }
+import ./account { joined }
+import ./comparisons { compare, confirm_as, seen, small_camp }
+import ./main { play }
+import ./recipes { add_recipe }
+import ./trips { plan }
+
+// In Ann's camp 5 ladles fill a bowl and 8 bowls a pot. Returns her, and her soup's id.
+fn soup_camp() -> (TestClient, Text) {
+  (ann, head) = small_camp()
+  for text in ["5 ladle = 1 bowl", "8 bowl = 1 pot"] { confirm_as(head, compare(ann, text)) }
+  soup = add_recipe(ann, "Soup", 4, ["5 bowl water", "3 ladle flour", "1 onions", "salt"])
+  (ann, soup)
+}
+
+fn amounts(tab: BrowserTab) -> List<Text> { tab.texts(css(".rewritten .how-much")) }
+
+fn remarks(tab: BrowserTab) -> List<Text> { tab.texts(css(".remark")) }
+
+test "ticks and riders rewrite the recipe, and the original stays as it was"
+    with scenarios, test_tabs {
+  play(() => {
+    (ann, soup) = soup_camp()
+    original = ann.send(Server.recipes.one(soup))
+    tab = ann.open_tab("/trips/{plan(ann, 6, ["ladle"])}")
+    expect amounts(tab) == ["37½ × ladle", "4½ × ladle", "1½", "to taste"]
+      and remarks(tab).is_empty()
+    expect tab.is_visible("No pot is packed.") and tab.is_visible("Written as 5 × bowl for 4")
+
+    // For 7 it's 8¾ bowls of water and 1.05 of flour, which is 9.8 of the 16 in two potfuls.
+    for step in ["ladle", "bowl", "pot", "One more rider"] { tab.click(step) }
+    expect amounts(tab) == ["9 × bowl", "1 × bowl", "2", "to taste"]
+    expect remarks(tab) == ["over by ¼ × bowl (3%)", "short by 1/20 × bowl (5%)", "over by ¼ (14%)"]
+    expect tab.texts(css(".remark.warning")) == ["over by ¼ (14%)"]
+    expect tab.is_visible("2 potfuls in pot") and tab.is_visible("Each is 61% full.")
+    expect tab.count(css(".pots svg")) == 2
+
+    tab.click("Amounts for each potful")
+    expect amounts(tab) == ["4½ × bowl", "½ × bowl", "1", "to taste"]
+      and tab.is_visible("For each potful")
+    expect ann.send(Server.recipes.one(soup)) == original
+  })
+}
+
+test "a comparison is used only while it's confirmed, and an open card follows that"
+    with scenarios, test_tabs {
+  play(() => {
+    (ann, head) = small_camp()
+    _ = add_recipe(ann, "Rice", 4, ["2 bowl rice"])
+    id = compare(ann, "5 ladle = 1 bowl")
+    tab = ann.open_tab("/trips/{plan(ann, 6, ["ladle"])}")
+    expect amounts(tab) == ["3 × bowl"] and tab.has_text(css(".remark.danger"), "not packed")
+
+    confirm_as(head, id)
+    expect becomes_true(5s, () => amounts(tab) == ["15 × ladle"])
+    head.send(Server.comparisons.set_aside(seen(head, id)))
+    expect becomes_true(5s, () => amounts(tab) == ["3 × bowl"])
+  })
+}
+
+test "the menu has just the recipes that were ticked, and is copied whole"
+    with scenarios, test_tabs {
+  play(() => {
+    (ann, _) = soup_camp()
+    _ = (add_recipe(ann, "Tea", 2, ["1 ladle milk"]), add_recipe(ann, "Bread", 2, ["flour"]))
+    tab = ann.open_tab("/trips/{plan(ann, 4, ["ladle", "bowl", "pot"])}")
+    for step in ["Tea is on the menu", "Soup is on the menu", "Menu (2)"] { tab.click(step) }
+    expect tab.texts(css(".recipe h2")) == ["Tea", "Soup"]
+    tab.click("Copy the menu")
+    copied = tab.copied() else ""
+    expect copied.lines().filter(it => it.contains("for 4") or it.contains("×")) == [
+      "Tea, for 4 riders", "- milk: 2 × ladle", "Soup, for 4 riders", "- water: 5 × bowl",
+      "- flour: 3 × ladle",
+    ]
+  })
+}
+
+test "the book is rewritten a page at a time, and can be searched" with scenarios, test_tabs {
+  play(() => {
+    ann = joined("ann")
+    id = plan(ann, 4, [])
+    tab = ann.open_tab("/trips/{id}")
+    expect tab.is_visible("The book has no recipes yet.")
+    for n in 10..=21 { _ = add_recipe(ann, "Dish {n}", 2, ["salt"]) }
+    tab.reload()
+    expect tab.count(css(".recipe")) == 10
+    tab.click(css("nav button", text: "2"))
+    expect tab.texts(css(".recipe h2")) == ["Dish 20", "Dish 21"]
+    tab.type("Search", "dish 13")
+    expect tab.texts(css(".recipe h2")) == ["Dish 13"]
+    expect ann.send(Server.cards.book(id, "", Int.max_value())).number == 2
+    expect joined("bo").send(Server.cards.menu(id)) fails e and e.kind is :not_found
+  })
+}
