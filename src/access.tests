@@ -29,6 +29,7 @@ test "each route keeps users apart" with scenarios {
     :shared("/_calls/vessels/add"),
     :shared("/_calls/vessels/list"),
     :shared_reply("/_calls/cards/book"),
+    :shared_input("/_calls/cards/one", "recipe"),
     :shared("/_calls/comparisons/list"),
     :shared("/_calls/comparisons/record"),
     :shared("/_calls/comparisons/waiting_count"),

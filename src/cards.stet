@@ -33,6 +33,11 @@ export query menu(user: User, db: State, trip_id: Text) -> List<RecipeCard> {
   rewrite(db, trip, trip.menu.map(id => (id, access.recipe(db, id))))
 }
 
+export query one(user: User, db: State, trip_id: Text, recipe: Text) -> Card {
+  trip = access.own_trip(db, access.reader(user), trip_id)
+  rewrite(db, trip, [(recipe, access.recipe(db, recipe))])[0].card
+}
+
 fn rewrite(db: State, trip: SavedTrip, rows: [(Text, SavedRecipe)]) -> List<RecipeCard> {
   packed = Kit(db.all_vessels(), trip.packed, db.confirmed_links())
   rows.map(((id, saved)) => RecipeCard {

@@ -93,3 +93,24 @@ test "the book is rewritten a page at a time, and can be searched" with scenario
     expect joined("bo").send(Server.cards.menu(id)) fails e and e.kind is :not_found
   })
 }
+
+test "two cooks see one original, each beside her own trips" with scenarios, test_tabs {
+  play(() => {
+    ((ann, soup), bo) = (soup_camp(), joined("bo"))
+    (older, _) = (plan(ann, 8, ["bowl"]), plan(ann, 2, ["ladle"]))
+    (anns, bos) = (ann.open_tab("/recipes/{soup}"), bo.open_tab("/recipes/{soup}"))
+    expect amounts(anns)[..2] == ["12½ × ladle", "1½ × ladle"]
+    anns.type("Trip", older)
+    expect amounts(anns)[..2] == ["10 × bowl", "1 × bowl"]
+    expect remarks(anns) == ["short by 1/5 × bowl (17%)"]
+    anns.click("Copy")
+    expect (anns.copied() else "").contains("- flour: 1 × bowl — short by 1/5 × bowl (17%)")
+
+    expect amounts(bos).is_empty() and bos.is_visible("Plan a trip")
+    for tab in [anns, bos] {
+      expect tab.texts(css(".how-much"))[..2] == ["5 × bowl", "3 × ladle"]
+    }
+
+    expect bo.send(Server.cards.one(older, soup)) fails e and e.kind is :not_found
+  })
+}

@@ -1,4 +1,4 @@
-// One recipe, as it was written.
+// One recipe as it was written, and beside that as it's rewritten for one of the cook's trips.
 import calls
 import router
 import widgets/dialog
@@ -6,11 +6,15 @@ import widgets/relative_time { RelativeTime }
 import ../../share/recipe { Ingredient, steps_of }
 import ../../share/vessel { Vessel }
 import ../../src/recipes { Recipe }
+import ../../src/cards
+import ../../src/trips { Trip }
+import ./card_view { CardBody, CopyButton, PotfulSwitch }
 import ./drawing { VesselName }
 import ./layout { Shell }
 
-view RecipeScreen(id: Text) at "/recipes/{id}" in Shell {
+view RecipeScreen(id: Text, edit trip: Text = "") at "/recipes/{id}" in Shell {
   live original = await Server.recipes.one(id)
+  live my_trips = await Server.trips.mine()
   live details = @original.details
 
   <title>{@details.title}</title>
@@ -23,22 +27,61 @@ view RecipeScreen(id: Text) at "/recipes/{id}" in Shell {
       </hgroup>
       <RecipeButtons original={@original}/>
     </header>
-    <article class="card stack">
-      <h2>"As {@original.author} wrote it, for {@details.serves.with_noun("rider", "riders")}"</h2>
-      <ul class="lines">
-        for ingredient in @details.ingredients {
-          <IngredientLine ingredient={ingredient} vessels={@original.vessels}/>
-        }
-      </ul>
-      <Steps method={@details.method}/>
-      if @original.version.revision > 0 {
-        <small class="muted">
-          "Last changed by {@original.changed_by}, "
-          <RelativeTime at={@original.changed_at} is_past={true}/>
-        </small>
+    <div class="columns">
+      <Original original={@original}/>
+      if (@my_trips.first_where(it => it.id == @trip) else @my_trips.first()) is some(chosen) {
+        <Rewritten id={id} trip={chosen} choices={@my_trips} on.choose={@trip = value}/>
+      } else {
+        <div class="empty">
+          <h2>"Packing different vessels?"</h2>
+          <p>"Plan a trip, and this recipe is rewritten for your kit and your riders."</p>
+          <a class="button primary" href="/trips">"Plan a trip"</a>
+        </div>
       }
-    </article>
+    </div>
   </main>
+}
+
+view Original(original: Recipe) {
+  <article class="card stack recipe">
+    <h2>
+      "As {original.author} wrote it, for {original.details.serves.with_noun("rider", "riders")}"
+    </h2>
+    <ul class="lines">
+      for ingredient in original.details.ingredients {
+        <IngredientLine ingredient={ingredient} vessels={original.vessels}/>
+      }
+    </ul>
+    <Steps method={original.details.method}/>
+    if original.version.revision > 0 {
+      <small class="muted">
+        "Last changed by {original.changed_by}, "
+        <RelativeTime at={original.changed_at} is_past={true}/>
+      </small>
+    }
+  </article>
+}
+
+view Rewritten(id: Text, trip: Trip, choices: [Trip], on.choose: Text) {
+  live rewritten = Server.cards.one(trip.id, id)
+  var by_potful = false
+
+  <article class="card stack recipe">
+    <div class="row">
+      <h2>"Rewritten for"</h2>
+      <select aria-label="Trip" value={trip.id} on.change={on.choose(value)}>
+        for choice in choices { <option value={choice.id}>{choice.name}</option> }
+      </select>
+    </div>
+    if @rewritten is some(card) {
+      <CardBody card={card} by_potful={@by_potful}/>
+      <div class="row no-print">
+        <CopyButton class="primary" text={card.text(@by_potful)}>"Copy"</CopyButton>
+        <a class="button" href="/trips/{trip.id}">"Change the kit"</a>
+        if card.each_potful is not none { <PotfulSwitch by_potful={edit @by_potful}/> }
+      </div>
+    }
+  </article>
 }
 
 view RecipeButtons(original: Recipe) {
