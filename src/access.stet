@@ -119,3 +119,14 @@ pub fn own_trip(db: State, cook: Cook, id: Str) -> SavedTrip {
     menu: trip.menu.filter(recipe => db.recipes.has(recipe)),
   }
 }
+
+// ## The sample camp
+
+pub fn sample_refusal(db: State, cook: Cook) -> Str? {
+  if not cook.is_head { return "Only the head cook can load the sample." }
+  if db.vessels.size() > 0 or db.recipes.size() > 0 {
+    return "The sample can only be loaded into an empty book."
+  }
+
+  none
+}

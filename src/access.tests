@@ -23,6 +23,8 @@ test "each route keeps users apart" with scenarios {
     :shared("/_calls/recipes/list"),
     :shared("/_calls/recipes/one"),
     :shared_input("/_calls/recipes/update", "vessel"),
+    // It needs an empty book, which the set-up doesn't leave. sample.tests has who may call it.
+    :untested("/_calls/sample/*"),
     :shared("/_calls/shelf/*"),
     :shared_input("/_calls/trips/set_on_menu", "recipe"),
     :shared_input("/_calls/trips/set_packed", "vessel"),

@@ -104,6 +104,10 @@ export mutation record(
   figures: Figures,
   note: Remark = "",
 ) -> Text {
+  insert(edit db, edit tx, figures, note)
+}
+
+pub fn insert(edit db: State, edit tx: Tx, figures: Figures, note: Remark) -> Text {
   if figures.poured == figures.filled {
     fail calls.invalid("Choose two different vessels.", field: "filled")
   }
@@ -157,7 +161,7 @@ export mutation set_aside(_user: User, edit db: State, edit tx: Tx, seen: Seen<V
   decide(edit db, tx, seen, :set_aside)
 }
 
-fn decide(edit db: State, tx: Tx, seen: Seen<Version>, status: Status) {
+pub fn decide(edit db: State, tx: Tx, seen: Seen<Version>, status: Status) {
   id = seen.value.id
   saved = access.comparison_to_decide(db, access.writer(tx), id)
   seen.check_unchanged(version_of(id, saved))

@@ -72,6 +72,10 @@ export query to_edit(user: User, db: State, id: Text) -> RecipeDetails {
 }
 
 export mutation add(_user: User, edit db: State, edit tx: Tx, details: RecipeDetails) -> Text {
+  insert(edit db, edit tx, details)
+}
+
+pub fn insert(edit db: State, edit tx: Tx, details: RecipeDetails) -> Text {
   if db.recipes.size() >= max_recipes {
     fail calls.invalid("The book is full, at {max_recipes} recipes. Delete an old one first.")
   }

@@ -8,6 +8,7 @@ import ./comparisons
 import ./people
 import ./recipes
 import ./reset
+import ./sample
 import ./shelf
 import ./state { database }
 import ./trips
@@ -26,6 +27,7 @@ pub fn add(edit router: backend.Router) {
   cards.add_routes(edit router)
   comparisons.add_routes(edit router)
   recipes.add_routes(edit router)
+  sample.add_routes(edit router)
   shelf.add_routes(edit router)
   trips.add_routes(edit router)
   vessels.add_routes(edit router)

@@ -10,11 +10,11 @@ import ./people_screen
 import ./recipe_editors
 import ./recipe_screen
 import ./reset_screens
-import ./sign_in { SignInForm }
+import ./shelf_screen
 import ./trip_screen
 import ./trips_screen
 import ./vessel_screen
-import ./shelf_screen
+import ./welcome { Welcome }
 
 // The page's settings, which an ordinary app leaves as they are.
 const config = site.Config {}
@@ -24,7 +24,7 @@ const config = site.Config {}
 view ErrorPage(error: CallError) at else in Narrow {
   // If a session has just ended, the layout is already offering a sign-in.
   if error.kind is :signed_out and not Server.session_ended {
-    <SignInForm/>
+    <Welcome/>
   } else {
     <h1>{error.message}</h1>
     <a href="/">"Back to the book"</a>

@@ -3,11 +3,13 @@ import icons { Icon }
 import text_search
 import ../../share/recipe { Course }
 import ../../src/recipes { Summary }
+import ../../src/sample
 import ./drawing { Drawing }
 import ./layout { Shell }
 
 view BookScreen(edit search: Text = "", edit course: Course? = none) at "/" in Shell {
   live book = await Server.recipes.list()
+  live may_load_sample = await Server.sample.may_load()
   live found =
     @book.filter(it => (@course is none or @course == it.course) and matches(it, @search))
 
@@ -26,6 +28,9 @@ view BookScreen(edit search: Text = "", edit course: Course? = none) at "/" in S
           <a href="/vessels">"Add the vessels that you measure with"</a>
           ", and then write the first recipe."
         </p>
+        if @may_load_sample {
+          <button on.click={await Server.sample.load()}>"Load a sample camp"</button>
+        }
       </div>
     } else {
       <div class="row filters">

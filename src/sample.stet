@@ -1,0 +1,59 @@
+// A sample camp, which the head cook can load into an empty book to see how it all works.
+import calls { Seen }
+import server/backend { Tx, User }
+import ../share/figures { Figures }
+import ../share/vessel { VesselDetails }
+import ./access
+import ./comparisons { Version }
+import ./recipes
+import ./sample_recipes { amount }
+import ./state { SavedVessel, State }
+
+const vessels: List<(Text, VesselDetails)> = [
+  ("spoon", VesselDetails { name: "Horn spoon", kind: :spoon, color: :white }),
+  ("ladle", VesselDetails { name: "Birch ladle", kind: :ladle, color: :wood }),
+  ("mug", VesselDetails { name: "Tin mug", kind: :cup, color: :tin, note: "A horse stood on it" }),
+  ("blue-bowl", VesselDetails { name: "Blue bowl", kind: :bowl, color: :blue, note: "Chipped" }),
+  ("red-bowl", VesselDetails { name: "Red tea bowl", kind: :bowl, color: :red }),
+  ("jug", VesselDetails { name: "Copper jug", kind: :jug, color: :copper }),
+  ("small-pot", VesselDetails { name: "Small pot", kind: :pot, color: :green }),
+  ("iron-pot", VesselDetails { name: "Iron pot", kind: :pot, color: :black }),
+]
+
+const confirmed: [(Str, Str, Str, Str)] = [
+  ("8", "spoon", "1", "ladle"),
+  ("5", "ladle", "1", "blue-bowl"),
+  ("7", "mug", "3", "blue-bowl"),
+  ("6", "mug", "1", "jug"),
+  ("7", "blue-bowl", "1", "small-pot"),
+  ("2½", "small-pot", "1", "iron-pot"),
+]
+
+// One of these would join the red bowl to the rest, and the other disagrees with what's confirmed.
+const waiting: [(Str, Str, Str, Str)] = [
+  ("1½", "ladle", "1", "red-bowl"), ("18", "blue-bowl", "1", "iron-pot"),
+]
+
+export query may_load(user: User, db: State) -> Bool {
+  access.sample_refusal(db, access.reader(user)) is none
+}
+
+export mutation load(_user: User, edit db: State, edit tx: Tx) {
+  if access.sample_refusal(db, access.writer(tx)) is some(reason) { fail calls.forbidden(reason) }
+  for (id, details) in vessels {
+    db.vessels.insert(id, SavedVessel { details, added_by: tx.user_id })
+  }
+
+  for row in confirmed {
+    id = comparisons.insert(edit db, edit tx, figures(row), "")
+    comparisons.decide(edit db, tx, Seen.of(Version { id, revision: 0 }), :confirmed)
+  }
+
+  for row in waiting { _ = comparisons.insert(edit db, edit tx, figures(row), "") }
+  for details in sample_recipes.all() { _ = recipes.insert(edit db, edit tx, details) }
+}
+
+fn figures(row: (Str, Str, Str, Str)) -> Figures {
+  (poured_count, poured, filled_count, filled) = row
+  Figures { poured_count: amount(poured_count), poured, filled_count: amount(filled_count), filled }
+}
