@@ -17,9 +17,11 @@
   :root { --felt: #1c1916; --paper: #26221e; --ochre: #e8a061; --plank: #6d5234; --outline: #d9cfc0 }
 }
 
-body, .shell { background: var(--felt) }
+html, body, .shell { background: var(--felt) }
 .card { background: var(--paper) }
-h1 { font-size: 2rem }
+h1 { font-size: 2rem; overflow-wrap: anywhere }
+.flow > section { border-top: 1px solid var(--plank) }
+.card.stack > *, .tile > * { margin-block: 0 }
 
 /* The band under the bar is the alkhan khee, the hammer pattern that edges a ger's door. */
 .shell > header { margin-bottom: 12px; background: var(--paper); border-bottom: 0; position: relative }
@@ -31,6 +33,7 @@ h1 { font-size: 2rem }
   background: url(./hammer.svg) #b4531a;
 }
 .brand { font-family: var(--font-heading); font-size: 1.125rem }
+.shell nav .badge { padding-inline: .4em; border-radius: 1rem; background: #b4531a; color: #fff }
 .account > a { display: flex; align-items: center; gap: .5rem; color: inherit; text-decoration: none }
 
 dialog.roomy { width: 36rem }
@@ -49,7 +52,7 @@ a.unmarked:hover { text-decoration: underline }
 .tile h2 { font-family: var(--font-heading); font-size: 1.375rem }
 .tile h2 a { color: inherit; text-decoration: none }
 .tile h2 a::after { content: ""; position: absolute; inset: 0 }
-.tile-foot { display: flex; align-items: end; justify-content: space-between; gap: .75rem; margin-top: auto; padding-top: .5rem }
+.tile > .tile-foot { display: flex; align-items: end; justify-content: space-between; gap: .75rem; margin-top: auto; padding-top: .5rem }
 .drawings { display: flex; flex-wrap: wrap; justify-content: end; --drawing-size: 1.875rem }
 
 /* A recipe's ingredients and steps, whether it's the original or is rewritten */
@@ -64,7 +67,7 @@ a.unmarked:hover { text-decoration: underline }
 
 @media print {
   .no-print, .shell > header { display: none }
-  body, .shell, .card { background: none }
+  html, body, .shell, .card { background: none }
 }
 
 /* Signing in */

@@ -73,6 +73,7 @@ fn set_up_users(name: Str) -> Customer {
   (user, signed_out, admin) = (joined(name), joined("old-{name}"), signed_in("admin"))
   expect signed_out.post("/_calls/sign_out", "").status() == 204
   (leaver, leaver_id) = invited("left-{name}", :head_cook)
+  _ = user.send(Server.account.rename(Edit.of(name, "Cook {name}")))
   change_a_vessel(user, name)
   compare_vessels(user, admin, name)
   change_a_recipe(user, name)

@@ -80,3 +80,13 @@ test "nobody joins without the code that was mailed to their address" with scena
     expect anonymous().send(Server.account.sign_in("bo@example.com", "a-password")) fails _
   })
 }
+
+test "the first head cook gives herself a name" with scenarios, test_tabs {
+  play(() => {
+    head = signed_in("admin")
+    tab = head.open_tab("/account")
+    tab.type("Your name", "Oyuunaa")
+    tab.click("Change name")
+    expect head.send(Server.account.my_name()) == "Oyuunaa"
+  })
+}

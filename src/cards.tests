@@ -26,7 +26,7 @@ test "ticks and riders rewrite the recipe, and the original stays as it was"
     tab = ann.open_tab("/trips/{plan(ann, 6, ["ladle"])}")
     expect amounts(tab) == ["37½ × ladle", "4½ × ladle", "1½", "to taste"]
       and remarks(tab).is_empty()
-    expect tab.is_visible("No pot is packed.") and tab.is_visible("Written as 5 × bowl for 4")
+    expect tab.is_visible("No pot is packed.") and tab.is_visible("5 × bowl in the original")
 
     // For 7 it's 8¾ bowls of water and 1.05 of flour, which is 9.8 of the 16 in two potfuls.
     for step in ["ladle", "bowl", "pot", "One more rider"] { tab.click(step) }
@@ -38,7 +38,7 @@ test "ticks and riders rewrite the recipe, and the original stays as it was"
 
     tab.click("Amounts for each potful")
     expect amounts(tab) == ["4½ × bowl", "½ × bowl", "1", "to taste"]
-      and tab.is_visible("For each potful")
+      and tab.has_text(css(".eyebrow"), "In each potful, to feed 7 riders")
     expect ann.send(Server.recipes.one(soup)) == original
   })
 }

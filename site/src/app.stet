@@ -2,7 +2,7 @@
 // import that file here.
 import calls { CallError }
 import site
-import ./layout { Narrow }
+import ./layout { Layout }
 import ./account_screen
 import ./book_screen
 import ./comparisons_screen
@@ -21,12 +21,14 @@ const config = site.Config {}
 
 // This takes a screen's place if there's no such address, or if a query that the screen awaits is
 // refused.
-view ErrorPage(error: CallError) at else in Narrow {
-  // If a session has just ended, the layout is already offering a sign-in.
-  if error.kind is :signed_out and not Server.session_ended {
-    <Welcome/>
-  } else {
-    <h1>{error.message}</h1>
-    <a href="/">"Back to the book"</a>
-  }
+view ErrorPage(error: CallError) at else in Layout {
+  <main class="flow narrow">
+    // If a session has just ended, the layout is already offering a sign-in.
+    if error.kind is :signed_out and not Server.session_ended {
+      <Welcome/>
+    } else {
+      <h1>{error.message}</h1>
+      <a href="/">"Back to the book"</a>
+    }
+  </main>
 }

@@ -3,7 +3,7 @@
 .potfuls small { display: block; color: var(--muted-foreground) }
 .pots { display: flex; flex-wrap: wrap; --drawing-size: 2.25rem }
 
-.written, .remark { display: block }
-.slight { color: var(--primary-text) }
+.note, .remark { display: block }
+.remark.warning { font-weight: 600 }
 
-@media print { .written { display: none } }
+@media print, (max-width: 40rem) { .written { display: none } }

@@ -10,14 +10,12 @@ pub view CardBody(card: Card, by_potful: Bool) {
 
   <PotfulsNote potfuls={card.potfuls}/>
   <p class="eyebrow">
-    if by_potful and card.each_potful is not none {
-      "For each potful"
-    } else {
-      "For {card.riders.with_noun("rider", "riders")}"
-    }
+    if by_potful and card.each_potful is not none { "In each potful" } else { "In all" }
+    ", to feed {card.riders.with_noun("rider", "riders")}"
+    <span class="muted written">" · written for {card.serves}"</span>
   </p>
   <ul class="lines rewritten">
-    for line in @amounts.lines { <LineRow line={line} serves={card.serves}/> }
+    for line in @amounts.lines { <LineRow line={line}/> }
   </ul>
   if @amounts.overflows { <p class="alert warning">{overflow_warning}</p> }
 }
@@ -35,14 +33,14 @@ view PotfulsNote(potfuls: Potfuls) {
   </div>
 }
 
-view LineRow(line: Line, serves: Int) {
+view LineRow(line: Line) {
   <li>
     <div>
       <span class="what">
         {line.name} if line.is_aside { <small class="muted">" (not in the pot)"</small> }
       </span>
       if line.written is some(written) {
-        <small class="muted written">"Written as {written.text()} for {serves}"</small>
+        <small class="muted written note">"{written.text()} in the original"</small>
       }
     </div>
     <div>
@@ -68,7 +66,7 @@ view LineRow(line: Line, serves: Int) {
 fn tone_of(quantity: Quantity) -> Literal {
   match quantity {
     :unconverted(_) => "danger"
-    :measured(measured) if measured.difference?.is_large != true => "slight"
+    :measured(measured) if measured.difference?.is_large != true => "muted"
     else => "warning"
   }
 }

@@ -17,10 +17,12 @@ view ComparisonsScreen(vessel: Text = "") at "/comparisons" in Shell {
 
   <title>"Comparisons"</title>
   <main class="flow">
-    <hgroup>
-      <h1>"Comparisons"</h1>
-      <p>"Recipes are converted only through the ones that the head cook has confirmed."</p>
-    </hgroup>
+    <header>
+      <hgroup>
+        <h1>"Comparisons"</h1>
+        <p>"Recipes are converted only through the ones that the head cook has confirmed."</p>
+      </hgroup>
+    </header>
     <div class="columns">
       <div class="wide stack">
         <h2>"Waiting for the head cook"</h2>
@@ -36,7 +38,7 @@ view ComparisonsScreen(vessel: Text = "") at "/comparisons" in Shell {
       }
     </div>
     if not @decided.is_empty() {
-      <section><h2>"Decided"</h2><DecidedTable entries={@decided}/></section>
+      <div class="card stack decided"><h2>"Decided"</h2><DecidedTable entries={@decided}/></div>
     }
   </main>
 }

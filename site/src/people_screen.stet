@@ -50,7 +50,9 @@ view PersonRow(person: Person) {
     if person.role is :head_cook { <span class="badge primary">"Head cook"</span> }
     if person.is_invited { <span class="badge">"Invited"</span> }
     if person.is_disabled { <span class="badge danger">"Disabled"</span> }
-    if person.may_change { <PersonButtons person={person}/> }
+    if person.may_change {
+      <span class="row buttons"><PersonButtons person={person}/></span>
+    }
   </li>
 }
 

@@ -1,1 +1,2 @@
 .editor { max-width: 58rem }
+.editor form { max-width: none }

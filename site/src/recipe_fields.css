@@ -1,5 +1,5 @@
 .basics { display: grid; grid-template-columns: minmax(0, 1fr) 10rem 8rem; gap: 1rem; align-items: start }
-.ingredient { flex: 1; display: grid; grid-template-columns: minmax(0, 3fr) 5.5rem minmax(0, 2fr) auto auto; gap: .5rem; align-items: start }
+.ingredient { flex: 1; display: grid; grid-template-columns: minmax(0, 3fr) 5.5rem minmax(0, 2fr) auto auto; gap: .5rem; align-items: start; padding-block: .25rem }
 .ingredient input:not([type=checkbox]), .ingredient select { width: 100% }
 .ingredient label { padding-top: .375rem; white-space: nowrap }
 .unused { visibility: hidden }
@@ -8,7 +8,7 @@ textarea { min-height: 8rem }
 @media (max-width: 40rem) {
   .basics { grid-template-columns: 1fr 1fr }
   .basics > :global(:first-child) { grid-column: 1 / -1 }
-  .ingredient { grid-template-columns: 4.5rem minmax(0, 1fr) auto }
+  .ingredient { grid-template-columns: 5.5rem minmax(0, 1fr) auto }
   .name { grid-column: 1 / 3 }
   .ingredient > button { grid-area: 1 / 3 }
   .ingredient > div:has(select) { grid-column: 2 / -1 }

@@ -21,7 +21,7 @@ pub view RecipeFields(edit details: Draft<RecipeDetails>, vessels: [Vessel]) {
   <hgroup>
     <h2>"Ingredients"</h2>
     <p class="muted">
-      "Choose no vessel for things that you count, and leave the amount blank for “to taste”. Whatever is measured into the pot counts toward the potfuls."
+      "Amounts can be fractions, such as 1 1/2. Choose no vessel for things that you count, and leave the amount blank for “to taste”. Whatever is measured into the pot counts toward the potfuls."
     </p>
   </hgroup>
   <IngredientRows ingredients={edit @details.ingredients} vessels={vessels}/>
@@ -93,7 +93,7 @@ view IngredientRow(edit ingredient: Draft<Ingredient>, at: Size, vessels: [Vesse
       />
     </div>
     <div>
-      <input aria-label="Amount {@number}" placeholder="1 1/2" value={edit @ingredient.amount}/>
+      <input aria-label="Amount {@number}" placeholder="Amount" value={edit @ingredient.amount}/>
     </div>
     <div>
       <select aria-label="Vessel {@number}" value={edit @ingredient.vessel}>

@@ -1,4 +1,4 @@
-.shelf { display: grid; grid-template-columns: repeat(auto-fill, minmax(8.5rem, 1fr)); gap: 1.5rem 0; padding: 0; list-style: none }
+.shelf { display: grid; grid-template-columns: repeat(auto-fill, minmax(9.5rem, 1fr)); gap: 1.5rem 0; padding: 0; list-style: none }
 .shelf li { text-align: center; overflow-wrap: anywhere; --drawing-size: 1em }
 .shelf a { display: block; color: inherit; text-decoration: none }
 .shelf a:hover strong { color: var(--primary-text); text-decoration: underline }

@@ -1,4 +1,5 @@
 .trip { display: grid; gap: 1.5rem; align-items: start }
+.panel { padding-top: 1rem }
 
 @media screen and (min-width: 52rem) {
   .trip { grid-template-columns: 18rem minmax(0, 1fr) }

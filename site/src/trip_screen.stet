@@ -35,7 +35,7 @@ view TripScreen(id: Text, edit show: Part = :book) at "/trips/{id}" in Shell {
             if part is :book { "Whole book" } else { "Menu ({@trip.menu.size})" }
           }
         </tabs.Tabs>
-        <tabs.Panel id="cards" class="stack">
+        <tabs.Panel id="cards" class="stack panel">
           match @show {
             :book => <BookCards trip={@trip} by_potful={edit @by_potful}/>
             :menu => <MenuCards trip={@trip} by_potful={edit @by_potful}/>
@@ -65,8 +65,10 @@ view TripHeader(trip: Trip) {
 
   <header>
     <h1>{trip.name}</h1>
-    <button class="ghost no-print" on.click={@is_renaming = true}>"Rename"</button>
-    <button class="ghost no-print" on.click={await delete()}>"Delete"</button>
+    <div class="row buttons no-print">
+      <button class="ghost" on.click={@is_renaming = true}>"Rename"</button>
+      <button class="ghost" on.click={await delete()}>"Delete"</button>
+    </div>
   </header>
   if @is_renaming {
     <RenameDialog trip={trip} on.close={@is_renaming = false}/>

@@ -9,12 +9,14 @@ view TripsScreen() at "/trips" in Shell {
 
   <title>"My trips"</title>
   <main class="flow">
-    <hgroup>
-      <h1>"My trips"</h1>
-      <p>
-        "Tick what you're packing, and the recipes are rewritten to suit. Only you can see your trips."
-      </p>
-    </hgroup>
+    <header>
+      <hgroup>
+        <h1>"My trips"</h1>
+        <p>
+          "Tick what you're packing, and the recipes are rewritten to suit. Only you can see your trips."
+        </p>
+      </hgroup>
+    </header>
     <ul class="tiles">
       for trip in @mine { <TripTile trip={trip}/> }
       <li class="card"><NewTripForm/></li>

@@ -108,15 +108,9 @@ fn handiest(ways: [Way], wanted: Nat, written_in: Str) -> Way? {
   ways.min_by(way => {
     is_tedious = scoops(way) > max(few_scoops, 2 * fewest)
     is_inexact = not way.miss(wanted).is_zero()
-    vessels = if way.rest is not none {
-      2
-    } else if way.main.measure.vessel == written_in {
-      0
-    } else {
-      1
-    }
-
-    (is_tedious, is_inexact, vessels, scoops(way), millionths(way.miss(wanted), wanted))
+    is_reworded = way.main.measure.vessel != written_in
+    error = millionths(way.miss(wanted), wanted)
+    (is_tedious, is_inexact, way.rest is not none, is_reworded, scoops(way), error)
   })
 }
 

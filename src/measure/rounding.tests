@@ -40,6 +40,10 @@ test "the recipe's own vessel is kept, unless that's tedious or less exact" {
   expect rounded(1000, kit, written_in: "cup") == "4/2 bowl"
   expect rounded(1500, kit, written_in: "ladle") == "6/2 bowl"
   expect rounded(300, kit, written_in: "bowl") == "6/2 ladle"
+
+  with_pot = kit + [("pot", 3500)]
+  expect rounded(1850, with_pot, written_in: "bowl") == "7/2 bowl + 2/2 ladle"
+  expect rounded(1850, with_pot, written_in: "cup") == "1/2 pot + 2/2 ladle"
 }
 
 test "a simple way wins within 2%, and the closest wins beyond it" {
