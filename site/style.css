@@ -33,7 +33,7 @@ h1 { font-size: 2rem; overflow-wrap: anywhere }
   background: url(./hammer.svg) #b4531a;
 }
 .brand { font-family: var(--font-heading); font-size: 1.125rem }
-.shell nav .badge { padding-inline: .4em; border-radius: 1rem; background: #b4531a; color: #fff }
+.shell nav .badge { padding-inline: .5em; border-radius: 1rem; background: #b4531a; color: #fff }
 .account > a { display: flex; align-items: center; gap: .5rem; color: inherit; text-decoration: none }
 
 dialog.roomy { width: 36rem }
