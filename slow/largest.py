@@ -1,0 +1,104 @@
+#!/usr/bin/env python3
+"""Fills the built server to its limits, and times its heaviest screens. It takes over a minute.
+
+Run it from the project's top, after `stet build`.
+"""
+import http.client, json, os, socket, subprocess, tempfile, time, uuid
+
+VESSELS, COMPARISONS, PACKED, MENU, INGREDIENTS = 300, 500, 20, 30, 30
+
+
+class HeadCook:
+    def __init__(self, port):
+        self.port, self.cookie = port, ""
+        self.call("account/sign_in", email="head@example.com", password="a-long-password")
+
+    def call(self, name, /, **arguments):
+        connection = http.client.HTTPConnection("127.0.0.1", self.port, timeout=60)
+        connection.request("POST", f"/_calls/{name}", json.dumps(arguments), {
+            "content-type": "application/json",
+            "cookie": self.cookie,
+            "idempotency-key": str(uuid.uuid4()),
+            "origin": f"http://127.0.0.1:{self.port}",
+        })
+        reply = connection.getresponse()
+        body = reply.read()
+        assert reply.status < 300, (name, reply.status, body)
+        self.cookie = reply.getheader("set-cookie", self.cookie).split(";")[0]
+        return json.loads(body or "null")
+
+    def timed(self, name, **arguments):
+        started = time.monotonic()
+        result = self.call(name, **arguments)
+        print(f"{name}: {time.monotonic() - started:.2f} s")
+        return result
+
+
+def fill_shelf(head):
+    """Makes one long chain, whose figures share no factors, so that its numbers are huge."""
+    vessels = [
+        head.call("vessels/add", details={"name": f"Pot {n}", "kind": "pot", "color": "tin"})
+        for n in range(VESSELS)
+    ]
+    for n in range(COMPARISONS):
+        at = n % (VESSELS - 1)
+        figures = {
+            "poured_count": "997", "poured": vessels[at],
+            "filled_count": "991", "filled": vessels[at + 1],
+        }
+        comparison = head.call("comparisons/record", figures=figures)
+        head.call("comparisons/confirm", seen={"id": comparison, "revision": 0})
+    return vessels
+
+
+def plan_trip(head, vessels):
+    trip = head.call("trips/add", name="Everywhere", riders=200)
+    for vessel in vessels[::VESSELS // PACKED]:
+        head.call("trips/set_packed", vessel=vessel, id=trip, is_packed=True)
+    for n in range(MENU):
+        ingredients = [
+            {"id": i, "name": "Rice", "amount": "999", "vessel": vessels[n + 7 * i]}
+            for i in range(INGREDIENTS)
+        ]
+        details = {"title": f"Dish {n}", "course": "main", "serves": 7, "ingredients": ingredients}
+        recipe = head.call("recipes/add", details=details)
+        head.call("trips/set_on_menu", recipe=recipe, id=trip, is_on_menu=True)
+    return trip
+
+
+def check(head):
+    vessels = fill_shelf(head)
+    trip = plan_trip(head, vessels)
+    assert len(head.timed("comparisons/list")) == COMPARISONS
+    assert len(head.timed("shelf/overview")["groups"][0]) == VESSELS
+    assert len(head.timed("shelf/profile", id=vessels[0])["equivalents"]) == VESSELS - 1
+    assert len(head.timed("cards/menu", trip_id=trip)) == MENU
+
+
+def wait_for(port):
+    for _ in range(200):
+        with socket.socket() as probe:
+            if probe.connect_ex(("127.0.0.1", port)) == 0:
+                return
+        time.sleep(0.1)
+
+
+def main():
+    with socket.create_server(("127.0.0.1", 0)) as unused:
+        port = unused.getsockname()[1]
+    with tempfile.TemporaryDirectory() as folder:
+        settings = {
+            "PORT": str(port), "DATA": f"{folder}/data",
+            "ADMIN_EMAIL": "head@example.com", "ADMIN_PASSWORD": "a-long-password",
+        }
+        server = subprocess.Popen(
+            ["tmp/main"], env=os.environ | settings, stderr=subprocess.DEVNULL)
+        try:
+            wait_for(port)
+            check(HeadCook(port))
+        finally:
+            server.terminate()
+            server.wait()
+
+
+main()
