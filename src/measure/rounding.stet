@@ -39,7 +39,11 @@ pub fn Way.gap(self, wanted: Nat) -> Gap {
   }
 }
 
-fn Way.miss(self, wanted: Nat) -> Nat { distance(@volume(), wanted) }
+fn Way.miss(self, wanted: Nat) -> Nat {
+  claim result.value() == error(self, wanted)
+
+  distance(@volume(), wanted)
+}
 
 // Returns none if `wanted` is so little that it would round to nothing. `written_in` is the vessel
 // that the recipe names, which is kept where it does as well as any other.
@@ -50,24 +54,56 @@ pub fn round(wanted: Nat, measures: [Measure], written_in: Str) -> Way? {
 
   // It's out by no more than 2%, or else by no more than a quarter of the smallest vessel.
   claim if result is some(way) {
-    error = (measured(way) - wanted.value()).abs()
-    50 * error <= wanted.value() or every measure in measures { 2 * error <= measure.half.value() }
+    50 * error(way, wanted) <= wanted.value()
+      or every measure in measures { 2 * error(way, wanted) <= measure.half.value() }
   }
 
-  singles = measures.filter_map(measure => nearest(wanted, measure)).map(main => Way { main })
-  if singles.is_empty() { return none }
-  ways = singles + pairs(wanted, measures)
+  simplest = singles(wanted, measures)
+  if simplest.is_empty() { return none }
+  ways = simplest + pairs(wanted, measures)
   allowed = allowed_miss(wanted, ways)
   handiest(ways.filter(way => not is_less(allowed, way.miss(wanted))), wanted, written_in)
 }
 
+// The ways that use just one vessel.
+fn singles(wanted: Nat, measures: [Measure]) -> List<Way> {
+  claim every way in result {
+    uses_only(way, measures) and error(way, wanted) <= wanted.value()
+  }
+
+  claim result.is_empty()
+    == (every measure in measures { 2 * wanted.value() < measure.half.value() })
+  claim every measure in measures {
+    2 * wanted.value() < measure.half.value()
+      or any way in result { 2 * error(way, wanted) <= measure.half.value() }
+  }
+
+  var ways = List<Way>()
+  for measure in measures {
+    if nearest(wanted, measure) is some(main) { ways.push(Way { main }) }
+  }
+
+  ways
+}
+
 fn nearest(wanted: Nat, measure: Measure) -> Portion? {
+  claim (result is none) == (2 * wanted.value() < measure.half.value())
+  claim if result is some(portion) {
+    portion.measure == measure
+      and 2 * (portion.halves.value() * measure.half.value() - wanted.value()).abs()
+        <= measure.half.value()
+  }
+
   halves = divide_nearest(wanted, measure.half)
   if halves.is_zero() { none } else { Portion { measure, halves } }
 }
 
 // The ways that take what they can with one vessel, and make up the rest with a smaller one.
 fn pairs(wanted: Nat, measures: [Measure]) -> List<Way> {
+  claim every way in result {
+    uses_only(way, measures) and error(way, wanted) <= wanted.value()
+  }
+
   var ways = List<Way>()
   for large in measures {
     for main in portions_within(wanted, large) {
@@ -85,6 +121,10 @@ fn pairs(wanted: Nat, measures: [Measure]) -> List<Way> {
 
 // As many whole measures as fit in `wanted`, and then as many halves, if that's more.
 fn portions_within(wanted: Nat, measure: Measure) -> List<Portion> {
+  claim every portion in result {
+    portion.measure == measure and portion.halves.value() * measure.half.value() <= wanted.value()
+  }
+
   most = divide_down(wanted, measure.half)
   counts: List<Nat> = if most.is_odd() { [distance(most, nat(1)), most] } else { [most] }
   counts.filter(halves => not halves.is_zero()).map(halves => Portion { measure, halves })
@@ -92,8 +132,16 @@ fn portions_within(wanted: Nat, measure: Measure) -> List<Portion> {
 
 // The tolerance, unless none of the ways is that close. Then it's what the closest one misses by.
 fn allowed_miss(wanted: Nat, ways: [Way]) -> Nat {
+  require ways.size > 0
+  claim any way in ways { error(way, wanted) <= result.value() }
+  claim 50 * result.value() <= wanted.value()
+    or every way in ways { result.value() <= error(way, wanted) }
+
   var least = ways[0].miss(wanted)
-  for way in ways {
+  for at, way in ways {
+    invariant any it in ways { error(it, wanted) == least.value() }
+    invariant every it in ways[..at] { least.value() <= error(it, wanted) }
+
     if is_less(way.miss(wanted), least) { least = way.miss(wanted) }
   }
 
@@ -104,13 +152,15 @@ fn allowed_miss(wanted: Nat, ways: [Way]) -> Nat {
 // ## Choosing among ways that are all close enough
 
 fn handiest(ways: [Way], wanted: Nat, written_in: Str) -> Way? {
+  claim if result is some(way) { ways.has(way) } else { ways.is_empty() }
+
   fewest = try ways.map(scoops).min()
   ways.min_by(way => {
     is_tedious = scoops(way) > max(few_scoops, 2 * fewest)
     is_inexact = not way.miss(wanted).is_zero()
     is_reworded = way.main.measure.vessel != written_in
-    error = millionths(way.miss(wanted), wanted)
-    (is_tedious, is_inexact, way.rest is not none, is_reworded, scoops(way), error)
+    closeness = millionths(way.miss(wanted), wanted)
+    (is_tedious, is_inexact, way.rest is not none, is_reworded, scoops(way), closeness)
   })
 }
 
@@ -129,6 +179,8 @@ pub spec fn measured(way: Way) -> Int {
   way.main.halves.value() * way.main.measure.half.value()
     + if way.rest is some(rest) { rest.halves.value() * rest.measure.half.value() } else { 0 }
 }
+
+spec fn error(way: Way, wanted: Nat) -> Int { (measured(way) - wanted.value()).abs() }
 
 spec fn uses_only(way: Way, measures: [Measure]) -> Bool {
   measures.has(way.main.measure) and if way.rest is some(rest) { measures.has(rest.measure) }

@@ -37,6 +37,11 @@ pub fn family_of(origin: Str, links: [Link]) -> Family {
 
   var family = Family { members: [Member { vessel: origin, size: nat(1), chain: [] }] }
   loop {
+    invariant family.members.size > 0 and family.members[0].vessel == origin
+    invariant every truth: Map<Text, Int> {
+      if links.all(it => is_true(it.figures, truth)) { is_to_scale(family.members, truth) }
+    }
+
     link = links.first_where(it => family.has(it.figures.poured) != family.has(it.figures.filled))
       else return family
     family = family.joined_by(link)
@@ -45,8 +50,19 @@ pub fn family_of(origin: Str, links: [Link]) -> Family {
 
 // Adds the vessel at the link's far end. The family's unit shrinks so that its size is whole too.
 fn Family.joined_by(self, link: Link) -> Family {
+  claim if @members.size > 0 {
+    result.members.size > 0 and result.members[0].vessel == @members[0].vessel
+  }
+
+  claim every truth: Map<Text, Int> {
+    if is_true(link.figures, truth) and is_to_scale(@members, truth) {
+      is_to_scale(result.members, truth)
+    }
+  }
+
   near = if @has(link.figures.poured) { link.figures } else { reversed(link.figures) }
   known = @member(near.poured) else panic("one end of the link is in the family")
+  spec anchor = known
   newcomer = Member {
     vessel: near.filled,
     size: times(known.size, near.poured_count.parts),
@@ -54,7 +70,16 @@ fn Family.joined_by(self, link: Link) -> Family {
   }
 
   rescaled = @members.map(it => Member { ..it, size: times(it.size, near.filled_count.parts) })
-  Family { members: rescaled + [newcomer] }
+  members = rescaled + [newcomer]
+  prove every truth: Map<Text, Int> {
+    if is_true(near, truth) and is_to_scale(@members, truth) { is_to_scale(members, truth) }
+  } by {
+    if is_true(near, truth) and is_to_scale(@members, truth) {
+      stays_to_scale(@members, members, anchor, near, truth)
+    }
+  }
+
+  Family { members }
 }
 
 fn reversed(figures: Figures) -> Figures {
@@ -111,4 +136,64 @@ spec fn is_to_scale(members: [Member], truth: Map<Text, Int>) -> Bool {
     member.size.value() * holds(truth, members[0].vessel)
       == members[0].size.value() * holds(truth, member.vessel)
   }
+}
+
+// This is the step that `joined_by` takes, from the members `before` to those `after`.
+proof fn stays_to_scale(
+  before: [Member],
+  after: [Member],
+  known: Member,
+  near: Figures,
+  truth: Map<Text, Int>,
+) {
+  require is_true(near, truth) and is_to_scale(before, truth)
+  require before.has(known) and known.vessel == near.poured
+  require after.size == before.size + 1 and after[before.size].vessel == near.filled
+  require after[before.size].size.value() == known.size.value() * near.poured_count.parts
+  require every at in 0..before.size {
+    after[at].vessel == before[at].vessel
+      and after[at].size.value() == before[at].size.value() * near.filled_count.parts
+  }
+
+  claim is_to_scale(after, truth)
+
+  (first, holds_first) = (before[0].size.value(), holds(truth, before[0].vessel))
+  (poured, filled) = (near.poured_count.parts, near.filled_count.parts)
+  follows_link(
+    known.size.value(),
+    holds(truth, near.poured),
+    first,
+    holds_first,
+    poured,
+    filled,
+    holds(truth, near.filled),
+  )
+  prove every at in 0..before.size {
+    after[at].size.value() * holds_first == after[0].size.value() * holds(truth, after[at].vessel)
+  } by {
+    follows_link(
+      before[at].size.value(),
+      holds(truth, before[at].vessel),
+      first,
+      holds_first,
+      filled,
+      filled,
+      holds(truth, before[at].vessel),
+    )
+  }
+}
+
+// If size : first is as held : first_held, and a × held is b × other, then the same goes for
+// a × size : b × first and other : first_held.
+proof fn follows_link(
+  size: Int,
+  held: Int,
+  first: Int,
+  first_held: Int,
+  a: Int,
+  b: Int,
+  other: Int,
+) {
+  require size * first_held == first * held and a * held == b * other
+  claim (size * a) * first_held == (first * b) * other
 }
