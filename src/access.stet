@@ -124,7 +124,7 @@ pub fn own_trip(db: State, cook: Cook, id: Str) -> SavedTrip {
 
 pub fn sample_refusal(db: State, cook: Cook) -> Str? {
   if not cook.is_head { return "Only the head cook can load the sample." }
-  if db.vessels.size() > 0 or db.recipes.size() > 0 {
+  if db.vessels.size() > 0 or db.comparisons.size() > 0 or db.recipes.size() > 0 {
     return "The sample can only be loaded into an empty book."
   }
 

@@ -104,14 +104,20 @@ export mutation record(
   figures: Figures,
   note: Remark = "",
 ) -> Text {
-  insert(edit db, edit tx, figures, note)
-}
-
-pub fn insert(edit db: State, edit tx: Tx, figures: Figures, note: Remark) -> Text {
   if figures.poured == figures.filled {
     fail calls.invalid("Choose two different vessels.", field: "filled")
   }
 
+  insert(edit db, edit tx, SavedComparison {
+    figures,
+    note,
+    recorded_by: tx.user_id,
+    recorded_at: tx.now,
+  })
+}
+
+pub fn insert(edit db: State, edit tx: Tx, saved: SavedComparison) -> Text {
+  figures = saved.figures
   if not db.vessels.has(figures.poured) or not db.vessels.has(figures.filled) {
     fail calls.invalid("One of those vessels has just been deleted.")
   }
@@ -121,13 +127,7 @@ pub fn insert(edit db: State, edit tx: Tx, figures: Figures, note: Remark) -> Te
   }
 
   id = tx.new_id()
-  db.comparisons.insert(id, SavedComparison {
-    figures,
-    note,
-    recorded_by: tx.user_id,
-    recorded_at: tx.now,
-  })
-
+  db.comparisons.insert(id, saved)
   id
 }
 
@@ -150,6 +150,10 @@ export mutation confirm(
     db.comparisons.put(id, decided(rival, :set_aside, tx))
   }
 
+  check_agreement(db)
+}
+
+pub fn check_agreement(db: State) {
   if not sizes.all_agree(db.confirmed_links()) {
     fail calls.invalid(
       "That would disagree with other confirmed comparisons. Set those aside first."
@@ -161,7 +165,7 @@ export mutation set_aside(_user: User, edit db: State, edit tx: Tx, seen: Seen<V
   decide(edit db, tx, seen, :set_aside)
 }
 
-pub fn decide(edit db: State, tx: Tx, seen: Seen<Version>, status: Status) {
+fn decide(edit db: State, tx: Tx, seen: Seen<Version>, status: Status) {
   id = seen.value.id
   saved = access.comparison_to_decide(db, access.writer(tx), id)
   seen.check_unchanged(version_of(id, saved))

@@ -123,6 +123,12 @@ export mutation delete(_user: User, edit db: State, edit tx: Tx, seen: Seen<Reci
 }
 
 fn check_ingredients(db: State, details: RecipeDetails) {
+  claim if succeeds {
+    every ingredient in details.ingredients {
+      if ingredient.vessel is some(id) { db.vessels.has(id) }
+    }
+  }
+
   ingredients = details.ingredients
   if not (1 <= ingredients.size <= max_ingredients) {
     fail calls.invalid("A recipe needs from 1 to {max_ingredients} ingredients.")

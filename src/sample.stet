@@ -1,13 +1,13 @@
 // A sample camp, which the head cook can load into an empty book to see how it all works.
-import calls { Seen }
+import calls
 import server/backend { Tx, User }
 import ../share/figures { Figures }
 import ../share/vessel { VesselDetails }
 import ./access
-import ./comparisons { Version }
+import ./comparisons
 import ./recipes
 import ./sample_recipes { amount }
-import ./state { SavedVessel, State }
+import ./state { SavedComparison, SavedVessel, State }
 
 const vessels: List<(Text, VesselDetails)> = [
   ("spoon", VesselDetails { name: "Horn spoon", kind: :spoon, color: :white }),
@@ -45,15 +45,23 @@ export mutation load(_user: User, edit db: State, edit tx: Tx) {
   }
 
   for row in confirmed {
-    id = comparisons.insert(edit db, edit tx, figures(row), "")
-    comparisons.decide(edit db, tx, Seen.of(Version { id, revision: 0 }), :confirmed)
+    saved = SavedComparison { ..recorded(row, tx), status: :confirmed, decided_by: tx.user_id }
+    _ = comparisons.insert(edit db, edit tx, saved)
   }
 
-  for row in waiting { _ = comparisons.insert(edit db, edit tx, figures(row), "") }
+  for row in waiting { _ = comparisons.insert(edit db, edit tx, recorded(row, tx)) }
   for details in sample_recipes.all() { _ = recipes.insert(edit db, edit tx, details) }
+  comparisons.check_agreement(db)
 }
 
-fn figures(row: (Str, Str, Str, Str)) -> Figures {
+fn recorded(row: (Str, Str, Str, Str), tx: Tx) -> SavedComparison {
   (poured_count, poured, filled_count, filled) = row
-  Figures { poured_count: amount(poured_count), poured, filled_count: amount(filled_count), filled }
+  figures = Figures {
+    poured_count: amount(poured_count),
+    poured,
+    filled_count: amount(filled_count),
+    filled,
+  }
+
+  SavedComparison { figures, note: "", recorded_by: tx.user_id, recorded_at: tx.now }
 }

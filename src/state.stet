@@ -116,58 +116,89 @@ pub State is saved_state.Stored {
   keeps_jobs = true
   staff_role = Role.head_cook.rank()  // The lowest rank for an export that takes `Staff`.
 
-  // This runs after every change. If a rule is broken, nothing is saved.
+  // This runs after every change. If a rule is broken, nothing is saved, and each `proved require`
+  // has `stet prove` show that no mutation can break it.
   fn rules(before: State, after: State, edit tx: saved_state.Tx) {
     // A new table won't compile until it's listed here, which is the time to give it a rule.
     State { names: _, vessels: _, comparisons: _, recipes: _, trips: _ } = after
 
-    tx.guard_rule(
+    kept_names = tx.keeps_rule(
       "only a head cook can set someone else's name",
       rules.names_are_own(before, after, tx),
     )
-    tx.guard_rule(
+    proved require kept_names
+
+    kept_adders = tx.keeps_rule(
       "a vessel stays in the name of the cook who added it",
       rules.vessels_keep_adders(before, after, tx),
     )
-    tx.guard_rule(
+    proved require kept_adders
+
+    kept_vessels = tx.keeps_rule(
       "only a head cook changes a vessel that's in use or is another's",
       rules.vessels_are_changed_fairly(before, after, tx),
     )
-    tx.guard_rule(
+    proved require kept_vessels
+
+    kept_figures = tx.keeps_rule(
       "a comparison stays as its cook recorded it",
       rules.figures_are_fixed(before, after, tx),
     )
-    tx.guard_rule(
+    proved require kept_figures
+
+    kept_decisions = tx.keeps_rule(
       "only a head cook decides on a comparison",
       rules.head_cook_decides(before, after, tx),
     )
-    tx.guard_rule(
+    proved require kept_decisions
+
+    kept_deletions = tx.keeps_rule(
       "only its cook or a head cook deletes a comparison, and not while it's confirmed",
       rules.comparisons_are_deleted_fairly(before, after, tx),
     )
-    tx.guard_rule(
+    proved require kept_deletions
+
+    kept_recipes = tx.keeps_rule(
       "only its author or a head cook changes a recipe",
       rules.recipes_are_changed_fairly(before, after, tx),
     )
-    tx.guard_rule(
+    proved require kept_recipes
+
+    kept_authors = tx.keeps_rule(
       "a recipe stays in its author's name",
       rules.recipes_keep_authors(before, after, tx),
     )
-    tx.guard_rule("only its own cook changes a trip", rules.trips_are_own(before, after, tx))
-    tx.guard_rule(
+    proved require kept_authors
+
+    kept_trips =
+      tx.keeps_rule("only its own cook changes a trip", rules.trips_are_own(before, after, tx))
+    proved require kept_trips
+
+    kept_originals = tx.keeps_rule(
       "planning a trip alters no recipe",
       rules.trips_leave_recipes_alone(before, after),
     )
+    proved require kept_originals
   }
 
   // These run after every change too, and a new release tests them on all the rows.
   fn invariants(before: State, after: State, edit checks: saved_state.Checks) {
-    checks.guard_rule("confirmed comparisons agree", rules.confirmed_agree(before, after))
-    checks.guard_rule(
+    kept_agreement =
+      checks.keeps_rule("confirmed comparisons agree", rules.confirmed_agree(before, after))
+    proved require kept_agreement
+
+    kept_used_vessels = checks.keeps_rule(
       "a vessel that's in use isn't deleted",
       rules.used_vessels_stay(before, after),
     )
-    checks.guard_rule("a recipe's vessels exist", rules.recipe_vessels_exist(before, after))
-    checks.guard_rule("a comparison's vessels exist", rules.compared_vessels_exist(before, after))
+    proved require kept_used_vessels
+
+    kept_recipe_vessels =
+      checks.keeps_rule("a recipe's vessels exist", rules.recipe_vessels_exist(before, after))
+    proved require kept_recipe_vessels
+
+    kept_compared_vessels =
+      checks.keeps_rule("a comparison's vessels exist", rules.compared_vessels_exist(before, after))
+    proved require kept_compared_vessels
   }
 }
