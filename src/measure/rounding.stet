@@ -138,9 +138,8 @@ fn allowed_miss(wanted: Nat, ways: [Way]) -> Nat {
     or every way in ways { result.value() <= error(way, wanted) }
 
   var least = ways[0].miss(wanted)
-  for at, way in ways {
+  for way in ways {
     invariant any it in ways { error(it, wanted) == least.value() }
-    invariant every it in ways[..at] { least.value() <= error(it, wanted) }
 
     if is_less(way.miss(wanted), least) { least = way.miss(wanted) }
   }

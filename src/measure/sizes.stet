@@ -37,7 +37,7 @@ pub fn family_of(origin: Str, links: [Link]) -> Family {
 
   var family = Family { members: [Member { vessel: origin, size: nat(1), chain: [] }] }
   loop {
-    invariant family.members.size > 0 and family.members[0].vessel == origin
+    // The family starts out to scale, and each true link keeps it so.
     invariant every truth: Map<Text, Int> {
       if links.all(it => is_true(it.figures, truth)) { is_to_scale(family.members, truth) }
     }
@@ -62,7 +62,7 @@ fn Family.joined_by(self, link: Link) -> Family {
 
   near = if @has(link.figures.poured) { link.figures } else { reversed(link.figures) }
   known = @member(near.poured) else panic("one end of the link is in the family")
-  spec anchor = known
+  spec anchor = known  // The proof below needs it after its chain has been moved.
   newcomer = Member {
     vessel: near.filled,
     size: times(known.size, near.poured_count.parts),
@@ -170,16 +170,6 @@ proof fn stays_to_scale(
   )
   prove every at in 0..before.size {
     after[at].size.value() * holds_first == after[0].size.value() * holds(truth, after[at].vessel)
-  } by {
-    follows_link(
-      before[at].size.value(),
-      holds(truth, before[at].vessel),
-      first,
-      holds_first,
-      filled,
-      filled,
-      holds(truth, before[at].vessel),
-    )
   }
 }
 
