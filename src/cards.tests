@@ -1,5 +1,5 @@
 import test_tabs { BrowserTab, css }
-import server/scenarios { TestClient, becomes_true }
+import server/scenarios { TestClient, becomes_true, wait }
 import ./account { joined }
 import ./comparisons { compare, confirm_as, seen, small_camp }
 import ./main { play }
@@ -112,5 +112,30 @@ test "two cooks see one original, each beside her own trips" with scenarios, tes
     }
 
     expect bo.send(Server.cards.one(older, soup)) fails e and e.kind is :not_found
+  })
+}
+
+test "a card can't be copied while it's still for the old kit" with scenarios, test_tabs {
+  play(() => {
+    (ann, _) = soup_camp()
+    tab = ann.open_tab("/trips/{plan(ann, 4, ["ladle"])}")
+    tab.set_network(:late_request(5s))
+    tab.click(each("bowl", "One more rider"))
+    expect tab.is_disabled("Copy Soup") and tab.count(css(".outdated")) == 1
+    tab.set_network(:ok)
+    wait(30s)
+    expect not tab.is_disabled("Copy Soup") and amounts(tab)[0] != "25 × ladle"
+  })
+}
+
+test "a card warns when its rounding would overflow the pot" with scenarios, test_tabs {
+  play(() => {
+    (ann, _) = soup_camp()
+    id = add_recipe(ann, "Tea", 4, ["3¾ bowl water", "4¼ bowl milk"])
+    trip = plan(ann, 4, ["bowl", "pot"])
+    tab = ann.open_tab("/recipes/{id}")
+    expect tab.has_text(css(".alert"), "just over the brim")
+    ann.send(Server.trips.set_riders(trip, 3))
+    expect becomes_true(5s, () => tab.count(css(".alert")) == 0)
   })
 }

@@ -3,6 +3,7 @@ import icons { Icon }
 import widgets/toasts
 import ../../share/card { Card, overflow_warning, Potfuls }
 import ../../share/line { Line, Quantity }
+import ../../src/trips
 import ./drawing { Counted, Drawing }
 
 pub view CardBody(card: Card, by_potful: Bool) {
@@ -14,7 +15,7 @@ pub view CardBody(card: Card, by_potful: Bool) {
     ", to feed {card.riders.with_noun("rider", "riders")}"
     <span class="muted written">" · written for {card.serves}"</span>
   </p>
-  <ul class="lines rewritten">
+  <ul class="lines rewritten" class.outdated={is_kit_changing()}>
     for line in @amounts.lines { <LineRow line={line}/> }
   </ul>
   if @amounts.overflows { <p class="alert warning">{overflow_warning}</p> }
@@ -71,8 +72,14 @@ fn tone_of(quantity: Quantity) -> Literal {
   }
 }
 
+// Until a change to a kit is saved, the cards on the screen are for the old one.
+pub fn is_kit_changing() -> Bool {
+  not Server.trips.set_packed.pending.is_empty() or not Server.trips.set_riders.pending.is_empty()
+}
+
 pub view CopyButton(text: Str, children: view(), ...button) {
   <button
+    disabled={is_kit_changing()}
     on.click={
       if await Clipboard.write(text) {
         toasts.show("Copied.", kind: :success)

@@ -67,7 +67,7 @@ view VesselTick(trip: Trip, vessel: Vessel) {
   live is_packed = Server.trips.set_packed.pending_for(vessel.id)?.is_packed
     else trip.packed.any(it => it.id == vessel.id)
 
-  <label class="tick" title={vessel.details.note}>
+  <label class="tick" data-tip={if not vessel.details.note.is_blank() { vessel.details.note }}>
     <input
       type="checkbox"
       checked={@is_packed}

@@ -5,6 +5,7 @@ import icons { Icon }
 import router
 import widgets/dialog
 import widgets/toasts
+import widgets/tooltips
 import ../../src/account
 import ../../src/comparisons
 import ./sign_in { SignInAgain }
@@ -18,6 +19,7 @@ pub view Layout(children: view()) {
   <div class.signed-out={Server.session_ended}>children()</div>
   <dialog.ConfirmDialog/>
   <toasts.ToastList/>
+  <tooltips.Tooltips/>
 
   // The last title wins, and the screen's may be private.
   if Server.session_ended { <title>"Sign in again"</title> }
@@ -45,7 +47,7 @@ pub view Shell(children: view()) in Layout {
         <Section path="comparisons" icon={icons.scale}>
           "Comparisons"
           if @is_head_cook and @waiting > 0 {
-            <span class="badge warning" title="Waiting for you">"{@waiting}"</span>
+            <span class="badge warning" data-tip="Waiting for you">"{@waiting}"</span>
           }
         </Section>
         if @is_head_cook {

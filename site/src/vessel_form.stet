@@ -71,7 +71,7 @@ view VesselFields(edit details: Draft<VesselDetails>) {
       <input
         type="radio"
         aria-label={color.label}
-        title={color.label}
+        data-tip={color.label}
         style.background={color.paint}
         value={color.name}
         checked={edit @details.color}
