@@ -39,6 +39,8 @@ test "ticks and riders rewrite the recipe, and the original stays as it was"
     tab.click("Amounts for each potful")
     expect amounts(tab) == ["4½ × bowl", "½ × bowl", "1", "to taste"]
       and tab.has_text(css(".eyebrow"), "In each potful, to feed 7 riders")
+    tab.click("Copy Soup")
+    expect (tab.copied() else "").contains("For each potful:\n- water: 4½ × bowl")
     expect ann.send(Server.recipes.one(soup)) == original
   })
 }

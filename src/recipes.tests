@@ -189,6 +189,9 @@ test "the author reorders a recipe while the head cook edits it, and both change
     tab.click("Save")  // The first press stops to point out the other change.
     tab.click("Save")
     expect tab.texts(css("h1")) == ["Plain rice"]
+    rename(head, id, "Rice again")
+    tab.reload()
+    expect tab.has_text(css("article"), "Last changed by Head cook")
     expect tab.texts(css(".what")) == ["salt", "rice"]
     expect tab.texts(css(".how-much")) == ["to taste", "2"]
   })

@@ -1,5 +1,6 @@
 import test_tabs { css }
 import server/scenarios
+import ../share/vessel { VesselDetails }
 import ./comparisons { compare, confirm_as, small_camp }
 import ./main { play }
 import ./vessels { add_vessel }
@@ -22,5 +23,21 @@ test "the shelf is in order of size, going by confirmed comparisons alone"
     expect tab.texts(css(".list p")) == ["36 × ladle", "8 × bowl"]
     expect tab.is_visible("Since 1 × pot = 8 × bowl, and 9 × ladle = 2 × bowl")
     expect not tab.is_visible("Edit") and not tab.is_visible("Delete")
+  })
+}
+
+test "a vessel is drawn in its own shape and color wherever it's named" with scenarios, test_tabs {
+  play(() => {
+    (ann, head) = small_camp()
+    _ = ann.send(Server.vessels.add(VesselDetails { name: "jug", kind: :jug, color: :red }))
+    confirm_as(head, compare(ann, "3 jug = 1 pot"))
+    tab = ann.open_tab("/vessels")
+    on_shelf = tab.attribute(css("a[aria-label=jug] path:first-child"), "d")
+    expect on_shelf != tab.attribute(css("a[aria-label=pot] path:first-child"), "d")
+
+    tab.click("pot")
+    expect tab.attribute(css(".list path:first-child"), "d") == on_shelf
+    style = tab.attribute(css(".list svg"), "style") else ""
+    expect style.contains("#c4432f") or style.contains("196, 67, 47")
   })
 }
