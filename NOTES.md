@@ -10,7 +10,7 @@ The brief is silent on these, so each is a decision that the owner may want to c
 
 ## Rules that must always hold
 Who may do what:
-- A visitor sees nothing but the sign-in form.
+- A visitor sees nothing but the forms for signing in and joining.
 - Every cook can read every recipe, vessel and comparison, and can add their own.
 - Only a recipe's author or a head cook can change or delete it, and its author never changes.
 - Only a head cook can confirm a comparison or set one aside.
@@ -23,9 +23,27 @@ Who may do what:
 Converting:
 - Amounts are converted only through confirmed comparisons. If none lead to a packed vessel, the app says so and doesn't guess.
 - The confirmed comparisons never contradict each other.
-- A rewritten recipe uses only whole and half measures of the vessels that are packed.
+- A rewritten recipe uses only whole and half measures of the vessels that are packed. An amount that can't be given that way is marked as such.
 - Scaling and converting are exact. An amount is rounded once, at the end.
 - Any shortfall or excess is shown, however small.
 - No ingredient is rounded away to nothing.
-- There are enough potfuls to hold the recipe, and not one more.
+- There are enough potfuls to hold what's measured into the pot, and not one more.
 - Planning a trip or viewing a recipe for it never alters the original.
+
+## Other rules
+- An amount is a number up to 999, in halves, thirds, quarters, fifths, sixths, eighths or tenths. One such as 0.33 is refused, and not rounded.
+- An ingredient is measured with one or two vessels. Among the ways that are within 2%, or else closest, the order of preference is: not tedious, exact, one vessel, the recipe's own vessel, fewest scoops. A way is tedious if it takes over a dozen scoops, and over twice as many as another.
+- An amount that's midway between two halves is rounded up. A difference of over 10% is highlighted.
+- An amount under a quarter of the smallest usable vessel is given as a fraction of that vessel, to be judged by eye.
+- An amount that can't be converted is scaled, and left in the recipe's own vessel.
+- Things that are counted, such as onions, are scaled and rounded to halves. They don't count toward the potfuls, and nor does anything that's to taste or isn't in the pot.
+- Potfuls are counted from the exact amounts. If the rounded ones would overflow, the card warns of it.
+- The suggested pot takes the fewest potfuls, and is the smallest such pot. If an ingredient can't be compared with any packed pot, the potfuls are unknown.
+- Amounts for each potful are rounded from the exact share, so they may not add up to the whole meal's.
+- A recipe's steps are copied as they're written, so amounts in them aren't converted.
+- A head cook may confirm her own comparison, and may confirm one again after setting it aside. Open trips follow at once.
+- Anyone can start a recipe of their own from someone else's.
+- No two vessels have the same name, whatever its case.
+- A vessel or a recipe that's deleted drops out of the trips that had it.
+- The book holds up to 300 vessels, 500 comparisons and 500 recipes of 30 ingredients. A cook has up to 100 trips, each with up to 200 riders, 20 vessels and 30 recipes on its menu.
+- A head cook can load the sample camp only while the book has no vessels and no recipes.
