@@ -16,7 +16,7 @@ Open http://127.0.0.1:8081 and sign in with those, which makes you the head cook
 Of every mutation, taking Stet's store and sign-in on trust:
 - Only a recipe's author or a head cook changes or deletes it, and its author never changes. A change to a trip changes no recipe.
 - Only a head cook confirms a comparison or sets one aside. Its figures never change, and it isn't deleted while it's confirmed.
-- A vessel that's in use is changed only by a head cook, and is never deleted.
+- A vessel that's in use is changed only by a head cook, and is never deleted. Finding out whether it's in use is only tested.
 - Only its own cook changes a trip. One function can look inside a trip, and it opens only those of the cook that it's given.
 
 Of the steps of converting, each by itself:
@@ -33,7 +33,7 @@ That the confirmed comparisons agree is checked on every confirmation. The check
 - That those steps are put together correctly, so that an amount is rounded just once. A test compares the result with a model that knows each vessel's true size.
 - Which close-enough measure is chosen, which ingredients and which pot the potfuls are counted for, and how numbers are read and worded.
 - Which rank counts as a head cook, that people can do what they're allowed to, and that no reply gives away a trip or an email address.
-- The whole page, including screens that are out of date, lost replies and restarts.
+- The whole page, and what happens with a screen that's out of date, a lost reply or a restart.
 
 ## Finding your way
 - src/state.stet has the saved data, src/rules.stet what every change has to satisfy, and src/access.stet who may do what.
