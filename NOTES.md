@@ -1,12 +1,7 @@
 # Notes
 
 ## Open questions
-The brief is silent on these, so each is a decision that the owner may want to change.
-
-- **Who may join?** Anyone who can reach the site and confirm an email address, and they can then read the whole book. For a closed camp, set `anyone_may_join` to false in share/joining.stet.
-- **What if two comparisons disagree?** The second can't be confirmed beside the first, however small the difference. The head cook chooses which one stands. Nothing is averaged.
-- **How full is a potful?** As full as the pot was when it was compared. The app leaves no extra room for boiling.
-- **Is closest always best?** No. A measure that's up to 2% out may be chosen over a closer one that's more work. The difference is always shown.
+None.
 
 ## Rules that must always hold
 Who may do what:
@@ -31,12 +26,16 @@ Converting:
 - Planning a trip or viewing a recipe for it never alters the original.
 
 ## Other rules
+- Anyone who can reach the site and confirm an email address may join, and can then read the whole book.
+- Two comparisons that disagree can't both be confirmed, however small the difference. The head cook chooses which one stands, and nothing is averaged.
 - An amount is a number up to 999, in halves, thirds, quarters, fifths, sixths, eighths or tenths. One such as 0.33 is refused, and not rounded.
+- A handier measure may be chosen over a closer one, if it's at most 2% out.
 - An ingredient is measured with one or two vessels. Among the ways that are within 2%, or else closest, the order of preference is: not tedious, exact, one vessel, the recipe's own vessel, fewest scoops. A way is tedious if it takes over a dozen scoops, and over twice as many as another.
 - An amount that's midway between two halves is rounded up. A difference of over 10% is highlighted.
 - An amount under a quarter of the smallest usable vessel is given as a fraction of that vessel, to be judged by eye.
 - An amount that can't be converted is scaled, and left in the recipe's own vessel.
 - Things that are counted, such as onions, are scaled and rounded to halves. They don't count toward the potfuls, and nor does anything that's to taste or isn't in the pot.
+- A potful is as full as the pot was when it was compared, with no extra room for boiling.
 - Potfuls are counted from the exact amounts. If the rounded ones would overflow, the card warns of it.
 - The suggested pot takes the fewest potfuls, and is the smallest such pot. If an ingredient can't be compared with any packed pot, the potfuls are unknown.
 - Amounts for each potful are rounded from the exact share, so they may not add up to the whole meal's.

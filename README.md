@@ -2,7 +2,7 @@
 
 A recipe book for the cooks on a Mongolian horse trek, written in the camp's own vessels.
 
-Cooks add the vessels, write recipes in them, and record comparisons such as "5 ladles fill the blue bowl", which the head cook confirms. For a trip, a cook ticks what she's packing and enters the number of riders. Each recipe is then rewritten in whole and half measures of those vessels, with its potfuls and any shortfall or excess, ready to copy or print. [NOTES.md](NOTES.md) has the rules, and the choices that the brief left open.
+Cooks add the vessels, write recipes in them, and record comparisons such as "5 ladles fill the blue bowl", which the head cook confirms. For a trip, a cook ticks what she's packing and enters the number of riders. Each recipe is then rewritten in whole and half measures of those vessels, with its potfuls and any shortfall or excess, ready to copy or print. [NOTES.md](NOTES.md) has the rules.
 
 ## Starting it
 
