@@ -1,7 +1,9 @@
 import test_tabs { css }
-import server/scenarios
+import server/scenarios { TestClient }
 import ./account { joined, signed_in }
 import ./main { play }
+import ./trips { plan }
+import ./cards
 
 test "only the head cook can load the sample, and only into an empty book"
     with scenarios, test_tabs {
@@ -15,5 +17,62 @@ test "only the head cook can load the sample, and only into an empty book"
     tab.click("Load a sample camp")
     expect tab.count(css(".tile")) == 5 and tab.texts(css("nav .badge")) == ["2"]
     expect head.send(Server.sample.load()) fails e and e.message.contains("an empty book")
+  })
+}
+
+// Returns a cook in the sample camp.
+fn sample_camp() -> TestClient {
+  signed_in("admin").send(Server.sample.load())
+  joined("ann")
+}
+
+// The lines of a dish's card as it's copied, for a new trip with the small pot and these vessels.
+fn card_lines(cook: TestClient, dish: Str, riders: Int, packed: [Str]) -> List<Text> {
+  trip = plan(cook, riders, packed + ["Small pot"])
+  cook.send(Server.cards.book(trip, dish, 1)).cards[0].card.text(false).lines().map(it => Text(it))
+}
+
+test "a card finds the measure that fits, however little of the larger vessel it takes"
+    with scenarios {
+  play(() => {
+    ann = sample_camp()
+    expect card_lines(ann, "Guriltai", 8, ["Tin mug", "Blue bowl"])[5..7] == [
+      "- Borts, crumbled: ½ × Blue bowl + 1½ × Tin mug",
+      "- Flour, for the noodles: 2 × Blue bowl + 1½ × Tin mug — short by 1/18 × Tin mug (under 1%)",
+    ]
+    expect card_lines(ann, "Boortsog", 14, ["Blue bowl", "Copper jug"])[7]
+      == "- Tallow, for frying: ½ × Copper jug + 1½ × Blue bowl — short by 1/70 × Blue bowl (under 1%)"
+
+    // Nothing is within 2% here, so it's the closest.
+    expect card_lines(ann, "Boortsog", 9, ["Blue bowl", "Copper jug"])[4]
+      == "- Flour (not in the pot): ½ × Copper jug + 1½ × Blue bowl — over by about 1/12 × Blue bowl (3%)"
+  })
+}
+
+test "a measure stays if nothing is closer, or if it's just 2% out" with scenarios {
+  play(() => {
+    ann = sample_camp()
+    expect card_lines(ann, "Tsuivan", 3, ["Birch ladle", "Blue bowl"])[7]
+      == "- Water: 2½ × Birch ladle — over by ¼ × Birch ladle (11%)"
+    expect card_lines(ann, "Guriltai", 10, ["Birch ladle", "Tin mug"])[5]
+      == "- Borts, crumbled: 7 × Birch ladle — short by 1/7 × Birch ladle (2%)"
+  })
+}
+
+test "each potful gets the measure that fits too, on the screen and copied"
+    with scenarios, test_tabs {
+  play(() => {
+    ann = sample_camp()
+    tab = ann.open_tab("/trips/{plan(ann, 10, ["Tin mug", "Blue bowl", "Small pot"])}")
+    for step in ["Süütei tsai is on the menu", "Menu (1)", "Amounts for each potful"] {
+      tab.click(step)
+    }
+
+    (milk, remark) = ("½ × Blue bowl + 2 × Tin mug", "over by 1/24 × Tin mug (1%)")
+    expect tab.is_visible("2 potfuls in Small pot")
+    expect tab.texts(css(".rewritten li:nth-child(2) .how-much")) == [milk]
+    expect tab.texts(css(".rewritten li:nth-child(2) .remark")) == [remark]
+    tab.click("Copy the menu")
+    expect (tab.copied() else "").lines()[5] == "- Milk: {milk} — {remark}"
   })
 }

@@ -4,7 +4,7 @@ import ./sizes { links }
 
 // Each vessel's id is its name, and it's a pot if that ends in "pot".
 pub fn kit_of(packed: [Text], confirmed: [Str]) -> Kit {
-  names: List<Text> = ["spoon", "ladle", "cup", "bowl", "flask", "pot", "big-pot"]
+  names: List<Text> = ["spoon", "ladle", "dipper", "cup", "bowl", "flask", "pot", "big-pot"]
   camp = names.map(name => {
     kind = if name.ends_with("pot") { Kind.pot } else { Kind.bowl }
     Vessel { id: name, details: VesselDetails { name, kind, color: :tin } }
@@ -31,6 +31,13 @@ test "an amount is scaled, and converted through vessels that aren't packed" {
   expect rewritten("3 cup rice", 6, ["ladle"]) == "7½ × ladle"
   expect rewritten("1 pot water", 9, ["ladle", "bowl"]) == "18 × bowl"
   expect rewritten("7 ladle milk", 12, ["ladle", "bowl"]) == "4 × bowl + 1 × ladle"
+}
+
+test "less of the larger vessel is taken, where that fits better" {
+  milk = written("Dish", 10, ["1 cup milk"]).ingredients[0]
+  kit = kit_of(["cup", "dipper"], ["5 dipper = 3 cup"])
+  quantity = rewrite(milk, kit, Scale { riders: 11, serves: nat(10) }).line.quantity
+  expect quantity.text() == "½ × cup + 1 × dipper" and quantity.remark() is none
 }
 
 test "a shortfall or an excess is shown, however small" {

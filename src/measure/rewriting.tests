@@ -47,6 +47,14 @@ test "there's a warning if rounding takes the meal over the brim" {
   expect not doubled.whole_meal.overflows and doubled.amounts(true).overflows
 }
 
+test "the warning about the brim goes by the measure that fits" {
+  // Each meal just fills the pot. The first one's milk is exactly ½ cup + 1½ ladles, where 1½ cups
+  // would spill. The second one's is a little under ½ cup + 1 ladle, where 1 cup wouldn't.
+  packed: List<Text> = ["pot", "cup", "ladle"]
+  expect not card_for(["1.4 cup milk", "22.6 cup water"], 4, packed).whole_meal.overflows
+  expect card_for(["1.8 ladle milk", "38.2 ladle water"], 4, packed).whole_meal.overflows
+}
+
 test "a card is copied with its differences, for the meal or for each potful" {
   card = card_for(["5 bowl water", "1 cup curds aside", "1 onions", "salt"], 10, ["pot", "bowl"])
   expect card.text(false) == """
