@@ -58,6 +58,13 @@ pub fn round(wanted: Nat, measures: [Measure], written_in: Str) -> Way? {
       or every measure in measures { 2 * error(way, wanted) <= measure.half.value() }
   }
 
+  // If it's out by more than 2%, then nothing that one or two of the vessels can measure is closer.
+  claim if result is some(way) {
+    50 * error(way, wanted) <= wanted.value() or every first in measures {
+      every second in measures { none_closer(error(way, wanted), wanted, first, second) }
+    }
+  }
+
   simplest = singles(wanted, measures)
   if simplest.is_empty() { return none }
   ways = simplest + pairs(wanted, measures)
@@ -183,4 +190,15 @@ spec fn error(way: Way, wanted: Nat) -> Int { (measured(way) - wanted.value()).a
 
 spec fn uses_only(way: Way, measures: [Measure]) -> Bool {
   measures.has(way.main.measure) and if way.rest is some(rest) { measures.has(rest.measure) }
+}
+
+// No halves of `first`, with or without some of `second`, are out by less than `miss`.
+spec fn none_closer(miss: Int, wanted: Nat, first: Measure, second: Measure) -> Bool {
+  every firsts: Int {
+    every seconds: Int {
+      if firsts >= 1 and seconds >= 0 {
+        miss <= (firsts * first.half.value() + seconds * second.half.value() - wanted.value()).abs()
+      }
+    }
+  }
 }

@@ -69,3 +69,79 @@ test "no count of one vessel is closer, beyond the tolerance" (wanted: Volume, h
     }
   }
 }
+
+// ## A model of NOTES.md, which tries every way
+
+// A vessel is its place in the kit. With one vessel, the two are the same and `rest_halves` is 0.
+data Tried { main: Int, main_halves: Int, rest: Int, rest_halves: Int, over_by: Int }
+
+fn every_way(wanted: Int, halves: [Int]) -> List<Tried> {
+  var alone = List<Tried>(), paired = List<Tried>()
+  for main, large in halves {
+    for main_halves in 1..=wanted / large + 1 {
+      over_by = main_halves * large - wanted
+      way = Tried { main, main_halves, rest: main, rest_halves: 0, over_by }
+      alone.push(way)
+      for rest, small in halves {
+        if small >= large { continue }
+        for rest_halves in 1..=max(0, -over_by) / small + 1 {
+          paired.push(Tried { ..way, rest, rest_halves, over_by: over_by + rest_halves * small })
+        }
+      }
+    }
+  }
+
+  alone + paired
+}
+
+fn Tried.is_obvious(self, wanted: Int, halves: [Int]) -> Bool {
+  most = wanted / halves[@main]
+  is_nearest = -halves[@rest] < 2 * @over_by <= halves[@rest]
+  is_nearest and (@rest_halves == 0 or @main_halves == most or @main_halves == most / 2 * 2)
+}
+
+fn Tried.scoops(self) -> Int { @main_halves.ceil_div(2) + @rest_halves.ceil_div(2) }
+
+// The recipe is written in the kit's first vessel.
+fn preferred(ways: [Tried], wanted: Int, over_wins_ties: Bool) -> Tried? {
+  least = try ways.map(way => way.over_by.abs()).min()
+  close = ways.filter(way => 50 * way.over_by.abs() <= wanted or way.over_by.abs() == least)
+  fewest = try close.map(way => way.scoops()).min()
+  close.min_by(way => {
+    is_tedious = way.scoops() > 12 and way.scoops() > 2 * fewest
+    order = (is_tedious, way.over_by != 0, way.rest_halves > 0, way.main != 0, way.scoops())
+    (order, way.over_by.abs(), over_wins_ties and way.over_by < 0)
+  })
+}
+
+fn modeled(wanted: Int, halves: [Int]) -> Tried? {
+  ways = every_way(wanted, halves)
+  obvious = try preferred(ways.filter(way => way.is_obvious(wanted, halves)), wanted, false)
+  miss = obvious.over_by.abs()
+  is_beaten = 50 * miss > wanted and ways.any(way => way.over_by.abs() < miss)
+  if is_beaten { preferred(ways, wanted, true) } else { obvious }
+}
+
+fn Tried.text(self) -> Text {
+  rest = if @rest_halves > 0 { " + {@rest_halves}/2 {@rest}" } else { "" }
+  gap = if @over_by < 0 {
+    ", {-@over_by} short"
+  } else if @over_by > 0 {
+    ", {@over_by} over"
+  } else {
+    ""
+  }
+
+  "{@main_halves}/2 {@main}{rest}{gap}"
+}
+
+type SmallHalf = Int where 4 <= it <= 20
+
+// Beyond 25 halves of a vessel, the nearest half is always within 2%.
+test "the measure is the one that the notes say, for every amount" (halves: [SmallHalf; 3]) {
+  kit: [(Str, Int)] = [("0", 2 * halves[0]), ("1", 2 * halves[1]), ("2", 2 * halves[2])]
+  for wanted in 1..=26 * (halves.min() else 0) {
+    expected = modeled(wanted, halves.map(half => Int(half)))?.text() else "too little"
+    expect (wanted, rounded(wanted, kit, written_in: "0")) == (wanted, expected)
+  }
+}
