@@ -20,6 +20,7 @@ Converting:
 - The confirmed comparisons never contradict each other.
 - A rewritten recipe uses only whole and half measures of the vessels that are packed. An amount that can't be given that way is marked as such.
 - Scaling and converting are exact. An amount is rounded once, at the end.
+- If a measure is out by more than 2%, then no whole and half measures of one or two packed vessels are closer.
 - Any shortfall or excess is shown, however small.
 - No ingredient is rounded away to nothing.
 - There are enough potfuls to hold what's measured into the pot, and not one more.
@@ -30,7 +31,10 @@ Converting:
 - Two comparisons that disagree can't both be confirmed, however small the difference. The head cook chooses which one stands, and nothing is averaged.
 - An amount is a number up to 999, in halves, thirds, quarters, fifths, sixths, eighths or tenths. One such as 0.33 is refused, and not rounded.
 - A handier measure may be chosen over a closer one, if it's at most 2% out.
-- An ingredient is measured with one or two vessels. Among the ways that are within 2%, or else closest, the order of preference is: not tedious, exact, one vessel, the recipe's own vessel, fewest scoops. A way is tedious if it takes over a dozen scoops, and over twice as many as another.
+- An ingredient is measured with one or two vessels. The larger is written first, and any difference is given in the smaller.
+- The measure is first chosen from the obvious ways. Those are the nearest half of one vessel, or as many whole measures or as many halves of one as fit, made up to the nearest half of a smaller one. If that choice is within 2% it stands, even where a fussier way would be exact.
+- If it's out by more than 2% and any way is closer, the measure is chosen again from all the ways, however little of the larger vessel they take. If none is closer, it stands.
+- Each choice is among the ways that are within 2%, or else the closest. The order of preference is: not tedious, exact, one vessel, the recipe's own vessel as the only or the larger one, fewest scoops, closest. A way is tedious if it takes over a dozen scoops, and over twice as many as another of those ways. If the second choice ends in a tie, a way that's over beats one that's short.
 - An amount that's midway between two halves is rounded up. A difference of over 10% is highlighted.
 - An amount under a quarter of the smallest usable vessel is given as a fraction of that vessel, to be judged by eye.
 - An amount that can't be converted is scaled, and left in the recipe's own vessel.

@@ -24,6 +24,7 @@ Of the steps of converting, each by itself:
 - If those comparisons are true of the real vessels, then so are the sizes, exactly. No vessel that they join is left out.
 - Scaling an amount to the riders loses nothing.
 - Rounding gives whole and half measures of the vessels that it's offered, and only packed ones are offered. It's out by at most 2% or a quarter of the smallest of them, whichever is more. It declines only an amount that's under a quarter of every one.
+- If rounding is out by more than 2%, then no whole and half measures of one or two of the vessels that it's offered are closer. That it's offered every packed vessel that the amount converts to is only tested.
 - An amount gets a shortfall or an excess exactly when the rounding changed it, and on the right side.
 - The potfuls hold the volumes that they're counted for, and one fewer wouldn't.
 
@@ -31,7 +32,8 @@ That the confirmed comparisons agree is checked on every confirmation. The check
 
 ## What's only tested
 - That those steps are put together correctly, so that an amount is rounded just once. A test compares the result with a model that knows each vessel's true size.
-- Which close-enough measure is chosen, which ingredients and which pot the potfuls are counted for, and how numbers are read and worded.
+- Which close-enough measure is chosen. A test compares it with a model that tries every way.
+- Which ingredients and which pot the potfuls are counted for, and how numbers are read and worded.
 - Which rank counts as a head cook, that people can do what they're allowed to, and that no reply gives away a trip or an email address.
 - The whole page, and what happens with a screen that's out of date, a lost reply or a restart.
 

@@ -34,8 +34,8 @@ class HeadCook:
         return result
 
 
-def fill_shelf(head):
-    """Makes one long chain, whose figures share no factors, so that its numbers are huge."""
+def fill_shelf(head, poured_count, filled_count):
+    """Makes one long chain of comparisons with these figures, so that its numbers are huge."""
     vessels = [
         head.call("vessels/add", details={"name": f"Pot {n}", "kind": "pot", "color": "tin"})
         for n in range(VESSELS)
@@ -43,35 +43,44 @@ def fill_shelf(head):
     for n in range(COMPARISONS):
         at = n % (VESSELS - 1)
         figures = {
-            "poured_count": "997", "poured": vessels[at],
-            "filled_count": "991", "filled": vessels[at + 1],
+            "poured_count": poured_count, "poured": vessels[at],
+            "filled_count": filled_count, "filled": vessels[at + 1],
         }
         comparison = head.call("comparisons/record", figures=figures)
         head.call("comparisons/confirm", seen={"id": comparison, "revision": 0})
     return vessels
 
 
-def plan_trip(head, vessels):
+def plan_trip(head, vessels, packed, amount, serves):
     trip = head.call("trips/add", name="Everywhere", riders=200)
-    for vessel in vessels[::VESSELS // PACKED]:
+    for vessel in packed:
         head.call("trips/set_packed", vessel=vessel, id=trip, is_packed=True)
     for n in range(MENU):
         ingredients = [
-            {"id": i, "name": "Rice", "amount": "999", "vessel": vessels[n + 7 * i]}
+            {"id": i, "name": "Rice", "amount": amount, "vessel": vessels[(n + 7 * i) % len(vessels)]}
             for i in range(INGREDIENTS)
         ]
-        details = {"title": f"Dish {n}", "course": "main", "serves": 7, "ingredients": ingredients}
+        details = {
+            "title": f"Dish {n}", "course": "main", "serves": serves, "ingredients": ingredients,
+        }
         recipe = head.call("recipes/add", details=details)
         head.call("trips/set_on_menu", recipe=recipe, id=trip, is_on_menu=True)
     return trip
 
 
-def check(head):
-    vessels = fill_shelf(head)
-    trip = plan_trip(head, vessels)
+def check_largest(head):
+    vessels = fill_shelf(head, "997", "991")
+    trip = plan_trip(head, vessels, vessels[::VESSELS // PACKED], "999", serves=7)
     assert len(head.timed("comparisons/list")) == COMPARISONS
     assert len(head.timed("shelf/overview")["groups"][0]) == VESSELS
     assert len(head.timed("shelf/profile", id=vessels[0])["equivalents"]) == VESSELS - 1
+    assert len(head.timed("cards/menu", trip_id=trip)) == MENU
+
+
+def check_longest_search(head):
+    """With vessels of almost one size, 12¼ is just over 2% out, so every way has to be tried."""
+    packed = fill_shelf(head, "998.9", "998 7/8")[:PACKED]
+    trip = plan_trip(head, packed, packed, "12 1/4", serves=200)
     assert len(head.timed("cards/menu", trip_id=trip)) == MENU
 
 
@@ -83,7 +92,7 @@ def wait_for(port):
         time.sleep(0.1)
 
 
-def main():
+def run(check):
     with socket.create_server(("127.0.0.1", 0)) as unused:
         port = unused.getsockname()[1]
     with tempfile.TemporaryDirectory() as folder:
@@ -101,4 +110,5 @@ def main():
             server.wait()
 
 
-main()
+run(check_largest)
+run(check_longest_search)

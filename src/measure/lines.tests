@@ -120,4 +120,14 @@ test "what's shown is as close to the true amount as it says" (
 
   expect (shown - wanted).abs() <= max(quarter, wanted / 50)
   expect measured.difference?.is_short == if shown == wanted { none } else { some(shown < wanted) }
+  if 50 * (shown - wanted).abs() <= wanted { return }
+
+  // Nothing that one or two of the packed vessels can measure is closer.
+  halves = packed.map(name => 60 * (size_of.get(name) else 0) * serves)
+  volumes = halves.map(half => List.filled_by(wanted / half + 2, n => n * half))
+  for first in volumes.flat_map(it => it.filter(volume => volume > 0)) {
+    for seconds in volumes {
+      expect seconds.all(second => (first + second - wanted).abs() >= (shown - wanted).abs())
+    }
+  }
 }

@@ -59,17 +59,49 @@ pub fn round(wanted: Nat, measures: [Measure], written_in: Str) -> Way? {
   }
 
   // If it's out by more than 2%, then nothing that one or two of the vessels can measure is closer.
-  claim if result is some(way) {
-    50 * error(way, wanted) <= wanted.value() or every first in measures {
-      every second in measures { none_closer(error(way, wanted), wanted, first, second) }
-    }
+  claim if result is some(way) and 50 * error(way, wanted) > wanted.value() {
+    none_closer(error(way, wanted), wanted, measures)
   }
 
   simplest = singles(wanted, measures)
   if simplest.is_empty() { return none }
-  ways = simplest + pairs(wanted, measures)
-  allowed = allowed_miss(wanted, ways)
-  handiest(ways.filter(way => not is_less(allowed, way.miss(wanted))), wanted, written_in)
+
+  // The obvious ways take all that they can with the larger vessel. One that's close enough stands,
+  // even if a fussier way would be exact.
+  mains = measures.flat_map(measure => fullest_portions(wanted, measure))
+  ways = simplest + pairs(mains, wanted, measures, wanted)  // None is out by the whole amount.
+  obvious = try choose(ways, wanted, written_in)
+  miss = obvious.miss(wanted)
+  if not is_less(tolerated(wanted), miss) { return obvious }
+  closer_way(wanted, measures, miss, written_in) else obvious
+}
+
+// Chooses among all the ways that are out by less than `miss`. No vessel alone is that close.
+fn closer_way(wanted: Nat, measures: [Measure], miss: Nat, written_in: Str) -> Way? {
+  proved require every measure in measures { miss.value() <= off_by(wanted.value(), measure) }
+  claim if result is some(way) {
+    uses_only(way, measures) and error(way, wanted) < miss.value()
+  }
+
+  spec reached = if result is some(way) { error(way, wanted) } else { miss.value() }
+  claim if 50 * reached > wanted.value() { none_closer(reached, wanted, measures) }
+
+  mains = measures.flat_map(measure => every_portion(wanted, measure))
+  var ways = pairs(mains, wanted, measures, miss)
+  prove every main: Portion {
+    if measures.has(main.measure) { has_tried(ways, main, wanted, measures, miss.value()) }
+  }
+
+  // Those that are over come first, so that a tie goes up.
+  ways.sort_by(way => way.gap(wanted) is :short(_))
+  best = choose(ways, wanted, written_in)
+
+  spec least = if best is some(way) { error(way, wanted) } else { miss.value() }
+  prove if 50 * least > wanted.value() { none_closer(least, wanted, measures) } by {
+    none_overlooked(least, wanted, measures)
+  }
+
+  best
 }
 
 // The ways that use just one vessel.
@@ -82,7 +114,7 @@ fn singles(wanted: Nat, measures: [Measure]) -> List<Way> {
     == (every measure in measures { 2 * wanted.value() < measure.half.value() })
   claim every measure in measures {
     2 * wanted.value() < measure.half.value()
-      or any way in result { 2 * error(way, wanted) <= measure.half.value() }
+      or any way in result { error(way, wanted) == off_by(wanted.value(), measure) }
   }
 
   var ways = List<Way>()
@@ -97,29 +129,53 @@ fn nearest(wanted: Nat, measure: Measure) -> Portion? {
   claim (result is none) == (2 * wanted.value() < measure.half.value())
   claim if result is some(portion) {
     portion.measure == measure
-      and 2 * (portion.halves.value() * measure.half.value() - wanted.value()).abs()
-        <= measure.half.value()
+      and (holds(portion) - wanted.value()).abs() == off_by(wanted.value(), measure)
   }
 
   halves = divide_nearest(wanted, measure.half)
   if halves.is_zero() { none } else { Portion { measure, halves } }
 }
 
-// The ways that take what they can with one vessel, and make up the rest with a smaller one.
-fn pairs(wanted: Nat, measures: [Measure]) -> List<Way> {
-  claim every way in result {
-    uses_only(way, measures) and error(way, wanted) <= wanted.value()
+// The ways that begin with one of `mains`, make up the rest with a smaller vessel, and are out by
+// less than `limit`.
+fn pairs(mains: [Portion], wanted: Nat, measures: [Measure], limit: Nat) -> List<Way> {
+  proved require every main in mains {
+    measures.has(main.measure) and holds(main) <= wanted.value()
   }
 
+  claim every way in result {
+    uses_only(way, measures) and error(way, wanted) < limit.value()
+  }
+
+  claim every main in mains { has_tried(result, main, wanted, measures, limit.value()) }
+
   var ways = List<Way>()
-  for large in measures {
-    for main in portions_within(wanted, large) {
-      left = distance(wanted, main.volume())
-      for small in measures {
-        if is_less(small.half, large.half) and nearest(left, small) is some(rest) {
-          ways.push(Way { main, rest })
-        }
-      }
+  for at, main in mains {
+    invariant every way in ways {
+      uses_only(way, measures) and error(way, wanted) < limit.value()
+    }
+
+    invariant every it in mains[..at] { has_tried(ways, it, wanted, measures, limit.value()) }
+
+    ways.append(topped_up(main, wanted, measures, limit))
+  }
+
+  ways
+}
+
+fn topped_up(main: Portion, wanted: Nat, measures: [Measure], limit: Nat) -> List<Way> {
+  proved require measures.has(main.measure) and holds(main) <= wanted.value()
+  claim every way in result {
+    uses_only(way, measures) and error(way, wanted) < limit.value()
+  }
+
+  claim has_tried(result, main, wanted, measures, limit.value())
+
+  left = distance(wanted, main.volume())
+  var ways = List<Way>()
+  for small in measures {
+    if is_less(small.half, main.measure.half) and nearest(left, small) is some(rest) {
+      if is_less(distance(rest.volume(), left), limit) { ways.push(Way { main, rest }) }
     }
   }
 
@@ -127,15 +183,64 @@ fn pairs(wanted: Nat, measures: [Measure]) -> List<Way> {
 }
 
 // As many whole measures as fit in `wanted`, and then as many halves, if that's more.
-fn portions_within(wanted: Nat, measure: Measure) -> List<Portion> {
+fn fullest_portions(wanted: Nat, measure: Measure) -> List<Portion> {
   claim every portion in result {
-    portion.measure == measure and portion.halves.value() * measure.half.value() <= wanted.value()
+    portion.measure == measure and holds(portion) <= wanted.value()
   }
 
   most = divide_down(wanted, measure.half)
   counts: List<Nat> = if most.is_odd() { [distance(most, nat(1)), most] } else { [most] }
   counts.filter(halves => not halves.is_zero()).map(halves => Portion { measure, halves })
 }
+
+// Every number of halves that fits in `wanted`. It's only asked for when one vessel alone isn't
+// within the tolerance, so there are fewer than 25.
+fn every_portion(wanted: Nat, measure: Measure) -> List<Portion> {
+  claim every portion in result {
+    portion.measure == measure and holds(portion) <= wanted.value()
+  }
+
+  claim every portion: Portion {
+    if portion.measure == measure and holds(portion) <= wanted.value() {
+      any it in result { holds(it) == holds(portion) }
+    }
+  }
+
+  var portions = List<Portion>(), next = Portion { measure, halves: nat(1) }
+  while not is_less(wanted, next.volume()) {
+    invariant next.measure == measure
+    invariant every portion in portions {
+      portion.measure == measure and holds(portion) <= wanted.value()
+    }
+
+    invariant every portion: Portion {
+      if portion.measure == measure and portion.halves.value() < next.halves.value() {
+        any it in portions { holds(it) == holds(portion) }
+      }
+    }
+
+    portions.push(next)
+    next.halves = next.halves.add(nat(1))
+  }
+
+  portions
+}
+
+// ## Choosing among ways
+
+// The handiest of those that are within the tolerance, or else of the closest.
+fn choose(take ways: List<Way>, wanted: Nat, written_in: Str) -> Way? {
+  claim if result is some(way) { (old ways).has(way) } else { (old ways).is_empty() }
+  claim if result is some(way) and 50 * error(way, wanted) > wanted.value() {
+    every other in old ways { error(way, wanted) <= error(other, wanted) }
+  }
+
+  if ways.is_empty() { return none }
+  allowed = allowed_miss(wanted, ways)
+  handiest(ways.filter(way => not is_less(allowed, way.miss(wanted))), wanted, written_in)
+}
+
+fn tolerated(wanted: Nat) -> Nat { divide_down(times(wanted, tolerance), nat(100)) }
 
 // The tolerance, unless none of the ways is that close. Then it's what the closest one misses by.
 fn allowed_miss(wanted: Nat, ways: [Way]) -> Nat {
@@ -151,11 +256,8 @@ fn allowed_miss(wanted: Nat, ways: [Way]) -> Nat {
     if is_less(way.miss(wanted), least) { least = way.miss(wanted) }
   }
 
-  tolerated = divide_down(times(wanted, tolerance), nat(100))
-  if is_less(least, tolerated) { tolerated } else { least }
+  if is_less(least, tolerated(wanted)) { tolerated(wanted) } else { least }
 }
-
-// ## Choosing among ways that are all close enough
 
 fn handiest(ways: [Way], wanted: Nat, written_in: Str) -> Way? {
   claim if result is some(way) { ways.has(way) } else { ways.is_empty() }
@@ -181,9 +283,10 @@ fn capped(number: Nat) -> Int { Int(min(number.to_u64() else u64.max_value(), 1 
 
 // ## What the claims mean
 
+spec fn holds(portion: Portion) -> Int { portion.halves.value() * portion.measure.half.value() }
+
 pub spec fn measured(way: Way) -> Int {
-  way.main.halves.value() * way.main.measure.half.value()
-    + if way.rest is some(rest) { rest.halves.value() * rest.measure.half.value() } else { 0 }
+  holds(way.main) + if way.rest is some(rest) { holds(rest) } else { 0 }
 }
 
 spec fn error(way: Way, wanted: Nat) -> Int { (measured(way) - wanted.value()).abs() }
@@ -192,13 +295,63 @@ spec fn uses_only(way: Way, measures: [Measure]) -> Bool {
   measures.has(way.main.measure) and if way.rest is some(rest) { measures.has(rest.measure) }
 }
 
-// No halves of `first`, with or without some of `second`, are out by less than `miss`.
-spec fn none_closer(miss: Int, wanted: Nat, first: Measure, second: Measure) -> Bool {
-  every firsts: Int {
-    every seconds: Int {
-      if firsts >= 1 and seconds >= 0 {
-        miss <= (firsts * first.half.value() + seconds * second.half.value() - wanted.value()).abs()
-      }
+// No whole and half measures of one or two of the vessels are out by less than `miss`.
+spec fn none_closer(miss: Int, wanted: Nat, measures: [Measure]) -> Bool {
+  every other: Way {
+    if uses_only(other, measures) { miss <= error(other, wanted) }
+  }
+}
+
+// How far `volume` is from the nearest number of halves, which may be 0.
+spec fn off_by(volume: Int, measure: Measure) -> Int {
+  beyond = volume.floor_mod(measure.half.value())
+  min(beyond, measure.half.value() - beyond)
+}
+
+// For each smaller vessel that can top `main` up to within `limit`, `ways` has one that's as close.
+spec fn has_tried(
+  ways: [Way],
+  main: Portion,
+  wanted: Nat,
+  measures: [Measure],
+  limit: Int,
+) -> Bool {
+  left = wanted.value() - holds(main)
+  every small in measures {
+    if small.half.value() < main.measure.half.value()
+        and small.half.value() <= 2 * left
+        and off_by(left, small) < limit {
+      any way in ways { error(way, wanted) == off_by(left, small) }
     }
   }
+}
+
+// If neither one vessel nor a portion that's topped up gets closer than `miss`, then nothing does.
+proof fn none_overlooked(miss: Int, wanted: Nat, measures: [Measure]) {
+  require every measure in measures { miss <= off_by(wanted.value(), measure) }
+  require every main: Portion {
+    if measures.has(main.measure) { has_tried([], main, wanted, measures, miss) }
+  }
+
+  claim none_closer(miss, wanted, measures)
+
+  prove every way: Way {
+    if uses_only(way, measures) { miss <= error(way, wanted) }
+  } by {
+    main = way.main
+    nearest_is_closest(wanted.value(), main.measure, main.halves.value())
+    if way.rest is some(rest) {
+      // Either vessel may be the larger, and two of one size count as one.
+      nearest_is_closest(wanted.value(), rest.measure, rest.halves.value())
+      nearest_is_closest(wanted.value() - holds(main), rest.measure, rest.halves.value())
+      nearest_is_closest(wanted.value() - holds(rest), main.measure, main.halves.value())
+      nearest_is_closest(wanted.value(), main.measure, main.halves.value() + rest.halves.value())
+      prove has_tried([], main, wanted, measures, miss)
+      prove has_tried([], rest, wanted, measures, miss)
+    }
+  }
+}
+
+proof fn nearest_is_closest(volume: Int, measure: Measure, halves: Int) {
+  claim off_by(volume, measure) <= (halves * measure.half.value() - volume).abs()
 }

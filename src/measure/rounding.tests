@@ -53,6 +53,17 @@ test "a simple way wins within 2%, and the closest wins beyond it" {
   expect rounded(260, [("bowl", 500), ("cup", 160)]) == "1/2 bowl, 10 short"
 }
 
+test "an obvious way within 2% stands, though a fussier one is exact" {
+  kit: [(Str, Int)] = [("bowl", 100), ("cup", 62)]
+  expect rounded(205, kit) == "1/2 bowl + 5/2 cup"  // 2 bowls are 2.4% short.
+  expect rounded(255, kit) == "5/2 bowl, 5 short"   // 1 bowl + 2½ cups are exact.
+}
+
+test "of two ways that are as close and as handy, the one that's over is chosen" {
+  // ½ bowl + 2 cups are 1 short, in three scoops too.
+  expect rounded(43, [("cup", 16), ("bowl", 20)]) == "2/2 bowl + 3/2 cup, 1 over"
+}
+
 type Volume = Int where 1 <= it <= 5_000
 type Half = Int where 1 <= it <= 300
 
