@@ -76,3 +76,19 @@ test "each potful gets the measure that fits too, on the screen and copied"
     expect (tab.copied() else "").lines()[5] == "- Milk: {milk} — {remark}"
   })
 }
+
+test "a pinch is given as a fraction of the vessel" with scenarios, test_tabs {
+  play(() => {
+    ann = sample_camp()
+    tab = ann.open_tab("/trips/{plan(ann, 8, ["Tin mug", "Blue bowl", "Small pot"])}")
+    remark = "too little to measure in halves, so judge it by eye"
+    for (dish, number) in [("Guriltai shöl", "1/6"), ("Bantan", "1/9"), ("Süütei tsai", "1/17")] {
+      tab.type("Search", dish)
+      salt = "about {number} × Tin mug"
+      expect tab.texts(css(".rewritten li:nth-child(4) .how-much")) == [salt]
+      expect tab.texts(css(".rewritten li:nth-child(4) .remark")) == [remark]
+      tab.click("Copy {dish}")
+      expect (tab.copied() else "").lines()[7] == "- Salt: {salt} — {remark}"
+    }
+  })
+}
