@@ -131,3 +131,36 @@ test "what's shown is as close to the true amount as it says" (
     }
   }
 }
+
+// `per_whole` is how many of the line's amount make one of the packed vessel, or one onion.
+test "whatever is judged by eye is a fraction, and the nearest 1/N if it isn't a plain one" (
+  riders: Small,
+  serves: Small,
+) {
+  (line, packed, per_whole) = each(
+    ("1 onions", "pot", 1),
+    ("1 spoon salt", "spoon", 1),
+    ("1 spoon salt", "ladle", 6),
+    ("1 spoon salt", "bowl", 30),
+  )
+  ingredient = written("Dish", serves, [line]).ingredients[0]
+  scale = Scale { riders, serves: nat(serves) }
+  :too_little(count) = rewrite(ingredient, kit_of([packed], usual), scale).line.quantity else return
+
+  // The exact amount is riders / whole.
+  whole = serves * per_whole
+  is_plain = whole % riders == 0 or List.filled_by(16, n => n + 1).any(n => n * riders % whole == 0)
+  if is_plain {
+    (top, bottom) = fraction_in(count.number)
+    expect top * whole == bottom * riders
+  } else {
+    expect count.number == "about 1/{(2 * whole + riders) / (2 * riders)}"
+  }
+}
+
+// Panics unless it's a fraction under a quarter, such as "⅛" or "2/9".
+fn fraction_in(number: Str) -> (Int, Int) {
+  if number == "⅛" { return (1, 8) }
+  (top, bottom) = number.cut('/')
+  (top.to_int() else panic("no top"), bottom?.to_int() else panic("no bottom"))
+}
