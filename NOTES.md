@@ -36,7 +36,7 @@ Converting:
 - If it's out by more than 2% and any way is closer, the measure is chosen again from all the ways, however little of the larger vessel they take. If none is closer, it stands.
 - Each choice is among the ways that are within 2%, or else the closest. The order of preference is: not tedious, exact, one vessel, the recipe's own vessel as the only or the larger one, fewest scoops, closest. A way is tedious if it takes over a dozen scoops, and over twice as many as another of those ways. If the second choice ends in a tie, a way that's over beats one that's short.
 - An amount that's midway between two halves is rounded up. A difference of over 10% is highlighted.
-- An amount under a quarter of the smallest usable vessel is given as a fraction of that vessel, to be judged by eye.
+- An amount under a quarter of the smallest usable vessel is given as a fraction of that vessel, to be judged by eye. So is under a quarter of a thing that's counted. The fraction is exact if it's 1/N or its bottom is at most 16. Otherwise it's "about 1/N", where N is how many times the amount goes into the vessel, to the nearest whole number, with a tie going up.
 - An amount that can't be converted is scaled, and left in the recipe's own vessel.
 - Things that are counted, such as onions, are scaled and rounded to halves. They don't count toward the potfuls, and nor does anything that's to taste or isn't in the pot.
 - A potful is as full as the pot was when it was compared, with no extra room for boiling.

@@ -21,7 +21,7 @@ pub data Measured { counts: List<Count>, difference: Difference? }
 pub type Quantity =
   | to_taste
   | measured(Measured)
-  // It would round to nothing, so this is the exact amount, in the smallest vessel that's packed.
+  // It would round to nothing, so this is a fraction of the smallest vessel that's packed.
   | too_little(Count)
   // No confirmed comparison leads to a packed vessel, so this is in the recipe's own.
   | unconverted(Count)

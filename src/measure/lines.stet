@@ -48,7 +48,7 @@ fn counted(amount: Amount, kit: Kit, scale: Scale) -> Quantity {
 
 fn measure_out(wanted: Nat, measures: [Measure], written_in: Str, kit: Kit) -> (Quantity, Nat) {
   way = rounding.round(wanted, measures, written_in)
-    else return (:too_little(exactly(wanted, smallest(measures), kit)), wanted)
+    else return (:too_little(by_eye(wanted, smallest(measures), kit)), wanted)
 
   portions: List<Portion> = if way.rest is some(rest) { [way.main, rest] } else { [way.main] }
   counts = portions.map(it => count_in(kit, it.measure.vessel, wording.fraction(it.halves, nat(2))))
@@ -85,6 +85,10 @@ fn smallest(measures: [Measure]) -> Measure {
 
 fn exactly(volume: Nat, measure: Measure, kit: Kit) -> Count {
   count_in(kit, measure.vessel, wording.fraction(volume, times(measure.half, 2)))
+}
+
+fn by_eye(volume: Nat, measure: Measure, kit: Kit) -> Count {
+  count_in(kit, measure.vessel, wording.pinch(volume, times(measure.half, 2)))
 }
 
 fn count_in(kit: Kit, vessel: Str, number: Str) -> Count {

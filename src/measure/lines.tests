@@ -61,6 +61,11 @@ test "what can't be measured is said to be so, and isn't guessed" {
   expect rewritten("1 bowl rice", 4, each([], ["flask"])).starts_with("1 × bowl; not packed")
 }
 
+test "a difference, or an amount that isn't converted, can still be a decimal" {
+  expect rewritten("7 spoon milk", 23, ["bowl"]) == "1½ × bowl; over by about 0.16 × bowl (12%)"
+  expect rewritten("0.1 flask oil", 7, ["bowl"]).starts_with("about 0.18 × flask; not packed")
+}
+
 test "a packed vessel needs no comparison to measure its own amounts" {
   expect rewritten("1½ flask oil", 5, ["bowl", "flask"]) == "2 × flask; over by ⅛ × flask (7%)"
 }

@@ -5,6 +5,18 @@ import ./exact { divide_down, divide_nearest, is_less, nat, times }
 
 // Writes top / bottom as a plain fraction if it is one. Any other number begins with "about".
 pub fn fraction(top: Nat, bottom: Nat) -> Text {
+  if plain_fraction(top, bottom) is some(plain) { return plain }
+  if is_less(times(top, 10), bottom) { return about_one_in(top, bottom) }
+  (whole, hundredths) = split(divide_nearest(times(top, 100), bottom), 100)
+  "about {whole}.{hundredths.zero_pad(2)}"
+}
+
+// An amount that's judged by eye is never a decimal, which nobody could picture.
+pub fn pinch(top: Nat, bottom: Nat) -> Text {
+  plain_fraction(top, bottom) else about_one_in(top, bottom)
+}
+
+fn plain_fraction(top: Nat, bottom: Nat) -> Text? {
   shared = top.gcd(bottom)
   (least_top, least_bottom) = (divide_down(top, shared), divide_down(bottom, shared))
   if not is_less(nat(16), least_bottom) {
@@ -12,11 +24,10 @@ pub fn fraction(top: Nat, bottom: Nat) -> Text {
     return mixed_number("{whole}", rest, small(least_bottom))
   }
 
-  if least_top == nat(1) { return "1/{least_bottom}" }
-  if is_less(times(top, 10), bottom) { return "about 1/{divide_nearest(bottom, top)}" }
-  (whole, hundredths) = split(divide_nearest(times(top, 100), bottom), 100)
-  "about {whole}.{hundredths.zero_pad(2)}"
+  if least_top == nat(1) { "1/{least_bottom}" } else { none }
 }
+
+fn about_one_in(top: Nat, bottom: Nat) -> Text { "about 1/{divide_nearest(bottom, top)}" }
 
 // A small share is never shown as 0%, which would read as exact.
 pub fn percent(part: Nat, whole: Nat) -> Text {
@@ -38,5 +49,9 @@ expect fraction(nat(9), nat(7)) == "1 2/7"
 expect fraction(nat(3), nat(120)) == "1/40"
 expect fraction(nat(3), nat(100)) == "about 1/33"
 expect fraction(nat(52), nat(17)) == "about 3.06"
+expect fraction(nat(4), nat(25)) == "about 0.16"
+expect pinch(nat(4), nat(25)) == "about 1/6"
+expect pinch(nat(2), nat(17)) == "about 1/9"
+expect pinch(nat(3), nat(16)) == "3/16"
 expect percent(nat(1), nat(101)) == "under 1%"
 expect percent(nat(1), nat(15)) == "7%"
