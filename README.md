@@ -20,7 +20,7 @@ Of every mutation, taking Stet's store and sign-in on trust:
 - Only its own cook changes a trip. One function can look inside a trip, and it opens only those of the cook that it's given.
 
 Of the steps of converting, each by itself:
-- The list of comparisons that sizes are worked out from has only confirmed ones.
+- The list of comparisons that sizes are worked out from has every confirmed one, and no other.
 - If those comparisons are true of the real vessels, then so are the sizes, exactly. No vessel that they join is left out.
 - Scaling an amount to the riders loses nothing.
 - Rounding gives whole and half measures of the vessels that it's offered, and only packed ones are offered. It's out by at most 2% or a quarter of the smallest of them, whichever is more. It declines only an amount that's under a quarter of every one.

@@ -93,6 +93,13 @@ pub fn State.confirmed_links(self) -> List<Link> {
       and saved.figures == link.figures
   }
 
+  // None is left out, so what's said of these links is said of every confirmed comparison.
+  claim every id: Text {
+    if @comparisons.row(id) is some(saved) and saved.status is :confirmed {
+      result.has(Link { id, figures: saved.figures })
+    }
+  }
+
   @comparisons.all().keys().filter_map(id => {
     saved = try @comparisons.get(id)
     if saved.status is :confirmed { some(Link { id, figures: saved.figures }) } else { none }
