@@ -16,7 +16,7 @@ Open http://127.0.0.1:8081 and sign in with those, which makes you the head cook
 Of every mutation, taking Stet's store and sign-in on trust:
 - Only a recipe's author or a head cook changes or deletes it, and its author never changes. A change to a trip changes no recipe.
 - Only a head cook confirms a comparison or sets one aside. Its figures never change, and it isn't deleted while it's confirmed.
-- A vessel that's in use is changed only by a head cook, and is never deleted. Finding out whether it's in use is only tested.
+- A vessel counts as in use just when a recipe or a comparison names it. It's then changed only by a head cook, and every vessel that's named exists.
 - Only its own cook changes a trip. One function can look inside a trip, and it opens only those of the cook that it's given.
 
 Of the steps of converting, each by itself:

@@ -41,12 +41,18 @@ pub data RecipeDetails {
 
 // The ids of the vessels that it's written in, each once.
 pub fn RecipeDetails.vessels(self) -> List<Text> {
+  claim every id: Text { result.has(id) == @is_written_in(id) }
+
   var ids = List<Text>()
   for ingredient in @ingredients {
     if ingredient.vessel is some(id) and not ids.has(id) { ids.push(id) }
   }
 
   ids
+}
+
+pub spec fn RecipeDetails.is_written_in(self, vessel: Str) -> Bool {
+  any ingredient in @ingredients { ingredient.vessel == vessel }
 }
 
 pub fn steps_of(method: Str) -> List<Text> {

@@ -51,6 +51,10 @@ pub data RecipeIndexes { vessel: store.Index<Text> }
 
 pub RecipeIndexes is store.Indexes<Text, SavedRecipe> {
   fn add_keys(edit self, _id: Text, saved: SavedRecipe) {
+    claim every id: Text {
+      @vessel.has(id) == ((old @vessel).has(id) or saved.details.is_written_in(id))
+    }
+
     for id in saved.details.vessels() { @vessel.add(id) }
   }
 }
@@ -81,6 +85,8 @@ pub fn State.vessel(self, id: Str) -> Vessel {
 }
 
 pub fn State.is_in_use(self, vessel_id: Str) -> Bool {
+  claim result == @mentions(vessel_id)
+
   @comparisons.count_by(it => it.vessel, vessel_id) > 0
     or @recipes.count_by(it => it.vessel, vessel_id) > 0
 }
@@ -207,5 +213,47 @@ pub State is saved_state.Stored {
     kept_compared_vessels =
       checks.keeps_rule("a comparison's vessels exist", rules.compared_vessels_exist(before, after))
     proved require kept_compared_vessels
+
+    // Those look only at the rows that changed, and that's enough to keep all of them right.
+    proved require if before.has_compared_vessels() and checks.have_passed() {
+      after.has_compared_vessels()
+    }
+
+    proved require if before.has_recipe_vessels() and checks.have_passed() {
+      after.has_recipe_vessels()
+    }
   }
+}
+
+// ## What the claims mean
+
+// A comparison or a recipe names this vessel. It's said of the rows, and not of their indexes.
+spec fn State.mentions(self, vessel: Str) -> Bool {
+  any id: Text {
+    @comparisons.row(id)?.figures.poured == vessel
+      or @comparisons.row(id)?.figures.filled == vessel
+      or (@recipes.row(id) is some(saved) and saved.details.is_written_in(vessel))
+  }
+}
+
+spec fn State.has_compared_vessels(self) -> Bool {
+  every id: Text {
+    if @comparisons.row(id)?.figures is some(figures) {
+      @vessels.row(figures.poured) is not none and @vessels.row(figures.filled) is not none
+    }
+  }
+}
+
+spec fn State.has_recipe_vessels(self) -> Bool {
+  every id: Text {
+    if @recipes.row(id) is some(saved) {
+      every ingredient in saved.details.ingredients {
+        if ingredient.vessel is some(vessel) { @vessels.row(vessel) is not none }
+      }
+    }
+  }
+}
+
+pub proof fn new_book_is_sound() {
+  claim State {}.has_compared_vessels() and State {}.has_recipe_vessels()
 }
