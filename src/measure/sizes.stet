@@ -3,6 +3,9 @@
 import big { Nat }
 import ../../share/figures { Figures }
 import ./exact { nat, times }
+import ./truth { Truth }
+
+part proofs/sizes
 
 // A confirmed comparison.
 pub data Link { id: Text, figures: Figures }
@@ -31,15 +34,15 @@ pub fn family_of(origin: Str, links: [Link]) -> Family {
 
   // Whatever the vessels really hold, if the links are true of them then so are these sizes. That
   // couldn't be so for a size that was rounded, or guessed without a link.
-  claim every truth: Map<Text, Int> {
-    if links.all(link => is_true(link.figures, truth)) { is_to_scale(result.members, truth) }
+  claim every truth: Truth {
+    if truth.bears_out_all(links) { is_to_scale(result.members, truth) }
   }
 
   var family = Family { members: [Member { vessel: origin, size: nat(1), chain: [] }] }
   loop {
     // The family starts out to scale, and each true link keeps it so.
-    invariant every truth: Map<Text, Int> {
-      if links.all(it => is_true(it.figures, truth)) { is_to_scale(family.members, truth) }
+    invariant every truth: Truth {
+      if truth.bears_out_all(links) { is_to_scale(family.members, truth) }
     }
 
     link = links.first_where(it => family.has(it.figures.poured) != family.has(it.figures.filled))
@@ -54,8 +57,8 @@ fn Family.joined_by(self, link: Link) -> Family {
     result.members.size > 0 and result.members[0].vessel == @members[0].vessel
   }
 
-  claim every truth: Map<Text, Int> {
-    if is_true(link.figures, truth) and is_to_scale(@members, truth) {
+  claim every truth: Truth {
+    if truth.bears_out(link.figures) and is_to_scale(@members, truth) {
       is_to_scale(result.members, truth)
     }
   }
@@ -71,10 +74,10 @@ fn Family.joined_by(self, link: Link) -> Family {
 
   rescaled = @members.map(it => Member { ..it, size: times(it.size, near.filled_count.parts) })
   members = rescaled + [newcomer]
-  prove every truth: Map<Text, Int> {
-    if is_true(near, truth) and is_to_scale(@members, truth) { is_to_scale(members, truth) }
+  prove every truth: Truth {
+    if truth.bears_out(near) and is_to_scale(@members, truth) { is_to_scale(members, truth) }
   } by {
-    if is_true(near, truth) and is_to_scale(@members, truth) {
+    if truth.bears_out(near) and is_to_scale(@members, truth) {
       stays_to_scale(@members, members, anchor, near, truth)
     }
   }
@@ -122,68 +125,10 @@ pub fn all_agree(links: [Link]) -> Bool {
 
 // ## What the claims mean
 
-// `truth` says what each vessel really holds, in any unit.
-spec fn holds(truth: Map<Text, Int>, vessel: Str) -> Int { truth.get(vessel) else 0 }
-
-spec fn is_true(figures: Figures, truth: Map<Text, Int>) -> Bool {
-  figures.poured_count.parts * holds(truth, figures.poured)
-    == figures.filled_count.parts * holds(truth, figures.filled)
-}
-
 // Each member's size is to the first one's as what it holds is to what the first one holds.
-spec fn is_to_scale(members: [Member], truth: Map<Text, Int>) -> Bool {
+spec fn is_to_scale(members: [Member], truth: Truth) -> Bool {
   members.size > 0 and every member in members {
-    member.size.value() * holds(truth, members[0].vessel)
-      == members[0].size.value() * holds(truth, member.vessel)
+    member.size.value() * truth.holds(members[0].vessel)
+      == members[0].size.value() * truth.holds(member.vessel)
   }
-}
-
-// This is the step that `joined_by` takes, from the members `before` to those `after`.
-proof fn stays_to_scale(
-  before: [Member],
-  after: [Member],
-  known: Member,
-  near: Figures,
-  truth: Map<Text, Int>,
-) {
-  require is_true(near, truth) and is_to_scale(before, truth)
-  require before.has(known) and known.vessel == near.poured
-  require after.size == before.size + 1 and after[before.size].vessel == near.filled
-  require after[before.size].size.value() == known.size.value() * near.poured_count.parts
-  require every at in 0..before.size {
-    after[at].vessel == before[at].vessel
-      and after[at].size.value() == before[at].size.value() * near.filled_count.parts
-  }
-
-  claim is_to_scale(after, truth)
-
-  (first, holds_first) = (before[0].size.value(), holds(truth, before[0].vessel))
-  (poured, filled) = (near.poured_count.parts, near.filled_count.parts)
-  follows_link(
-    known.size.value(),
-    holds(truth, near.poured),
-    first,
-    holds_first,
-    poured,
-    filled,
-    holds(truth, near.filled),
-  )
-  prove every at in 0..before.size {
-    after[at].size.value() * holds_first == after[0].size.value() * holds(truth, after[at].vessel)
-  }
-}
-
-// If size : first is as held : first_held, and a × held is b × other, then the same goes for
-// a × size : b × first and other : first_held.
-proof fn follows_link(
-  size: Int,
-  held: Int,
-  first: Int,
-  first_held: Int,
-  a: Int,
-  b: Int,
-  other: Int,
-) {
-  require size * first_held == first * held and a * held == b * other
-  claim (size * a) * first_held == (first * b) * other
 }

@@ -1,0 +1,25 @@
+// What the claims about converting are stated in. None of this is ever run, and it uses none of the
+// code that it judges.
+import big { Nat }
+import ../../share/figures { Figures }
+import ./sizes { Link }
+
+// What every vessel really holds, in any unit. Nobody knows that, so the claims are made of every
+// Truth that the comparisons allow. Its sizes are Nats, since no Int would do for a long chain.
+pub spec data Truth { sizes: SpecMap<Text, Nat> }
+
+// No vessel holds nothing, which would make any comparison true.
+pub spec fn Truth.holds(self, vessel: Str) -> Int {
+  claim result >= 1
+
+  max(1, @sizes.get(vessel)?.value() else 1)
+}
+
+pub spec fn Truth.bears_out(self, figures: Figures) -> Bool {
+  figures.poured_count.parts * @holds(figures.poured)
+    == figures.filled_count.parts * @holds(figures.filled)
+}
+
+pub spec fn Truth.bears_out_all(self, links: [Link]) -> Bool {
+  every link in links { @bears_out(link.figures) }
+}
