@@ -16,6 +16,7 @@ Open http://127.0.0.1:8081 and sign in with those, which makes you the head cook
 Of every mutation, taking Stet's store and sign-in on trust:
 - Only a recipe's author or a head cook changes or deletes it, and its author never changes. A change to a trip changes no recipe.
 - Only a head cook confirms a comparison or sets one aside. Its figures never change, and it isn't deleted while it's confirmed.
+- The confirmed comparisons never contradict each other: there are always sizes that would make them all true at once. The check for that refuses only a set that has no such sizes.
 - A vessel counts as in use just when a recipe or a comparison names it. It's then changed only by a head cook, and every vessel that's named exists.
 - Only its own cook changes a trip. One function can look inside a trip, and it opens only those of the cook that it's given.
 
@@ -27,8 +28,6 @@ Of the steps of converting, each by itself:
 - If rounding is out by more than 2%, then no whole and half measures of one or two of the vessels that it's offered are closer. That it's offered every packed vessel that the amount converts to is only tested.
 - An amount gets a shortfall or an excess exactly when the rounding changed it, and on the right side.
 - The potfuls hold the volumes that they're counted for, and one fewer wouldn't.
-
-That the confirmed comparisons agree is checked on every confirmation. The check can't be skipped, but that it's right is only tested.
 
 ## What's only tested
 - That those steps are put together correctly, so that an amount is rounded just once. A test compares the result with a model that knows each vessel's true size.

@@ -154,7 +154,7 @@ export mutation confirm(
 }
 
 pub fn check_agreement(db: State) {
-  if not sizes.all_agree(db.confirmed_links()) {
+  if not db.links_agree() {
     fail calls.invalid(
       "That would disagree with other confirmed comparisons. Set those aside first."
     )

@@ -1,7 +1,6 @@
 // What every change to the saved data has to satisfy, whichever mutation or job made it. `State`
 // in state.stet names each of these, and refuses a change that breaks one.
 import server/saved_state { Tx }
-import ./measure/sizes
 import ./roles { is_head_cook }
 import ./state { State }
 
@@ -56,8 +55,11 @@ pub fn comparisons_are_deleted_fairly(before: State, after: State, tx: Tx) -> Bo
 
 // Taking a comparison away can't make the rest disagree, so this looks only when one is confirmed.
 pub fn confirmed_agree(before: State, after: State) -> Bool {
-  after.comparisons.all_new_values(before.comparisons, row => row.status, it => it != :confirmed)
-    or sizes.all_agree(after.confirmed_links())
+  after.comparisons.all_new_values(
+    before.comparisons,
+    row => (row.status, row.figures),
+    it => it.0 != :confirmed,
+  ) or after.links_agree()
 }
 
 pub fn compared_vessels_exist(before: State, after: State) -> Bool {

@@ -1,5 +1,6 @@
 // What the server saves, and the rules that it follows. Rows are held in memory, and each change is
 // synced to a log on disk before the reply is sent.
+import big { Nat }
 import server/members
 import server/private_rows { Private }
 import server/saved_state
@@ -8,6 +9,7 @@ import ../share/figures { Figures }
 import ../share/recipe { RecipeDetails, Riders, Title }
 import ../share/vessel { Remark, Vessel, VesselDetails }
 import ./measure/sizes { Link }
+import ./measure/truth { Truth }
 import ./roles { Role }
 import ./rules
 
@@ -110,6 +112,12 @@ pub fn State.confirmed_links(self) -> List<Link> {
     saved = try @comparisons.get(id)
     if saved.status is :confirmed { some(Link { id, figures: saved.figures }) } else { none }
   })
+}
+
+pub fn State.links_agree(self) -> Bool {
+  claim result == @is_consistent()
+
+  sizes.all_agree(@confirmed_links())
 }
 
 pub const database = saved_state.Database<State>.new()
@@ -222,6 +230,8 @@ pub State is saved_state.Stored {
     proved require if before.has_recipe_vessels() and checks.have_passed() {
       after.has_recipe_vessels()
     }
+
+    proved require if before.is_consistent() and checks.have_passed() { after.is_consistent() }
   }
 }
 
@@ -254,6 +264,23 @@ spec fn State.has_recipe_vessels(self) -> Bool {
   }
 }
 
+// There are sizes that the vessels could have, which make every confirmed comparison true at once.
+pub spec fn State.is_consistent(self) -> Bool {
+  any truth: Truth { @could_be(truth) }
+}
+
+pub spec fn State.could_be(self, truth: Truth) -> Bool {
+  every id: Text {
+    if @comparisons.row(id) is some(saved) and saved.status is :confirmed {
+      truth.bears_out(saved.figures)
+    }
+  }
+}
+
 pub proof fn new_book_is_sound() {
+  claim State {}.is_consistent() by {
+    prove State {}.could_be(Truth { sizes: SpecMap<Text, Nat>() })
+  }
+
   claim State {}.has_compared_vessels() and State {}.has_recipe_vessels()
 }

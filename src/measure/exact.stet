@@ -16,6 +16,12 @@ pub fn times(a: Nat, n: Int) -> Nat {
 
 pub fn is_less(a: Nat, b: Nat) -> Bool { a.compare(b) < 0 }
 
+pub fn is_same(a: Nat, b: Nat) -> Bool {
+  claim result == (a.value() == b.value()) by { a.equals_by_value(b) }
+
+  a == b
+}
+
 pub fn distance(a: Nat, b: Nat) -> Nat {
   claim result.value() == (a.value() - b.value()).abs()
 

@@ -2,7 +2,7 @@
 // liter, so two vessels can be compared only if a chain of comparisons joins them.
 import big { Nat }
 import ../../share/figures { Figures }
-import ./exact { nat, times }
+import ./exact { is_same, nat, times }
 import ./truth { Truth }
 
 part proofs/sizes
@@ -96,6 +96,11 @@ fn reversed(figures: Figures) -> Figures {
 
 // Returns each family that has any of these vessels. A vessel with no links is a family by itself.
 pub fn families_of(vessels: [Text], links: [Link]) -> List<Family> {
+  claim every family in result { family.follows(links) }
+  claim every vessel in vessels {
+    any family in result { family.has(vessel) }
+  }
+
   var families = List<Family>()
   for vessel in vessels {
     if not families.any(family => family.has(vessel)) { families.push(family_of(vessel, links)) }
@@ -112,15 +117,35 @@ pub fn chain_between(from: Member, to: Member) -> List<Text> {
 
 // True if the family has both vessels, and gives them sizes that the figures don't fit.
 pub fn Family.contradicts(self, figures: Figures) -> Bool {
+  claim every truth: Truth {
+    if is_to_scale(@members, truth) {
+      result == (@has(figures.poured) and @has(figures.filled) and not truth.bears_out(figures))
+    }
+  }
+
   poured = @member(figures.poured) else return false
   filled = @member(figures.filled) else return false
-  times(poured.size, figures.poured_count.parts) != times(filled.size, figures.filled_count.parts)
+  prove every truth: Truth {
+    if is_to_scale(@members, truth) { truth.bears_out(figures) == fits(poured, filled, figures) }
+  } by {
+    if is_to_scale(@members, truth) { judges_alike(@members, poured, filled, figures, truth) }
+  }
+
+  not is_same(
+    times(poured.size, figures.poured_count.parts),
+    times(filled.size, figures.filled_count.parts),
+  )
 }
 
 // True if every way from one vessel to another gives the same answer.
 pub fn all_agree(links: [Link]) -> Bool {
+  // That's so just when real vessels could make them all true at once.
+  claim result == any truth: Truth { truth.bears_out_all(links) }
+
   families = families_of(links.map(link => link.figures.poured), links)
-  not families.any(family => links.any(link => family.contradicts(link.figures)))
+  agree = not families.any(family => links.any(link => family.contradicts(link.figures)))
+  proof if agree { families_give_truth(families, links) }
+  agree
 }
 
 // ## What the claims mean
@@ -131,4 +156,12 @@ spec fn is_to_scale(members: [Member], truth: Truth) -> Bool {
     member.size.value() * truth.holds(members[0].vessel)
       == members[0].size.value() * truth.holds(member.vessel)
   }
+}
+
+// It has both ends of a link or neither, and its sizes are true if the links are.
+pub spec fn Family.follows(self, links: [Link]) -> Bool {
+  (every link in links { @has(link.figures.poured) == @has(link.figures.filled) })
+    and every truth: Truth {
+      if truth.bears_out_all(links) { is_to_scale(@members, truth) }
+    }
 }

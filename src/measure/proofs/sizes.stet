@@ -50,3 +50,103 @@ proof fn follows_link(
   require size * first_held == first * held and a * held == b * other
   claim (size * a) * first_held == (first * b) * other
 }
+
+// Any two members are to each other as what they hold is.
+proof fn are_to_scale(members: [Member], a: Member, b: Member, truth: Truth) {
+  require is_to_scale(members, truth) and members.has(a) and members.has(b)
+  claim a.size.value() * truth.holds(b.vessel) == b.size.value() * truth.holds(a.vessel)
+
+  same_ratio(
+    a.size.value(),
+    truth.holds(a.vessel),
+    b.size.value(),
+    truth.holds(b.vessel),
+    members[0].size.value(),
+    truth.holds(members[0].vessel),
+  )
+}
+
+// Two ratios that equal a third are equal.
+proof fn same_ratio(a: Int, a_held: Int, b: Int, b_held: Int, first: Int, first_held: Int) {
+  require first_held > 0 and a * first_held == first * a_held and b * first_held == first * b_held
+  claim a * b_held == b * a_held
+
+  scaling_keeps_order(a * b_held, b * a_held, first_held)
+}
+
+// Figures fit two members' sizes just when they fit what those really hold.
+proof fn judges_alike(members: [Member], a: Member, b: Member, figures: Figures, truth: Truth) {
+  require is_to_scale(members, truth) and members.has(a) and members.has(b)
+  require a.vessel == figures.poured and b.vessel == figures.filled
+  claim truth.bears_out(figures) == fits(a, b, figures)
+
+  are_to_scale(members, a, b, truth)
+  equal_alike(
+    a.size.value(),
+    truth.holds(a.vessel),
+    b.size.value(),
+    truth.holds(b.vessel),
+    figures.poured_count.parts,
+    figures.filled_count.parts,
+  )
+}
+
+proof fn equal_alike(a: Int, a_held: Int, b: Int, b_held: Int, m: Int, n: Int) {
+  require a > 0 and a_held > 0 and a * b_held == b * a_held
+  claim (a * m == b * n) == (m * a_held == n * b_held)
+
+  scaling_keeps_order(a * m, b * n, a_held)
+  scaling_keeps_order(m * a_held, n * b_held, a)
+}
+
+// If no family contradicts a link, then the families' own sizes bear out all the links.
+proof fn families_give_truth(families: [Family], links: [Link]) {
+  require every family in families { fits_all(family, links) }
+  require every link in links {
+    any family in families { family.has(link.figures.poured) }
+  }
+
+  claim any truth: Truth { truth.bears_out_all(links) }
+
+  prove truth_from(families, links).bears_out_all(links)
+}
+
+spec fn fits(poured: Member, filled: Member, figures: Figures) -> Bool {
+  poured.size.value() * figures.poured_count.parts
+    == filled.size.value() * figures.filled_count.parts
+}
+
+spec fn fits_all(family: Family, links: [Link]) -> Bool {
+  every link in links {
+    match (family.member(link.figures.poured), family.member(link.figures.filled)) {
+      (some(poured), some(filled)) => fits(poured, filled, link.figures)
+      (none, none) => true
+      else => false
+    }
+  }
+}
+
+// Each vessel holds what the first family that has it says.
+spec fn truth_from(families: [Family], links: [Link]) -> Truth {
+  require every family in families { fits_all(family, links) }
+  claim every link in links {
+    if any family in families { family.has(link.figures.poured) } { result.bears_out(link.figures) }
+  }
+
+  first = families.first() else return Truth { sizes: SpecMap<Text, Nat>() }
+  with_sizes(truth_from(families[1..], links), first.members)
+}
+
+spec fn with_sizes(truth: Truth, members: [Member]) -> Truth {
+  claim every vessel: Text {
+    result.holds(vessel)
+      == if members.first_where(it => it.vessel == vessel) is some(member) {
+        member.size.value()
+      } else {
+        truth.holds(vessel)
+      }
+  }
+
+  first = members.first() else return truth
+  Truth { sizes: with_sizes(truth, members[1..]).sizes.with_entry(first.vessel, first.size) }
+}
