@@ -3,7 +3,7 @@
 import big { Nat }
 import ../../share/figures { Figures }
 import ./exact { is_same, nat, times }
-import ./truth { Truth }
+import ./truth { Truth, are_joined, no_link_leaves }
 
 part proofs/sizes
 
@@ -32,14 +32,20 @@ pub fn family_of(origin: Str, links: [Link]) -> Family {
     result.has(link.figures.poured) == result.has(link.figures.filled)
   }
 
+  // It has no vessel that the links don't lead to.
+  claim every member in result.members { are_joined(origin, member.vessel, links) }
+
   // Whatever the vessels really hold, if the links are true of them then so are these sizes. That
   // couldn't be so for a size that was rounded, or guessed without a link.
   claim every truth: Truth {
     if truth.bears_out_all(links) { is_to_scale(result.members, truth) }
   }
 
+  proof is_joined_to_itself(origin, links)
   var family = Family { members: [Member { vessel: origin, size: nat(1), chain: [] }] }
   loop {
+    invariant every member in family.members { are_joined(origin, member.vessel, links) }
+
     // The family starts out to scale, and each true link keeps it so.
     invariant every truth: Truth {
       if truth.bears_out_all(links) { is_to_scale(family.members, truth) }
@@ -47,6 +53,7 @@ pub fn family_of(origin: Str, links: [Link]) -> Family {
 
     link = links.first_where(it => family.has(it.figures.poured) != family.has(it.figures.filled))
       else return family
+    proof link_joins(origin, link, links)
     family = family.joined_by(link)
   }
 }
@@ -55,6 +62,12 @@ pub fn family_of(origin: Str, links: [Link]) -> Family {
 fn Family.joined_by(self, link: Link) -> Family {
   claim if @members.size > 0 {
     result.members.size > 0 and result.members[0].vessel == @members[0].vessel
+  }
+
+  claim every member in result.members {
+    @has(member.vessel)
+      or member.vessel == link.figures.poured
+      or member.vessel == link.figures.filled
   }
 
   claim every truth: Truth {
@@ -158,9 +171,12 @@ spec fn is_to_scale(members: [Member], truth: Truth) -> Bool {
   }
 }
 
-// It has both ends of a link or neither, and its sizes are true if the links are.
+// It has both ends of a link or neither, the links lead to all its members, and its sizes are true
+// if the links are.
 pub spec fn Family.follows(self, links: [Link]) -> Bool {
-  (every link in links { @has(link.figures.poured) == @has(link.figures.filled) })
+  @members.size > 0
+    and (every link in links { @has(link.figures.poured) == @has(link.figures.filled) })
+    and (every member in @members { are_joined(@members[0].vessel, member.vessel, links) })
     and every truth: Truth {
       if truth.bears_out_all(links) { is_to_scale(@members, truth) }
     }

@@ -23,3 +23,18 @@ pub spec fn Truth.bears_out(self, figures: Figures) -> Bool {
 pub spec fn Truth.bears_out_all(self, links: [Link]) -> Bool {
   every link in links { @bears_out(link.figures) }
 }
+
+// A chain of links leads from one vessel to the other, or they're the same. That's so just when
+// every group of vessels that no link leaves has both of them or neither.
+pub spec fn are_joined(a: Str, b: Str, links: [Link]) -> Bool {
+  opaque
+  every group: List<Text> {
+    if no_link_leaves(group, links) { group.has(a) == group.has(b) }
+  }
+}
+
+pub spec fn no_link_leaves(group: [Text], links: [Link]) -> Bool {
+  every link in links {
+    group.has(link.figures.poured) == group.has(link.figures.filled)
+  }
+}

@@ -150,3 +150,35 @@ spec fn with_sizes(truth: Truth, members: [Member]) -> Truth {
   first = members.first() else return truth
   Truth { sizes: with_sizes(truth, members[1..]).sizes.with_entry(first.vessel, first.size) }
 }
+
+// ## Which vessels are joined
+
+proof fn is_joined_to_itself(vessel: Text, links: [Link]) {
+  claim are_joined(vessel, vessel, links)
+}
+
+proof fn link_joins(origin: Text, link: Link, links: [Link]) {
+  require links.has(link)
+  claim are_joined(origin, link.figures.poured, links)
+    == are_joined(origin, link.figures.filled, links)
+}
+
+// A family has just the vessels that are joined to any one of its members.
+pub proof fn Family.is_all_joined_to(self, vessel: Text, other: Text, links: [Link]) {
+  require @follows(links) and @has(vessel)
+  claim @has(other) == are_joined(vessel, other, links)
+  claim @has(other) == are_joined(other, vessel, links)
+
+  group = @members.map(it => it.vessel)
+  prove every id: Text { group.has(id) == @has(id) }
+  prove no_link_leaves(group, links)
+  prove are_joined(@members[0].vessel, vessel, links)
+  if @has(other) { prove are_joined(@members[0].vessel, other, links) }
+}
+
+pub proof fn Family.has_true_sizes(self, a: Member, b: Member, links: [Link], truth: Truth) {
+  require @follows(links) and truth.bears_out_all(links) and @members.has(a) and @members.has(b)
+  claim a.size.value() * truth.holds(b.vessel) == b.size.value() * truth.holds(a.vessel)
+
+  are_to_scale(@members, a, b, truth)
+}
