@@ -24,8 +24,8 @@ Of the steps of converting, each by itself:
 - The list of comparisons that sizes are worked out from has every confirmed one, and no other.
 - If those comparisons are true of the real vessels, then so are the sizes, exactly. No vessel that they join is left out.
 - Scaling an amount to the riders loses nothing.
-- Rounding gives whole and half measures of the vessels that it's offered, and only packed ones are offered. It's out by at most 2% or a quarter of the smallest of them, whichever is more. It declines only an amount that's under a quarter of every one.
-- If rounding is out by more than 2%, then no whole and half measures of one or two of the vessels that it's offered are closer. That it's offered every packed vessel that the amount converts to is only tested.
+- Rounding gives whole and half measures of the vessels that it's offered, which are all the packed ones that the amount converts to, at their true sizes. It's out by at most 2% or a quarter of the smallest of them, whichever is more. It declines only an amount that's under a quarter of every one.
+- If rounding is out by more than 2%, then no whole and half measures of one or two of the vessels that it's offered are closer.
 - An amount gets a shortfall or an excess exactly when the rounding changed it, and on the right side.
 - The potfuls hold the volumes that they're counted for, and one fewer wouldn't.
 

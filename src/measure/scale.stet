@@ -27,6 +27,7 @@ pub fn Scale.wanted(self, amount: Amount, size: Nat) -> Nat {
 
 pub fn Scale.half(self, size: Nat) -> Nat {
   claim 2 * result.value() == @full(size).value()
+  claim result.value() == size.value() * @serves.value() * parts_in_one
 
   times(size.mul(@serves), parts_in_one)
 }

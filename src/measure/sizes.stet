@@ -3,6 +3,7 @@
 import big { Nat }
 import ../../share/figures { Figures }
 import ./exact { is_same, nat, times }
+import ./ratios { in_ratio }
 import ./truth { Truth, are_joined, no_link_leaves }
 
 part proofs/sizes
@@ -109,7 +110,10 @@ fn reversed(figures: Figures) -> Figures {
 
 // Returns each family that has any of these vessels. A vessel with no links is a family by itself.
 pub fn families_of(vessels: [Text], links: [Link]) -> List<Family> {
-  claim every family in result { family.follows(links) }
+  claim every family in result {
+    family.follows(links) and vessels.has(family.members[0].vessel)
+  }
+
   claim every vessel in vessels {
     any family in result { family.has(vessel) }
   }

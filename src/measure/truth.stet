@@ -1,6 +1,7 @@
 // What the claims about converting are stated in. None of this is ever run, and it uses none of the
 // code that it judges.
 import big { Nat }
+import ../../share/amount { parts_in_one }
 import ../../share/figures { Figures }
 import ./sizes { Link }
 
@@ -13,6 +14,11 @@ pub spec fn Truth.holds(self, vessel: Str) -> Int {
   claim result >= 1
 
   max(1, @sizes.get(vessel)?.value() else 1)
+}
+
+// Volumes on a card are multiplied by 2 × serves × parts_in_one, which keeps them all whole.
+pub spec fn Truth.half(self, vessel: Str, serves: Int) -> Int {
+  serves * parts_in_one * @holds(vessel)
 }
 
 pub spec fn Truth.bears_out(self, figures: Figures) -> Bool {

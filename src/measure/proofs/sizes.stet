@@ -54,9 +54,9 @@ proof fn follows_link(
 // Any two members are to each other as what they hold is.
 proof fn are_to_scale(members: [Member], a: Member, b: Member, truth: Truth) {
   require is_to_scale(members, truth) and members.has(a) and members.has(b)
-  claim a.size.value() * truth.holds(b.vessel) == b.size.value() * truth.holds(a.vessel)
+  claim in_ratio(a.size.value(), truth.holds(a.vessel), b.size.value(), truth.holds(b.vessel))
 
-  same_ratio(
+  ratios.rebase(
     a.size.value(),
     truth.holds(a.vessel),
     b.size.value(),
@@ -64,14 +64,6 @@ proof fn are_to_scale(members: [Member], a: Member, b: Member, truth: Truth) {
     members[0].size.value(),
     truth.holds(members[0].vessel),
   )
-}
-
-// Two ratios that equal a third are equal.
-proof fn same_ratio(a: Int, a_held: Int, b: Int, b_held: Int, first: Int, first_held: Int) {
-  require first_held > 0 and a * first_held == first * a_held and b * first_held == first * b_held
-  claim a * b_held == b * a_held
-
-  scaling_keeps_order(a * b_held, b * a_held, first_held)
 }
 
 // Figures fit two members' sizes just when they fit what those really hold.
@@ -178,7 +170,7 @@ pub proof fn Family.is_all_joined_to(self, vessel: Text, other: Text, links: [Li
 
 pub proof fn Family.has_true_sizes(self, a: Member, b: Member, links: [Link], truth: Truth) {
   require @follows(links) and truth.bears_out_all(links) and @members.has(a) and @members.has(b)
-  claim a.size.value() * truth.holds(b.vessel) == b.size.value() * truth.holds(a.vessel)
+  claim in_ratio(a.size.value(), truth.holds(a.vessel), b.size.value(), truth.holds(b.vessel))
 
   are_to_scale(@members, a, b, truth)
 }
