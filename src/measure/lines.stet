@@ -51,7 +51,7 @@ fn measure_out(wanted: Nat, measures: [Measure], written_in: Str, kit: Kit) -> (
     else return (:too_little(by_eye(wanted, smallest(measures), kit)), wanted)
 
   portions: List<Portion> = if way.rest is some(rest) { [way.main, rest] } else { [way.main] }
-  counts = portions.map(it => count_in(kit, it.measure.vessel, wording.fraction(it.halves, nat(2))))
+  counts = portions.map(it => count_in(kit, it.measure.vessel, wording.halves(it.halves)))
   (:measured(Measured { counts, difference: difference(way, wanted, kit) }), way.volume())
 }
 

@@ -11,6 +11,16 @@ pub fn fraction(top: Nat, bottom: Nat) -> Text {
   "about {whole}.{hundredths.zero_pad(2)}"
 }
 
+// Writes so many half measures, as in "½", "3" or "3½".
+pub fn halves(count: Nat) -> Text {
+  claim halves_in(result) == count.value() and result == spelled(count.value())
+
+  whole = count.shr(1)
+  proof decimal_back(whole.value())
+  if not count.is_odd() { return whole.decimal() }
+  if whole.is_zero() { "½" } else { whole.decimal() + "½" }
+}
+
 // An amount that's judged by eye is never a decimal, which nobody could picture.
 pub fn pinch(top: Nat, bottom: Nat) -> Text {
   plain_fraction(top, bottom) else about_one_in(top, bottom)
@@ -43,6 +53,25 @@ fn split(number: Nat, divisor: Int) -> (Nat, Int) {
 
 fn small(number: Nat) -> Int { Int(number.to_u64() else panic("it's at most 100")) }
 
+// ## What the claims mean
+
+// How many halves a cook reads in a number such as "3½".
+pub spec fn halves_in(number: [u8]) -> Int {
+  opaque
+  whole = number.strip_suffix("½") else return 2 * value_of_digits(number, 10)
+  2 * value_of_digits(whole, 10) + 1
+}
+
+pub spec fn spelled(halves: Int) -> [u8] {
+  opaque
+  if halves <= 1 {
+    return if halves == 1 { "½" } else { "0" }
+  }
+
+  decimal(halves / 2) + if halves % 2 == 1 { "½" } else { "" }
+}
+
+expect [1, 2, 7, 20].map(n => halves(nat(n))) == ["½", "1", "3½", "10"]
 expect fraction(nat(600), nat(120)) == "5"
 expect fraction(nat(30), nat(8)) == "3¾"
 expect fraction(nat(9), nat(7)) == "1 2/7"
