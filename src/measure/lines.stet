@@ -1,13 +1,18 @@
 // Rewrites one ingredient for a kit: it's scaled and converted exactly, and then rounded.
 import big { Nat }
-import ../../share/amount { Amount }
+import ../../share/amount { Amount, parts_in_one }
 import ../../share/line { Count, Difference, Line, Measured, Quantity }
 import ../../share/recipe { Ingredient }
 import ./exact { is_less, nat, times }
-import ./kit { Kit }
+import ./kit { Kit, are_true }
+import ./promise { Cooking, Need, Style, id_of, says }
+import ./ratios { in_ratio }
 import ./rounding { Measure, Portion, Way }
 import ./scale { Scale }
+import ./truth { Truth }
 import ./wording
+
+part proofs/lines
 
 // Things that are counted are rounded as if they were a vessel with this id.
 const pieces = ""
@@ -16,6 +21,13 @@ const pieces = ""
 pub data Rewritten { line: Line, volume: Nat }
 
 pub fn rewrite(ingredient: Ingredient, kit: Kit, scale: Scale) -> Rewritten {
+  // The line is the recipe's exact amount, scaled, converted by the comparisons, and rounded once.
+  claim every truth: Truth {
+    if truth.bears_out_all(kit.links) {
+      cooking(kit, scale, truth).is_line_for(ingredient, result.line)
+    }
+  }
+
   (quantity, volume) = quantity_of(ingredient, kit, scale)
   line = Line {
     id: ingredient.id,
@@ -31,34 +43,68 @@ pub fn rewrite(ingredient: Ingredient, kit: Kit, scale: Scale) -> Rewritten {
 }
 
 fn quantity_of(ingredient: Ingredient, kit: Kit, scale: Scale) -> (Quantity, Nat) {
-  amount = ingredient.amount else return (:to_taste, nat(0))
-  vessel = ingredient.vessel else return (counted(amount, kit, scale), nat(0))
-  (measures, size) = kit.measures_for(vessel, scale) else {
-    number = wording.fraction(scale.wanted(amount, nat(1)), scale.full(nat(1)))
-    return (:unconverted(count_in(kit, vessel, number)), nat(0))
+  claim every truth: Truth {
+    if truth.bears_out_all(kit.links) { cooking(kit, scale, truth).is_right(ingredient, result.0) }
   }
 
-  measure_out(scale.wanted(amount, size), measures, vessel, kit)
+  amount = ingredient.amount else return (:to_taste, nat(0))
+  vessel = ingredient.vessel else return (counted(amount, kit, scale), nat(0))
+  (measures, size) = kit.measures_for(vessel, scale)
+    else return (:unconverted(unconverted(amount, vessel, kit, scale)), nat(0))
+
+  wanted = scale.wanted(amount, size)
+  proof conversion_is_given(kit, scale, amount, vessel, size, wanted, measures)
+  measure_out(wanted, measures, vessel, kit)
 }
 
 fn counted(amount: Amount, kit: Kit, scale: Scale) -> Quantity {
+  claim every truth: Truth {
+    cooking(kit, scale, truth).need(amount, none).is_met_by(result)
+  }
+
   piece = Measure { vessel: pieces, half: scale.half(nat(1)) }
-  measure_out(scale.wanted(amount, nat(1)), [piece], pieces, kit).0
+  wanted = scale.wanted(amount, nat(1))
+  proof piece_is_given(kit, scale, amount, wanted, piece)
+  measure_out(wanted, [piece], pieces, kit).0
+}
+
+fn unconverted(amount: Amount, vessel: Str, kit: Kit, scale: Scale) -> Count {
+  claim id_of(result) == vessel
+  claim every truth: Truth {
+    need = cooking(kit, scale, truth).need(amount, Text(vessel))
+    says(:fraction, result.number, need.exact, need.whole(vessel))
+  }
+
+  (wanted, own) = (scale.wanted(amount, nat(1)), Measure { vessel, half: scale.half(nat(1)) })
+  count = exactly(wanted, own, kit)
+  proof own_share_is_true(kit, scale, amount, wanted, own, count.number)
+  count
 }
 
 fn measure_out(wanted: Nat, measures: [Measure], written_in: Str, kit: Kit) -> (Quantity, Nat) {
-  way = rounding.round(wanted, measures, written_in)
-    else return (:too_little(by_eye(wanted, smallest(measures), kit)), wanted)
+  claim every need: Need {
+    if is_given(need, wanted, measures) { meets(need, wanted, result.0, result.1.value()) }
+  }
+
+  way = rounding.round(wanted, measures, written_in) else {
+    least = smallest(measures)
+    pinch = by_eye(wanted, least, kit)
+    proof pinch_meets_need(wanted, measures, least, pinch)
+    return (:too_little(pinch), wanted)
+  }
 
   portions: List<Portion> = if way.rest is some(rest) { [way.main, rest] } else { [way.main] }
   counts = portions.map(it => count_in(kit, it.measure.vessel, wording.halves(it.halves)))
-  (:measured(Measured { counts, difference: difference(way, wanted, kit) }), way.volume())
+  measured = Measured { counts, difference: difference(way, wanted, kit) }
+  proof way_meets_need(wanted, measures, way, measured)
+  (:measured(measured), way.volume())
 }
 
 // It's given in the smaller vessel, which is the one that the cook is holding at the end.
 fn difference(way: Way, wanted: Nat, kit: Kit) -> Difference? {
   claim (result is none) == (rounding.measured(way) == wanted.value())
   claim if result is some(shown) { shown.is_short == (rounding.measured(way) < wanted.value()) }
+  claim if wanted.value() > 0 { is_difference(result, way, wanted) }
 
   (is_short, by) = match way.gap(wanted) {
     :exact => return none
@@ -69,12 +115,15 @@ fn difference(way: Way, wanted: Nat, kit: Kit) -> Difference? {
   Difference {
     is_short,
     by: exactly(by, (way.rest else way.main).measure, kit),
-    percent: wording.percent(by, wanted),
+    percent: percent(by, wanted),
     is_large: is_less(wanted, times(by, 10)),
   }
 }
 
 fn smallest(measures: [Measure]) -> Measure {
+  claim measures.has(result)
+  claim every measure in measures { result.half.value() <= measure.half.value() }
+
   var least = measures[0]
   for measure in measures {
     if is_less(measure.half, least.half) { least = measure }
@@ -84,13 +133,35 @@ fn smallest(measures: [Measure]) -> Measure {
 }
 
 fn exactly(volume: Nat, measure: Measure, kit: Kit) -> Count {
+  claim id_of(result) == measure.vessel
+  claim says(:fraction, result.number, volume.value(), 2 * measure.half.value())
+
   count_in(kit, measure.vessel, wording.fraction(volume, times(measure.half, 2)))
 }
 
 fn by_eye(volume: Nat, measure: Measure, kit: Kit) -> Count {
+  claim id_of(result) == measure.vessel
+  claim says(:pinch, result.number, volume.value(), 2 * measure.half.value())
+
   count_in(kit, measure.vessel, wording.pinch(volume, times(measure.half, 2)))
 }
 
+fn percent(part: Nat, whole: Nat) -> Text {
+  claim if whole.value() > 0 { says(:percent, result, part.value(), whole.value()) }
+
+  words = wording.percent(part, whole)
+  prove promise.is_worded(:percent, words, part, whole)
+  words
+}
+
 fn count_in(kit: Kit, vessel: Str, number: Str) -> Count {
+  claim id_of(result) == vessel and result.number == number
+
   Count { number, vessel: if vessel == pieces { none } else { some(kit.vessel(vessel)) } }
+}
+
+// ## What the claims mean
+
+pub spec fn cooking(kit: Kit, scale: Scale, truth: Truth) -> Cooking {
+  Cooking { kit, riders: scale.riders, serves: scale.serves.value(), truth }
 }

@@ -283,20 +283,20 @@ fn capped(number: Nat) -> Int { Int(min(number.to_u64() else u64.max_value(), 1 
 
 // ## What the claims mean
 
-spec fn holds(portion: Portion) -> Int { portion.halves.value() * portion.measure.half.value() }
+pub spec fn holds(portion: Portion) -> Int { portion.halves.value() * portion.measure.half.value() }
 
 pub spec fn measured(way: Way) -> Int {
   holds(way.main) + if way.rest is some(rest) { holds(rest) } else { 0 }
 }
 
-spec fn error(way: Way, wanted: Nat) -> Int { (measured(way) - wanted.value()).abs() }
+pub spec fn error(way: Way, wanted: Nat) -> Int { (measured(way) - wanted.value()).abs() }
 
-spec fn uses_only(way: Way, measures: [Measure]) -> Bool {
+pub spec fn uses_only(way: Way, measures: [Measure]) -> Bool {
   measures.has(way.main.measure) and if way.rest is some(rest) { measures.has(rest.measure) }
 }
 
 // No whole and half measures of one or two of the vessels are out by less than `miss`.
-spec fn none_closer(miss: Int, wanted: Nat, measures: [Measure]) -> Bool {
+pub spec fn none_closer(miss: Int, wanted: Nat, measures: [Measure]) -> Bool {
   every other: Way {
     if uses_only(other, measures) { miss <= error(other, wanted) }
   }

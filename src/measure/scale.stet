@@ -21,6 +21,7 @@ pub fn Scale.wanted(self, amount: Amount, size: Nat) -> Nat {
   // It's to the vessel's own volume as amount × riders is to serves.
   claim result.value() * @serves.value() * parts_in_one
     == @full(size).value() * amount.parts * @riders
+  claim result.value() == 2 * amount.parts * @riders * size.value()
 
   times(size, 2 * amount.parts * @riders)
 }

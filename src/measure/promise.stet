@@ -1,0 +1,141 @@
+// What a line on a card has to say, in terms of what the vessels really hold. None of this is ever
+// run. It reads the line's own words, and shares no arithmetic with the code that it judges.
+import big { Nat }
+import ../../share/amount { Amount }
+import ../../share/line { Count, Difference, Line, Measured, Quantity }
+import ../../share/recipe { Ingredient }
+import ./kit { Kit }
+import ./ratios { in_ratio }
+import ./truth { Truth }
+import ./wording { halves_in, spelled }
+
+// A recipe for `serves` is cooked for `riders`, in vessels that hold what `truth` says.
+pub spec data Cooking { kit: Kit, riders: Int, serves: Int, truth: Truth }
+
+// The recipe's amount of this vessel, scaled to the riders. It's in the unit of `Truth.half`.
+pub spec fn Cooking.exact(self, amount: Amount, vessel: Str) -> Int {
+  2 * amount.parts * @riders * @truth.holds(vessel)
+}
+
+pub spec fn Cooking.need(self, amount: Amount, vessel: Text?) -> Need {
+  Need {
+    exact: @exact(amount, vessel else ""),
+    usable: if vessel is some(source) {
+      @kit.packed.filter(id => @kit.can_measure(id, source))
+    } else {
+      [""]
+    },
+    serves: @serves,
+    truth: @truth,
+  }
+}
+
+pub spec fn Cooking.is_line_for(self, ingredient: Ingredient, line: Line) -> Bool {
+  line.name == ingredient.name and @is_right(ingredient, line.quantity)
+}
+
+pub spec fn Cooking.is_right(self, ingredient: Ingredient, quantity: Quantity) -> Bool {
+  opaque
+  amount = ingredient.amount else return quantity is :to_taste
+  need = @need(amount, ingredient.vessel)
+  if not need.usable.is_empty() { return need.is_met_by(quantity) }
+  quantity is :unconverted(count)
+    and id_of(count) == ingredient.vessel
+    and says(:fraction, count.number, need.exact, need.whole(id_of(count)))
+}
+
+// An exact amount, and the ids of the vessels that it may be measured with. A thing that's counted
+// has just the id "", for one piece.
+pub spec data Need { exact: Int, usable: [Text], serves: Int, truth: Truth }
+
+pub spec fn Need.half(self, vessel: Str) -> Int { @truth.half(vessel, @serves) }
+
+pub spec fn Need.whole(self, vessel: Str) -> Int { 2 * @half(vessel) }
+
+pub spec fn Need.is_met_by(self, quantity: Quantity) -> Bool {
+  match quantity {
+    :to_taste | :unconverted(_) => false
+    :too_little(count) => @is_pinch(count)
+    :measured(Measured { counts, difference }) => @is_in_halves(counts)
+      and @is_close((@poured(counts) - @exact).abs())
+      and @is_shown(difference, @poured(counts) - @exact)
+  }
+}
+
+// It's under a quarter of the smallest vessel, and is given as its exact share of that one.
+pub spec fn Need.is_pinch(self, count: Count) -> Bool {
+  opaque
+  least = id_of(count)
+  @usable.has(least)
+    and (every id in @usable { @whole(least) <= @whole(id) })
+    and 4 * @exact < @whole(least)
+    and says(:pinch, count.number, @exact, @whole(least))
+}
+
+// It's whole and half measures of one or two of the vessels, and never none.
+pub spec fn Need.is_in_halves(self, counts: [Count]) -> Bool {
+  1 <= counts.size <= 2 and every count in counts {
+    halves = halves_in(count.number)
+    @usable.has(id_of(count)) and halves >= 1 and count.number == spelled(halves)
+  }
+}
+
+// What a cook measures out, if she does as the words say.
+pub spec fn Need.poured(self, counts: [Count]) -> Int {
+  counts.sum(count => halves_in(count.number) * @half(id_of(count)))
+}
+
+// The room that it takes in a pot. What's judged by eye is taken to be exact.
+pub spec fn Need.taken_by(self, quantity: Quantity) -> Int {
+  if quantity is :measured(measured) { @poured(measured.counts) } else { @exact }
+}
+
+// It's within 2% of the exact amount. Or else it's within a quarter of the smallest vessel, and no
+// halves of one or two vessels are closer. An amount that was rounded twice wouldn't always be.
+pub spec fn Need.is_close(self, miss: Int) -> Bool {
+  opaque
+  50 * miss <= @exact or every a in @usable {
+    4 * miss <= @whole(a) and every b in @usable { @gets_no_closer(a, b, miss) }
+  }
+}
+
+pub spec fn Need.gets_no_closer(self, a: Str, b: Str, miss: Int) -> Bool {
+  every m: Nat, n: Nat {
+    if m.value() > 0 {
+      miss <= (m.value() * @half(a) + n.value() * @half(b) - @exact).abs()
+    }
+  }
+}
+
+// Any difference from the exact amount is shown, on the right side and at its true size.
+pub spec fn Need.is_shown(self, difference: Difference?, excess: Int) -> Bool {
+  opaque
+  shown = difference else return excess == 0
+  excess != 0
+    and shown.is_short == (excess < 0)
+    and shown.is_large == (10 * excess.abs() > @exact)
+    and @usable.has(id_of(shown.by))
+    and says(:fraction, shown.by.number, excess.abs(), @whole(id_of(shown.by)))
+    and says(:percent, shown.percent, excess.abs(), @exact)
+}
+
+pub spec fn id_of(count: Count) -> Text { count.vessel?.id else "" }
+
+pub spec type Style = fraction | pinch | percent
+
+// These are the words that wording.stet gives for exactly top / bottom. The claims stop there, and
+// how it words a fraction or a percentage is only tested.
+pub spec fn says(style: Style, words: Str, top: Int, bottom: Int) -> Bool {
+  opaque
+  any a: Nat, b: Nat {
+    b.value() > 0 and in_ratio(a.value(), top, b.value(), bottom) and is_worded(style, words, a, b)
+  }
+}
+
+pub spec fn is_worded(style: Style, words: Str, top: Nat, bottom: Nat) -> Bool {
+  match style {
+    :fraction => words == wording.fraction(top, bottom)
+    :pinch => words == wording.pinch(top, bottom)
+    :percent => words == wording.percent(top, bottom)
+  }
+}

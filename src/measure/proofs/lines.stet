@@ -1,0 +1,374 @@
+// The lemmas that carry what rounding.stet proves, in the code's unit, over to promise.stet.
+part of lines
+
+// Rounding is given just this need's amount and vessels, all in one unit.
+spec fn is_given(need: Need, wanted: Nat, measures: [Measure]) -> Bool {
+  need.exact > 0
+    and wanted.value() > 0
+    and (every id in need.usable {
+      any measure in measures { measure.vessel == id }
+    })
+    and every measure in measures { is_true_to(need, wanted, measure) }
+}
+
+spec fn is_true_to(need: Need, wanted: Nat, measure: Measure) -> Bool {
+  need.usable.has(measure.vessel)
+    and in_ratio(measure.half.value(), need.half(measure.vessel), wanted.value(), need.exact)
+}
+
+// `volume` is what the quantity takes up, in the unit of `wanted`.
+spec fn meets(need: Need, wanted: Nat, quantity: Quantity, volume: Int) -> Bool {
+  need.is_met_by(quantity) and in_ratio(volume, need.taken_by(quantity), wanted.value(), need.exact)
+}
+
+// ## Scaling and converting
+
+proof fn conversion_is_given(
+  kit: Kit,
+  scale: Scale,
+  amount: Amount,
+  source: Text,
+  size: Nat,
+  wanted: Nat,
+  measures: [Measure],
+) {
+  require size.value() > 0 and wanted.value() == 2 * amount.parts * scale.riders * size.value()
+  require every id: Text {
+    kit.can_measure(id, source) == any measure in measures { measure.vessel == id }
+  }
+
+  require every truth: Truth {
+    if truth.bears_out_all(kit.links) { are_true(measures, size, source, scale, truth) }
+  }
+
+  claim every truth: Truth {
+    if truth.bears_out_all(kit.links) {
+      is_given(cooking(kit, scale, truth).need(amount, source), wanted, measures)
+    }
+  } by {
+    if truth.bears_out_all(kit.links) {
+      (need, held) = (cooking(kit, scale, truth).need(amount, source), truth.holds(source))
+      prove in_ratio(wanted.value(), need.exact, size.value(), held)
+      prove every measure in measures { is_true_to(need, wanted, measure) } by {
+        ratios.rebase(
+          measure.half.value(),
+          need.half(measure.vessel),
+          wanted.value(),
+          need.exact,
+          size.value(),
+          held,
+        )
+      }
+    }
+  }
+}
+
+proof fn piece_is_given(kit: Kit, scale: Scale, amount: Amount, wanted: Nat, piece: Measure) {
+  require wanted.value() == 2 * amount.parts * scale.riders
+  require piece.vessel == pieces and piece.half.value() == scale.serves.value() * parts_in_one
+  claim every truth: Truth {
+    is_given(cooking(kit, scale, truth).need(amount, none), wanted, [piece])
+  }
+}
+
+proof fn own_share_is_true(
+  kit: Kit,
+  scale: Scale,
+  amount: Amount,
+  wanted: Nat,
+  own: Measure,
+  words: Str,
+) {
+  require wanted.value() == 2 * amount.parts * scale.riders
+    and own.half.value() == scale.serves.value() * parts_in_one
+  require says(:fraction, words, wanted.value(), 2 * own.half.value())
+  claim every truth: Truth {
+    need = cooking(kit, scale, truth).need(amount, own.vessel)
+    says(:fraction, words, need.exact, need.whole(own.vessel))
+  } by {
+    need = cooking(kit, scale, truth).need(amount, own.vessel)
+    says_in_any_unit(
+      :fraction,
+      words,
+      wanted.value(),
+      need.exact,
+      2 * own.half.value(),
+      need.whole(own.vessel),
+    )
+  }
+}
+
+// ## An amount that's too little to measure
+
+proof fn pinch_meets_need(wanted: Nat, measures: [Measure], least: Measure, pinch: Count) {
+  require measures.has(least) and 2 * wanted.value() < least.half.value()
+  require every measure in measures { least.half.value() <= measure.half.value() }
+  require id_of(pinch) == least.vessel
+    and says(:pinch, pinch.number, wanted.value(), 2 * least.half.value())
+  claim every need: Need {
+    if is_given(need, wanted, measures) { need.is_pinch(pinch) }
+  } by {
+    if is_given(need, wanted, measures) {
+      (base, exact, half, real_half) =
+        (wanted.value(), need.exact, least.half.value(), need.half(least.vessel))
+      share_is_true(:pinch, pinch.number, need, wanted, least, base, exact)
+      ratios.keep_order(2 * base, 2 * exact, half, real_half, base, exact)
+      prove every measure in measures { real_half <= need.half(measure.vessel) } by {
+        ratios.keep_order(
+          measure.half.value(),
+          need.half(measure.vessel),
+          half,
+          real_half,
+          base,
+          exact,
+        )
+      }
+    }
+  }
+}
+
+// ## An amount that's rounded
+
+proof fn way_meets_need(wanted: Nat, measures: [Measure], way: Way, measured: Measured) {
+  require rounding.uses_only(way, measures) and is_best(way, wanted, measures)
+  require spells_way(measured.counts, way)
+  require if wanted.value() > 0 { is_difference(measured.difference, way, wanted) }
+  claim every need: Need {
+    if is_given(need, wanted, measures) {
+      meets(need, wanted, :measured(measured), rounding.measured(way))
+    }
+  } by {
+    if is_given(need, wanted, measures) {
+      way_is_true(need, wanted, measures, way)
+      counts_are_right(need, wanted, measures, way, measured.counts)
+      way_is_close(need, wanted, measures, way)
+      difference_is_right(need, wanted, measures, way, measured.difference)
+    }
+  }
+}
+
+// This is what `rounding.round` claims.
+spec fn is_best(way: Way, wanted: Nat, measures: [Measure]) -> Bool {
+  error = rounding.error(way, wanted)
+  50 * error <= wanted.value()
+    or (rounding.none_closer(error, wanted, measures)
+      and every measure in measures { 2 * error <= measure.half.value() })
+}
+
+// What a way really measures out.
+spec fn really(need: Need, way: Way) -> Int {
+  way.main.halves.value() * need.half(way.main.measure.vessel)
+    + if way.rest is some(rest) { rest.halves.value() * need.half(rest.measure.vessel) } else { 0 }
+}
+
+proof fn way_is_true(need: Need, wanted: Nat, measures: [Measure], way: Way) {
+  require is_given(need, wanted, measures) and rounding.uses_only(way, measures)
+  claim in_ratio(rounding.measured(way), really(need, way), wanted.value(), need.exact)
+  claim in_ratio(
+    rounding.error(way, wanted),
+    (really(need, way) - need.exact).abs(),
+    wanted.value(),
+    need.exact,
+  )
+  claim (rounding.measured(way) < wanted.value()) == (really(need, way) < need.exact)
+  claim (rounding.measured(way) == wanted.value()) == (really(need, way) == need.exact)
+
+  (main, base, exact) = (way.main, wanted.value(), need.exact)
+  ratios.multiply(
+    main.halves.value(),
+    main.measure.half.value(),
+    need.half(main.measure.vessel),
+    base,
+    exact,
+  )
+  if way.rest is some(rest) {
+    ratios.multiply(
+      rest.halves.value(),
+      rest.measure.half.value(),
+      need.half(rest.measure.vessel),
+      base,
+      exact,
+    )
+    ratios.add(
+      rounding.holds(main),
+      main.halves.value() * need.half(main.measure.vessel),
+      rounding.holds(rest),
+      rest.halves.value() * need.half(rest.measure.vessel),
+      base,
+      exact,
+    )
+  }
+
+  ratios.subtract_base(rounding.measured(way), really(need, way), base, exact)
+}
+
+proof fn way_is_close(need: Need, wanted: Nat, measures: [Measure], way: Way) {
+  require is_given(need, wanted, measures) and rounding.uses_only(way, measures)
+
+  require is_best(way, wanted, measures)
+  claim need.is_close((really(need, way) - need.exact).abs())
+
+  error = rounding.error(way, wanted)
+  (miss, base, exact) = ((really(need, way) - need.exact).abs(), wanted.value(), need.exact)
+  way_is_true(need, wanted, measures, way)
+  ratios.compare_to_base(50, error, miss, base, exact)
+  if 50 * error > base {
+    ratios.multiply(2, error, miss, base, exact)
+    prove every a in measures { 2 * miss <= need.half(a.vessel) } by {
+      ratios.keep_order(a.half.value(), need.half(a.vessel), 2 * error, 2 * miss, base, exact)
+    }
+
+    prove every a in measures, b in measures { need.gets_no_closer(a.vessel, b.vessel, miss) } by {
+      pair_is_no_closer(need, wanted, measures, a, b, error, miss)
+    }
+  }
+}
+
+proof fn pair_is_no_closer(
+  need: Need,
+  wanted: Nat,
+  measures: [Measure],
+  a: Measure,
+  b: Measure,
+  error: Int,
+  miss: Int,
+) {
+  require is_given(need, wanted, measures) and measures.has(a) and measures.has(b)
+  require rounding.none_closer(error, wanted, measures)
+    and in_ratio(error, miss, wanted.value(), need.exact)
+  claim need.gets_no_closer(a.vessel, b.vessel, miss)
+
+  prove every m: Nat, n: Nat {
+    if m.value() > 0 {
+      miss <= (m.value() * need.half(a.vessel) + n.value() * need.half(b.vessel) - need.exact).abs()
+    }
+  } by {
+    if m.value() > 0 {
+      rest = if n.value() > 0 { some(Portion { measure: b, halves: n }) } else { none }
+      other = Way { main: Portion { measure: a, halves: m }, rest }
+      way_is_true(need, wanted, measures, other)
+      prove error <= rounding.error(other, wanted)
+      ratios.keep_order(
+        rounding.error(other, wanted),
+        (really(need, other) - need.exact).abs(),
+        error,
+        miss,
+        wanted.value(),
+        need.exact,
+      )
+    }
+  }
+}
+
+// ## The words
+
+spec fn spells(count: Count, portion: Portion) -> Bool {
+  id_of(count) == portion.measure.vessel
+    and wording.halves_in(count.number) == portion.halves.value()
+    and count.number == wording.spelled(portion.halves.value())
+}
+
+spec fn spells_way(counts: [Count], way: Way) -> Bool {
+  rest = way.rest else return counts.size == 1 and spells(counts[0], way.main)
+  counts.size == 2 and spells(counts[0], way.main) and spells(counts[1], rest)
+}
+
+proof fn counts_are_right(need: Need, wanted: Nat, measures: [Measure], way: Way, counts: [Count]) {
+  require is_given(need, wanted, measures) and rounding.uses_only(way, measures)
+  require spells_way(counts, way)
+  claim need.is_in_halves(counts) and need.poured(counts) == really(need, way)
+}
+
+spec fn is_difference(difference: Difference?, way: Way, wanted: Nat) -> Bool {
+  (last, error) = ((way.rest else way.main).measure, rounding.error(way, wanted))
+  shown = difference else return error == 0
+  error != 0
+    and shown.is_short == (rounding.measured(way) < wanted.value())
+    and shown.is_large == (10 * error > wanted.value())
+    and id_of(shown.by) == last.vessel
+    and says(:fraction, shown.by.number, error, 2 * last.half.value())
+    and says(:percent, shown.percent, error, wanted.value())
+}
+
+proof fn difference_is_right(
+  need: Need,
+  wanted: Nat,
+  measures: [Measure],
+  way: Way,
+  difference: Difference?,
+) {
+  require is_given(need, wanted, measures) and rounding.uses_only(way, measures)
+  require is_difference(difference, way, wanted)
+  claim need.is_shown(difference, really(need, way) - need.exact)
+
+  way_is_true(need, wanted, measures, way)
+  (error, miss) = (rounding.error(way, wanted), (really(need, way) - need.exact).abs())
+  if difference is some(shown) {
+    ratios.compare_to_base(10, error, miss, wanted.value(), need.exact)
+    share_is_true(
+      :fraction,
+      shown.by.number,
+      need,
+      wanted,
+      (way.rest else way.main).measure,
+      error,
+      miss,
+    )
+    says_in_any_unit(:percent, shown.percent, error, miss, wanted.value(), need.exact)
+  }
+}
+
+// A volume that's worded as a share of a vessel is the same share in any unit.
+proof fn share_is_true(
+  style: Style,
+  words: Str,
+  need: Need,
+  wanted: Nat,
+  measure: Measure,
+  volume: Int,
+  real: Int,
+) {
+  require need.exact > 0
+    and is_true_to(need, wanted, measure)
+    and in_ratio(volume, real, wanted.value(), need.exact)
+  require says(style, words, volume, 2 * measure.half.value())
+  claim says(style, words, real, need.whole(measure.vessel))
+
+  ratios.multiply(2, measure.half.value(), need.half(measure.vessel), wanted.value(), need.exact)
+  ratios.rebase(
+    volume,
+    real,
+    2 * measure.half.value(),
+    need.whole(measure.vessel),
+    wanted.value(),
+    need.exact,
+  )
+  says_in_any_unit(style, words, volume, real, 2 * measure.half.value(), need.whole(measure.vessel))
+}
+
+proof fn says_in_any_unit(
+  style: Style,
+  words: Str,
+  top: Int,
+  real_top: Int,
+  bottom: Int,
+  real_bottom: Int,
+) {
+  require bottom > 0
+    and in_ratio(top, real_top, bottom, real_bottom)
+    and says(style, words, top, bottom)
+  claim says(style, words, real_top, real_bottom)
+
+  prove every a: Nat, b: Nat {
+    if in_ratio(a.value(), top, b.value(), bottom) {
+      in_ratio(a.value(), real_top, b.value(), real_bottom)
+    }
+  } by {
+    if in_ratio(a.value(), top, b.value(), bottom) {
+      ratios.chain(a.value(), top, real_top, b.value(), bottom, real_bottom)
+    }
+  }
+
+  unfold says(style, words, top, bottom)
+  unfold says(style, words, real_top, real_bottom)
+}
