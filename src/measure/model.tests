@@ -1,0 +1,249 @@
+// Draws a camp and a recipe, and works out the whole card from the vessels' true sizes, as NOTES.md
+// says to. It leaves choosing a measure to `rounding.round` and numbers' words to wording.stet,
+// which each have a model of their own.
+import ../../share/amount { amount }
+import ../../share/card { Amounts, Card, PotChoice, Potfuls, PotUse }
+import ../../share/figures { Figures }
+import ../../share/line { Count, Difference, Line, Measured, Quantity }
+import ../../share/recipe { Ingredient, RecipeDetails }
+import ../../share/vessel { Kind, Vessel, VesselDetails }
+import ./exact { nat }
+import ./kit { Kit }
+import ./rewriting
+import ./rounding { Measure, Portion }
+import ./sizes { Link }
+import ./wording
+
+// A vessel's id is its place in the camp.
+type Place = Int where 0 <= it < 7
+type Small = Int where 1 <= it <= 12
+
+// A pot holds four times its `size`. A vessel that's compared with itself has no comparison.
+data DrawnVessel { size: Small, is_pot: Bool, is_packed: Bool, compared_with: Place }
+
+type Use = in_pot | aside | counted | to_taste
+data DrawnIngredient { quarters: Small, vessel: Place, use: Use }
+type DrawnIngredients = List<DrawnIngredient> where it.size <= 4
+
+data Camp { vessels: [DrawnVessel; 7] }
+
+fn Camp.holds(self, at: Int) -> Int {
+  @vessels[at].size * if @vessels[at].is_pot { 4 } else { 1 }
+}
+
+fn Camp.vessel(self, at: Int) -> Vessel {
+  kind = if @vessels[at].is_pot { Kind.pot } else { Kind.bowl }
+  Vessel { id: "{at}", details: VesselDetails { name: "No. {at}", kind, color: :tin } }
+}
+
+const places: List<Int> = [0, 1, 2, 3, 4, 5, 6]
+
+fn Camp.packed(self) -> List<Int> { places.filter(at => @vessels[at].is_packed) }
+
+fn Camp.kit(self) -> Kit {
+  links = places.filter(at => @vessels[at].compared_with != at).map(at => {
+    other = @vessels[at].compared_with
+    figures = Figures {
+      poured_count: amount("{@holds(other)}/2"),
+      poured: "{at}",
+      filled_count: amount("{@holds(at)}/2"),
+      filled: "{other}",
+    }
+
+    Link { id: "{at}", figures }
+  })
+
+  Kit(places.map(at => @vessel(at)), @packed().map(at => Text("{at}")), links)
+}
+
+fn Camp.are_joined(self, a: Int, b: Int) -> Bool {
+  var reached = Set.of([a])
+  for _ in places {
+    for at in places {
+      ends = [at, @vessels[at].compared_with]
+      if ends.any(end => reached.has(end)) {
+        for end in ends { reached.add(end) }
+      }
+    }
+  }
+
+  reached.has(b)
+}
+
+fn ingredient_of(id: Int, drawn: DrawnIngredient) -> Ingredient {
+  Ingredient {
+    id,
+    name: "food {id}",
+    amount: if drawn.use is :to_taste { none } else { some(amount("{drawn.quarters}/4")) },
+    vessel: if drawn.use is :in_pot | :aside { some("{drawn.vessel}") } else { none },
+    in_pot: drawn.use is not :aside,
+  }
+}
+
+// ## The model
+
+// One of `batches` equal shares of the meal. Its volumes are multiplied by 4 × serves × batches.
+data Batch {
+  camp: Camp,
+  ingredients: List<DrawnIngredient>,
+  riders: Int,
+  serves: Int,
+  batches: Int,
+}
+
+// A place of none is one piece of a thing that's counted.
+fn Batch.whole(self, at: Int?) -> Int {
+  4 * @serves * @batches * (at.map(it => @camp.holds(it)) else 1)
+}
+
+fn Batch.exact(self, drawn: DrawnIngredient) -> Int {
+  drawn.quarters * @riders * if drawn.use is :counted { 1 } else { @camp.holds(drawn.vessel) }
+}
+
+fn Batch.count(self, number: Text, at: Int?) -> Count {
+  Count { number, vessel: at.map(it => @camp.vessel(it)) }
+}
+
+fn Batch.share(self, volume: Int, at: Int?) -> Count {
+  @count(wording.fraction(nat(volume), nat(@whole(at))), at)
+}
+
+// Returns what the line says, and how much a cook who follows it measures out.
+fn Batch.quantity(self, drawn: DrawnIngredient) -> (Quantity, Int) {
+  if drawn.use is :to_taste { return (:to_taste, 0) }
+  exact = @exact(drawn)
+  usable: List<Int?> = if drawn.use is :counted {
+    [none]
+  } else {
+    @camp.packed().filter(at => @camp.are_joined(at, drawn.vessel)).map(at => some(at))
+  }
+
+  least =
+    usable.min_by(at => @whole(at)) else return (:unconverted(@share(exact, drawn.vessel)), exact)
+  if 4 * exact < @whole(least) {
+    return (:too_little(@count(wording.pinch(nat(exact), nat(@whole(least))), least)), exact)
+  }
+
+  measures = usable.map(at => Measure {
+    vessel: at.map(it => Text("{it}")) else "",
+    half: nat(@whole(at) / 2),
+  })
+
+  way = rounding.round(nat(exact), measures, "{drawn.vessel}") else panic("it's over a quarter")
+  portions: List<Portion> = if way.rest is some(rest) { [way.main, rest] } else { [way.main] }
+  scoops = portions.map(
+    it => (it.measure.vessel.to_int(), "{it.halves}".to_int() else panic("it's small"))
+  )
+  poured = scoops.sum(((at, halves)) => halves * @whole(at) / 2)
+  miss = (poured - exact).abs()
+  difference = Difference {
+    is_short: poured < exact,
+    by: @share(miss, (scoops.min_by(it => @whole(it.0)) else panic("there's a scoop")).0),
+    percent: wording.percent(nat(miss), nat(exact)),
+    is_large: 10 * miss > exact,
+  }
+
+  counts = scoops.map(((at, halves)) => @count(wording.fraction(nat(halves), nat(2)), at))
+  (
+    :measured(Measured { counts, difference: if miss == 0 { none } else { some(difference) } }),
+    poured,
+  )
+}
+
+fn Batch.potted(self) -> List<DrawnIngredient> { @ingredients.filter(it => it.use is :in_pot) }
+
+fn Batch.food(self) -> Int { @potted().sum(it => @exact(it)) }
+
+// It adds potfuls until the food fits.
+fn Batch.potfuls_in(self, pot: Int) -> Int {
+  var count = 1
+  while count * @whole(pot) < @food() { count += 1 }
+  count
+}
+
+fn Batch.amounts(self, pot: Int?) -> Amounts {
+  lines = List.filled_by(@ingredients.size, id => {
+    drawn = @ingredients[id]
+    number = wording.fraction(nat(drawn.quarters), nat(4))
+    written = @count(number, if drawn.use is :counted { none } else { some(drawn.vessel) })
+    Line {
+      id,
+      name: "food {id}",
+      is_aside: drawn.use is :aside,
+      written: if drawn.use is :to_taste { none } else { some(written) },
+      quantity: @quantity(drawn).0,
+    }
+  })
+
+  poured = @potted().sum(it => @quantity(it).1)
+  Amounts { lines, overflows: pot is some(at) and poured > @potfuls_in(at) * @whole(at) }
+}
+
+fn Batch.packed_pots(self) -> List<Int> { @camp.packed().filter(at => @camp.vessels[at].is_pot) }
+
+// The names of the ingredients that go in the pot, but can't be compared with this one.
+fn Batch.uncompared_with(self, pot: Int) -> List<Text> {
+  var names = List<Text>()
+  for id, drawn in @ingredients {
+    if drawn.use is :in_pot and not @camp.are_joined(drawn.vessel, pot) { names.push("food {id}") }
+  }
+
+  names
+}
+
+// The best comes first.
+fn Batch.usable_pots(self) -> List<Int> {
+  if @potted().is_empty() { return [] }
+  pots = @packed_pots().filter(pot => @uncompared_with(pot).is_empty())
+  pots.sorted_by(pot => (@potfuls_in(pot), @camp.holds(pot)))
+}
+
+fn Batch.potfuls(self) -> Potfuls {
+  if @potted().is_empty() { return :nothing_in_pot }
+  nearest = @packed_pots().min_by(pot => @uncompared_with(pot).size) else return :no_pot
+  uses = @usable_pots().map(pot => PotUse {
+    pot: @camp.vessel(pot),
+    count: "{@potfuls_in(pot)}",
+    fullness: wording.percent(nat(@food()), nat(@potfuls_in(pot) * @whole(pot))),
+  })
+
+  best = uses.first() else return :unknown(@uncompared_with(nearest))
+  :counted(PotChoice { best, others: uses[1..] })
+}
+
+fn Batch.card(self, recipe: RecipeDetails) -> Card {
+  pot = @usable_pots().first()
+  batches = pot.map(it => @potfuls_in(it)) else 1
+  Card {
+    title: recipe.title,
+    serves: @serves,
+    riders: @riders,
+    potfuls: @potfuls(),
+    whole_meal: @amounts(pot),
+    each_potful: if batches > 1 { some(Batch { ..self, batches }.amounts(pot)) } else { none },
+    method: recipe.method,
+  }
+}
+
+// The first ingredient always goes in the pot, or most cards would have no potfuls.
+test "a whole card is what the vessels' true sizes give" (
+  camp: Camp,
+  first: DrawnIngredient,
+  others: DrawnIngredients,
+  serves: Small,
+) {
+  ingredients = [DrawnIngredient { ..first, use: :in_pot }] + others
+  recipe = RecipeDetails {
+    title: "Stew",
+    course: :main,
+    serves,
+    ingredients: List.filled_by(ingredients.size, id => ingredient_of(id, ingredients[id])),
+    method: "Boil.",
+  }
+
+  kit = camp.kit()
+  for riders in [1, 3, 8, 13, 40, 200] {
+    meal = Batch { camp, ingredients, riders, serves, batches: 1 }
+    expect rewriting.rewrite(recipe, kit, riders) == meal.card(recipe)
+  }
+}
