@@ -44,6 +44,10 @@ pub fn Kit.vessel(self, id: Str) -> Vessel {
 }
 
 pub fn Kit.pots(self) -> List<Vessel> {
+  claim every id: Text {
+    @has_pot(id) == any pot in result { pot.id == id }
+  }
+
   @packed.map(id => @vessel(id)).filter(vessel => vessel.details.kind is :pot)
 }
 
@@ -51,7 +55,8 @@ pub fn Kit.pots(self) -> List<Vessel> {
 // if they're asked for beside the same packed vessel.
 pub fn Kit.size_beside(self, vessel: Str, packed: Str) -> Nat? {
   claim if @packed.has(packed) { (result is not none) == @can_measure(packed, vessel) }
-  claim if result is some(size) { size.value() == @size_of(vessel) }
+  claim if @packed.has(packed) and vessel == packed { result is not none }
+  claim if result is some(size) { size.value() == @size_of(vessel) and size.value() > 0 }
 
   proof @shares_family(packed, vessel)
   @families.first_where(family => family.has(packed))?.member(vessel)?.size
@@ -103,6 +108,10 @@ pub fn Kit.measures_for(self, vessel: Str, scale: Scale) -> (List<Measure>, Nat)
 // The vessel `id` is packed, and confirmed comparisons lead to it from `source`.
 pub spec fn Kit.can_measure(self, id: Str, source: Str) -> Bool {
   @packed.has(id) and are_joined(source, id, @links)
+}
+
+pub spec fn Kit.has_pot(self, id: Str) -> Bool {
+  @packed.has(id) and @camp.get(id)?.details.kind == :pot
 }
 
 // Each measure is to `size` as half of its vessel really is to `source`.

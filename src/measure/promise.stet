@@ -1,7 +1,8 @@
-// What a line on a card has to say, in terms of what the vessels really hold. None of this is ever
-// run. It reads the line's own words, and shares no arithmetic with the code that it judges.
+// What a card has to say, in terms of what the vessels really hold. None of this is ever
+// run. It reads the card's own words, and shares no arithmetic with the code that it judges.
 import big { Nat }
 import ../../share/amount { Amount }
+import ../../share/card { Potfuls, PotUse }
 import ../../share/line { Count, Difference, Line, Measured, Quantity }
 import ../../share/recipe { Ingredient }
 import ./kit { Kit }
@@ -11,6 +12,75 @@ import ./wording { halves_in, spelled }
 
 // A recipe for `serves` is cooked for `riders`, in vessels that hold what `truth` says.
 pub spec data Cooking { kit: Kit, riders: Int, serves: Int, truth: Truth }
+
+// ## The potfuls
+
+pub spec fn potted_of(ingredients: [Ingredient]) -> [Ingredient] {
+  ingredients.filter(it => it.in_pot and it.vessel is not none)
+}
+
+// They're counted whenever some packed pot can be compared with all that goes in, and never else.
+pub spec fn Cooking.are_potfuls_for(self, potted: [Ingredient], potfuls: Potfuls) -> Bool {
+  opaque
+  match potfuls {
+    :nothing_in_pot => potted.is_empty()
+    :no_pot | :unknown(_) => not potted.is_empty()
+      and every pot: Text { not can_count(@kit, pot, potted) }
+    :counted(choice) => not potted.is_empty()
+      and @is_just_enough(potted, choice.best)
+      and @is_best(potted, choice.best)
+      and every other in choice.others { @is_just_enough(potted, other) }
+  }
+}
+
+pub spec fn can_count(kit: Kit, pot: Str, potted: [Ingredient]) -> Bool {
+  opaque
+
+  claim if result { kit.has_pot(pot) }
+
+  kit.has_pot(pot) and every it in potted {
+    it.amount is not none and it.vessel is some(vessel) and kit.can_measure(pot, vessel)
+  }
+}
+
+// The potfuls hold the exact amounts, and one fewer wouldn't.
+pub spec fn Cooking.is_just_enough(self, potted: [Ingredient], use: PotUse) -> Bool {
+  opaque
+  can_count(@kit, use.pot.id, potted)
+    and @room(use.pot.id, count_of(use) - 1) < @food(potted) <= @room(use.pot.id, count_of(use))
+}
+
+// No packed pot takes fewer potfuls, and no smaller one takes as few.
+pub spec fn Cooking.is_best(self, potted: [Ingredient], use: PotUse) -> Bool {
+  opaque
+  every pot: Text {
+    if can_count(@kit, pot, potted) { @is_no_better(pot, potted, use.pot.id, count_of(use)) }
+  }
+}
+
+pub spec fn Cooking.is_no_better(
+  self,
+  pot: Str,
+  potted: [Ingredient],
+  best: Str,
+  count: Int,
+) -> Bool {
+  opaque
+  @room(pot, count - 1) < @food(potted)
+    and (@room(pot, count) < @food(potted) or @truth.holds(best) <= @truth.holds(pot))
+}
+
+pub spec fn count_of(use: PotUse) -> Int { value_of_digits(use.count, 10) }
+
+pub spec fn Cooking.room(self, pot: Str, potfuls: Int) -> Int {
+  potfuls * 2 * @truth.half(pot, @serves)
+}
+
+pub spec fn Cooking.food(self, potted: [Ingredient]) -> Int {
+  potted.sum(it => if it.amount is some(amount) { @exact(amount, it.vessel else "") } else { 0 })
+}
+
+// ## One line
 
 // The recipe's amount of this vessel, scaled to the riders. It's in the unit of `Truth.half`.
 pub spec fn Cooking.exact(self, amount: Amount, vessel: Str) -> Int {

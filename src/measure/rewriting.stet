@@ -1,26 +1,37 @@
 // Rewrites a whole recipe for a kit and a number of riders, and says how many potfuls it takes.
 import big { Nat }
+import ../../share/amount { parts_in_one }
 import ../../share/card { Amounts, Card, PotChoice, Potfuls, PotUse }
 import ../../share/recipe { Ingredient, RecipeDetails, Riders }
 import ../../share/vessel { Vessel }
-import ./exact { is_less, nat }
+import ./exact { is_less, is_same, nat }
 import ./kit { Kit }
-import ./lines
+import ./lines { cooking }
+import ./promise { Cooking, can_count, count_of, potted_of }
+import ./ratios { in_ratio }
 import ./scale { Scale }
+import ./truth { Truth }
 import ./wording
+
+part proofs/rewriting
 
 // The meal in one pot. `food` and `room` are the volumes of the meal and of all those potfuls.
 data Fit { pot: Vessel, count: Nat, food: Nat, room: Nat }
 
 pub fn rewrite(recipe: RecipeDetails, kit: Kit, riders: Riders) -> Card {
-  whole = Scale { riders, serves: nat(recipe.serves) }
-  potted = recipe.ingredients.filter(goes_in_pot)
-  fits = if potted.is_empty() {
-    []
-  } else {
-    best_first(kit.pots().filter_map(pot => fit(potted, pot, kit, whole)))
+  claim every truth: Truth {
+    meal = Cooking { kit, riders, serves: recipe.serves, truth }
+    if truth.bears_out_all(kit.links) {
+      meal.are_potfuls_for(potted_of(recipe.ingredients), result.potfuls)
+    }
   }
 
+  whole = Scale { riders, serves: nat(recipe.serves) }
+  potted = recipe.ingredients.filter(goes_in_pot)
+  prove identical(potted, potted_of(recipe.ingredients))
+  fits = if potted.is_empty() { [] } else { all_fits(potted, kit, whole) }
+  potfuls = describe(fits, potted, kit)
+  proof potfuls_are_right(potfuls, fits, potted, kit, whole)
   best = fits.first()
 
   // Each potful is rounded from the exact amounts too, and not from the whole meal's. Its unit is
@@ -35,7 +46,7 @@ pub fn rewrite(recipe: RecipeDetails, kit: Kit, riders: Riders) -> Card {
     title: recipe.title,
     serves: recipe.serves,
     riders,
-    potfuls: describe(fits, potted, kit),
+    potfuls,
     whole_meal: amounts(recipe, kit, whole, best?.room),
     each_potful,
     method: recipe.method,
@@ -58,11 +69,37 @@ fn amounts(recipe: RecipeDetails, kit: Kit, batch: Scale, room: Nat?) -> Amounts
   result
 }
 
+fn all_fits(potted: [Ingredient], kit: Kit, whole: Scale) -> List<Fit> {
+  claim are_all_fits(result, potted, kit, whole)
+
+  var fits = List<Fit>()
+  pots = kit.pots()
+  for at, pot in pots {
+    invariant every it in fits { is_fit(it, potted, kit, whole) }
+    invariant every done in pots[..at] {
+      if can_count(kit, done.id, potted) {
+        any it in fits { it.pot.id == done.id }
+      }
+    }
+
+    if fit(potted, pot, kit, whole) is some(it) { fits.push(it) }
+  }
+
+  best_first(fits)
+}
+
 // Returns none unless every ingredient can be compared with the pot, since a count that left one
 // out would be too low.
 fn fit(potted: [Ingredient], pot: Vessel, kit: Kit, whole: Scale) -> Fit? {
+  proved require kit.has_pot(pot.id)
+  claim (result is not none) == can_count(kit, pot.id, potted)
+  claim if result is some(it) { it.pot == pot and is_fit(it, potted, kit, whole) }
+
   var volumes = List<Nat>()
-  for ingredient in potted {
+  for at, ingredient in potted {
+    invariant can_count(kit, pot.id, potted[..at])
+    invariant volumes.sum(it => it.value()) == counted_food(potted[..at], kit, whole)
+
     size = try kit.size_beside(try ingredient.vessel, pot.id)
     volumes.push(whole.wanted(try ingredient.amount, size))
   }
@@ -74,7 +111,10 @@ fn fit(potted: [Ingredient], pot: Vessel, kit: Kit, whole: Scale) -> Fit? {
 
 // The fewest potfuls come first, and among those the smallest pot, which is quickest to boil.
 fn best_first(take fits: List<Fit>) -> List<Fit> {
-  fits.sort_with((a, b) => if a.count == b.count {
+  claim is_permutation(result, old fits)
+  claim every it in result { is_no_worse(result[0], it) }
+
+  fits.sort_with((a, b) => if is_same(a.count, b.count) {
     is_less(a.room, b.room)
   } else {
     is_less(a.count, b.count)
@@ -84,10 +124,12 @@ fn best_first(take fits: List<Fit>) -> List<Fit> {
 }
 
 fn describe(fits: [Fit], potted: [Ingredient], kit: Kit) -> Potfuls {
+  claim describes(result, fits, potted)
+
   if potted.is_empty() { return :nothing_in_pot }
   uses = fits.map(it => PotUse {
     pot: it.pot,
-    count: "{it.count}",
+    count: it.count.decimal(),
     fullness: wording.percent(it.food, it.room),
   })
 

@@ -33,7 +33,11 @@ pub fn Scale.half(self, size: Nat) -> Nat {
   times(size.mul(@serves), parts_in_one)
 }
 
-pub fn Scale.full(self, size: Nat) -> Nat { times(size.mul(@serves), 2 * parts_in_one) }
+pub fn Scale.full(self, size: Nat) -> Nat {
+  claim result.value() == 2 * size.value() * @serves.value() * parts_in_one
+
+  times(size.mul(@serves), 2 * parts_in_one)
+}
 
 pub fn total(volumes: [Nat]) -> Nat {
   claim result.value() == volumes.sum(volume => volume.value())

@@ -49,3 +49,16 @@ proof fn measures_are_true(
     }
   }
 }
+
+pub proof fn Kit.has_true_sizes(self, id: Text, source: Text, truth: Truth) {
+  require @can_measure(id, source) and truth.bears_out_all(@links)
+  claim @size_of(id) > 0 and @size_of(source) > 0
+  claim in_ratio(@size_of(source), truth.holds(source), @size_of(id), truth.holds(id))
+
+  @shares_family(id, source)
+  if @family_with(id) is some(family)
+      and family.member(source) is some(a)
+      and family.member(id) is some(b) {
+    family.has_true_sizes(a, b, @links, truth)
+  }
+}
