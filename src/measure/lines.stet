@@ -28,6 +28,8 @@ pub fn rewrite(ingredient: Ingredient, kit: Kit, scale: Scale) -> Rewritten {
     }
   }
 
+  claim is_volume_of(result.volume, ingredient, result.line.quantity, kit, scale)
+
   (quantity, volume) = quantity_of(ingredient, kit, scale)
   line = Line {
     id: ingredient.id,
@@ -46,6 +48,8 @@ fn quantity_of(ingredient: Ingredient, kit: Kit, scale: Scale) -> (Quantity, Nat
   claim every truth: Truth {
     if truth.bears_out_all(kit.links) { cooking(kit, scale, truth).is_right(ingredient, result.0) }
   }
+
+  claim is_volume_of(result.1, ingredient, result.0, kit, scale)
 
   amount = ingredient.amount else return (:to_taste, nat(0))
   vessel = ingredient.vessel else return (counted(amount, kit, scale), nat(0))
@@ -164,4 +168,22 @@ fn count_in(kit: Kit, vessel: Str, number: Str) -> Count {
 
 pub spec fn cooking(kit: Kit, scale: Scale, truth: Truth) -> Cooking {
   Cooking { kit, riders: scale.riders, serves: scale.serves.value(), truth }
+}
+
+// If the ingredient can be converted, `volume` is to its exact amount as what's poured really is.
+pub spec fn is_volume_of(
+  volume: Nat,
+  ingredient: Ingredient,
+  quantity: Quantity,
+  kit: Kit,
+  scale: Scale,
+) -> Bool {
+  (some(amount), some(vessel)) = (ingredient.amount, ingredient.vessel) else return true
+  wanted = 2 * amount.parts * scale.riders * kit.size_of(vessel)
+  every truth: Truth {
+    need = cooking(kit, scale, truth).need(amount, vessel)
+    if truth.bears_out_all(kit.links) and any id: Text { kit.can_measure(id, vessel) } {
+      in_ratio(volume.value(), need.taken_by(quantity), wanted, need.exact)
+    }
+  }
 }

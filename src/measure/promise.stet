@@ -2,9 +2,9 @@
 // run. It reads the card's own words, and shares no arithmetic with the code that it judges.
 import big { Nat }
 import ../../share/amount { Amount }
-import ../../share/card { Potfuls, PotUse }
+import ../../share/card { Amounts, Card, Potfuls, PotUse }
 import ../../share/line { Count, Difference, Line, Measured, Quantity }
-import ../../share/recipe { Ingredient }
+import ../../share/recipe { Ingredient, RecipeDetails }
 import ./kit { Kit }
 import ./ratios { in_ratio }
 import ./truth { Truth }
@@ -12,6 +12,67 @@ import ./wording { halves_in, spelled }
 
 // A recipe for `serves` is cooked for `riders`, in vessels that hold what `truth` says.
 pub spec data Cooking { kit: Kit, riders: Int, serves: Int, truth: Truth }
+
+// ## The whole card
+
+pub spec fn is_card_for(
+  card: Card,
+  recipe: RecipeDetails,
+  kit: Kit,
+  riders: Int,
+  truth: Truth,
+) -> Bool {
+  opaque
+  (meal, ingredients) = (Cooking { kit, riders, serves: recipe.serves, truth }, recipe.ingredients)
+  meal.are_potfuls_for(potted_of(ingredients), card.potfuls)
+    and meal.are_lines_for(ingredients, card.whole_meal.lines)
+    and if card.potfuls is :counted(choice) {
+      meal.warns_of_brim(ingredients, card.whole_meal, choice.best.pot.id, count_of(choice.best))
+        and meal.is_each_potful(ingredients, card.each_potful, choice.best)
+    } else {
+      not card.whole_meal.overflows and card.each_potful is none
+    }
+}
+
+pub spec fn Cooking.are_lines_for(self, ingredients: [Ingredient], lines: [Line]) -> Bool {
+  lines.size == ingredients.size and every at, line in lines { @is_line_for(ingredients[at], line) }
+}
+
+// If there are several potfuls, each is rounded from its exact share of the meal.
+pub spec fn Cooking.is_each_potful(
+  self,
+  ingredients: [Ingredient],
+  each_potful: Amounts?,
+  best: PotUse,
+) -> Bool {
+  amounts = each_potful else return count_of(best) == 1
+  share = Cooking { ..self, serves: @serves * count_of(best) }
+  count_of(best) != 1
+    and share.are_lines_for(ingredients, amounts.lines)
+    and share.warns_of_brim(ingredients, amounts, best.pot.id, 1)
+}
+
+// There's a warning just when what the lines say to pour wouldn't fit in so many potfuls.
+pub spec fn Cooking.warns_of_brim(
+  self,
+  ingredients: [Ingredient],
+  amounts: Amounts,
+  pot: Str,
+  potfuls: Int,
+) -> Bool {
+  opaque
+  amounts.overflows == (@poured_into_pot(ingredients, amounts.lines) > @room(pot, potfuls))
+}
+
+pub spec fn Cooking.poured_into_pot(self, ingredients: [Ingredient], lines: [Line]) -> Int {
+  (some(last), some(line)) = (ingredients.last(), lines.last()) else return 0
+  rest = @poured_into_pot(ingredients[..ingredients.size - 1], lines[..lines.size - 1])
+  if last.in_pot and last.vessel is not none and last.amount is some(amount) {
+    rest + @need(amount, last.vessel).taken_by(line.quantity)
+  } else {
+    rest
+  }
+}
 
 // ## The potfuls
 

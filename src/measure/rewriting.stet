@@ -2,12 +2,13 @@
 import big { Nat }
 import ../../share/amount { parts_in_one }
 import ../../share/card { Amounts, Card, PotChoice, Potfuls, PotUse }
+import ../../share/line { Line }
 import ../../share/recipe { Ingredient, RecipeDetails, Riders }
 import ../../share/vessel { Vessel }
 import ./exact { is_less, is_same, nat }
 import ./kit { Kit }
-import ./lines { cooking }
-import ./promise { Cooking, can_count, count_of, potted_of }
+import ./lines { Rewritten, cooking }
+import ./promise { Cooking, can_count, count_of, is_card_for, potted_of }
 import ./ratios { in_ratio }
 import ./scale { Scale }
 import ./truth { Truth }
@@ -19,38 +20,37 @@ part proofs/rewriting
 data Fit { pot: Vessel, count: Nat, food: Nat, room: Nat }
 
 pub fn rewrite(recipe: RecipeDetails, kit: Kit, riders: Riders) -> Card {
+  // Whatever the vessels really hold, if the comparisons are true of them then the card is right.
   claim every truth: Truth {
-    meal = Cooking { kit, riders, serves: recipe.serves, truth }
-    if truth.bears_out_all(kit.links) {
-      meal.are_potfuls_for(potted_of(recipe.ingredients), result.potfuls)
-    }
+    if truth.bears_out_all(kit.links) { is_card_for(result, recipe, kit, riders, truth) }
   }
 
   whole = Scale { riders, serves: nat(recipe.serves) }
   potted = recipe.ingredients.filter(goes_in_pot)
   prove identical(potted, potted_of(recipe.ingredients))
   fits = if potted.is_empty() { [] } else { all_fits(potted, kit, whole) }
-  potfuls = describe(fits, potted, kit)
-  proof potfuls_are_right(potfuls, fits, potted, kit, whole)
   best = fits.first()
 
   // Each potful is rounded from the exact amounts too, and not from the whole meal's. Its unit is
   // smaller by the number of potfuls, which makes one pot's volume the same number as `room`.
-  each_potful = if best is some(it) and it.count != nat(1) {
+  each_potful = if best is some(it) and not is_same(it.count, nat(1)) {
     some(amounts(recipe, kit, whole.split(it.count), it.room))
   } else {
     none
   }
 
-  Card {
+  card = Card {
     title: recipe.title,
     serves: recipe.serves,
     riders,
-    potfuls,
+    potfuls: describe(fits, potted, kit),
     whole_meal: amounts(recipe, kit, whole, best?.room),
     each_potful,
     method: recipe.method,
   }
+
+  proof card_is_right(card, recipe, fits, kit, whole)
+  card
 }
 
 fn goes_in_pot(ingredient: Ingredient) -> Bool {
@@ -58,15 +58,30 @@ fn goes_in_pot(ingredient: Ingredient) -> Bool {
 }
 
 fn amounts(recipe: RecipeDetails, kit: Kit, batch: Scale, room: Nat?) -> Amounts {
-  var result = Amounts { lines: [], overflows: false }, volumes = List<Nat>()
-  for ingredient in recipe.ingredients {
-    rewritten = lines.rewrite(ingredient, kit, batch)
-    result.lines.push(rewritten.line)
-    if goes_in_pot(ingredient) { volumes.push(rewritten.volume) }
+  claim lists(result, recipe.ingredients, kit, batch, room)
+
+  var listed = List<Line>(), poured = nat(0)
+  for at, ingredient in recipe.ingredients {
+    invariant add_up(listed, poured, recipe.ingredients[..at], kit, batch)
+
+    Rewritten { line, volume } = lines.rewrite(ingredient, kit, batch)
+    spec (earlier, before) = (listed, poured)
+    listed.push(line)
+    if goes_in_pot(ingredient) { poured = poured.add(volume) }
+    proof line_adds_up(
+      earlier,
+      before,
+      listed,
+      poured,
+      recipe.ingredients[..at + 1],
+      volume,
+      kit,
+      batch,
+    )
   }
 
-  result.overflows = room is some(limit) and is_less(limit, scale.total(volumes))
-  result
+  prove identical(recipe.ingredients[..recipe.ingredients.size], recipe.ingredients[..])
+  Amounts { lines: listed, overflows: room is some(limit) and is_less(limit, poured) }
 }
 
 fn all_fits(potted: [Ingredient], kit: Kit, whole: Scale) -> List<Fit> {

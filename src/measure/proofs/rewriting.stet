@@ -1,6 +1,235 @@
 // The lemmas behind the claim in rewriting.stet. What's "counted" here is in the kit's own unit.
 part of rewriting
 
+// ## The whole card
+
+proof fn card_is_right(card: Card, recipe: RecipeDetails, fits: [Fit], kit: Kit, whole: Scale) {
+  spec ingredients = recipe.ingredients
+  spec potted = potted_of(ingredients)
+
+  require whole.serves.value() == recipe.serves and describes(card.potfuls, fits, potted)
+  require if potted.is_empty() { fits.is_empty() } else { are_all_fits(fits, potted, kit, whole) }
+  require lists(card.whole_meal, ingredients, kit, whole, fits.first()?.room)
+  require (card.each_potful is not none) == (fits.size > 0 and fits[0].count.value() != 1)
+  require if card.each_potful is some(amounts) {
+    any share: Scale {
+      is_share(share, whole, fits[0]) and lists(amounts, ingredients, kit, share, fits[0].room)
+    }
+  }
+
+  claim every truth: Truth {
+    if truth.bears_out_all(kit.links) { is_card_for(card, recipe, kit, whole.riders, truth) }
+  } by {
+    potfuls_are_right(card.potfuls, fits, potted, kit, whole)
+    unfold lists(card.whole_meal, ingredients, kit, whole, fits.first()?.room)
+    if truth.bears_out_all(kit.links) and card.potfuls is :counted(choice) {
+      (best, meal) = (fits[0], cooking(kit, whole, truth))
+      unfold is_fit(best, potted, kit, whole)
+      brim_is_right(
+        card.whole_meal,
+        ingredients,
+        best.room,
+        best.pot.id,
+        best.count.value(),
+        kit,
+        whole,
+        truth,
+      )
+      if card.each_potful is some(amounts) {
+        prove every share: Scale {
+          if is_share(share, whole, best) and lists(amounts, ingredients, kit, share, best.room) {
+            meal.is_each_potful(ingredients, amounts, choice.best)
+          }
+        } by {
+          if is_share(share, whole, best) and lists(amounts, ingredients, kit, share, best.room) {
+            brim_is_right(amounts, ingredients, best.room, best.pot.id, 1, kit, share, truth)
+          }
+        }
+      }
+    }
+  }
+}
+
+spec fn is_share(share: Scale, whole: Scale, fit: Fit) -> Bool {
+  share.riders == whole.riders and share.serves.value() == whole.serves.value() * fit.count.value()
+}
+
+// ## The lines, and the brim
+
+spec fn lists(
+  amounts: Amounts,
+  ingredients: [Ingredient],
+  kit: Kit,
+  scale: Scale,
+  room: Nat?,
+) -> Bool {
+  opaque
+  any poured: Nat {
+    add_up(amounts.lines, poured, ingredients, kit, scale)
+      and amounts.overflows == (room is some(limit) and limit.value() < poured.value())
+  }
+}
+
+// The lines are right, and `poured` is what they put in any pot that can be counted.
+spec fn add_up(
+  lines: [Line],
+  poured: Nat,
+  ingredients: [Ingredient],
+  kit: Kit,
+  scale: Scale,
+) -> Bool {
+  every truth: Truth {
+    meal = cooking(kit, scale, truth)
+    if truth.bears_out_all(kit.links) {
+      meal.are_lines_for(ingredients, lines)
+        and every pot: Text { pours(meal, pot, lines, poured, ingredients) }
+    }
+  }
+}
+
+spec fn pours(
+  meal: Cooking,
+  pot: Text,
+  lines: [Line],
+  poured: Nat,
+  ingredients: [Ingredient],
+) -> Bool {
+  opaque
+  if can_count(meal.kit, pot, potted_of(ingredients)) {
+    in_ratio(
+      poured.value(),
+      meal.poured_into_pot(ingredients, lines),
+      meal.kit.size_of(pot),
+      meal.truth.holds(pot),
+    )
+  }
+}
+
+proof fn line_adds_up(
+  earlier: [Line],
+  before: Nat,
+  listed: [Line],
+  poured: Nat,
+  ingredients: [Ingredient],
+  volume: Nat,
+  kit: Kit,
+  scale: Scale,
+) {
+  spec at = earlier.size
+
+  require ingredients.size == at + 1 and listed.size == at + 1 and identical(listed[..at], earlier)
+  require add_up(earlier, before, ingredients[..at], kit, scale)
+  require every truth: Truth {
+    if truth.bears_out_all(kit.links) {
+      cooking(kit, scale, truth).is_line_for(ingredients[at], listed[at])
+    }
+  }
+
+  require lines.is_volume_of(volume, ingredients[at], listed[at].quantity, kit, scale)
+  require poured.value()
+    == before.value() + if goes_in_pot(ingredients[at]) { volume.value() } else { 0 }
+
+  claim add_up(listed, poured, ingredients, kit, scale)
+
+  prove every truth: Truth, pot: Text {
+    if truth.bears_out_all(kit.links) {
+      pours(cooking(kit, scale, truth), pot, listed, poured, ingredients)
+    }
+  } by {
+    (meal, last) = (cooking(kit, scale, truth), ingredients[at])
+    if truth.bears_out_all(kit.links) and can_count(kit, pot, potted_of(ingredients)) {
+      prove can_count(kit, pot, potted_of(ingredients[..at]))
+      prove pours(meal, pot, earlier, before, ingredients[..at])
+      (size, held, real_before) =
+        (kit.size_of(pot), truth.holds(pot), meal.poured_into_pot(ingredients[..at], earlier))
+      prove in_ratio(before.value(), real_before, size, held)
+      if goes_in_pot(last) {
+        prove potted_of(ingredients).has(last)
+        prove last.amount is not none
+          and last.vessel is some(vessel)
+          and kit.can_measure(pot, vessel)
+        if last.amount is some(amount) and last.vessel is some(vessel) {
+          taken = meal.need(amount, vessel).taken_by(listed[at].quantity)
+          volume_is_true(
+            volume.value(),
+            taken,
+            2 * amount.parts * scale.riders,
+            vessel,
+            pot,
+            kit,
+            truth,
+          )
+          ratios.add(before.value(), real_before, volume.value(), taken, size, held)
+        }
+      }
+    }
+  }
+}
+
+// A volume that's true beside so much of `vessel` is true beside the pot.
+proof fn volume_is_true(
+  volume: Int,
+  real: Int,
+  factor: Int,
+  vessel: Text,
+  pot: Text,
+  kit: Kit,
+  truth: Truth,
+) {
+  require kit.can_measure(pot, vessel) and truth.bears_out_all(kit.links) and factor > 0
+
+  spec wanted = factor * kit.size_of(vessel)
+  spec exact = factor * truth.holds(vessel)
+
+  require in_ratio(volume, real, wanted, exact)
+
+  claim in_ratio(volume, real, kit.size_of(pot), truth.holds(pot))
+
+  kit.has_true_sizes(pot, vessel, truth)
+  ratios.multiply(
+    factor,
+    kit.size_of(vessel),
+    truth.holds(vessel),
+    kit.size_of(pot),
+    truth.holds(pot),
+  )
+  ratios.rebase(volume, real, kit.size_of(pot), truth.holds(pot), wanted, exact)
+}
+
+proof fn brim_is_right(
+  amounts: Amounts,
+  ingredients: [Ingredient],
+  room: Nat,
+  pot: Text,
+  potfuls: Int,
+  kit: Kit,
+  scale: Scale,
+  truth: Truth,
+) {
+  require lists(amounts, ingredients, kit, scale, room)
+    and room.value() == counted_room(pot, potfuls, kit, scale)
+  require can_count(kit, pot, potted_of(ingredients)) and truth.bears_out_all(kit.links)
+
+  spec meal = cooking(kit, scale, truth)
+  claim meal.are_lines_for(ingredients, amounts.lines)
+    and meal.warns_of_brim(ingredients, amounts, pot, potfuls)
+
+  (size, held, real) =
+    (kit.size_of(pot), truth.holds(pot), meal.poured_into_pot(ingredients, amounts.lines))
+  unfold lists(amounts, ingredients, kit, scale, room)
+  kit.has_true_sizes(pot, pot, truth)
+  prove in_ratio(room.value(), meal.room(pot, potfuls), size, held)
+  prove every poured: Nat {
+    if pours(meal, pot, amounts.lines, poured, ingredients) {
+      (room.value() < poured.value()) == (meal.room(pot, potfuls) < real)
+    }
+  } by {
+    if pours(meal, pot, amounts.lines, poured, ingredients) {
+      ratios.keep_order(room.value(), meal.room(pot, potfuls), poured.value(), real, size, held)
+    }
+  }
+}
+
 // ## The potfuls
 
 spec fn counted_food(potted: [Ingredient], kit: Kit, scale: Scale) -> Int {
