@@ -109,6 +109,12 @@ pub fn recipe_to_change(db: State, cook: Cook, id: Str) -> SavedRecipe {
 // cooks' trips, so those that have gone are left out here.
 pub fn own_trip(db: State, cook: Cook, id: Str) -> SavedTrip {
   claim if succeeds { db.trips.get((cook.id, id))?.owner == cook.id }
+  claim if succeeds
+      and db.trips.get((cook.id, id))?.read(private_rows.read_as(cook.id)) is some(saved) {
+    result.riders == saved.riders and every vessel: Text {
+      result.packed.has(vessel) == (saved.packed.has(vessel) and db.vessels.has(vessel))
+    }
+  }
 
   missing = "You have no such trip. It may have been deleted."
   stored = db.trips.get((cook.id, id)) else fail calls.not_found(missing)

@@ -5,7 +5,10 @@ import server/backend { User }
 import ../share/card { Card }
 import ./access
 import ./measure/kit { Kit }
+import ./measure/promise { is_card_for }
 import ./measure/rewriting
+import ./measure/sizes { Link }
+import ./measure/truth { Truth }
 import ./recipes
 import ./state { SavedRecipe, SavedTrip, State }
 
@@ -18,6 +21,10 @@ pub data CardPage { cards: List<RecipeCard>, number: Size, page_count: Size }
 
 // A page that's past either end gives the nearest one.
 export query book(user: User, db: State, trip_id: Text, search: Text, page: Int) -> CardPage {
+  claim if succeeds {
+    every it in result.cards { is_right(it.card, db, user, trip_id, it.id) }
+  }
+
   trip = access.own_trip(db, access.reader(user), trip_id)
   found =
     recipes.by_title(db).filter(row => text_search.contains(row.1.details.title, search.trim()))
@@ -29,19 +36,63 @@ export query book(user: User, db: State, trip_id: Text, search: Text, page: Int)
 
 // They're in the order that they were put on the menu.
 export query menu(user: User, db: State, trip_id: Text) -> List<RecipeCard> {
+  claim if succeeds {
+    every it in result { is_right(it.card, db, user, trip_id, it.id) }
+  }
+
   trip = access.own_trip(db, access.reader(user), trip_id)
   rewrite(db, trip, trip.menu.map(id => (id, access.recipe(db, id))))
 }
 
 export query one(user: User, db: State, trip_id: Text, recipe: Text) -> Card {
+  claim succeeds
+    == (db.trips.row((user.id, trip_id))?.owner == user.id and db.recipes.row(recipe) is not none)
+  claim if succeeds { is_right(result, db, user, trip_id, recipe) }
+
   trip = access.own_trip(db, access.reader(user), trip_id)
   rewrite(db, trip, [(recipe, access.recipe(db, recipe))])[0].card
 }
 
 fn rewrite(db: State, trip: SavedTrip, rows: [(Text, SavedRecipe)]) -> List<RecipeCard> {
+  claim result.size == rows.size
+  claim every at, it in result {
+    it.id == rows[at].0 and is_rewriting(it.card, rows[at].1, db, trip)
+  }
+
   packed = Kit(db.all_vessels(), trip.packed, db.confirmed_links())
+  prove is_kit_for(packed, db, trip)
   rows.map(((id, saved)) => RecipeCard {
     id,
     card: rewriting.rewrite(saved.details, packed, trip.riders),
   })
+}
+
+// ## What the claims mean
+
+// The card is for this saved recipe, and for the riders and the vessels of the user's own trip.
+spec fn is_right(card: Card, db: State, user: User, trip_id: Text, recipe: Text) -> Bool {
+  saved = db.recipes.row(recipe) else return false
+  trip = access.own_trip(db, access.reader(user), trip_id) catch _ { return false }
+  is_rewriting(card, saved, db, trip)
+}
+
+// It's right for any sizes that the confirmed comparisons allow. State's invariants say that there
+// always are some.
+spec fn is_rewriting(card: Card, saved: SavedRecipe, db: State, trip: SavedTrip) -> Bool {
+  any kit: Kit {
+    is_kit_for(kit, db, trip) and every truth: Truth {
+      if db.could_be(truth) { is_card_for(card, saved.details, kit, trip.riders, truth) }
+    }
+  }
+}
+
+spec fn is_kit_for(kit: Kit, db: State, trip: SavedTrip) -> Bool {
+  kit.packed == trip.packed
+    and (every id: Text { kit.camp.get(id)?.details == db.vessels.row(id)?.details })
+    and every link: Link {
+      kit.links.has(link)
+        == (db.comparisons.row(link.id) is some(saved)
+          and saved.status is :confirmed
+          and saved.figures == link.figures)
+    }
 }

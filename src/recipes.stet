@@ -49,6 +49,8 @@ export query list(_user: User, db: State) -> List<Summary> {
 }
 
 pub fn by_title(db: State) -> List<(Text, SavedRecipe)> {
+  claim every row in result { db.recipes.row(row.0) == row.1 }
+
   rows = db.recipes.all().map(row => (row.key(), row.value()))
   rows.sorted_by(row => text_search.fold(row.1.details.title))
 }

@@ -78,6 +78,13 @@ pub type State {
 pub State is store.Tables
 
 pub fn State.all_vessels(self) -> List<Vessel> {
+  claim every vessel in result { @vessels.row(vessel.id)?.details == vessel.details }
+  claim every id: Text {
+    if @vessels.row(id) is not none {
+      any vessel in result { vessel.id == id }
+    }
+  }
+
   @vessels.all().map(row => Vessel { id: row.key(), details: row.value().details })
 }
 

@@ -28,6 +28,7 @@ pub type Kit {
 pub fn Kit.new(camp: [Vessel], packed: [Text], links: [Link]) -> Kit {
   claim result.packed == packed and result.links == links
   claim every _, vessel in result.camp { camp.has(vessel) }
+  claim every vessel in camp { result.camp.has(vessel.id) }
 
   Kit {
     camp: Map.of(camp, it => (it.id, it)),
