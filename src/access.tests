@@ -67,6 +67,9 @@ test "nobody can tell that a cook has planned a trip" with scenarios {
   })
 }
 
+// It's every route but these, so it covers one that's added later or that's `:shared` among cooks.
+const closed_to_visitors = "/_calls/* except /_calls/account/join /_calls/account/sign_in /_calls/reset/* /_calls/session /_calls/sign_out"
+
 // This is called for each of two users, on one server. If the test can't make an export work, it
 // prints a line to add here, and a release waits for that.
 fn set_up_users(name: Str) -> Customer {
@@ -84,7 +87,7 @@ fn set_up_users(name: Str) -> Customer {
     staff_only: [
       "/_calls/people/*", "/_calls/comparisons/confirm", "/_calls/comparisons/set_aside",
     ],
-    refused: [(signed_out, "/_calls/account/my_name")],
+    refused: [(signed_out, closed_to_visitors), (anonymous(), closed_to_visitors)],
     leavers: [(leaver, admin.new_call(Server.people.set_disabled(leaver_id, true)))],
   }
 }
