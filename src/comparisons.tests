@@ -106,6 +106,16 @@ test "a comparison needs two vessels that exist" with scenarios {
   })
 }
 
+test "the book takes 500 comparisons, and no more" with scenarios {
+  play(() => {
+    (ann, _) = small_camp()
+    (poured, filled) = (vessel_id(ann, "ladle"), vessel_id(ann, "bowl"))
+    recording = Server.comparisons.record(Figures { ..figures("5 ladle = 1 bowl"), poured, filled })
+    for _ in 0..500 { _ = ann.send(recording) }
+    expect ann.send(recording) fails e and e.message.contains("has 500 comparisons")
+  })
+}
+
 // ## Through the page
 
 test "a cook records a comparison, and sees the head cook confirm it" with scenarios, test_tabs {

@@ -101,10 +101,22 @@ test "ingredients that make no sense are refused" with scenarios {
       ([Ingredient { ..rice, amount: amount("1"), vessel: "gone" }], "has been deleted"),
     ]
 
+    saved = written("Rice", 4, ["rice"])
+    id = ann.send(Server.recipes.add(saved))
     for (ingredients, reason) in mistakes {
       details = RecipeDetails { ..written("Rice", 4, []), ingredients }
       expect ann.send(Server.recipes.add(details)) fails e and e.message.contains(reason)
+      expect ann.send(Server.recipes.update(id, Edit.of(saved, details))) fails e
+        and e.message.contains(reason)
     }
+  })
+}
+
+test "the book takes 500 recipes, and no more" with scenarios {
+  play(() => {
+    ann = joined("ann")
+    for _ in 0..500 { _ = add_recipe(ann, "Tea", 2, ["tea"]) }
+    expect add_recipe(ann, "Tea", 2, ["tea"]) fails e and e.message.contains("at 500 recipes")
   })
 }
 

@@ -82,6 +82,15 @@ test "a trip takes 20 vessels and 30 recipes, and no more" with scenarios {
   })
 }
 
+test "a cook has up to 100 trips, whatever the others have" with scenarios {
+  play(() => {
+    (ann, bo) = (joined("ann"), joined("bo"))
+    for _ in 0..100 { _ = plan(ann, 6, []) }
+    expect plan(ann, 6, []) fails e and e.message.contains("100 trips")
+    expect plan(bo, 6, []) succeeds
+  })
+}
+
 // ## Through the page
 
 test "a cook plans a trip, packs for it, renames it and deletes it" with scenarios, test_tabs {

@@ -21,6 +21,10 @@ test "two vessels can't have the same name, however it's typed" with scenarios {
     _ = add_vessel(ann, "Хөх аяга", :bowl)
     expect add_vessel(bo, " хөх АЯГА", :cup) fails e
       and e.message == "Another vessel already has that name."
+    cup = bo.send(Server.shelf.profile(add_vessel(bo, "Cup", :cup))).vessel
+    renaming = Edit.of(cup.details, VesselDetails { ..cup.details, name: "хөх аяга" })
+    expect bo.send(Server.vessels.update(cup.id, renaming)) fails e
+      and e.message == "Another vessel already has that name."
     expect anonymous().send(Server.vessels.list()) fails e and e.kind is :signed_out
   })
 }

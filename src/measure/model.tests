@@ -244,6 +244,31 @@ test "a whole card is what the vessels' true sizes give" (
   kit = camp.kit()
   for riders in [1, 3, 8, 13, 40, 200] {
     meal = Batch { camp, ingredients, riders, serves, batches: 1 }
-    expect rewriting.rewrite(recipe, kit, riders) == meal.card(recipe)
+    card = rewriting.rewrite(recipe, kit, riders)
+    expect card == meal.card(recipe)
+    expect is_copied(card.text(false), card.whole_meal)
+    expect is_copied(card.text(true), card.each_potful else card.whole_meal)
   }
+}
+
+// The text has each line's measures and its difference, and the warning just when it's due.
+fn is_copied(text: Str, amounts: Amounts) -> Bool {
+  rows = text.lines().filter(row => row.starts_with("- "))
+  text.contains("over the brim") == amounts.overflows
+    and rows.size == amounts.lines.size
+    and amounts.lines.all(line => parts_of(line).all(part => rows[line.id].contains(part)))
+}
+
+fn parts_of(line: Line) -> List<Text> {
+  words: List<Text> = match line.quantity {
+    :to_taste => ["to taste"]
+    :too_little(count) => [count.text(), "by eye"]
+    :unconverted(count) => [count.text(), "not packed"]
+    :measured(Measured { counts, difference }) => counts.map(it => it.text()) + match difference {
+      some(it) => ["{if it.is_short { "short" } else { "over" }} by {it.by.text()} ({it.percent})"]
+      none => []
+    }
+  }
+
+  words + [Text(line.name)]
 }
