@@ -31,6 +31,9 @@ pub data Line { key id: Int, name: Text, is_aside: Bool, written: Count?, quanti
 
 // What's said beside a quantity, both on the screen and when it's copied.
 pub fn Quantity.remark(self) -> Text? {
+  // Only an exact measure, or what's to taste, goes without one.
+  claim (result is none) == (self is :to_taste | :measured(Measured { difference: none, .. }))
+
   match self {
     :to_taste => none
     :measured(measured) => measured.difference.map(difference => difference.text())

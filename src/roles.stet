@@ -8,7 +8,14 @@ pub table Role.rank(self) -> Int {
   :head_cook => 5
 }
 
-pub fn is_head_cook(rank: Int) -> Bool { rank >= Role.head_cook.rank() }
+pub fn is_head_cook(rank: Int) -> Bool {
+  // The rules and the mutations both ask this, so a slip here would satisfy every rule. An account
+  // that nobody has given a role has rank 0, and head cooks are saved with 5.
+  claim if rank <= 0 { not result }
+  claim if rank == 5 { result }
+
+  rank >= Role.head_cook.rank()
+}
 
 pub fn with_rank(rank: Int) -> Role {
   if is_head_cook(rank) { :head_cook } else { :cook }
