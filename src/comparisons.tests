@@ -87,6 +87,17 @@ test "a replacement changes nothing if another comparison still disagrees" with 
   })
 }
 
+test "a comparison can replace only another that's confirmed" with scenarios {
+  play(() => {
+    (ann, head) = small_camp()
+    (id, waiting) = (compare(ann, "5 ladle = 1 bowl"), compare(ann, "6 ladle = 1 bowl"))
+    for rival in [copy id, waiting] {
+      expect head.send(Server.comparisons.confirm(seen(head, id), rival)) fails e
+        and e.message == "The comparison that this would replace isn't confirmed."
+    }
+  })
+}
+
 test "of two that disagree and are confirmed at once, just one stands" with scenarios {
   play(() => {
     (ann, head) = small_camp()
