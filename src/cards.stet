@@ -60,7 +60,6 @@ fn rewrite(db: State, trip: SavedTrip, rows: [(Text, SavedRecipe)]) -> List<Reci
   }
 
   packed = Kit(db.all_vessels(), trip.packed, db.confirmed_links())
-  prove is_kit_for(packed, db, trip)
   rows.map(((id, saved)) => RecipeCard {
     id,
     card: rewriting.rewrite(saved.details, packed, trip.riders),

@@ -154,7 +154,6 @@ fn percent(part: Nat, whole: Nat) -> Text {
   claim if whole.value() > 0 { says(:percent, result, part.value(), whole.value()) }
 
   words = wording.percent(part, whole)
-  prove promise.is_worded(:percent, words, part, whole)
   words
 }
 

@@ -27,7 +27,6 @@ pub fn rewrite(recipe: RecipeDetails, kit: Kit, riders: Riders) -> Card {
 
   whole = Scale { riders, serves: nat(recipe.serves) }
   potted = recipe.ingredients.filter(goes_in_pot)
-  prove identical(potted, potted_of(recipe.ingredients))
   fits = if potted.is_empty() { [] } else { all_fits(potted, kit, whole) }
   best = fits.first()
 
@@ -80,7 +79,6 @@ fn amounts(recipe: RecipeDetails, kit: Kit, batch: Scale, room: Nat?) -> Amounts
     )
   }
 
-  prove identical(recipe.ingredients[..recipe.ingredients.size], recipe.ingredients[..])
   Amounts { lines: listed, overflows: room is some(limit) and is_less(limit, poured) }
 }
 
@@ -112,7 +110,6 @@ fn fit(potted: [Ingredient], pot: Vessel, kit: Kit, whole: Scale) -> Fit? {
 
   var volumes = List<Nat>()
   for at, ingredient in potted {
-    invariant can_count(kit, pot.id, potted[..at])
     invariant volumes.sum(it => it.value()) == counted_food(potted[..at], kit, whole)
 
     size = try kit.size_beside(try ingredient.vessel, pot.id)

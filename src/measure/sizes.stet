@@ -42,9 +42,9 @@ pub fn family_of(origin: Str, links: [Link]) -> Family {
     if truth.bears_out_all(links) { is_to_scale(result.members, truth) }
   }
 
-  proof is_joined_to_itself(origin, links)
   var family = Family { members: [Member { vessel: origin, size: nat(1), chain: [] }] }
   loop {
+    // Each newcomer is linked to a member, so the links lead to it too.
     invariant every member in family.members { are_joined(origin, member.vessel, links) }
 
     // The family starts out to scale, and each true link keeps it so.

@@ -39,13 +39,6 @@ proof fn measures_are_true(
   } by {
     if family.member(measure.vessel) is some(member) {
       family.has_true_sizes(member, source, links, truth)
-      ratios.multiply(
-        serves * parts_in_one,
-        member.size.value(),
-        truth.holds(member.vessel),
-        size,
-        held,
-      )
     }
   }
 }

@@ -48,7 +48,6 @@ proof fn conversion_is_given(
   } by {
     if truth.bears_out_all(kit.links) {
       (need, held) = (cooking(kit, scale, truth).need(amount, source), truth.holds(source))
-      prove in_ratio(wanted.value(), need.exact, size.value(), held)
       prove every measure in measures { is_true_to(need, wanted, measure) } by {
         ratios.rebase(
           measure.half.value(),
@@ -113,16 +112,7 @@ proof fn pinch_meets_need(wanted: Nat, measures: [Measure], least: Measure, pinc
         (wanted.value(), need.exact, least.half.value(), need.half(least.vessel))
       share_is_true(:pinch, pinch.number, need, wanted, least, base, exact)
       ratios.keep_order(2 * base, 2 * exact, half, real_half, base, exact)
-      prove every measure in measures { real_half <= need.half(measure.vessel) } by {
-        ratios.keep_order(
-          measure.half.value(),
-          need.half(measure.vessel),
-          half,
-          real_half,
-          base,
-          exact,
-        )
-      }
+      prove every measure in measures { real_half <= need.half(measure.vessel) }
     }
   }
 }
@@ -189,17 +179,7 @@ proof fn way_is_true(need: Need, wanted: Nat, measures: [Measure], way: Way) {
       base,
       exact,
     )
-    ratios.add(
-      rounding.holds(main),
-      main.halves.value() * need.half(main.measure.vessel),
-      rounding.holds(rest),
-      rest.halves.value() * need.half(rest.measure.vessel),
-      base,
-      exact,
-    )
   }
-
-  ratios.subtract_base(rounding.measured(way), really(need, way), base, exact)
 }
 
 proof fn way_is_close(need: Need, wanted: Nat, measures: [Measure], way: Way) {
@@ -211,9 +191,7 @@ proof fn way_is_close(need: Need, wanted: Nat, measures: [Measure], way: Way) {
   error = rounding.error(way, wanted)
   (miss, base, exact) = ((really(need, way) - need.exact).abs(), wanted.value(), need.exact)
   way_is_true(need, wanted, measures, way)
-  ratios.compare_to_base(50, error, miss, base, exact)
   if 50 * error > base {
-    ratios.multiply(2, error, miss, base, exact)
     prove every a in measures { 2 * miss <= need.half(a.vessel) } by {
       ratios.keep_order(a.half.value(), need.half(a.vessel), 2 * error, 2 * miss, base, exact)
     }
@@ -247,7 +225,6 @@ proof fn pair_is_no_closer(
       rest = if n.value() > 0 { some(Portion { measure: b, halves: n }) } else { none }
       other = Way { main: Portion { measure: a, halves: m }, rest }
       way_is_true(need, wanted, measures, other)
-      prove error <= rounding.error(other, wanted)
       ratios.keep_order(
         rounding.error(other, wanted),
         (really(need, other) - need.exact).abs(),
@@ -304,7 +281,6 @@ proof fn difference_is_right(
   way_is_true(need, wanted, measures, way)
   (error, miss) = (rounding.error(way, wanted), (really(need, way) - need.exact).abs())
   if difference is some(shown) {
-    ratios.compare_to_base(10, error, miss, wanted.value(), need.exact)
     share_is_true(
       :fraction,
       shown.by.number,
@@ -334,15 +310,6 @@ proof fn share_is_true(
   require says(style, words, volume, 2 * measure.half.value())
   claim says(style, words, real, need.whole(measure.vessel))
 
-  ratios.multiply(2, measure.half.value(), need.half(measure.vessel), wanted.value(), need.exact)
-  ratios.rebase(
-    volume,
-    real,
-    2 * measure.half.value(),
-    need.whole(measure.vessel),
-    wanted.value(),
-    need.exact,
-  )
   says_in_any_unit(style, words, volume, real, 2 * measure.half.value(), need.whole(measure.vessel))
 }
 
@@ -358,17 +325,4 @@ proof fn says_in_any_unit(
     and in_ratio(top, real_top, bottom, real_bottom)
     and says(style, words, top, bottom)
   claim says(style, words, real_top, real_bottom)
-
-  prove every a: Nat, b: Nat {
-    if in_ratio(a.value(), top, b.value(), bottom) {
-      in_ratio(a.value(), real_top, b.value(), real_bottom)
-    }
-  } by {
-    if in_ratio(a.value(), top, b.value(), bottom) {
-      ratios.chain(a.value(), top, real_top, b.value(), bottom, real_bottom)
-    }
-  }
-
-  unfold says(style, words, top, bottom)
-  unfold says(style, words, real_top, real_bottom)
 }

@@ -21,10 +21,8 @@ proof fn card_is_right(card: Card, recipe: RecipeDetails, fits: [Fit], kit: Kit,
     if truth.bears_out_all(kit.links) { is_card_for(card, recipe, kit, whole.riders, truth) }
   } by {
     potfuls_are_right(card.potfuls, fits, potted, kit, whole)
-    unfold lists(card.whole_meal, ingredients, kit, whole, fits.first()?.room)
     if truth.bears_out_all(kit.links) and card.potfuls is :counted(choice) {
       (best, meal) = (fits[0], cooking(kit, whole, truth))
-      unfold is_fit(best, potted, kit, whole)
       brim_is_right(
         card.whole_meal,
         ingredients,
@@ -139,10 +137,8 @@ proof fn line_adds_up(
     (meal, last) = (cooking(kit, scale, truth), ingredients[at])
     if truth.bears_out_all(kit.links) and can_count(kit, pot, potted_of(ingredients)) {
       prove can_count(kit, pot, potted_of(ingredients[..at]))
-      prove pours(meal, pot, earlier, before, ingredients[..at])
       (size, held, real_before) =
         (kit.size_of(pot), truth.holds(pot), meal.poured_into_pot(ingredients[..at], earlier))
-      prove in_ratio(before.value(), real_before, size, held)
       if goes_in_pot(last) {
         prove potted_of(ingredients).has(last)
         prove last.amount is not none
@@ -186,14 +182,6 @@ proof fn volume_is_true(
   claim in_ratio(volume, real, kit.size_of(pot), truth.holds(pot))
 
   kit.has_true_sizes(pot, vessel, truth)
-  ratios.multiply(
-    factor,
-    kit.size_of(vessel),
-    truth.holds(vessel),
-    kit.size_of(pot),
-    truth.holds(pot),
-  )
-  ratios.rebase(volume, real, kit.size_of(pot), truth.holds(pot), wanted, exact)
 }
 
 proof fn brim_is_right(
@@ -218,7 +206,6 @@ proof fn brim_is_right(
     (kit.size_of(pot), truth.holds(pot), meal.poured_into_pot(ingredients, amounts.lines))
   unfold lists(amounts, ingredients, kit, scale, room)
   kit.has_true_sizes(pot, pot, truth)
-  prove in_ratio(room.value(), meal.room(pot, potfuls), size, held)
   prove every poured: Nat {
     if pours(meal, pot, amounts.lines, poured, ingredients) {
       (room.value() < poured.value()) == (meal.room(pot, potfuls) < real)
@@ -309,8 +296,6 @@ proof fn potfuls_are_right(
       } by {
         first_is_best(fits[0], it, potted, kit, scale, truth)
       }
-
-      prove meal.is_best(potted, choice.best)
     }
   }
 }
@@ -329,7 +314,6 @@ proof fn fit_is_enough(
     and truth.bears_out_all(kit.links)
   claim cooking(kit, scale, truth).is_just_enough(potted, use)
 
-  unfold is_fit(fit, potted, kit, scale)
   room_is_true(fit.pot.id, fit.count.value(), potted, kit, scale, truth)
   room_is_true(fit.pot.id, fit.count.value() - 1, potted, kit, scale, truth)
 }
@@ -349,14 +333,11 @@ proof fn first_is_best(
   claim cooking(kit, scale, truth)
     .is_no_better(other.pot.id, potted, best.pot.id, best.count.value())
 
-  unfold is_fit(best, potted, kit, scale)
   unfold is_fit(other, potted, kit, scale)
   (meal, pot, count) = (cooking(kit, scale, truth), other.pot.id, best.count.value())
   room_is_true(pot, other.count.value() - 1, potted, kit, scale, truth)
   room_grows(meal, pot, count - 1, other.count.value() - 1)
-  if count < other.count.value() {
-    room_grows(meal, pot, count, other.count.value() - 1)
-  } else {
+  if count == other.count.value() {
     room_is_true(pot, count, potted, kit, scale, truth)
     room_is_true(best.pot.id, count, potted, kit, scale, truth)
     ratios.keep_order(
@@ -379,8 +360,6 @@ proof fn room_grows(meal: Cooking, pot: Text, few: Int, many: Int) {
 proof fn smaller_room(meal: Cooking, a: Text, b: Text, count: Int) {
   require meal.serves > 0 and count >= 0 and 0 < meal.room(a, count) <= meal.room(b, count)
   claim meal.truth.holds(a) <= meal.truth.holds(b)
-
-  scaling_keeps_order(meal.truth.holds(a), meal.truth.holds(b), count * meal.serves)
 }
 
 // So many potfuls are to the food, in the kit's unit, as they really are.
@@ -404,8 +383,6 @@ proof fn room_is_true(
   (size, held) = (kit.size_of(pot), truth.holds(pot))
   food_is_true(pot, potted, kit, scale, truth)
   prove in_ratio(room, real_room, size, held)
-  ratios.rebase(room, real_room, food, real_food, size, held)
-  ratios.subtract_base(room, real_room, food, real_food)
 }
 
 proof fn food_is_true(pot: Text, potted: [Ingredient], kit: Kit, scale: Scale, truth: Truth) {
@@ -421,7 +398,6 @@ proof fn food_is_true(pot: Text, potted: [Ingredient], kit: Kit, scale: Scale, t
     factor = 2 * amount.parts * scale.riders
     food_is_true(pot, rest, kit, scale, truth)
     kit.has_true_sizes(pot, vessel, truth)
-    ratios.multiply(factor, kit.size_of(vessel), truth.holds(vessel), size, held)
     ratios.add(
       counted_food(rest, kit, scale),
       cooking(kit, scale, truth).food(rest),

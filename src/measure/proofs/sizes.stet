@@ -51,44 +51,11 @@ proof fn follows_link(
   claim (size * a) * first_held == (first * b) * other
 }
 
-// Any two members are to each other as what they hold is.
-proof fn are_to_scale(members: [Member], a: Member, b: Member, truth: Truth) {
-  require is_to_scale(members, truth) and members.has(a) and members.has(b)
-  claim in_ratio(a.size.value(), truth.holds(a.vessel), b.size.value(), truth.holds(b.vessel))
-
-  ratios.rebase(
-    a.size.value(),
-    truth.holds(a.vessel),
-    b.size.value(),
-    truth.holds(b.vessel),
-    members[0].size.value(),
-    truth.holds(members[0].vessel),
-  )
-}
-
 // Figures fit two members' sizes just when they fit what those really hold.
 proof fn judges_alike(members: [Member], a: Member, b: Member, figures: Figures, truth: Truth) {
   require is_to_scale(members, truth) and members.has(a) and members.has(b)
   require a.vessel == figures.poured and b.vessel == figures.filled
   claim truth.bears_out(figures) == fits(a, b, figures)
-
-  are_to_scale(members, a, b, truth)
-  equal_alike(
-    a.size.value(),
-    truth.holds(a.vessel),
-    b.size.value(),
-    truth.holds(b.vessel),
-    figures.poured_count.parts,
-    figures.filled_count.parts,
-  )
-}
-
-proof fn equal_alike(a: Int, a_held: Int, b: Int, b_held: Int, m: Int, n: Int) {
-  require a > 0 and a_held > 0 and a * b_held == b * a_held
-  claim (a * m == b * n) == (m * a_held == n * b_held)
-
-  scaling_keeps_order(a * m, b * n, a_held)
-  scaling_keeps_order(m * a_held, n * b_held, a)
 }
 
 // If no family contradicts a link, then the families' own sizes bear out all the links.
@@ -145,10 +112,6 @@ spec fn with_sizes(truth: Truth, members: [Member]) -> Truth {
 
 // ## Which vessels are joined
 
-proof fn is_joined_to_itself(vessel: Text, links: [Link]) {
-  claim are_joined(vessel, vessel, links)
-}
-
 proof fn link_joins(origin: Text, link: Link, links: [Link]) {
   require links.has(link)
   claim are_joined(origin, link.figures.poured, links)
@@ -171,6 +134,4 @@ pub proof fn Family.is_all_joined_to(self, vessel: Text, other: Text, links: [Li
 pub proof fn Family.has_true_sizes(self, a: Member, b: Member, links: [Link], truth: Truth) {
   require @follows(links) and truth.bears_out_all(links) and @members.has(a) and @members.has(b)
   claim in_ratio(a.size.value(), truth.holds(a.vessel), b.size.value(), truth.holds(b.vessel))
-
-  are_to_scale(@members, a, b, truth)
 }
