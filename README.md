@@ -13,32 +13,45 @@ Open http://127.0.0.1:8081 and sign in with those, which makes you the head cook
 `stet test` runs the tests, and `stet prove` the proofs. The tests and `--watch` need Node 22.15 or later. After `stet build`, slow/largest.py fills a server to its limits and times it.
 
 ## What's proved
-Of every mutation, taking Stet's store and sign-in on trust:
+The proofs take Stet's store and sign-in on trust. They cover the calls that return, so that none panics or runs too long is only tested.
+
+Of every mutation:
 - Only a recipe's author or a head cook changes or deletes it, and its author never changes. A change to a trip changes no recipe.
 - Only a head cook confirms a comparison or sets one aside. Its figures never change, and it isn't deleted while it's confirmed.
 - The confirmed comparisons never contradict each other: there are always sizes that would make them all true at once. The check for that refuses only a set that has no such sizes.
-- A vessel counts as in use just when a recipe or a comparison names it. It's then changed only by a head cook, and every vessel that's named exists.
+- A vessel counts as in use just when a recipe or a comparison names it. It's then changed only by a head cook, and is never deleted. Recipes and comparisons name only vessels that exist.
 - Only its own cook changes a trip. One function can look inside a trip, and it opens only those of the cook that it's given.
+- An account that was never given a role doesn't count as a head cook.
 
-Of the steps of converting, each by itself:
-- The list of comparisons that sizes are worked out from has every confirmed one, and no other.
-- If those comparisons are true of the real vessels, then so are the sizes, exactly. No vessel that they join is left out.
-- Scaling an amount to the riders loses nothing.
-- Rounding gives whole and half measures of the vessels that it's offered, which are all the packed ones that the amount converts to, at their true sizes. It's out by at most 2% or a quarter of the smallest of them, whichever is more. It declines only an amount that's under a quarter of every one.
-- If rounding is out by more than 2%, then no whole and half measures of one or two of the vessels that it's offered are closer.
-- An amount gets a shortfall or an excess exactly when the rounding changed it, and on the right side.
-- The potfuls hold the volumes that they're counted for, and one fewer wouldn't.
+The rules in src/rules.stet are also checked at run time, on every change. Rows that another release saved are checked at the start, for agreement and for vessels that exist.
+
+Of every card that the server sends, for the saved recipe and the cook's own trip, whatever the vessels really hold, so long as the confirmed comparisons are true of them:
+- Each ingredient has its line. It's converted just when a chain of confirmed comparisons leads to a packed vessel. Otherwise it's scaled, and marked as not converted.
+- It's given in whole and half measures of one or two such vessels, and never as nothing. If it's under a quarter of every one, it's marked as too little, and given as a share of the smallest. Things that are counted are rounded the same way.
+- It's rounded once. The measures, read from their words, are within 2% of the recipe's exact amount for these riders. Or else they're within a quarter of the smallest such vessel, and no halves of one or two of them are closer.
+- A line has a shortfall or an excess just when it isn't exact, on the right side and worked out from the exact amount. It's marked as large just when it's over 10%.
+- Potfuls are counted just when something goes in the pot, and a packed pot can be compared with all of it. They hold the exact amounts, and one fewer wouldn't. No such pot takes fewer than the one that's suggested, and no smaller one takes as few.
+- If there are several potfuls, all that's said of a line holds for each potful's exact share too.
+- There's a warning about the brim just when the rounded amounts wouldn't fit.
+
+A cook who asks for one card is refused only if the recipe doesn't exist or she has no such trip.
+
+The proof of a card stops at the server's reply. It covers the words for whole and half measures and for the number of potfuls. For a difference, a pinch or an unconverted amount, it covers the exact fraction that's put into words, and not those words.
 
 ## What's only tested
-- That those steps are put together correctly, so that an amount is rounded just once. A test compares the result with a model that knows each vessel's true size.
 - Which close-enough measure is chosen. A test compares it with a model that tries every way.
-- Which ingredients and which pot the potfuls are counted for, and how numbers are read and worded.
-- Which rank counts as a head cook, that people can do what they're allowed to, and that no reply gives away a trip or an email address.
+- How fractions and percentages are worded, and how a typed amount is read. Tests read drawn numbers back.
+- The rest of a card, such as how full a pot is, which other pots are listed and which ingredients are named as uncompared, and the text that's copied. A test draws camps and recipes, and compares whole cards with a model.
+- Which recipes are on a menu or a page of the book, and what the shelf and the list of comparisons show.
+- That people can do what they're allowed to. A test draws what three cooks do with comparisons, and compares the server with a plain list.
+- That a visitor is refused by every route but those for signing in and joining, that only head cooks manage accounts, and that no reply gives away a trip or an email address.
+- The book's limits, and that no two vessels have the same name. The mutations check those.
 - The whole page, and what happens with a screen that's out of date, a lost reply or a restart.
 
 ## Finding your way
 - src/state.stet has the saved data, src/rules.stet what every change has to satisfy, and src/access.stet who may do what.
 - src/measure/ does the converting, in the order sizes, kit, scale, rounding, lines and rewriting. It knows nothing of the server.
+- What's claimed of a card is spelled out in src/measure/truth.stet and promise.stet. The lemmas are in ratios.stet and src/measure/proofs/.
 - The other files in src/ export what the screens in site/src/ call, and share/ has what both sides use.
 
 The page uses Stet's look, data table, pagination, sortable list, dialogs, tabs, toasts and tooltips. It leaves out the combobox, since a kit is ticked from drawings that should all be in view, and a plain select does for picking one vessel on a phone. Ingredients and accounts are lists and not data tables, since they're short, and a recipe's order is its author's.
