@@ -1,5 +1,5 @@
 import test_tabs { css }
-import server/scenarios { TestClient }
+import server/scenarios { TestClient, anonymous }
 import ./account { joined, signed_in }
 import ./main { play }
 import ./trips { plan }
@@ -9,6 +9,8 @@ test "only the head cook can load the sample, and only into an empty book"
     with scenarios, test_tabs {
   play(() => {
     (ann, head) = (joined("ann"), signed_in("admin"))
+    expect anonymous().send(Server.sample.may_load()) fails e and e.kind is :signed_out
+    expect anonymous().send(Server.sample.load()) fails e and e.kind is :signed_out
     expect not ann.open_tab("/").is_visible("Load a sample camp")
     expect ann.send(Server.sample.load()) fails e
       and e.message == "Only the head cook can load the sample."
