@@ -61,6 +61,17 @@ test "a measure stays if nothing is closer, or if it's just 2% out" with scenari
   })
 }
 
+test "a card says how far over the brim its rounding goes" with scenarios {
+  play(() => {
+    ann = sample_camp()
+    card = ann.send(Server.cards.book(plan(ann, 14, ["Iron pot"]), "Tsuivan", 1)).cards[0].card
+
+    // The mutton and the flour are ½ pot each, which leaves no room for 1/5, 3/25 and 1/50 more.
+    expect card.text(false).lines()[10]
+      == "Rounded like this it goes over the brim by 34%, so hold some back."
+  })
+}
+
 test "each potful gets the measure that fits too, on the screen and copied"
     with scenarios, test_tabs {
   play(() => {
