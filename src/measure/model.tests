@@ -161,6 +161,13 @@ fn Batch.potfuls_in(self, pot: Int) -> Int {
   count
 }
 
+// How far what's measured out goes over the brim, if it does.
+fn Batch.overflow(self, pot: Int?) -> Text? {
+  at = try pot
+  (poured, room) = (@potted().sum(it => @quantity(it).1), @potfuls_in(at) * @whole(at))
+  if poured > room { some(wording.percent(nat(poured - room), nat(room))) } else { none }
+}
+
 fn Batch.amounts(self, pot: Int?) -> Amounts {
   lines = List.filled_by(@ingredients.size, id => {
     drawn = @ingredients[id]
@@ -175,8 +182,7 @@ fn Batch.amounts(self, pot: Int?) -> Amounts {
     }
   })
 
-  poured = @potted().sum(it => @quantity(it).1)
-  Amounts { lines, overflows: pot is some(at) and poured > @potfuls_in(at) * @whole(at) }
+  Amounts { lines, overflows: @overflow(pot) is not none }
 }
 
 fn Batch.packed_pots(self) -> List<Int> { @camp.packed().filter(at => @camp.vessels[at].is_pot) }
@@ -248,6 +254,9 @@ test "a whole card is what the vessels' true sizes give" (
     expect card == meal.card(recipe)
     expect is_copied(card.text(false), card.whole_meal)
     expect is_copied(card.text(true), card.each_potful else card.whole_meal)
+    if meal.overflow(meal.usable_pots().first()) is some(percent) {
+      expect card.text(false).contains("over the brim by {percent},")
+    }
   }
 }
 
