@@ -40,7 +40,7 @@ Converting:
 - An amount that can't be converted is scaled, and left in the recipe's own vessel.
 - Things that are counted, such as onions, are scaled and rounded to halves. They don't count toward the potfuls, and nor does anything that's to taste or isn't in the pot.
 - A potful is as full as the pot was when it was compared, with no extra room for boiling.
-- Potfuls are counted from the exact amounts. If the rounded ones would overflow, the card warns of it.
+- Potfuls are counted from the exact amounts. If the rounded ones would overflow, the card warns of it, and says by what percentage.
 - The suggested pot takes the fewest potfuls, and is the smallest such pot. If an ingredient can't be compared with any packed pot, the potfuls are unknown.
 - Amounts for each potful are rounded from the exact share, so they may not add up to the whole meal's.
 - A recipe's steps are copied as they're written, so amounts in them aren't converted.

@@ -32,11 +32,11 @@ Of every card that the server sends, for the saved recipe and the cook's own tri
 - A line has a shortfall or an excess just when it isn't exact, on the right side and worked out from the exact amount. It's marked as large just when it's over 10%.
 - Potfuls are counted just when something goes in the pot, and a packed pot can be compared with all of it. They hold the exact amounts, and one fewer wouldn't. No such pot takes fewer than the one that's suggested, and no smaller one takes as few.
 - If there are several potfuls, all that's said of a line holds for each potful's exact share too.
-- There's a warning about the brim just when the rounded amounts wouldn't fit.
+- There's a warning about the brim just when the rounded amounts wouldn't fit, and it says how far over they go.
 
 A cook who asks for one card is refused only if the recipe doesn't exist or she has no such trip.
 
-The proof of a card stops at the server's reply. It covers the words for whole and half measures and for the number of potfuls. For a difference, a pinch or an unconverted amount, it covers the exact fraction that's put into words, and not those words.
+The proof of a card stops at the server's reply. It covers the words for whole and half measures and for the number of potfuls. For a difference, an overflow, a pinch or an unconverted amount, it covers the exact fraction that's put into words, and not those words.
 
 ## What's only tested
 - Which close-enough measure is chosen. A test compares it with a model that tries every way.

@@ -16,8 +16,9 @@ pub type Potfuls =
   // These ingredients' vessels haven't been compared with a packed pot.
   | unknown(List<Text>)
 
-// `overflows` is true if the exact amounts fit the potfuls, but the rounded ones don't quite.
-pub data Amounts { lines: List<Line>, overflows: Bool }
+// The exact amounts fit the potfuls. If the rounded ones don't, `overflow` is the percentage that
+// they're over by.
+pub data Amounts { lines: List<Line>, overflow: Text? }
 
 // `each_potful` is there if the meal takes more than one.
 pub data Card {
@@ -30,8 +31,9 @@ pub data Card {
   method: Text,
 }
 
-pub const overflow_warning =
-  "Rounded like this it comes to just over the brim, so hold a little back."
+pub fn Amounts.warning(self) -> Text? {
+  "Rounded like this it goes over the brim by {try @overflow}, so hold some back."
+}
 
 pub fn PotUse.text(self) -> Text {
   "{@count} {if @count == "1" { "potful" } else { "potfuls" }} in {@pot.details.name}"
@@ -73,7 +75,7 @@ pub fn Card.text(self, by_potful: Bool) -> Text {
   ]
 
   for line in amounts.lines { lines.push(line_text(line)) }
-  if amounts.overflows { lines.push(overflow_warning) }
+  if amounts.warning() is some(warning) { lines.push(warning) }
   steps = steps_of(@method)
   if not steps.is_empty() { lines.push("") }
   for at, step in steps { lines.push("{at + 1}. {step}") }

@@ -136,7 +136,7 @@ test "a card warns when its rounding would overflow the pot" with scenarios, tes
     id = add_recipe(ann, "Tea", 4, ["3¾ bowl water", "4¼ bowl milk"])
     trip = plan(ann, 4, ["bowl", "pot"])
     tab = ann.open_tab("/recipes/{id}")
-    expect tab.has_text(css(".alert"), "just over the brim")
+    expect tab.has_text(css(".alert"), "over the brim by 6%")
     ann.send(Server.trips.set_riders(trip, 3))
     expect becomes_true(5s, () => tab.count(css(".alert")) == 0)
   })

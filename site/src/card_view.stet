@@ -1,7 +1,7 @@
 // A recipe as it's rewritten for a trip.
 import icons { Icon }
 import widgets/toasts
-import ../../share/card { Card, overflow_warning, Potfuls }
+import ../../share/card { Card, Potfuls }
 import ../../share/line { Line, Quantity }
 import ../../src/trips
 import ./drawing { Counted, Drawing }
@@ -18,7 +18,7 @@ pub view CardBody(card: Card, by_potful: Bool) {
   <ul class="lines rewritten" class.outdated={is_kit_changing()}>
     for line in @amounts.lines { <LineRow line={line}/> }
   </ul>
-  if @amounts.overflows { <p class="alert warning">{overflow_warning}</p> }
+  if @amounts.warning() is some(warning) { <p class="alert warning">{warning}</p> }
 }
 
 view PotfulsNote(potfuls: Potfuls) {

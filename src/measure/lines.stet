@@ -150,7 +150,7 @@ fn by_eye(volume: Nat, measure: Measure, kit: Kit) -> Count {
   count_in(kit, measure.vessel, wording.pinch(volume, times(measure.half, 2)))
 }
 
-fn percent(part: Nat, whole: Nat) -> Text {
+pub fn percent(part: Nat, whole: Nat) -> Text {
   claim if whole.value() > 0 { says(:percent, result, part.value(), whole.value()) }
 
   words = wording.percent(part, whole)

@@ -182,7 +182,7 @@ fn Batch.amounts(self, pot: Int?) -> Amounts {
     }
   })
 
-  Amounts { lines, overflows: @overflow(pot) is not none }
+  Amounts { lines, overflow: @overflow(pot) }
 }
 
 fn Batch.packed_pots(self) -> List<Int> { @camp.packed().filter(at => @camp.vessels[at].is_pot) }
@@ -254,16 +254,14 @@ test "a whole card is what the vessels' true sizes give" (
     expect card == meal.card(recipe)
     expect is_copied(card.text(false), card.whole_meal)
     expect is_copied(card.text(true), card.each_potful else card.whole_meal)
-    if meal.overflow(meal.usable_pots().first()) is some(percent) {
-      expect card.text(false).contains("over the brim by {percent},")
-    }
   }
 }
 
 // The text has each line's measures and its difference, and the warning just when it's due.
 fn is_copied(text: Str, amounts: Amounts) -> Bool {
   rows = text.lines().filter(row => row.starts_with("- "))
-  text.contains("over the brim") == amounts.overflows
+  text.contains("over the brim") == (amounts.overflow is not none)
+    and (amounts.overflow.map(percent => text.contains("the brim by {percent},")) else true)
     and rows.size == amounts.lines.size
     and amounts.lines.all(line => parts_of(line).all(part => rows[line.id].contains(part)))
 }

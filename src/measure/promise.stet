@@ -30,7 +30,7 @@ pub spec fn is_card_for(
       meal.warns_of_brim(ingredients, card.whole_meal, choice.best.pot.id, count_of(choice.best))
         and meal.is_each_potful(ingredients, card.each_potful, choice.best)
     } else {
-      not card.whole_meal.overflows and card.each_potful is none
+      card.whole_meal.overflow is none and card.each_potful is none
     }
 }
 
@@ -52,7 +52,8 @@ pub spec fn Cooking.is_each_potful(
     and share.warns_of_brim(ingredients, amounts, best.pot.id, 1)
 }
 
-// There's a warning just when what the lines say to pour wouldn't fit in so many potfuls.
+// There's a warning just when what the lines say to pour wouldn't fit in so many potfuls, and it
+// says how far over that is.
 pub spec fn Cooking.warns_of_brim(
   self,
   ingredients: [Ingredient],
@@ -61,7 +62,9 @@ pub spec fn Cooking.warns_of_brim(
   potfuls: Int,
 ) -> Bool {
   opaque
-  amounts.overflows == (@poured_into_pot(ingredients, amounts.lines) > @room(pot, potfuls))
+  (poured, room) = (@poured_into_pot(ingredients, amounts.lines), @room(pot, potfuls))
+  percent = amounts.overflow else return poured <= room
+  poured > room and says(:percent, percent, poured - room, room)
 }
 
 pub spec fn Cooking.poured_into_pot(self, ingredients: [Ingredient], lines: [Line]) -> Int {

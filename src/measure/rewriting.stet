@@ -5,7 +5,7 @@ import ../../share/card { Amounts, Card, PotChoice, Potfuls, PotUse }
 import ../../share/line { Line }
 import ../../share/recipe { Ingredient, RecipeDetails, Riders }
 import ../../share/vessel { Vessel }
-import ./exact { is_less, is_same, nat }
+import ./exact { distance, is_less, is_same, nat }
 import ./kit { Kit }
 import ./lines { Rewritten, cooking }
 import ./promise { Cooking, can_count, count_of, is_card_for, potted_of }
@@ -79,7 +79,14 @@ fn amounts(recipe: RecipeDetails, kit: Kit, batch: Scale, room: Nat?) -> Amounts
     )
   }
 
-  Amounts { lines: listed, overflows: room is some(limit) and is_less(limit, poured) }
+  Amounts { lines: listed, overflow: overflow(poured, room) }
+}
+
+fn overflow(poured: Nat, room: Nat?) -> Text? {
+  claim is_overflow(result, poured, room)
+
+  limit = try room
+  if is_less(limit, poured) { some(lines.percent(distance(poured, limit), limit)) } else { none }
 }
 
 fn all_fits(potted: [Ingredient], kit: Kit, whole: Scale) -> List<Fit> {

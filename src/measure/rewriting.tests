@@ -41,18 +41,18 @@ test "potfuls aren't guessed" {
 test "there's a warning if rounding takes the meal over the brim" {
   // 3¾ and 4¼ bowls fill the pot, but both round up. So do the halves of 7½ and 8½.
   meal: [Str] = ["3¾ bowl water", "4¼ bowl milk"]
-  expect card_for(meal, 4, ["pot", "bowl"]).whole_meal.overflows
-  expect not card_for(meal, 4, ["pot", "bowl", "spoon"]).whole_meal.overflows
+  expect card_for(meal, 4, ["pot", "bowl"]).whole_meal.overflow == "6%"
+  expect card_for(meal, 4, ["pot", "bowl", "spoon"]).whole_meal.overflow is none
   doubled = card_for(meal, 8, ["pot", "bowl"])
-  expect not doubled.whole_meal.overflows and doubled.amounts(true).overflows
+  expect doubled.whole_meal.overflow is none and doubled.amounts(true).overflow == "6%"
 }
 
 test "the warning about the brim goes by the measure that fits" {
   // Each meal just fills the pot. The first one's milk is exactly ½ cup + 1½ ladles, where 1½ cups
   // would spill. The second one's is a little under ½ cup + 1 ladle, where 1 cup wouldn't.
   packed: List<Text> = ["pot", "cup", "ladle"]
-  expect not card_for(["1.4 cup milk", "22.6 cup water"], 4, packed).whole_meal.overflows
-  expect card_for(["1.8 ladle milk", "38.2 ladle water"], 4, packed).whole_meal.overflows
+  expect card_for(["1.4 cup milk", "22.6 cup water"], 4, packed).whole_meal.overflow is none
+  expect card_for(["1.8 ladle milk", "38.2 ladle water"], 4, packed).whole_meal.overflow is not none
 }
 
 test "a card is copied with its differences, for the meal or for each potful" {

@@ -313,7 +313,7 @@ proof fn share_is_true(
   says_in_any_unit(style, words, volume, real, 2 * measure.half.value(), need.whole(measure.vessel))
 }
 
-proof fn says_in_any_unit(
+pub proof fn says_in_any_unit(
   style: Style,
   words: Str,
   top: Int,

@@ -64,8 +64,15 @@ spec fn lists(
   opaque
   any poured: Nat {
     add_up(amounts.lines, poured, ingredients, kit, scale)
-      and amounts.overflows == (room is some(limit) and limit.value() < poured.value())
+      and is_overflow(amounts.overflow, poured, room)
   }
+}
+
+spec fn is_overflow(overflow: Text?, poured: Nat, room: Nat?) -> Bool {
+  limit = room?.value() else return overflow is none
+  percent = overflow else return poured.value() <= limit
+  poured.value() > limit
+    and (limit == 0 or promise.says(:percent, percent, poured.value() - limit, limit))
 }
 
 // The lines are right, and `poured` is what they put in any pot that can be counted.
@@ -196,6 +203,7 @@ proof fn brim_is_right(
 ) {
   require lists(amounts, ingredients, kit, scale, room)
     and room.value() == counted_room(pot, potfuls, kit, scale)
+    and room.value() > 0
   require can_count(kit, pot, potted_of(ingredients)) and truth.bears_out_all(kit.links)
 
   spec meal = cooking(kit, scale, truth)
@@ -207,12 +215,21 @@ proof fn brim_is_right(
   unfold lists(amounts, ingredients, kit, scale, room)
   kit.has_true_sizes(pot, pot, truth)
   prove every poured: Nat {
-    if pours(meal, pot, amounts.lines, poured, ingredients) {
-      (room.value() < poured.value()) == (meal.room(pot, potfuls) < real)
+    if pours(meal, pot, amounts.lines, poured, ingredients)
+        and is_overflow(amounts.overflow, poured, room) {
+      meal.warns_of_brim(ingredients, amounts, pot, potfuls)
     }
   } by {
-    if pours(meal, pot, amounts.lines, poured, ingredients) {
-      ratios.keep_order(room.value(), meal.room(pot, potfuls), poured.value(), real, size, held)
+    if pours(meal, pot, amounts.lines, poured, ingredients)
+        and is_overflow(amounts.overflow, poured, room) {
+      (limit, real_limit) = (room.value(), meal.room(pot, potfuls))
+      (excess, real_excess) = (poured.value() - limit, real - real_limit)
+      ratios.keep_order(limit, real_limit, poured.value(), real, size, held)
+      if amounts.overflow is some(percent) {
+        ratios.add(poured.value(), real, -limit, -real_limit, size, held)
+        ratios.rebase(excess, real_excess, limit, real_limit, size, held)
+        lines.says_in_any_unit(:percent, percent, excess, real_excess, limit, real_limit)
+      }
     }
   }
 }
