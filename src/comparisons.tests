@@ -4,6 +4,7 @@ import server/scenarios { TestClient, becomes_true, wait }
 import ./account { joined, signed_in }
 import ./main { play }
 import ./measure/sizes { figures }
+import ./people { invited }
 import ./vessels { add_vessel, vessel_id }
 
 // Records a comparison such as "5 ladle = 1 bowl", between vessels that have those names.
@@ -177,5 +178,25 @@ test "the head cook is shown a disagreement, and chooses what it replaces"
     expect entry(ann, bowls).status is :set_aside and entry(ann, ladles).status is :confirmed
     expect tab.texts(css(".waiting .status"))
       == ["Disagrees with what's confirmed, which makes it about 0.95, not 1."]
+  })
+}
+
+test "a late Replace sets nothing aside once another head cook has settled the disagreement"
+    with scenarios, test_tabs {
+  play(() => {
+    (ann, head) = small_camp()
+    (ladles, bowls) = (compare(ann, "5 ladle = 1 bowl"), compare(ann, "8 bowl = 1 pot"))
+    for id in [copy ladles, copy bowls] { confirm_as(head, id) }
+    _ = compare(ann, "42 ladle = 1 pot")
+    tab = invited("bo", :head_cook).0.open_tab("/comparisons")
+    tab.click("Resolve 42 × ladle = 1 × pot")
+    tab.set_network(:late_request(1s))
+    tab.click("Replace 8 × bowl = 1 × pot")
+    head.send(Server.comparisons.set_aside(seen(head, ladles)))
+    wait(10s)
+    expect entry(ann, bowls).status is :confirmed
+    expect tab.screen().contains("no longer disagree")
+    tab.click("Confirm 42 × ladle = 1 × pot")
+    expect tab.is_visible("Nothing is waiting.")
   })
 }
