@@ -3,7 +3,7 @@ import server/access_test { Customer }
 import server/scenarios { TestClient, anonymous }
 import server/two_worlds
 import ./account { joined, signed_in }
-import ./comparisons { compare, confirm_as, seen }
+import ./comparisons { compare, confirm_as, entry, replace_as, seen }
 import ./main { play }
 import ./people { invited }
 import ./recipes { add_recipe, delete_recipe, rename }
@@ -101,10 +101,10 @@ fn change_a_vessel(user: TestClient, name: Str) {
 fn compare_vessels(user: TestClient, admin: TestClient, name: Str) {
   _ = (add_vessel(user, "{name}-cup", :cup), add_vessel(user, "{name}-pot", :pot))
   text: Text = "9 {name}-cup = 1 {name}-pot"
-  (replaced, decided, deleted, _) =
-    (compare(user, text), compare(user, text), compare(user, text), compare(user, text))
+  replaced = compare(user, "8 {name}-cup = 1 {name}-pot")
+  (decided, deleted, _) = (compare(user, text), compare(user, text), compare(user, text))
   confirm_as(admin, replaced)
-  admin.send(Server.comparisons.confirm(seen(admin, decided), replaced))
+  replace_as(admin, entry(admin, decided), entry(admin, replaced))
   admin.send(Server.comparisons.set_aside(seen(admin, decided)))
   user.send(Server.comparisons.delete(seen(user, deleted)))
 }

@@ -5,7 +5,7 @@ import server/scenarios { TestClient, kill, start }
 import ../share/amount { amount }
 import ../share/figures { Figures }
 import ./account { joined }
-import ./comparisons { seen, small_camp }
+import ./comparisons { entry, replace_as, seen, small_camp }
 import ./main { play }
 import ./recipes { add_recipe }
 import ./state { Status }
@@ -70,6 +70,7 @@ fn modeled(take book: List<Noted>, action: Action) -> List<Noted>? {
       (at, rival_at) = (pick % book.size, rival % book.size)
       if at == rival_at or book[rival_at].status != :confirmed { return none }
       book[at].status = :confirmed
+      if not ladles_to_pot(book).is_empty() { return none }  // There's room for both.
       book[rival_at].status = :set_aside
     }
     :delete(who, pick) => {
@@ -88,7 +89,7 @@ fn send(cooks: [TestClient], book: [Noted], action: Action) {
     :confirm(who, pick) =>
       cooks[Int(who)].send(Server.comparisons.confirm(seen(head, picked(book, pick)), none))
     :replace(pick, rival) =>
-      head.send(Server.comparisons.confirm(seen(head, picked(book, pick)), picked(book, rival)))
+      replace_as(head, entry(head, picked(book, pick)), entry(head, picked(book, rival)))
     :set_aside(who, pick) =>
       cooks[Int(who)].send(Server.comparisons.set_aside(seen(head, picked(book, pick))))
     :delete(who, pick) =>

@@ -25,6 +25,11 @@ pub fn confirm_as(head: TestClient, id: Str) {
   head.send(Server.comparisons.confirm(seen(head, id), none))
 }
 
+// The entries are as the head cook saw them, which may be some time ago.
+pub fn replace_as(head: TestClient, newer: Entry, rival: Entry) {
+  head.send(Server.comparisons.confirm(Seen.of(newer.version), rival.version.id))
+}
+
 // Returns Ann and the head cook, with a ladle, a bowl and a pot that Ann has added.
 pub fn small_camp() -> (TestClient, TestClient) {
   ann = joined("ann")
@@ -76,13 +81,41 @@ test "a late decision doesn't undo a newer one, even if the status is back as it
   })
 }
 
+test "a late replacement stands just when nothing that it rests on has been decided since"
+    with scenarios {
+  play(() => {
+    (ann, head) = small_camp()
+    _ = add_vessel(ann, "cup", :cup)
+    ids = ["3 cup = 1 ladle", "5 ladle = 1 bowl", "8 bowl = 1 pot", "42 ladle = 1 pot"].map(
+      text => compare(ann, text)
+    )
+    (unrelated, in_chain, rival, newer) = (0, 1, 2, 3)
+    for id in ids[..newer] { confirm_as(head, id) }
+    shown = ids.map(id => entry(head, id))
+
+    // Meanwhile one is set aside, and perhaps confirmed again.
+    (touched, is_put_back) = (each(0..4), each(false, true))
+    head.send(Server.comparisons.set_aside(seen(head, ids[touched])))
+    if is_put_back and touched != newer { confirm_as(head, ids[touched]) }
+
+    var expected = ids.map(id => entry(ann, id).status)
+    stands = touched == unrelated or (touched == in_chain and is_put_back)
+    if stands {
+      (expected[rival], expected[newer]) = (:set_aside, :confirmed)
+    }
+
+    expect (replace_as(head, shown[newer], shown[rival]) succeeds) == stands
+    expect ids.map(id => entry(ann, id).status) == expected
+  })
+}
+
 test "a replacement changes nothing if another comparison still disagrees" with scenarios {
   play(() => {
     (ann, head) = small_camp()
     (first, second) = (compare(ann, "5 ladle = 1 bowl"), compare(ann, "2 bowl = 10 ladle"))
     for id in [copy first, second] { confirm_as(head, id) }
     newer = compare(ann, "6 ladle = 1 bowl")
-    expect head.send(Server.comparisons.confirm(seen(head, newer), first)) fails e
+    expect replace_as(head, entry(head, newer), entry(head, first)) fails e
       and e.message.contains("would disagree")
     expect entry(ann, first).status is :confirmed and entry(ann, newer).status is :waiting
   })
@@ -93,7 +126,7 @@ test "a comparison can replace only another that's confirmed" with scenarios {
     (ann, head) = small_camp()
     (id, waiting) = (compare(ann, "5 ladle = 1 bowl"), compare(ann, "6 ladle = 1 bowl"))
     for rival in [copy id, waiting] {
-      expect head.send(Server.comparisons.confirm(seen(head, id), rival)) fails e
+      expect replace_as(head, entry(head, id), entry(head, rival)) fails e
         and e.message == "The comparison that this would replace isn't confirmed."
     }
   })
