@@ -85,7 +85,8 @@ fn set_up_users(name: Str) -> Customer {
     people: [user],
     staff: [copy admin],
     staff_only: [
-      "/_calls/people/*", "/_calls/comparisons/confirm", "/_calls/comparisons/set_aside",
+      "/_calls/people/*", "/_calls/comparisons/confirm", "/_calls/comparisons/replace",
+      "/_calls/comparisons/set_aside",
     ],
     refused: [(signed_out, closed_to_visitors), (anonymous(), closed_to_visitors)],
     leavers: [(leaver, admin.new_call(Server.people.set_disabled(leaver_id, true)))],

@@ -87,7 +87,7 @@ fn send(cooks: [TestClient], book: [Noted], action: Action) {
   match action {
     :record(_, _, _) => {}
     :confirm(who, pick) =>
-      cooks[Int(who)].send(Server.comparisons.confirm(seen(head, picked(book, pick)), none))
+      cooks[Int(who)].send(Server.comparisons.confirm(seen(head, picked(book, pick))))
     :replace(pick, rival) =>
       replace_as(head, entry(head, picked(book, pick)), entry(head, picked(book, rival)))
     :set_aside(who, pick) =>

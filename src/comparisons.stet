@@ -29,7 +29,10 @@ pub data Version { key id: Text, revision: Int }
 // How a comparison sits with the confirmed ones. If it disagrees, `expected` is the count of the
 // poured vessel that they give, by way of `chain`.
 pub type Verdict = new | agrees | disagrees(Disagreement)
-pub data Disagreement { expected: Text, chain: List<Comparison> }
+pub data Disagreement { expected: Text, chain: List<Rival> }
+
+// A confirmed comparison that the head cook may choose to replace.
+pub data Rival { comparison: Comparison, version: Version }
 
 pub data Entry {
   comparison: Comparison,
@@ -70,7 +73,7 @@ export query waiting_count(_user: User, db: State) -> Int {
 }
 
 pub fn shown(db: State, id: Str) -> Comparison {
-  figures = (db.comparisons.get(id) else panic("the id came from this table")).figures
+  figures = listed(db, id).figures
   Comparison {
     id,
     poured_count: figures.poured_count,
@@ -78,6 +81,10 @@ pub fn shown(db: State, id: Str) -> Comparison {
     filled_count: figures.filled_count,
     filled: db.vessel(figures.filled),
   }
+}
+
+fn listed(db: State, id: Str) -> SavedComparison {
+  db.comparisons.get(id) else panic("the id came from this table")
 }
 
 fn version_of(id: Str, saved: SavedComparison) -> Version {
@@ -93,7 +100,8 @@ fn judge(db: State, figures: Figures, families: [Family]) -> Verdict {
   filled_volume = times(filled.size, figures.filled_count.parts)
   :disagrees(Disagreement {
     expected: wording.fraction(filled_volume, times(poured.size, amount.parts_in_one)),
-    chain: sizes.chain_between(poured, filled).map(id => shown(db, id)),
+    chain: sizes.chain_between(poured, filled)
+      .map(id => Rival { comparison: shown(db, id), version: version_of(id, listed(db, id)) }),
   })
 }
 
@@ -131,25 +139,31 @@ pub fn insert(edit db: State, edit tx: Tx, saved: SavedComparison) -> Text {
   id
 }
 
-// `instead_of` is a confirmed comparison that this one disagrees with, which is set aside in the
-// same change.
-export mutation confirm(
+export mutation confirm(_user: User, edit db: State, edit tx: Tx, seen: Seen<Version>) {
+  decide(edit db, tx, seen, :confirmed)
+  check_agreement(db)
+}
+
+// Confirms one comparison, and sets aside a confirmed `rival` that it disagrees with.
+export mutation replace(
   _user: User,
   edit db: State,
   edit tx: Tx,
   seen: Seen<Version>,
-  instead_of: Text?,
+  rival: Seen<Version>,
 ) {
-  decide(edit db, tx, seen, :confirmed)
-  if instead_of is some(id) {
-    rival = access.comparison_to_decide(db, access.writer(tx), id)
-    if id == seen.value.id or rival.status != :confirmed {
-      fail calls.invalid("The comparison that this would replace isn't confirmed.")
-    }
-
-    db.comparisons.put(id, decided(rival, :set_aside, tx))
+  if access.comparison_to_decide(db, access.writer(tx), rival.value.id).status != :confirmed {
+    fail calls.invalid("The comparison that this would replace isn't confirmed.")
   }
 
+  decide(edit db, tx, seen, :confirmed)
+
+  // Another head cook may have set aside a different link of the chain.
+  if db.links_agree() {
+    fail calls.invalid("Those two no longer disagree, so neither has to replace the other.")
+  }
+
+  decide(edit db, tx, rival, :set_aside)
   check_agreement(db)
 }
 
@@ -165,15 +179,17 @@ export mutation set_aside(_user: User, edit db: State, edit tx: Tx, seen: Seen<V
   decide(edit db, tx, seen, :set_aside)
 }
 
+// This is the only way that a status changes, so every decision is checked against what was seen.
 fn decide(edit db: State, tx: Tx, seen: Seen<Version>, status: Status) {
   id = seen.value.id
   saved = access.comparison_to_decide(db, access.writer(tx), id)
   seen.check_unchanged(version_of(id, saved))
-  db.comparisons.put(id, decided(saved, status, tx))
-}
-
-fn decided(saved: SavedComparison, status: Status, tx: Tx) -> SavedComparison {
-  SavedComparison { ..saved, status, decided_by: tx.user_id, revision: saved.revision + 1 }
+  db.comparisons.put(id, SavedComparison {
+    ..saved,
+    status,
+    decided_by: tx.user_id,
+    revision: saved.revision + 1,
+  })
 }
 
 export mutation delete(_user: User, edit db: State, edit tx: Tx, seen: Seen<Version>) {

@@ -22,12 +22,12 @@ pub fn entry(cook: TestClient, id: Str) -> Entry {
 pub fn seen(cook: TestClient, id: Str) -> Seen<Version> { Seen.of(entry(cook, id).version) }
 
 pub fn confirm_as(head: TestClient, id: Str) {
-  head.send(Server.comparisons.confirm(seen(head, id), none))
+  head.send(Server.comparisons.confirm(seen(head, id)))
 }
 
 // The entries are as the head cook saw them, which may be some time ago.
 pub fn replace_as(head: TestClient, newer: Entry, rival: Entry) {
-  head.send(Server.comparisons.confirm(Seen.of(newer.version), rival.version.id))
+  head.send(Server.comparisons.replace(Seen.of(newer.version), Seen.of(rival.version)))
 }
 
 // Returns Ann and the head cook, with a ladle, a bowl and a pot that Ann has added.

@@ -1,7 +1,7 @@
 // What can be done with a comparison. Each button sends the version that the person saw.
-import calls
+import calls { Seen }
 import widgets/dialog
-import ../../src/comparisons { Comparison, Disagreement, Entry }
+import ../../src/comparisons { Comparison, Disagreement, Entry, Version }
 import ./equation { as_text, Equation }
 
 pub view ComparisonButtons(entry: Entry) {
@@ -31,7 +31,7 @@ pub view ComparisonButtons(entry: Entry) {
             comparison={entry.comparison}
             disagreement={disagreement}
             on.replace={
-              await Server.comparisons.confirm(@decision.seen, value)
+              await Server.comparisons.replace(@decision.seen, Seen.of(value))
               @is_choosing = false
             }
             on.close={@is_choosing = false}
@@ -42,7 +42,7 @@ pub view ComparisonButtons(entry: Entry) {
           class="small"
           class.primary={entry.status is :waiting}
           aria-label="Confirm {@name}"
-          on.click={await Server.comparisons.confirm(@decision.seen, none)}
+          on.click={await Server.comparisons.confirm(@decision.seen)}
         >
           "Confirm"
         </button>
@@ -69,7 +69,7 @@ pub view ComparisonButtons(entry: Entry) {
   </div>
 }
 
-view ReplaceDialog(comparison: Comparison, disagreement: Disagreement, on.replace: Text, on.close) {
+view ReplaceDialog(comparison: Comparison, disagreement: Disagreement, on.replace: Version, on.close) {
   <dialog.Dialog aria-label="Which one is wrong?" class="roomy" on.close={on.close()}>
     <div class="stack">
       <h2>"Which one is wrong?"</h2>
@@ -78,13 +78,13 @@ view ReplaceDialog(comparison: Comparison, disagreement: Disagreement, on.replac
         "The confirmed comparisons below make it {disagreement.expected}, not {comparison.poured_count}. To confirm this one, choose which of them it replaces."
       </p>
       <ul class="list">
-        for rival in disagreement.chain {
+        for rival in disagreement.chain key rival.version.id {
           <li>
-            <div><Equation comparison={rival}/></div>
+            <div><Equation comparison={rival.comparison}/></div>
             <button
               class="small"
-              aria-label="Replace {as_text(rival)}"
-              on.click={await on.replace(rival.id)}
+              aria-label="Replace {as_text(rival.comparison)}"
+              on.click={await on.replace(rival.version)}
             >
               "Replace"
             </button>
