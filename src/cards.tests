@@ -130,6 +130,21 @@ test "a card can't be copied while it's still for the old kit" with scenarios, t
   })
 }
 
+test "a menu can't be printed while it's still for the old kit" with scenarios, test_tabs {
+  play(() => {
+    (ann, soup) = soup_camp()
+    trip = plan(ann, 4, ["ladle", "bowl"])
+    ann.send(Server.trips.set_on_menu(soup, trip, true))
+    tab = ann.open_tab("/trips/{trip}?show=menu")
+    tab.set_network(:late_request(5s))
+    tab.click("bowl")
+    expect amounts(tab)[0] == "5 × bowl" and tab.is_disabled("Print")
+    tab.set_network(:ok)
+    wait(30s)
+    expect amounts(tab)[0] == "25 × ladle" and not tab.is_disabled("Print")
+  })
+}
+
 test "a card warns when its rounding would overflow the pot" with scenarios, test_tabs {
   play(() => {
     (ann, _) = soup_camp()
