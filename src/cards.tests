@@ -145,6 +145,26 @@ test "a menu can't be printed while it's still for the old kit" with scenarios, 
   })
 }
 
+// It finds the buttons by itself, so it covers one that's added later.
+test "no button takes the menu away while any change to the trip is being saved"
+    with scenarios, test_tabs {
+  play(() => {
+    (ann, soup) = soup_camp()
+    trip = plan(ann, 4, ["ladle"])
+    for id in [soup, add_recipe(ann, "Tea", 2, ["1 ladle milk"])] {
+      ann.send(Server.trips.set_on_menu(id, trip, true))
+    }
+
+    tab = ann.open_tab("/trips/{trip}?show=menu")
+    tab.set_network(:late_request(5s))
+    tab.click(each("Tea is on the menu", "bowl", "ladle", "One more rider", "One rider fewer"))
+    expect tab.texts(css(".panel > .row button:enabled")).is_empty()
+    tab.set_network(:ok)
+    wait(30s)
+    expect tab.texts(css(".panel > .row button:enabled")) == ["Print", "Copy the menu"]
+  })
+}
+
 test "a card warns when its rounding would overflow the pot" with scenarios, test_tabs {
   play(() => {
     (ann, _) = soup_camp()
