@@ -46,6 +46,7 @@ Converting:
 - Amounts for each potful are rounded from the exact share, so they may not add up to the whole meal's.
 - A recipe's steps are copied as they're written, so amounts in them aren't converted.
 - A head cook may confirm her own comparison, and may confirm one again after setting it aside. Open trips follow at once.
+- Until a change to a trip is saved, the buttons that would copy or print the old cards are disabled.
 - Anyone can start a recipe of their own from someone else's.
 - No two vessels have the same name, whatever its case.
 - A vessel or a recipe that's deleted drops out of the trips that had it.

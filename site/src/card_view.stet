@@ -77,9 +77,9 @@ pub fn is_kit_changing() -> Bool {
   not Server.trips.set_packed.pending.is_empty() or not Server.trips.set_riders.pending.is_empty()
 }
 
-pub view CopyButton(text: Str, children: view(), ...button) {
+pub view CopyButton(text: Str, is_outdated: Bool = false, children: view(), ...button) {
   <button
-    disabled={is_kit_changing()}
+    disabled={is_outdated or is_kit_changing()}
     on.click={
       if await Clipboard.write(text) {
         toasts.show("Copied.", kind: :success)

@@ -69,7 +69,12 @@ pub view ComparisonButtons(entry: Entry) {
   </div>
 }
 
-view ReplaceDialog(comparison: Comparison, disagreement: Disagreement, on.replace: Version, on.close) {
+view ReplaceDialog(
+  comparison: Comparison,
+  disagreement: Disagreement,
+  on.replace: Version,
+  on.close,
+) {
   <dialog.Dialog aria-label="Which one is wrong?" class="roomy" on.close={on.close()}>
     <div class="stack">
       <h2>"Which one is wrong?"</h2>

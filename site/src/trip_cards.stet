@@ -3,7 +3,7 @@ import icons { Icon }
 import extra/data_table/pagination { Pagination }
 import ../../src/cards { RecipeCard }
 import ../../src/trips { Trip }
-import ./card_view { CardBody, CopyButton, PotfulSwitch }
+import ./card_view { CardBody, CopyButton, is_kit_changing, PotfulSwitch }
 import ./recipe_screen { Steps }
 
 pub view BookCards(trip: Trip, edit by_potful: Bool) {
@@ -39,6 +39,7 @@ pub view BookCards(trip: Trip, edit by_potful: Bool) {
 
 pub view MenuCards(trip: Trip, edit by_potful: Bool) {
   live menu = Server.cards.menu(trip.id)
+  live is_outdated = is_kit_changing() or not Server.trips.set_on_menu.pending.is_empty()
 
   items = @menu else return
 
@@ -49,8 +50,14 @@ pub view MenuCards(trip: Trip, edit by_potful: Bool) {
   } else {
     <div class="row no-print">
       <PotfulSwitch by_potful={edit @by_potful}/>
-      <button class="end" on.click={Window.print()}><Icon name={icons.printer}/>"Print"</button>
-      <CopyButton class="primary" text={items.map(it => it.card.text(@by_potful)).join("\n\n\n")}>
+      <button class="end" disabled={@is_outdated} on.click={Window.print()}>
+        <Icon name={icons.printer}/>"Print"
+      </button>
+      <CopyButton
+        class="primary"
+        is_outdated={@is_outdated}
+        text={items.map(it => it.card.text(@by_potful)).join("\n\n\n")}
+      >
         "Copy the menu"
       </CopyButton>
     </div>
