@@ -29,6 +29,15 @@ test "two vessels can't have the same name, however it's typed" with scenarios {
   })
 }
 
+test "a second space doesn't make a name a new one" with scenarios {
+  play(() => {
+    ann = joined("ann")
+    _ = add_vessel(ann, "Blue bowl", :bowl)
+    expect add_vessel(ann, "Blue  bowl", :bowl) fails e
+      and e.message == "Another vessel already has that name."
+  })
+}
+
 test "the list of vessels has an end" with scenarios {
   play(() => {
     ann = joined("ann")
