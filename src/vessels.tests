@@ -38,6 +38,34 @@ test "a second space doesn't make a name a new one" with scenarios {
   })
 }
 
+// What a slip of the thumb or a paste leaves between two words, or before one.
+const gaps: [Str] = [" ", "  ", "\t", "\u{a0}", " \u{a0}", "\u{202f}", "\u{3000}", " \u{200b} "]
+const unseen: [Str] = ["", "\u{ad}", "\u{200b}", "\u{200e}", "\u{2060}", "\u{feff}"]
+
+// It picks one of the gaps and one of the unseen marks.
+type Spelling = Int where 0 <= it < 48
+
+fn typed(words: (Str, Str), spelling: Spelling, is_upper: Bool) -> Text {
+  (gap, mark) = (gaps[spelling % gaps.size], unseen[spelling / gaps.size])
+  name: Text = "{mark}{words.0}{gap}{mark}{words.1}{gap}"
+  if is_upper { unicode.upper(name) } else { name }
+}
+
+test "a name is taken just when it reads as another does" (
+  first: Spelling,
+  second: Spelling,
+  is_upper: Bool,
+) {
+  var db = State {}
+  details = VesselDetails { name: typed(("хөх", "аяга"), first, false), kind: :bowl, color: :blue }
+  db.vessels.insert("old", SavedVessel { details, added_by: "ann" })
+  expect check_name_is_free(db, "new", typed(("хөх", "аяга"), second, is_upper)) fails _
+  expect check_name_is_free(db, "old", typed(("хөх", "аяга"), second, is_upper)) succeeds
+  for words in [("хох", "аяга"), ("хө", "хаяга"), ("хөх", "аяга 2")] {
+    expect check_name_is_free(db, "new", typed(words, second, is_upper)) succeeds
+  }
+}
+
 test "the list of vessels has an end" with scenarios {
   play(() => {
     ann = joined("ann")
