@@ -48,7 +48,7 @@ Converting:
 - A head cook may confirm her own comparison, and may confirm one again after setting it aside. Open trips follow at once.
 - Until a change to a trip is saved, the buttons that would copy or print the old cards are disabled.
 - Anyone can start a recipe of their own from someone else's.
-- No two vessels have the same name, whatever its case.
+- No two vessels have the same name, whatever its case, its spaces or any invisible characters.
 - A vessel or a recipe that's deleted drops out of the trips that had it.
 - The book holds up to 300 vessels, 500 comparisons and 500 recipes of 30 ingredients. A cook has up to 100 trips, each with up to 200 riders, 20 vessels and 30 recipes on its menu.
 - A head cook can load the sample camp only while the book has no vessels and no recipes.

@@ -48,10 +48,20 @@ export mutation delete(_user: User, edit db: State, edit tx: Tx, seen: Seen<Vess
 
 // A recipe that's copied out has only the vessel's name to go by.
 fn check_name_is_free(db: State, id: Str, name: Str) {
-  wanted = unicode.name_key(name)
+  wanted = as_read(name)
   for row in db.vessels.all() {
-    if row.key() != id and unicode.name_key(row.value().details.name) == wanted {
+    if row.key() != id and as_read(row.value().details.name) == wanted {
       fail calls.invalid("Another vessel already has that name.", field: "name")
     }
   }
+}
+
+// Leaves out what a reader wouldn't go by: the case, how words are spaced, and unseen characters.
+fn as_read(name: Str) -> Text {
+  var visible = ""
+  for char in name.chars {
+    if not unicode.is_default_ignorable(char) { visible.push_char(char) }
+  }
+
+  unicode.name_key(unicode.words(visible).join(" "))
 }
