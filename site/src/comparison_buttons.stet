@@ -1,7 +1,7 @@
 // What can be done with a comparison. Each button sends the version that the person saw.
 import calls { Seen }
 import widgets/dialog
-import ../../src/comparisons { Comparison, Disagreement, Entry, Version }
+import ../../src/comparisons { Comparison, Disagreement, Entry, Rival, Version }
 import ./equation { as_text, Equation }
 
 pub view ComparisonButtons(entry: Entry) {
@@ -31,7 +31,7 @@ pub view ComparisonButtons(entry: Entry) {
             comparison={entry.comparison}
             disagreement={disagreement}
             on.replace={
-              await Server.comparisons.replace(@decision.seen, Seen.of(value))
+              await Server.comparisons.replace(@decision.seen, value)
               @is_choosing = false
             }
             on.close={@is_choosing = false}
@@ -72,7 +72,7 @@ pub view ComparisonButtons(entry: Entry) {
 view ReplaceDialog(
   comparison: Comparison,
   disagreement: Disagreement,
-  on.replace: Version,
+  on.replace: Seen<Version>,
   on.close,
 ) {
   <dialog.Dialog aria-label="Which one is wrong?" class="roomy" on.close={on.close()}>
@@ -84,19 +84,25 @@ view ReplaceDialog(
       </p>
       <ul class="list">
         for rival in disagreement.chain key rival.version.id {
-          <li>
-            <div><Equation comparison={rival.comparison}/></div>
-            <button
-              class="small"
-              aria-label="Replace {as_text(rival.comparison)}"
-              on.click={await on.replace(rival.version)}
-            >
-              "Replace"
-            </button>
-          </li>
+          <RivalRow rival={rival} on.replace={await on.replace(value)}/>
         }
       </ul>
       <button autofocus on.click={on.close()}>"Leave it for now"</button>
     </div>
   </dialog.Dialog>
+}
+
+view RivalRow(rival: Rival, on.replace: Seen<Version>) {
+  live decision = calls.deciding_on(rival.version)
+
+  <li>
+    <div><Equation comparison={rival.comparison}/></div>
+    <button
+      class="small"
+      aria-label="Replace {as_text(rival.comparison)}"
+      on.click={await on.replace(@decision.seen)}
+    >
+      "Replace"
+    </button>
+  </li>
 }
