@@ -1,9 +1,13 @@
+import calls { Seen }
 import test_tabs { css }
 import server/scenarios { TestClient, anonymous }
 import ./account { joined, signed_in }
+import ./comparisons { seen }
 import ./main { play }
+import ./recipes { delete_recipe }
 import ./trips { plan }
 import ./cards
+import ./vessels
 
 test "only the head cook can load the sample, and only into an empty book"
     with scenarios, test_tabs {
@@ -26,6 +30,28 @@ test "only the head cook can load the sample, and only into an empty book"
 fn sample_camp() -> TestClient {
   signed_in("admin").send(Server.sample.load())
   joined("ann")
+}
+
+fn empty_book(head: TestClient) {
+  for recipe in head.send(Server.recipes.list()) { delete_recipe(head, recipe.id) }
+  for entry in head.send(Server.comparisons.list()) {
+    head.send(Server.comparisons.set_aside(Seen.of(entry.version)))
+    head.send(Server.comparisons.delete(seen(head, entry.version.id)))
+  }
+
+  for vessel in head.send(Server.vessels.list()) {
+    head.send(Server.vessels.delete(Seen.of(vessel)))
+  }
+}
+
+test "loading the sample again doesn't pack a deleted vessel for anyone" with scenarios {
+  play(() => {
+    (ann, head) = (sample_camp(), signed_in("admin"))
+    trip = plan(ann, 4, ["Iron pot"])
+    empty_book(head)
+    head.send(Server.sample.load())
+    expect ann.send(Server.trips.one(trip)).packed.is_empty()
+  })
 }
 
 // The lines of a dish's card as it's copied, for a new trip with the small pot and these vessels.
