@@ -2,10 +2,11 @@ import calls { Seen }
 import test_tabs { css }
 import server/scenarios { TestClient, anonymous }
 import ./account { joined, signed_in }
-import ./comparisons { seen }
+import ./comparisons { compare, seen }
 import ./main { play }
-import ./recipes { delete_recipe }
+import ./recipes { add_recipe, delete_recipe }
 import ./trips { plan }
+import ./vessels { add_vessel }
 import ./cards
 import ./vessels
 
@@ -51,6 +52,31 @@ test "loading the sample again doesn't pack a deleted vessel for anyone" with sc
     empty_book(head)
     head.send(Server.sample.load())
     expect ann.send(Server.trips.one(trip)).packed.is_empty()
+  })
+}
+
+// Fills an empty book, and returns the id of every row in it.
+fn fill_book(head: TestClient, by_hand: Bool) -> List<Text> {
+  if by_hand {
+    _ = (add_vessel(head, "ladle", :ladle), add_vessel(head, "jug", :jug))
+    _ = (compare(head, "9 ladle = 1 jug"), add_recipe(head, "Bantan", 4, ["1 jug water"]))
+  } else {
+    head.send(Server.sample.load())
+  }
+
+  head.send(Server.vessels.list()).map(it => it.id)
+    + head.send(Server.recipes.list()).map(it => it.id)
+    + head.send(Server.comparisons.list()).map(it => it.version.id)
+}
+
+// Trips, drafts and open screens keep the ids of deleted rows, and would take a new row for the
+// old.
+test "no way of filling the book uses an id twice" with scenarios {
+  play(() => {
+    head = signed_in("admin")
+    deleted = fill_book(head, each(false, true))
+    empty_book(head)
+    expect fill_book(head, each(false, true)).filter(id => deleted.has(id)) == []
   })
 }
 
