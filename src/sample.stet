@@ -2,14 +2,17 @@
 import calls
 import server/backend { Tx, User }
 import ../share/figures { Figures }
+import ../share/recipe { RecipeDetails }
 import ../share/vessel { VesselDetails }
 import ./access
 import ./comparisons
 import ./recipes
 import ./sample_recipes { amount }
-import ./state { SavedComparison, SavedVessel, State }
+import ./state { SavedComparison, State }
+import ./vessels
 
-const vessels: List<(Text, VesselDetails)> = [
+// The sample's comparisons and recipes call each vessel by its short name.
+const shelf: List<(Text, VesselDetails)> = [
   ("spoon", VesselDetails { name: "Horn spoon", kind: :spoon, color: :white }),
   ("ladle", VesselDetails { name: "Birch ladle", kind: :ladle, color: :wood }),
   ("mug", VesselDetails { name: "Tin mug", kind: :cup, color: :tin, note: "A horse stood on it" }),
@@ -40,28 +43,42 @@ export query may_load(user: User, db: State) -> Bool {
 
 export mutation load(_user: User, edit db: State, edit tx: Tx) {
   if access.sample_refusal(db, access.writer(tx)) is some(reason) { fail calls.forbidden(reason) }
-  for (id, details) in vessels {
-    db.vessels.insert(id, SavedVessel { details, added_by: tx.user_id })
-  }
+  var ids = Map<Text, Text>()
+  for (short_name, details) in shelf { ids[short_name] = vessels.insert(edit db, edit tx, details) }
 
   for row in confirmed {
-    saved = SavedComparison { ..recorded(row, tx), status: :confirmed, decided_by: tx.user_id }
+    saved = SavedComparison { ..recorded(row, ids, tx), status: :confirmed, decided_by: tx.user_id }
     _ = comparisons.insert(edit db, edit tx, saved)
   }
 
-  for row in waiting { _ = comparisons.insert(edit db, edit tx, recorded(row, tx)) }
-  for details in sample_recipes.all() { _ = recipes.insert(edit db, edit tx, details) }
+  for row in waiting {
+    _ = comparisons.insert(edit db, edit tx, recorded(row, ids, tx))
+  }
+
+  for recipe in sample_recipes.all() { _ = recipes.insert(edit db, edit tx, with_ids(recipe, ids)) }
   comparisons.check_agreement(db)
 }
 
-fn recorded(row: (Str, Str, Str, Str), tx: Tx) -> SavedComparison {
+fn recorded(row: (Str, Str, Str, Str), ids: Map<Text, Text>, tx: Tx) -> SavedComparison {
   (poured_count, poured, filled_count, filled) = row
   figures = Figures {
     poured_count: amount(poured_count),
-    poured,
+    poured: id_of(poured, ids),
     filled_count: amount(filled_count),
-    filled,
+    filled: id_of(filled, ids),
   }
 
   SavedComparison { figures, note: "", recorded_by: tx.user_id, recorded_at: tx.now }
+}
+
+fn with_ids(take recipe: RecipeDetails, ids: Map<Text, Text>) -> RecipeDetails {
+  for edit ingredient in recipe.ingredients {
+    ingredient.vessel = ingredient.vessel.map(short_name => id_of(short_name, ids))
+  }
+
+  recipe
+}
+
+fn id_of(short_name: Str, ids: Map<Text, Text>) -> Text {
+  ids.get(short_name) else panic("the sample misspells a vessel")
 }

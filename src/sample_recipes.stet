@@ -1,4 +1,4 @@
-// The sample camp's recipes, which name their vessels by the ids in sample.stet.
+// The sample camp's recipes, which call their vessels by the short names in sample.stet.
 import ../share/amount { Amount }
 import ../share/recipe { Ingredient, RecipeDetails, Title }
 

@@ -15,6 +15,11 @@ export query list(_user: User, db: State) -> List<Vessel> {
 }
 
 export mutation add(_user: User, edit db: State, edit tx: Tx, details: VesselDetails) -> Text {
+  insert(edit db, edit tx, details)
+}
+
+// The id is always new, since trips keep those of deleted vessels.
+pub fn insert(edit db: State, edit tx: Tx, details: VesselDetails) -> Text {
   if db.vessels.size() >= max_vessels {
     fail calls.invalid("The camp already has {max_vessels} vessels, which is all that it can list.")
   }
