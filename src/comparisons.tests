@@ -187,6 +187,17 @@ test "a cook records a comparison, and sees the head cook confirm it" with scena
   })
 }
 
+test "a cook who types 4.33 is told which fractions will do" with scenarios, test_tabs {
+  play(() => {
+    tab = small_camp().0.open_tab("/comparisons")
+    tab.type("How many", "4.33")
+    tab.type("Of this vessel", "ladle")
+    tab.type("Of this one", "bowl")
+    tab.click("Record it")
+    expect tab.has_text(css(".field-error"), "halves, thirds, quarters")
+  })
+}
+
 test "the head cook is shown a disagreement, and chooses what it replaces"
     with scenarios, test_tabs {
   play(() => {
