@@ -12,6 +12,26 @@ test "what can't be held exactly is refused, and not rounded" {
   expect Amount.read(each("0.33", "1/7", "0.001")) is none
 }
 
+type Whole = Int where 0 <= it < 999
+type Bottom = Int where 1 <= it <= 16
+
+test "a number that's refused breaks a rule that the message gives" (whole: Whole, bottom: Bottom) {
+  names = [
+    (2, "halves"), (3, "thirds"), (4, "quarters"), (5, "fifths"), (6, "sixths"), (7, "sevenths"),
+    (8, "eighths"), (9, "ninths"), (10, "tenths"),
+  ]
+
+  allowed = names.filter(it => Amount.misfit.contains(it.1)).map(it => it.0)
+  for top in 0..bottom {
+    if Amount.read("{whole} {top}/{bottom}") is not none { continue }
+    if whole == 0 and top == 0 {
+      expect Amount.misfit.contains("can't be 0")
+    } else {
+      expect not allowed.is_empty() and allowed.all(parts => top * parts % bottom != 0)
+    }
+  }
+}
+
 test "nonsense is refused" {
   expect Amount.read(each("", " ", ".", "0", "-1", "+1", "999.5", "1,000", "1/0", "0/0")) is none
   expect Amount.read(each("1 2", "1 3/2", "½½", "1.5 1/2", "1/2/3", "1.2.3", "two")) is none
