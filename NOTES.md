@@ -30,7 +30,7 @@ Converting:
 - Anyone who can reach the site and confirm an email address may join, and can then read the whole book.
 - Two comparisons that disagree can't both be confirmed, however small the difference. The head cook chooses which one stands, and nothing is averaged.
 - One comparison replaces another only if they still disagree, and neither has been decided on since the head cook saw it.
-- An amount is a number up to 999, in halves, thirds, quarters, fifths, sixths, eighths or tenths. One such as 0.33 is refused, and not rounded.
+- An amount is a number above 0 and up to 999, in 120ths. That covers halves, thirds, quarters, fifths, sixths, eighths and tenths. One such as 0.33 or 1/7 is refused, and not rounded.
 - A handier measure may be chosen over a closer one, if it's at most 2% out.
 - An ingredient is measured with one or two vessels. The larger is written first, and any difference is given in the smaller.
 - The measure is first chosen from the obvious ways. Those are the nearest half of one vessel, or as many whole measures or as many halves of one as fit, made up to the nearest half of a smaller one. If that choice is within 2% it stands, even where a fussier way would be exact.

@@ -22,7 +22,7 @@ pub Amount is Shown {
 }
 
 pub Amount is FromText {
-  misfit = "must be a number up to 999, such as 3, 1.5 or 2 1/3"
+  misfit = "must be a number up to 999, such as 3, 1.5 or 2 1/3. It can't be 0, and a fraction should be in halves, thirds, quarters, fifths, sixths, eighths or tenths"
 
   fn read(text: Str) -> Amount? {
     (top, bottom) = try read_fraction(spell_out(text))
