@@ -6,6 +6,7 @@ Run it from the project's top, after `stet build`.
 import http.client, json, os, socket, subprocess, tempfile, time, uuid
 
 VESSELS, COMPARISONS, PACKED, MENU, INGREDIENTS = 300, 500, 20, 30, 30
+RECIPES = 500
 
 
 class HeadCook:
@@ -15,7 +16,8 @@ class HeadCook:
 
     def call(self, name, /, **arguments):
         connection = http.client.HTTPConnection("127.0.0.1", self.port, timeout=60)
-        connection.request("POST", f"/_calls/{name}", json.dumps(arguments), {
+        sent = json.dumps(arguments, ensure_ascii=False).encode()
+        connection.request("POST", f"/_calls/{name}", sent, {
             "content-type": "application/json",
             "cookie": self.cookie,
             "idempotency-key": str(uuid.uuid4()),
@@ -84,6 +86,19 @@ def check_longest_search(head):
     assert len(head.timed("cards/menu", trip_id=trip)) == MENU
 
 
+def check_long_query(head):
+    """Any cook can send this, and other requests on its core wait until it's answered."""
+    details = {
+        "title": "Shöl", "course": "main", "serves": 2, "ingredients": [{"id": 0, "name": "Salt"}],
+    }
+    for _ in range(RECIPES):
+        head.call("recipes/add", details=details)
+    trip = head.call("trips/add", name="Anywhere", riders=4)
+    started = time.monotonic()
+    assert head.timed("cards/book", trip_id=trip, search="ö" * 900_000, page=1)["cards"] == []
+    assert time.monotonic() - started < 0.5
+
+
 def wait_for(port):
     for _ in range(200):
         with socket.socket() as probe:
@@ -110,5 +125,6 @@ def run(check):
             server.wait()
 
 
+run(check_long_query)
 run(check_largest)
 run(check_longest_search)

@@ -96,6 +96,17 @@ test "the book is rewritten a page at a time, and can be searched" with scenario
   })
 }
 
+test "a search of the cards ignores case and accents, in the title and in what's typed"
+    with scenarios {
+  play(() => {
+    ann = joined("ann")
+    for title in ["Guriltai Shöl", "Хуушуур", "Tea"] { _ = add_recipe(ann, title, 2, ["salt"]) }
+    (search, title) = each(("tai shol ", "Guriltai Shöl"), ("ХУУШ", "Хуушуур"), ("TÉA", "Tea"))
+    found = ann.send(Server.cards.book(plan(ann, 4, []), search, 1)).cards
+    expect found.map(it => it.card.title) == [title]
+  })
+}
+
 test "two cooks see one original, each beside her own trips" with scenarios, test_tabs {
   play(() => {
     ((ann, soup), bo) = (soup_camp(), joined("bo"))
