@@ -26,8 +26,8 @@ export query book(user: User, db: State, trip_id: Text, search: Text, page: Int)
   }
 
   trip = access.own_trip(db, access.reader(user), trip_id)
-  found =
-    recipes.by_title(db).filter(row => text_search.contains(row.1.details.title, search.trim()))
+  wanted = text_search.fold(search.trim())  // It's folded just once, since it can be very long.
+  found = recipes.by_title(db).filter(row => text_search.fold(row.1.details.title).contains(wanted))
   page_count = max(1, found.size.ceil_div(page_size))
   number = page.clamp(1, page_count)
   rows = found[(number - 1) * page_size..min(number * page_size, found.size)]
