@@ -1,7 +1,13 @@
 # Notes
 
 ## Open questions
-None.
+These are for the owner. Each says what the app does today, and what it could do instead.
+1. **Should a stranger be able to join?** Anyone with an email address can. They can then read the book, call themselves "Head cook", and use up its places for vessels, comparisons and recipes, which a head cook has to free one at a time. Setting `anyone_may_join` to false in share/joining.stet makes it by invitation only.
+2. **Should potfuls leave room for counted things, and for boiling?** They leave none, and the card doesn't say so. The sample's Guriltai shöl for 14 is "3 potfuls in Small pot. Each is 99% full", before its 4½ onions go in. The card could name what it left out, or a potful could stop short of the brim.
+3. **Should the potfuls' amounts add up to the whole meal's?** Each is rounded by itself, and shows its own difference. With only the small pot packed, Tsuivan for 24 has 1½ pots of mutton in all, but ½ pot in each of 5 potfuls, so a cook who packs by the first and cooks by the second runs out. The card could warn of that.
+4. **Should a pinch show a difference too?** "About 1/N" can be an eighth more or a tenth less than the exact amount, and nothing says which way.
+5. **Should one comparison be able to replace several?** If two confirmed ones say the same thing, Resolve offers just one, and replacing it is refused until the other is set aside by hand.
+6. **Does a camp need 300 vessels?** If one chain of confirmed comparisons runs through them all, a vessel's screen is 14 MB or more, and so is the list of comparisons once 200 disagree with it. The server answers in half a second, but it's a lot for a phone. A lower limit would bound that.
 
 ## Rules that must always hold
 Who may do what:

@@ -36,16 +36,18 @@ Of every card that the server sends, for the saved recipe and the cook's own tri
 
 A cook who asks for one card is refused only if the recipe doesn't exist or she has no such trip.
 
-The proof of a card stops at the server's reply. It covers the words for whole and half measures and for the number of potfuls. For a difference, an overflow, a pinch or an unconverted amount, it covers the exact fraction that's put into words, and not those words.
+The proof of a card stops at the server's reply. It covers the words for whole and half measures and for the number of potfuls. For a difference, an overflow, a pinch or an unconverted amount, it covers the exact fraction that's put into words, and not those words. It covers which vessel is meant, and not the name that's shown for it.
 
 ## What's only tested
 - Which close-enough measure is chosen. A test compares it with a model that tries every way.
 - How fractions and percentages are worded, and how a typed amount is read. Tests read drawn numbers back.
-- The rest of a card, such as how full a pot is, which other pots are listed and which ingredients are named as uncompared, and the text that's copied. A test draws camps and recipes, and compares whole cards with a model.
+- The rest of a card, such as its title, the number of riders that it states, the vessels' names, how full a pot is, which other pots are listed and which ingredients are named as uncompared, and the text that's copied. A test draws camps and recipes, and compares whole cards with a model.
 - Which recipes are on a menu or a page of the book, and what the shelf and the list of comparisons show.
 - That people can do what they're allowed to. A test draws what three cooks do with comparisons, and compares the server with a plain list.
+- That a late decision on a comparison doesn't undo a newer one, and that a comparison is replaced only by one that disagrees with it.
 - That a visitor is refused by every route but those for signing in and joining, that only head cooks manage accounts, and that no reply gives away a trip or an email address.
 - The book's limits, and that no two vessels have the same name. The mutations check those.
+- That what's deleted stays out of the trips that had it, which relies on no id being used twice.
 - The whole page, and what happens with a screen that's out of date, a lost reply or a restart.
 
 ## Finding your way
