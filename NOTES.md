@@ -1,17 +1,12 @@
 # Notes
 
 ## Open questions
-These are for the owner. Each says what the app does today, and what it could do instead.
-1. **Should a stranger be able to join?** Anyone with an email address can. They can then read the book, call themselves "Head cook", and use up its places for vessels, comparisons and recipes, which a head cook has to free one at a time. Setting `anyone_may_join` to false in share/joining.stet makes it by invitation only.
-2. **Should potfuls leave room for counted things, and for boiling?** They leave none, and the card doesn't say so. The sample's Guriltai shöl for 14 is "3 potfuls in Small pot. Each is 99% full", before its 4½ onions go in. The card could name what it left out, or a potful could stop short of the brim.
-3. **Should the potfuls' amounts add up to the whole meal's?** Each is rounded by itself, and shows its own difference. With only the small pot packed, Tsuivan for 24 has 1½ pots of mutton in all, but ½ pot in each of 5 potfuls, so a cook who packs by the first and cooks by the second runs out. The card could warn of that.
-4. **Should a pinch show a difference too?** "About 1/N" can be an eighth more or a tenth less than the exact amount, and nothing says which way.
-5. **Should one comparison be able to replace several?** If two confirmed ones say the same thing, Resolve offers just one, and replacing it is refused until the other is set aside by hand.
-6. **Does a camp need 300 vessels?** If one chain of confirmed comparisons runs through them all, a vessel's screen is 14 MB or more, and so is the list of comparisons once 200 disagree with it. The server answers in half a second, but it's a lot for a phone. A lower limit would bound that.
+None.
 
 ## Rules that must always hold
 Who may do what:
-- A visitor sees nothing but the forms for signing in and joining.
+- Nobody gets a new account unless a head cook invited them, apart from the head cook that the server is started with.
+- A visitor sees nothing but the forms for signing in and choosing a password.
 - Every cook can read every recipe, vessel and comparison, and can add their own.
 - Only a recipe's author or a head cook can change or delete it, and its author never changes.
 - Only a head cook can confirm a comparison or set one aside.
@@ -27,15 +22,16 @@ Converting:
 - A rewritten recipe uses only whole and half measures of the vessels that are packed. An amount that can't be given that way is marked as such.
 - Scaling and converting are exact. An amount is rounded once, at the end.
 - If a measure is out by more than 2%, then no whole and half measures of one or two packed vessels are closer.
-- Any shortfall or excess is shown, however small.
+- Any shortfall or excess in whole and half measures is shown, however small.
+- If an ingredient's whole and half measures for the potfuls come to over 2% more than its measure for the whole meal, the whole meal's line says just how much they take.
 - No ingredient is rounded away to nothing.
 - There are enough potfuls to hold what's measured into the pot, and not one more.
 - Planning a trip or viewing a recipe for it never alters the original.
 
 ## Other rules
-- Anyone who can reach the site and confirm an email address may join, and can then read the whole book.
+- The page tells a newcomer to ask the head cook for an invitation. A request to join is refused, and sends no mail.
 - Two comparisons that disagree can't both be confirmed, however small the difference. The head cook chooses which one stands, and nothing is averaged.
-- One comparison replaces another only if they still disagree, and neither has been decided on since the head cook saw it.
+- One comparison replaces just one other, and only if they still disagree, and neither has been decided on since the head cook saw it.
 - An amount is a number above 0 and up to 999, in 120ths. That covers halves, thirds, quarters, fifths, sixths, eighths and tenths. One such as 0.33 or 1/7 is refused, and not rounded.
 - A handier measure may be chosen over a closer one, if it's at most 2% out.
 - An ingredient is measured with one or two vessels. The larger is written first, and any difference is given in the smaller.
@@ -43,13 +39,15 @@ Converting:
 - If it's out by more than 2% and any way is closer, the measure is chosen again from all the ways, however little of the larger vessel they take. If none is closer, it stands.
 - Each choice is among the ways that are within 2%, or else the closest. The order of preference is: not tedious, exact, one vessel, the recipe's own vessel as the only or the larger one, fewest scoops, closest. A way is tedious if it takes over a dozen scoops, and over twice as many as another of those ways. If the second choice ends in a tie, a way that's over beats one that's short.
 - An amount that's midway between two halves is rounded up. A difference of over 10% is highlighted.
-- An amount under a quarter of the smallest usable vessel is given as a fraction of that vessel, to be judged by eye. So is under a quarter of a thing that's counted. The fraction is exact if it's 1/N or its bottom is at most 16. Otherwise it's "about 1/N", where N is how many times the amount goes into the vessel, to the nearest whole number, with a tie going up.
+- An amount under a quarter of the smallest usable vessel is given as a fraction of that vessel, to be judged by eye. So is under a quarter of a thing that's counted. The fraction is exact if it's 1/N or its bottom is at most 16. Otherwise it's "about 1/N", where N is how many times the amount goes into the vessel, to the nearest whole number, with a tie going up. Such a pinch shows no difference.
 - An amount that can't be converted is scaled, and left in the recipe's own vessel.
 - Things that are counted, such as onions, are scaled and rounded to halves. They don't count toward the potfuls, and nor does anything that's to taste or isn't in the pot.
-- A potful is as full as the pot was when it was compared, with no extra room for boiling.
+- Where a card says how full the pot is, it names every ingredient that's counted, in the recipe's order and separated by commas: "Each is 99% full, not counting Onions." It doesn't name what's to taste, or what's measured and isn't in the pot.
+- A potful is as full as the pot was when it was compared, with no extra room for boiling. If the exact amounts fill the suggested pot to more than 90%, the card adds "That leaves little room to boil.", before any other pots. So 90.2% gets that, though it's shown as 90%.
 - Potfuls are counted from the exact amounts. If the rounded ones would overflow, the card warns of it, and says by what percentage.
 - The suggested pot takes the fewest potfuls, and is the smallest such pot. If an ingredient can't be compared with any packed pot, the potfuls are unknown.
-- Amounts for each potful are rounded from the exact share, so they may not add up to the whole meal's.
+- Amounts for each potful are rounded from the exact share, so they may not add up to the whole meal's. If they come to more than 2% above it, the whole meal's line adds "by the potful it takes … in all", after any shortfall or excess. That's the potful's own measure, with each number multiplied by the number of potfuls, and it isn't converted or rounded again.
+- That remark is also made of what's counted or isn't in the pot. It's never made on a potful's line, or if either amount is to taste, too little to measure or not converted.
 - A recipe's steps are copied as they're written, so amounts in them aren't converted.
 - A head cook may confirm her own comparison, and may confirm one again after setting it aside. Open trips follow at once.
 - Until a change to a trip is saved, the buttons that would copy or print the old cards are disabled.
