@@ -8,12 +8,18 @@ Cooks add the vessels, write recipes in them, and record comparisons such as "5 
 
     ADMIN_EMAIL=you@example.com ADMIN_PASSWORD=a-long-password stet run --watch
 
-Open http://127.0.0.1:8081 and sign in with those, which makes you the head cook. An empty book offers to load a sample camp. Other cooks create their own accounts, with a code that's mailed to them, and `stet run` prints that mail. The server also starts with no settings, but then there's no head cook to confirm anything. Head cooks can demote or disable each other.
+Open http://127.0.0.1:8081 and sign in with those, which makes you the head cook. An empty book offers to load a sample camp. The server also starts with no settings, but then there's no head cook to invite anyone.
+
+A new cook gets in only by invitation. A head cook opens Cooks, and enters her name and email address under "Invite someone". She's mailed a link, which lasts a week, and chooses her password there. `stet run` prints that mail. Accounts from when anyone could join still work, so look through Cooks and disable any stranger's. Head cooks can demote or disable each other too.
 
 `stet test` runs the tests, and `stet prove` the proofs. The tests and `--watch` need Node 22.15 or later. After `stet build`, slow/largest.py fills a server to its limits and times it.
 
 ## What's proved
 The proofs take Stet's store and sign-in on trust. They cover the calls that return, so that none panics or runs too long is only tested.
+
+Of accounts:
+- A request to join is always refused.
+- The compiler checks that only inviting someone, and adding the head cook from the settings, call the library's functions that add an account. src/main.stet lists those functions.
 
 Of every mutation:
 - Only a recipe's author or a head cook changes or deletes it, and its author never changes. A change to a trip changes no recipe.
@@ -45,7 +51,8 @@ The proof of a card stops at the server's reply. It covers the words for whole a
 - Which recipes are on a menu or a page of the book, and what the shelf and the list of comparisons show.
 - That people can do what they're allowed to. A test draws what three cooks do with comparisons, and compares the server with a plain list.
 - That a late decision on a comparison doesn't undo a newer one, and that a comparison is replaced only by one that disagrees with it.
-- That a visitor is refused by every route but those for signing in and joining, that only head cooks manage accounts, and that no reply gives away a trip or an email address.
+- That a visitor is refused by every route but those for signing in and choosing a password, that only head cooks invite people and manage accounts, and that no reply gives away a trip or an email address.
+- That a stranger is sent no mail, and that a cook who joined by herself still gets in.
 - The book's limits, and that no two vessels have the same name. The mutations check those.
 - That what's deleted stays out of the trips that had it, which relies on no id being used twice.
 - The whole page, and what happens with a screen that's out of date, a lost reply or a restart.
@@ -66,4 +73,4 @@ For a hosting service, run `stet release --verify --target x86_64-linux-gnu` and
 - STET_BEHIND_PROXY=https says that a proxy in front of it handles TLS. With no proxy, as on a local network, set it to `none`. Passwords and cookies then travel unencrypted.
 - DATA is the folder that it saves in, which has to be on a disk that lasts. After the first start, set DATA_THERE=1, so that it won't start empty if that disk is missing. Back it up with `out/backup --from FOLDER --to NEW_FOLDER`, and never with cp.
 - ADMIN_EMAIL and ADMIN_PASSWORD add a head cook. Use an address that's yours, since its mail can reset the password. If no head cook can sign in, a new address adds another.
-- SMTP is the mail relay's HOST:PORT, and SMTP_LOGIN is user:password@HOST if it needs a login. MAIL_FROM is the sender's address, and SITE_URL is where a mail's links lead.
+- SMTP is the mail relay's HOST:PORT, and SMTP_LOGIN is user:password@HOST if it needs a login. MAIL_FROM is the sender's address, and SITE_URL is where a mail's links lead. Nobody can be invited without these.

@@ -1,53 +1,30 @@
-// Scenes get their users from `joined`, `signed_in` and `join_by_form`, and from people.tests.
-import test_tabs { BrowserTab, open_tab }
+// Scenes get their users from `joined` and `signed_in`, and from people.tests.
+import test_tabs { BrowserTab, css, open_tab }
 import server/scenarios {
-  Checkpoint, Reply, TestClient, anonymous, as_user, becomes_true, checkpoint, last_as_reply,
+  Checkpoint, TestClient, anonymous, as_user, becomes_true, checkpoint, last_as_reply, wait,
 }
 import ./main { play }
 import ./people { invited }
+import ./sample
+import ./reset
 
-// `Server.FILE.NAME(…)` makes the call that the page would. A client's `send` sends it and returns
-// the result, or fails as it would on the page. `post_call` returns the whole reply.
-pub fn joined(name: Str) -> TestClient {
-  if not anyone_may_join { return invited(name).0 }
-  since = checkpoint()
-  _ = post_join(name, none)
-  as_user(name).with_login(post_join(name, mailed_code(name, since)))
-}
+pub fn joined(name: Str) -> TestClient { invited(name).0 }
 
-fn post_join(name: Str, code: Text?) -> Reply {
-  anonymous().post_call(Server.account.join(name, "{name}@example.com", "a-password", code))
-}
-
-// Returns the code in the newest mail to them, which starts with that or with a link that ends in
-// it.
+// Returns the code in the newest mail to them, which starts with a link that ends in it.
 pub fn mailed_code(name: Str, since: Checkpoint) -> Text {
   to_them: Text = "MAIL {name.lower_ascii()}@example.com"
   expect becomes_true(20s, () => not since.outgoing_calls(to_them).is_empty())
   line = copy last_as_reply(since.outgoing_calls(to_them)).body.lines()[0]
-  Text(line.cut('#').1 else line)
+  Text(line.cut('#').1 else panic("it isn't a link"))
 }
 
 // The settings in `play` add a head cook, who is `signed_in("admin")`.
+//
+// `Server.FILE.NAME(…)` makes the call that the page would. A client's `send` sends it and returns
+// the result, or fails as it would on the page. `post_call` returns the whole reply.
 pub fn signed_in(name: Str) -> TestClient {
   signing_in = Server.account.sign_in("{name}@example.com", "a-password")
   as_user(name).with_login(anonymous().post_call(signing_in))
-}
-
-pub fn join_by_form(tab: BrowserTab, name: Str) {
-  if not anyone_may_join {
-    _ = invited(name)
-    return sign_in_by_form(tab, name, "a-password")
-  }
-
-  tab.click("Create an account")
-  tab.type("Email", "{name}@example.com")
-  tab.type("Name", name)
-  tab.type("Password", "a-password")
-  since = checkpoint()
-  tab.click("Join")
-  tab.type("Code", mailed_code(name, since))
-  tab.click("Join")
 }
 
 pub fn sign_in_by_form(tab: BrowserTab, name: Str, password: Str) {
@@ -70,14 +47,37 @@ test "signing in takes the right password, which its owner can change" with scen
   })
 }
 
-test "nobody joins without the code that was mailed to their address" with scenarios {
+test "a newcomer is told to ask for an invitation, and gets in by its link"
+    with scenarios, test_tabs {
   play(() => {
-    since = checkpoint()
-    _ = post_join("ann", none)
-    code = if anyone_may_join { mailed_code("ann", since) } else { "" }
-    refusal = if anyone_may_join { "That code is wrong" } else { "You need an invitation" }
-    expect post_join("bo", code).contains(refusal)
+    (head, tab, since) = (signed_in("admin"), open_tab("/"), checkpoint())
+    expect tab.texts(css("button, a")) == ["Sign in", "Forgot your password?"]
+    expect tab.is_visible("New here? Ask the head cook for an invitation.")
+
+    head.send(Server.sample.load())
+    head.send(Server.people.invite("Ann", "ann@example.com", :cook))
+    tab.visit("/reset#{mailed_code("ann", since)}")
+    tab.type("Password", "a-password")
+    tab.click("Set password")
+    tab.click("Sign in with it")
+    sign_in_by_form(tab, "ann", "a-password")
+    expect tab.is_visible("Guriltai shöl")
+  })
+}
+
+test "a stranger gets no account and no mail, whatever she sends" with scenarios {
+  play(() => {
+    (head, since) = (signed_in("admin"), checkpoint())
+    head.send(Server.people.invite("Ann", "ann@example.com", :cook))
+    code = each(none, some("k7qm-2x9d-ht4b"), some(mailed_code("ann", since)))
+    joining = Server.account.join("Head cook", "bo@example.com", "a-password", code)
+    expect anonymous().send(joining) fails e and e.message == "You need an invitation to join."
+    anonymous().send(Server.reset.send_link("bo@example.com"))
+
+    wait(1h)
+    expect since.outgoing_calls("MAIL").size == 1  // That's Ann's invitation.
     expect anonymous().send(Server.account.sign_in("bo@example.com", "a-password")) fails _
+    expect head.send(Server.people.list()).map(it => it.name).sorted() == ["Ann", "Head cook"]
   })
 }
 

@@ -10,6 +10,8 @@ import server/compression
 import server/config
 import server/earlier_pages
 import server/http
+import server/members
+import server/password_reset
 import server/private_rows
 import server/saved_state
 import ./access
@@ -19,6 +21,20 @@ import ./state { database }
 
 // Only access.own_trip can look inside a saved trip.
 claim never uses private_rows.read_as except [access.own_trip]
+
+// Nobody gets an account unless a head cook invited them, apart from the head cook in the settings.
+// These are the library's ways to add one.
+claim never uses password_reset.invite except [people.Invitation.save]
+claim never uses members.add_admin_from_env_with except [people.add_first_head_cook]
+claim never uses members.add_account except [people.Invitation.save, people.add_first_head_cook]
+claim never uses members.add_admin_from_env
+claim never uses password_reset.invite_by_hand
+claim never uses backend.sign_up_with_code
+claim never uses members.sign_up
+claim never uses members.sign_up_and_log_in
+claim never uses members.sign_up_as_guest
+claim never uses members.sign_up_by_name
+claim never uses members.sign_up_with_identity
 
 fn main() {
   system.private_file_modes()  // so that this machine's other users can't read what it saves

@@ -1,7 +1,7 @@
 import test_tabs { css, open_tab }
 import server/scenarios { TestClient, anonymous }
 import ../share/vessel { Kind }
-import ./account { join_by_form, joined }
+import ./account { joined, sign_in_by_form }
 import ./comparisons { compare, small_camp }
 import ./main { play }
 import ./shelf
@@ -104,8 +104,8 @@ test "a vessel's page offers just what the server allows, before and after it's 
 
 test "a cook adds vessels, and a sign-out clears every tab" with scenarios, test_tabs {
   play(() => {
-    tab = open_tab("/vessels")
-    join_by_form(tab, "ann")
+    (_, tab) = (joined("ann"), open_tab("/vessels"))
+    sign_in_by_form(tab, "ann", "a-password")
     expect tab.is_visible("The shelf is bare")
     for name in ["Wooden ladle", "blue bowl"] {
       tab.click("Add a vessel")
