@@ -6,8 +6,14 @@ import ./vessel { Vessel }
 // `count` equal batches in this pot, each of which fills it to `fullness`.
 pub data PotUse { pot: Vessel, count: Text, fullness: Text }
 
-// `best` takes the fewest potfuls, and `others` are the other packed pots.
-pub data PotChoice { best: PotUse, others: List<PotUse> }
+// `best` takes the fewest potfuls, and `others` are the other packed pots. `left_out` names the
+// ingredients that are counted, as onions are, since nobody knows how much room they take.
+pub data PotChoice {
+  best: PotUse,
+  left_out: List<Text>,
+  has_little_room: Bool,
+  others: List<PotUse>,
+}
 
 pub type Potfuls =
   | counted(PotChoice)
@@ -39,6 +45,14 @@ pub fn PotUse.text(self) -> Text {
   "{@count} {if @count == "1" { "potful" } else { "potfuls" }} in {@pot.details.name}"
 }
 
+fn PotChoice.detail(self) -> Text {
+  subject = if @best.count == "1" { "It's" } else { "Each is" }
+  left_out = if @left_out.is_empty() { "" } else { ", not counting {@left_out.join(", ")}" }
+  boiling = if @has_little_room { " That leaves little room to boil." } else { "" }
+  others = @others.map(other => " Or {other.text()}.").join("")
+  "{subject} {@best.fullness} full{left_out}.{boiling}{others}"
+}
+
 pub fn Potfuls.headline(self) -> Text {
   match self {
     :counted(choice) => choice.best.text()
@@ -49,10 +63,7 @@ pub fn Potfuls.headline(self) -> Text {
 
 pub fn Potfuls.detail(self) -> Text {
   match self {
-    :counted(choice) => {
-      others = choice.others.map(other => " Or {other.text()}.").join("")
-      "{if choice.best.count == "1" { "It's" } else { "Each is" }} {choice.best.fullness} full.{others}"
-    }
+    :counted(choice) => choice.detail()
     :nothing_in_pot => "Nothing is measured into a pot."
     :no_pot => "No pot is packed."
     :unknown(names) =>

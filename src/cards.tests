@@ -33,7 +33,8 @@ test "ticks and riders rewrite the recipe, and the original stays as it was"
     expect amounts(tab) == ["9 × bowl", "1 × bowl", "2", "to taste"]
     expect remarks(tab) == ["over by ¼ × bowl (3%)", "short by 1/20 × bowl (5%)", "over by ¼ (14%)"]
     expect tab.texts(css(".remark.warning")) == ["over by ¼ (14%)"]
-    expect tab.is_visible("2 potfuls in pot") and tab.is_visible("Each is 61% full.")
+    expect tab.is_visible("2 potfuls in pot")
+      and tab.is_visible("Each is 61% full, not counting onions.")
     expect tab.count(css(".pots svg")) == 2
 
     tab.click("Amounts for each potful")

@@ -124,6 +124,21 @@ test "a card says how far over the brim its rounding goes" with scenarios {
   })
 }
 
+const small_kit: [Str] = ["Horn spoon", "Tin mug", "Blue bowl"]
+
+test "a card says what its potfuls leave out" with scenarios {
+  play(() => {
+    ann = sample_camp()
+    expect card_lines(ann, "Guriltai", 14, small_kit + ["Birch ladle"])[1]
+      == "3 potfuls in Small pot. Each is 99% full, not counting Onions. That leaves little room to boil."
+    expect card_lines(ann, "Guriltai", 14, small_kit + ["Birch ladle", "Iron pot"])[1]
+      == "2 potfuls in Iron pot. Each is 59% full, not counting Onions. Or 3 potfuls in Small pot."
+    expect card_lines(ann, "Tsuivan", 24, [])[1] == "5 potfuls in Small pot. Each is 84% full."
+    expect card_lines(ann, "Bantan", 7, small_kit)[1]
+      == "1 potful in Small pot. It's 91% full. That leaves little room to boil."
+  })
+}
+
 test "each potful gets the measure that fits too, on the screen and copied"
     with scenarios, test_tabs {
   play(() => {

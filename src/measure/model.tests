@@ -214,7 +214,14 @@ fn Batch.potfuls(self) -> Potfuls {
   })
 
   best = uses.first() else return :unknown(@uncompared_with(nearest))
-  :counted(PotChoice { best, others: uses[1..] })
+  pot = @usable_pots()[0]
+  has_little_room = 10 * @food() > 9 * @potfuls_in(pot) * @whole(pot)
+  var left_out = List<Text>()
+  for id, drawn in @ingredients {
+    if drawn.use is :counted { left_out.push("food {id}") }
+  }
+
+  :counted(PotChoice { best, left_out, has_little_room, others: uses[1..] })
 }
 
 fn Batch.card(self, recipe: RecipeDetails) -> Card {

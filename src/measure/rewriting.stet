@@ -5,7 +5,7 @@ import ../../share/card { Amounts, Card, PotChoice, Potfuls, PotUse }
 import ../../share/line { Line }
 import ../../share/recipe { Ingredient, RecipeDetails, Riders }
 import ../../share/vessel { Vessel }
-import ./exact { distance, is_less, is_same, nat }
+import ./exact { distance, is_less, is_same, nat, times }
 import ./kit { Kit }
 import ./lines { Rewritten, cooking }
 import ./promise { Cooking, can_count, count_of, is_card_for, potted_of }
@@ -15,6 +15,9 @@ import ./truth { Truth }
 import ./wording
 
 part proofs/rewriting
+
+// A pot that's fuller than this has little room to boil.
+const roomy_percent = 90
 
 // The meal in one pot. `food` and `room` are the volumes of the meal and of all those potfuls.
 data Fit { pot: Vessel, count: Nat, food: Nat, room: Nat }
@@ -42,7 +45,7 @@ pub fn rewrite(recipe: RecipeDetails, kit: Kit, riders: Riders) -> Card {
     title: recipe.title,
     serves: recipe.serves,
     riders,
-    potfuls: describe(fits, potted, kit),
+    potfuls: describe(fits, potted, recipe.ingredients, kit),
     whole_meal: amounts(recipe, kit, whole, best?.room),
     each_potful,
     method: recipe.method,
@@ -54,6 +57,10 @@ pub fn rewrite(recipe: RecipeDetails, kit: Kit, riders: Riders) -> Card {
 
 fn goes_in_pot(ingredient: Ingredient) -> Bool {
   ingredient.in_pot and ingredient.vessel is not none
+}
+
+fn is_counted(ingredient: Ingredient) -> Bool {
+  ingredient.amount is not none and ingredient.vessel is none
 }
 
 fn amounts(recipe: RecipeDetails, kit: Kit, batch: Scale, room: Nat?) -> Amounts {
@@ -142,7 +149,7 @@ fn best_first(take fits: List<Fit>) -> List<Fit> {
   fits
 }
 
-fn describe(fits: [Fit], potted: [Ingredient], kit: Kit) -> Potfuls {
+fn describe(fits: [Fit], potted: [Ingredient], ingredients: [Ingredient], kit: Kit) -> Potfuls {
   claim describes(result, fits, potted)
 
   if potted.is_empty() { return :nothing_in_pot }
@@ -152,7 +159,14 @@ fn describe(fits: [Fit], potted: [Ingredient], kit: Kit) -> Potfuls {
     fullness: wording.percent(it.food, it.room),
   })
 
-  if uses.first() is some(best) { return :counted(PotChoice { best, others: uses[1..] }) }
+  if fits.first() is some(best) {
+    return :counted(PotChoice {
+      best: uses[0],
+      left_out: ingredients.filter(is_counted).map(it => Text(it.name)),
+      has_little_room: is_less(times(best.room, roomy_percent), times(best.food, 100)),
+      others: uses[1..],
+    })
+  }
 
   // The pot that's nearest to being usable says best what's left to compare.
   missing =

@@ -13,15 +13,48 @@ fn potfuls_for(ingredients: [Str], riders: Int, packed: [Text]) -> Text {
 
 test "a pot that's exactly full is one potful, and a drop more is two" {
   expect potfuls_for(["7 bowl water", "5 ladle milk"], 4, ["pot"])
-    == "1 potful in pot. It's 100% full."
+    == "1 potful in pot. It's 100% full. That leaves little room to boil."
   expect potfuls_for(["8 bowl water", "¼ spoon salt"], 4, ["pot"])
     == "2 potfuls in pot. Each is 50% full."
 }
 
 test "only what's measured into the pot counts" {
   meal: [Str] = ["6 bowl water", "9 bowl dough aside", "1 flask oil aside", "40 onions", "salt"]
-  expect potfuls_for(meal, 4, ["pot", "bowl"]) == "1 potful in pot. It's 75% full."
+  expect potfuls_for(meal, 4, ["pot", "bowl"])
+    == "1 potful in pot. It's 75% full, not counting onions."
   expect potfuls_for(meal[1..], 4, ["pot"]) == "No potfuls. Nothing is measured into a pot."
+}
+
+test "everything that's counted is named, in the recipe's order" {
+  meal: [Str] = ["2 turnips", "4 bowl water", "salt", "1 cup curds aside", "⅛ garlic", "3 eggs"]
+  var recipe = written("Soup", 4, meal)
+
+  // The form keeps this if an ingredient's vessel is taken away, though it no longer shows it.
+  recipe.ingredients[5].in_pot = false
+  expect rewrite(recipe, kit_of(["pot"], usual), 4).potfuls.detail()
+    == "It's 50% full, not counting turnips, garlic, eggs."
+}
+
+// Ten cups fill the pot, and the recipe is for 1.
+fn milk_for(riders: Int) -> Card {
+  kit = kit_of(["cup", "pot"], ["10 cup = 1 pot"])
+  rewrite(written("Milk", 1, ["1 cup milk"]), kit, riders)
+}
+
+test "a pot that's more than 90% full has little room to boil" {
+  expect milk_for(27).text(false).lines()[1] == "3 potfuls in pot. Each is 90% full."
+  expect milk_for(28).text(false).lines()[1]
+    == "3 potfuls in pot. Each is 93% full. That leaves little room to boil."
+}
+
+test "the room to boil goes by the exact amounts, and by the suggested pot" {
+  // 216 spoons are 90% of the pot.
+  expect potfuls_for(["216.1 spoon water"], 4, ["pot"])
+    == "1 potful in pot. It's 90% full. That leaves little room to boil."
+  expect potfuls_for(["19 bowl water"], 4, ["pot", "big-pot"])
+    == "1 potful in big-pot. It's 95% full. That leaves little room to boil. Or 3 potfuls in pot."
+  expect potfuls_for(["16 bowl water"], 4, ["pot", "big-pot"])
+    == "1 potful in big-pot. It's 80% full. Or 2 potfuls in pot."
 }
 
 test "the best pot takes the fewest potfuls, and is the smaller in a tie" {
@@ -59,7 +92,7 @@ test "a card is copied with its differences, for the meal or for each potful" {
   card = card_for(["5 bowl water", "1 cup curds aside", "1 onions", "salt"], 10, ["pot", "bowl"])
   expect card.text(false) == """
     Soup, for 10 riders
-    2 potfuls in pot. Each is 78% full.
+    2 potfuls in pot. Each is 78% full, not counting onions.
 
     For the whole meal:
     - water: 1½ × pot + ½ × bowl
