@@ -95,6 +95,7 @@ pub fn Card.text(self, by_potful: Bool) -> Text {
 
 fn line_text(line: Line) -> Text {
   aside = if line.is_aside { " (not in the pot)" } else { "" }
-  remark = line.quantity.remark().map(it => " — {it}") else ""
+  remarks = [line.quantity.remark(), line.potfuls_remark()].filter_map(it => it)
+  remark = if remarks.is_empty() { "" } else { " — {remarks.join("; ")}" }
   "- {line.name}{aside}: {line.quantity.text()}{remark}"
 }

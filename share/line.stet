@@ -8,6 +8,8 @@ pub fn Count.text(self) -> Text {
   if @vessel is some(vessel) { "{@number} × {vessel.details.name}" } else { @number }
 }
 
+fn sum_text(counts: [Count]) -> Text { counts.map(count => count.text()).join(" + ") }
+
 // How far the rounded measures are from the exact amount. A large one would change the dish.
 pub data Difference { is_short: Bool, by: Count, percent: Text, is_large: Bool }
 
@@ -26,8 +28,21 @@ pub type Quantity =
   // No confirmed comparison leads to a packed vessel, so this is in the recipe's own.
   | unconverted(Count)
 
-// `written` is the original's amount.
-pub data Line { key id: Int, name: Text, is_aside: Bool, written: Count?, quantity: Quantity }
+// `written` is the original's amount. Each potful is rounded by itself, so if together they take
+// more than the whole meal's line gives, that line has their measures in `all_potfuls`.
+pub data Line {
+  key id: Int,
+  name: Text,
+  is_aside: Bool,
+  written: Count?,
+  quantity: Quantity,
+  all_potfuls: List<Count>? = none,
+}
+
+// This follows the quantity's own remark, both on the screen and when it's copied.
+pub fn Line.potfuls_remark(self) -> Text? {
+  "by the potful it takes {sum_text(try @all_potfuls)} in all"
+}
 
 // What's said beside a quantity, both on the screen and when it's copied.
 pub fn Quantity.remark(self) -> Text? {
@@ -45,7 +60,7 @@ pub fn Quantity.remark(self) -> Text? {
 pub fn Quantity.text(self) -> Text {
   match self {
     :to_taste => "to taste"
-    :measured(measured) => measured.counts.map(count => count.text()).join(" + ")
+    :measured(measured) => sum_text(measured.counts)
     :too_little(count) | :unconverted(count) => count.text()
   }
 }

@@ -91,8 +91,8 @@ test "a card finds the measure that fits, however little of the larger vessel it
   play(() => {
     ann = sample_camp()
     expect card_lines(ann, "Guriltai", 8, ["Tin mug", "Blue bowl"])[5..7] == [
-      "- Borts, crumbled: ½ × Blue bowl + 1½ × Tin mug",
-      "- Flour, for the noodles: 2 × Blue bowl + 1½ × Tin mug — short by 1/18 × Tin mug (under 1%)",
+      "- Borts, crumbled: ½ × Blue bowl + 1½ × Tin mug — by the potful it takes 3 × Tin mug in all",
+      "- Flour, for the noodles: 2 × Blue bowl + 1½ × Tin mug — short by 1/18 × Tin mug (under 1%); by the potful it takes 1 × Blue bowl + 4 × Tin mug in all",
     ]
     expect card_lines(ann, "Boortsog", 14, ["Blue bowl", "Copper jug"])[7]
       == "- Tallow, for frying: ½ × Copper jug + 1½ × Blue bowl — short by 1/70 × Blue bowl (under 1%)"
@@ -109,7 +109,7 @@ test "a measure stays if nothing is closer, or if it's just 2% out" with scenari
     expect card_lines(ann, "Tsuivan", 3, ["Birch ladle", "Blue bowl"])[7]
       == "- Water: 2½ × Birch ladle — over by ¼ × Birch ladle (11%)"
     expect card_lines(ann, "Guriltai", 10, ["Birch ladle", "Tin mug"])[5]
-      == "- Borts, crumbled: 7 × Birch ladle — short by 1/7 × Birch ladle (2%)"
+      == "- Borts, crumbled: 7 × Birch ladle — short by 1/7 × Birch ladle (2%); by the potful it takes 7½ × Birch ladle in all"
   })
 }
 
@@ -136,6 +136,58 @@ test "a card says what its potfuls leave out" with scenarios {
     expect card_lines(ann, "Tsuivan", 24, [])[1] == "5 potfuls in Small pot. Each is 84% full."
     expect card_lines(ann, "Bantan", 7, small_kit)[1]
       == "1 potful in Small pot. It's 91% full. That leaves little room to boil."
+  })
+}
+
+test "a card says when its potfuls take more than the whole meal" with scenarios {
+  play(() => {
+    ann = sample_camp()
+    soup = card_lines(ann, "Guriltai", 14, small_kit + ["Birch ladle"])
+    expect not soup.any(line => line.contains("by the potful"))
+
+    tsuivan = card_lines(ann, "Tsuivan", 24, [])
+    more = "by the potful it takes 2½ × Small pot in all"
+    expect tsuivan.filter(line => line.contains("by the potful")) == [
+      "- Mutton, sliced: 1½ × Small pot — over by 3/14 × Small pot (17%); {more}",
+      "- Flour, for the noodles: 1½ × Small pot — over by about 1/33 × Small pot (2%); {more}",
+    ]
+
+    for_15 = card_lines(ann, "Guriltai", 15, small_kit)
+    expect for_15[1].starts_with("4 potfuls")
+      and for_15[8] == "- Onions: 5 — by the potful it takes 6 in all"
+
+    // Each of 2 potfuls has ½ spoon, which is less.
+    expect card_lines(ann, "Süütei", 10, small_kit)[7]
+      == "- Salt: 1½ × Horn spoon — over by ¼ × Horn spoon (20%)"
+  })
+}
+
+test "what the potfuls leave out and use up is on the screen, copied and printed"
+    with scenarios, test_tabs {
+  play(() => {
+    ann = sample_camp()
+    trip = plan(ann, 14, small_kit + ["Birch ladle", "Small pot", "Iron pot"])
+    tab = ann.open_tab("/trips/{trip}")
+    for step in ["Guriltai shöl is on the menu", "Menu (1)", "Copy the menu"] { tab.click(step) }
+    fullness = "Each is 59% full, not counting Onions. Or 3 potfuls in Small pot."
+    short = "short by 1/6 × Horn spoon (4%)"
+    salt = "by the potful it takes 5 × Horn spoon in all"
+    onions = "by the potful it takes 5 in all"
+
+    copied = tab.copied() else ""
+    expect copied.lines()[1] == "2 potfuls in Iron pot. {fullness}"
+    expect copied.lines()[7..9]
+      == ["- Salt: 4½ × Horn spoon — {short}; {salt}", "- Onions: 4½ — short by 1/6 (4%); {onions}"]
+    expect tab.texts(css(".rewritten li:nth-child(4) .remark")) == [short, salt]
+
+    for is_printing in [true, false] {
+      tab.set_printing(is_printing)
+      expect [fullness, salt, onions].all(text => tab.is_visible(text))
+      expect tab.is_visible("Copy the menu") == not is_printing
+    }
+
+    tab.click("Amounts for each potful")
+    expect not tab.screen().contains("by the potful")
   })
 }
 

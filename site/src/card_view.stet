@@ -60,6 +60,7 @@ view LineRow(line: Line) {
       if line.quantity.remark() is some(remark) {
         <small class="remark {tone_of(line.quantity)}">{remark}</small>
       }
+      if line.potfuls_remark() is some(remark) { <small class="remark warning">{remark}</small> }
     </div>
   </li>
 }

@@ -17,8 +17,15 @@ part proofs/lines
 // Things that are counted are rounded as if they were a vessel with this id.
 const pieces = ""
 
-// `volume` is what will really be measured out, which is 0 unless it's in a packed vessel's unit.
-pub data Rewritten { line: Line, volume: Nat }
+// The potfuls may take this much more than the whole meal's measure, in percent, with no remark.
+const unremarked_percent = 2
+
+// `volume` is what will really be measured out, which is 0 if it's to taste or isn't converted.
+// `portions` are the quantity's whole and half measures as numbers, if it has any.
+data Worked { quantity: Quantity, volume: Nat = nat(0), portions: List<Portion> = [] }
+
+// The same, with the quantity on its line.
+pub data Rewritten { line: Line, volume: Nat, portions: List<Portion> }
 
 pub fn rewrite(ingredient: Ingredient, kit: Kit, scale: Scale) -> Rewritten {
   // The line is the recipe's exact amount, scaled, converted by the comparisons, and rounded once.
@@ -30,7 +37,7 @@ pub fn rewrite(ingredient: Ingredient, kit: Kit, scale: Scale) -> Rewritten {
 
   claim is_volume_of(result.volume, ingredient, result.line.quantity, kit, scale)
 
-  (quantity, volume) = quantity_of(ingredient, kit, scale)
+  Worked { quantity, volume, portions } = quantity_of(ingredient, kit, scale)
   line = Line {
     id: ingredient.id,
     name: ingredient.name,
@@ -41,35 +48,47 @@ pub fn rewrite(ingredient: Ingredient, kit: Kit, scale: Scale) -> Rewritten {
     quantity,
   }
 
-  Rewritten { line, volume }
+  Rewritten { line, volume, portions }
 }
 
-fn quantity_of(ingredient: Ingredient, kit: Kit, scale: Scale) -> (Quantity, Nat) {
+// What so many potfuls take of one ingredient, if that's enough more than the whole meal's measure
+// to remark on. `each` is at the meal's scale split by `potfuls`. Its unit is smaller by that much,
+// so its volume is the same number as that of all the potfuls in the meal's unit.
+pub fn all_potfuls(meal: Rewritten, each: Rewritten, potfuls: Nat, kit: Kit) -> List<Count>? {
+  if meal.portions.is_empty() or each.portions.is_empty() { return none }
+  allowed = times(meal.volume, 100 + unremarked_percent)
+  if not is_less(allowed, times(each.volume, 100)) { return none }
+  each.portions.map(it => count_in(kit, it.measure.vessel, wording.halves(it.halves.mul(potfuls))))
+}
+
+fn quantity_of(ingredient: Ingredient, kit: Kit, scale: Scale) -> Worked {
   claim every truth: Truth {
-    if truth.bears_out_all(kit.links) { cooking(kit, scale, truth).is_right(ingredient, result.0) }
+    if truth.bears_out_all(kit.links) {
+      cooking(kit, scale, truth).is_right(ingredient, result.quantity)
+    }
   }
 
-  claim is_volume_of(result.1, ingredient, result.0, kit, scale)
+  claim is_volume_of(result.volume, ingredient, result.quantity, kit, scale)
 
-  amount = ingredient.amount else return (:to_taste, nat(0))
-  vessel = ingredient.vessel else return (counted(amount, kit, scale), nat(0))
+  amount = ingredient.amount else return Worked { quantity: :to_taste }
+  vessel = ingredient.vessel else return counted(amount, kit, scale)
   (measures, size) = kit.measures_for(vessel, scale)
-    else return (:unconverted(unconverted(amount, vessel, kit, scale)), nat(0))
+    else return Worked { quantity: :unconverted(unconverted(amount, vessel, kit, scale)) }
 
   wanted = scale.wanted(amount, size)
   proof conversion_is_given(kit, scale, amount, vessel, size, wanted, measures)
   measure_out(wanted, measures, vessel, kit)
 }
 
-fn counted(amount: Amount, kit: Kit, scale: Scale) -> Quantity {
+fn counted(amount: Amount, kit: Kit, scale: Scale) -> Worked {
   claim every truth: Truth {
-    cooking(kit, scale, truth).need(amount, none).is_met_by(result)
+    cooking(kit, scale, truth).need(amount, none).is_met_by(result.quantity)
   }
 
   piece = Measure { vessel: pieces, half: scale.half(nat(1)) }
   wanted = scale.wanted(amount, nat(1))
   proof piece_is_given(kit, scale, amount, wanted, piece)
-  measure_out(wanted, [piece], pieces, kit).0
+  measure_out(wanted, [piece], pieces, kit)
 }
 
 fn unconverted(amount: Amount, vessel: Str, kit: Kit, scale: Scale) -> Count {
@@ -85,23 +104,25 @@ fn unconverted(amount: Amount, vessel: Str, kit: Kit, scale: Scale) -> Count {
   count
 }
 
-fn measure_out(wanted: Nat, measures: [Measure], written_in: Str, kit: Kit) -> (Quantity, Nat) {
+fn measure_out(wanted: Nat, measures: [Measure], written_in: Str, kit: Kit) -> Worked {
   claim every need: Need {
-    if is_given(need, wanted, measures) { meets(need, wanted, result.0, result.1.value()) }
+    if is_given(need, wanted, measures) {
+      meets(need, wanted, result.quantity, result.volume.value())
+    }
   }
 
   way = rounding.round(wanted, measures, written_in) else {
     least = smallest(measures)
     pinch = by_eye(wanted, least, kit)
     proof pinch_meets_need(wanted, measures, least, pinch)
-    return (:too_little(pinch), wanted)
+    return Worked { quantity: :too_little(pinch), volume: wanted }
   }
 
   portions: List<Portion> = if way.rest is some(rest) { [way.main, rest] } else { [way.main] }
   counts = portions.map(it => count_in(kit, it.measure.vessel, wording.halves(it.halves)))
   measured = Measured { counts, difference: difference(way, wanted, kit) }
   proof way_meets_need(wanted, measures, way, measured)
-  (:measured(measured), way.volume())
+  Worked { quantity: :measured(measured), volume: way.volume(), portions }
 }
 
 // It's given in the smaller vessel, which is the one that the cook is holding at the end.

@@ -78,7 +78,7 @@ test "things that are counted are scaled and rounded to halves" {
 }
 
 // Panics unless it's a whole number or a half, such as "3" or "1½".
-fn halves_in(number: Str) -> Int {
+pub fn halves_in(number: Str) -> Int {
   whole =
     "0{number.strip_suffix("½") else number}".to_int() else panic("that isn't a whole or a half")
   2 * whole + if number.ends_with("½") { 1 } else { 0 }

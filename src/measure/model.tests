@@ -9,6 +9,7 @@ import ../../share/recipe { Ingredient, RecipeDetails }
 import ../../share/vessel { Kind, Vessel, VesselDetails }
 import ./exact { nat }
 import ./kit { Kit }
+import ./lines { halves_in }
 import ./rewriting
 import ./rounding { Measure, Portion }
 import ./sizes { Link }
@@ -150,6 +151,25 @@ fn Batch.quantity(self, drawn: DrawnIngredient) -> (Quantity, Int) {
   )
 }
 
+// Goes through the potfuls one at a time, as the cook does, and adds up what she takes.
+fn Batch.all_potfuls(self, drawn: DrawnIngredient, potfuls: Int) -> List<Count>? {
+  if potfuls == 1 { return none }
+  (:measured(meal), :measured(each)) =
+    (@quantity(drawn).0, Batch { ..self, batches: potfuls }.quantity(drawn).0) else return none
+
+  var taken = 0
+  for _ in 0..potfuls { taken += @volume_of(each.counts) }
+  if 100 * taken <= 102 * @volume_of(meal.counts) { return none }
+  each.counts.map(count => Count {
+    number: wording.fraction(nat(potfuls * halves_in(count.number)), nat(2)),
+    vessel: count.vessel,
+  })
+}
+
+fn Batch.volume_of(self, counts: [Count]) -> Int {
+  counts.sum(count => halves_in(count.number) * @whole(count.vessel?.id.to_int()) / 2)
+}
+
 fn Batch.potted(self) -> List<DrawnIngredient> { @ingredients.filter(it => it.use is :in_pot) }
 
 fn Batch.food(self) -> Int { @potted().sum(it => @exact(it)) }
@@ -179,6 +199,7 @@ fn Batch.amounts(self, pot: Int?) -> Amounts {
       is_aside: drawn.use is :aside,
       written: if drawn.use is :to_taste { none } else { some(written) },
       quantity: @quantity(drawn).0,
+      all_potfuls: @all_potfuls(drawn, pot.map(it => @potfuls_in(it)) else 1),
     }
   })
 
@@ -270,7 +291,13 @@ fn is_copied(text: Str, amounts: Amounts) -> Bool {
   text.contains("over the brim") == (amounts.overflow is not none)
     and (amounts.overflow.map(percent => text.contains("the brim by {percent},")) else true)
     and rows.size == amounts.lines.size
+    and amounts.lines.all(line => ends_with_potfuls(rows[line.id], line))
     and amounts.lines.all(line => parts_of(line).all(part => rows[line.id].contains(part)))
+}
+
+fn ends_with_potfuls(row: Str, line: Line) -> Bool {
+  counts = line.all_potfuls else return not row.contains("by the potful")
+  row.ends_with(" by the potful it takes {counts.map(it => it.text()).join(" + ")} in all")
 }
 
 fn parts_of(line: Line) -> List<Text> {

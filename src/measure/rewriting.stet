@@ -35,10 +35,11 @@ pub fn rewrite(recipe: RecipeDetails, kit: Kit, riders: Riders) -> Card {
 
   // Each potful is rounded from the exact amounts too, and not from the whole meal's. Its unit is
   // smaller by the number of potfuls, which makes one pot's volume the same number as `room`.
-  each_potful = if best is some(it) and not is_same(it.count, nat(1)) {
-    some(amounts(recipe, kit, whole.split(it.count), it.room))
-  } else {
-    none
+  var meal = rewrite_lines(recipe, kit, whole), each_potful: Amounts? = none
+  if best is some(it) and not is_same(it.count, nat(1)) {
+    share = rewrite_lines(recipe, kit, whole.split(it.count))
+    each_potful = amounts(recipe.ingredients, share, it.room)
+    meal = with_all_potfuls(meal, share, it.count, kit)
   }
 
   card = Card {
@@ -46,7 +47,7 @@ pub fn rewrite(recipe: RecipeDetails, kit: Kit, riders: Riders) -> Card {
     serves: recipe.serves,
     riders,
     potfuls: describe(fits, potted, recipe.ingredients, kit),
-    whole_meal: amounts(recipe, kit, whole, best?.room),
+    whole_meal: amounts(recipe.ingredients, meal, best?.room),
     each_potful,
     method: recipe.method,
   }
@@ -63,30 +64,31 @@ fn is_counted(ingredient: Ingredient) -> Bool {
   ingredient.amount is not none and ingredient.vessel is none
 }
 
-fn amounts(recipe: RecipeDetails, kit: Kit, batch: Scale, room: Nat?) -> Amounts {
-  claim lists(result, recipe.ingredients, kit, batch, room)
+fn rewrite_lines(recipe: RecipeDetails, kit: Kit, batch: Scale) -> List<Rewritten> {
+  recipe.ingredients.map(ingredient => lines.rewrite(ingredient, kit, batch))
+}
 
-  var listed = List<Line>(), poured = nat(0)
-  for at, ingredient in recipe.ingredients {
-    invariant add_up(listed, poured, recipe.ingredients[..at], kit, batch)
-
-    Rewritten { line, volume } = lines.rewrite(ingredient, kit, batch)
-    spec (earlier, before) = (listed, poured)
-    listed.push(line)
-    if goes_in_pot(ingredient) { poured = poured.add(volume) }
-    proof line_adds_up(
-      earlier,
-      before,
-      listed,
-      poured,
-      recipe.ingredients[..at + 1],
-      volume,
-      kit,
-      batch,
-    )
+// A cook packs by the whole meal and cooks by the potful, so she's told if that takes more.
+fn with_all_potfuls(
+  take meal: List<Rewritten>,
+  share: [Rewritten],
+  potfuls: Nat,
+  kit: Kit,
+) -> List<Rewritten> {
+  for at, each in share {
+    meal[at].line.all_potfuls = lines.all_potfuls(meal[at], each, potfuls, kit)
   }
 
-  Amounts { lines: listed, overflow: overflow(poured, room) }
+  meal
+}
+
+fn amounts(ingredients: [Ingredient], rewritten: [Rewritten], room: Nat?) -> Amounts {
+  var poured = nat(0)
+  for at, ingredient in ingredients {
+    if goes_in_pot(ingredient) { poured = poured.add(rewritten[at].volume) }
+  }
+
+  Amounts { lines: rewritten.map(it => it.line), overflow: overflow(poured, room) }
 }
 
 fn overflow(poured: Nat, room: Nat?) -> Text? {

@@ -57,6 +57,30 @@ test "the room to boil goes by the exact amounts, and by the suggested pot" {
     == "1 potful in big-pot. It's 80% full. Or 2 potfuls in pot."
 }
 
+test "the whole meal's line says so if the potfuls take over 2% more" {
+  // Three times 8½ cups is exactly 2% over the 25 that fill 2½ pots.
+  expect milk_for(25).text(true).lines()[4].starts_with("- milk: 8½ × cup — over")
+  expect milk_for(25).text(false).lines()[4] == "- milk: 2½ × pot"
+  expect milk_for(22).text(true).lines()[4] == "- milk: 7½ × cup — over by 1/6 × cup (2%)"
+  expect milk_for(22).text(false).lines()[4]
+    == "- milk: 2 × pot + 2 × cup — by the potful it takes 22½ × cup in all"
+}
+
+test "each number of a potful's measure is multiplied, and it isn't converted again" {
+  // Each of 3 potfuls has 8 spoons for 7⅔. Those 24 spoons would be handier as 4 ladles.
+  card = card_for(["20 bowl water", "23 spoon curds aside"], 4, ["pot", "cup", "ladle"])
+  expect card.amounts(true).lines[1].quantity.text() == "½ × cup + ½ × ladle"
+  expect card.text(false).lines()[5]
+    == "- curds (not in the pot): 2 × cup + ½ × ladle — by the potful it takes 1½ × cup + 1½ × ladle in all"
+}
+
+test "what isn't in whole and half measures has no remark about the potfuls" {
+  meal: [Str] = ["20 bowl water", "10 spoon oil", "1 flask milk aside", "½ onions", "salt"]
+  card = card_for(meal, 4, ["pot", "bowl"])
+  expect card.potfuls.headline() == "3 potfuls in pot"
+  expect card.whole_meal.lines[1..].all(line => line.all_potfuls is none)
+}
+
 test "the best pot takes the fewest potfuls, and is the smaller in a tie" {
   packed: List<Text> = each(["pot", "big-pot"], ["big-pot", "pot"])
   expect potfuls_for(["4 bowl water"], 4, packed)
@@ -95,9 +119,9 @@ test "a card is copied with its differences, for the meal or for each potful" {
     2 potfuls in pot. Each is 78% full, not counting onions.
 
     For the whole meal:
-    - water: 1½ × pot + ½ × bowl
+    - water: 1½ × pot + ½ × bowl — by the potful it takes 13 × bowl in all
     - curds (not in the pot): 1 × bowl — over by 1/6 × bowl (20%)
-    - onions: 2½
+    - onions: 2½ — by the potful it takes 3 in all
     - salt: to taste
 
     1. Boil.
