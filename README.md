@@ -14,6 +14,8 @@ A new cook gets in only by invitation. A head cook opens Cooks, and enters her n
 
 `stet test` runs the tests, and `stet prove` the proofs. The tests and `--watch` need Node 22.15 or later. After `stet build`, slow/largest.py fills a server to its limits and times it.
 
+The book holds up to 300 vessels. One chain of confirmed comparisons through hundreds of them makes some screens heavy for a phone: a vessel's own screen, or the list of comparisons, can then be 14 MB or more.
+
 ## What's proved
 The proofs take Stet's store and sign-in on trust. They cover the calls that return, so that none panics or runs too long is only tested.
 
@@ -35,9 +37,12 @@ Of every card that the server sends, for the saved recipe and the cook's own tri
 - Each ingredient has its line. It's converted just when a chain of confirmed comparisons leads to a packed vessel. Otherwise it's scaled, and marked as not converted.
 - It's given in whole and half measures of one or two such vessels, and never as nothing. If it's under a quarter of every one, it's marked as too little, and given as a share of the smallest. Things that are counted are rounded the same way.
 - It's rounded once. The measures, read from their words, are within 2% of the recipe's exact amount for these riders. Or else they're within a quarter of the smallest such vessel, and no halves of one or two of them are closer.
-- A line has a shortfall or an excess just when it isn't exact, on the right side and worked out from the exact amount. It's marked as large just when it's over 10%.
+- A line in whole and half measures has a shortfall or an excess just when it isn't exact, on the right side and worked out from the exact amount. It's marked as large just when it's over 10%.
 - Potfuls are counted just when something goes in the pot, and a packed pot can be compared with all of it. They hold the exact amounts, and one fewer wouldn't. No such pot takes fewer than the one that's suggested, and no smaller one takes as few.
-- If there are several potfuls, all that's said of a line holds for each potful's exact share too.
+- Where potfuls are counted, the card lists just the ingredients that are counted, in the recipe's order. It's marked as having little room to boil just when the exact amounts fill the suggested pot to more than 90%.
+- If there are several potfuls, all that's said above of a line holds for each potful's exact share too.
+- The whole meal's line gives what the potfuls take just when their whole and half measures come to more than 2% above its own. That's the potful's vessels, with each number multiplied by the number of potfuls. No other line gives it.
+- So where a potful has whole and half measures, a cook who packs what the whole meal's line tells her needs at most 2% more. If it gives what the potfuls take, that's exactly what she needs.
 - There's a warning about the brim just when the rounded amounts wouldn't fit, and it says how far over they go.
 
 A cook who asks for one card is refused only if the recipe doesn't exist or she has no such trip.
@@ -47,7 +52,7 @@ The proof of a card stops at the server's reply. It covers the words for whole a
 ## What's only tested
 - Which close-enough measure is chosen. A test compares it with a model that tries every way.
 - How fractions and percentages are worded, and how a typed amount is read. Tests read drawn numbers back.
-- The rest of a card, such as its title, the number of riders that it states, the vessels' names, how full a pot is, which other pots are listed and which ingredients are named as uncompared, and the text that's copied. A test draws camps and recipes, and compares whole cards with a model.
+- The rest of a card, such as its title, the sentences around its figures, the number of riders that it states, the vessels' names, how full a pot is, which other pots are listed and which ingredients are named as uncompared, and the text that's copied. A test draws camps and recipes, and compares whole cards with a model.
 - Which recipes are on a menu or a page of the book, and what the shelf and the list of comparisons show.
 - That people can do what they're allowed to. A test draws what three cooks do with comparisons, and compares the server with a plain list.
 - That a late decision on a comparison doesn't undo a newer one, and that a comparison is replaced only by one that disagrees with it.

@@ -29,13 +29,7 @@ pub data Rewritten { line: Line, volume: Nat, portions: List<Portion> }
 
 pub fn rewrite(ingredient: Ingredient, kit: Kit, scale: Scale) -> Rewritten {
   // The line is the recipe's exact amount, scaled, converted by the comparisons, and rounded once.
-  claim every truth: Truth {
-    if truth.bears_out_all(kit.links) {
-      cooking(kit, scale, truth).is_line_for(ingredient, result.line)
-    }
-  }
-
-  claim is_volume_of(result.volume, ingredient, result.line.quantity, kit, scale)
+  claim is_rewritten(result, ingredient, kit, scale) and result.line.all_potfuls is none
 
   Worked { quantity, volume, portions } = quantity_of(ingredient, kit, scale)
   line = Line {
@@ -55,6 +49,8 @@ pub fn rewrite(ingredient: Ingredient, kit: Kit, scale: Scale) -> Rewritten {
 // to remark on. `each` is at the meal's scale split by `potfuls`. Its unit is smaller by that much,
 // so its volume is the same number as that of all the potfuls in the meal's unit.
 pub fn all_potfuls(meal: Rewritten, each: Rewritten, potfuls: Nat, kit: Kit) -> List<Count>? {
+  claim is_all_potfuls(result, meal, each, potfuls.value())
+
   if meal.portions.is_empty() or each.portions.is_empty() { return none }
   allowed = times(meal.volume, 100 + unremarked_percent)
   if not is_less(allowed, times(each.volume, 100)) { return none }
@@ -69,6 +65,7 @@ fn quantity_of(ingredient: Ingredient, kit: Kit, scale: Scale) -> Worked {
   }
 
   claim is_volume_of(result.volume, ingredient, result.quantity, kit, scale)
+  claim spells_all(result.quantity, result.portions)
 
   amount = ingredient.amount else return Worked { quantity: :to_taste }
   vessel = ingredient.vessel else return counted(amount, kit, scale)
@@ -82,8 +79,13 @@ fn quantity_of(ingredient: Ingredient, kit: Kit, scale: Scale) -> Worked {
 
 fn counted(amount: Amount, kit: Kit, scale: Scale) -> Worked {
   claim every truth: Truth {
-    cooking(kit, scale, truth).need(amount, none).is_met_by(result.quantity)
+    need = cooking(kit, scale, truth).need(amount, none)
+    wanted = wanted_of(amount, none, kit, scale)
+    need.is_met_by(result.quantity)
+      and in_ratio(result.volume.value(), need.taken_by(result.quantity), wanted, need.exact)
   }
+
+  claim spells_all(result.quantity, result.portions)
 
   piece = Measure { vessel: pieces, half: scale.half(nat(1)) }
   wanted = scale.wanted(amount, nat(1))
@@ -110,6 +112,8 @@ fn measure_out(wanted: Nat, measures: [Measure], written_in: Str, kit: Kit) -> W
       meets(need, wanted, result.quantity, result.volume.value())
     }
   }
+
+  claim spells_all(result.quantity, result.portions)
 
   way = rounding.round(wanted, measures, written_in) else {
     least = smallest(measures)
@@ -190,7 +194,18 @@ pub spec fn cooking(kit: Kit, scale: Scale, truth: Truth) -> Cooking {
   Cooking { kit, riders: scale.riders, serves: scale.serves.value(), truth }
 }
 
-// If the ingredient can be converted, `volume` is to its exact amount as what's poured really is.
+pub spec fn is_rewritten(it: Rewritten, ingredient: Ingredient, kit: Kit, scale: Scale) -> Bool {
+  is_volume_of(it.volume, ingredient, it.line.quantity, kit, scale)
+    and spells_all(it.line.quantity, it.portions)
+    and every truth: Truth {
+      if truth.bears_out_all(kit.links) {
+        cooking(kit, scale, truth).is_line_for(ingredient, it.line)
+      }
+    }
+}
+
+// If the ingredient is counted or can be converted, `volume` is to its exact amount as what's
+// poured really is.
 pub spec fn is_volume_of(
   volume: Nat,
   ingredient: Ingredient,
@@ -198,12 +213,16 @@ pub spec fn is_volume_of(
   kit: Kit,
   scale: Scale,
 ) -> Bool {
-  (some(amount), some(vessel)) = (ingredient.amount, ingredient.vessel) else return true
-  wanted = 2 * amount.parts * scale.riders * kit.size_of(vessel)
+  amount = ingredient.amount else return true
+  wanted = wanted_of(amount, ingredient.vessel, kit, scale)
   every truth: Truth {
-    need = cooking(kit, scale, truth).need(amount, vessel)
-    if truth.bears_out_all(kit.links) and any id: Text { kit.can_measure(id, vessel) } {
+    need = cooking(kit, scale, truth).need(amount, ingredient.vessel)
+    if truth.bears_out_all(kit.links) and not need.usable.is_empty() {
       in_ratio(volume.value(), need.taken_by(quantity), wanted, need.exact)
     }
   }
+}
+
+pub spec fn wanted_of(amount: Amount, vessel: Text?, kit: Kit, scale: Scale) -> Int {
+  2 * amount.parts * scale.riders * if vessel is some(id) { kit.size_of(id) } else { 1 }
 }

@@ -2,13 +2,15 @@
 // run. It reads the card's own words, and shares no arithmetic with the code that it judges.
 import big { Nat }
 import ../../share/amount { Amount }
-import ../../share/card { Amounts, Card, Potfuls, PotUse }
+import ../../share/card { Amounts, Card, PotChoice, Potfuls, PotUse }
 import ../../share/line { Count, Difference, Line, Measured, Quantity }
 import ../../share/recipe { Ingredient, RecipeDetails }
 import ./kit { Kit }
 import ./ratios { in_ratio }
 import ./truth { Truth }
 import ./wording { halves_in, spelled }
+
+part proofs/promise
 
 // A recipe for `serves` is cooked for `riders`, in vessels that hold what `truth` says.
 pub spec data Cooking { kit: Kit, riders: Int, serves: Int, truth: Truth }
@@ -26,8 +28,15 @@ pub spec fn is_card_for(
   (meal, ingredients) = (Cooking { kit, riders, serves: recipe.serves, truth }, recipe.ingredients)
   meal.are_potfuls_for(potted_of(ingredients), card.potfuls)
     and meal.are_lines_for(ingredients, card.whole_meal.lines)
+    and meal.warns_of_running_out(ingredients, card)
     and if card.potfuls is :counted(choice) {
-      meal.warns_of_brim(ingredients, card.whole_meal, choice.best.pot.id, count_of(choice.best))
+      meal.says_what_is_left_out(ingredients, choice)
+        and meal.warns_of_brim(
+          ingredients,
+          card.whole_meal,
+          choice.best.pot.id,
+          count_of(choice.best),
+        )
         and meal.is_each_potful(ingredients, card.each_potful, choice.best)
     } else {
       card.whole_meal.overflow is none and card.each_potful is none
@@ -47,7 +56,7 @@ pub spec fn Cooking.is_each_potful(
 ) -> Bool {
   amounts = each_potful else return count_of(best) == 1
   share = Cooking { ..self, serves: @serves * count_of(best) }
-  count_of(best) != 1
+  count_of(best) > 1
     and share.are_lines_for(ingredients, amounts.lines)
     and share.warns_of_brim(ingredients, amounts, best.pot.id, 1)
 }
@@ -77,7 +86,112 @@ pub spec fn Cooking.poured_into_pot(self, ingredients: [Ingredient], lines: [Lin
   }
 }
 
+// ## What the potfuls use up
+
+// Only the whole meal's lines have the remark, and only if there are several potfuls.
+pub spec fn Cooking.warns_of_running_out(self, ingredients: [Ingredient], card: Card) -> Bool {
+  opaque
+  lines = card.whole_meal.lines
+  (:counted(choice), some(each)) = (card.potfuls, card.each_potful)
+    else return every line in lines { line.all_potfuls is none }
+
+  lines.size == ingredients.size
+    and each.lines.size == ingredients.size
+    and every at, line in lines {
+      each.lines[at].all_potfuls is none
+        and @tells_all_potfuls(
+          ingredients[at],
+          line,
+          each.lines[at].quantity,
+          count_of(choice.best),
+        )
+    }
+}
+
+// It's there just when the potfuls' measures come to more than 2% above the whole meal's.
+pub spec fn Cooking.tells_all_potfuls(
+  self,
+  ingredient: Ingredient,
+  line: Line,
+  potful: Quantity,
+  potfuls: Int,
+) -> Bool {
+  opaque
+  (some(amount), :measured(meal), :measured(each)) =
+    (ingredient.amount, line.quantity, potful) else return line.all_potfuls is none
+
+  need = @need(amount, ingredient.vessel)
+  is_more = 50 * potfuls * need.poured(each.counts) > 51 * need.poured(meal.counts)
+  told = line.all_potfuls else return not is_more
+  is_more and is_multiplied(told, each.counts, potfuls)
+}
+
+// It's the same vessels, with each number multiplied.
+pub spec fn is_multiplied(told: [Count], counts: [Count], factor: Int) -> Bool {
+  told.size == counts.size and every at, count in told {
+    halves = factor * halves_in(counts[at].number)
+    id_of(count) == id_of(counts[at])
+      and halves_in(count.number) == halves
+      and count.number == spelled(halves)
+  }
+}
+
+// The harm that this prevents. A cook who packs what a card's line for the whole meal tells her,
+// and cooks by its potfuls, is at most 2% short. If the line has the remark, she has just enough.
+pub proof fn packs_enough(card: Card, recipe: RecipeDetails, meal: Cooking, at: Int) {
+  require is_card_for(card, recipe, meal.kit, meal.riders, meal.truth)
+  require meal.serves == recipe.serves and 0 <= at < recipe.ingredients.size
+
+  spec ingredient = recipe.ingredients[at]
+  claim if card.potfuls is :counted(choice)
+      and card.each_potful?.lines[at].quantity is :measured(each)
+      and ingredient.amount is some(amount) {
+    (need, line) = (meal.need(amount, ingredient.vessel), card.whole_meal.lines[at])
+    cooked = count_of(choice.best) * need.poured(each.counts)
+    if line.all_potfuls is some(told) {
+      need.poured(told) == cooked
+    } else {
+      line.quantity is :measured(packed) and 100 * cooked <= 102 * need.poured(packed.counts)
+    }
+  }
+
+  unfold is_card_for(card, recipe, meal.kit, meal.riders, meal.truth)
+  unfold meal.warns_of_running_out(recipe.ingredients, card)
+  if card.potfuls is :counted(choice)
+      and card.each_potful?.lines[at].quantity is :measured(each)
+      and ingredient.amount is some(amount) {
+    (line, potfuls) = (card.whole_meal.lines[at], count_of(choice.best))
+    share = Cooking { ..meal, serves: meal.serves * potfuls }
+    (need, part) = (meal.need(amount, ingredient.vessel), share.need(amount, ingredient.vessel))
+    unfold meal.is_right(ingredient, line.quantity)
+    unfold share.is_right(ingredient, :measured(each))
+    unfold meal.tells_all_potfuls(ingredient, line, :measured(each), potfuls)
+    prove part.is_met_by(:measured(each)) and need.is_met_by(line.quantity)
+    if line.all_potfuls is some(told) { multiplies(need, told, each.counts, potfuls) }
+    if line.quantity is :too_little(pinch) {
+      pinch_stays_one(need, part, pinch, each.counts, potfuls)
+    }
+  }
+}
+
 // ## The potfuls
+
+// It names all that's counted, and there's little room just when the exact amounts are over 90%.
+pub spec fn Cooking.says_what_is_left_out(
+  self,
+  ingredients: [Ingredient],
+  choice: PotChoice,
+) -> Bool {
+  opaque
+  room = @room(choice.best.pot.id, count_of(choice.best))
+  names_counted(choice.left_out, ingredients)
+    and choice.has_little_room == (10 * @food(potted_of(ingredients)) > 9 * room)
+}
+
+pub spec fn names_counted(names: [Text], ingredients: [Ingredient]) -> Bool {
+  counted = ingredients.filter(it => it.amount is not none and it.vessel is none)
+  names.size == counted.size and every at, name in names { name == counted[at].name }
+}
 
 pub spec fn potted_of(ingredients: [Ingredient]) -> [Ingredient] {
   ingredients.filter(it => it.in_pot and it.vessel is not none)

@@ -39,7 +39,18 @@ pub fn rewrite(recipe: RecipeDetails, kit: Kit, riders: Riders) -> Card {
   if best is some(it) and not is_same(it.count, nat(1)) {
     share = rewrite_lines(recipe, kit, whole.split(it.count))
     each_potful = amounts(recipe.ingredients, share, it.room)
+    spec plain = meal
     meal = with_all_potfuls(meal, share, it.count, kit)
+    proof potfuls_are_told(
+      meal,
+      plain,
+      share,
+      it.count.value(),
+      recipe.ingredients,
+      kit,
+      whole,
+      whole.split(it.count),
+    )
   }
 
   card = Card {
@@ -65,6 +76,9 @@ fn is_counted(ingredient: Ingredient) -> Bool {
 }
 
 fn rewrite_lines(recipe: RecipeDetails, kit: Kit, batch: Scale) -> List<Rewritten> {
+  claim are_rewritten(result, recipe.ingredients, kit, batch)
+  claim every it in result { it.line.all_potfuls is none }
+
   recipe.ingredients.map(ingredient => lines.rewrite(ingredient, kit, batch))
 }
 
@@ -75,7 +89,20 @@ fn with_all_potfuls(
   potfuls: Nat,
   kit: Kit,
 ) -> List<Rewritten> {
+  proved require meal.size == share.size
+  claim result.size == share.size
+  claim every at, it in result {
+    gains_all_potfuls(it, (old meal)[at], share[at], potfuls.value())
+  }
+
   for at, each in share {
+    invariant meal.size == share.size
+    invariant every i in 0..at {
+      gains_all_potfuls(meal[i], (old meal)[i], share[i], potfuls.value())
+    }
+
+    invariant every i in at..meal.size { identical(meal[i], (old meal)[i]) }
+
     meal[at].line.all_potfuls = lines.all_potfuls(meal[at], each, potfuls, kit)
   }
 
@@ -83,12 +110,39 @@ fn with_all_potfuls(
 }
 
 fn amounts(ingredients: [Ingredient], rewritten: [Rewritten], room: Nat?) -> Amounts {
-  var poured = nat(0)
-  for at, ingredient in ingredients {
-    if goes_in_pot(ingredient) { poured = poured.add(rewritten[at].volume) }
+  proved require rewritten.size == ingredients.size
+  claim result.lines.size == rewritten.size
+  claim every at, line in result.lines { identical(line, rewritten[at].line) }
+  claim every kit: Kit, batch: Scale {
+    if are_rewritten(rewritten, ingredients, kit, batch) {
+      lists(result, ingredients, kit, batch, room)
+    }
   }
 
-  Amounts { lines: rewritten.map(it => it.line), overflow: overflow(poured, room) }
+  var listed = List<Line>(), poured = nat(0)
+  for at, it in rewritten {
+    invariant listed.size == at and every i, line in listed { identical(line, rewritten[i].line) }
+    invariant every kit: Kit, batch: Scale {
+      if are_rewritten(rewritten, ingredients, kit, batch) {
+        add_up(listed, poured, ingredients[..at], kit, batch)
+      }
+    }
+
+    spec (earlier, before) = (listed, poured)
+    listed.push(it.line)
+    if goes_in_pot(ingredients[at]) { poured = poured.add(it.volume) }
+    prove every kit: Kit, batch: Scale {
+      if are_rewritten(rewritten, ingredients, kit, batch) {
+        add_up(listed, poured, ingredients[..at + 1], kit, batch)
+      }
+    } by {
+      if are_rewritten(rewritten, ingredients, kit, batch) {
+        line_adds_up(earlier, before, listed, poured, ingredients[..at + 1], it.volume, kit, batch)
+      }
+    }
+  }
+
+  Amounts { lines: listed, overflow: overflow(poured, room) }
 }
 
 fn overflow(poured: Nat, room: Nat?) -> Text? {
@@ -153,6 +207,7 @@ fn best_first(take fits: List<Fit>) -> List<Fit> {
 
 fn describe(fits: [Fit], potted: [Ingredient], ingredients: [Ingredient], kit: Kit) -> Potfuls {
   claim describes(result, fits, potted)
+  claim if result is :counted(choice) { notes_room(choice, fits[0], ingredients) }
 
   if potted.is_empty() { return :nothing_in_pot }
   uses = fits.map(it => PotUse {

@@ -250,6 +250,13 @@ spec fn spells_way(counts: [Count], way: Way) -> Bool {
   counts.size == 2 and spells(counts[0], way.main) and spells(counts[1], rest)
 }
 
+spec fn spells_all(quantity: Quantity, portions: [Portion]) -> Bool {
+  :measured(Measured { counts, .. }) = quantity else return portions.is_empty()
+  not counts.is_empty()
+    and counts.size == portions.size
+    and every at, count in counts { spells(count, portions[at]) }
+}
+
 proof fn counts_are_right(need: Need, wanted: Nat, measures: [Measure], way: Way, counts: [Count]) {
   require is_given(need, wanted, measures) and rounding.uses_only(way, measures)
   require spells_way(counts, way)
@@ -325,4 +332,72 @@ pub proof fn says_in_any_unit(
     and in_ratio(top, real_top, bottom, real_bottom)
     and says(style, words, top, bottom)
   claim says(style, words, real_top, real_bottom)
+}
+
+// ## What all the potfuls take
+
+pub spec fn is_all_potfuls(
+  told: List<Count>?,
+  meal: Rewritten,
+  each: Rewritten,
+  potfuls: Int,
+) -> Bool {
+  is_more = not meal.portions.is_empty()
+    and not each.portions.is_empty()
+    and 50 * each.volume.value() > 51 * meal.volume.value()
+  counts = told else return not is_more
+  is_more and counts.size == each.portions.size and every at, count in counts {
+    halves = potfuls * each.portions[at].halves.value()
+    id_of(count) == each.portions[at].measure.vessel
+      and wording.halves_in(count.number) == halves
+      and count.number == wording.spelled(halves)
+  }
+}
+
+pub proof fn all_potfuls_are_told(
+  meal: Rewritten,
+  each: Rewritten,
+  potfuls: Int,
+  ingredient: Ingredient,
+  kit: Kit,
+  whole: Scale,
+  share: Scale,
+  truth: Truth,
+) {
+  require is_rewritten(meal, ingredient, kit, whole) and is_rewritten(each, ingredient, kit, share)
+  require share.riders == whole.riders and share.serves.value() == whole.serves.value() * potfuls
+  require is_all_potfuls(meal.line.all_potfuls, meal, each, potfuls)
+    and truth.bears_out_all(kit.links)
+  claim cooking(kit, whole, truth)
+    .tells_all_potfuls(ingredient, meal.line, each.line.quantity, potfuls)
+
+  unfold cooking(kit, whole, truth).is_right(ingredient, meal.line.quantity)
+  unfold cooking(kit, share, truth).is_right(ingredient, each.line.quantity)
+  if ingredient.amount is some(amount)
+      and meal.line.quantity is :measured(packed)
+      and each.line.quantity is :measured(taken) {
+    need = cooking(kit, whole, truth).need(amount, ingredient.vessel)
+    part = cooking(kit, share, truth).need(amount, ingredient.vessel)
+    (base, exact) = (wanted_of(amount, ingredient.vessel, kit, whole), need.exact)
+    if ingredient.vessel is some(vessel) { kit.has_true_sizes(need.usable[0], vessel, truth) }
+    shares_add_up(need, part, taken.counts, potfuls)
+    (real_packed, real_taken) = (need.poured(packed.counts), part.poured(taken.counts))
+    ratios.multiply(51, meal.volume.value(), real_packed, base, exact)
+    ratios.multiply(50, each.volume.value(), real_taken, base, exact)
+    ratios.keep_order(
+      51 * meal.volume.value(),
+      51 * real_packed,
+      50 * each.volume.value(),
+      50 * real_taken,
+      base,
+      exact,
+    )
+  }
+}
+
+// One potful's measures, in its own smaller unit, are the same number as all the potfuls'.
+proof fn shares_add_up(need: Need, part: Need, counts: [Count], potfuls: Int) {
+  require identical(part.truth, need.truth) and part.serves == need.serves * potfuls
+  require 1 <= counts.size <= 2
+  claim part.poured(counts) == potfuls * need.poured(counts)
 }

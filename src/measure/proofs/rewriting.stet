@@ -17,12 +17,20 @@ proof fn card_is_right(card: Card, recipe: RecipeDetails, fits: [Fit], kit: Kit,
     }
   }
 
+  require if card.potfuls is :counted(choice) { notes_room(choice, fits[0], ingredients) }
+  require if card.each_potful is some(amounts) {
+    are_told(card.whole_meal.lines, amounts.lines, fits[0].count.value(), ingredients, kit, whole)
+  } else {
+    every line in card.whole_meal.lines { line.all_potfuls is none }
+  }
+
   claim every truth: Truth {
     if truth.bears_out_all(kit.links) { is_card_for(card, recipe, kit, whole.riders, truth) }
   } by {
     potfuls_are_right(card.potfuls, fits, potted, kit, whole)
     if truth.bears_out_all(kit.links) and card.potfuls is :counted(choice) {
       (best, meal) = (fits[0], cooking(kit, whole, truth))
+      room_is_noted(choice, best, ingredients, kit, whole, truth)
       brim_is_right(
         card.whole_meal,
         ingredients,
@@ -50,6 +58,86 @@ proof fn card_is_right(card: Card, recipe: RecipeDetails, fits: [Fit], kit: Kit,
 
 spec fn is_share(share: Scale, whole: Scale, fit: Fit) -> Bool {
   share.riders == whole.riders and share.serves.value() == whole.serves.value() * fit.count.value()
+}
+
+// ## What the potfuls use up
+
+spec fn are_rewritten(
+  rewritten: [Rewritten],
+  ingredients: [Ingredient],
+  kit: Kit,
+  scale: Scale,
+) -> Bool {
+  rewritten.size == ingredients.size
+    and every at, it in rewritten { lines.is_rewritten(it, ingredients[at], kit, scale) }
+}
+
+// Nothing else about the line has changed.
+spec fn gains_all_potfuls(it: Rewritten, plain: Rewritten, each: Rewritten, potfuls: Int) -> Bool {
+  identical(it, Rewritten {
+    ..plain,
+    line: Line { ..plain.line, all_potfuls: it.line.all_potfuls },
+  }) and lines.is_all_potfuls(it.line.all_potfuls, plain, each, potfuls)
+}
+
+spec fn are_told(
+  meal: [Line],
+  each: [Line],
+  potfuls: Int,
+  ingredients: [Ingredient],
+  kit: Kit,
+  whole: Scale,
+) -> Bool {
+  meal.size == ingredients.size and each.size == ingredients.size and every at, line in meal {
+    each[at].all_potfuls is none and is_told(line, each[at], potfuls, ingredients[at], kit, whole)
+  }
+}
+
+spec fn is_told(
+  line: Line,
+  each: Line,
+  potfuls: Int,
+  ingredient: Ingredient,
+  kit: Kit,
+  whole: Scale,
+) -> Bool {
+  every truth: Truth {
+    if truth.bears_out_all(kit.links) {
+      cooking(kit, whole, truth).tells_all_potfuls(ingredient, line, each.quantity, potfuls)
+    }
+  }
+}
+
+proof fn potfuls_are_told(
+  meal: [Rewritten],
+  plain: [Rewritten],
+  each: [Rewritten],
+  potfuls: Int,
+  ingredients: [Ingredient],
+  kit: Kit,
+  whole: Scale,
+  share: Scale,
+) {
+  require are_rewritten(plain, ingredients, kit, whole)
+    and are_rewritten(each, ingredients, kit, share)
+  require share.riders == whole.riders and share.serves.value() == whole.serves.value() * potfuls
+  require meal.size == plain.size
+    and every at, it in meal { gains_all_potfuls(it, plain[at], each[at], potfuls) }
+  claim are_rewritten(meal, ingredients, kit, whole)
+  claim every at, it in meal {
+    is_told(it.line, each[at].line, potfuls, ingredients[at], kit, whole)
+  } by {
+    prove every truth: Truth {
+      if truth.bears_out_all(kit.links) {
+        cooking(kit, whole, truth)
+          .tells_all_potfuls(ingredients[at], it.line, each[at].line.quantity, potfuls)
+      }
+    } by {
+      if truth.bears_out_all(kit.links) {
+        lines.all_potfuls_are_told(it, each[at], potfuls, ingredients[at], kit, whole, share, truth)
+      }
+    }
+  }
 }
 
 // ## The lines, and the brim
@@ -252,6 +340,7 @@ spec fn is_fit(fit: Fit, potted: [Ingredient], kit: Kit, scale: Scale) -> Bool {
   opaque
   (pot, count) = (fit.pot.id, fit.count.value())
   can_count(kit, pot, potted)
+    and fit.food.value() == counted_food(potted, kit, scale)
     and fit.room.value() == counted_room(pot, count, kit, scale)
     and counted_room(pot, count - 1, kit, scale)
       < counted_food(potted, kit, scale)
@@ -315,6 +404,36 @@ proof fn potfuls_are_right(
       }
     }
   }
+}
+
+spec fn notes_room(choice: PotChoice, best: Fit, ingredients: [Ingredient]) -> Bool {
+  promise.names_counted(choice.left_out, ingredients)
+    and choice.has_little_room == (10 * best.food.value() > 9 * best.room.value())
+}
+
+proof fn room_is_noted(
+  choice: PotChoice,
+  best: Fit,
+  ingredients: [Ingredient],
+  kit: Kit,
+  scale: Scale,
+  truth: Truth,
+) {
+  spec potted = potted_of(ingredients)
+
+  require notes_room(choice, best, ingredients) and tells(choice.best, best)
+  require is_fit(best, potted, kit, scale)
+    and not potted.is_empty()
+    and truth.bears_out_all(kit.links)
+
+  claim cooking(kit, scale, truth).says_what_is_left_out(ingredients, choice)
+
+  unfold is_fit(best, potted, kit, scale)
+  (meal, food, room) = (cooking(kit, scale, truth), best.food.value(), best.room.value())
+  (real_food, real_room) = (meal.food(potted), meal.room(best.pot.id, best.count.value()))
+  room_is_true(best.pot.id, best.count.value(), potted, kit, scale, truth)
+  ratios.multiply(9, room, real_room, food, real_food)
+  ratios.keep_order(9 * room, 9 * real_room, 10 * food, 10 * real_food, food, real_food)
 }
 
 proof fn fit_is_enough(
