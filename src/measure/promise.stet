@@ -155,7 +155,6 @@ pub proof fn packs_enough(card: Card, recipe: RecipeDetails, meal: Cooking, at: 
     }
   }
 
-  unfold is_card_for(card, recipe, meal.kit, meal.riders, meal.truth)
   unfold meal.warns_of_running_out(recipe.ingredients, card)
   if card.potfuls is :counted(choice)
       and card.each_potful?.lines[at].quantity is :measured(each)
@@ -165,7 +164,6 @@ pub proof fn packs_enough(card: Card, recipe: RecipeDetails, meal: Cooking, at: 
     (need, part) = (meal.need(amount, ingredient.vessel), share.need(amount, ingredient.vessel))
     unfold meal.is_right(ingredient, line.quantity)
     unfold share.is_right(ingredient, :measured(each))
-    unfold meal.tells_all_potfuls(ingredient, line, :measured(each), potfuls)
     prove part.is_met_by(:measured(each)) and need.is_met_by(line.quantity)
     if line.all_potfuls is some(told) { multiplies(need, told, each.counts, potfuls) }
     if line.quantity is :too_little(pinch) {

@@ -96,13 +96,6 @@ fn with_all_potfuls(
   }
 
   for at, each in share {
-    invariant meal.size == share.size
-    invariant every i in 0..at {
-      gains_all_potfuls(meal[i], (old meal)[i], share[i], potfuls.value())
-    }
-
-    invariant every i in at..meal.size { identical(meal[i], (old meal)[i]) }
-
     meal[at].line.all_potfuls = lines.all_potfuls(meal[at], each, potfuls, kit)
   }
 
@@ -121,7 +114,6 @@ fn amounts(ingredients: [Ingredient], rewritten: [Rewritten], room: Nat?) -> Amo
 
   var listed = List<Line>(), poured = nat(0)
   for at, it in rewritten {
-    invariant listed.size == at and every i, line in listed { identical(line, rewritten[i].line) }
     invariant every kit: Kit, batch: Scale {
       if are_rewritten(rewritten, ingredients, kit, batch) {
         add_up(listed, poured, ingredients[..at], kit, batch)

@@ -428,7 +428,6 @@ proof fn room_is_noted(
 
   claim cooking(kit, scale, truth).says_what_is_left_out(ingredients, choice)
 
-  unfold is_fit(best, potted, kit, scale)
   (meal, food, room) = (cooking(kit, scale, truth), best.food.value(), best.room.value())
   (real_food, real_room) = (meal.food(potted), meal.room(best.pot.id, best.count.value()))
   room_is_true(best.pot.id, best.count.value(), potted, kit, scale, truth)
