@@ -188,3 +188,17 @@ test "a card warns when its rounding would overflow the pot" with scenarios, tes
     expect becomes_true(5s, () => tab.count(css(".alert")) == 0)
   })
 }
+
+test "a card fits a phone, however long the names that it isn't counting"
+    with scenarios, test_tabs {
+  play(() => {
+    (ann, _) = soup_camp()
+    id = add_recipe(ann, "Stew", 4, ["20 bowl water", "2 {"Onion".repeat(16)}"])
+    _ = plan(ann, 4, ["bowl", "pot"])
+    tab = ann.open_tab("/recipes/{id}")
+    tab.resize(390, 800)
+    expect not tab.overflows_horizontally(css(".potfuls"))
+    pots = tab.bounding_boxes(css(".pots svg"))
+    expect pots.size == 3 and pots.all(pot => pot.y == pots[0].y)
+  })
+}
