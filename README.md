@@ -21,7 +21,7 @@ The proofs take Stet's store and sign-in on trust. They cover the calls that ret
 
 Of accounts:
 - A request to join is always refused.
-- The compiler checks that only inviting someone, and adding the head cook from the settings, call the library's functions that add an account. src/main.stet lists those functions.
+- src/main.stet lists the library's functions that add an account. The compiler checks that they're called only to invite someone, or to add the head cook from the settings. That only a head cook can invite is only tested.
 
 Of every mutation:
 - Only a recipe's author or a head cook changes or deletes it, and its author never changes. A change to a trip changes no recipe.
@@ -39,7 +39,7 @@ Of every card that the server sends, for the saved recipe and the cook's own tri
 - It's rounded once. The measures, read from their words, are within 2% of the recipe's exact amount for these riders. Or else they're within a quarter of the smallest such vessel, and no halves of one or two of them are closer.
 - A line in whole and half measures has a shortfall or an excess just when it isn't exact, on the right side and worked out from the exact amount. It's marked as large just when it's over 10%.
 - Potfuls are counted just when something goes in the pot, and a packed pot can be compared with all of it. They hold the exact amounts, and one fewer wouldn't. No such pot takes fewer than the one that's suggested, and no smaller one takes as few.
-- Where potfuls are counted, the card lists just the ingredients that are counted, in the recipe's order. It's marked as having little room to boil just when the exact amounts fill the suggested pot to more than 90%.
+- Where potfuls are counted, the card names as left out all the things that are counted, such as onions, in the recipe's order, and nothing else. It's marked as having little room to boil just when the exact amounts fill the suggested pot to more than 90%.
 - If there are several potfuls, all that's said above of a line holds for each potful's exact share too.
 - The whole meal's line gives what the potfuls take just when their whole and half measures come to more than 2% above its own. That's the potful's vessels, with each number multiplied by the number of potfuls. No other line gives it.
 - So where a potful has whole and half measures, a cook who packs what the whole meal's line tells her needs at most 2% more. If it gives what the potfuls take, that's exactly what she needs.
@@ -56,7 +56,7 @@ The proof of a card stops at the server's reply. It covers the words for whole a
 - Which recipes are on a menu or a page of the book, and what the shelf and the list of comparisons show.
 - That people can do what they're allowed to. A test draws what three cooks do with comparisons, and compares the server with a plain list.
 - That a late decision on a comparison doesn't undo a newer one, and that a comparison is replaced only by one that disagrees with it.
-- That a visitor is refused by every route but those for signing in and choosing a password, that only head cooks invite people and manage accounts, and that no reply gives away a trip or an email address.
+- That a visitor is refused by every route but those for signing in and choosing a password, that only head cooks manage accounts, and that no reply gives away a trip or an email address.
 - That a stranger is sent no mail, and that a cook who joined by herself still gets in.
 - The book's limits, and that no two vessels have the same name. The mutations check those.
 - That what's deleted stays out of the trips that had it, which relies on no id being used twice.
