@@ -13,7 +13,7 @@ Who may do what:
 - A comparison's figures never change once it's recorded, so what was confirmed is what's used.
 - The cook who recorded a comparison, or a head cook, can delete it, but not while it's confirmed.
 - The cook who added a vessel can change or delete it until a recipe or a comparison uses it. After that only a head cook can change it, and nobody can delete it.
-- A trip is seen and changed only by the cook who planned it. That goes for head cooks too.
+- A trip, with its meals and its load, is seen and changed only by the cook who planned it. That goes for head cooks too.
 - Only a head cook can invite people, disable them, give roles or see email addresses.
 
 Converting:
@@ -26,7 +26,11 @@ Converting:
 - If an ingredient's whole and half measures for the potfuls come to over 2% more than its measure for the whole meal, the whole meal's line says just how much they take.
 - No ingredient is rounded away to nothing.
 - There are enough potfuls to hold what's measured into the pot, and not one more.
-- Planning a trip or viewing a recipe for it never alters the original.
+- Planning a trip or its meals, or viewing a recipe for it, never alters the original.
+
+Loading:
+- A cook who loads what the list says, and cooks every serving by its card, whole or by the potful, never runs out of anything that has an amount.
+- The load never adds or converts between vessels except through confirmed comparisons.
 
 ## Other rules
 - The page tells a newcomer to ask the head cook for an invitation. A request to join is refused, and sends no mail.
@@ -50,9 +54,28 @@ Converting:
 - That remark is also made of what's counted or isn't in the pot. It's never made on a potful's line, or if either amount is to taste, too little to measure or not converted.
 - A recipe's steps are copied as they're written, so amounts in them aren't converted.
 - A head cook may confirm her own comparison, and may confirm one again after setting it aside. Open trips follow at once.
-- Until a change to a trip is saved, the buttons that would copy or print the old cards are disabled.
+- Until a change to a trip is saved, the buttons that would copy or print the old cards, days or load are disabled.
 - Anyone can start a recipe of their own from someone else's.
 - No two vessels have the same name, whatever its case, its spaces or any invisible characters.
 - A vessel or a recipe that's deleted drops out of the trips that had it.
 - The book holds up to 300 vessels, 500 comparisons and 500 recipes of 30 ingredients. A cook has up to 100 trips, each with up to 200 riders, 20 vessels and 30 recipes on its menu.
 - A head cook can load the sample camp only while the book has no vessels and no recipes.
+
+Meals:
+- A meal is Breakfast, Lunch or Dinner on a day from 1 to 30. A dish is in a meal once at most, and serving it there again changes nothing. A trip has up to 150 such servings.
+- A meal follows the trip's riders unless it has its own number, from 1 to 200. That stays even if it's the same as the trip's, until it's cleared or the meal's last dish goes. A meal with no dish can't be given one.
+- Serving a dish puts it on the menu, within the menu's limit. Taking it out of a meal leaves it on the menu. A dish that leaves the menu or the book leaves every meal, and ticking it again brings none back.
+- Days shows the meals in order, and a meal's dishes in the order that they were served, each with its card for that meal's riders.
+
+The load:
+- It totals every serving. A dish that's on the menu but in no meal counts once, for the trip's riders.
+- There's one line for each food, alphabetically, whatever its case or accents. A food is an ingredient's name before its first comma, or the whole name if that's blank, matched as vessels' names are. It's spelled as it first comes on the menu.
+- A line lists the ingredient names that it adds up if there are several, matched in that same way. So "Salt" and "salt" are one name.
+- A serving needs the whole meal's measure or all its potfuls' measures, whichever is more, even within 2%. A pinch or an unconverted amount counts at its exact value, and not at its "about" figure. What isn't in the pot counts too.
+- Needs are added exactly. A line's parts are, in this order: what's counted, each group of vessels that comparisons join to a packed one, each vessel that isn't converted, and "to taste". Two vessels that aren't converted stay apart, even if they've been compared with each other.
+- Each part is rounded once, upward. What's counted goes up to a whole number, and what isn't converted to a half of its own vessel, however little there is. That's marked.
+- The rest is in whole and half measures of one or two packed vessels. The choice is among the ways that are enough and at most 5% over, or else the least over. The order of preference is: one vessel in at most twelve scoops, fewest scoops, one vessel, least over. A half measure is a scoop.
+- Any other tie goes to the larger vessel, then to more of it, and then to the larger second vessel. Of two vessels of one size it's the one that was added to the book first. The order of the ticks doesn't matter.
+- Any excess above the need is shown as on a card.
+- Under a quarter of the smallest usable vessel, it's 1/N of that vessel, by eye, with the largest N that's enough, and no excess shown. As on a card, 1/4 and 1/8 are written ¼ and ⅛.
+- A food that's marked "found on the way" keeps its amount, and is listed under that heading at the end. Only a food that's in the load can be marked. The mark is for that trip, and lasts until it's taken off, even if the food leaves the menu and comes back.
