@@ -123,7 +123,7 @@ pub fn own_trip(db: State, cook: Cook, id: Str) -> SavedTrip {
     ..trip,
     packed: trip.packed.filter(vessel => db.vessels.has(vessel)),
     menu: trip.menu.filter(recipe => db.recipes.has(recipe)),
-  }
+  }.tidied()
 }
 
 // ## The sample camp

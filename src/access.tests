@@ -2,9 +2,11 @@ import calls { Edit, Seen }
 import server/access_test { Customer }
 import server/scenarios { TestClient, anonymous }
 import server/two_worlds
+import ../share/meal { Sitting }
 import ./account { joined, signed_in }
 import ./comparisons { compare, confirm_as, entry, replace_as, seen }
 import ./main { play }
+import ./meals { meal_time }
 import ./people { invited }
 import ./recipes { add_recipe, delete_recipe, rename }
 import ./trips { plan }
@@ -18,6 +20,8 @@ test "each route keeps users apart" with scenarios {
   set_time_limit(5m)
   access_test.run(play, set_up_users, [
     :shared("/_calls/account/join"),
+    :shared_input("/_calls/meals/serve", "recipe"),
+    :shared_input("/_calls/meals/take_out", "recipe"),
     :shared("/_calls/reset/*"),
     :shared("/_calls/recipes/add"),
     :shared("/_calls/recipes/list"),
@@ -119,7 +123,14 @@ fn change_a_recipe(user: TestClient, name: Str) {
 fn plan_a_trip(user: TestClient, name: Str) {
   _ = user.send(Server.trips.add("{name}'s trek", 6))
   id = plan(user, 6, ["{name}-cup"])
-  user.send(Server.trips.set_on_menu(add_recipe(user, "{name}'s soup", 2, ["salt"]), id, true))
+  soup = add_recipe(user, "{name}'s soup", 2, ["salt"])
+  user.send(Server.trips.set_on_menu(soup, id, true))
+  for sitting in Sitting.all {
+    user.send(Server.meals.serve(id, meal_time(1, sitting), soup))
+    user.send(Server.meals.set_riders(meal_time(1, sitting), id, 4))
+  }
+
+  user.send(Server.meals.take_out(id, meal_time(1, :lunch), soup))
   _ = user.send(Server.trips.rename(id, Edit.of("Orkhon", "Terelj")))
   user.send(Server.trips.delete(Seen.of(user.send(Server.trips.one(id)))))
 }

@@ -6,6 +6,7 @@ import server/private_rows { Private }
 import server/saved_state
 import server/store
 import ../share/figures { Figures }
+import ../share/meal { Meal }
 import ../share/recipe { RecipeDetails, Riders, Title }
 import ../share/vessel { Remark, Vessel, VesselDetails }
 import ./measure/sizes { Link }
@@ -61,8 +62,22 @@ pub RecipeIndexes is store.Indexes<Text, SavedRecipe> {
   }
 }
 
-// `packed` has the ids of vessels, and `menu` of recipes.
-pub data SavedTrip { name: Title, riders: Riders, packed: List<Text> = [], menu: List<Text> = [] }
+// `packed` has the ids of vessels, and `menu` of recipes. The meals are in order of time.
+pub data SavedTrip {
+  name: Title,
+  riders: Riders,
+  packed: List<Text> = [],
+  menu: List<Text> = [],
+  meals: List<Meal> = [],
+}
+
+// A dish that has left the menu leaves every meal, and a meal goes with its last dish.
+pub fn SavedTrip.tidied(take self) -> SavedTrip {
+  claim identical(result, SavedTrip { ..old self, meals: result.meals })
+
+  meals = @meals.map(meal => Meal { ..meal, dishes: meal.dishes.filter(dish => @menu.has(dish)) })
+  SavedTrip { ..self, meals: meals.filter(meal => not meal.dishes.is_empty()) }
+}
 
 // Each table is keyed by id, and the trips by their cook's id and then their own.
 pub type State {

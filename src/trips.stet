@@ -1,7 +1,8 @@
-// A cook's own trips. Each has its riders, the vessels that she's packing, and a menu.
+// A cook's own trips. Each has its riders, the vessels that she's packing, a menu and meals.
 import calls { Edit, Seen }
 import server/backend { Tx, User }
 import server/private_rows { Private }
+import ../share/meal { Meal }
 import ../share/recipe { Riders, Title }
 import ../share/vessel { Vessel }
 import ./access
@@ -12,7 +13,14 @@ const max_packed = 20
 const max_on_menu = 30
 const max_trips = 100
 
-pub data Trip { key id: Text, name: Title, riders: Riders, packed: List<Vessel>, menu: List<Text> }
+pub data Trip {
+  key id: Text,
+  name: Title,
+  riders: Riders,
+  packed: List<Vessel>,
+  menu: List<Text>,
+  meals: List<Meal> = [],
+}
 
 // The newest comes first.
 export query mine(user: User, db: State) -> List<Trip> {
@@ -31,6 +39,7 @@ fn shown(db: State, id: Str, saved: SavedTrip) -> Trip {
     riders: saved.riders,
     packed: saved.packed.map(it => db.vessel(it)),
     menu: saved.menu,
+    meals: saved.meals,
   }
 }
 
@@ -90,13 +99,23 @@ export mutation set_on_menu(
   is_on_menu: Bool,
 ) {
   trip = access.own_trip(db, access.writer(tx), id)
-  if is_on_menu { _ = access.recipe(db, recipe) }
-  menu = ticked(trip.menu, recipe, is_on_menu)
-  if menu.size > max_on_menu {
-    fail calls.invalid("A menu can have up to {max_on_menu} recipes.")
+  menu = if is_on_menu {
+    menu_with(db, trip.menu, recipe)
+  } else {
+    ticked(trip.menu, recipe, false)
   }
 
   save(edit db, tx, id, SavedTrip { ..trip, menu })
+}
+
+pub fn menu_with(db: State, menu: [Text], recipe: Str) -> List<Text> {
+  _ = access.recipe(db, recipe)
+  longer = ticked(menu, recipe, true)
+  if longer.size > max_on_menu {
+    fail calls.invalid("A menu can have up to {max_on_menu} recipes.")
+  }
+
+  longer
 }
 
 export mutation delete(_user: User, edit db: State, edit tx: Tx, seen: Seen<Trip>) {
@@ -110,6 +129,6 @@ fn ticked(ids: [Text], id: Str, is_ticked: Bool) -> List<Text> {
   ids.filter(other => is_ticked or other != id)
 }
 
-fn save(edit db: State, tx: Tx, id: Str, trip: SavedTrip) {
-  db.trips.put((tx.user_id, id), Private(tx.user_id, trip))
+pub fn save(edit db: State, tx: Tx, id: Str, trip: SavedTrip) {
+  db.trips.put((tx.user_id, id), Private(tx.user_id, trip.tidied()))
 }
