@@ -3,6 +3,8 @@
 import text_search
 import server/backend { User }
 import ../share/card { Card }
+import ../share/meal { MealTime }
+import ../share/recipe { Riders }
 import ./access
 import ./measure/kit { Kit }
 import ./measure/promise { is_card_for }
@@ -19,6 +21,9 @@ pub data RecipeCard { key id: Text, card: Card }
 
 pub data CardPage { cards: List<RecipeCard>, number: Size, page_count: Size }
 
+// `riders` is the meal's own number, if it has one.
+pub data MealCards { key time: MealTime, riders: Riders?, dishes: List<RecipeCard> }
+
 // A page that's past either end gives the nearest one.
 export query book(user: User, db: State, trip_id: Text, search: Text, page: Int) -> CardPage {
   claim if succeeds {
@@ -31,7 +36,7 @@ export query book(user: User, db: State, trip_id: Text, search: Text, page: Int)
   page_count = max(1, found.size.ceil_div(page_size))
   number = page.clamp(1, page_count)
   rows = found[(number - 1) * page_size..min(number * page_size, found.size)]
-  CardPage { cards: rewrite(db, trip, rows), number, page_count }
+  CardPage { cards: rewrite(kit_for(db, trip), trip.riders, rows), number, page_count }
 }
 
 // They're in the order that they were put on the menu.
@@ -41,7 +46,17 @@ export query menu(user: User, db: State, trip_id: Text) -> List<RecipeCard> {
   }
 
   trip = access.own_trip(db, access.reader(user), trip_id)
-  rewrite(db, trip, trip.menu.map(id => (id, access.recipe(db, id))))
+  rewrite(kit_for(db, trip), trip.riders, trip.menu.map(id => (id, access.recipe(db, id))))
+}
+
+export query days(user: User, db: State, trip_id: Text) -> List<MealCards> {
+  trip = access.own_trip(db, access.reader(user), trip_id)
+  packed = kit_for(db, trip)
+  trip.meals.map(meal => {
+    rows = meal.dishes.map(id => (id, access.recipe(db, id)))
+    dishes = rewrite(packed, meal.riders else trip.riders, rows)
+    MealCards { time: meal.time, riders: meal.riders, dishes }
+  })
 }
 
 export query one(user: User, db: State, trip_id: Text, recipe: Text) -> Card {
@@ -50,19 +65,28 @@ export query one(user: User, db: State, trip_id: Text, recipe: Text) -> Card {
   claim if succeeds { is_right(result, db, user, trip_id, recipe) }
 
   trip = access.own_trip(db, access.reader(user), trip_id)
-  rewrite(db, trip, [(recipe, access.recipe(db, recipe))])[0].card
+  rewrite(kit_for(db, trip), trip.riders, [(recipe, access.recipe(db, recipe))])[0].card
 }
 
-fn rewrite(db: State, trip: SavedTrip, rows: [(Text, SavedRecipe)]) -> List<RecipeCard> {
+pub fn kit_for(db: State, trip: SavedTrip) -> Kit {
+  claim is_kit_for(result, db, trip)
+
+  Kit(db.all_vessels(), trip.packed, db.confirmed_links())
+}
+
+fn rewrite(packed: Kit, riders: Riders, rows: [(Text, SavedRecipe)]) -> List<RecipeCard> {
   claim result.size == rows.size
   claim every at, it in result {
-    it.id == rows[at].0 and is_rewriting(it.card, rows[at].1, db, trip)
+    it.id == rows[at].0 and every truth: Truth {
+      if truth.bears_out_all(packed.links) {
+        is_card_for(it.card, rows[at].1.details, packed, riders, truth)
+      }
+    }
   }
 
-  packed = Kit(db.all_vessels(), trip.packed, db.confirmed_links())
   rows.map(((id, saved)) => RecipeCard {
     id,
-    card: rewriting.rewrite(saved.details, packed, trip.riders),
+    card: rewriting.rewrite(saved.details, packed, riders),
   })
 }
 

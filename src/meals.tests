@@ -1,15 +1,31 @@
 import calls { Seen }
 import tasks
-import server/scenarios { TestClient, power_loss, start }
+import test_tabs { BrowserTab, css }
+import server/scenarios { TestClient, becomes_true, power_loss, start, wait }
 import ../share/meal { Sitting }
 import ./account { joined, signed_in }
 import ./main { play }
 import ./recipes { add_recipe, delete_recipe }
+import ./sample { sample_camp }
 import ./trips { plan }
+import ./cards
 
 pub fn meal_time(day: Int, sitting: Sitting) -> MealTime { MealTime { day, sitting } }
 
 pub fn dinner(day: Int) -> MealTime { meal_time(day, :dinner) }
+
+pub const usual_kit: [Str] = ["Horn spoon", "Birch ladle", "Tin mug", "Blue bowl", "Small pot"]
+
+pub fn dish_id(cook: TestClient, title: Str) -> Text {
+  cook.send(Server.recipes.list()).first_where(it => it.title == title)?.id else panic("misspelled")
+}
+
+pub fn serve_at(cook: TestClient, trip: Str, title: Str, sitting: Sitting, days: [Int]) {
+  dish = dish_id(cook, title)
+  for day in days {
+    cook.send(Server.meals.serve(trip, meal_time(day, sitting), dish))
+  }
+}
 
 fn meals_of(cook: TestClient, id: Str) -> List<Meal> { cook.send(Server.trips.one(id)).meals }
 
@@ -158,5 +174,145 @@ test "the meals are what a plain list of servings gives" (steps: [Step; 24]) wit
       trip = ann.send(Server.trips.one(id))
       expect trip.menu == menu and trip.meals == expected
     }
+  })
+}
+
+// ## Through the page
+
+fn serve_by_form(tab: BrowserTab, title: Str, sitting: Sitting, days: [Int]) {
+  tab.type("Dish", title)
+  tab.type("Meal", sitting.name)
+  for day in days {
+    tab.type("Day", "{day}")
+    tab.click("Serve")
+  }
+}
+
+fn headings(tab: BrowserTab) -> List<Text> { tab.texts(css(".meal h2")) }
+
+test "Days shows the meals in order, on the screen, copied and printed" with scenarios, test_tabs {
+  play(() => {
+    ann = sample_camp()
+    trip = plan(ann, 12, usual_kit)
+    tab = ann.open_tab("/trips/{trip}")
+    tab.click("Days")
+    expect tab.is_visible("There are no meals yet. Serve a dish to plan the first.")
+    serve_by_form(tab, "Guriltai shöl", :dinner, [3, 1, 2])
+    serve_by_form(tab, "Bantan", :breakfast, [2, 3])
+
+    meals: List<Text> = [
+      "Day 1 Dinner", "Day 2 Breakfast", "Day 2 Dinner", "Day 3 Breakfast", "Day 3 Dinner",
+    ]
+    menu = ann.send(Server.cards.menu(trip)).map(it => it.card)
+    expect menu.map(it => it.title) == ["Guriltai shöl", "Bantan"] and headings(tab) == meals
+    expect tab.texts(css(".meal h3")) == [0, 1, 0, 1, 0].map(at => menu[at].title)
+    for by_potful in [false, true] {
+      tab.click("Copy the days")
+      expect tab.copied()
+        == [0, 1, 2, 3, 4].map(at => "{meals[at]}\n\n{menu[at % 2].text(by_potful)}").join("\n\n\n")
+      tab.click("Amounts for each potful")
+    }
+
+    tab.set_printing(true)
+    expect meals.all(it => tab.is_visible(it)) and tab.is_visible("4 × Tin mug")
+    expect not ["Serve", "Take out", "Copy the days"].any(it => tab.is_visible(it))
+  })
+}
+
+test "a meal keeps its own riders until they're cleared, or its last dish goes"
+    with scenarios, test_tabs {
+  play(() => {
+    ann = sample_camp()
+    trip = plan(ann, 15, usual_kit)
+    serve_at(ann, trip, "Guriltai shöl", :dinner, [1, 2])
+    tab = ann.open_tab("/trips/{trip}?show=days")
+    tab.type("Riders at Day 2 Dinner", "6")
+    tab.press("enter")
+    expect tab.texts(css(".potfuls strong")) == ["4 potfuls in Small pot", "2 potfuls in Small pot"]
+    ann.send(Server.trips.set_riders(trip, 12))
+    expect becomes_true(5s, () => fed(tab) == [12, 6])
+
+    if each(true, false) {
+      tab.click("Clear the riders at Day 2 Dinner")
+    } else {
+      tab.click("Take out Guriltai shöl from Day 2 Dinner")
+      expect headings(tab) == ["Day 1 Dinner"]
+      serve_by_form(tab, "Bantan", :dinner, [2])
+    }
+
+    expect fed(tab) == [12, 12] and tab.value("Riders at Day 2 Dinner") == ""
+  })
+}
+
+// How many riders each card says that it feeds.
+fn fed(tab: BrowserTab) -> List<Int> {
+  tab.texts(css(".meal .eyebrow")).filter_map(it => it.words().list()[4].to_int())
+}
+
+test "a day or a meal's riders that make no sense are explained, and aren't saved"
+    with scenarios, test_tabs {
+  play(() => {
+    ann = sample_camp()
+    trip = plan(ann, 6, [])
+    serve_at(ann, trip, "Bantan", :dinner, [1])
+    ann.send(Server.meals.set_riders(dinner(1), trip, 4))
+    (before, tab) = (meals_of(ann, trip), ann.open_tab("/trips/{trip}?show=days"))
+    (day, riders) = each((0, "0"), (31, "201"), (-1, "2.5"))
+    serve_by_form(tab, "Tsuivan", :lunch, [day])
+    tab.type("Riders at Day 1 Dinner", riders)
+    tab.press("enter")
+    expect tab.texts(css(".field-error")) == [
+      "Enter a day from 1 to 30.",
+      "Enter a number of riders from 1 to 200, or leave it blank to follow the trip.",
+    ]
+    expect meals_of(ann, trip) == before
+  })
+}
+
+test "either of two dishes that share a title can be served" with scenarios, test_tabs {
+  play(() => {
+    ann = joined("ann")
+    teas = [ann, joined("bo")].map(cook => add_recipe(cook, "Tea", 2, ["tea"]))
+    again = add_recipe(ann, "Tea", 4, ["tea"])
+    trip = plan(ann, 6, [])
+    tab = ann.open_tab("/trips/{trip}?show=days")
+    for day in ["1", "2", "3"] {
+      tab.type("Day", day)
+      tab.type("Dish", "te")
+      tab.click(css("[role=option]:last-child"))  // What has been served moves to the top.
+      tab.click("Serve")
+    }
+
+    expect meals_of(ann, trip).flat_map(it => it.dishes) == [again, teas[1], teas[0]]
+  })
+}
+
+test "no button takes the days or the menu away while a meal is being saved"
+    with scenarios, test_tabs {
+  play(() => {
+    ann = sample_camp()
+    trip = plan(ann, 6, usual_kit)
+    serve_at(ann, trip, "Bantan", :dinner, [1, 2])
+    ann.send(Server.meals.set_riders(dinner(1), trip, 4))
+    tab = ann.open_tab("/trips/{trip}?show=days")
+    tab.type("Dish", "Tsuivan")
+    tab.set_network(:late_request(5s))
+    tab.click(
+      each(
+        "Serve",
+        "Take out Bantan from Day 2 Dinner",
+        "Clear the riders at Day 1 Dinner",
+        "Tin mug",
+        "One more rider",
+      )
+    )
+
+    expect tab.is_disabled("Print") and tab.is_disabled("Copy the days")
+    tab.set_network(:ok)
+    tab.click("Menu (1)")
+    expect tab.texts(css(".panel > .row button:enabled")).is_empty()
+    wait(30s)
+    tab.click("Days")
+    expect not tab.is_disabled("Print") and not tab.is_disabled("Copy the days")
   })
 }

@@ -28,7 +28,7 @@ test "only the head cook can load the sample, and only into an empty book"
 }
 
 // Returns a cook in the sample camp.
-fn sample_camp() -> TestClient {
+pub fn sample_camp() -> TestClient {
   signed_in("admin").send(Server.sample.load())
   joined("ann")
 }

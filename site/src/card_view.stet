@@ -3,6 +3,7 @@ import icons { Icon }
 import widgets/toasts
 import ../../share/card { Card, Potfuls }
 import ../../share/line { Line, Quantity }
+import ../../src/meals
 import ../../src/trips
 import ./drawing { Counted, Drawing }
 
@@ -76,6 +77,23 @@ fn tone_of(quantity: Quantity) -> Literal {
 // Until a change to a kit is saved, the cards on the screen are for the old one.
 pub fn is_kit_changing() -> Bool {
   not Server.trips.set_packed.pending.is_empty() or not Server.trips.set_riders.pending.is_empty()
+}
+
+// The same for a whole tab, which also depends on the menu and the meals.
+pub fn is_trip_changing() -> Bool {
+  is_kit_changing()
+    or not Server.trips.set_on_menu.pending.is_empty()
+    or not Server.meals.serve.pending.is_empty()
+    or not Server.meals.take_out.pending.is_empty()
+    or not Server.meals.set_riders.pending.is_empty()
+}
+
+// Prints a whole tab, or copies it as `text`.
+pub view PrintAndCopy(text: Str, children: view()) {
+  <button class="end" disabled={is_trip_changing()} on.click={Window.print()}>
+    <Icon name={icons.printer}/>"Print"
+  </button>
+  <CopyButton class="primary" is_outdated={is_trip_changing()} text={text}>children()</CopyButton>
 }
 
 pub view CopyButton(text: Str, is_outdated: Bool = false, children: view(), ...button) {

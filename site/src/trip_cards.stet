@@ -1,9 +1,8 @@
 // The two lists of cards on a trip's screen, which are the whole book and the trip's menu.
-import icons { Icon }
 import extra/data_table/pagination { Pagination }
 import ../../src/cards { RecipeCard }
 import ../../src/trips { Trip }
-import ./card_view { CardBody, CopyButton, is_kit_changing, PotfulSwitch }
+import ./card_view { CardBody, CopyButton, PotfulSwitch, PrintAndCopy }
 import ./recipe_screen { Steps }
 
 pub view BookCards(trip: Trip, edit by_potful: Bool) {
@@ -39,7 +38,6 @@ pub view BookCards(trip: Trip, edit by_potful: Bool) {
 
 pub view MenuCards(trip: Trip, edit by_potful: Bool) {
   live menu = Server.cards.menu(trip.id)
-  live is_outdated = is_kit_changing() or not Server.trips.set_on_menu.pending.is_empty()
 
   items = @menu else return
 
@@ -50,16 +48,9 @@ pub view MenuCards(trip: Trip, edit by_potful: Bool) {
   } else {
     <div class="row no-print">
       <PotfulSwitch by_potful={edit @by_potful}/>
-      <button class="end" disabled={@is_outdated} on.click={Window.print()}>
-        <Icon name={icons.printer}/>"Print"
-      </button>
-      <CopyButton
-        class="primary"
-        is_outdated={@is_outdated}
-        text={items.map(it => it.card.text(@by_potful)).join("\n\n\n")}
-      >
+      <PrintAndCopy text={items.map(it => it.card.text(@by_potful)).join("\n\n\n")}>
         "Copy the menu"
-      </CopyButton>
+      </PrintAndCopy>
     </div>
   }
   for item in items {

@@ -6,11 +6,12 @@ import widgets/dialog
 import widgets/tabs
 import ../../src/trips { Trip }
 import ../../src/vessels
+import ./days_tab { Days }
 import ./kit_panel { KitPanel }
 import ./layout { Field, Shell }
 import ./trip_cards { BookCards, MenuCards }
 
-type Part = book | menu
+type Part = book | menu | days
 
 view TripScreen(id: Text, edit show: Part = :book) at "/trips/{id}" in Shell {
   live trip = await Server.trips.one(id)
@@ -32,13 +33,18 @@ view TripScreen(id: Text, edit show: Part = :book) at "/trips/{id}" in Shell {
           on.select={@show = value}
         >
           view label(part) {
-            if part is :book { "Whole book" } else { "Menu ({@trip.menu.size})" }
+            match part {
+              :book => "Whole book"
+              :menu => "Menu ({@trip.menu.size})"
+              :days => "Days"
+            }
           }
         </tabs.Tabs>
         <tabs.Panel id="cards" class="stack panel">
           match @show {
             :book => <BookCards trip={@trip} by_potful={edit @by_potful}/>
             :menu => <MenuCards trip={@trip} by_potful={edit @by_potful}/>
+            :days => <Days trip={@trip} by_potful={edit @by_potful}/>
           }
         </tabs.Panel>
       </div>
