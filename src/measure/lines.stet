@@ -116,7 +116,7 @@ fn measure_out(wanted: Nat, measures: [Measure], written_in: Str, kit: Kit) -> W
   claim spells_all(result.quantity, result.portions)
 
   way = rounding.round(wanted, measures, written_in) else {
-    least = smallest(measures)
+    least = rounding.smallest(measures)
     pinch = by_eye(wanted, least, kit)
     proof pinch_meets_need(wanted, measures, least, pinch)
     return Worked { quantity: :too_little(pinch), volume: wanted }
@@ -147,18 +147,6 @@ fn difference(way: Way, wanted: Nat, kit: Kit) -> Difference? {
     percent: percent(by, wanted),
     is_large: is_less(wanted, times(by, 10)),
   }
-}
-
-fn smallest(measures: [Measure]) -> Measure {
-  claim measures.has(result)
-  claim every measure in measures { result.half.value() <= measure.half.value() }
-
-  var least = measures[0]
-  for measure in measures {
-    if is_less(measure.half, least.half) { least = measure }
-  }
-
-  least
 }
 
 fn exactly(volume: Nat, measure: Measure, kit: Kit) -> Count {

@@ -1,5 +1,5 @@
-// The one place where an amount is rounded. It's given an exact volume, and chooses whole and half
-// measures of one or two vessels to make it up. All the volumes here are in one unit.
+// The one place where a card's amount is rounded. It's given an exact volume, and chooses whole and
+// half measures of one or two vessels to make it up. All the volumes here are in one unit.
 import big { Nat }
 import ./exact { distance, divide_down, divide_nearest, is_less, nat, times }
 
@@ -17,7 +17,7 @@ pub type Gap = exact | short(Nat) | over(Nat)
 const tolerance = 2
 
 // Nobody minds this many scoops, so below it the count matters less than being exact.
-const few_scoops = 12
+pub const few_scoops = 12
 
 pub fn Portion.volume(self) -> Nat { @halves.mul(@measure.half) }
 
@@ -195,7 +195,7 @@ fn fullest_portions(wanted: Nat, measure: Measure) -> List<Portion> {
 
 // Every number of halves that fits in `wanted`. It's only asked for when one vessel alone isn't
 // within the tolerance, so there are fewer than 25.
-fn every_portion(wanted: Nat, measure: Measure) -> List<Portion> {
+pub fn every_portion(wanted: Nat, measure: Measure) -> List<Portion> {
   claim every portion in result {
     portion.measure == measure and holds(portion) <= wanted.value()
   }
@@ -224,6 +224,18 @@ fn every_portion(wanted: Nat, measure: Measure) -> List<Portion> {
   }
 
   portions
+}
+
+pub fn smallest(measures: [Measure]) -> Measure {
+  claim measures.has(result)
+  claim every measure in measures { result.half.value() <= measure.half.value() }
+
+  var least = measures[0]
+  for measure in measures {
+    if is_less(measure.half, least.half) { least = measure }
+  }
+
+  least
 }
 
 // ## Choosing among ways
