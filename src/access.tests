@@ -11,6 +11,7 @@ import ./people { invited }
 import ./recipes { add_recipe, delete_recipe, rename }
 import ./trips { plan }
 import ./vessels { add_vessel }
+import ./loads
 import ./shelf
 
 // This fails if a user can see or change what's another's, or use what's only for head cooks. It
@@ -131,6 +132,7 @@ fn plan_a_trip(user: TestClient, name: Str) {
   }
 
   user.send(Server.meals.take_out(id, meal_time(1, :lunch), soup))
+  _ = user.send(Server.loads.list(id))
   _ = user.send(Server.trips.rename(id, Edit.of("Orkhon", "Terelj")))
   user.send(Server.trips.delete(Seen.of(user.send(Server.trips.one(id)))))
 }

@@ -5,6 +5,7 @@ import ./account
 import ./account_mail
 import ./cards
 import ./comparisons
+import ./loads
 import ./meals
 import ./people
 import ./recipes
@@ -27,6 +28,7 @@ pub fn add(edit router: backend.Router) {
   account.add_routes(edit router)
   cards.add_routes(edit router)
   comparisons.add_routes(edit router)
+  loads.add_routes(edit router)
   meals.add_routes(edit router)
   recipes.add_routes(edit router)
   sample.add_routes(edit router)

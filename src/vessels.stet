@@ -4,6 +4,7 @@ import unicode
 import server/backend { Tx, User }
 import ../share/vessel { Vessel, VesselDetails }
 import ./access
+import ./names { as_read }
 import ./state { SavedVessel, State }
 
 // Every form that picks a vessel lists them all.
@@ -59,14 +60,4 @@ fn check_name_is_free(db: State, id: Str, name: Str) {
       fail calls.invalid("Another vessel already has that name.", field: "name")
     }
   }
-}
-
-// Leaves out what a reader wouldn't go by: the case, how words are spaced, and unseen characters.
-fn as_read(name: Str) -> Text {
-  var visible = ""
-  for char in name.chars {
-    if not unicode.is_default_ignorable(char) { visible.push_char(char) }
-  }
-
-  unicode.name_key(unicode.words(visible).join(" "))
 }

@@ -84,7 +84,9 @@ view ServeForm(trip: Trip) {
         </select>
       </label>
     </div>
-    <div class="row"><button>"Serve"</button><small class="muted" role="status">{@status}</small></div>
+    <div class="row">
+      <button>"Serve"</button><small class="muted" role="status">{@status}</small>
+    </div>
   </form>
 }
 

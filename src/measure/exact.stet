@@ -22,6 +22,10 @@ pub fn is_same(a: Nat, b: Nat) -> Bool {
   a == b
 }
 
+pub fn larger(a: Nat, b: Nat) -> Nat {
+  if is_less(a, b) { b } else { a }
+}
+
 pub fn distance(a: Nat, b: Nat) -> Nat {
   claim result.value() == (a.value() - b.value()).abs()
 

@@ -15,7 +15,7 @@ import ./wording
 part proofs/lines
 
 // Things that are counted are rounded as if they were a vessel with this id.
-const pieces = ""
+pub const pieces = ""
 
 // The potfuls may take this much more than the whole meal's measure, in percent, with no remark.
 const unremarked_percent = 2
@@ -122,11 +122,18 @@ fn measure_out(wanted: Nat, measures: [Measure], written_in: Str, kit: Kit) -> W
     return Worked { quantity: :too_little(pinch), volume: wanted }
   }
 
-  portions: List<Portion> = if way.rest is some(rest) { [way.main, rest] } else { [way.main] }
-  counts = portions.map(it => count_in(kit, it.measure.vessel, wording.halves(it.halves)))
-  measured = Measured { counts, difference: difference(way, wanted, kit) }
+  measured = worded(way, wanted, kit)
   proof way_meets_need(wanted, measures, way, measured)
-  Worked { quantity: :measured(measured), volume: way.volume(), portions }
+  Worked { quantity: :measured(measured), volume: way.volume(), portions: portions_of(way) }
+}
+
+pub fn worded(way: Way, wanted: Nat, kit: Kit) -> Measured {
+  counts = portions_of(way).map(it => count_in(kit, it.measure.vessel, wording.halves(it.halves)))
+  Measured { counts, difference: difference(way, wanted, kit) }
+}
+
+fn portions_of(way: Way) -> List<Portion> {
+  if way.rest is some(rest) { [way.main, rest] } else { [way.main] }
 }
 
 // It's given in the smaller vessel, which is the one that the cook is holding at the end.
@@ -170,7 +177,7 @@ pub fn percent(part: Nat, whole: Nat) -> Text {
   words
 }
 
-fn count_in(kit: Kit, vessel: Str, number: Str) -> Count {
+pub fn count_in(kit: Kit, vessel: Str, number: Str) -> Count {
   claim id_of(result) == vessel and result.number == number
 
   Count { number, vessel: if vessel == pieces { none } else { some(kit.vessel(vessel)) } }

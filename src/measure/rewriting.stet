@@ -5,7 +5,7 @@ import ../../share/card { Amounts, Card, PotChoice, Potfuls, PotUse }
 import ../../share/line { Line }
 import ../../share/recipe { Ingredient, RecipeDetails, Riders }
 import ../../share/vessel { Vessel }
-import ./exact { distance, is_less, is_same, nat, times }
+import ./exact { distance, is_less, is_same, larger, nat, times }
 import ./kit { Kit }
 import ./lines { Rewritten, cooking }
 import ./promise { Cooking, can_count, count_of, is_card_for, potted_of }
@@ -22,10 +22,22 @@ const roomy_percent = 90
 // The meal in one pot. `food` and `room` are the volumes of the meal and of all those potfuls.
 data Fit { pot: Vessel, count: Nat, food: Nat, room: Nat }
 
+// `taken` has a volume for each ingredient that's counted or converted. It's the whole meal's
+// measure or all the potfuls' measures, whichever is more.
+pub data Cooked { card: Card, taken: List<Nat> }
+
 pub fn rewrite(recipe: RecipeDetails, kit: Kit, riders: Riders) -> Card {
   // Whatever the vessels really hold, if the comparisons are true of them then the card is right.
   claim every truth: Truth {
     if truth.bears_out_all(kit.links) { is_card_for(result, recipe, kit, riders, truth) }
+  }
+
+  cook(recipe, kit, riders).card
+}
+
+pub fn cook(recipe: RecipeDetails, kit: Kit, riders: Riders) -> Cooked {
+  claim every truth: Truth {
+    if truth.bears_out_all(kit.links) { is_card_for(result.card, recipe, kit, riders, truth) }
   }
 
   whole = Scale { riders, serves: nat(recipe.serves) }
@@ -36,9 +48,11 @@ pub fn rewrite(recipe: RecipeDetails, kit: Kit, riders: Riders) -> Card {
   // Each potful is rounded from the exact amounts too, and not from the whole meal's. Its unit is
   // smaller by the number of potfuls, which makes one pot's volume the same number as `room`.
   var meal = rewrite_lines(recipe, kit, whole), each_potful: Amounts? = none
+  var taken = meal.map(it => it.volume)
   if best is some(it) and not is_same(it.count, nat(1)) {
     share = rewrite_lines(recipe, kit, whole.split(it.count))
     each_potful = amounts(recipe.ingredients, share, it.room)
+    taken = List.filled_by(meal.size, at => larger(meal[at].volume, share[at].volume))
     spec plain = meal
     meal = with_all_potfuls(meal, share, it.count, kit)
     proof potfuls_are_told(
@@ -64,7 +78,7 @@ pub fn rewrite(recipe: RecipeDetails, kit: Kit, riders: Riders) -> Card {
   }
 
   proof card_is_right(card, recipe, fits, kit, whole)
-  card
+  Cooked { card, taken }
 }
 
 fn goes_in_pot(ingredient: Ingredient) -> Bool {

@@ -1,0 +1,23 @@
+// What a cook has to load for a trip. Its numbers are ready to show.
+import ./line { Quantity }
+
+// As much of a food as can be added together. What isn't converted is measured in its own vessel.
+pub data Part { quantity: Quantity, is_unconverted: Bool = false }
+
+// `ingredients` are the names that it adds up, each once.
+pub data FoodLine { key id: Text, name: Text, ingredients: List<Text>, parts: List<Part> }
+
+pub fn Part.conversion_remark(self) -> Str? {
+  if @is_unconverted {
+    "not converted, since no confirmed comparison leads to what's packed"
+  } else {
+    none
+  }
+}
+
+pub fn Part.text(self) -> Text {
+  remarks = [@quantity.remark(), @conversion_remark().map(it => Text(it))].filter_map(it => it)
+  if remarks.is_empty() { @quantity.text() } else { "{@quantity.text()} — {remarks.join("; ")}" }
+}
+
+pub fn FoodLine.text(self) -> Text { "{@name}: {@parts.map(part => part.text()).join("; plus ")}" }
