@@ -21,3 +21,19 @@ pub fn Part.text(self) -> Text {
 }
 
 pub fn FoodLine.text(self) -> Text { "{@name}: {@parts.map(part => part.text()).join("; plus ")}" }
+
+pub fn FoodLine.ingredients_remark(self) -> Text? {
+  if @ingredients.size < 2 { return none }
+  quoted = @ingredients.map(name => Text("“{name}”"))
+  "Adds up {quoted[..quoted.size - 1].join(", ")} and {quoted[quoted.size - 1]}"
+}
+
+pub fn load_text(lines: [FoodLine]) -> Text {
+  var rows: List<Text> = ["To load:"]
+  for line in lines {
+    rows.push("- {line.text()}")
+    if line.ingredients_remark() is some(remark) { rows.push("  {remark}") }
+  }
+
+  rows.join("\n")
+}

@@ -60,6 +60,8 @@ a.unmarked:hover { text-decoration: underline }
 .recipe h2 { font-family: var(--font-heading); font-size: 1.375rem; overflow-wrap: anywhere }
 .lines { padding: 0; list-style: none }
 .lines > li { display: grid; grid-template-columns: minmax(0, 2fr) minmax(0, 3fr); gap: 0 1rem; align-items: baseline; padding: .5rem 0; border-top: 1px solid var(--border); overflow-wrap: anywhere }
+/* The delay keeps a quick save from making the lines flicker. */
+.lines.outdated { opacity: .35; transition: opacity .2s .4s }
 .lines b { font-size: 1.125em }
 .steps { display: grid; gap: .375rem; padding-inline-start: 1.5rem; overflow-wrap: anywhere }
 .steps:empty { display: none }

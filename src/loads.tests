@@ -1,10 +1,15 @@
-import server/scenarios { TestClient }
+import calls { Edit }
+import test_tabs { BrowserTab, css }
+import server/scenarios { TestClient, becomes_true, wait }
 import ./account { joined, signed_in }
+import ./comparisons { confirm_as }
 import ./main { play }
 import ./meals { dinner, dish_id, meal_time, serve_at, usual_kit }
-import ./recipes { add_recipe, written }
+import ./recipes { add_recipe, delete_recipe, written }
 import ./sample { sample_camp }
 import ./trips { plan }
+import ./vessels { vessel_id }
+import ../share/recipe { RecipeDetails }
 
 fn loaded(cook: TestClient, trip: Str) -> List<Text> {
   cook.send(Server.loads.list(trip)).map(line => line.text())
@@ -110,5 +115,115 @@ test "foods are in alphabetical order, and spelled as they first come on the men
     lines = ann.send(Server.loads.list(trip))
     expect lines.map(it => it.name) == [",more", "oil", "Öröm", "Pepper", "rice", "salt"]
     expect lines[4].ingredients == ["rice,washed", "Rice"] and lines[5].ingredients == ["salt"]
+  })
+}
+
+// ## Through the page
+
+// Each line on the screen, put together as it's copied.
+fn shown(tab: BrowserTab, list: Str = ".foods") -> List<Text> {
+  names = tab.texts(css("{list} .what"))
+  List.filled_by(names.size, at => {
+    row: Text = "{list} li:nth-child({at + 1})"
+    parts = List.filled_by(tab.count(css("{row} .how-much")), n => {
+      part: Text = "{row} .parts > :nth-child({n + 1})"
+      (amount, remarks) = (tab.texts(css("{part} .how-much"))[0], tab.texts(css("{part} .remark")))
+      if remarks.is_empty() { amount } else { "{amount} — {remarks.join("; ")}" }
+    })
+
+    "{names[at]}: {parts.join("; plus ")}"
+  })
+}
+
+const flours = "Adds up “Flour, for the noodles” and “Flour”"
+
+test "the load is on the screen, copied and printed" with scenarios, test_tabs {
+  play(() => {
+    ann = sample_camp()
+    tab = ann.open_tab("/trips/{three_days(ann)}")
+    for step in ["To load", "Copy the load"] { tab.click(step) }
+    rows = three_days_load.map(line => Text("- {line}"))
+    expect tab.copied() == "To load:\n{rows[..2].join("\n")}\n  {flours}\n{rows[2..].join("\n")}"
+    for is_printing in [false, true] {
+      tab.set_printing(is_printing)
+      expect shown(tab) == three_days_load and tab.is_visible(flours) and tab.is_visible("Borts")
+      expect tab.screen().split_text("Adds up").list().size == 2
+      expect tab.is_visible("Copy the load") == not is_printing
+    }
+  })
+}
+
+test "one food can have several parts, and the open list follows the recipes"
+    with scenarios, test_tabs {
+  play(() => {
+    ann = sample_camp()
+    trip = three_days(ann)
+    tab = ann.open_tab("/trips/{trip}?show=load")
+    var details = written("Relish", 12, ["1 ladle onions", "onions"])
+    details.ingredients[0].name = "ONIONS, fried"
+    details.ingredients[0].vessel = vessel_id(ann, "Birch ladle")
+    relish = ann.send(Server.recipes.add(details))
+    ann.send(Server.meals.serve(trip, dinner(1), relish))
+    var expected = three_days_load
+    expected[3] = "Onions: 14 — over by ½ (4%); plus 1 × Birch ladle; plus to taste"
+    expect becomes_true(5s, () => shown(tab) == expected)
+    expect tab.is_visible("Adds up “Onions” and “ONIONS, fried”")
+
+    _ = ann.send(Server.recipes.update(relish, Edit.of(details, RecipeDetails {
+      ..details,
+      serves: 6,
+    })))
+
+    expect becomes_true(5s, () => shown(tab)[3].contains("plus 2 × Birch ladle"))
+    delete_recipe(ann, relish)
+    expect becomes_true(5s, () => shown(tab) == three_days_load)
+    expect ann.send(Server.cards.days(trip))[0].dishes.size == 1
+  })
+}
+
+test "what isn't converted is marked, until its comparison is confirmed" with scenarios, test_tabs {
+  play(() => {
+    (ann, head) = (sample_camp(), signed_in("admin"))
+    trip = plan(ann, 12, usual_kit)
+    serve_at(ann, trip, "Boortsog", :lunch, [1, 2])
+    serve_at(ann, trip, "Süütei tsai", :lunch, [1])
+    (tab, days) = (ann.open_tab("/trips/{trip}?show=load"), ann.open_tab("/trips/{trip}?show=days"))
+    expect shown(tab) == loaded(ann, trip) and days.count(css(".remark.danger")) == 2
+    expect amount_of(ann, trip, "Milk") == "7½ × Tin mug"
+    expect amount_of(ann, trip, "Warm milk") == "5 × Tin mug — over by about 0.18 × Tin mug (4%)"
+    expect amount_of(ann, trip, "Sugar")
+      == "2½ × Red tea bowl — over by 1/10 × Red tea bowl (4%); not converted, since no confirmed comparison leads to what's packed"
+
+    for entry in head.send(Server.comparisons.list()) {
+      if entry.comparison.filled.details.name == "Red tea bowl" {
+        confirm_as(head, entry.version.id)
+      }
+    }
+
+    sugar = "Sugar: 1 × Tin mug + 1½ × Birch ladle — over by 1/56 × Birch ladle (under 1%)"
+    expect becomes_true(5s, () => shown(tab).has(sugar) and days.count(css(".remark.danger")) == 0)
+  })
+}
+
+test "a trip with an empty menu has nothing to load yet" with scenarios, test_tabs {
+  play(() => {
+    ann = sample_camp()
+    tab = ann.open_tab("/trips/{plan(ann, 6, usual_kit)}?show=load")
+    expect tab.has_text(css(".empty"), "nothing to load yet") and not tab.is_visible("Print")
+  })
+}
+
+test "no button takes the load away while a change to the trip is being saved"
+    with scenarios, test_tabs {
+  play(() => {
+    ann = sample_camp()
+    tab = ann.open_tab("/trips/{three_days(ann)}?show=load")
+    tab.set_network(:late_request(5s))
+    tab.click(each("Tin mug", "One more rider"))
+    expect tab.texts(css(".panel > .row button:enabled")).is_empty()
+    tab.set_network(:ok)
+    wait(30s)
+    expect tab.texts(css(".panel > .row button:enabled")) == ["Print", "Copy the load"]
+    expect shown(tab) != three_days_load
   })
 }

@@ -4,9 +4,6 @@
 .potfuls small { display: block; color: var(--muted-foreground) }
 .pots { display: flex; flex-wrap: wrap; --drawing-size: 2.25rem }
 
-/* The delay keeps a quick save from making the cards flicker. */
-.outdated { opacity: .35; transition: opacity .2s .4s }
-
 .note, .remark { display: block }
 .remark.warning { font-weight: 600 }
 

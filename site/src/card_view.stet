@@ -46,24 +46,28 @@ view LineRow(line: Line) {
       }
     </div>
     <div>
-      <span class="how-much" class.muted={line.quantity is :unconverted(_)}>
-        match line.quantity {
-          :to_taste => "to taste"
-          :measured(measured) => {
-            for at, count in measured.counts key at {
-              if at > 0 { " + " }
-              <Counted count={count}/>
-            }
-          }
-          :too_little(count) | :unconverted(count) => <Counted count={count}/>
-        }
-      </span>
-      if line.quantity.remark() is some(remark) {
-        <small class="remark {tone_of(line.quantity)}">{remark}</small>
-      }
+      <HowMuch quantity={line.quantity}/>
       if line.potfuls_remark() is some(remark) { <small class="remark warning">{remark}</small> }
     </div>
   </li>
+}
+
+pub view HowMuch(quantity: Quantity) {
+  <span class="how-much" class.muted={quantity is :unconverted(_)}>
+    match quantity {
+      :to_taste => "to taste"
+      :measured(measured) => {
+        for at, count in measured.counts key at {
+          if at > 0 { " + " }
+          <Counted count={count}/>
+        }
+      }
+      :too_little(count) | :unconverted(count) => <Counted count={count}/>
+    }
+  </span>
+  if quantity.remark() is some(remark) {
+    <small class="remark {tone_of(quantity)}">{remark}</small>
+  }
 }
 
 fn tone_of(quantity: Quantity) -> Literal {
@@ -79,9 +83,10 @@ pub fn is_kit_changing() -> Bool {
   not Server.trips.set_packed.pending.is_empty() or not Server.trips.set_riders.pending.is_empty()
 }
 
-// The same for a whole tab, which also depends on the menu and the meals.
+// The same for a whole tab, which also depends on the rest of the trip.
 pub fn is_trip_changing() -> Bool {
   is_kit_changing()
+    or not Server.trips.rename.pending.is_empty()
     or not Server.trips.set_on_menu.pending.is_empty()
     or not Server.meals.serve.pending.is_empty()
     or not Server.meals.take_out.pending.is_empty()

@@ -9,9 +9,10 @@ import ../../src/vessels
 import ./days_tab { Days }
 import ./kit_panel { KitPanel }
 import ./layout { Field, Shell }
+import ./load_tab { ToLoad }
 import ./trip_cards { BookCards, MenuCards }
 
-type Part = book | menu | days
+type Part = book | menu | days | load
 
 view TripScreen(id: Text, edit show: Part = :book) at "/trips/{id}" in Shell {
   live trip = await Server.trips.one(id)
@@ -37,6 +38,7 @@ view TripScreen(id: Text, edit show: Part = :book) at "/trips/{id}" in Shell {
               :book => "Whole book"
               :menu => "Menu ({@trip.menu.size})"
               :days => "Days"
+              :load => "To load"
             }
           }
         </tabs.Tabs>
@@ -45,6 +47,7 @@ view TripScreen(id: Text, edit show: Part = :book) at "/trips/{id}" in Shell {
             :book => <BookCards trip={@trip} by_potful={edit @by_potful}/>
             :menu => <MenuCards trip={@trip} by_potful={edit @by_potful}/>
             :days => <Days trip={@trip} by_potful={edit @by_potful}/>
+            :load => <ToLoad trip={@trip}/>
           }
         </tabs.Panel>
       </div>
