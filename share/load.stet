@@ -7,6 +7,11 @@ pub data Part { quantity: Quantity, is_unconverted: Bool = false }
 // `ingredients` are the names that it adds up, each once.
 pub data FoodLine { key id: Text, name: Text, ingredients: List<Text>, parts: List<Part> }
 
+// `found` has the ids of the foods that are found on the way.
+pub data Load { lines: List<FoodLine>, found: List<Text> }
+
+pub data Section { key heading: Text, lines: List<FoodLine> }
+
 pub fn Part.conversion_remark(self) -> Str? {
   if @is_unconverted {
     "not converted, since no confirmed comparison leads to what's packed"
@@ -28,9 +33,18 @@ pub fn FoodLine.ingredients_remark(self) -> Text? {
   "Adds up {quoted[..quoted.size - 1].join(", ")} and {quoted[quoted.size - 1]}"
 }
 
-pub fn load_text(lines: [FoodLine]) -> Text {
-  var rows: List<Text> = ["To load:"]
-  for line in lines {
+pub fn Load.sections(self) -> List<Section> {
+  [
+    Section { heading: "To load", lines: @lines.filter(line => not @found.has(line.id)) },
+    Section { heading: "Found on the way", lines: @lines.filter(line => @found.has(line.id)) },
+  ].filter(section => not section.lines.is_empty())
+}
+
+pub fn Load.text(self) -> Text { @sections().map(section_text).join("\n\n") }
+
+fn section_text(section: Section) -> Text {
+  var rows: List<Text> = ["{section.heading}:"]
+  for line in section.lines {
     rows.push("- {line.text()}")
     if line.ingredients_remark() is some(remark) { rows.push("  {remark}") }
   }

@@ -132,6 +132,7 @@ fn plan_a_trip(user: TestClient, name: Str) {
   }
 
   user.send(Server.meals.take_out(id, meal_time(1, :lunch), soup))
+  user.send(Server.loads.set_found("salt", id, true))
   _ = user.send(Server.loads.list(id))
   _ = user.send(Server.trips.rename(id, Edit.of("Orkhon", "Terelj")))
   user.send(Server.trips.delete(Seen.of(user.send(Server.trips.one(id)))))

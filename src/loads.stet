@@ -1,14 +1,36 @@
 // What a cook has to load for her trip. Like a card, it's worked out afresh each time.
-import server/backend { User }
-import ../share/load { FoodLine }
+import calls
+import server/backend { Tx, User }
+import ../share/load { Load }
 import ./access
 import ./cards
 import ./measure/loading { Serving }
+import ./names
 import ./state { SavedTrip, State }
+import ./trips
 
-export query list(user: User, db: State, trip_id: Text) -> List<FoodLine> {
+export query list(user: User, db: State, trip_id: Text) -> Load {
   trip = access.own_trip(db, access.reader(user), trip_id)
-  loading.total(trip.menu.flat_map(id => servings_of(db, trip, id)), cards.kit_for(db, trip))
+  servings = trip.menu.flat_map(id => servings_of(db, trip, id))
+  Load { lines: loading.total(servings, cards.kit_for(db, trip)), found: trip.found }
+}
+
+// `food` is the id of its line.
+export mutation set_found(
+  _user: User,
+  edit db: State,
+  edit tx: Tx,
+  food: Text,
+  id: Text,
+  is_found: Bool,
+) {
+  trip = access.own_trip(db, access.writer(tx), id)
+  ingredients = trip.menu.flat_map(dish => access.recipe(db, dish).details.ingredients)
+  if is_found and not ingredients.any(it => names.food_id(it.name) == food) {
+    fail calls.invalid("Nothing on the menu needs that food now.")
+  }
+
+  trips.save(edit db, tx, id, SavedTrip { ..trip, found: trips.ticked(trip.found, food, is_found) })
 }
 
 // A dish that's in no meal counts once.

@@ -1,6 +1,8 @@
 import calls { Edit }
+import tasks
 import test_tabs { BrowserTab, css }
-import server/scenarios { TestClient, becomes_true, wait }
+import server/scenarios { TestClient, becomes_true, kill, start, wait }
+import ./cards
 import ./account { joined, signed_in }
 import ./comparisons { confirm_as }
 import ./main { play }
@@ -12,7 +14,7 @@ import ./vessels { vessel_id }
 import ../share/recipe { RecipeDetails }
 
 fn loaded(cook: TestClient, trip: Str) -> List<Text> {
-  cook.send(Server.loads.list(trip)).map(line => line.text())
+  cook.send(Server.loads.list(trip)).lines.map(line => line.text())
 }
 
 // What the line for this food says to load.
@@ -112,16 +114,68 @@ test "foods are in alphabetical order, and spelled as they first come on the men
     second = add_recipe(ann, "Soup", 2, ["2 Rice", "SALT", "oil", ",more"])
     ann.send(Server.meals.serve(trip, dinner(2), first))
     ann.send(Server.meals.serve(trip, dinner(1), second))
-    lines = ann.send(Server.loads.list(trip))
+    lines = ann.send(Server.loads.list(trip)).lines
     expect lines.map(it => it.name) == [",more", "oil", "Öröm", "Pepper", "rice", "salt"]
     expect lines[4].ingredients == ["rice,washed", "Rice"] and lines[5].ingredients == ["salt"]
+  })
+}
+
+test "only a food that's needed can be marked, and the mark outlasts its dish" with scenarios {
+  play(() => {
+    ann = sample_camp()
+    (trip, bantan) = (plan(ann, 4, usual_kit), dish_id(ann, "Bantan"))
+    expect ann.send(Server.loads.set_found("water", trip, true)) fails e
+      and e.message == "Nothing on the menu needs that food now."
+    ann.send(Server.trips.set_on_menu(bantan, trip, true))
+    _ = tasks.map_index(
+      3,
+      i => ann.send(Server.loads.set_found(["water", "salt"][i % 2], trip, true)),
+    )
+    ann.send(Server.trips.set_on_menu(bantan, trip, false))
+    expect ann.send(Server.loads.list(trip)).text() == ""
+    ann.send(Server.loads.set_found("salt", trip, false))
+    serve_at(ann, trip, "Tsuivan", :dinner, [1])
+    expect ann.send(Server.loads.list(trip))
+      .text()
+      .ends_with("\n\nFound on the way:\n- Water: 3 × Birch ladle")
+  })
+}
+
+// What each call about a trip's meals and load is answered with.
+fn replies(cook: TestClient, trip: Str, dish: Str) -> List<(Int, Text)> {
+  [
+    cook.post_call(Server.cards.days(trip)),
+    cook.post_call(Server.loads.list(trip)),
+    cook.post_call(Server.meals.serve(trip, dinner(9), dish)),
+    cook.post_call(Server.meals.take_out(trip, dinner(1), dish)),
+    cook.post_call(Server.meals.set_riders(dinner(1), trip, 2)),
+    cook.post_call(Server.meals.set_riders(dinner(9), trip, 2)),
+    cook.post_call(Server.loads.set_found("water", trip, true)),
+    cook.post_call(Server.loads.set_found("caviar", trip, true)),
+  ].map(reply => (Int(reply.status()), reply.body))
+}
+
+test "to anyone else, even a head cook, a trip's meals and load don't exist" with scenarios {
+  play(() => {
+    ann = sample_camp()
+    soup = dish_id(ann, "Guriltai shöl")
+    (original, trip) = (ann.send(Server.recipes.one(soup)), three_days(ann))
+    planned = (ann.send(Server.trips.one(trip)), ann.send(Server.loads.list(trip)))
+    for other in [joined("bo"), signed_in("admin")] {
+      refusals = replies(other, trip, soup)
+      expect refusals == replies(other, "nowhere", soup) and refusals.all(it => it.0 == 404)
+    }
+
+    expect (ann.send(Server.trips.one(trip)), ann.send(Server.loads.list(trip))) == planned
+    expect replies(ann, trip, soup).all(it => it.0 != 404)
+    expect ann.send(Server.recipes.one(soup)) == original
   })
 }
 
 // ## Through the page
 
 // Each line on the screen, put together as it's copied.
-fn shown(tab: BrowserTab, list: Str = ".foods") -> List<Text> {
+fn shown(tab: BrowserTab, list: Str = "[aria-label='To load']") -> List<Text> {
   names = tab.texts(css("{list} .what"))
   List.filled_by(names.size, at => {
     row: Text = "{list} li:nth-child({at + 1})"
@@ -219,11 +273,57 @@ test "no button takes the load away while a change to the trip is being saved"
     ann = sample_camp()
     tab = ann.open_tab("/trips/{three_days(ann)}?show=load")
     tab.set_network(:late_request(5s))
-    tab.click(each("Tin mug", "One more rider"))
-    expect tab.texts(css(".panel > .row button:enabled")).is_empty()
+    tab.click(each("Tin mug", "One more rider", "Water is found on the way"))
+
+    // The new list is asked for after the change is saved, and that's late too.
+    for _ in 0..24 {
+      expect shown(tab) != three_days_load or tab.count(css(".panel > .row button:enabled")) == 0
+      wait(500ms)
+    }
+
     tab.set_network(:ok)
     wait(30s)
     expect tab.texts(css(".panel > .row button:enabled")) == ["Print", "Copy the load"]
     expect shown(tab) != three_days_load
+  })
+}
+
+test "a food that's found on the way keeps its amount, at the end of that trip's list"
+    with scenarios, test_tabs {
+  play(() => {
+    ann = sample_camp()
+    (trip, other) = (three_days(ann), three_days(ann))
+    tab = ann.open_tab("/trips/{trip}?show=load")
+    tab.click("Water is found on the way")
+    kill()
+    start([])
+    tab.reload()
+    water = three_days_load[5]
+    expect tab.texts(css(".foods h2")) == ["To load", "Found on the way"]
+    expect shown(tab) == three_days_load.filter(line => line != water)
+    expect shown(tab, list: "[aria-label='Found on the way']") == [water]
+    tab.click("Copy the load")
+    expect (tab.copied() else "").ends_with(
+      "- Wild chives: to taste\n\nFound on the way:\n- {water}"
+    )
+    expect ann.send(Server.loads.list(other)).found.is_empty()
+
+    tab.click("Water is found on the way")
+    expect shown(tab) == three_days_load and tab.texts(css(".foods h2")) == ["To load"]
+  })
+}
+
+test "the days and the load fit a phone, however long the names" with scenarios, test_tabs {
+  play(() => {
+    ann = sample_camp()
+    (trip, long) = (three_days(ann), "Onion".repeat(14))
+    stew = add_recipe(ann, long, 4, ["2 {long},raw", long])
+    ann.send(Server.meals.serve(trip, meal_time(30, :breakfast), stew))
+    ann.send(Server.meals.set_riders(meal_time(30, :breakfast), trip, 200))
+    tab = ann.open_tab("/trips/{trip}?show={each("days", "load")}")
+    tab.resize(360, 800)
+    for box in ["html", "[role=tablist]", ".panel"] {
+      expect not tab.overflows_horizontally(css(box))
+    }
   })
 }

@@ -297,20 +297,26 @@ test "no button takes the days or the menu away while a meal is being saved"
     tab = ann.open_tab("/trips/{trip}?show=days")
     tab.type("Dish", "Tsuivan")
     tab.set_network(:late_request(5s))
-    tab.click(
-      each(
-        "Serve",
-        "Take out Bantan from Day 2 Dinner",
-        "Clear the riders at Day 1 Dinner",
-        "Tin mug",
-        "One more rider",
-      )
+    old_days = tab.texts(css(".meal .recipe"))
+    step = each(
+      "Serve",
+      "Take out Bantan from Day 2 Dinner",
+      "Clear the riders at Day 1 Dinner",
+      "Tin mug",
+      "One more rider",
     )
+    tab.click(step)
 
     expect tab.is_disabled("Print") and tab.is_disabled("Copy the days")
+    if each(false, true) { tab.click("Menu (1)") }
+    for _ in 0..24 {
+      is_old = tab.texts(css(".meal .recipe")) == old_days
+        or (step == "Serve" and tab.is_visible("Menu (1)"))
+      expect not is_old or tab.count(css(".panel > .row button:enabled")) == 0
+      wait(500ms)
+    }
+
     tab.set_network(:ok)
-    tab.click("Menu (1)")
-    expect tab.texts(css(".panel > .row button:enabled")).is_empty()
     wait(30s)
     tab.click("Days")
     expect not tab.is_disabled("Print") and not tab.is_disabled("Copy the days")

@@ -63,12 +63,14 @@ pub RecipeIndexes is store.Indexes<Text, SavedRecipe> {
 }
 
 // `packed` has the ids of vessels, and `menu` of recipes. The meals are in order of time.
+// `found` has the ids of the foods that are found on the way, as names.stet gives them.
 pub data SavedTrip {
   name: Title,
   riders: Riders,
   packed: List<Text> = [],
   menu: List<Text> = [],
   meals: List<Meal> = [],
+  found: List<Text> = [],
 }
 
 // A dish that has left the menu leaves every meal, and a meal goes with its last dish.

@@ -124,7 +124,7 @@ export mutation delete(_user: User, edit db: State, edit tx: Tx, seen: Seen<Trip
   db.trips.remove((tx.user_id, id))
 }
 
-fn ticked(ids: [Text], id: Str, is_ticked: Bool) -> List<Text> {
+pub fn ticked(ids: [Text], id: Str, is_ticked: Bool) -> List<Text> {
   if is_ticked and not ids.has(id) { return ids + [Text(id)] }
   ids.filter(other => is_ticked or other != id)
 }

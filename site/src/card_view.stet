@@ -3,6 +3,7 @@ import icons { Icon }
 import widgets/toasts
 import ../../share/card { Card, Potfuls }
 import ../../share/line { Line, Quantity }
+import ../../src/loads
 import ../../src/meals
 import ../../src/trips
 import ./drawing { Counted, Drawing }
@@ -91,6 +92,7 @@ pub fn is_trip_changing() -> Bool {
     or not Server.meals.serve.pending.is_empty()
     or not Server.meals.take_out.pending.is_empty()
     or not Server.meals.set_riders.pending.is_empty()
+    or not Server.loads.set_found.pending.is_empty()
 }
 
 // Prints a whole tab, or copies it as `text`.

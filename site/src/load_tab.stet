@@ -1,5 +1,5 @@
 // What to load for a trip, with a line for each food.
-import ../../share/load { FoodLine, load_text }
+import ../../share/load { FoodLine }
 import ../../src/loads
 import ../../src/trips { Trip }
 import ./card_view { HowMuch, is_trip_changing, PrintAndCopy }
@@ -7,30 +7,32 @@ import ./card_view { HowMuch, is_trip_changing, PrintAndCopy }
 pub view ToLoad(trip: Trip) {
   live load = Server.loads.list(trip.id)
 
-  lines = @load else return
+  shown = @load else return
 
-  if lines.is_empty() {
+  if shown.lines.is_empty() {
     <p class="empty">
       "There's nothing to load yet. Put a dish on the menu, or serve one in Days."
     </p>
     return
   }
 
-  <div class="row no-print">
-    <PrintAndCopy text={load_text(lines)}>"Copy the load"</PrintAndCopy>
-  </div>
-  <article class="card stack foods">
-    <h2>"To load"</h2>
-    <p class="muted">
-      "It's enough for every serving, cooked whole or by the potful. A dish that's in no meal counts once."
-    </p>
-    <ul class="lines" class.outdated={is_trip_changing()}>
-      for line in lines { <FoodRow line={line}/> }
-    </ul>
-  </article>
+  <p class="muted note">
+    "This is enough for every serving, cooked whole or by the potful. A dish that's in no meal counts once."
+  </p>
+  <div class="row no-print"><PrintAndCopy text={shown.text()}>"Copy the load"</PrintAndCopy></div>
+  for section in shown.sections() {
+    <article class="card stack foods" aria-label={section.heading}>
+      <h2>{section.heading}</h2>
+      <ul class="lines" class.outdated={is_trip_changing()}>
+        for line in section.lines {
+          <FoodRow trip={trip} line={line} is_found={shown.found.has(line.id)}/>
+        }
+      </ul>
+    </article>
+  }
 }
 
-view FoodRow(line: FoodLine) {
+view FoodRow(trip: Trip, line: FoodLine, is_found: Bool) {
   <li>
     <div>
       <span class="what">{line.name}</span>
@@ -47,5 +49,14 @@ view FoodRow(line: FoodLine) {
         </div>
       }
     </div>
+    <label class="muted no-print">
+      <input
+        type="checkbox"
+        aria-label="{line.name} is found on the way"
+        checked={Server.loads.set_found.pending_for(line.id)?.is_found else is_found}
+        on.change={Server.loads.set_found(line.id, trip.id, checked)}
+      />
+      "Found on the way"
+    </label>
   </li>
 }
