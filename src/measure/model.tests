@@ -1,17 +1,20 @@
 // Draws a camp and a recipe, and works out the whole card from the vessels' true sizes, as NOTES.md
-// says to. It leaves choosing a measure to `rounding.round` and numbers' words to wording.stet,
-// which each have a model of their own.
+// says to, and then the same for a load. It leaves choosing a measure to `rounding.round` and
+// `rounding_up.round`, and numbers' words to wording.stet, which each have a model of their own.
 import ../../share/amount { amount }
 import ../../share/card { Amounts, Card, PotChoice, Potfuls, PotUse }
 import ../../share/figures { Figures }
 import ../../share/line { Count, Difference, Line, Measured, Quantity }
+import ../../share/load { Part }
 import ../../share/recipe { Ingredient, RecipeDetails }
 import ../../share/vessel { Kind, Vessel, VesselDetails }
 import ./exact { nat }
 import ./kit { Kit }
 import ./lines { halves_in }
+import ./loading { Serving }
 import ./rewriting
 import ./rounding { Measure, Portion }
+import ./rounding_up
 import ./sizes { Link }
 import ./wording
 
@@ -312,4 +315,120 @@ fn parts_of(line: Line) -> List<Text> {
   }
 
   words + [Text(line.name)]
+}
+
+// ## The load
+
+type Riders = Int where 1 <= it <= 40
+data DrawnServing { ingredients: [DrawnIngredient; 4], serves: Small, riders: Riders }
+
+// Every number that a drawn recipe serves goes into this.
+const all_serves = 27_720
+
+// Each recipe has both foods twice.
+fn food_at(id: Int) -> Text {
+  if id % 2 == 0 { "Rice" } else { "Millet" }
+}
+
+// What each use of this food takes, in the unit of a batch for `all_serves`.
+fn Camp.needs(self, servings: [DrawnServing], food: Str) -> List<(DrawnIngredient, Int)> {
+  var needs = List<(DrawnIngredient, Int)>()
+  for DrawnServing { ingredients, serves, riders } in servings {
+    meal = Batch { camp: self, ingredients: ingredients[..], riders, serves, batches: 1 }
+    potful = Batch {
+      ..meal,
+      batches: meal.usable_pots().first().map(it => meal.potfuls_in(it)) else 1,
+    }
+
+    for id, drawn in ingredients {
+      whole = meal.quantity(drawn).1
+      by_potful = if potful.quantity(drawn).0 is :measured(each) {
+        potful.batches * meal.volume_of(each.counts)
+      } else {
+        meal.exact(drawn)
+      }
+
+      if food_at(id) == food {
+        needs.push((drawn, max(whole, by_potful) * all_serves / serves))
+      }
+    }
+  }
+
+  needs
+}
+
+// `scoops` are vessels and their numbers of halves, with the smaller last.
+fn Batch.loaded(self, scoops: [(Int?, Int)], need: Int) -> Quantity {
+  over = scoops.sum(((at, halves)) => halves * @whole(at) / 2) - need
+  difference = Difference {
+    is_short: false,
+    by: @share(over, scoops[scoops.size - 1].0),
+    percent: wording.percent(nat(over), nat(need)),
+    is_large: 10 * over > need,
+  }
+
+  counts = scoops.map(((at, halves)) => @count(wording.fraction(nat(halves), nat(2)), at))
+  :measured(Measured { counts, difference: if over == 0 { none } else { some(difference) } })
+}
+
+fn Batch.converted(self, usable: [Int], need: Int) -> Quantity {
+  least = usable.min_by(at => @whole(at)) else panic("one is packed")
+  if 4 * need < @whole(least) {
+    return :too_little(@count(wording.fraction(nat(1), nat(@whole(least) / need)), least))
+  }
+
+  measures = usable.map(at => Measure { vessel: "{at}", half: nat(@whole(at) / 2) })
+  :way(way) = rounding_up.round(nat(need), measures) else panic("it's over a quarter")
+  portions: List<Portion> = if way.rest is some(rest) { [way.main, rest] } else { [way.main] }
+  scoops = portions.map(
+    it => (it.measure.vessel.to_int(), "{it.halves}".to_int() else panic("it's small"))
+  )
+  @loaded(scoops, need)
+}
+
+fn Camp.parts(self, needs: [(DrawnIngredient, Int)]) -> List<Part> {
+  all = Batch { camp: self, ingredients: [], riders: 1, serves: all_serves, batches: 1 }
+  var counted = List<Part>(), converted = List<Part>(), unconverted = List<Part>()
+  pieces = needs.filter(it => it.0.use is :counted).sum(it => it.1)
+  if pieces > 0 {
+    counted.push(Part {
+      quantity: all.loaded([(none, 2 * pieces.ceil_div(all.whole(none)))], pieces),
+    })
+  }
+
+  var left = needs.filter(it => it.0.use is :in_pot | :aside)
+  while not left.is_empty() {
+    vessel: Int = left[0].0.vessel
+    usable = @packed().filter(at => @are_joined(at, vessel))
+    group = places.filter(at => at == vessel or (not usable.is_empty() and @are_joined(at, vessel)))
+    need = left.filter(it => group.has(it.0.vessel)).sum(it => it.1)
+    left.retain(it => not group.has(it.0.vessel))
+    if usable.is_empty() {
+      quantity = all.loaded([(some(vessel), (2 * need).ceil_div(all.whole(vessel)))], need)
+      unconverted.push(Part { quantity, is_unconverted: true })
+    } else {
+      converted.push(Part { quantity: all.converted(usable, need) })
+    }
+  }
+
+  is_tasted = needs.any(it => it.0.use is :to_taste)
+  counted + converted + unconverted + if is_tasted { [Part { quantity: :to_taste }] } else { [] }
+}
+
+test "a whole load is what the vessels' true sizes give" (camp: Camp, drawn: [DrawnServing; 3]) {
+  servings = drawn[..].map(it => {
+    ingredients = List.filled_by(4, id => Ingredient {
+      ..ingredient_of(id, it.ingredients[id]),
+      name: "{food_at(id)}, {id}",
+    })
+
+    recipe = RecipeDetails { title: "Stew", course: :main, serves: it.serves, ingredients }
+    Serving { recipe, riders: it.riders }
+  })
+
+  lines = loading.total(servings, camp.kit())
+  expect lines.map(line => line.name) == ["Millet", "Rice"]
+  for line in lines {
+    expect line.parts == camp.parts(camp.needs(drawn, line.name))
+  }
 }
