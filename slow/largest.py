@@ -6,7 +6,7 @@ Run it from the project's top, after `stet build`.
 import http.client, json, os, socket, subprocess, tempfile, time, uuid
 
 VESSELS, COMPARISONS, PACKED, MENU, INGREDIENTS = 300, 500, 20, 30, 30
-RECIPES = 500
+RECIPES, DAYS, SERVINGS = 500, 30, 150
 
 
 class HeadCook:
@@ -53,21 +53,46 @@ def fill_shelf(head, poured_count, filled_count):
     return vessels
 
 
-def plan_trip(head, vessels, packed, amount, serves):
+def plan_trip(head, vessels, packed, amount, serves, potted=None):
+    """With `potted`, that much of the first ingredient is all that goes in the pot."""
     trip = head.call("trips/add", name="Everywhere", riders=200)
     for vessel in packed:
         head.call("trips/set_packed", vessel=vessel, id=trip, is_packed=True)
     for n in range(MENU):
         ingredients = [
-            {"id": i, "name": "Rice", "amount": amount, "vessel": vessels[(n + 7 * i) % len(vessels)]}
+            {
+                "id": i, "name": f"Grain {n} {i}", "amount": amount,
+                "vessel": vessels[(n + 7 * i) % len(vessels)],
+            }
             for i in range(INGREDIENTS)
         ]
+        if potted:
+            ingredients = [ingredients[0] | {"amount": potted}] + [
+                it | {"in_pot": False} for it in ingredients[1:]]
         details = {
             "title": f"Dish {n}", "course": "main", "serves": serves, "ingredients": ingredients,
         }
         recipe = head.call("recipes/add", details=details)
         head.call("trips/set_on_menu", recipe=recipe, id=trip, is_on_menu=True)
     return trip
+
+
+def check_meals(head, trip):
+    """Serves two dishes as often as it may, which leaves the others to be counted once each."""
+    menu = head.call("trips/one", id=trip)["menu"]
+    times = [
+        {"day": day, "sitting": sitting}
+        for day in range(1, DAYS + 1) for sitting in ["breakfast", "lunch", "dinner"]
+    ]
+    for n in range(SERVINGS):
+        head.call("meals/serve", id=trip, time=times[n % len(times)], recipe=menu[n // len(times)])
+    assert sum(len(meal["dishes"]) for meal in head.timed("cards/days", trip_id=trip)) == SERVINGS
+    lines = head.timed("loads/list", trip_id=trip)["lines"]
+    assert len(lines) == MENU * INGREDIENTS
+    head.timed("loads/set_found", food=lines[-1]["id"], id=trip, is_found=True)
+    head.timed("meals/set_riders", time=times[0], id=trip, riders=199)
+    head.timed("meals/take_out", id=trip, time=times[0], recipe=menu[0])
+    head.timed("meals/serve", id=trip, time=times[0], recipe=menu[0])
 
 
 def check_largest(head):
@@ -77,6 +102,7 @@ def check_largest(head):
     assert len(head.timed("shelf/overview")["groups"][0]) == VESSELS
     assert len(head.timed("shelf/profile", id=vessels[0])["equivalents"]) == VESSELS - 1
     assert len(head.timed("cards/menu", trip_id=trip)) == MENU
+    check_meals(head, trip)
 
 
 def check_longest_search(head):
@@ -84,6 +110,13 @@ def check_longest_search(head):
     packed = fill_shelf(head, "998.9", "998 7/8")[:PACKED]
     trip = plan_trip(head, packed, packed, "12 1/4", serves=200)
     assert len(head.timed("cards/menu", trip_id=trip)) == MENU
+    check_meals(head, trip)
+
+
+def check_longest_potfuls(head):
+    """The same, with two potfuls whose 6⅛ has to be searched for too."""
+    packed = fill_shelf(head, "998.9", "998 7/8")[:PACKED]
+    check_meals(head, plan_trip(head, packed, packed, "12 1/4", serves=200, potted="1 1/2"))
 
 
 def check_long_query(head):
@@ -128,3 +161,4 @@ def run(check):
 run(check_long_query)
 run(check_largest)
 run(check_longest_search)
+run(check_longest_potfuls)

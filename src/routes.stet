@@ -26,9 +26,7 @@ pub fn config() -> http.Config {
 // A file's add_routes serves its queries and mutations.
 pub fn add(edit router: backend.Router) {
   account.add_routes(edit router)
-  cards.add_routes(edit router)
   comparisons.add_routes(edit router)
-  loads.add_routes(edit router)
   meals.add_routes(edit router)
   recipes.add_routes(edit router)
   sample.add_routes(edit router)
@@ -37,6 +35,14 @@ pub fn add(edit router: backend.Router) {
   vessels.add_routes(edit router)
   people.add_routes(edit router)
   reset.add_routes(edit router)
+
+  // A full trip has six times as many cards as a menu, and the worst in slow/largest.py would use up
+  // the usual 10 s.
+  router.with(http.Options { cpu: 30s }, group => {
+    cards.add_routes(edit group)
+    loads.add_routes(edit group)
+  })
+
   backend.add_sign_out(edit router, database)
   router.background(() => account_mail.send_links(database))
 }
