@@ -36,8 +36,8 @@ pub fn add(edit router: backend.Router) {
   people.add_routes(edit router)
   reset.add_routes(edit router)
 
-  // A full trip has six times as many cards as a menu, and the worst in slow/largest.py would use up
-  // the usual 10 s.
+  // A full trip has six times as many cards as a menu, and the worst in slow/largest.py would use
+  // up the usual 10 s.
   router.with(http.Options { cpu: 30s }, group => {
     cards.add_routes(edit group)
     loads.add_routes(edit group)
