@@ -20,7 +20,8 @@ pub const pieces = ""
 // The potfuls may take this much more than the whole meal's measure, in percent, with no remark.
 const unremarked_percent = 2
 
-// `volume` is what will really be measured out, which is 0 if it's to taste or isn't converted.
+// `volume` is what will really be measured out, which is 0 if it's to taste. If it's counted or
+// isn't converted, its own piece or vessel has a size of 1.
 // `portions` are the quantity's whole and half measures as numbers, if it has any.
 data Worked { quantity: Quantity, volume: Nat = nat(0), portions: List<Portion> = [] }
 
@@ -69,8 +70,10 @@ fn quantity_of(ingredient: Ingredient, kit: Kit, scale: Scale) -> Worked {
 
   amount = ingredient.amount else return Worked { quantity: :to_taste }
   vessel = ingredient.vessel else return counted(amount, kit, scale)
-  (measures, size) = kit.measures_for(vessel, scale)
-    else return Worked { quantity: :unconverted(unconverted(amount, vessel, kit, scale)) }
+  (measures, size) = kit.measures_for(vessel, scale) else {
+    count = unconverted(amount, vessel, kit, scale)
+    return Worked { quantity: :unconverted(count), volume: scale.wanted(amount, nat(1)) }
+  }
 
   wanted = scale.wanted(amount, size)
   proof conversion_is_given(kit, scale, amount, vessel, size, wanted, measures)
@@ -128,6 +131,9 @@ fn measure_out(wanted: Nat, measures: [Measure], written_in: Str, kit: Kit) -> W
 }
 
 pub fn worded(way: Way, wanted: Nat, kit: Kit) -> Measured {
+  claim is_wording(result, way, wanted)
+  claim spells_all(:measured(result), portions_of(way))
+
   counts = portions_of(way).map(it => count_in(kit, it.measure.vessel, wording.halves(it.halves)))
   Measured { counts, difference: difference(way, wanted, kit) }
 }
@@ -200,7 +206,7 @@ pub spec fn is_rewritten(it: Rewritten, ingredient: Ingredient, kit: Kit, scale:
 }
 
 // If the ingredient is counted or can be converted, `volume` is to its exact amount as what's
-// poured really is.
+// poured really is. Otherwise it's that exact amount.
 pub spec fn is_volume_of(
   volume: Nat,
   ingredient: Ingredient,
@@ -212,7 +218,9 @@ pub spec fn is_volume_of(
   wanted = wanted_of(amount, ingredient.vessel, kit, scale)
   every truth: Truth {
     need = cooking(kit, scale, truth).need(amount, ingredient.vessel)
-    if truth.bears_out_all(kit.links) and not need.usable.is_empty() {
+    if need.usable.is_empty() {
+      volume.value() == 2 * amount.parts * scale.riders
+    } else if truth.bears_out_all(kit.links) {
       in_ratio(volume.value(), need.taken_by(quantity), wanted, need.exact)
     }
   }

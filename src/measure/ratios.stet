@@ -28,3 +28,8 @@ pub proof fn add(a: Int, real_a: Int, b: Int, real_b: Int, base: Int, real_base:
   require in_ratio(a, real_a, base, real_base) and in_ratio(b, real_b, base, real_base)
   claim in_ratio(a + b, real_a + real_b, base, real_base)
 }
+
+pub proof fn cancel(n: Int, a: Int, real_a: Int, base: Int, real_base: Int) {
+  require n > 0 and in_ratio(a, real_a, n * base, n * real_base)
+  claim in_ratio(a, real_a, base, real_base)
+}

@@ -8,6 +8,7 @@ import ../../share/vessel { Vessel }
 import ./exact { distance, is_less, is_same, larger, nat, times }
 import ./kit { Kit }
 import ./lines { Rewritten, cooking }
+import ./load_promise { most_taken }
 import ./promise { Cooking, can_count, count_of, is_card_for, potted_of }
 import ./ratios { in_ratio }
 import ./scale { Scale }
@@ -22,8 +23,8 @@ const roomy_percent = 90
 // The meal in one pot. `food` and `room` are the volumes of the meal and of all those potfuls.
 data Fit { pot: Vessel, count: Nat, food: Nat, room: Nat }
 
-// `taken` has a volume for each ingredient that's counted or converted. It's the whole meal's
-// measure or all the potfuls' measures, whichever is more.
+// `taken` has a volume for each ingredient. It's the whole meal's measure or all the potfuls'
+// measures, whichever is more.
 pub data Cooked { card: Card, taken: List<Nat> }
 
 pub fn rewrite(recipe: RecipeDetails, kit: Kit, riders: Riders) -> Card {
@@ -40,6 +41,11 @@ pub fn cook(recipe: RecipeDetails, kit: Kit, riders: Riders) -> Cooked {
     if truth.bears_out_all(kit.links) { is_card_for(result.card, recipe, kit, riders, truth) }
   }
 
+  claim result.taken.size == recipe.ingredients.size
+  claim every at, volume in result.taken {
+    is_taken(volume, recipe.ingredients[at], result.card, at, kit, riders, recipe.serves)
+  }
+
   whole = Scale { riders, serves: nat(recipe.serves) }
   potted = recipe.ingredients.filter(goes_in_pot)
   fits = if potted.is_empty() { [] } else { all_fits(potted, kit, whole) }
@@ -49,10 +55,14 @@ pub fn cook(recipe: RecipeDetails, kit: Kit, riders: Riders) -> Cooked {
   // smaller by the number of potfuls, which makes one pot's volume the same number as `room`.
   var meal = rewrite_lines(recipe, kit, whole), each_potful: Amounts? = none
   var taken = meal.map(it => it.volume)
+  spec var each = meal
+  spec var batch = whole
   if best is some(it) and not is_same(it.count, nat(1)) {
     share = rewrite_lines(recipe, kit, whole.split(it.count))
     each_potful = amounts(recipe.ingredients, share, it.room)
     taken = List.filled_by(meal.size, at => larger(meal[at].volume, share[at].volume))
+    spec each = share
+    spec batch = whole.split(it.count)
     spec plain = meal
     meal = with_all_potfuls(meal, share, it.count, kit)
     proof potfuls_are_told(
@@ -78,6 +88,16 @@ pub fn cook(recipe: RecipeDetails, kit: Kit, riders: Riders) -> Cooked {
   }
 
   proof card_is_right(card, recipe, fits, kit, whole)
+  prove every at, volume in taken {
+    is_taken(volume, recipe.ingredients[at], card, at, kit, riders, recipe.serves)
+  } by {
+    if card.each_potful is not none {
+      more_is_taken(volume, meal[at], each[at], recipe.ingredients[at], card, at, kit, whole, batch)
+    } else {
+      whole_is_taken(meal[at], recipe.ingredients[at], card, at, kit, whole)
+    }
+  }
+
   Cooked { card, taken }
 }
 

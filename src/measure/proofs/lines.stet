@@ -2,7 +2,7 @@
 part of lines
 
 // Rounding is given just this need's amount and vessels, all in one unit.
-spec fn is_given(need: Need, wanted: Nat, measures: [Measure]) -> Bool {
+pub spec fn is_given(need: Need, wanted: Nat, measures: [Measure]) -> Bool {
   need.exact > 0
     and wanted.value() > 0
     and (every id in need.usable {
@@ -146,12 +146,12 @@ spec fn is_best(way: Way, wanted: Nat, measures: [Measure]) -> Bool {
 }
 
 // What a way really measures out.
-spec fn really(need: Need, way: Way) -> Int {
+pub spec fn really(need: Need, way: Way) -> Int {
   way.main.halves.value() * need.half(way.main.measure.vessel)
     + if way.rest is some(rest) { rest.halves.value() * need.half(rest.measure.vessel) } else { 0 }
 }
 
-proof fn way_is_true(need: Need, wanted: Nat, measures: [Measure], way: Way) {
+pub proof fn way_is_true(need: Need, wanted: Nat, measures: [Measure], way: Way) {
   require is_given(need, wanted, measures) and rounding.uses_only(way, measures)
   claim in_ratio(rounding.measured(way), really(need, way), wanted.value(), need.exact)
   claim in_ratio(
@@ -301,6 +301,27 @@ proof fn difference_is_right(
   }
 }
 
+pub spec fn is_wording(measured: Measured, way: Way, wanted: Nat) -> Bool {
+  spells_way(measured.counts, way)
+    and if wanted.value() > 0 { is_difference(measured.difference, way, wanted) }
+}
+
+pub proof fn wording_is_true(
+  need: Need,
+  wanted: Nat,
+  measures: [Measure],
+  way: Way,
+  measured: Measured,
+) {
+  require is_given(need, wanted, measures) and rounding.uses_only(way, measures)
+  require is_wording(measured, way, wanted)
+  claim need.is_in_halves(measured.counts) and need.poured(measured.counts) == really(need, way)
+  claim need.is_shown(measured.difference, really(need, way) - need.exact)
+
+  counts_are_right(need, wanted, measures, way, measured.counts)
+  difference_is_right(need, wanted, measures, way, measured.difference)
+}
+
 // A volume that's worded as a share of a vessel is the same share in any unit.
 proof fn share_is_true(
   style: Style,
@@ -396,7 +417,7 @@ pub proof fn all_potfuls_are_told(
 }
 
 // One potful's measures, in its own smaller unit, are the same number as all the potfuls'.
-proof fn shares_add_up(need: Need, part: Need, counts: [Count], potfuls: Int) {
+pub proof fn shares_add_up(need: Need, part: Need, counts: [Count], potfuls: Int) {
   require identical(part.truth, need.truth) and part.serves == need.serves * potfuls
   require 1 <= counts.size <= 2
   claim part.poured(counts) == potfuls * need.poured(counts)

@@ -140,6 +140,160 @@ proof fn potfuls_are_told(
   }
 }
 
+// ## The most that a cook takes
+
+// The volume is to its vessel's size as what's really taken is to what that vessel holds.
+pub spec fn is_taken(
+  volume: Nat,
+  ingredient: Ingredient,
+  card: Card,
+  at: Int,
+  kit: Kit,
+  riders: Int,
+  serves: Int,
+) -> Bool {
+  every truth: Truth {
+    if truth.bears_out_all(kit.links) and ingredient.amount is not none {
+      in_ratio(
+        volume.value(),
+        most_taken(Cooking { kit, riders, serves, truth }, ingredient, card, at),
+        own_size(ingredient, kit),
+        truth.holds(ingredient.vessel else ""),
+      )
+    }
+  }
+}
+
+pub spec fn own_size(ingredient: Ingredient, kit: Kit) -> Int {
+  vessel = ingredient.vessel else return 1
+  if any id in kit.packed { kit.can_measure(id, vessel) } { kit.size_of(vessel) } else { 1 }
+}
+
+proof fn line_is_taken(
+  it: Rewritten,
+  ingredient: Ingredient,
+  kit: Kit,
+  scale: Scale,
+  truth: Truth,
+) {
+  require lines.is_rewritten(it, ingredient, kit, scale) and truth.bears_out_all(kit.links)
+  claim own_size(ingredient, kit) > 0
+  claim if ingredient.amount is some(amount) {
+    in_ratio(
+      it.volume.value(),
+      cooking(kit, scale, truth).need(amount, ingredient.vessel).taken_by(it.line.quantity),
+      own_size(ingredient, kit),
+      truth.holds(ingredient.vessel else ""),
+    ) and if it.line.quantity is :measured(measured) { 1 <= measured.counts.size <= 2 }
+  }
+
+  unfold cooking(kit, scale, truth).is_right(ingredient, it.line.quantity)
+  if ingredient.vessel is some(vessel)
+      and kit.packed.first_where(id => kit.can_measure(id, vessel)) is some(id) {
+    kit.has_true_sizes(id, vessel, truth)
+  }
+
+  if ingredient.amount is some(amount) {
+    need = cooking(kit, scale, truth).need(amount, ingredient.vessel)
+    (size, held) = (own_size(ingredient, kit), truth.holds(ingredient.vessel else ""))
+    ratios.cancel(
+      2 * amount.parts * scale.riders,
+      it.volume.value(),
+      need.taken_by(it.line.quantity),
+      size,
+      held,
+    )
+  }
+}
+
+proof fn whole_is_taken(
+  meal: Rewritten,
+  ingredient: Ingredient,
+  card: Card,
+  at: Int,
+  kit: Kit,
+  whole: Scale,
+) {
+  require lines.is_rewritten(meal, ingredient, kit, whole) and card.each_potful is none
+  require 0 <= at < card.whole_meal.lines.size and identical(card.whole_meal.lines[at], meal.line)
+  claim is_taken(meal.volume, ingredient, card, at, kit, whole.riders, whole.serves.value())
+
+  prove every truth: Truth {
+    if truth.bears_out_all(kit.links) and ingredient.amount is not none {
+      in_ratio(
+        meal.volume.value(),
+        most_taken(cooking(kit, whole, truth), ingredient, card, at),
+        own_size(ingredient, kit),
+        truth.holds(ingredient.vessel else ""),
+      )
+    }
+  } by {
+    if truth.bears_out_all(kit.links) { line_is_taken(meal, ingredient, kit, whole, truth) }
+    unfold most_taken(cooking(kit, whole, truth), ingredient, card, at)
+  }
+}
+
+proof fn more_is_taken(
+  volume: Nat,
+  meal: Rewritten,
+  each: Rewritten,
+  ingredient: Ingredient,
+  card: Card,
+  at: Int,
+  kit: Kit,
+  whole: Scale,
+  share: Scale,
+) {
+  require lines.is_rewritten(meal, ingredient, kit, whole)
+    and lines.is_rewritten(each, ingredient, kit, share)
+  require 0 <= at < card.whole_meal.lines.size and identical(card.whole_meal.lines[at], meal.line)
+  require card.each_potful is some(amounts)
+    and at < amounts.lines.size
+    and identical(amounts.lines[at], each.line)
+  require card.potfuls is :counted(choice)
+    and share.serves.value() == whole.serves.value() * count_of(choice.best)
+  require share.riders == whole.riders
+    and volume.value() == max(meal.volume.value(), each.volume.value())
+  claim is_taken(volume, ingredient, card, at, kit, whole.riders, whole.serves.value())
+
+  prove every truth: Truth {
+    if truth.bears_out_all(kit.links) and ingredient.amount is not none {
+      in_ratio(
+        volume.value(),
+        most_taken(cooking(kit, whole, truth), ingredient, card, at),
+        own_size(ingredient, kit),
+        truth.holds(ingredient.vessel else ""),
+      )
+    }
+  } by {
+    if truth.bears_out_all(kit.links)
+        and ingredient.amount is some(amount)
+        and card.potfuls is :counted(choice) {
+      need = cooking(kit, whole, truth).need(amount, ingredient.vessel)
+      part = cooking(kit, share, truth).need(amount, ingredient.vessel)
+      line_is_taken(meal, ingredient, kit, whole, truth)
+      line_is_taken(each, ingredient, kit, share, truth)
+      if each.line.quantity is :measured(measured) {
+        lines.shares_add_up(need, part, measured.counts, count_of(choice.best))
+      }
+
+      (real_meal, real_each) =
+        (need.taken_by(meal.line.quantity), part.taken_by(each.line.quantity))
+      unfold most_taken(cooking(kit, whole, truth), ingredient, card, at)
+      prove most_taken(cooking(kit, whole, truth), ingredient, card, at)
+        == max(real_meal, real_each)
+      ratios.keep_order(
+        meal.volume.value(),
+        real_meal,
+        each.volume.value(),
+        real_each,
+        own_size(ingredient, kit),
+        truth.holds(ingredient.vessel else ""),
+      )
+    }
+  }
+}
+
 // ## The lines, and the brim
 
 spec fn lists(
