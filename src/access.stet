@@ -116,6 +116,14 @@ pub fn own_trip(db: State, cook: Cook, id: Str) -> SavedTrip {
     }
   }
 
+  claim if succeeds {
+    every dish in result.menu { db.recipes.has(dish) }
+  }
+
+  claim if succeeds {
+    every meal in result.meals, dish in meal.dishes { result.menu.has(dish) }
+  }
+
   missing = "You have no such trip. It may have been deleted."
   stored = db.trips.get((cook.id, id)) else fail calls.not_found(missing)
   trip = stored.read(private_rows.read_as(cook.id)) else fail calls.not_found(missing)

@@ -3,10 +3,12 @@
 import text_search
 import server/backend { User }
 import ../share/card { Card }
-import ../share/meal { MealTime }
+import ../share/meal { Meal, MealTime }
 import ../share/recipe { Riders }
 import ./access
 import ./measure/kit { Kit }
+import ./measure/load_promise { card_of }
+import ./measure/loading { Serving }
 import ./measure/promise { is_card_for }
 import ./measure/rewriting
 import ./measure/sizes { Link }
@@ -50,13 +52,18 @@ export query menu(user: User, db: State, trip_id: Text) -> List<RecipeCard> {
 }
 
 export query days(user: User, db: State, trip_id: Text) -> List<MealCards> {
+  claim if succeeds { are_days(result, db, user, trip_id) }
+
   trip = access.own_trip(db, access.reader(user), trip_id)
   packed = kit_for(db, trip)
-  trip.meals.map(meal => {
-    rows = meal.dishes.map(id => (id, access.recipe(db, id)))
-    dishes = rewrite(packed, meal.riders else trip.riders, rows)
-    MealCards { time: meal.time, riders: meal.riders, dishes }
-  })
+  trip.meals.map(meal => meal_cards(db, packed, meal, meal.riders else trip.riders))
+}
+
+fn meal_cards(db: State, packed: Kit, meal: Meal, riders: Riders) -> MealCards {
+  claim if succeeds { is_meal(result, db, packed, meal, riders) }
+
+  rows = meal.dishes.map(id => (id, access.recipe(db, id)))
+  MealCards { time: meal.time, riders: meal.riders, dishes: rewrite(packed, riders, rows) }
 }
 
 export query one(user: User, db: State, trip_id: Text, recipe: Text) -> Card {
@@ -76,6 +83,10 @@ pub fn kit_for(db: State, trip: SavedTrip) -> Kit {
 
 fn rewrite(packed: Kit, riders: Riders, rows: [(Text, SavedRecipe)]) -> List<RecipeCard> {
   claim result.size == rows.size
+  claim every at, it in result {
+    identical(it.card, card_of(Serving { recipe: rows[at].1.details, riders }, packed))
+  }
+
   claim every at, it in result {
     it.id == rows[at].0 and every truth: Truth {
       if truth.bears_out_all(packed.links) {
@@ -97,6 +108,28 @@ spec fn is_right(card: Card, db: State, user: User, trip_id: Text, recipe: Text)
   saved = db.recipes.row(recipe) else return false
   trip = access.own_trip(db, access.reader(user), trip_id) catch _ { return false }
   is_rewriting(card, saved, db, trip)
+}
+
+// Each of the trip's meals has its cards, which are the very ones that the load is claimed for.
+spec fn are_days(shown: [MealCards], db: State, user: User, trip_id: Text) -> Bool {
+  trip = access.own_trip(db, access.reader(user), trip_id) catch _ { return false }
+  kit = kit_for(db, trip)
+  is_kit_for(kit, db, trip) and shown.size == trip.meals.size and every at, meal in trip.meals {
+    is_meal(shown[at], db, kit, meal, meal.riders else trip.riders)
+  }
+}
+
+spec fn is_meal(shown: MealCards, db: State, kit: Kit, meal: Meal, riders: Riders) -> Bool {
+  shown.time == meal.time
+    and shown.dishes.size == meal.dishes.size
+    and every at, it in shown.dishes {
+      it.id == meal.dishes[at]
+        and db.recipes.row(it.id)?.details is some(recipe)
+        and identical(it.card, card_of(Serving { recipe, riders }, kit))
+        and every truth: Truth {
+          if truth.bears_out_all(kit.links) { is_card_for(it.card, recipe, kit, riders, truth) }
+        }
+    }
 }
 
 // It's right for any sizes that the confirmed comparisons allow. State's invariants say that there

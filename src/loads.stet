@@ -4,14 +4,18 @@ import server/backend { Tx, User }
 import ../share/load { Load }
 import ./access
 import ./cards
+import ./measure/load_promise { is_load_for }
 import ./measure/loading { Serving }
 import ./names
 import ./state { SavedTrip, State }
 import ./trips
 
 export query list(user: User, db: State, trip_id: Text) -> Load {
+  claim succeeds == (db.trips.row((user.id, trip_id))?.owner == user.id)
+  claim if succeeds { is_right(result, db, user, trip_id) }
+
   trip = access.own_trip(db, access.reader(user), trip_id)
-  servings = trip.menu.flat_map(id => servings_of(db, trip, id))
+  servings = all_servings(db, trip)
   Load { lines: loading.total(servings, cards.kit_for(db, trip)), found: trip.found }
 }
 
@@ -33,9 +37,46 @@ export mutation set_found(
   trips.save(edit db, tx, id, SavedTrip { ..trip, found: trips.ticked(trip.found, food, is_found) })
 }
 
+fn all_servings(db: State, trip: SavedTrip) -> List<Serving> {
+  claim succeeds == every id in trip.menu { db.recipes.has(id) }
+  claim if succeeds { identical(result, planned(db, trip, trip.menu)) }
+
+  var servings = List<Serving>()
+  for at, id in trip.menu {
+    invariant identical(servings, planned(db, trip, trip.menu[..at]))
+
+    servings.append(servings_of(db, trip, id))
+  }
+
+  servings
+}
+
 // A dish that's in no meal counts once.
-fn servings_of(db: State, trip: SavedTrip, id: Str) -> List<Serving> {
+fn servings_of(db: State, trip: SavedTrip, id: Text) -> List<Serving> {
+  claim succeeds == db.recipes.has(id)
+  claim if succeeds { identical(result, planned_of(db, trip, id)) }
+
   recipe = access.recipe(db, id).details
+  meals = trip.meals.filter(meal => meal.dishes.has(id))
+  if meals.is_empty() { return [Serving { recipe, riders: trip.riders }] }
+  meals.map(meal => Serving { recipe, riders: meal.riders else trip.riders })
+}
+
+// ## What the claims mean
+
+// It's for the user's own trip, and for the same kit as the cards in Days.
+spec fn is_right(load: Load, db: State, user: User, trip_id: Text) -> Bool {
+  trip = access.own_trip(db, access.reader(user), trip_id) catch _ { return false }
+  is_load_for(load.lines, planned(db, trip, trip.menu), cards.kit_for(db, trip))
+}
+
+// `own_trip` claims that every meal's dishes are on the menu, so none is left out.
+spec fn planned(db: State, trip: SavedTrip, menu: [Text]) -> [Serving] {
+  menu.flat_map(id => planned_of(db, trip, id))
+}
+
+spec fn planned_of(db: State, trip: SavedTrip, id: Text) -> [Serving] {
+  recipe = db.recipes.row(id)?.details else return []
   meals = trip.meals.filter(meal => meal.dishes.has(id))
   if meals.is_empty() { return [Serving { recipe, riders: trip.riders }] }
   meals.map(meal => Serving { recipe, riders: meal.riders else trip.riders })
