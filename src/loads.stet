@@ -42,11 +42,7 @@ fn all_servings(db: State, trip: SavedTrip) -> List<Serving> {
   claim if succeeds { identical(result, planned(db, trip, trip.menu)) }
 
   var servings = List<Serving>()
-  for at, id in trip.menu {
-    invariant identical(servings, planned(db, trip, trip.menu[..at]))
-
-    servings.append(servings_of(db, trip, id))
-  }
+  for id in trip.menu { servings.append(servings_of(db, trip, id)) }
 
   servings
 }

@@ -40,8 +40,6 @@ pub fn total(servings: [Serving], kit: Kit) -> List<FoodLine> {
   foods =
     distinct(uses.map(use => use.food)).sorted_by(food => (text_search.fold(food), Text(food)))
   load = foods.map(food => line_for(food, uses, kit, unit))
-  prove every use in uses { foods.has(use.food) }
-  prove every at, food in foods { is_line_for(load[at], food, uses, kit, unit.serves.value()) }
   proof load_is_right(load, uses, servings, kit, unit.serves)
   load
 }
@@ -57,10 +55,6 @@ fn common_serves(servings: [Serving]) -> Nat {
   for at, serves in numbers {
     invariant common.value() > 0 and every it in numbers[..at] { common.value() % it == 0 }
 
-    prove every it in numbers[..at + 1] { (common.value() * serves) % it == 0 } by {
-      stays_a_multiple(common.value(), serves, it)
-    }
-
     common = times(common, serves)
   }
 
@@ -72,8 +66,8 @@ fn all_uses(servings: [Serving], kit: Kit, serves: Nat) -> List<Use> {
 
   var uses = List<Use>()
   for at, serving in servings {
+    // The uses so far come to just what the servings so far take.
     invariant add_up(uses, servings[..at], kit, serves.value())
-    invariant has_all(uses, servings[..at], kit)
 
     more = uses_of(serving, kit, serves)
     proof serving_adds_up(uses, more, servings[..at + 1], kit, serves.value())

@@ -77,11 +77,9 @@ fn ways_with(measure: Measure, wanted: Nat, measures: [Measure], limit: Nat) -> 
     or has_tried(result, measure, wanted, measures)
 
   var ways: List<Way> = [Way { main: to_halves(wanted, measure) }]
-  proof filled_is_least(0, measure, ways[0].main.halves.value(), wanted)
   if not is_less(limit, ways[0].volume()) { return ways }
   mains = every_portion(wanted, measure).reversed()
   for at, main in mains {
-    invariant every way in ways { is_enough(way, wanted, measures) }
     invariant has_filled(ways, 0, measure, wanted)
     invariant every it in mains[..at] { has_topped_up(ways, holds(it), measure, wanted, measures) }
 

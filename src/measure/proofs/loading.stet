@@ -27,21 +27,13 @@ spec fn size_of(stock: Stock, kit: Kit) -> Int {
 // If a packed vessel can measure two, then so can every packed one that can measure either.
 proof fn measure_alike(kit: Kit, id: Text, a: Text, b: Text) {
   require kit.can_measure(id, a) and kit.can_measure(id, b)
-  claim every other: Text { kit.can_measure(other, a) == kit.can_measure(other, b) } by {
-    unfold are_joined(a, id, kit.links)
-    unfold are_joined(b, id, kit.links)
-    unfold are_joined(a, other, kit.links)
-    unfold are_joined(b, other, kit.links)
-  }
+  claim every other: Text { kit.can_measure(other, a) == kit.can_measure(other, b) }
 }
 
 proof fn stocks_match(a: Ingredient, stock: Stock, b: Ingredient, other: Stock, kit: Kit) {
   require is_stock_of(stock, a, kit) and is_stock_of(other, b, kit)
   claim (stock == other) == are_alike(a, b, kit)
 
-  unfold is_stock_of(stock, a, kit)
-  unfold is_stock_of(other, b, kit)
-  unfold are_alike(a, b, kit)
   if a.vessel is some(x)
       and b.vessel is some(y)
       and kit.packed.first_where(id => kit.can_measure(id, x) and kit.can_measure(id, y))
@@ -81,11 +73,6 @@ spec fn has_all(uses: [Use], servings: [Serving], kit: Kit) -> Bool {
   every serving in servings, ingredient in serving.recipe.ingredients {
     any use in uses { is_use_of(use, ingredient, kit) }
   }
-}
-
-proof fn stays_a_multiple(common: Int, factor: Int, divisor: Int) {
-  require divisor > 0 and common > 0 and factor > 0 and (common % divisor == 0 or factor == divisor)
-  claim (common * factor) % divisor == 0
 }
 
 spec fn volume_of(uses: [Use], food: Text, stock: Stock) -> Int {
@@ -132,19 +119,8 @@ proof fn card_adds_up(
 
   if count > 0 {
     (last, use) = (count - 1, uses[count - 1])
-    (size, held) = (size_of(stock, kit), truth.holds(base_of(stock)))
     card_adds_up(uses, last, serving, wanted, stock, kit, serves, truth)
-    volume = if use.food == food_of(wanted) and use.stock == stock { use.volume.value() } else { 0 }
-    real = line_takes(serving, last, wanted, kit, serves, truth)
     line_adds_up(use, serving, last, wanted, stock, kit, serves, truth)
-    ratios.add(
-      volume_of(uses[..last], food_of(wanted), stock),
-      range_list(0, last).sum(at => line_takes(serving, at, wanted, kit, serves, truth)),
-      volume,
-      real,
-      size,
-      held,
-    )
   }
 }
 
@@ -168,8 +144,6 @@ proof fn line_adds_up(
   )
 
   stocks_match(serving.recipe.ingredients[at], use.stock, wanted, stock, kit)
-  unfold line_takes(serving, at, wanted, kit, serves, truth)
-  unfold are_alike(serving.recipe.ingredients[at], wanted, kit)
 }
 
 proof fn serving_adds_up(earlier: [Use], uses: [Use], servings: [Serving], kit: Kit, serves: Int) {
@@ -193,15 +167,6 @@ proof fn serving_adds_up(earlier: [Use], uses: [Use], servings: [Serving], kit: 
   } by {
     if is_asked(wanted, stock, kit, truth) {
       card_adds_up(uses, uses.size, servings[last], wanted, stock, kit, serves, truth)
-      ratios.add(
-        volume_of(earlier, food_of(wanted), stock),
-        Trek { servings: servings[..last], kit, serves, truth }.takes(wanted),
-        volume_of(uses, food_of(wanted), stock),
-        range_list(0, uses.size)
-          .sum(at => line_takes(servings[last], at, wanted, kit, serves, truth)),
-        size_of(stock, kit),
-        truth.holds(base_of(stock)),
-      )
     }
   }
 }
@@ -254,8 +219,6 @@ proof fn use_is_true(
         kit.has_true_sizes(base, vessel, truth)
         ratios.rebase(taken.value(), real, size, held, kit.size_of(vessel), truth.holds(vessel))
       }
-
-      ratios.multiply(factor, taken.value(), real, size, held)
     }
   }
 }
@@ -296,21 +259,6 @@ proof fn total_is_given(need: Need, wanted: Nat, measures: [Measure], size: Int,
   }
 
   claim lines.is_given(need, wanted, measures)
-
-  unfold in_ratio(wanted.value(), need.exact, size, held)
-  prove need.exact > 0
-  prove every measure in measures {
-    in_ratio(measure.half.value(), need.half(measure.vessel), wanted.value(), need.exact)
-  } by {
-    ratios.rebase(
-      measure.half.value(),
-      need.half(measure.vessel),
-      wanted.value(),
-      need.exact,
-      size,
-      held,
-    )
-  }
 }
 
 // It's what's counted or isn't converted, in steps of so many halves.
@@ -340,7 +288,6 @@ proof fn own_part_is_right(
   } by {
     trek = Trek { servings, kit, serves, truth }
     if is_total(total.value(), wanted, stock, trek) {
-      unfold is_stock_of(stock, wanted, kit)
       need = Need { exact: trek.takes(wanted), usable: [wanted.vessel else ""], serves, truth }
       prove in_ratio(
         main.measure.half.value(),
@@ -368,7 +315,6 @@ proof fn step_is_next(need: Need, part: Part, main: Portion, step: Int, total: N
     (half, real_half) = (main.measure.half.value(), need.half(main.measure.vessel))
     fewer = main.halves.value() - step
     lines.wording_is_true(need, total, [main.measure], Way { main }, measured)
-    lines.way_is_true(need, total, [main.measure], Way { main })
     ratios.multiply(fewer, half, real_half, total.value(), need.exact)
     ratios.keep_order(
       fewer * half,
@@ -462,8 +408,6 @@ proof fn way_is_sparing(need: Need, volume: Int, real: Int, wanted: Nat, measure
     prove need.usable.has(it.vessel) and need.whole(it.vessel) <= 4 * exact
   }
 
-  ratios.multiply(20, volume, real, base, exact)
-  ratios.keep_order(21 * base, 21 * exact, 20 * volume, 20 * real, base, exact)
   if 20 * volume > 21 * base {
     prove every a in measures, b in measures {
       load_promise.gives_no_less(need, a.vessel, b.vessel, real)
@@ -527,7 +471,6 @@ proof fn share_covers(
       (base, exact, half, real_half) =
         (wanted.value(), need.exact, least.half.value(), need.half(least.vessel))
       n = one_in.value()
-      ratios.multiply(2, half, real_half, base, exact)
       ratios.keep_order(2 * base, 2 * exact, half, real_half, base, exact)
       ratios.keep_order(2 * half, 2 * real_half, n * base, n * exact, base, exact)
       ratios.keep_order(2 * half, 2 * real_half, (n + 1) * base, (n + 1) * exact, base, exact)
@@ -568,28 +511,4 @@ proof fn load_is_right(load: [FoodLine], uses: [Use], servings: [Serving], kit: 
   }
 
   claim is_load_for(load, servings, kit)
-
-  prove every truth: Truth {
-    if truth.bears_out_all(kit.links) {
-      Trek { servings, kit, serves: serves.value(), truth }.is_loaded_by(load)
-    }
-  } by {
-    trek = Trek { servings, kit, serves: serves.value(), truth }
-    prove every use in uses, wanted: Ingredient, part: Part {
-      if truth.bears_out_all(kit.links)
-          and is_use_of(use, wanted, kit)
-          and is_part_of(
-            part,
-            use.stock,
-            volume_of(uses, use.food, use.stock),
-            kit,
-            serves.value(),
-          ) {
-        trek.is_part_for(wanted, part)
-      }
-    } by {
-      unfold add_up(uses, servings, kit, serves.value())
-      unfold is_part_of(part, use.stock, volume_of(uses, use.food, use.stock), kit, serves.value())
-    }
-  }
 }

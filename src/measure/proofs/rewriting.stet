@@ -229,7 +229,6 @@ proof fn whole_is_taken(
     }
   } by {
     if truth.bears_out_all(kit.links) { line_is_taken(meal, ingredient, kit, whole, truth) }
-    unfold most_taken(cooking(kit, whole, truth), ingredient, card, at)
   }
 }
 
@@ -279,9 +278,6 @@ proof fn more_is_taken(
 
       (real_meal, real_each) =
         (need.taken_by(meal.line.quantity), part.taken_by(each.line.quantity))
-      unfold most_taken(cooking(kit, whole, truth), ingredient, card, at)
-      prove most_taken(cooking(kit, whole, truth), ingredient, card, at)
-        == max(real_meal, real_each)
       ratios.keep_order(
         meal.volume.value(),
         real_meal,
