@@ -6,7 +6,7 @@ import ../../share/line { Count, Measured, Quantity }
 import ../../share/load { FoodLine, Part }
 import ../../share/recipe { Ingredient, RecipeDetails, Riders }
 import ../names
-import ./exact { divide_down, is_same, nat, times }
+import ./exact { divide_down, nat, times }
 import ./kit { Kit, are_true }
 import ./lines { pieces }
 import ./load_promise { Trek, are_alike, card_of, food_of, is_load_for, line_takes, most_taken }
