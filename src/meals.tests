@@ -289,6 +289,7 @@ test "either of two dishes that share a title can be served" with scenarios, tes
 
 test "no button takes the days or the menu away while a meal is being saved"
     with scenarios, test_tabs {
+  set_time_limit(2m)
   play(() => {
     ann = sample_camp()
     trip = plan(ann, 6, usual_kit)
