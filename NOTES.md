@@ -25,7 +25,8 @@ Converting:
 - Any shortfall or excess in whole and half measures is shown, however small.
 - If an ingredient's whole and half measures for the potfuls come to over 2% more than its measure for the whole meal, the whole meal's line says just how much they take.
 - No ingredient is rounded away to nothing.
-- There are enough potfuls to hold what's measured into the pot, and not one more.
+- There are enough potfuls to hold what's measured into the pot, and not one more. That goes for a pot that the cook chose too.
+- Choosing a pot for one serving changes no other serving's card, and no recipe.
 - Planning a trip or its meals, or viewing a recipe for it, never alters the original.
 
 Loading:
@@ -47,7 +48,7 @@ Loading:
 - An amount that can't be converted is scaled, and left in the recipe's own vessel.
 - Things that are counted, such as onions, are scaled and rounded to halves. They don't count toward the potfuls, and nor does anything that's to taste or isn't in the pot.
 - Where a card says how full the pot is, it names every ingredient that's counted, in the recipe's order and separated by commas: "Each is 99% full, not counting Onions." It doesn't name what's to taste, or what's measured and isn't in the pot.
-- A potful is as full as the pot was when it was compared, with no extra room for boiling. If the exact amounts fill the suggested pot to more than 90%, the card adds "That leaves little room to boil.", before any other pots. So 90.2% gets that, though it's shown as 90%.
+- A potful is as full as the pot was when it was compared, with no extra room for boiling. If the exact amounts fill the card's pot to more than 90%, the card adds "That leaves little room to boil.", before any other pots. So 90.2% gets that, though it's shown as 90%.
 - Potfuls are counted from the exact amounts. If the rounded ones would overflow, the card warns of it, and says by what percentage.
 - The suggested pot takes the fewest potfuls, and is the smallest such pot. If an ingredient can't be compared with any packed pot, the potfuls are unknown.
 - Amounts for each potful are rounded from the exact share, so they may not add up to the whole meal's. If they come to more than 2% above it, the whole meal's line adds "by the potful it takes … in all", after any shortfall or excess. That's the potful's own measure, with each number multiplied by the number of potfuls, and it isn't converted or rounded again.
@@ -66,12 +67,20 @@ Meals:
 - A meal follows the trip's riders unless it has its own number, from 1 to 200. That stays even if it's the same as the trip's, until it's cleared or the meal's last dish goes. A meal with no dish can't be given one.
 - Serving a dish puts it on the menu, within the menu's limit. Taking it out of a meal leaves it on the menu. A dish that leaves the menu or the book leaves every meal, and ticking it again brings none back.
 - Days shows the meals in order, and a meal's dishes in the order that they were served, each with its card for that meal's riders.
+- Above those cards is a row for each meal, with its dishes' titles and any riders of its own. A row jumps to its meal. That list is printed, but not copied.
+
+Choosing a pot:
+- In Days, a cook can choose any pot that a serving's card lists, even the suggested one. Any other is refused, and so is a dish that isn't in that meal. Cards elsewhere keep the suggested pot.
+- The potfuls, each potful's amounts and every remark and warning about them are then for her pot. The other pots follow it, with the fewest potfuls first and then the smallest. The whole meal's measures don't change.
+- Her choice lasts until she goes back to the suggested pot, the dish leaves that meal or the pot is deleted from the book. Serving the dish there again while it's still in the meal keeps it.
+- Her pot can't be used while the card wouldn't list it: it's unpacked, it's no longer a pot, it can't be compared with all that goes in, or nothing goes in. The card is then as if she hadn't chosen, until it can be used again.
+- A card offers a choice if it lists several pots, or if she has made one. That it's her choice, or that her pot can't be used, is said on the screen, and isn't copied or printed.
 
 The load:
 - It totals every serving. A dish that's on the menu but in no meal counts once, for the trip's riders.
 - There's one line for each food, alphabetically, whatever its case or accents. A food is an ingredient's name before its first comma, or the whole name if that's blank, matched as vessels' names are. It's spelled as it first comes on the menu.
 - A line lists the ingredient names that it adds up if there are several, matched in that same way. So "Salt" and "salt" are one name.
-- A serving needs the whole meal's measure or all its potfuls' measures, whichever is more, even within 2%. A pinch or an unconverted amount counts at its exact value, and not at its "about" figure. What isn't in the pot counts too.
+- A serving needs the whole meal's measure or all its potfuls' measures, whichever is more, even within 2%. Those are the potfuls on its card in Days, so choosing a pot can change the load. A pinch or an unconverted amount counts at its exact value, and not at its "about" figure. What isn't in the pot counts too.
 - Needs are added exactly. A line's parts are, in this order: what's counted, each group of vessels that comparisons join to a packed one, each vessel that isn't converted, and "to taste". Two vessels that aren't converted stay apart, even if they've been compared with each other.
 - Each part is rounded once, upward. What's counted goes up to a whole number, and what isn't converted to a half of its own vessel, however little there is. That's marked.
 - The rest is in whole and half measures of one or two packed vessels. The choice is among the ways that are enough and at most 5% over, or else the least over. The order of preference is: one vessel in at most twelve scoops, fewest scoops, one vessel, least over. A half measure is a scoop.
