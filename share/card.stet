@@ -6,10 +6,10 @@ import ./vessel { Vessel }
 // `count` equal batches in this pot, each of which fills it to `fullness`.
 pub data PotUse { pot: Vessel, count: Text, fullness: Text }
 
-// `best` takes the fewest potfuls, and `others` are the other packed pots. `left_out` names the
-// ingredients that are counted, as onions are, since nobody knows how much room they take.
+// `used` is the pot that the card is for, and `others` are the other packed pots. `left_out` names
+// the ingredients that are counted, as onions are, since nobody knows how much room they take.
 pub data PotChoice {
-  best: PotUse,
+  used: PotUse,
   left_out: List<Text>,
   has_little_room: Bool,
   others: List<PotUse>,
@@ -46,16 +46,16 @@ pub fn PotUse.text(self) -> Text {
 }
 
 fn PotChoice.detail(self) -> Text {
-  subject = if @best.count == "1" { "It's" } else { "Each is" }
+  subject = if @used.count == "1" { "It's" } else { "Each is" }
   left_out = if @left_out.is_empty() { "" } else { ", not counting {@left_out.join(", ")}" }
   boiling = if @has_little_room { " That leaves little room to boil." } else { "" }
   others = @others.map(other => " Or {other.text()}.").join("")
-  "{subject} {@best.fullness} full{left_out}.{boiling}{others}"
+  "{subject} {@used.fullness} full{left_out}.{boiling}{others}"
 }
 
 pub fn Potfuls.headline(self) -> Text {
   match self {
-    :counted(choice) => choice.best.text()
+    :counted(choice) => choice.used.text()
     :nothing_in_pot => "No potfuls"
     :no_pot | :unknown(_) => "Potfuls unknown"
   }

@@ -27,8 +27,8 @@ view PotfulsNote(potfuls: Potfuls) {
   <div class="potfuls" class.unknown={potfuls is :no_pot | :unknown(_)}>
     if potfuls is :counted(choice) {
       <span class="pots">
-        for _ in 0..min(choice.best.count.to_int() else 1, 5) {
-          <Drawing kind={:pot} color={choice.best.pot.details.color}/>
+        for _ in 0..min(choice.used.count.to_int() else 1, 5) {
+          <Drawing kind={:pot} color={choice.used.pot.details.color}/>
         }
       </span>
     }

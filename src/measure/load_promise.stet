@@ -33,7 +33,7 @@ pub spec fn most_taken(meal: Cooking, ingredient: Ingredient, card: Card, at: In
   whole = need.taken_by(line.quantity)
   (:counted(choice), some(each)) = (card.potfuls, card.each_potful) else return whole
   some(:measured(potful)) = each.lines.get(at)?.quantity else return max(whole, need.exact)
-  max(whole, count_of(choice.best) * need.poured(potful.counts))
+  max(whole, count_of(choice.used) * need.poured(potful.counts))
 }
 
 pub spec fn food_of(ingredient: Ingredient) -> Text {

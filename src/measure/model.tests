@@ -237,7 +237,7 @@ fn Batch.potfuls(self) -> Potfuls {
     fullness: wording.percent(nat(@food()), nat(@potfuls_in(pot) * @whole(pot))),
   })
 
-  best = uses.first() else return :unknown(@uncompared_with(nearest))
+  used = uses.first() else return :unknown(@uncompared_with(nearest))
   pot = @usable_pots()[0]
   has_little_room = 10 * @food() > 9 * @potfuls_in(pot) * @whole(pot)
   var left_out = List<Text>()
@@ -245,7 +245,7 @@ fn Batch.potfuls(self) -> Potfuls {
     if drawn.use is :counted { left_out.push("food {id}") }
   }
 
-  :counted(PotChoice { best, left_out, has_little_room, others: uses[1..] })
+  :counted(PotChoice { used, left_out, has_little_room, others: uses[1..] })
 }
 
 fn Batch.card(self, recipe: RecipeDetails) -> Card {

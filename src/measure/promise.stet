@@ -34,10 +34,10 @@ pub spec fn is_card_for(
         and meal.warns_of_brim(
           ingredients,
           card.whole_meal,
-          choice.best.pot.id,
-          count_of(choice.best),
+          choice.used.pot.id,
+          count_of(choice.used),
         )
-        and meal.is_each_potful(ingredients, card.each_potful, choice.best)
+        and meal.is_each_potful(ingredients, card.each_potful, choice.used)
     } else {
       card.whole_meal.overflow is none and card.each_potful is none
     }
@@ -52,13 +52,13 @@ pub spec fn Cooking.is_each_potful(
   self,
   ingredients: [Ingredient],
   each_potful: Amounts?,
-  best: PotUse,
+  used: PotUse,
 ) -> Bool {
-  amounts = each_potful else return count_of(best) == 1
-  share = Cooking { ..self, serves: @serves * count_of(best) }
-  count_of(best) > 1
+  amounts = each_potful else return count_of(used) == 1
+  share = Cooking { ..self, serves: @serves * count_of(used) }
+  count_of(used) > 1
     and share.are_lines_for(ingredients, amounts.lines)
-    and share.warns_of_brim(ingredients, amounts, best.pot.id, 1)
+    and share.warns_of_brim(ingredients, amounts, used.pot.id, 1)
 }
 
 // There's a warning just when what the lines say to pour wouldn't fit in so many potfuls, and it
@@ -103,7 +103,7 @@ pub spec fn Cooking.warns_of_running_out(self, ingredients: [Ingredient], card: 
           ingredients[at],
           line,
           each.lines[at].quantity,
-          count_of(choice.best),
+          count_of(choice.used),
         )
     }
 }
@@ -147,7 +147,7 @@ pub proof fn packs_enough(card: Card, recipe: RecipeDetails, meal: Cooking, at: 
       and card.each_potful?.lines[at].quantity is :measured(each)
       and ingredient.amount is some(amount) {
     (need, line) = (meal.need(amount, ingredient.vessel), card.whole_meal.lines[at])
-    cooked = count_of(choice.best) * need.poured(each.counts)
+    cooked = count_of(choice.used) * need.poured(each.counts)
     if line.all_potfuls is some(told) {
       need.poured(told) == cooked
     } else {
@@ -159,7 +159,7 @@ pub proof fn packs_enough(card: Card, recipe: RecipeDetails, meal: Cooking, at: 
   if card.potfuls is :counted(choice)
       and card.each_potful?.lines[at].quantity is :measured(each)
       and ingredient.amount is some(amount) {
-    (line, potfuls) = (card.whole_meal.lines[at], count_of(choice.best))
+    (line, potfuls) = (card.whole_meal.lines[at], count_of(choice.used))
     share = Cooking { ..meal, serves: meal.serves * potfuls }
     (need, part) = (meal.need(amount, ingredient.vessel), share.need(amount, ingredient.vessel))
     unfold meal.is_right(ingredient, line.quantity)
@@ -181,7 +181,7 @@ pub spec fn Cooking.says_what_is_left_out(
   choice: PotChoice,
 ) -> Bool {
   opaque
-  room = @room(choice.best.pot.id, count_of(choice.best))
+  room = @room(choice.used.pot.id, count_of(choice.used))
   names_counted(choice.left_out, ingredients)
     and choice.has_little_room == (10 * @food(potted_of(ingredients)) > 9 * room)
 }
@@ -203,8 +203,8 @@ pub spec fn Cooking.are_potfuls_for(self, potted: [Ingredient], potfuls: Potfuls
     :no_pot | :unknown(_) => not potted.is_empty()
       and every pot: Text { not can_count(@kit, pot, potted) }
     :counted(choice) => not potted.is_empty()
-      and @is_just_enough(potted, choice.best)
-      and @is_best(potted, choice.best)
+      and @is_just_enough(potted, choice.used)
+      and @is_best(potted, choice.used)
       and every other in choice.others { @is_just_enough(potted, other) }
   }
 }

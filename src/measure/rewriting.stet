@@ -244,7 +244,7 @@ fn describe(fits: [Fit], potted: [Ingredient], ingredients: [Ingredient], kit: K
 
   if fits.first() is some(best) {
     return :counted(PotChoice {
-      best: uses[0],
+      used: uses[0],
       left_out: ingredients.filter(is_counted).map(it => Text(it.name)),
       has_little_room: is_less(times(best.room, roomy_percent), times(best.food, 100)),
       others: uses[1..],

@@ -44,7 +44,7 @@ proof fn card_is_right(card: Card, recipe: RecipeDetails, fits: [Fit], kit: Kit,
       if card.each_potful is some(amounts) {
         prove every share: Scale {
           if is_share(share, whole, best) and lists(amounts, ingredients, kit, share, best.room) {
-            meal.is_each_potful(ingredients, amounts, choice.best)
+            meal.is_each_potful(ingredients, amounts, choice.used)
           }
         } by {
           if is_share(share, whole, best) and lists(amounts, ingredients, kit, share, best.room) {
@@ -250,7 +250,7 @@ proof fn more_is_taken(
     and at < amounts.lines.size
     and identical(amounts.lines[at], each.line)
   require card.potfuls is :counted(choice)
-    and share.serves.value() == whole.serves.value() * count_of(choice.best)
+    and share.serves.value() == whole.serves.value() * count_of(choice.used)
   require share.riders == whole.riders
     and volume.value() == max(meal.volume.value(), each.volume.value())
   claim is_taken(volume, ingredient, card, at, kit, whole.riders, whole.serves.value())
@@ -273,7 +273,7 @@ proof fn more_is_taken(
       line_is_taken(meal, ingredient, kit, whole, truth)
       line_is_taken(each, ingredient, kit, share, truth)
       if each.line.quantity is :measured(measured) {
-        lines.shares_add_up(need, part, measured.counts, count_of(choice.best))
+        lines.shares_add_up(need, part, measured.counts, count_of(choice.used))
       }
 
       (real_meal, real_each) =
@@ -521,7 +521,7 @@ spec fn describes(potfuls: Potfuls, fits: [Fit], potted: [Ingredient]) -> Bool {
     :no_pot | :unknown(_) => not potted.is_empty() and fits.is_empty()
     :counted(choice) => not potted.is_empty()
       and fits.size == choice.others.size + 1
-      and tells(choice.best, fits[0])
+      and tells(choice.used, fits[0])
       and every at, other in choice.others { tells(other, fits[at + 1]) }
   }
 }
@@ -542,7 +542,7 @@ proof fn potfuls_are_right(
   } by {
     meal = cooking(kit, scale, truth)
     if truth.bears_out_all(kit.links) and potfuls is :counted(choice) {
-      fit_is_enough(choice.best, fits[0], potted, kit, scale, truth)
+      fit_is_enough(choice.used, fits[0], potted, kit, scale, truth)
       prove every at, other in choice.others { meal.is_just_enough(potted, other) } by {
         fit_is_enough(other, fits[at + 1], potted, kit, scale, truth)
       }
@@ -571,7 +571,7 @@ proof fn room_is_noted(
 ) {
   spec potted = potted_of(ingredients)
 
-  require notes_room(choice, best, ingredients) and tells(choice.best, best)
+  require notes_room(choice, best, ingredients) and tells(choice.used, best)
   require is_fit(best, potted, kit, scale)
     and not potted.is_empty()
     and truth.bears_out_all(kit.links)
