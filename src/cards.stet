@@ -84,7 +84,7 @@ pub fn kit_for(db: State, trip: SavedTrip) -> Kit {
 fn rewrite(packed: Kit, riders: Riders, rows: [(Text, SavedRecipe)]) -> List<RecipeCard> {
   claim result.size == rows.size
   claim every at, it in result {
-    identical(it.card, card_of(Serving { recipe: rows[at].1.details, riders }, packed))
+    identical(it.card, card_of(Serving { recipe: rows[at].1.details, riders, pot: none }, packed))
   }
 
   claim every at, it in result {
@@ -97,7 +97,7 @@ fn rewrite(packed: Kit, riders: Riders, rows: [(Text, SavedRecipe)]) -> List<Rec
 
   rows.map(((id, saved)) => RecipeCard {
     id,
-    card: rewriting.rewrite(saved.details, packed, riders),
+    card: rewriting.rewrite(saved.details, packed, riders, none),
   })
 }
 
@@ -125,7 +125,7 @@ spec fn is_meal(shown: MealCards, db: State, kit: Kit, meal: Meal, riders: Rider
     and every at, it in shown.dishes {
       it.id == meal.dishes[at]
         and db.recipes.row(it.id)?.details is some(recipe)
-        and identical(it.card, card_of(Serving { recipe, riders }, kit))
+        and identical(it.card, card_of(Serving { recipe, riders, pot: none }, kit))
         and every truth: Truth {
           if truth.bears_out_all(kit.links) { is_card_for(it.card, recipe, kit, riders, truth) }
         }

@@ -54,8 +54,8 @@ fn servings_of(db: State, trip: SavedTrip, id: Text) -> List<Serving> {
 
   recipe = access.recipe(db, id).details
   meals = trip.meals.filter(meal => meal.dishes.has(id))
-  if meals.is_empty() { return [Serving { recipe, riders: trip.riders }] }
-  meals.map(meal => Serving { recipe, riders: meal.riders else trip.riders })
+  if meals.is_empty() { return [Serving { recipe, riders: trip.riders, pot: none }] }
+  meals.map(meal => Serving { recipe, riders: meal.riders else trip.riders, pot: none })
 }
 
 // ## What the claims mean
@@ -74,6 +74,6 @@ spec fn planned(db: State, trip: SavedTrip, menu: [Text]) -> [Serving] {
 spec fn planned_of(db: State, trip: SavedTrip, id: Text) -> [Serving] {
   recipe = db.recipes.row(id)?.details else return []
   meals = trip.meals.filter(meal => meal.dishes.has(id))
-  if meals.is_empty() { return [Serving { recipe, riders: trip.riders }] }
-  meals.map(meal => Serving { recipe, riders: meal.riders else trip.riders })
+  if meals.is_empty() { return [Serving { recipe, riders: trip.riders, pot: none }] }
+  meals.map(meal => Serving { recipe, riders: meal.riders else trip.riders, pot: none })
 }

@@ -4,7 +4,9 @@ import ./sizes { links }
 
 // Each vessel's id is its name, and it's a pot if that ends in "pot".
 pub fn kit_of(packed: [Text], confirmed: [Str]) -> Kit {
-  names: List<Text> = ["spoon", "ladle", "dipper", "cup", "bowl", "flask", "pot", "big-pot"]
+  names: List<Text> = [
+    "spoon", "ladle", "dipper", "cup", "bowl", "flask", "pot", "big-pot", "tiny-pot",
+  ]
   camp = names.map(name => {
     kind = if name.ends_with("pot") { Kind.pot } else { Kind.bowl }
     Vessel { id: name, details: VesselDetails { name, kind, color: :tin } }

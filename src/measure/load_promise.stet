@@ -22,7 +22,7 @@ pub spec data Trek { servings: [Serving], kit: Kit, serves: Int, truth: Truth }
 // The card that the cook is shown. promise.stet has what's claimed of that.
 pub spec fn card_of(serving: Serving, kit: Kit) -> Card {
   opaque
-  rewriting.rewrite(serving.recipe, kit, serving.riders)
+  rewriting.rewrite(serving.recipe, kit, serving.riders, serving.pot)
 }
 
 // The most that a cook takes of the card's line `at`, whether she cooks it whole or by the potful.

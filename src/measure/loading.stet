@@ -21,7 +21,8 @@ import ./wording
 
 part proofs/loading
 
-pub data Serving { recipe: RecipeDetails, riders: Riders }
+// `pot` is the id of the one that the cook chose, if she did. Its potfuls may take more or less.
+pub data Serving { recipe: RecipeDetails, riders: Riders, pot: Text? }
 
 // Amounts of a food are added only if they have the same stock. Vessels that comparisons join are
 // known by the first of them that's packed. A line's parts are in the order of these cases.
@@ -80,7 +81,7 @@ fn all_uses(servings: [Serving], kit: Kit, serves: Nat) -> List<Use> {
 fn uses_of(serving: Serving, kit: Kit, serves: Nat) -> List<Use> {
   claim are_lines_of(result, serving, kit, serves.value())
 
-  cooked = rewriting.cook(serving.recipe, kit, serving.riders)
+  cooked = rewriting.cook(serving.recipe, kit, serving.riders, serving.pot)
   prove identical(cooked.card, card_of(serving, kit))
   factor = divide_down(serves, nat(serving.recipe.serves))
   var uses = List<Use>()

@@ -93,6 +93,7 @@ data Batch {
   riders: Int,
   serves: Int,
   batches: Int,
+  chosen: Int? = none,
 }
 
 // A place of none is one piece of a thing that's counted.
@@ -221,11 +222,12 @@ fn Batch.uncompared_with(self, pot: Int) -> List<Text> {
   names
 }
 
-// The best comes first.
+// The cook's choice comes first, or else the best.
 fn Batch.usable_pots(self) -> List<Int> {
   if @potted().is_empty() { return [] }
   pots = @packed_pots().filter(pot => @uncompared_with(pot).is_empty())
-  pots.sorted_by(pot => (@potfuls_in(pot), @camp.holds(pot)))
+  usual = pots.sorted_by(pot => (@potfuls_in(pot), @camp.holds(pot)))
+  usual.filter(pot => pot == @chosen) + usual.filter(pot => pot != @chosen)
 }
 
 fn Batch.potfuls(self) -> Potfuls {
@@ -262,12 +264,14 @@ fn Batch.card(self, recipe: RecipeDetails) -> Card {
   }
 }
 
-// The first ingredient always goes in the pot, or most cards would have no potfuls.
+// The first ingredient always goes in the pot, or most cards would have no potfuls. The cook
+// chooses no pot, the last that's listed, and a vessel that may not be listed at all.
 test "a whole card is what the vessels' true sizes give" (
   camp: Camp,
   first: DrawnIngredient,
   others: DrawnIngredients,
   serves: Small,
+  any_vessel: Place,
 ) {
   ingredients = [DrawnIngredient { ..first, use: :in_pot }] + others
   recipe = RecipeDetails {
@@ -281,12 +285,16 @@ test "a whole card is what the vessels' true sizes give" (
   kit = camp.kit()
   for riders in [1, 3, 8, 13, 40, 200] {
     meal = Batch { camp, ingredients, riders, serves, batches: 1 }
-    card = rewriting.rewrite(recipe, kit, riders)
-    expect card == meal.card(recipe)
-    expect is_copied(card.text(false), card.whole_meal)
-    expect is_copied(card.text(true), card.each_potful else card.whole_meal)
+    for chosen in [none, meal.usable_pots().last(), some(Int(any_vessel))] {
+      card = rewriting.rewrite(recipe, kit, riders, id_at(chosen))
+      expect card == Batch { ..meal, chosen }.card(recipe)
+      expect is_copied(card.text(false), card.whole_meal)
+      expect is_copied(card.text(true), card.each_potful else card.whole_meal)
+    }
   }
 }
+
+fn id_at(place: Int?) -> Text? { place.map(at => Text("{at}")) }
 
 // The text has each line's measures and its difference, and the warning just when it's due.
 fn is_copied(text: Str, amounts: Amounts) -> Bool {
@@ -320,10 +328,16 @@ fn parts_of(line: Line) -> List<Text> {
 // ## The load
 
 type Riders = Int where 1 <= it <= 40
-data DrawnServing { ingredients: [DrawnIngredient; 4], serves: Small, riders: Riders }
+data DrawnServing { ingredients: [DrawnIngredient; 4], serves: Small, riders: Riders, pot: Place? }
 
 // Every number that a drawn recipe serves goes into this.
 const all_serves = 27_720
+
+// She chooses among the packed pots, since any other choice would seldom change a card.
+fn Camp.chosen(self, drawn: Place?) -> Int? {
+  pots = @packed().filter(at => @vessels[at].is_pot)
+  if pots.is_empty() { none } else { some(pots[(try drawn) % pots.size]) }
+}
 
 // Each recipe has both foods twice.
 fn food_at(id: Int) -> Text {
@@ -333,8 +347,9 @@ fn food_at(id: Int) -> Text {
 // What each use of this food takes, in the unit of a batch for `all_serves`.
 fn Camp.needs(self, servings: [DrawnServing], food: Str) -> List<(DrawnIngredient, Int)> {
   var needs = List<(DrawnIngredient, Int)>()
-  for DrawnServing { ingredients, serves, riders } in servings {
-    meal = Batch { camp: self, ingredients: ingredients[..], riders, serves, batches: 1 }
+  for DrawnServing { ingredients, serves, riders, pot } in servings {
+    chosen = @chosen(pot)
+    meal = Batch { camp: self, ingredients: ingredients[..], riders, serves, batches: 1, chosen }
     potful = Batch {
       ..meal,
       batches: meal.usable_pots().first().map(it => meal.potfuls_in(it)) else 1,
@@ -423,7 +438,7 @@ test "a whole load is what the vessels' true sizes give" (camp: Camp, drawn: [Dr
     })
 
     recipe = RecipeDetails { title: "Stew", course: :main, serves: it.serves, ingredients }
-    Serving { recipe, riders: it.riders }
+    Serving { recipe, riders: it.riders, pot: id_at(camp.chosen(it.pot)) }
   })
 
   lines = loading.total(servings, camp.kit())

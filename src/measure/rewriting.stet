@@ -27,16 +27,17 @@ data Fit { pot: Vessel, count: Nat, food: Nat, room: Nat }
 // measures, whichever is more.
 pub data Cooked { card: Card, taken: List<Nat> }
 
-pub fn rewrite(recipe: RecipeDetails, kit: Kit, riders: Riders) -> Card {
+// `chosen` is the id of the cook's own choice of pot. If that can't be used, it's ignored.
+pub fn rewrite(recipe: RecipeDetails, kit: Kit, riders: Riders, chosen: Text?) -> Card {
   // Whatever the vessels really hold, if the comparisons are true of them then the card is right.
   claim every truth: Truth {
     if truth.bears_out_all(kit.links) { is_card_for(result, recipe, kit, riders, truth) }
   }
 
-  cook(recipe, kit, riders).card
+  cook(recipe, kit, riders, chosen).card
 }
 
-pub fn cook(recipe: RecipeDetails, kit: Kit, riders: Riders) -> Cooked {
+pub fn cook(recipe: RecipeDetails, kit: Kit, riders: Riders, chosen: Text?) -> Cooked {
   claim every truth: Truth {
     if truth.bears_out_all(kit.links) { is_card_for(result.card, recipe, kit, riders, truth) }
   }
@@ -48,8 +49,8 @@ pub fn cook(recipe: RecipeDetails, kit: Kit, riders: Riders) -> Cooked {
 
   whole = Scale { riders, serves: nat(recipe.serves) }
   potted = recipe.ingredients.filter(goes_in_pot)
-  fits = if potted.is_empty() { [] } else { all_fits(potted, kit, whole) }
-  best = fits.first()
+  fits = if potted.is_empty() { [] } else { all_fits(potted, kit, whole, chosen) }
+  used = fits.first()
 
   // Each potful is rounded from the exact amounts too, and not from the whole meal's. Its unit is
   // smaller by the number of potfuls, which makes one pot's volume the same number as `room`.
@@ -57,7 +58,7 @@ pub fn cook(recipe: RecipeDetails, kit: Kit, riders: Riders) -> Cooked {
   var taken = meal.map(it => it.volume)
   spec var each = meal
   spec var batch = whole
-  if best is some(it) and not is_same(it.count, nat(1)) {
+  if used is some(it) and not is_same(it.count, nat(1)) {
     share = rewrite_lines(recipe, kit, whole.split(it.count))
     each_potful = amounts(recipe.ingredients, share, it.room)
     taken = List.filled_by(meal.size, at => larger(meal[at].volume, share[at].volume))
@@ -82,7 +83,7 @@ pub fn cook(recipe: RecipeDetails, kit: Kit, riders: Riders) -> Cooked {
     serves: recipe.serves,
     riders,
     potfuls: describe(fits, potted, recipe.ingredients, kit),
-    whole_meal: amounts(recipe.ingredients, meal, best?.room),
+    whole_meal: amounts(recipe.ingredients, meal, used?.room),
     each_potful,
     method: recipe.method,
   }
@@ -178,7 +179,7 @@ fn overflow(poured: Nat, room: Nat?) -> Text? {
   if is_less(limit, poured) { some(lines.percent(distance(poured, limit), limit)) } else { none }
 }
 
-fn all_fits(potted: [Ingredient], kit: Kit, whole: Scale) -> List<Fit> {
+fn all_fits(potted: [Ingredient], kit: Kit, whole: Scale, chosen: Text?) -> List<Fit> {
   claim are_all_fits(result, potted, kit, whole)
 
   var fits = List<Fit>()
@@ -194,7 +195,7 @@ fn all_fits(potted: [Ingredient], kit: Kit, whole: Scale) -> List<Fit> {
     if fit(potted, pot, kit, whole) is some(it) { fits.push(it) }
   }
 
-  best_first(fits)
+  in_order(fits, chosen)
 }
 
 // Returns none unless every ingredient can be compared with the pot, since a count that left one
@@ -217,12 +218,15 @@ fn fit(potted: [Ingredient], pot: Vessel, kit: Kit, whole: Scale) -> Fit? {
   Fit { pot, count, food: scale.total(volumes), room: count.mul(pot_volume) }
 }
 
-// The fewest potfuls come first, and among those the smallest pot, which is quickest to boil.
-fn best_first(take fits: List<Fit>) -> List<Fit> {
+// The cook's choice comes first. Then come the fewest potfuls, and among those the smallest pot,
+// which is quickest to boil.
+fn in_order(take fits: List<Fit>, chosen: Text?) -> List<Fit> {
   claim is_permutation(result, old fits)
   claim every it in result { is_no_worse(result[0], it) }
 
-  fits.sort_with((a, b) => if is_same(a.count, b.count) {
+  fits.sort_with((a, b) => if (a.pot.id == chosen) != (b.pot.id == chosen) {
+    a.pot.id == chosen
+  } else if is_same(a.count, b.count) {
     is_less(a.room, b.room)
   } else {
     is_less(a.count, b.count)
@@ -242,11 +246,11 @@ fn describe(fits: [Fit], potted: [Ingredient], ingredients: [Ingredient], kit: K
     fullness: wording.percent(it.food, it.room),
   })
 
-  if fits.first() is some(best) {
+  if fits.first() is some(first) {
     return :counted(PotChoice {
       used: uses[0],
       left_out: ingredients.filter(is_counted).map(it => Text(it.name)),
-      has_little_room: is_less(times(best.room, roomy_percent), times(best.food, 100)),
+      has_little_room: is_less(times(first.room, roomy_percent), times(first.food, 100)),
       others: uses[1..],
     })
   }

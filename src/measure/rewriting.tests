@@ -2,12 +2,12 @@ import ../recipes { written }
 import ./lines { kit_of, usual }
 
 // The recipe is for 4. A pot holds 8 bowls, and a big pot 20.
-fn card_for(ingredients: [Str], riders: Int, packed: [Text]) -> Card {
-  rewrite(written("Soup", 4, ingredients), kit_of(packed, usual), riders)
+fn card_for(ingredients: [Str], riders: Int, packed: [Text], chosen: Text? = none) -> Card {
+  rewrite(written("Soup", 4, ingredients), kit_of(packed, usual), riders, chosen)
 }
 
-fn potfuls_for(ingredients: [Str], riders: Int, packed: [Text]) -> Text {
-  potfuls = card_for(ingredients, riders, packed).potfuls
+fn potfuls_for(ingredients: [Str], riders: Int, packed: [Text], chosen: Text? = none) -> Text {
+  potfuls = card_for(ingredients, riders, packed, chosen: chosen).potfuls
   "{potfuls.headline()}. {potfuls.detail()}"
 }
 
@@ -31,14 +31,14 @@ test "everything that's counted is named, in the recipe's order" {
 
   // The form keeps this if an ingredient's vessel is taken away, though it no longer shows it.
   recipe.ingredients[5].in_pot = false
-  expect rewrite(recipe, kit_of(["pot"], usual), 4).potfuls.detail()
+  expect rewrite(recipe, kit_of(["pot"], usual), 4, none).potfuls.detail()
     == "It's 50% full, not counting turnips, garlic, eggs."
 }
 
 // Ten cups fill the pot, and the recipe is for 1.
 fn milk_for(riders: Int) -> Card {
   kit = kit_of(["cup", "pot"], ["10 cup = 1 pot"])
-  rewrite(written("Milk", 1, ["1 cup milk"]), kit, riders)
+  rewrite(written("Milk", 1, ["1 cup milk"]), kit, riders, none)
 }
 
 test "a pot that's more than 90% full has little room to boil" {
@@ -87,6 +87,40 @@ test "the best pot takes the fewest potfuls, and is the smaller in a tie" {
     == "1 potful in pot. It's 50% full. Or 1 potful in big-pot."
   expect potfuls_for(["4 bowl water"], 25, packed)
     == "2 potfuls in big-pot. Each is 63% full. Or 4 potfuls in pot."
+}
+
+test "a chosen pot comes first, and the others follow in their usual order" {
+  kit = kit_of(["pot", "big-pot", "tiny-pot"], usual + ["4 tiny-pot = 1 pot"])
+  soup = written("Soup", 4, ["5 bowl water"])
+  expect rewrite(soup, kit, 4, "tiny-pot").text(false).lines()[1]
+    == "3 potfuls in tiny-pot. Each is 83% full. Or 1 potful in pot. Or 1 potful in big-pot."
+  expect rewrite(soup, kit, 4, "big-pot").text(false).lines()[1]
+    == "1 potful in big-pot. It's 25% full. Or 1 potful in pot. Or 3 potfuls in tiny-pot."
+}
+
+test "the remarks and warnings are for the chosen pot, and the whole meal's measures stay" {
+  meal: [Str] = ["3¾ bowl water", "4¼ bowl milk"]
+  packed: List<Text> = ["pot", "big-pot", "bowl"]
+  (suggested, hers) = (card_for(meal, 8, packed), card_for(meal, 8, packed, chosen: "pot"))
+  expect suggested.potfuls.headline() == "1 potful in big-pot" and suggested.each_potful is none
+  expect hers.text(true).lines()[1..7] == [
+    "2 potfuls in pot. Each is 100% full. That leaves little room to boil. Or 1 potful in big-pot.",
+    "",
+    "For each potful:",
+    "- water: 4 × bowl — over by ¼ × bowl (7%)",
+    "- milk: 4½ × bowl — over by ¼ × bowl (6%)",
+    "Rounded like this it goes over the brim by 6%, so hold some back.",
+  ]
+  expect hers.whole_meal.lines.map(it => it.quantity)
+    == suggested.whole_meal.lines.map(it => it.quantity)
+  expect hers.whole_meal.lines[1].potfuls_remark() == "by the potful it takes 9 × bowl in all"
+}
+
+test "a choice that the card doesn't list changes nothing" {
+  packed: List<Text> = ["big-pot", "bowl", "tiny-pot"]
+  meal: [Str] = each(["9 bowl water"], ["1 flask oil"], ["2 onions"])
+  expect card_for(meal, 4, packed, chosen: each("pot", "bowl", "tiny-pot", ""))
+    == card_for(meal, 4, packed)
 }
 
 test "potfuls aren't guessed" {
