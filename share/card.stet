@@ -53,6 +53,12 @@ fn PotChoice.detail(self) -> Text {
   "{subject} {@used.fullness} full{left_out}.{boiling}{others}"
 }
 
+// The pots that the card lists, starting with the one that it's for.
+pub fn Potfuls.pots(self) -> List<Vessel> {
+  :counted(choice) = self else return []
+  [choice.used.pot] + choice.others.map(other => other.pot)
+}
+
 pub fn Potfuls.headline(self) -> Text {
   match self {
     :counted(choice) => choice.used.text()

@@ -15,4 +15,10 @@ pub data MealTime { day: Day, sitting: Sitting }
 pub fn MealTime.text(self) -> Text { "Day {@day} {@sitting.label}" }
 
 // `dishes` has the ids of recipes. With no `riders` of its own, a meal follows the trip's.
-pub data Meal { key time: MealTime, riders: Riders? = none, dishes: List<Text> = [] }
+// `pots` has the id of the vessel that the cook chose for a dish, even while it can't be used.
+pub data Meal {
+  key time: MealTime,
+  riders: Riders? = none,
+  dishes: List<Text> = [],
+  pots: Map<Text, Text> = Map(),
+}

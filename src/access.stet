@@ -6,6 +6,7 @@
 import calls
 import server/backend { Tx, User }
 import server/private_rows
+import ../share/meal { Meal }
 import ./roles
 import ./state { SavedComparison, SavedRecipe, SavedTrip, SavedVessel, State }
 
@@ -131,6 +132,10 @@ pub fn own_trip(db: State, cook: Cook, id: Str) -> SavedTrip {
     ..trip,
     packed: trip.packed.filter(vessel => db.vessels.has(vessel)),
     menu: trip.menu.filter(recipe => db.recipes.has(recipe)),
+    meals: trip.meals.map(it => Meal {
+      ..it,
+      pots: it.pots.filter((_, pot) => db.vessels.has(pot)),
+    }),
   }.tidied()
 }
 

@@ -10,7 +10,7 @@ import ./meals { meal_time }
 import ./people { invited }
 import ./recipes { add_recipe, delete_recipe, rename }
 import ./trips { plan }
-import ./vessels { add_vessel }
+import ./vessels { add_vessel, vessel_id }
 import ./loads
 import ./shelf
 
@@ -21,6 +21,8 @@ test "each route keeps users apart" with scenarios {
   set_time_limit(5m)
   access_test.run(play, set_up_users, [
     :shared("/_calls/account/join"),
+    :shared_input("/_calls/meals/choose_pot", "recipe"),
+    :shared_input("/_calls/meals/choose_pot", "pot"),
     :shared_input("/_calls/meals/serve", "recipe"),
     :shared_input("/_calls/meals/take_out", "recipe"),
     :shared("/_calls/reset/*"),
@@ -123,12 +125,15 @@ fn change_a_recipe(user: TestClient, name: Str) {
 
 fn plan_a_trip(user: TestClient, name: Str) {
   _ = user.send(Server.trips.add("{name}'s trek", 6))
-  id = plan(user, 6, ["{name}-cup"])
-  soup = add_recipe(user, "{name}'s soup", 2, ["salt"])
+  id = plan(user, 6, ["{name}-cup", "{name}-pot"])
+  soup = add_recipe(user, "{name}'s soup", 2, ["salt", "1 {name}-pot water"])
   user.send(Server.trips.set_on_menu(soup, id, true))
   for sitting in Sitting.all {
     user.send(Server.meals.serve(id, meal_time(1, sitting), soup))
     user.send(Server.meals.set_riders(meal_time(1, sitting), id, 4))
+    user.send(
+      Server.meals.choose_pot(id, meal_time(1, sitting), soup, vessel_id(user, "{name}-pot"))
+    )
   }
 
   user.send(Server.meals.take_out(id, meal_time(1, :lunch), soup))

@@ -5,6 +5,7 @@ import server/backend { User }
 import ../share/card { Card }
 import ../share/meal { Meal, MealTime }
 import ../share/recipe { Riders }
+import ../share/vessel { Vessel }
 import ./access
 import ./measure/kit { Kit }
 import ./measure/load_promise { card_of }
@@ -23,8 +24,11 @@ pub data RecipeCard { key id: Text, card: Card }
 
 pub data CardPage { cards: List<RecipeCard>, number: Size, page_count: Size }
 
+// `chosen` is the cook's choice of pot for this serving, even if the card couldn't use it.
+pub data ServedCard { key id: Text, card: Card, chosen: Vessel? }
+
 // `riders` is the meal's own number, if it has one.
-pub data MealCards { key time: MealTime, riders: Riders?, dishes: List<RecipeCard> }
+pub data MealCards { key time: MealTime, riders: Riders?, dishes: List<ServedCard> }
 
 // A page that's past either end gives the nearest one.
 export query book(user: User, db: State, trip_id: Text, search: Text, page: Int) -> CardPage {
@@ -62,8 +66,13 @@ export query days(user: User, db: State, trip_id: Text) -> List<MealCards> {
 fn meal_cards(db: State, packed: Kit, meal: Meal, riders: Riders) -> MealCards {
   claim if succeeds { is_meal(result, db, packed, meal, riders) }
 
-  rows = meal.dishes.map(id => (id, access.recipe(db, id)))
-  MealCards { time: meal.time, riders: meal.riders, dishes: rewrite(packed, riders, rows) }
+  dishes = meal.dishes.map(id => {
+    pot = meal.pots.get(id)
+    card = rewriting.rewrite(access.recipe(db, id).details, packed, riders, pot)
+    ServedCard { id, card, chosen: pot.map(it => db.vessel(it)) }
+  })
+
+  MealCards { time: meal.time, riders: meal.riders, dishes }
 }
 
 export query one(user: User, db: State, trip_id: Text, recipe: Text) -> Card {
@@ -125,7 +134,7 @@ spec fn is_meal(shown: MealCards, db: State, kit: Kit, meal: Meal, riders: Rider
     and every at, it in shown.dishes {
       it.id == meal.dishes[at]
         and db.recipes.row(it.id)?.details is some(recipe)
-        and identical(it.card, card_of(Serving { recipe, riders, pot: none }, kit))
+        and identical(it.card, card_of(Serving { recipe, riders, pot: meal.pots.get(it.id) }, kit))
         and every truth: Truth {
           if truth.bears_out_all(kit.links) { is_card_for(it.card, recipe, kit, riders, truth) }
         }

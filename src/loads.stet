@@ -55,7 +55,11 @@ fn servings_of(db: State, trip: SavedTrip, id: Text) -> List<Serving> {
   recipe = access.recipe(db, id).details
   meals = trip.meals.filter(meal => meal.dishes.has(id))
   if meals.is_empty() { return [Serving { recipe, riders: trip.riders, pot: none }] }
-  meals.map(meal => Serving { recipe, riders: meal.riders else trip.riders, pot: none })
+  meals.map(meal => Serving {
+    recipe,
+    riders: meal.riders else trip.riders,
+    pot: meal.pots.get(id),
+  })
 }
 
 // ## What the claims mean
@@ -75,5 +79,9 @@ spec fn planned_of(db: State, trip: SavedTrip, id: Text) -> [Serving] {
   recipe = db.recipes.row(id)?.details else return []
   meals = trip.meals.filter(meal => meal.dishes.has(id))
   if meals.is_empty() { return [Serving { recipe, riders: trip.riders, pot: none }] }
-  meals.map(meal => Serving { recipe, riders: meal.riders else trip.riders, pot: none })
+  meals.map(meal => Serving {
+    recipe,
+    riders: meal.riders else trip.riders,
+    pot: meal.pots.get(id),
+  })
 }

@@ -6,7 +6,7 @@ import ./cards
 import ./account { joined, signed_in }
 import ./comparisons { confirm_as }
 import ./main { play }
-import ./meals { dinner, dish_id, meal_time, serve_at, usual_kit }
+import ./meals { choose, dinner, dish_id, meal_time, plan_with_both_pots, serve_at, usual_kit }
 import ./recipes { add_recipe, delete_recipe, written }
 import ./sample { sample_camp }
 import ./trips { plan }
@@ -65,6 +65,21 @@ test "the load counts potfuls that take just 1% more, and each meal's own riders
     expect amount_of(ann, trip, "Onions") == "11"
     ann.send(Server.meals.set_riders(dinner(3), trip, none))
     expect amount_of(ann, trip, "Onions") == "14 — over by ½ (4%)"
+  })
+}
+
+test "the load is for the potfuls of the pot that she chose, while it can be used" with scenarios {
+  play(() => {
+    ann = sample_camp()
+    trip = plan_with_both_pots(ann, 12)
+    serve_at(ann, trip, "Guriltai shöl", :dinner, [1, 2])
+    expect amount_of(ann, trip, "Onions") == "8"
+
+    // The first dinner's 4 onions become 3 potfuls of 1½.
+    choose(ann, trip, "Guriltai shöl", "Small pot")
+    expect amount_of(ann, trip, "Onions") == "9 — over by ½ (6%)"
+    ann.send(Server.trips.set_packed(vessel_id(ann, "Small pot"), trip, false))
+    expect amount_of(ann, trip, "Onions") == "8"
   })
 }
 
@@ -150,6 +165,9 @@ fn replies(cook: TestClient, trip: Str, dish: Str) -> List<(Int, Text)> {
     cook.post_call(Server.meals.take_out(trip, dinner(1), dish)),
     cook.post_call(Server.meals.set_riders(dinner(1), trip, 2)),
     cook.post_call(Server.meals.set_riders(dinner(9), trip, 2)),
+    cook.post_call(Server.meals.choose_pot(trip, dinner(2), dish, vessel_id(cook, "Small pot"))),
+    cook.post_call(Server.meals.choose_pot(trip, dinner(2), dish, vessel_id(cook, "Blue bowl"))),
+    cook.post_call(Server.meals.choose_pot(trip, dinner(8), dish, none)),
     cook.post_call(Server.loads.set_found("water", trip, true)),
     cook.post_call(Server.loads.set_found("caviar", trip, true)),
   ].map(reply => (Int(reply.status()), reply.body))

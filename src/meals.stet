@@ -1,10 +1,12 @@
-// Which dishes a cook serves at each meal of her trip. Each change sends only its own dish or
-// number, so that changes from two devices don't undo each other.
+// Which dishes a cook serves at each meal of her trip. Each change sends only its own dish,
+// number or pot, so that changes from two devices don't undo each other.
 import calls
 import server/backend { Tx, User }
 import ../share/meal { Meal, MealTime }
 import ../share/recipe { Riders }
 import ./access
+import ./cards
+import ./measure/rewriting
 import ./state { State }
 import ./trips
 
@@ -66,5 +68,36 @@ export mutation set_riders(
   at = trip.meals.find_where(meal => meal.time == time)
     else fail calls.invalid("{time.text()} has no dishes. Serve one first.")
   trip.meals[at].riders = riders
+  trips.save(edit db, tx, id, trip)
+}
+
+// With none, the dish goes back to the suggested pot.
+export mutation choose_pot(
+  _user: User,
+  edit db: State,
+  edit tx: Tx,
+  id: Text,
+  time: MealTime,
+  recipe: Text,
+  pot: Text?,
+) {
+  var trip = access.own_trip(db, access.writer(tx), id)
+  at = trip.meals.find_where(meal => meal.time == time and meal.dishes.has(recipe))
+    else fail calls.invalid("That dish isn't served at {time.text()}.")
+  if pot is some(chosen) {
+    riders = trip.meals[at].riders else trip.riders
+    card =
+      rewriting.rewrite(access.recipe(db, recipe).details, cards.kit_for(db, trip), riders, pot)
+    if not card.potfuls.pots().any(it => it.id == chosen) {
+      fail calls.invalid(
+        "Choose a pot that's packed, and can be compared with all that goes in it."
+      )
+    }
+
+    trip.meals[at].pots[recipe] = chosen
+  } else {
+    trip.meals[at].pots.swap_remove(recipe)
+  }
+
   trips.save(edit db, tx, id, trip)
 }

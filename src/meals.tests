@@ -1,14 +1,21 @@
-import calls { Seen }
+import calls { Edit, Seen }
 import tasks
 import test_tabs { BrowserTab, css }
-import server/scenarios { TestClient, becomes_true, power_loss, start, wait }
+import server/scenarios { TestClient, becomes_true, kill, power_loss, start, wait }
 import ../share/meal { Sitting }
+import ../share/amount { amount }
+import ../share/card { Card }
+import ../share/figures { Figures }
+import ../share/vessel { VesselDetails }
 import ./account { joined, signed_in }
+import ./comparisons { confirm_as, seen }
 import ./main { play }
 import ./recipes { add_recipe, delete_recipe }
 import ./sample { sample_camp }
 import ./trips { plan }
+import ./vessels { add_vessel, vessel_id }
 import ./cards
+import ./shelf
 
 pub fn meal_time(day: Int, sitting: Sitting) -> MealTime { MealTime { day, sitting } }
 
@@ -108,6 +115,170 @@ test "a trip isn't deleted from a screen that hasn't shown its latest meal" with
   })
 }
 
+// ## Choosing a pot
+
+pub fn plan_with_both_pots(cook: TestClient, riders: Int) -> Text {
+  plan(cook, riders, usual_kit + ["Iron pot"])
+}
+
+// It's for the first day's dinner.
+pub fn choose(cook: TestClient, trip: Str, title: Str, pot: Str?) {
+  id = pot.map(name => vessel_id(cook, name))
+  cook.send(Server.meals.choose_pot(trip, dinner(1), dish_id(cook, title), id))
+}
+
+fn dinner_and_breakfast(cook: TestClient) -> Text {
+  trip = plan_with_both_pots(cook, 12)
+  for title in ["Bantan", "Tsuivan"] { serve_at(cook, trip, title, :dinner, [1]) }
+  serve_at(cook, trip, "Bantan", :breakfast, [2])
+  trip
+}
+
+fn served_cards(cook: TestClient, trip: Str) -> List<Card> {
+  cook.send(Server.cards.days(trip)).flat_map(meal => meal.dishes.map(it => it.card))
+}
+
+// What the first card in Days says of its pots.
+fn first_potfuls(cook: TestClient, trip: Str) -> Text {
+  served_cards(cook, trip)[0].text(false).lines()[1]
+}
+
+const in_small_pot = "2 potfuls in Small pot. Each is 78% full. Or 1 potful in Iron pot."
+const in_iron_pot = "1 potful in Iron pot. It's 62% full. Or 2 potfuls in Small pot."
+
+test "a pot is chosen for one serving, and no other card or recipe changes" with scenarios {
+  play(() => {
+    ann = sample_camp()
+    (trip, bantan) = (dinner_and_breakfast(ann), dish_id(ann, "Bantan"))
+    (before, original) = (served_cards(ann, trip), ann.send(Server.recipes.one(bantan)))
+    expect before.all(card => card.potfuls.headline() == "1 potful in Iron pot")
+
+    choose(ann, trip, "Bantan", "Small pot")
+    after = served_cards(ann, trip)
+    expect first_potfuls(ann, trip) == in_small_pot and after[1..] == before[1..]
+    expect after[0].whole_meal.lines[2].quantity.text() == "3 × Tin mug"
+    expect ann.send(Server.cards.menu(trip)).map(it => it.card) == before[..2]
+    expect ann.send(Server.cards.book(trip, "Bantan", 1)).cards[0].card == before[0]
+    expect ann.send(Server.cards.one(trip, bantan)) == before[0]
+    expect ann.send(Server.recipes.one(bantan)) == original
+  })
+}
+
+test "her choice outlasts a change of riders and a restart, until she goes back" with scenarios {
+  play(() => {
+    ann = sample_camp()
+    trip = dinner_and_breakfast(ann)
+    choose(ann, trip, "Bantan", "Small pot")
+    ann.send(Server.meals.set_riders(dinner(1), trip, 6))
+    expect first_potfuls(ann, trip).starts_with("1 potful in Small pot. It's 78% full.")
+    ann.send(Server.meals.set_riders(dinner(1), trip, 8))
+    expect first_potfuls(ann, trip).starts_with("2 potfuls in Small pot. Each is 52% full.")
+    before = served_cards(ann, trip)
+    expect before[0].text(true).lines()[4] == "- Water: 6 × Tin mug"
+
+    kill()
+    start([])
+    expect served_cards(ann, trip) == before
+    choose(ann, trip, "Bantan", none)
+    expect first_potfuls(ann, trip).starts_with("1 potful in Iron pot. It's 41% full.")
+  })
+}
+
+test "a card says how full her pot is, whether it's the smaller or the larger" with scenarios {
+  play(() => {
+    ann = sample_camp()
+    (soup, tea) = (plan_with_both_pots(ann, 9), plan_with_both_pots(ann, 8))
+    serve_at(ann, soup, "Guriltai shöl", :dinner, [1])
+    choose(ann, soup, "Guriltai shöl", "Small pot")
+    expect first_potfuls(ann, soup)
+      == "2 potfuls in Small pot. Each is 95% full, not counting Onions. That leaves little room to boil. Or 1 potful in Iron pot."
+
+    serve_at(ann, tea, "Süütei tsai", :dinner, [1])
+    expect first_potfuls(ann, tea).starts_with("1 potful in Small pot.")
+    choose(ann, tea, "Süütei tsai", "Iron pot")
+    expect first_potfuls(ann, tea)
+      == "1 potful in Iron pot. It's 36% full. Or 1 potful in Small pot."
+  })
+}
+
+test "a pot that the card doesn't list, or a dish that isn't in the meal, is refused"
+    with scenarios {
+  play(() => {
+    ann = sample_camp()
+    trip = dinner_and_breakfast(ann)
+    choose(ann, trip, "Bantan", "Small pot")
+    ann.send(Server.trips.set_packed(vessel_id(ann, "Iron pot"), trip, false))
+    ann.send(Server.trips.set_packed(add_vessel(ann, "Uncompared pot", :pot), trip, true))
+    serve_at(ann, trip, "Boortsog", :lunch, [3])
+    before = ann.send(Server.trips.one(trip))
+    for pot in ["Blue bowl", "Iron pot", "Uncompared pot"] {
+      expect choose(ann, trip, "Bantan", pot) fails e
+        and e.message == "Choose a pot that's packed, and can be compared with all that goes in it."
+    }
+
+    expect ann.send(Server.meals.choose_pot(trip, dinner(1), dish_id(ann, "Bantan"), "")) fails e
+      and e.kind is :invalid
+    expect choose(ann, trip, "Boortsog", "Small pot") fails e
+      and e.message == "That dish isn't served at Day 1 Dinner."
+    expect ann.send(Server.trips.one(trip)) == before
+  })
+}
+
+test "her choice waits while the pot can't be compared or isn't a pot, and goes when it's deleted"
+    with scenarios {
+  play(() => {
+    (ann, head) = (sample_camp(), signed_in("admin"))
+    (trip, wok) = (dinner_and_breakfast(ann), add_vessel(ann, "Wok", :pot))
+    ann.send(Server.trips.set_packed(wok, trip, true))
+    figures = Figures {
+      poured_count: amount("2"),
+      poured: vessel_id(ann, "Copper jug"),
+      filled_count: amount("1"),
+      filled: wok,
+    }
+
+    comparison = ann.send(Server.comparisons.record(figures))
+    confirm_as(head, comparison)
+    choose(ann, trip, "Bantan", "Wok")
+    hers = first_potfuls(ann, trip)
+    expect hers.starts_with("3 potfuls in Wok.")
+
+    pot = VesselDetails { name: "Wok", kind: :pot, color: :blue }
+    bowl = VesselDetails { ..pot, kind: :bowl }
+    _ = head.send(Server.vessels.update(wok, Edit.of(pot, bowl)))
+    expect first_potfuls(ann, trip) == in_iron_pot
+    _ = head.send(Server.vessels.update(wok, Edit.of(bowl, pot)))
+    expect first_potfuls(ann, trip) == hers
+
+    head.send(Server.comparisons.set_aside(seen(head, comparison)))
+    expect first_potfuls(ann, trip) == in_iron_pot
+    expect ann.send(Server.cards.days(trip))[0].dishes[0].chosen?.id == wok
+    head.send(Server.comparisons.delete(seen(head, comparison)))
+    ann.send(Server.vessels.delete(Seen.of(ann.send(Server.shelf.profile(wok)).vessel)))
+    expect ann.send(Server.cards.days(trip))[0].dishes[0].chosen is none
+  })
+}
+
+test "pots that are chosen for one meal together all stay, and outlast a power cut" with scenarios {
+  play(() => {
+    ann = sample_camp()
+    trip = dinner_and_breakfast(ann)
+    _ = tasks.map_index(3, i => {
+      device = signed_in("ann")
+      if i == 2 {
+        serve_at(device, trip, "Boortsog", :dinner, [1])
+      } else {
+        choose(device, trip, ["Bantan", "Tsuivan"][i], "Small pot")
+      }
+    })
+
+    power_loss()
+    start([])
+    expect ann.send(Server.cards.days(trip))[0].dishes.map(it => it.chosen is not none)
+      == [true, true, false]
+  })
+}
+
 // ## A plain list of servings
 
 type Dish = Int where 0 <= it < 3
@@ -173,6 +344,76 @@ test "the meals are what a plain list of servings gives" (steps: [Step; 24]) wit
 
       trip = ann.send(Server.trips.one(id))
       expect trip.menu == menu and trip.meals == expected
+    }
+  })
+}
+
+// It's one of two dinners, dishes or pots.
+type Either = Int where 0 <= it < 2
+
+type PotStep =
+  | choose(Either, Either, Either)
+  | go_back(Either, Either)
+  | pack(Either, Bool)
+  | serve(Either, Either)
+  | take_out(Either, Either)
+  | untick(Either)
+
+test "each serving has the pot that a plain list of choices gives" (steps: [PotStep; 24])
+    with scenarios {
+  play(() => {
+    ann = sample_camp()
+    id = plan_with_both_pots(ann, 12)
+    titles: [Str] = ["Bantan", "Tsuivan"]
+    dishes = titles.map(title => dish_id(ann, title))
+    pots = ["Iron pot", "Small pot"].map(name => vessel_id(ann, name))  // The first is suggested.
+    for title in titles { serve_at(ann, id, title, :dinner, [1, 2]) }
+    var served = Set.of([(0, 0), (0, 1), (1, 0), (1, 1)]), choices = Map<(Int, Int), Int>()
+    var is_packed = [true, true]
+    for step in steps {
+      match step {
+        :choose(at, dish, pot) => {
+          is_allowed = served.has((at, dish)) and is_packed[pot]
+          expect (ann.send(
+            Server.meals.choose_pot(id, dinner(at + 1), dishes[dish], pots[pot])
+          ) succeeds) == is_allowed
+          if is_allowed { choices[(at, dish)] = pot }
+        }
+        :go_back(at, dish) => {
+          expect (ann.send(
+            Server.meals.choose_pot(id, dinner(at + 1), dishes[dish], none)
+          ) succeeds) == served.has((at, dish))
+          choices.swap_remove((at, dish))
+        }
+        :pack(pot, is_on) => {
+          ann.send(Server.trips.set_packed(pots[pot], id, is_on))
+          is_packed[pot] = is_on
+        }
+        :serve(at, dish) => {
+          ann.send(Server.meals.serve(id, dinner(at + 1), dishes[dish]))
+          served.add((at, dish))
+        }
+        :take_out(at, dish) => {
+          ann.send(Server.meals.take_out(id, dinner(at + 1), dishes[dish]))
+          served.swap_remove((at, dish))
+        }
+        :untick(dish) => {
+          ann.send(Server.trips.set_on_menu(dishes[dish], id, false))
+          for at in 0..2 { served.swap_remove((at, dish)) }
+        }
+      }
+
+      choices.retain((serving, _) => served.has(serving))
+      packed = [0, 1].filter(pot => is_packed[pot])
+      for meal in ann.send(Server.cards.days(id)) {
+        for it in meal.dishes {
+          chosen =
+            choices.get((meal.time.day - 1, dishes.find(it.id) else panic("it's one of two")))
+          listed = packed.filter(pot => pot == chosen) + packed.filter(pot => pot != chosen)
+          expect it.chosen?.id == chosen.map(pot => pots[pot])
+          expect it.card.potfuls.pots().map(pot => pot.id) == listed.map(pot => pots[pot])
+        }
+      }
     }
   })
 }

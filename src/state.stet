@@ -73,12 +73,17 @@ pub data SavedTrip {
   found: List<Text> = [],
 }
 
-// A dish that has left the menu leaves every meal, and a meal goes with its last dish.
+// A dish that has left the menu leaves every meal, and a meal goes with its last dish. The choice
+// of a pot goes with its dish.
 pub fn SavedTrip.tidied(take self) -> SavedTrip {
   claim identical(result, SavedTrip { ..old self, meals: result.meals })
   claim every meal in result.meals, dish in meal.dishes { result.menu.has(dish) }
 
-  meals = @meals.map(meal => Meal { ..meal, dishes: meal.dishes.filter(dish => @menu.has(dish)) })
+  meals = @meals.map(meal => {
+    dishes = meal.dishes.filter(dish => @menu.has(dish))
+    Meal { ..meal, dishes, pots: meal.pots.filter((dish, _) => dishes.has(dish)) }
+  })
+
   SavedTrip { ..self, meals: meals.filter(meal => not meal.dishes.is_empty()) }
 }
 

@@ -3,7 +3,7 @@ import text_search
 import widgets/combobox
 import ../../share/meal { Day, MealTime, Sitting }
 import ../../share/recipe { max_riders, Riders }
-import ../../src/cards { MealCards, RecipeCard }
+import ../../src/cards { MealCards, ServedCard }
 import ../../src/meals
 import ../../src/recipes { Summary }
 import ../../src/trips { Trip }
@@ -148,7 +148,7 @@ view MealHeader(trip: Trip, meal: MealCards) {
   }
 }
 
-view DishCard(trip: Trip, time: MealTime, dish: RecipeCard, by_potful: Bool) {
+view DishCard(trip: Trip, time: MealTime, dish: ServedCard, by_potful: Bool) {
   <article class="card stack recipe">
     <div class="row">
       <h3><a class="unmarked" href="/recipes/{dish.id}?trip={trip.id}">{dish.card.title}</a></h3>
