@@ -528,6 +528,136 @@ test "either of two dishes that share a title can be served" with scenarios, tes
   })
 }
 
+const bantan_pot = "Pot for Bantan at Day 1 Dinner"
+
+fn pick_pot(tab: BrowserTab, cook: TestClient, pot: Str?) {
+  tab.type(bantan_pot, pot.map(name => vessel_id(cook, name)) else "")
+}
+
+// What the first card on the screen says of its pots.
+fn shown_potfuls(tab: BrowserTab) -> Text {
+  "{tab.texts(css(".potfuls strong"))[0]}. {tab.texts(css(".potfuls small"))[0]}"
+}
+
+fn is_her_choice(tab: BrowserTab) -> Bool {
+  badges = tab.texts(css(".meal .badge"))
+  expect badges.is_empty() or badges == ["Your choice"]
+  not badges.is_empty()
+}
+
+test "her pot is on the screen, copied and printed, until she goes back" with scenarios, test_tabs {
+  play(() => {
+    ann = sample_camp()
+    tab = ann.open_tab("/trips/{dinner_and_breakfast(ann)}?show=days")
+    expect shown_potfuls(tab) == in_iron_pot and not is_her_choice(tab)
+    pick_pot(tab, ann, "Small pot")
+    expect is_her_choice(tab)
+    for step in ["Amounts for each potful", "Copy the days"] { tab.click(step) }
+    expect (tab.copied() else "").lines()[..10] == [
+      "Day 1 Dinner",
+      "",
+      "Bantan, for 12 riders",
+      in_small_pot,
+      "",
+      "For each potful:",
+      "- Water: 9 × Tin mug",
+      "- Mutton, chopped small: 4½ × Birch ladle",
+      "- Flour: 1½ × Tin mug",
+      "- Salt: 1½ × Horn spoon",
+    ]
+
+    for is_printing in [true, false] {
+      tab.set_printing(is_printing)
+      expect shown_potfuls(tab) == in_small_pot and tab.is_visible(bantan_pot) == not is_printing
+      expect tab.texts(css(".potfuls strong"))[1..].all(it => it == "1 potful in Iron pot")
+      expect tab.texts(css(".how-much"))[..4]
+        == ["9 × Tin mug", "4½ × Birch ladle", "1½ × Tin mug", "1½ × Horn spoon"]
+    }
+
+    pick_pot(tab, ann, none)
+    expect shown_potfuls(tab) == in_iron_pot and not is_her_choice(tab)
+  })
+}
+
+test "the screen says when her pot can't be used, and it's forgotten with its dish"
+    with scenarios, test_tabs {
+  play(() => {
+    ann = sample_camp()
+    trip = dinner_and_breakfast(ann)
+    choose(ann, trip, "Bantan", "Small pot")
+    tab = ann.open_tab("/trips/{trip}?show=days")
+    tab.click(css("label.tick", text: "Small pot"))
+    expect shown_potfuls(tab) == "1 potful in Iron pot. It's 62% full."
+    expect tab.texts(css(".unusable")) == [
+      "You chose Small pot, but it can't be used for this dish now. Your choice will apply again as soon as it can.",
+    ]
+    expect tab.value(bantan_pot) == vessel_id(ann, "Small pot") and not is_her_choice(tab)
+
+    tab.click(css("label.tick", text: "Small pot"))
+    expect shown_potfuls(tab) == in_small_pot and tab.count(css(".unusable")) == 0
+    expect tab.value(bantan_pot) == vessel_id(ann, "Small pot") and is_her_choice(tab)
+
+    tab.click("Take out Bantan from Day 1 Dinner")
+    serve_by_form(tab, "Bantan", :dinner, [1])
+    expect tab.texts(css(".potfuls strong")) == List.filled(3, Text("1 potful in Iron pot"))
+    expect tab.value(bantan_pot) == "" and not is_her_choice(tab)
+  })
+}
+
+test "a card with one pot or none offers no choice, except to go back" with scenarios, test_tabs {
+  play(() => {
+    ann = sample_camp()
+    trip = dinner_and_breakfast(ann)
+    choose(ann, trip, "Bantan", "Small pot")
+    unpacked: [Str] = each(["Iron pot"], ["Small pot"], ["Iron pot", "Small pot"])
+    for pot in unpacked {
+      ann.send(Server.trips.set_packed(vessel_id(ann, pot), trip, false))
+    }
+
+    tab = ann.open_tab("/trips/{trip}?show=days")
+    expect tab.count(css(".meal select")) == 1
+    pick_pot(tab, ann, none)
+    expect tab.count(css(".meal select, .unusable")) == 0 and tab.count(css(".meal .recipe")) == 3
+  })
+}
+
+test "a choice shows at once, and can't be copied or printed until it's saved"
+    with scenarios, test_tabs {
+  play(() => {
+    ann = sample_camp()
+    tab = ann.open_tab("/trips/{dinner_and_breakfast(ann)}?show=days")
+    tab.set_network(:late_request(5s))
+    pick_pot(tab, ann, "Small pot")
+    expect tab.value("Pot for Bantan at Day 2 Breakfast") == ""
+    for _ in 0..24 {
+      expect tab.value(bantan_pot) == vessel_id(ann, "Small pot")
+      expect shown_potfuls(tab) == in_small_pot
+        or tab.count(css(".panel > .row button:enabled")) == 0
+      wait(500ms)
+    }
+
+    tab.set_network(:ok)
+    wait(30s)
+    expect shown_potfuls(tab) == in_small_pot and not tab.is_disabled("Copy the days")
+  })
+}
+
+test "a pot that another device has just unpacked is refused, and the screen says why"
+    with scenarios, test_tabs {
+  play(() => {
+    ann = sample_camp()
+    trip = dinner_and_breakfast(ann)
+    tab = ann.open_tab("/trips/{trip}?show=days")
+    tab.set_network(:late_request(5s))
+    pick_pot(tab, ann, "Small pot")
+    ann.send(Server.trips.set_packed(vessel_id(ann, "Small pot"), trip, false))
+    tab.set_network(:ok)
+    expect becomes_true(30s, () => tab.screen().contains("Choose a pot that's packed"))
+    wait(10s)
+    expect not is_her_choice(tab) and meals_of(ann, trip)[0].pots.is_empty()
+  })
+}
+
 test "no button takes the days or the menu away while a meal is being saved"
     with scenarios, test_tabs {
   set_time_limit(2m)

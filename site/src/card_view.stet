@@ -92,6 +92,7 @@ pub fn is_trip_changing() -> Bool {
     or not Server.meals.serve.pending.is_empty()
     or not Server.meals.take_out.pending.is_empty()
     or not Server.meals.set_riders.pending.is_empty()
+    or not Server.meals.choose_pot.pending.is_empty()
     or not Server.loads.set_found.pending.is_empty()
 }
 

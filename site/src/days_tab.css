@@ -14,3 +14,7 @@
 .riders label { display: flex; align-items: center; gap: .5rem }
 .riders input { width: 3.75rem; font-weight: 600; text-align: center }
 .riders input::placeholder { font-weight: 400 }
+
+.pot label { display: flex; align-items: center; gap: .5rem; min-width: 0 }
+.pot select { width: auto; min-width: 0; text-overflow: ellipsis }
+.unusable { overflow-wrap: anywhere }

@@ -160,7 +160,48 @@ view DishCard(trip: Trip, time: MealTime, dish: ServedCard, by_potful: Bool) {
         "Take out"
       </button>
     </div>
+    <PotPicker trip={trip} time={time} dish={dish}/>
     <CardBody card={dish.card} by_potful={by_potful}/>
     <Steps method={dish.card.method}/>
   </article>
+}
+
+// She can choose the suggested pot too, so that it stays when the riders change.
+view PotPicker(trip: Trip, time: MealTime, dish: ServedCard) {
+  // They're by name, since the card's own order changes with each choice.
+  live pots = dish.card.potfuls.pots().sorted_by(pot => text_search.fold(pot.details.name))
+  live unusable = if dish.chosen is some(pot) and not @pots.has(pot) { some(pot) } else { none }
+  live sent = Server.meals.choose_pot.pending.last_where(
+    it => it.args.id == trip.id and it.args.time == time and it.args.recipe == dish.id
+  )
+  live picked: Text? = if @sent is some(call) { call.args.pot } else { dish.chosen?.id }
+
+  fn choose(pot: Str) {
+    Server.meals.choose_pot(trip.id, time, dish.id, if pot == "" { none } else { some(Text(pot)) })
+  }
+
+  if @pots.size < 2 and dish.chosen is none { return }
+
+  <div class="row pot no-print">
+    <label>
+      "Pot"
+      <select
+        aria-label="Pot for {dish.card.title} at {time.text()}"
+        value={@picked else ""}
+        on.change={choose(value)}
+      >
+        <option value="">"As suggested"</option>
+        for pot in @pots { <option value={pot.id}>{pot.details.name}</option> }
+        if @unusable is some(pot) { <option value={pot.id} disabled>{pot.details.name}</option> }
+      </select>
+    </label>
+    if dish.chosen is not none and @unusable is none {
+      <span class="badge primary">"Your choice"</span>
+    }
+  </div>
+  if @unusable is some(pot) {
+    <p class="alert warning unusable no-print" role="status">
+      "You chose {pot.details.name}, but it can't be used for this dish now. Your choice will apply again as soon as it can."
+    </p>
+  }
 }
