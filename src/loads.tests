@@ -10,7 +10,7 @@ import ./meals { choose, dinner, dish_id, meal_time, plan_with_both_pots, serve_
 import ./recipes { add_recipe, delete_recipe, written }
 import ./sample { sample_camp }
 import ./trips { plan }
-import ./vessels { vessel_id }
+import ./vessels { add_vessel, vessel_id }
 import ../share/recipe { RecipeDetails }
 
 fn loaded(cook: TestClient, trip: Str) -> List<Text> {
@@ -335,8 +335,12 @@ test "the days and the load fit a phone, however long the names" with scenarios,
   play(() => {
     ann = sample_camp()
     (trip, long) = (three_days(ann), "Onion".repeat(14))
-    stew = add_recipe(ann, long, 4, ["2 {long},raw", long])
+    pot = add_vessel(ann, "Wok".repeat(13), :pot)
+    stew = add_recipe(ann, long, 4, ["2 {long},raw", long, "1 {"Wok".repeat(13)} water"])
+    ann.send(Server.trips.set_packed(pot, trip, true))
     ann.send(Server.meals.serve(trip, meal_time(30, :breakfast), stew))
+    ann.send(Server.meals.choose_pot(trip, meal_time(30, :breakfast), stew, pot))
+    ann.send(Server.trips.set_packed(pot, trip, each(true, false)))
     ann.send(Server.meals.set_riders(meal_time(30, :breakfast), trip, 200))
     tab = ann.open_tab("/trips/{trip}?show={each("days", "load")}")
     tab.resize(360, 800)

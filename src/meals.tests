@@ -460,6 +460,59 @@ test "Days shows the meals in order, on the screen, copied and printed" with sce
   })
 }
 
+test "the list of meals follows the trip, and is printed but not copied" with scenarios, test_tabs {
+  play(() => {
+    ann = sample_camp()
+    trip = dinner_and_breakfast(ann)
+    ann.send(Server.meals.set_riders(meal_time(2, :breakfast), trip, 6))
+    tab = ann.open_tab("/trips/{trip}?show=days")
+    for is_printing in [true, false] {
+      tab.set_printing(is_printing)
+      expect tab.is_visible(css(".contents"))
+      expect tab.texts(css(".contents strong")) == ["Day 1 Dinner", "Day 2 Breakfast"]
+      expect tab.texts(css(".contents a > span")) == ["Bantan, Tsuivan", "Bantan · for 6 riders"]
+    }
+
+    tab.click("Copy the days")
+    cards = served_cards(ann, trip).map(card => card.text(false))
+    expect tab.copied()
+      == "Day 1 Dinner\n\n{cards[0]}\n\n{cards[1]}\n\n\nDay 2 Breakfast\n\n{cards[2]}"
+
+    // A meal's own number is listed even if it's the trip's.
+    serve_by_form(tab, "Boortsog", :lunch, [1])
+    tab.type("Riders at Day 1 Lunch", "12")
+    tab.press("enter")
+    tab.click("Clear the riders at Day 2 Breakfast")
+    expect tab.texts(css(".contents a > span"))
+      == ["Boortsog · for 12 riders", "Bantan, Tsuivan", "Bantan"]
+  })
+}
+
+test "on a phone, tapping a row brings its meal's heading into view" with scenarios, test_tabs {
+  play(() => {
+    ann = sample_camp()
+    trip = dinner_and_breakfast(ann)
+    choose(ann, trip, "Bantan", "Small pot")
+    ann.send(Server.meals.set_riders(meal_time(2, :breakfast), trip, 6))
+    tab = ann.open_tab("/trips/{trip}")
+    tab.resize(360, 700)
+    tab.click("Days")
+    expect tab.bounding_boxes(css(".meal h2")).all(box => box.y > 700)
+
+    // A row has to work again when the address already names its meal.
+    for at in [1, 1, 0] {
+      tab.tap(css(".contents li:nth-child({at + 1}) a"))
+      wait(1s)
+      expect 0 <= tab.bounding_boxes(css(".meal h2"))[at].y < 350
+    }
+
+    // Coming back to Days doesn't jump again.
+    for name in ["To load", "Days"] { tab.click(name) }
+    wait(1s)
+    expect tab.bounding_box("To load").y >= 0
+  })
+}
+
 test "a meal keeps its own riders until they're cleared, or its last dish goes"
     with scenarios, test_tabs {
   play(() => {

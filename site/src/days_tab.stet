@@ -30,9 +30,10 @@ pub view Days(trip: Trip, edit by_potful: Bool) {
         "Copy the days"
       </PrintAndCopy>
     </div>
+    <MealList meals={planned}/>
   }
   for meal in planned {
-    <div class="stack meal">
+    <div class="stack meal" id="day-{meal.time.day}-{meal.time.sitting.name}">
       <MealHeader trip={trip} meal={meal}/>
       for dish in meal.dishes {
         <DishCard trip={trip} time={meal.time} dish={dish} by_potful={@by_potful}/>
@@ -43,6 +44,25 @@ pub view Days(trip: Trip, edit by_potful: Bool) {
 
 fn meal_text(meal: MealCards, by_potful: Bool) -> Text {
   "{meal.time.text()}\n\n{meal.dishes.map(it => it.card.text(by_potful)).join("\n\n")}"
+}
+
+// One card fills most of a phone's screen, so each row here jumps to its meal.
+view MealList(meals: [MealCards]) {
+  <ol class="card contents" aria-label="Meals">
+    for meal in meals {
+      <li>
+        <a href="#day-{meal.time.day}-{meal.time.sitting.name}">
+          <strong>{meal.time.text()}</strong>
+          <span>
+            {meal.dishes.map(it => it.card.title).join(", ")}
+            if meal.riders is some(count) {
+              <span class="muted">" · for {count.with_noun("rider", "riders")}"</span>
+            }
+          </span>
+        </a>
+      </li>
+    }
+  </ol>
 }
 
 // It keeps what's in it, since the same dish is often served again on the next day.
