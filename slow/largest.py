@@ -93,6 +93,20 @@ def check_meals(head, trip):
     head.timed("meals/set_riders", time=times[0], id=trip, riders=199)
     head.timed("meals/take_out", id=trip, time=times[0], recipe=menu[0])
     head.timed("meals/serve", id=trip, time=times[0], recipe=menu[0])
+    check_pots(head, trip)
+
+
+def check_pots(head, trip):
+    """Gives every serving the last pot that's packed, which isn't the one that's suggested."""
+    planned = head.call("trips/one", id=trip)
+    pot = planned["packed"][-1]["id"]
+    servings = [(meal["time"], dish) for meal in planned["meals"] for dish in meal["dishes"]]
+    for at, (when, dish) in enumerate(servings):
+        call = head.timed if at == SERVINGS - 1 else head.call
+        call("meals/choose_pot", id=trip, time=when, recipe=dish, pot=pot)
+    days = head.timed("cards/days", trip_id=trip)
+    assert [dish["chosen"]["id"] for meal in days for dish in meal["dishes"]] == [pot] * SERVINGS
+    head.timed("loads/list", trip_id=trip)
 
 
 def check_largest(head):
