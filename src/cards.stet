@@ -99,7 +99,7 @@ fn rewrite(packed: Kit, riders: Riders, rows: [(Text, SavedRecipe)]) -> List<Rec
   claim every at, it in result {
     it.id == rows[at].0 and every truth: Truth {
       if truth.bears_out_all(packed.links) {
-        is_card_for(it.card, rows[at].1.details, packed, riders, truth)
+        is_card_for(it.card, rows[at].1.details, packed, riders, none, truth)
       }
     }
   }
@@ -112,7 +112,8 @@ fn rewrite(packed: Kit, riders: Riders, rows: [(Text, SavedRecipe)]) -> List<Rec
 
 // ## What the claims mean
 
-// The card is for this saved recipe, and for the riders and the vessels of the user's own trip.
+// The card is for this saved recipe, and for the riders and the vessels of the user's own trip. It
+// has the suggested pot.
 spec fn is_right(card: Card, db: State, user: User, trip_id: Text, recipe: Text) -> Bool {
   saved = db.recipes.row(recipe) else return false
   trip = access.own_trip(db, access.reader(user), trip_id) catch _ { return false }
@@ -133,10 +134,13 @@ spec fn is_meal(shown: MealCards, db: State, kit: Kit, meal: Meal, riders: Rider
     and shown.dishes.size == meal.dishes.size
     and every at, it in shown.dishes {
       it.id == meal.dishes[at]
+        and it.chosen?.id == meal.pots.get(it.id)
         and db.recipes.row(it.id)?.details is some(recipe)
         and identical(it.card, card_of(Serving { recipe, riders, pot: meal.pots.get(it.id) }, kit))
         and every truth: Truth {
-          if truth.bears_out_all(kit.links) { is_card_for(it.card, recipe, kit, riders, truth) }
+          if truth.bears_out_all(kit.links) {
+            is_card_for(it.card, recipe, kit, riders, meal.pots.get(it.id), truth)
+          }
         }
     }
 }
@@ -146,7 +150,9 @@ spec fn is_meal(shown: MealCards, db: State, kit: Kit, meal: Meal, riders: Rider
 spec fn is_rewriting(card: Card, saved: SavedRecipe, db: State, trip: SavedTrip) -> Bool {
   any kit: Kit {
     is_kit_for(kit, db, trip) and every truth: Truth {
-      if db.could_be(truth) { is_card_for(card, saved.details, kit, trip.riders, truth) }
+      if db.could_be(truth) {
+        is_card_for(card, saved.details, kit, trip.riders, none, truth)
+      }
     }
   }
 }

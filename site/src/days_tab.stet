@@ -212,7 +212,9 @@ view PotPicker(trip: Trip, time: MealTime, dish: ServedCard) {
       >
         <option value="">"As suggested"</option>
         for pot in @pots { <option value={pot.id}>{pot.details.name}</option> }
-        if @unusable is some(pot) { <option value={pot.id} disabled>{pot.details.name}</option> }
+        if @unusable is some(pot) {
+          <option value={pot.id} disabled>{pot.details.name}</option>
+        }
       </select>
     </label>
     if dish.chosen is not none and @unusable is none {

@@ -17,16 +17,18 @@ pub spec data Cooking { kit: Kit, riders: Int, serves: Int, truth: Truth }
 
 // ## The whole card
 
+// `chosen` is the cook's own choice of pot, if she made one.
 pub spec fn is_card_for(
   card: Card,
   recipe: RecipeDetails,
   kit: Kit,
   riders: Int,
+  chosen: Text?,
   truth: Truth,
 ) -> Bool {
   opaque
   (meal, ingredients) = (Cooking { kit, riders, serves: recipe.serves, truth }, recipe.ingredients)
-  meal.are_potfuls_for(potted_of(ingredients), card.potfuls)
+  meal.are_potfuls_for(potted_of(ingredients), chosen, card.potfuls)
     and meal.are_lines_for(ingredients, card.whole_meal.lines)
     and meal.warns_of_running_out(ingredients, card)
     and if card.potfuls is :counted(choice) {
@@ -138,8 +140,14 @@ pub spec fn is_multiplied(told: [Count], counts: [Count], factor: Int) -> Bool {
 
 // The harm that this prevents. A cook who packs what a card's line for the whole meal tells her,
 // and cooks by its potfuls, is at most 2% short. If the line has the remark, she has just enough.
-pub proof fn packs_enough(card: Card, recipe: RecipeDetails, meal: Cooking, at: Int) {
-  require is_card_for(card, recipe, meal.kit, meal.riders, meal.truth)
+pub proof fn packs_enough(
+  card: Card,
+  recipe: RecipeDetails,
+  meal: Cooking,
+  chosen: Text?,
+  at: Int,
+) {
+  require is_card_for(card, recipe, meal.kit, meal.riders, chosen, meal.truth)
   require meal.serves == recipe.serves and 0 <= at < recipe.ingredients.size
 
   spec ingredient = recipe.ingredients[at]
@@ -196,7 +204,12 @@ pub spec fn potted_of(ingredients: [Ingredient]) -> [Ingredient] {
 }
 
 // They're counted whenever some packed pot can be compared with all that goes in, and never else.
-pub spec fn Cooking.are_potfuls_for(self, potted: [Ingredient], potfuls: Potfuls) -> Bool {
+pub spec fn Cooking.are_potfuls_for(
+  self,
+  potted: [Ingredient],
+  chosen: Text?,
+  potfuls: Potfuls,
+) -> Bool {
   opaque
   match potfuls {
     :nothing_in_pot => potted.is_empty()
@@ -204,9 +217,35 @@ pub spec fn Cooking.are_potfuls_for(self, potted: [Ingredient], potfuls: Potfuls
       and every pot: Text { not can_count(@kit, pot, potted) }
     :counted(choice) => not potted.is_empty()
       and @is_just_enough(potted, choice.used)
-      and @is_best(potted, choice.used)
+      and @is_wanted(potted, chosen, choice.used)
       and every other in choice.others { @is_just_enough(potted, other) }
   }
+}
+
+// It's her pot whenever that can be used, and otherwise the best.
+pub spec fn Cooking.is_wanted(self, potted: [Ingredient], chosen: Text?, use: PotUse) -> Bool {
+  if chosen is some(pot) and can_count(@kit, pot, potted) {
+    use.pot.id == pot
+  } else {
+    @is_best(potted, use)
+  }
+}
+
+// The harm that a choice could do. If she cooks as many potfuls as the card says in the pot that
+// she chose, nothing is left outside it, and no potful is cooked in vain.
+pub proof fn fits_her_pot(card: Card, recipe: RecipeDetails, meal: Cooking, pot: Text) {
+  spec potted = potted_of(recipe.ingredients)
+
+  require is_card_for(card, recipe, meal.kit, meal.riders, pot, meal.truth)
+  require meal.serves == recipe.serves
+    and not potted.is_empty()
+    and can_count(meal.kit, pot, potted)
+
+  claim card.potfuls is :counted(choice)
+    and choice.used.pot.id == pot
+    and meal.room(pot, count_of(choice.used) - 1)
+      < meal.food(potted)
+      <= meal.room(pot, count_of(choice.used))
 }
 
 pub spec fn can_count(kit: Kit, pot: Str, potted: [Ingredient]) -> Bool {

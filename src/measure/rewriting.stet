@@ -31,7 +31,7 @@ pub data Cooked { card: Card, taken: List<Nat> }
 pub fn rewrite(recipe: RecipeDetails, kit: Kit, riders: Riders, chosen: Text?) -> Card {
   // Whatever the vessels really hold, if the comparisons are true of them then the card is right.
   claim every truth: Truth {
-    if truth.bears_out_all(kit.links) { is_card_for(result, recipe, kit, riders, truth) }
+    if truth.bears_out_all(kit.links) { is_card_for(result, recipe, kit, riders, chosen, truth) }
   }
 
   cook(recipe, kit, riders, chosen).card
@@ -39,7 +39,9 @@ pub fn rewrite(recipe: RecipeDetails, kit: Kit, riders: Riders, chosen: Text?) -
 
 pub fn cook(recipe: RecipeDetails, kit: Kit, riders: Riders, chosen: Text?) -> Cooked {
   claim every truth: Truth {
-    if truth.bears_out_all(kit.links) { is_card_for(result.card, recipe, kit, riders, truth) }
+    if truth.bears_out_all(kit.links) {
+      is_card_for(result.card, recipe, kit, riders, chosen, truth)
+    }
   }
 
   claim result.taken.size == recipe.ingredients.size
@@ -88,7 +90,7 @@ pub fn cook(recipe: RecipeDetails, kit: Kit, riders: Riders, chosen: Text?) -> C
     method: recipe.method,
   }
 
-  proof card_is_right(card, recipe, fits, kit, whole)
+  proof card_is_right(card, recipe, fits, kit, whole, chosen)
   prove every at, volume in taken {
     is_taken(volume, recipe.ingredients[at], card, at, kit, riders, recipe.serves)
   } by {
@@ -180,7 +182,7 @@ fn overflow(poured: Nat, room: Nat?) -> Text? {
 }
 
 fn all_fits(potted: [Ingredient], kit: Kit, whole: Scale, chosen: Text?) -> List<Fit> {
-  claim are_all_fits(result, potted, kit, whole)
+  claim are_all_fits(result, potted, kit, whole, chosen)
 
   var fits = List<Fit>()
   pots = kit.pots()
@@ -222,7 +224,7 @@ fn fit(potted: [Ingredient], pot: Vessel, kit: Kit, whole: Scale) -> Fit? {
 // which is quickest to boil.
 fn in_order(take fits: List<Fit>, chosen: Text?) -> List<Fit> {
   claim is_permutation(result, old fits)
-  claim every it in result { is_no_worse(result[0], it) }
+  claim every it in result { may_come_before(result[0], it, chosen) }
 
   fits.sort_with((a, b) => if (a.pot.id == chosen) != (b.pot.id == chosen) {
     a.pot.id == chosen

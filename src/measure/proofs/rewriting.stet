@@ -3,12 +3,24 @@ part of rewriting
 
 // ## The whole card
 
-proof fn card_is_right(card: Card, recipe: RecipeDetails, fits: [Fit], kit: Kit, whole: Scale) {
+proof fn card_is_right(
+  card: Card,
+  recipe: RecipeDetails,
+  fits: [Fit],
+  kit: Kit,
+  whole: Scale,
+  chosen: Text?,
+) {
   spec ingredients = recipe.ingredients
   spec potted = potted_of(ingredients)
 
   require whole.serves.value() == recipe.serves and describes(card.potfuls, fits, potted)
-  require if potted.is_empty() { fits.is_empty() } else { are_all_fits(fits, potted, kit, whole) }
+  require if potted.is_empty() {
+    fits.is_empty()
+  } else {
+    are_all_fits(fits, potted, kit, whole, chosen)
+  }
+
   require lists(card.whole_meal, ingredients, kit, whole, fits.first()?.room)
   require (card.each_potful is not none) == (fits.size > 0 and fits[0].count.value() != 1)
   require if card.each_potful is some(amounts) {
@@ -25,9 +37,11 @@ proof fn card_is_right(card: Card, recipe: RecipeDetails, fits: [Fit], kit: Kit,
   }
 
   claim every truth: Truth {
-    if truth.bears_out_all(kit.links) { is_card_for(card, recipe, kit, whole.riders, truth) }
+    if truth.bears_out_all(kit.links) {
+      is_card_for(card, recipe, kit, whole.riders, chosen, truth)
+    }
   } by {
-    potfuls_are_right(card.potfuls, fits, potted, kit, whole)
+    potfuls_are_right(card.potfuls, fits, potted, kit, whole, chosen)
     if truth.bears_out_all(kit.links) and card.potfuls is :counted(choice) {
       (best, meal) = (fits[0], cooking(kit, whole, truth))
       room_is_noted(choice, best, ingredients, kit, whole, truth)
@@ -502,8 +516,20 @@ spec fn is_no_worse(a: Fit, b: Fit) -> Bool {
     or (a.count.value() == b.count.value() and a.room.value() <= b.room.value())
 }
 
-spec fn are_all_fits(fits: [Fit], potted: [Ingredient], kit: Kit, scale: Scale) -> Bool {
-  (every it in fits { is_fit(it, potted, kit, scale) and is_no_worse(fits[0], it) })
+spec fn may_come_before(a: Fit, b: Fit, chosen: Text?) -> Bool {
+  a.pot.id == chosen or (b.pot.id != chosen and is_no_worse(a, b))
+}
+
+spec fn are_all_fits(
+  fits: [Fit],
+  potted: [Ingredient],
+  kit: Kit,
+  scale: Scale,
+  chosen: Text?,
+) -> Bool {
+  (every it in fits {
+    is_fit(it, potted, kit, scale) and may_come_before(fits[0], it, chosen)
+  })
     and every pot: Text {
       if can_count(kit, pot, potted) {
         any it in fits { it.pot.id == pot }
@@ -532,12 +558,13 @@ proof fn potfuls_are_right(
   potted: [Ingredient],
   kit: Kit,
   scale: Scale,
+  chosen: Text?,
 ) {
   require describes(potfuls, fits, potted)
-    and (potted.is_empty() or are_all_fits(fits, potted, kit, scale))
+    and (potted.is_empty() or are_all_fits(fits, potted, kit, scale, chosen))
   claim every truth: Truth {
     if truth.bears_out_all(kit.links) {
-      cooking(kit, scale, truth).are_potfuls_for(potted, potfuls)
+      cooking(kit, scale, truth).are_potfuls_for(potted, chosen, potfuls)
     }
   } by {
     meal = cooking(kit, scale, truth)
@@ -547,10 +574,12 @@ proof fn potfuls_are_right(
         fit_is_enough(other, fits[at + 1], potted, kit, scale, truth)
       }
 
-      prove every it in fits {
-        meal.is_no_better(it.pot.id, potted, fits[0].pot.id, fits[0].count.value())
-      } by {
-        first_is_best(fits[0], it, potted, kit, scale, truth)
+      if fits[0].pot.id != chosen {
+        prove every it in fits {
+          meal.is_no_better(it.pot.id, potted, fits[0].pot.id, fits[0].count.value())
+        } by {
+          first_is_best(fits[0], it, potted, kit, scale, truth)
+        }
       }
     }
   }
