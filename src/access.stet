@@ -125,6 +125,14 @@ pub fn own_trip(db: State, cook: Cook, id: Str) -> SavedTrip {
     every meal in result.meals, dish in meal.dishes { result.menu.has(dish) }
   }
 
+  claim if succeeds { result.is_current(db) }
+
+  // A trip that has nothing to leave out is read as it was saved.
+  claim if db.trips.get((cook.id, id))?.read(private_rows.read_as(cook.id)) is some(saved)
+      and saved.is_current(db) {
+    succeeds and result.plans_the_same(saved)
+  }
+
   missing = "You have no such trip. It may have been deleted."
   stored = db.trips.get((cook.id, id)) else fail calls.not_found(missing)
   trip = stored.read(private_rows.read_as(cook.id)) else fail calls.not_found(missing)
@@ -132,11 +140,18 @@ pub fn own_trip(db: State, cook: Cook, id: Str) -> SavedTrip {
     ..trip,
     packed: trip.packed.filter(vessel => db.vessels.has(vessel)),
     menu: trip.menu.filter(recipe => db.recipes.has(recipe)),
-    meals: trip.meals.map(it => Meal {
-      ..it,
-      pots: it.pots.filter((_, pot) => db.vessels.has(pot)),
-    }),
+    meals: trip.meals.map(meal => without_deleted_pots(db, meal)),
   }.tidied()
+}
+
+fn without_deleted_pots(db: State, meal: Meal) -> Meal {
+  claim identical(result, Meal { ..meal, pots: result.pots })
+  claim every dish: Text {
+    result.pots.get(dish)
+      == if meal.pots.get(dish) is some(pot) and db.vessels.has(pot) { some(pot) } else { none }
+  }
+
+  Meal { ..meal, pots: meal.pots.filter((_, pot) => db.vessels.has(pot)) }
 }
 
 // ## The sample camp

@@ -6,9 +6,10 @@ import ../share/meal { Meal, MealTime }
 import ../share/recipe { Riders }
 import ./access
 import ./cards
+import ./measure/promise { is_usable }
 import ./measure/rewriting
-import ./state { State }
-import ./trips
+import ./state { SavedTrip, State }
+import ./trips { own }
 
 const max_servings = 150
 
@@ -81,23 +82,82 @@ export mutation choose_pot(
   recipe: Text,
   pot: Text?,
 ) {
-  var trip = access.own_trip(db, access.writer(tx), id)
-  at = trip.meals.find_where(meal => meal.time == time and meal.dishes.has(recipe))
-    else fail calls.invalid("That dish isn't served at {time.text()}.")
-  if pot is some(chosen) {
-    riders = trip.meals[at].riders else trip.riders
-    card =
-      rewriting.rewrite(access.recipe(db, recipe).details, cards.kit_for(db, trip), riders, pot)
-    if not card.potfuls.pots().any(it => it.id == chosen) {
-      fail calls.invalid(
-        "Choose a pot that's packed, and can be compared with all that goes in it."
-      )
-    }
+  claim succeeds == may_choose(old db, tx, id, time, recipe, pot)
 
-    trip.meals[at].pots[recipe] = chosen
-  } else {
-    trip.meals[at].pots.swap_remove(recipe)
+  // Days claims that a card depends only on its recipe, its riders, its pot and the kit.
+  claim identical(db.recipes, old db.recipes)
+    and identical(db.vessels, old db.vessels)
+    and identical(db.comparisons, old db.comparisons)
+  claim if succeeds {
+    every key: (Text, Text) {
+      key == (tx.user_id, id) or identical(db.trips.row(key), (old db).trips.row(key))
+    }
   }
 
-  trips.save(edit db, tx, id, trip)
+  claim if succeeds {
+    own(old db, tx, id) is some(was)
+      and own(db, tx, id) is some(now)
+      and has_only_new_pot(now, was, time, recipe, pot)
+  }
+
+  trip = access.own_trip(db, access.writer(tx), id)
+  if not trip.meals.any(meal => meal.time == time and meal.dishes.has(recipe)) {
+    fail calls.invalid("That dish isn't served at {time.text()}.")
+  }
+
+  if pot is some(chosen)
+      and not rewriting.can_use(
+        chosen,
+        access.recipe(db, recipe).details,
+        cards.kit_for(db, trip),
+      ) {
+    fail calls.invalid("Choose a pot that's packed, and can be compared with all that goes in it.")
+  }
+
+  changed = with_pot(trip, time, recipe, pot)
+  prove changed.is_current(db)
+  trips.save(edit db, tx, id, changed)
+}
+
+fn with_pot(take trip: SavedTrip, time: MealTime, recipe: Text, pot: Text?) -> SavedTrip {
+  claim has_only_new_pot(result, old trip, time, recipe, pot)
+
+  for edit meal in trip.meals {
+    if meal.time != time { continue }
+    if pot is some(chosen) { meal.pots[recipe] = chosen } else { meal.pots.swap_remove(recipe) }
+  }
+
+  trip
+}
+
+// ## What the claims mean
+
+spec fn may_choose(db: State, tx: Tx, id: Text, time: MealTime, recipe: Text, pot: Text?) -> Bool {
+  (some(trip), some(saved)) = (own(db, tx, id), db.recipes.row(recipe)) else return false
+  (any meal in trip.meals { meal.time == time and meal.dishes.has(recipe) })
+    and if pot is some(chosen) { is_usable(chosen, saved.details, cards.kit_for(db, trip)) }
+}
+
+// The trip is as it was, except that this one serving has this pot.
+spec fn has_only_new_pot(
+  trip: SavedTrip,
+  was: SavedTrip,
+  time: MealTime,
+  recipe: Text,
+  pot: Text?,
+) -> Bool {
+  trip.riders == was.riders
+    and trip.packed == was.packed
+    and trip.menu == was.menu
+    and trip.meals.size == was.meals.size
+    and every at, meal in trip.meals {
+      earlier = was.meals[at]
+      meal.time == earlier.time
+        and meal.riders == earlier.riders
+        and meal.dishes == earlier.dishes
+        and every dish in meal.dishes {
+          meal.pots.get(dish)
+            == if meal.time == time and dish == recipe { pot } else { earlier.pots.get(dish) }
+        }
+    }
 }

@@ -130,5 +130,17 @@ pub fn ticked(ids: [Text], id: Str, is_ticked: Bool) -> List<Text> {
 }
 
 pub fn save(edit db: State, tx: Tx, id: Str, trip: SavedTrip) {
-  db.trips.put((tx.user_id, id), Private(tx.user_id, trip.tidied()))
+  claim if trip.is_current(old db) { own(db, tx, id) is some(now) and now.plans_the_same(trip) }
+
+  tidy = trip.tidied()
+  spec stored = tidy
+  db.trips.put((tx.user_id, id), Private(tx.user_id, tidy))
+  prove if trip.is_current(old db) { stored.is_current(db) }
+  prove if trip.is_current(old db) { own(db, tx, id) is some(now) and now.plans_the_same(stored) }
+}
+
+// ## What the claims mean
+
+pub spec fn own(db: State, tx: Tx, id: Str) -> SavedTrip? {
+  access.own_trip(db, access.writer(tx), id) catch _ { return none }
 }

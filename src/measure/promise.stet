@@ -231,15 +231,18 @@ pub spec fn Cooking.is_wanted(self, potted: [Ingredient], chosen: Text?, use: Po
   }
 }
 
+pub spec fn is_usable(pot: Str, recipe: RecipeDetails, kit: Kit) -> Bool {
+  potted = potted_of(recipe.ingredients)
+  not potted.is_empty() and can_count(kit, pot, potted)
+}
+
 // The harm that a choice could do. If she cooks as many potfuls as the card says in the pot that
 // she chose, nothing is left outside it, and no potful is cooked in vain.
 pub proof fn fits_her_pot(card: Card, recipe: RecipeDetails, meal: Cooking, pot: Text) {
   spec potted = potted_of(recipe.ingredients)
 
   require is_card_for(card, recipe, meal.kit, meal.riders, pot, meal.truth)
-  require meal.serves == recipe.serves
-    and not potted.is_empty()
-    and can_count(meal.kit, pot, potted)
+  require meal.serves == recipe.serves and is_usable(pot, recipe, meal.kit)
 
   claim card.potfuls is :counted(choice)
     and choice.used.pot.id == pot

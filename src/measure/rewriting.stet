@@ -104,6 +104,15 @@ pub fn cook(recipe: RecipeDetails, kit: Kit, riders: Riders, chosen: Text?) -> C
   Cooked { card, taken }
 }
 
+// Whether the recipe's card lists this pot, which doesn't depend on the riders.
+pub fn can_use(pot: Str, recipe: RecipeDetails, kit: Kit) -> Bool {
+  claim result == promise.is_usable(pot, recipe, kit)
+
+  potted = recipe.ingredients.filter(goes_in_pot)
+  if potted.is_empty() { return false }
+  all_fits(potted, kit, Scale { riders: 1, serves: nat(1) }, none).any(it => it.pot.id == pot)
+}
+
 fn goes_in_pot(ingredient: Ingredient) -> Bool {
   ingredient.in_pot and ingredient.vessel is not none
 }

@@ -119,8 +119,9 @@ test "the remarks and warnings are for the chosen pot, and the whole meal's meas
 test "a choice that the card doesn't list changes nothing" {
   packed: List<Text> = ["big-pot", "bowl", "tiny-pot"]
   meal: [Str] = each(["9 bowl water"], ["1 flask oil"], ["2 onions"])
-  expect card_for(meal, 4, packed, chosen: each("pot", "bowl", "tiny-pot", ""))
-    == card_for(meal, 4, packed)
+  chosen: Text = each("pot", "bowl", "tiny-pot", "")
+  expect card_for(meal, 4, packed, chosen: chosen) == card_for(meal, 4, packed)
+  expect not can_use(chosen, written("Soup", 4, meal), kit_of(packed, usual))
 }
 
 test "potfuls aren't guessed" {
