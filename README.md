@@ -2,7 +2,7 @@
 
 A recipe book for the cooks on a Mongolian horse trek, written in the camp's own vessels.
 
-Cooks add the vessels, write recipes in them, and record comparisons such as "5 ladles fill the blue bowl", which the head cook confirms. For a trip, a cook ticks what she's packing and enters the number of riders. Each recipe is then rewritten in whole and half measures of those vessels, with its potfuls and any shortfall or excess, ready to copy or print. In the trip's Days tab she serves dishes at meals, and To load adds up what they all take of each food. [NOTES.md](NOTES.md) has the rules.
+Cooks add the vessels, write recipes in them, and record comparisons such as "5 ladles fill the blue bowl", which the head cook confirms. For a trip, a cook ticks what she's packing and enters the number of riders. Each recipe is then rewritten in whole and half measures of those vessels, with its potfuls and any shortfall or excess, ready to copy or print. In the trip's Days tab she serves dishes at meals, and can choose the pot for each. To load adds up what they all take of each food, in those pots. [NOTES.md](NOTES.md) has the rules.
 
 ## What counts as one food
 The load goes by names alone. A food is an ingredient's name before its first comma, or the whole name if that's blank, whatever its case, its spaces or any invisible characters. So "Flour, for the noodles" and "flour" share a line. That rule has limits:
@@ -23,7 +23,7 @@ A new cook gets in only by invitation. A head cook opens Cooks, and enters her n
 
 `stet test` runs the tests, and `stet prove` the proofs. The tests and `--watch` need Node 22.15 or later. After `stet build`, slow/largest.py fills a server to its limits and times it.
 
-The book holds up to 300 vessels. One chain of confirmed comparisons through hundreds of them makes some screens heavy for a phone: a vessel's own screen, or the list of comparisons, can then be 14 MB or more. In such a book, a trip with 150 servings of 30 ingredients can take the server from 2 to 11 seconds for Days or To load, while other requests on that core wait. In the sample camp, 150 servings take about 10 ms.
+The book holds up to 300 vessels. One chain of confirmed comparisons through hundreds of them makes some screens heavy for a phone: a vessel's own screen, or the list of comparisons, can then be 14 MB or more. In such a book, a trip with 150 servings of 30 ingredients can take the server from 2 to 20 seconds for Days or To load, while other requests on that core wait. In the sample camp, 150 servings take about 10 ms.
 
 ## What's proved
 The proofs take Stet's store and sign-in on trust. They cover the calls that return, so that none panics or runs too long is only tested.
@@ -37,18 +37,19 @@ Of every mutation:
 - Only a head cook confirms a comparison or sets one aside. Its figures never change, and it isn't deleted while it's confirmed.
 - The confirmed comparisons never contradict each other: there are always sizes that would make them all true at once. The check for that refuses only a set that has no such sizes.
 - A vessel counts as in use just when a recipe or a comparison names it. It's then changed only by a head cook, and is never deleted. Recipes and comparisons name only vessels that exist.
-- Only its own cook changes a trip, which includes its meals and its marks. One function can look inside a trip, and it opens only those of the cook that it's given.
+- Only its own cook changes a trip, which includes its meals, its pots and its marks. One function can look inside a trip, and it opens only those of the cook that it's given.
 - An account that was never given a role doesn't count as a head cook.
 
 The rules in src/rules.stet are also checked at run time, on every change. Rows that another release saved are checked at the start, for agreement and for vessels that exist.
 
-Of every card that the server sends, for the saved recipe and the cook's own trip, or in Days for that meal's riders, whatever the vessels really hold, so long as the confirmed comparisons are true of them:
+Of every card that the server sends, for the saved recipe and the cook's own trip, or in Days for that meal's riders and her choice of pot, whatever the vessels really hold, so long as the confirmed comparisons are true of them:
 - Each ingredient has its line. It's converted just when a chain of confirmed comparisons leads to a packed vessel. Otherwise it's scaled, and marked as not converted.
 - It's given in whole and half measures of one or two such vessels, and never as nothing. If it's under a quarter of every one, it's marked as too little, and given as a share of the smallest. Things that are counted are rounded the same way.
 - It's rounded once. The measures, read from their words, are within 2% of the recipe's exact amount for these riders. Or else they're within a quarter of the smallest such vessel, and no halves of one or two of them are closer.
 - A line in whole and half measures has a shortfall or an excess just when it isn't exact, on the right side and worked out from the exact amount. It's marked as large just when it's over 10%.
-- Potfuls are counted just when something goes in the pot, and a packed pot can be compared with all of it. They hold the exact amounts, and one fewer wouldn't. No such pot takes fewer than the one that's suggested, and no smaller one takes as few.
-- Where potfuls are counted, the card names as left out all the things that are counted, such as onions, in the recipe's order, and nothing else. It's marked as having little room to boil just when the exact amounts fill the suggested pot to more than 90%.
+- Potfuls are counted just when something goes in the pot, and a packed pot can be compared with all of it. They hold the exact amounts, and one fewer wouldn't.
+- They're in the pot that she chose for that serving, whenever it's such a pot. Otherwise, and on every card outside Days, no such pot takes fewer than the card's, and no smaller one takes as few.
+- Where potfuls are counted, the card names as left out all the things that are counted, such as onions, in the recipe's order, and nothing else. It's marked as having little room to boil just when the exact amounts fill the card's pot to more than 90%.
 - If there are several potfuls, all that's said above of a line holds for each potful's exact share too.
 - The whole meal's line gives what the potfuls take just when their whole and half measures come to more than 2% above its own. That's the potful's vessels, with each number multiplied by the number of potfuls. No other line gives it.
 - So where a potful has whole and half measures, a cook who packs what the whole meal's line tells her needs at most 2% more. If it gives what the potfuls take, that's exactly what she needs.
@@ -58,8 +59,12 @@ A cook who asks for one card is refused only if the recipe doesn't exist or she 
 
 The proof of a card stops at the server's reply. It covers the words for whole and half measures and for the number of potfuls. For a difference, an overflow, a pinch or an unconverted amount, it covers the exact fraction that's put into words, and not those words. It covers which vessel is meant, and not the name that's shown for it.
 
+Of choosing a pot, or going back to the suggested one:
+- It's refused just when she has no such trip, the dish isn't in that meal, nothing goes in the pot that she names, or that isn't a packed pot that can be compared with all that goes in.
+- Otherwise that serving then has her choice. Every other serving keeps its dish, its riders and its pot, and the kit, the recipes, the vessels, the comparisons and all other trips stay as they were. A card in Days depends on nothing else.
+
 Of the load, on the same terms, for every dish at each meal of the cook's own trip, and once for a dish that's in no meal:
-- Every ingredient has a part on the line for its food, and that part is never less than the servings take from it. That counts the very cards that Days shows, each line by the whole meal's measure or by all its potfuls', whichever is more. A pinch or an unconverted amount counts at its exact value, and not at an "about" figure.
+- Every ingredient has a part on the line for its food, and that part is never less than the servings take from it. That counts the very cards that Days shows, with the pots that she chose, each line by the whole meal's measure or by all its potfuls', whichever is more. A pinch or an unconverted amount counts at its exact value, and not at an "about" figure.
 - A part adds up only what's counted, or what's in one vessel that isn't converted, or what's in vessels that confirmed comparisons join to the same packed one. It's marked as not converted just when none lead to a packed vessel.
 - What's counted is the least whole number that's enough, and what isn't converted the least number of halves.
 - The rest is in whole and half measures of one or two packed vessels. It's at most 5% over, or else no such measures that are enough come to less. Just when it's under a quarter of the smallest, it's the least 1/N of that one that's enough.
@@ -71,9 +76,10 @@ That proof also stops at the server's reply, and covers the same words as a card
 ## What's only tested
 - Which close-enough measure is chosen, for a card or for the load. A test compares it with a model that tries every way.
 - How fractions and percentages are worded, and how a typed amount is read. Tests read drawn numbers back.
-- The rest of a card, such as its title, the sentences around its figures, the number of riders that it states, the vessels' names, how full a pot is, which other pots are listed and which ingredients are named as uncompared, and the text that's copied. A test draws camps and recipes, and compares whole cards with a model.
+- The rest of a card, such as its title, the sentences around its figures, the number of riders that it states, the vessels' names, how full a pot is, which other pots are listed and in what order, and which ingredients are named as uncompared, and the text that's copied. So is that a choice of pot leaves the whole meal's measures as they were. A test draws camps, recipes and choices, and compares whole cards with a model.
 - Which names are one food, how its line is spelled and ordered, which names it lists, that no line or part is there twice or without need, and what's found on the way. A test draws camps and servings, and compares whole loads with a model.
 - Serving a dish, taking it out, a meal's own riders, and what leaves with a dish. A test draws such steps, and compares the server with a plain list.
+- That a choice of pot lasts through other changes, and is forgotten when its dish leaves the meal or its pot is deleted. A test draws choices, packing and serving, and compares Days with a plain list.
 - Which recipes are on a menu or a page of the book, and what the shelf and the list of comparisons show.
 - That people can do what they're allowed to. A test draws what three cooks do with comparisons, and compares the server with a plain list.
 - That a late decision on a comparison doesn't undo a newer one, and that a comparison is replaced only by one that disagrees with it.
@@ -89,7 +95,7 @@ That proof also stops at the server's reply, and covers the same words as a card
 - What's claimed of a card is spelled out in src/measure/truth.stet and promise.stet, and of the load in load_promise.stet. The lemmas are in ratios.stet and src/measure/proofs/.
 - The other files in src/ export what the screens in site/src/ call, and share/ has what both sides use.
 
-The page uses Stet's look, data table, pagination, sortable list, dialogs, tabs, toasts and tooltips, and its combobox for picking a dish. It leaves that out for vessels, since a kit is ticked from drawings that should all be in view, and a plain select does for picking one on a phone. Ingredients and accounts are lists and not data tables, since they're short, and a recipe's order is its author's. So is the load, which has one fixed order, is read and printed whole, and should look like the cards that it adds up.
+The page uses Stet's look, data table, pagination, sortable list, dialogs, tabs, toasts and tooltips, and its combobox for picking a dish. It leaves that out for vessels, since a kit is ticked from drawings that should all be in view, and a plain select does for picking one on a phone. Ingredients and accounts are lists and not data tables, since they're short, and a recipe's order is its author's. So is the load, which has one fixed order, is read and printed whole, and should look like the cards that it adds up. The list of meals in Days is links in order of time, with nothing to sort or filter, so it isn't a data table either. A pot is chosen with a plain select, since its options need none of the markup that the menus' Select is for.
 
 ## Putting it online
 Stet's pages are experimental, and `stet doc KNOWN.pages` lists their known bugs.
