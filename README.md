@@ -60,7 +60,7 @@ A cook who asks for one card is refused only if the recipe doesn't exist or she 
 The proof of a card stops at the server's reply. It covers the words for whole and half measures and for the number of potfuls. For a difference, an overflow, a pinch or an unconverted amount, it covers the exact fraction that's put into words, and not those words. It covers which vessel is meant, and not the name that's shown for it.
 
 Of choosing a pot, or going back to the suggested one:
-- It's refused just when she has no such trip, the dish isn't in that meal, nothing goes in the pot that she names, or that isn't a packed pot that can be compared with all that goes in.
+- It's refused just when she has no such trip, the dish isn't in that meal, or she names a pot that can't be used. A pot can be used if it's packed, something goes in it, and it can be compared with all of that.
 - Otherwise that serving then has her choice. Every other serving keeps its dish, its riders and its pot, and the kit, the recipes, the vessels, the comparisons and all other trips stay as they were. A card in Days depends on nothing else.
 
 Of the load, on the same terms, for every dish at each meal of the cook's own trip, and once for a dish that's in no meal:
