@@ -26,52 +26,56 @@ A new cook gets in only by invitation. A head cook opens Cooks, and enters her n
 The book holds up to 300 vessels. One chain of confirmed comparisons through hundreds of them makes some screens heavy for a phone: a vessel's own screen, or the list of comparisons, can then be 14 MB or more. In such a book, a trip with 150 servings of 30 ingredients can take the server from 2 to 20 seconds for Days or To load, while other requests on that core wait. In the sample camp, 150 servings take about 10 ms.
 
 ## What's proved
-The proofs take Stet's store and sign-in on trust. They cover the calls that return, so that none panics or runs too long is only tested.
+These limits apply to every rule below:
+- The proofs take Stet's store and sign-in on trust. That no call panics or runs too long is only tested.
+- They stop at the server's reply, so they don't cover the page, or what's copied or printed.
+- They cover the words for whole and half measures and for the number of potfuls. For any other figure they cover the exact fraction, but not its wording. They cover which vessel is meant, but not the name that's shown.
+- They start from the trip as the server reads it. Saving its riders, its ticks and its meals is only tested. So is that its meals, their riders and their pots are read back right once a recipe or a vessel in it has been deleted.
 
 Of accounts:
 - A request to join is always refused.
-- src/main.stet lists the library's functions that add an account. The compiler checks that they're called only to invite someone, or to add the head cook from the settings. That only a head cook can invite is only tested.
+- An account is added only by an invitation, or for the head cook in the settings. That rests on the list, in src/main.stet, of the library's ways to add one. That only a head cook can invite is only tested.
+- An account that was never given a role isn't a head cook. That inviting someone, or changing her role, gives her the right one is only tested.
 
-Of every mutation:
+Of every change to the book or to a trip:
 - Only a recipe's author or a head cook changes or deletes it, and its author never changes. A change to a trip changes no recipe.
 - Only a head cook confirms a comparison or sets one aside. Its figures never change, and it isn't deleted while it's confirmed.
-- The confirmed comparisons never contradict each other: there are always sizes that would make them all true at once. The check for that refuses only a set that has no such sizes.
-- A vessel counts as in use just when a recipe or a comparison names it. It's then changed only by a head cook, and is never deleted. Recipes and comparisons name only vessels that exist.
-- Only its own cook changes a trip, which includes its meals, its pots and its marks. One function can look inside a trip, and it opens only those of the cook that it's given.
-- An account that was never given a role doesn't count as a head cook.
+- The confirmed comparisons never contradict each other: there are always sizes that would make them all true at once. Comparisons are refused as contradictory only if there are no such sizes.
+- A vessel is in use just when a recipe or a comparison names it. It's then changed only by a head cook, and is never deleted. Recipes and comparisons name only vessels that exist.
+- Only its own cook changes a trip, which includes its meals, its pots and its marks. The server has just one way to look inside a trip, and that opens only the trips of the cook it's asked for.
 
-The rules in src/rules.stet are also checked at run time, on every change. Rows that another release saved are checked at the start, for agreement and for vessels that exist.
+These rules, in src/rules.stet, are also checked as each change is saved. Data that another release saved is checked at the start, for comparisons that agree and vessels that exist.
 
-Of every card that the server sends, for the saved recipe and the cook's own trip, or in Days for that meal's riders and her choice of pot, whatever the vessels really hold, so long as the confirmed comparisons are true of them:
-- Each ingredient has its line. It's converted just when a chain of confirmed comparisons leads to a packed vessel. Otherwise it's scaled, and marked as not converted.
-- It's given in whole and half measures of one or two such vessels, and never as nothing. If it's under a quarter of every one, it's marked as too little, and given as a share of the smallest. Things that are counted are rounded the same way.
-- It's rounded once. The measures, read from their words, are within 2% of the recipe's exact amount for these riders. Or else they're within a quarter of the smallest such vessel, and no halves of one or two of them are closer.
-- A line in whole and half measures has a shortfall or an excess just when it isn't exact, on the right side and worked out from the exact amount. It's marked as large just when it's over 10%.
-- Potfuls are counted just when something goes in the pot, and a packed pot can be compared with all of it. They hold the exact amounts, and one fewer wouldn't.
-- They're in the pot that she chose for that serving, whenever it's such a pot. Otherwise, and on every card outside Days, no such pot takes fewer than the card's, and no smaller one takes as few.
-- Where potfuls are counted, the card names as left out all the things that are counted, such as onions, in the recipe's order, and nothing else. It's marked as having little room to boil just when the exact amounts fill the card's pot to more than 90%.
-- If there are several potfuls, all that's said above of a line holds for each potful's exact share too.
-- The whole meal's line gives what the potfuls take just when their whole and half measures come to more than 2% above its own. That's the potful's vessels, with each number multiplied by the number of potfuls. No other line gives it.
-- So where a potful has whole and half measures, a cook who packs what the whole meal's line tells her needs at most 2% more. If it gives what the potfuls take, that's exactly what she needs.
-- There's a warning about the brim just when the rounded amounts wouldn't fit, and it says how far over they go.
+A *card* is a recipe that's rewritten for the cook's own trip, or in Days for one meal's riders and her choice of pot. A *usable* vessel, for an ingredient, is a packed one that's the recipe's own, or that a chain of confirmed comparisons leads to. The rest holds whatever size the vessels really are, so long as those comparisons are true.
 
-A cook who asks for one card is refused only if the recipe doesn't exist or she has no such trip.
+Of every card's lines:
+- Each ingredient has its line. It's converted just when it has a usable vessel. Otherwise it's scaled, and marked as not converted.
+- What's converted is in whole and half measures of one or two usable vessels, and is never nothing. Under a quarter of the smallest, it's a *pinch*, which is marked as too little and given as a share of that vessel. Things that are counted, such as onions, are rounded the same way.
+- It's rounded once. The measures are within 2% of the recipe's exact amount for these riders. Or else they're within a quarter of the smallest usable vessel, and no halves of one or two of them are closer.
+- Whole and half measures show a shortfall or an excess just when they aren't exact, and it's the true one. It's marked as large just when it's over 10%.
+- A cook who asks for one card is refused only if the recipe doesn't exist or she has no such trip.
 
-The proof of a card stops at the server's reply. It covers the words for whole and half measures and for the number of potfuls. For a difference, an overflow, a pinch or an unconverted amount, it covers the exact fraction that's put into words, and not those words. It covers which vessel is meant, and not the name that's shown for it.
+Of every card's potfuls:
+- A pot *can be used* if it's packed, something is measured into it, and it can be compared with all of that. Potfuls are counted just when some pot can be used. If they aren't, the reason that the card gives is only tested.
+- They hold the exact amounts of what's measured into the pot, and one fewer wouldn't. Things that are counted are given no room. The card names just those as left out, in the recipe's order.
+- In Days they're in the pot that she chose, whenever it can be used. Otherwise they're in the pot that takes the fewest, and the smallest such pot.
+- The card is marked as having little room to boil just when the exact amounts fill its pot to more than 90%.
+- It warns about the brim just when the rounded amounts wouldn't fit, and says how far over they go. A pinch counts at its exact value.
+- If there are several potfuls, the rules for lines and for the brim hold for each potful's exact share too.
+- If the potfuls' whole and half measures of an ingredient add up to more than 2% above the whole meal's, the whole meal's line says exactly what they take, in the potful's vessels. No other line does. So a cook who packs by that line, and cooks by those measures, is at most 2% short.
 
 Of choosing a pot, or going back to the suggested one:
-- It's refused just when she has no such trip, the dish isn't in that meal, or she names a pot that can't be used. A pot can be used if it's packed, something goes in it, and it can be compared with all of that.
-- Otherwise that serving then has her choice. Every other serving keeps its dish, its riders and its pot, and the kit, the recipes, the vessels, the comparisons and all other trips stay as they were. A card in Days depends on nothing else.
+- It's refused just when she has no such trip, the dish isn't in that meal, or she names a pot that can't be used.
+- Otherwise that serving then has her choice. Every other serving keeps its dish, its riders and its pot. The kit, the recipes, the vessels, the comparisons and all other trips stay as they were, and a card in Days depends on nothing else.
 
-Of the load, on the same terms, for every dish at each meal of the cook's own trip, and once for a dish that's in no meal:
-- Every ingredient has a part on the line for its food, and that part is never less than the servings take from it. That counts the very cards that Days shows, with the pots that she chose, each line by the whole meal's measure or by all its potfuls', whichever is more. A pinch or an unconverted amount counts at its exact value, and not at an "about" figure.
-- A part adds up only what's counted, or what's in one vessel that isn't converted, or what's in vessels that confirmed comparisons join to the same packed one. It's marked as not converted just when none lead to a packed vessel.
+Of the load, which counts every dish at each meal, and once a dish that's in no meal:
+- Every ingredient is counted in a *part*, which is one of the amounts on its food's line. Working out which food a name means is only tested.
+- A part is never less than the cards in Days call for, with the pots that she chose, whether she cooks each one whole or by the potful. A pinch or an unconverted amount counts at its exact value, so measuring out its "about" figure can take more.
+- A part adds up only amounts that can be compared: things that are counted, or amounts that share a usable vessel, or amounts of one vessel that isn't converted. It's marked as not converted just when it has no usable vessel.
 - What's counted is the least whole number that's enough, and what isn't converted the least number of halves.
-- The rest is in whole and half measures of one or two packed vessels. It's at most 5% over, or else no such measures that are enough come to less. Just when it's under a quarter of the smallest, it's the least 1/N of that one that's enough.
-- Any excess in whole and half measures is shown, and worked out from the exact total.
+- The rest is in whole and half measures of one or two usable vessels. It's at most 5% over, or else it's the least such measure that's enough. Under a quarter of the smallest vessel, and only then, it's the least 1/N of that one that's enough.
+- Whole and half measures show any excess over what the cards call for, and it's the true one.
 - A cook who asks for her load is refused only if she has no such trip.
-
-That proof also stops at the server's reply, and covers the same words as a card's. It takes the trip's meals as they're read from the store, and it shares with the code the function that says which food a name is. Both are only tested.
 
 ## What's only tested
 - Which close-enough measure is chosen, for a card or for the load. A test compares it with a model that tries every way.
