@@ -32,3 +32,28 @@ Each of these keeps to README.md and NOTES.md, but could hurt a cook. I saw them
 - **Counted things take no room.** A stew with 40 potatoes is "1 potful in Small pot. It's 86% full", and "not counting" is the only warning.
 - **Amounts in steps are copied as written.** "Add 2 jugs of water" is on the card whatever the riders or the kit, and only the recipe's form warns of that.
 - **Two dishes with one title and one author look the same** in the list for serving a dish, as "Soup, by ann". "Write my own version" starts with the same title.
+
+## 2027-01-09, of 90c9b8b
+I found no new bug. The code hasn't changed since the review above, so its two bugs still stand.
+
+I looked where that review didn't, in the built server, by its routes and in Chromium. I tried:
+- a recipe's drafts: in two tabs, through a restart, after the original is changed or deleted, and on a device that two cooks share
+- moving and removing rows that have mistakes in them, and choosing a vessel that's then deleted
+- recording, confirming and replacing comparisons, with duplicates and loops among them, and double clicks on rows that move
+- invitations to addresses that are taken or disabled, old links and sessions after a change of password, and recovering by ADMIN_EMAIL
+- Cyrillic, Mongolian script and markup in names, bad addresses, printing in dark mode, and copying over plain HTTP
+- opening data that was saved by the program as it stood before each of its six tickets
+- a book of 300 vessels and 500 of the longest recipes, where Days took 4 seconds to open with 150 servings
+- the words of 22,686 lines of cards, in 25 random camps, against my own exact fractions
+
+I couldn't try backups or the Dockerfile, since `stet deploy docker` needs a tool that this copy of Stet lacks.
+
+### For the owner to decide
+Each of these keeps to README.md and NOTES.md, but could hurt a cook. I saw them all.
+- **One tap can wipe out many meals.** Serve Bantan at ten breakfasts, each with its own riders and pot, and untick "On the menu" in Whole book. All ten meals go, with no question, notice or undo, and ticking it again brings none back. The box is beside the card's Copy button.
+- **A head cook's invitations outlast her.** She invites a second address of hers as a head cook, and is then disabled. The link still works, and the new account enabled her old one and disabled the first head cook. Cooks does list the invitation, but not who sent it.
+- **Resolve can offer only choices that are refused.** In the sample camp, record and confirm 17½ × Blue bowl = 1 × Iron pot, which agrees. Then resolve 18 × Blue bowl = 1 × Iron pot. The dialog lists two comparisons, and each Replace says "That would disagree with other confirmed comparisons. Set those aside first." Nothing names the 17½ one, which is what's in the way. A comparison that's confirmed twice does the same.
+- **A press of Copy can be dropped with no message.** With 8 riders, copy the load. Then type 20 under Riders, and go straight to "Copy the load", on a connection with a delay of 0.3 seconds. The press itself sends the number, which disables the button. The screen then has 5 mugs of Flour, and the clipboard still has 2. The only sign is that "Copied." doesn't appear.
+- **Any cook can take another's name.** Ann renamed herself "Head cook", and her recipes then gave that as their author. She gains no rights, but other cooks have only the name to go by.
+- **A comma inside brackets or a number cuts a food's name.** "Flour (white, sifted)" is loaded as "Flour (white", and "Milk 3,2%" and "Milk 3,5%" share a line called "Milk 3".
+- **Steps that a cook has numbered are numbered again,** so they're copied as "1. 1. Boil". The form doesn't say to leave the numbers out.
