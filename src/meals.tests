@@ -747,3 +747,38 @@ test "no button takes the days or the menu away while a meal is being saved"
     expect not tab.is_disabled("Print") and not tab.is_disabled("Copy the days")
   })
 }
+
+// ## Taking a dish off the menu
+
+const bantan_box = "Bantan is on the menu"
+
+fn question(tab: BrowserTab) -> List<Text> { tab.texts(css("dialog h2, dialog p")) }
+
+test "a dish that's in meals leaves the menu only once she has been asked"
+    with scenarios, test_tabs {
+  play(() => {
+    ann = sample_camp()
+    trip = plan(ann, 8, ["Tin mug", "Small pot", "Iron pot"])
+    serve_at(ann, trip, "Bantan", :breakfast, List.filled_by(10, n => n + 1))
+    (first, iron) = (meal_time(1, :breakfast), vessel_id(ann, "Iron pot"))
+    ann.send(Server.meals.set_riders(first, trip, 3))
+    ann.send(Server.meals.choose_pot(trip, first, dish_id(ann, "Bantan"), iron))
+    (before, tab) = (ann.send(Server.trips.one(trip)), ann.open_tab("/trips/{trip}"))
+
+    tab.click(bantan_box)
+    expect question(tab) == ["Take Bantan off the menu?", "It will leave 10 meals."]
+    if each(true, false) { tab.click("Cancel") } else { tab.press("escape") }
+    expect tab.is_checked(bantan_box) and ann.send(Server.trips.one(trip)) == before
+    tab.click("Days")
+    expect headings(tab).size == 10 and tab.value("Riders at Day 1 Breakfast") == "3"
+    expect tab.value("Pot for Bantan at Day 1 Breakfast") == iron
+
+    for step in ["Menu (1)", bantan_box, "Take it off", "Days"] { tab.click(step) }
+    expect headings(tab).is_empty() and tab.is_visible("Menu (0)")
+
+    for step in ["Whole book", "Tsuivan is on the menu"] { tab.click(step) }
+    expect tab.is_visible("Menu (1)")
+    tab.click("Tsuivan is on the menu")
+    expect question(tab).is_empty() and tab.is_visible("Menu (0)")
+  })
+}
