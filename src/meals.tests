@@ -782,3 +782,60 @@ test "a dish that's in meals leaves the menu only once she has been asked"
     expect question(tab).is_empty() and tab.is_visible("Menu (0)")
   })
 }
+
+// Moves the focus so many controls into the tab's panel, and returns false if there aren't as many.
+fn focus_control(tab: BrowserTab, place: Int) -> Bool {
+  tab.focus(css("[role=tab][aria-selected=true]"))
+  for _ in 0..place { tab.press("tab") }
+  tab.count(css(".panel:focus-within")) == 1
+}
+
+// It finds the controls by itself, so it covers one that's added later.
+test "no single press loses a serving, except on the button that names it"
+    with scenarios, test_tabs {
+  set_time_limit(2m)
+  play(() => {
+    ann = sample_camp()
+    trip = plan(ann, 6, usual_kit)
+    serve_at(ann, trip, "Bantan", :dinner, [1, 2])
+    address: Text = "/trips/{trip}?show={each("book", "menu", "days", "load")}"
+    var place = 1
+    tab = ann.open_tab(address)
+    while focus_control(tab, place) {
+      pressed = tab.name_of(css(":focus"))
+      for key in ["space", "escape"] { tab.press(key) }
+      kept = [1, 2].filter(day => pressed != "Take out Bantan from Day {day} Dinner")
+      expect (pressed, meals_of(ann, trip).map(meal => meal.time)) == (pressed, kept.map(dinner))
+
+      serve_at(ann, trip, "Bantan", :dinner, [1, 2])
+      tab.visit(address)
+      place += 1
+    }
+
+    expect place > 4
+  })
+}
+
+test "unticking loses no meal unasked, even one that the screen hasn't shown yet"
+    with scenarios, test_tabs {
+  play(() => {
+    ann = sample_camp()
+    trip = plan(ann, 6, usual_kit)
+    ann.send(Server.trips.set_on_menu(dish_id(ann, "Bantan"), trip, true))
+    (tab, is_served_here) = (ann.open_tab("/trips/{trip}?show=days"), each(true, false))
+    tab.set_network(:late_request(5s))
+    if is_served_here { serve_by_form(tab, "Bantan", :dinner, [1]) }
+    for step in ["Menu (1)", bantan_box] { tab.click(step) }
+    if is_served_here {
+      expect question(tab) == ["Take Bantan off the menu?", "It will leave 1 meal."]
+      tab.click("Cancel")
+    } else {
+      serve_at(ann, trip, "Bantan", :dinner, [1])
+      expect becomes_true(20s, () => tab.screen().contains("so it's still on the menu"))
+    }
+
+    tab.set_network(:ok)
+    wait(30s)
+    expect meals_of(ann, trip).size == 1 and tab.is_checked(bantan_box)
+  })
+}
