@@ -66,6 +66,7 @@ Meals:
 - A meal is Breakfast, Lunch or Dinner on a day from 1 to 30. A dish is in a meal once at most, and serving it there again changes nothing. A trip has up to 150 such servings.
 - A meal follows the trip's riders unless it has its own number, from 1 to 200. That stays even if it's the same as the trip's, until it's cleared or the meal's last dish goes. A meal with no dish can't be given one.
 - Serving a dish puts it on the menu, within the menu's limit. Taking it out of a meal leaves it on the menu. A dish that leaves the menu or the book leaves every meal, and ticking it again brings none back.
+- Unticking a dish that's in a meal first asks, and says how many meals it will leave. Unless she chooses "Take it off", nothing changes. A dish that's in no meal goes at once. If another device has served it and her screen hasn't shown that yet, it stays on the menu, and she's told why.
 - Days shows the meals in order, and a meal's dishes in the order that they were served, each with its card for that meal's riders.
 - Above those cards is a row for each meal, with its dishes' titles and any riders of its own. A row jumps to its meal. That list is printed, but not copied.
 

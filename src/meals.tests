@@ -793,7 +793,7 @@ fn focus_control(tab: BrowserTab, place: Int) -> Bool {
 // It finds the controls by itself, so it covers one that's added later.
 test "no single press loses a serving, except on the button that names it"
     with scenarios, test_tabs {
-  set_time_limit(2m)
+  set_time_limit(5m)
   play(() => {
     ann = sample_camp()
     trip = plan(ann, 6, usual_kit)

@@ -90,6 +90,8 @@ export mutation set_packed(
   save(edit db, tx, id, SavedTrip { ..trip, packed })
 }
 
+// A dish that leaves the menu leaves its meals. A screen that hasn't asked about that passes
+// `keep_meals`, since the dish may have been served from another device meanwhile.
 export mutation set_on_menu(
   _user: User,
   edit db: State,
@@ -97,8 +99,13 @@ export mutation set_on_menu(
   recipe: Text,
   id: Text,
   is_on_menu: Bool,
+  keep_meals: Bool = false,
 ) {
   trip = access.own_trip(db, access.writer(tx), id)
+  if keep_meals and not is_on_menu and trip.meals.any(meal => meal.dishes.has(recipe)) {
+    fail calls.invalid("That dish has just been served at a meal, so it's still on the menu.")
+  }
+
   menu = if is_on_menu {
     menu_with(db, trip.menu, recipe)
   } else {

@@ -1,6 +1,8 @@
 // The two lists of cards on a trip's screen, which are the whole book and the trip's menu.
 import extra/data_table/pagination { Pagination }
+import widgets/dialog
 import ../../src/cards { RecipeCard }
+import ../../src/meals
 import ../../src/trips { Trip }
 import ./card_view { CardBody, CopyButton, PotfulSwitch, PrintAndCopy }
 import ./recipe_screen { Steps }
@@ -63,6 +65,20 @@ view TripCard(trip: Trip, item: RecipeCard, by_potful: Bool, has_steps: Bool) {
   live is_on_menu =
     Server.trips.set_on_menu.pending_for(item.id)?.is_on_menu else trip.menu.has(item.id)
 
+  fn tick(is_ticked: Bool) {
+    count = meals_with(trip, item.id)
+    if is_ticked or count == 0 {
+      Server.trips.set_on_menu(item.id, trip.id, is_ticked, keep_meals: true)
+    } else if await dialog.confirm(
+      "Take {@title} off the menu?",
+      detail: "It will leave {count.with_noun("meal", "meals")}.",
+      accept: "Take it off",
+      is_destructive: true,
+    ) {
+      Server.trips.set_on_menu(item.id, trip.id, false)
+    }
+  }
+
   <article class="card stack recipe">
     <div class="row">
       <h2><a class="unmarked" href="/recipes/{item.id}?trip={trip.id}">{@title}</a></h2>
@@ -72,7 +88,7 @@ view TripCard(trip: Trip, item: RecipeCard, by_potful: Bool, has_steps: Bool) {
             type="checkbox"
             aria-label="{@title} is on the menu"
             checked={@is_on_menu}
-            on.change={Server.trips.set_on_menu(item.id, trip.id, checked)}
+            on.change={await tick(checked)}
           />
           "On the menu"
         </label>
@@ -84,4 +100,11 @@ view TripCard(trip: Trip, item: RecipeCard, by_potful: Bool, has_steps: Bool) {
     <CardBody card={item.card} by_potful={by_potful}/>
     if has_steps { <Steps method={item.card.method}/> }
   </article>
+}
+
+// How many meals have this dish, including any that are still being saved.
+fn meals_with(trip: Trip, dish: Text) -> Int {
+  saved = trip.meals.filter(meal => meal.dishes.has(dish)).map(meal => meal.time)
+  sent = Server.meals.serve.pending.filter(it => it.args.id == trip.id and it.args.recipe == dish)
+  Set.of(saved + sent.map(it => it.args.time)).size
 }
