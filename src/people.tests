@@ -1,5 +1,5 @@
-import test_tabs { open_tab }
-import server/scenarios { TestClient, anonymous, checkpoint }
+import test_tabs { css, open_tab }
+import server/scenarios { TestClient, anonymous, checkpoint, kill, start }
 import ./account { mailed_code, signed_in }
 import ./main { play }
 import ./people
@@ -54,5 +54,47 @@ test "a head cook can disable another, even the first, but not themselves" with 
     ann.send(Server.people.set_disabled(id_of(ann, "admin"), true))
     expect first.send(Server.people.list()) fails e and e.kind is :signed_out
     expect ann.send(Server.people.set_disabled(ann_id, true)) fails e and e.kind is :forbidden
+  })
+}
+
+// ## Whose invitations work
+
+// Returns the code in the link that they're mailed.
+fn invite_as(sender: TestClient, name: Str, role: Role) -> Text {
+  since = checkpoint()
+  sender.send(Server.people.invite(name, "{name}@example.com", role))
+  mailed_code(name, since)
+}
+
+fn accepts(code: Str) -> Bool {
+  anonymous().send(Server.reset.set_password(code, "a-password")) succeeds
+}
+
+test "a head cook's unaccepted invitations end when she's disabled or made a cook"
+    with scenarios, test_tabs {
+  play(() => {
+    (admin, (bea, _)) = (signed_in("admin"), invited("bea", :head_cook))
+    caras = invite_as(bea, "cara", :head_cook)
+    expect accepts(invite_as(bea, "dulma", :cook))
+    _ = invite_as(bea, "enkh", :cook)
+    enkhs = invite_as(admin, "enkh", :cook)
+    if each(false, true) {
+      kill()
+      start([])
+    }
+
+    (remove, restore) = each(
+      ("Disable bea@example.com", "Enable bea@example.com"),
+      ("Make bea@example.com a cook", "Make bea@example.com a head cook"),
+    )
+    office = admin.open_tab("/people")
+    office.click(remove)
+    expect not accepts(caras)
+    expect office.texts(css(".list li > div > small"))
+      == ["admin", "bea", "dulma", "enkh"].map(name => Text("{name}@example.com"))
+    expect signed_in("dulma").send(Server.account.my_name()) == "dulma" and accepts(enkhs)
+
+    office.click(restore)
+    expect not accepts(caras) and accepts(invite_as(admin, "cara", :cook))
   })
 }
