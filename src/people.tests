@@ -1,3 +1,4 @@
+import tasks
 import test_tabs { css, open_tab }
 import server/scenarios { TestClient, anonymous, checkpoint, kill, start }
 import ./account { mailed_code, signed_in }
@@ -96,5 +97,115 @@ test "a head cook's unaccepted invitations end when she's disabled or made a coo
 
     office.click(restore)
     expect not accepts(caras) and accepts(invite_as(admin, "cara", :cook))
+  })
+}
+
+const cooks: [Str] = ["admin", "bea", "cara", "dulma"]
+
+// It's a place in `cooks`. Whoever acts is picked by counting round the enabled head cooks.
+type Who = Int where 0 <= it < 4
+
+type Act = invite(Role) | accept | withdraw | set_role(Role) | set_disabled(Bool) | restart
+data Step { by: Who, whom: Who, act: Act }
+
+// `sender` is there until she accepts, and `code` for as long as her link should work.
+data Noted { role: Role, is_disabled: Bool = false, sender: Int? = none, code: Text? = none }
+
+fn is_in_charge(noted: Noted?) -> Bool {
+  noted is some(it) and it.role is :head_cook and not it.is_disabled and it.sender is none
+}
+
+// Does the step, if it's one that's allowed, and returns what should be left of that account.
+fn carry_out(act: Act, by: Int, name: Str, noted: Noted?) -> Noted? {
+  head = signed_in(cooks[by])
+  is_waiting = noted?.sender is not none
+  if act is :invite(role) and (noted is none or (is_waiting and noted?.is_disabled == false)) {
+    return Noted { role, sender: by, code: invite_as(head, name, role) }
+  }
+
+  var account = try noted
+  match act {
+    :accept if account.code is some(code) => {
+      expect accepts(code)
+      return Noted { role: account.role }
+    }
+    :withdraw if is_waiting => {
+      head.send(Server.people.withdraw(id_of(head, name)))
+      return none
+    }
+    :set_role(role) => {
+      head.send(Server.people.set_role(id_of(head, name), role))
+      account.role = role
+    }
+    :set_disabled(is_disabled) => {
+      head.send(Server.people.set_disabled(id_of(head, name), is_disabled))
+      account.is_disabled = is_disabled
+      if is_disabled { account.code = none }
+    }
+    :restart => {
+      kill()
+      start([])
+    }
+    else => {}
+  }
+
+  account
+}
+
+// Two head cooks begin with an invitation each.
+const opening: [Step] = [
+  Step { by: 0, whom: 1, act: :invite(:head_cook) },
+  Step { by: 0, whom: 1, act: :accept },
+  Step { by: 1, whom: 2, act: :invite(:head_cook) },
+  Step { by: 0, whom: 3, act: :invite(:cook) },
+]
+
+test "an invitation lasts just while its last sender is an enabled head cook" (steps: [Step; 12])
+    with scenarios {
+  set_time_limit(2m)
+  play(() => {
+    var book: List<Noted?> = [Noted { role: :head_cook }, none, none, none], codes = Set<Text>()
+    for step in opening + steps {
+      heads = [0, 1, 2, 3].filter(at => is_in_charge(book[at]))
+      by = heads[step.by % heads.size]
+      if by == step.whom { continue }
+      book[step.whom] = carry_out(step.act, by, cooks[step.whom], book[step.whom])
+      book = book.map(it => if it?.sender is some(at) and not is_in_charge(book[at]) {
+        none
+      } else {
+        it
+      })
+
+      if book[step.whom]?.code is some(code) { codes.add(code) }
+
+      listed = signed_in(cooks[by]).send(Server.people.list())
+      for at, name in cooks {
+        expect listed
+            .first_where(it => it.email == "{name}@example.com")
+            .map(it => (it.role, it.is_disabled, it.is_invited))
+          == book[at].map(it => (it.role, it.is_disabled, it.sender is not none))
+      }
+    }
+
+    for code in codes { expect accepts(code) == book.any(it => it?.code == code) }
+  })
+}
+
+test "an invitation doesn't outlast its sender, whichever request arrives first" with scenarios {
+  play(() => {
+    (admin, (bea, bea_id)) = (signed_in("admin"), invited("bea", :head_cook))
+    is_disabled = each(true, false)
+    place = each(0..4)
+    _ = tasks.map_index(4, i => {
+      if i != place {
+        _ = bea.post_call(Server.people.invite("Bea", "bea{i}@example.com", :head_cook))
+      } else if is_disabled {
+        admin.send(Server.people.set_disabled(bea_id, true))
+      } else {
+        admin.send(Server.people.set_role(bea_id, :cook))
+      }
+    })
+
+    expect admin.send(Server.people.list()).map(it => it.name) == ["Head cook", "bea"]
   })
 }
