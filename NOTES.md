@@ -6,6 +6,7 @@ None.
 ## Rules that must always hold
 Who may do what:
 - Nobody gets a new account unless a head cook invited them, apart from the head cook that the server is started with.
+- An invitation works only while its sender is an enabled head cook. That leaves out those from before senders were recorded.
 - A visitor sees nothing but the forms for signing in and choosing a password.
 - Every cook can read every recipe, vessel and comparison, and can add their own.
 - Only a recipe's author or a head cook can change or delete it, and its author never changes.
@@ -35,6 +36,7 @@ Loading:
 
 ## Other rules
 - The page tells a newcomer to ask the head cook for an invitation. A request to join is refused, and sends no mail.
+- An invitation belongs to whoever last sent it. When a head cook is disabled or made a cook, her unaccepted ones are deleted, and restoring her brings none back. Those who have accepted keep their accounts.
 - Two comparisons that disagree can't both be confirmed, however small the difference. The head cook chooses which one stands, and nothing is averaged.
 - One comparison replaces just one other, and only if they still disagree, and neither has been decided on since the head cook saw it.
 - An amount is a number above 0 and up to 999, in 120ths. That covers halves, thirds, quarters, fifths, sixths, eighths and tenths. One such as 0.33 or 1/7 is refused, and not rounded.

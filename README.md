@@ -21,6 +21,8 @@ Open http://127.0.0.1:8081 and sign in with those, which makes you the head cook
 
 A new cook gets in only by invitation. A head cook opens Cooks, and enters her name and email address under "Invite someone". She's mailed a link, which lasts a week, and chooses her password there. `stet run` prints that mail. Accounts from when anyone could join still work, so look through Cooks and disable any stranger's. Head cooks can demote or disable each other too.
 
+An invitation belongs to whoever last sent it. If she's disabled or made a cook, it's deleted, unless it has been accepted. Invitations that were sent before the app recorded their senders stay as they are: they work until they expire, whatever becomes of the head cook who sent them. So if you remove a head cook, look through Cooks for those, and delete them or send them again yourself.
+
 `stet test` runs the tests, and `stet prove` the proofs. The tests and `--watch` need Node 22.15 or later. After `stet build`, slow/largest.py fills a server to its limits and times it.
 
 The book holds up to 300 vessels. One chain of confirmed comparisons through hundreds of them makes some screens heavy for a phone: a vessel's own screen, or the list of comparisons, can then be 14 MB or more. In such a book, a trip with 150 servings of 30 ingredients can take the server from 2 to 20 seconds for Days or To load, while other requests on that core wait. In the sample camp, 150 servings take about 10 ms.

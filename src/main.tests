@@ -1,26 +1,32 @@
 // Scenes run the real main on a simulated network, disk and clock.
-import server/scenarios { anonymous, kill, start }
+import server/scenarios { anonymous, checkpoint, kill, start }
 import server/verbs { Verbs }
-import ./account { joined, signed_in }  // so that stet eval has them
+import ./account { joined, mailed_code, signed_in }  // so that stet eval has them
+import ./people { accepts, invited }
 import ./trips { plan }
 
-// Starts the server and runs a scene. Put any settings that the server needs here, as in "LIMIT=5".
+// Starts the server and runs a scene.
 pub fn play(scene: fn()) {
-  settings: [Str] = [
+  scenarios.run(main, settings: usual_settings().map(it => it[..]), scene)
+}
+
+// Put any settings that the server needs here, as in "LIMIT=5".
+fn usual_settings() -> List<Text> {
+  [
     "ADMIN_EMAIL=admin@example.com",
     "ADMIN_PASSWORD=a-password",
     "SMTP={scenarios.mail_relay_address("smtp")}",
     "MAIL_FROM=app@example.com",
     "SITE_URL=https://app.example",
   ]
-
-  scenarios.run(main, settings: settings, scene)
 }
 
 // Until joining was closed, a cook could sign herself up. This saves such an account, with its
-// address confirmed and no invitation, and a trip can be planned in it.
+// address confirmed and no invitation, and a trip can be planned in it. It also saves an invitation
+// as they were then, with no sender.
 fn serve_with_open_joining() {
   with saved_state.Store = database.open(state.store_options) {
+    people.add_first_head_cook()
     http.serve(
       "127.0.0.1",
       scenarios.port,
@@ -31,6 +37,7 @@ fn serve_with_open_joining() {
       router => {
         routes.add(edit router)
         router.with(members.slow, group => { group.write("POST /join", join_uninvited) })
+        router.write("POST /invite", invite_with_no_sender)
       },
     )
   }
@@ -41,6 +48,14 @@ fn join_uninvited(_: http.Anyone<http.NoLimit>, request: http.Request) -> http.R
     members.confirm_address(edit draft.tx, user.id, user.name, members.allowed_by_app(), database)
     draft.state.names.insert(user.id, "Ann")
     user.to_member().to_response()
+  })
+}
+
+fn invite_with_no_sender(staff: http.Staff<Text>, request: http.Request) -> http.Response {
+  database.write(request, staff, (db, tx) => {
+    cara = password_reset.invite(edit tx, "cara@example.com", members.as_staff(staff), database)
+    db.names.put(cara.id, "Cara")
+    cara.to_response()
   })
 }
 
@@ -60,5 +75,16 @@ test "a cook who joined by herself still signs in, and finds her trips" with sce
     start(["JOINING=closed"])
     expect anonymous().post("/join", login.replace("ann", "bo")).status() == 405
     expect signed_in("ann").send(Server.trips.mine()).map(it => it.id) == [trip]
+  })
+}
+
+test "an invitation from before senders were recorded outlasts its sender" with scenarios {
+  settings = usual_settings() + ["JOINING=open"]
+  scenarios.run(either_server, settings: settings.map(it => it[..]), () => {
+    ((bea, bea_id), since) = (invited("bea", :head_cook), checkpoint())
+    expect bea.post("/invite", "").status() == 200
+    code = mailed_code("cara", since)
+    signed_in("admin").send(Server.people.set_disabled(bea_id, true))
+    expect accepts(code)
   })
 }

@@ -67,7 +67,7 @@ fn invite_as(sender: TestClient, name: Str, role: Role) -> Text {
   mailed_code(name, since)
 }
 
-fn accepts(code: Str) -> Bool {
+pub fn accepts(code: Str) -> Bool {
   anonymous().send(Server.reset.set_password(code, "a-password")) succeeds
 }
 

@@ -8,6 +8,19 @@ pub fn names_are_own(before: State, after: State, tx: Tx) -> Bool {
   is_head_cook(tx.role) or after.names.all_changes(before.names, (id, _, _) => id == tx.user_id)
 }
 
+// ## Invitations
+
+pub fn senders_are_true(before: State, after: State, tx: Tx) -> Bool {
+  after.senders.all_new_values(before.senders, sender => sender, sender => sender == tx.user_id)
+}
+
+// It looks at every row, since a change to the sender's account can break it.
+pub fn senders_are_in_charge(after: State, tx: Tx) -> Bool {
+  after.senders.all().values().all(id => {
+    tx.members.get(id) is some(sender) and is_head_cook(sender.role) and not sender.disabled
+  })
+}
+
 // ## Vessels
 
 pub fn vessels_keep_adders(before: State, after: State, tx: Tx) -> Bool {

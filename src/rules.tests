@@ -1,12 +1,13 @@
 // These tests break each rule on purpose. The mutations never do, so nothing else would notice if a
 // rule were weakened or removed.
+import server/members
 import server/private_rows { Private }
 import server/saved_state
 import ../share/vessel { VesselDetails }
 import ./measure/sizes { figures }
 import ./recipes { written }
 import ./roles { Role }
-import ./state { SavedComparison, SavedRecipe, SavedTrip, SavedVessel, Status }
+import ./state { database, SavedComparison, SavedRecipe, SavedTrip, SavedVessel, Status }
 
 fn vessel_of(added_by: Str) -> SavedVessel {
   SavedVessel { details: VesselDetails { name: "Bowl", kind: :bowl, color: :blue }, added_by }
@@ -63,6 +64,28 @@ fn allowed_for(make_edit: fn(edit State)) -> List<Str> {
 
 test "only a head cook can set someone else's name" {
   expect allowed_for(db => db.names.put("ann", "Ann")) == ["ann", "head"]
+}
+
+// Whether another head cook's change may leave an invitation from Bea, whose account is like this.
+fn may_keep_invitation(role: Role, is_disabled: Bool, was_saved: Bool) -> Bool {
+  var tx = saved_state.fake_tx("admin", Moment.epoch(), Role.head_cook.rank())
+  bea = members.add_account(edit tx, "bea@example.com", members.no_password(), database).id
+  members.set_role(edit tx, bea, role.rank(), members.allowed_by_app(), database)
+  if is_disabled {
+    members.disable(edit tx, bea, members.allowed_by_app(), database)
+  }
+
+  var after = camp()
+  after.senders.put("cara", bea)
+  saved_state.run_rules(if was_saved { copy after } else { camp() }, after, edit tx)
+  tx.broken_rule is none
+}
+
+test "an invitation is in its sender's name, and stays only while she's an enabled head cook" {
+  expect may_keep_invitation(:head_cook, is_disabled: false, was_saved: true)
+  expect not may_keep_invitation(:head_cook, is_disabled: false, was_saved: false)
+  expect not may_keep_invitation(:head_cook, is_disabled: true, was_saved: true)
+  expect not may_keep_invitation(:cook, is_disabled: false, was_saved: true)
 }
 
 test "a vessel stays in the name of the cook who added it" {

@@ -100,6 +100,8 @@ pub type State {
     store.Table(),
   pub recipes: store.Table<Text, SavedRecipe, store.InMemory, RecipeIndexes> = store.Table(),
   pub trips: store.Table<(Text, Text), Private<SavedTrip>> = store.Table(),
+  // Who last invited each person who hasn't yet accepted. The oldest invitations aren't here.
+  pub senders: store.Table<Text, Text> = store.Table(),
 }
 
 pub State is store.Tables
@@ -175,13 +177,25 @@ pub State is saved_state.Stored {
   // has `stet prove` show that no mutation can break it.
   fn rules(before: State, after: State, edit tx: saved_state.Tx) {
     // A new table won't compile until it's listed here, which is the time to give it a rule.
-    State { names: _, vessels: _, comparisons: _, recipes: _, trips: _ } = after
+    State { names: _, vessels: _, comparisons: _, recipes: _, trips: _, senders: _ } = after
 
     kept_names = tx.keeps_rule(
       "only a head cook can set someone else's name",
       rules.names_are_own(before, after, tx),
     )
     proved require kept_names
+
+    kept_senders = tx.keeps_rule(
+      "an invitation is in the name of whoever sent it",
+      rules.senders_are_true(before, after, tx),
+    )
+    proved require kept_senders
+
+    // This one isn't proved, since the library makes no claims about the accounts that it keeps.
+    tx.guard_rule(
+      "an invitation's sender is an enabled head cook",
+      rules.senders_are_in_charge(after, tx),
+    )
 
     kept_adders = tx.keeps_rule(
       "a vessel stays in the name of the cook who added it",
