@@ -349,3 +349,38 @@ test "the days and the load fit a phone, however long the names" with scenarios,
     }
   })
 }
+
+// ## Buttons that are held back
+
+const not_copied = "Not copied. The trip is still being saved, so try again in a moment."
+const not_printed = "Not printed. The trip is still being saved, so try again in a moment."
+
+// A person can press a button that looks unavailable, which `click` refuses to.
+fn press_anyway(tab: BrowserTab, button: Str) {
+  tab.hover(button)
+  tab.pointer_down()
+  tab.pointer_up()
+}
+
+test "Copy says that it did nothing, when it's pressed straight from Riders"
+    with scenarios, test_tabs {
+  play(() => {
+    ann = sample_camp()
+    trip = plan(ann, 8, ["Tin mug", "Small pot"])
+    serve_at(ann, trip, "Bantan", :dinner, [1])
+    tab = ann.open_tab("/trips/{trip}?show=load")
+    tab.click("Copy the load")
+    old_load = tab.copied() else ""
+    expect old_load.lines().has("- Flour: 2 × Tin mug")
+    wait(10s)
+
+    tab.set_network(:late_request(300ms))
+    tab.type("Riders", "20")
+    press_anyway(tab, "Copy the load")
+    expect tab.is_visible(not_copied) and not tab.is_visible("Copied.") and tab.copied() == old_load
+
+    wait(1s)
+    tab.click("Copy the load")
+    expect tab.is_visible("Copied.") and (tab.copied() else "").lines().has("- Flour: 5 × Tin mug")
+  })
+}
