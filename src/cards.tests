@@ -2,7 +2,9 @@ import test_tabs { BrowserTab, css }
 import server/scenarios { TestClient, becomes_true, wait }
 import ./account { joined }
 import ./comparisons { compare, confirm_as, seen, small_camp }
+import ./loads { not_copied, not_printed, press_anyway }
 import ./main { play }
+import ./meals { dinner }
 import ./recipes { add_recipe }
 import ./trips { plan }
 
@@ -174,6 +176,41 @@ test "no button takes the menu away while any change to the trip is being saved"
     tab.set_network(:ok)
     wait(30s)
     expect tab.texts(css(".panel > .row button:enabled")) == ["Print", "Copy the menu"]
+  })
+}
+
+// This finds the buttons by itself too.
+test "every Copy or Print that's held back looks unavailable, and answers a press"
+    with scenarios, test_tabs {
+  set_time_limit(2m)
+  play(() => {
+    (ann, soup) = soup_camp()
+    trip = plan(ann, 4, ["ladle"])
+    ann.send(Server.meals.serve(trip, dinner(1), soup))
+    (part, field) = each(
+      ("book", "Riders"),
+      ("menu", "Riders"),
+      ("days", "Riders"),
+      ("days", "Riders at Day 1 Dinner"),
+      ("load", "Riders"),
+    )
+    tab = ann.open_tab("/trips/{trip}?show={part}")
+    tab.set_clipboard("old")
+    labels =
+      tab.texts(css("button")).filter(it => it.starts_with("Copy") or it.starts_with("Print"))
+    expect not labels.is_empty()
+    for at, label in labels {
+      (button, answer) =
+        (css("button", text: label), if label == "Print" { not_printed } else { not_copied })
+      for is_by_key in [false, true] {
+        tab.set_network(:late_request(1s))
+        tab.type(field, "{10 + 2 * at + if is_by_key { 1 } else { 0 }}")
+        if is_by_key { tab.press_in(button, "enter") } else { press_anyway(tab, button) }
+        expect tab.is_visible(answer) and tab.is_disabled(button) and tab.copied() == "old"
+        wait(10s)
+        expect not tab.is_visible(answer) and not tab.is_disabled(button) and tab.copied() == "old"
+      }
+    }
   })
 }
 

@@ -352,11 +352,11 @@ test "the days and the load fit a phone, however long the names" with scenarios,
 
 // ## Buttons that are held back
 
-const not_copied = "Not copied. The trip is still being saved, so try again in a moment."
-const not_printed = "Not printed. The trip is still being saved, so try again in a moment."
+pub const not_copied = "Not copied. The trip is still being saved, so try again in a moment."
+pub const not_printed = "Not printed. The trip is still being saved, so try again in a moment."
 
 // A person can press a button that looks unavailable, which `click` refuses to.
-fn press_anyway(tab: BrowserTab, button: Str) {
+pub fn press_anyway(tab: BrowserTab, button: Str) {
   tab.hover(button)
   tab.pointer_down()
   tab.pointer_up()
