@@ -57,7 +57,7 @@ Loading:
 - That remark is also made of what's counted or isn't in the pot. It's never made on a potful's line, or if either amount is to taste, too little to measure or not converted.
 - A recipe's steps are copied as they're written, so amounts in them aren't converted.
 - A head cook may confirm her own comparison, and may confirm one again after setting it aside. Open trips follow at once.
-- Until a change to a trip is saved, the buttons that would copy or print the old cards, days or load are disabled.
+- Until a change to a trip is saved, the buttons that would copy or print the old cards, days or load look unavailable, and do nothing. A press is answered with "Not copied." or "Not printed.", and "The trip is still being saved, so try again in a moment."
 - Anyone can start a recipe of their own from someone else's.
 - No two vessels have the same name, whatever its case, its spaces or any invisible characters.
 - A vessel or a recipe that's deleted drops out of the trips that had it.

@@ -2,7 +2,7 @@ import test_tabs { BrowserTab, css }
 import server/scenarios { TestClient, becomes_true, wait }
 import ./account { joined }
 import ./comparisons { compare, confirm_as, seen, small_camp }
-import ./loads { not_copied, not_printed, press_anyway }
+import ./loads { available_buttons, not_copied, not_printed, press_anyway }
 import ./main { play }
 import ./meals { dinner }
 import ./recipes { add_recipe }
@@ -172,10 +172,10 @@ test "no button takes the menu away while any change to the trip is being saved"
     tab = ann.open_tab("/trips/{trip}?show=menu")
     tab.set_network(:late_request(5s))
     tab.click(each("Tea is on the menu", "bowl", "ladle", "One more rider", "One rider fewer"))
-    expect tab.texts(css(".panel > .row button:enabled")).is_empty()
+    expect available_buttons(tab).is_empty()
     tab.set_network(:ok)
     wait(30s)
-    expect tab.texts(css(".panel > .row button:enabled")) == ["Print", "Copy the menu"]
+    expect available_buttons(tab) == ["Print", "Copy the menu"]
   })
 }
 

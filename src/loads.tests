@@ -295,13 +295,13 @@ test "no button takes the load away while a change to the trip is being saved"
 
     // The new list is asked for after the change is saved, and that's late too.
     for _ in 0..24 {
-      expect shown(tab) != three_days_load or tab.count(css(".panel > .row button:enabled")) == 0
+      expect shown(tab) != three_days_load or available_buttons(tab).is_empty()
       wait(500ms)
     }
 
     tab.set_network(:ok)
     wait(30s)
-    expect tab.texts(css(".panel > .row button:enabled")) == ["Print", "Copy the load"]
+    expect available_buttons(tab) == ["Print", "Copy the load"]
     expect shown(tab) != three_days_load
   })
 }
@@ -355,6 +355,11 @@ test "the days and the load fit a phone, however long the names" with scenarios,
 pub const not_copied = "Not copied. The trip is still being saved, so try again in a moment."
 pub const not_printed = "Not printed. The trip is still being saved, so try again in a moment."
 
+// Those that print or copy a whole tab.
+pub fn available_buttons(tab: BrowserTab) -> List<Text> {
+  tab.texts(css(".panel > .row button:enabled:not([aria-disabled=true])"))
+}
+
 // A person can press a button that looks unavailable, which `click` refuses to.
 pub fn press_anyway(tab: BrowserTab, button: Str) {
   tab.hover(button)
@@ -382,5 +387,22 @@ test "Copy says that it did nothing, when it's pressed straight from Riders"
     wait(1s)
     tab.click("Copy the load")
     expect tab.is_visible("Copied.") and (tab.copied() else "").lines().has("- Flour: 5 × Tin mug")
+  })
+}
+
+test "Print in Days says that it did nothing, and that notice stays off the paper"
+    with scenarios, test_tabs {
+  play(() => {
+    ann = sample_camp()
+    tab = ann.open_tab("/trips/{three_days(ann)}?show=days")
+    tab.set_network(:late_request(300ms))
+    tab.type("Riders", "20")
+    press_anyway(tab, "Print")
+    expect tab.is_visible(not_printed)
+    tab.set_printing(true)
+    expect not tab.is_visible(not_printed)
+    wait(1s)
+    tab.set_printing(false)
+    expect available_buttons(tab) == ["Print", "Copy the days"]
   })
 }

@@ -9,6 +9,7 @@ import ../share/figures { Figures }
 import ../share/vessel { VesselDetails }
 import ./account { joined, signed_in }
 import ./comparisons { confirm_as, seen }
+import ./loads { available_buttons }
 import ./main { play }
 import ./recipes { add_recipe, delete_recipe }
 import ./sample { sample_camp }
@@ -684,8 +685,7 @@ test "a choice shows at once, and can't be copied or printed until it's saved"
     expect tab.value("Pot for Bantan at Day 2 Breakfast") == ""
     for _ in 0..24 {
       expect tab.value(bantan_pot) == vessel_id(ann, "Small pot")
-      expect shown_potfuls(tab) == in_small_pot
-        or tab.count(css(".panel > .row button:enabled")) == 0
+      expect shown_potfuls(tab) == in_small_pot or available_buttons(tab).is_empty()
       wait(500ms)
     }
 
@@ -737,7 +737,7 @@ test "no button takes the days or the menu away while a meal is being saved"
     for _ in 0..24 {
       is_old = tab.texts(css(".meal .recipe")) == old_days
         or (step == "Serve" and tab.is_visible("Menu (1)"))
-      expect not is_old or tab.count(css(".panel > .row button:enabled")) == 0
+      expect not is_old or available_buttons(tab).is_empty()
       wait(500ms)
     }
 

@@ -96,19 +96,33 @@ pub fn is_trip_changing() -> Bool {
     or not Server.loads.set_found.pending.is_empty()
 }
 
-// Prints a whole tab, or copies it as `text`.
-pub view PrintAndCopy(text: Str, children: view()) {
-  <button class="end" disabled={is_trip_changing()} on.click={Window.print()}>
-    <Icon name={icons.printer}/>"Print"
-  </button>
-  <CopyButton class="primary" is_outdated={is_trip_changing()} text={text}>children()</CopyButton>
+// Leaving a field saves it, so the very press of a button can hold that button back. That's why
+// these are `aria-disabled`, since a `disabled` one couldn't answer.
+fn say_still_saving(outcome: Str) {
+  toasts.show("{outcome} The trip is still being saved, so try again in a moment.", kind: :warning)
 }
 
-pub view CopyButton(text: Str, is_outdated: Bool = false, children: view(), ...button) {
+// Prints a whole tab, or copies it as `text`.
+pub view PrintAndCopy(text: Str, children: view()) {
   <button
-    disabled={is_outdated or is_kit_changing()}
+    class="end"
+    aria-disabled={is_trip_changing()}
+    on.click={if is_trip_changing() { say_still_saving("Not printed.") } else { Window.print() }}
+  >
+    <Icon name={icons.printer}/>"Print"
+  </button>
+  <CopyButton class="primary" is_whole_tab={true} text={text}>children()</CopyButton>
+}
+
+pub view CopyButton(text: Str, is_whole_tab: Bool = false, children: view(), ...button) {
+  live is_held_back = if is_whole_tab { is_trip_changing() } else { is_kit_changing() }
+
+  <button
+    aria-disabled={@is_held_back}
     on.click={
-      if await Clipboard.write(text) {
+      if @is_held_back {
+        say_still_saving("Not copied.")
+      } else if await Clipboard.write(text) {
         toasts.show("Copied.", kind: :success)
       } else {
         toasts.show("This browser wouldn't copy it. Select the text instead.", kind: :error)
