@@ -1,13 +1,16 @@
 import calls { Seen }
 import test_tabs { css }
 import server/scenarios { TestClient, anonymous }
+import ../share/figures { Figures }
 import ./account { joined, signed_in }
-import ./comparisons { compare, seen }
+import ./comparisons { compare, confirm_as, seen }
 import ./main { play }
+import ./meals { serve_at }
 import ./recipes { add_recipe, delete_recipe }
 import ./trips { plan }
-import ./vessels { add_vessel }
+import ./vessels { add_vessel, vessel_id }
 import ./cards
+import ./loads
 import ./vessels
 
 test "only the head cook can load the sample, and only into an empty book"
@@ -82,8 +85,7 @@ test "no way of filling the book uses an id twice" with scenarios {
 
 // The lines of a dish's card as it's copied, for a new trip with the small pot and these vessels.
 fn card_lines(cook: TestClient, dish: Str, riders: Int, packed: [Str]) -> List<Text> {
-  trip = plan(cook, riders, packed + ["Small pot"])
-  cook.send(Server.cards.book(trip, dish, 1)).cards[0].card.text(false).lines().map(it => Text(it))
+  ticked_card(cook, dish, riders, packed + ["Small pot"])
 }
 
 test "a card finds the measure that fits, however little of the larger vessel it takes"
@@ -221,6 +223,56 @@ test "a pinch is given as a fraction of the vessel" with scenarios, test_tabs {
       expect tab.texts(css(".rewritten li:nth-child(4) .remark")) == [remark]
       tab.click("Copy {dish}")
       expect (tab.copied() else "").lines()[7] == "- Salt: {salt} — {remark}"
+    }
+  })
+}
+
+// ## Ties
+
+fn every_order(a: Str, b: Str, c: Str) -> List<List<Str>> {
+  [[a, b, c], [a, c, b], [b, a, c], [b, c, a], [c, a, b], [c, b, a]]
+}
+
+// The lines of a dish's card as it's copied, for a new trip whose vessels are ticked in this order.
+fn ticked_card(cook: TestClient, dish: Str, riders: Int, ticks: [Str]) -> List<Text> {
+  trip = plan(cook, riders, ticks)
+  cook.send(Server.cards.book(trip, dish, 1)).cards[0].card.text(false).lines().map(it => Text(it))
+}
+
+test "over beats short in a tie, whichever vessel was ticked first" with scenarios {
+  play(() => {
+    ann = sample_camp()
+    trip = plan(ann, 8, each(["Blue bowl", "Copper jug"], ["Copper jug", "Blue bowl"]))
+    serve_at(ann, trip, "Guriltai shöl", :dinner, List.filled_by(10, n => n + 1))
+    borts =
+      ann.send(Server.cards.days(trip)).map(it => Text(it.dishes[0].card.text(false).lines()[5]))
+    expect borts == List.filled(
+      10,
+      Text("- Borts, crumbled: ½ × Copper jug — over by 1/18 × Copper jug (13%)"),
+    )
+    expect ann.send(Server.loads.list(trip)).lines[0].text() == "Borts: 5 × Copper jug"
+  })
+}
+
+test "a tie that's left goes to the smaller first vessel" with scenarios {
+  play(() => {
+    ann = sample_camp()
+    for ticks in every_order("Tin mug", "Copper jug", "Small pot") {
+      expect ticked_card(ann, "Guriltai", 12, ticks)[4]
+        .starts_with("- Water: 4½ × Copper jug + 1 × Tin mug")
+    }
+  })
+}
+
+test "of two pots of one size, the one that was added first is suggested" with scenarios {
+  play(() => {
+    ann = sample_camp()
+    (poured, filled) = (add_vessel(ann, "Twin pot", :pot), vessel_id(ann, "Small pot"))
+    figures = Figures { poured_count: amount("1"), poured, filled_count: amount("1"), filled }
+    confirm_as(signed_in("admin"), ann.send(Server.comparisons.record(figures)))
+    for ticks in every_order("Twin pot", "Small pot", "Tin mug") {
+      expect ticked_card(ann, "Bantan", 4, ticks)[1]
+        == "1 potful in Small pot. It's 52% full. Or 1 potful in Twin pot."
     }
   })
 }
