@@ -112,6 +112,12 @@ fn rewrite(packed: Kit, riders: Riders, rows: [(Text, SavedRecipe)]) -> List<Rec
 
 // ## What the claims mean
 
+// Cards and the load know what's packed only by the kit, so the order of the ticks can't show.
+pub proof fn ticks_leave_no_trace(db: State, trip: SavedTrip, reticked: SavedTrip) {
+  require is_permutation(trip.packed, reticked.packed)
+  claim identical(kit_for(db, trip), kit_for(db, reticked))
+}
+
 // The card is for this saved recipe, and for the riders and the vessels of the user's own trip. It
 // has the suggested pot.
 spec fn is_right(card: Card, db: State, user: User, trip_id: Text, recipe: Text) -> Bool {

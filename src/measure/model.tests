@@ -18,12 +18,19 @@ import ./rounding_up
 import ./sizes { Link }
 import ./wording
 
-// A vessel's id is its place in the camp.
+// A vessel's id is its place in the camp, which is the order that they were added in.
 type Place = Int where 0 <= it < 7
 type Small = Int where 1 <= it <= 12
 
 // A pot holds four times its `size`. A vessel that's compared with itself has no comparison.
-data DrawnVessel { size: Small, is_pot: Bool, is_packed: Bool, compared_with: Place }
+// They're ticked in order of `ticked_at`, which the model never looks at.
+data DrawnVessel {
+  size: Small,
+  is_pot: Bool,
+  is_packed: Bool,
+  compared_with: Place,
+  ticked_at: Small,
+}
 
 type Use = in_pot | aside | counted | to_taste
 data DrawnIngredient { quarters: Small, vessel: Place, use: Use }
@@ -57,7 +64,8 @@ fn Camp.kit(self) -> Kit {
     Link { id: "{at}", figures }
   })
 
-  Kit(places.map(at => @vessel(at)), @packed().map(at => Text("{at}")), links)
+  ticks = @packed().sorted_by(at => @vessels[at].ticked_at)
+  Kit(places.map(at => @vessel(at)), ticks.map(at => Text("{at}")), links)
 }
 
 fn Camp.are_joined(self, a: Int, b: Int) -> Bool {

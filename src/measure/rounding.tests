@@ -64,6 +64,17 @@ test "of two ways that are as close and as handy, the one that's over is chosen"
   expect rounded(43, [("cup", 16), ("bowl", 20)]) == "2/2 bowl + 3/2 cup, 1 over"
 }
 
+test "a tie goes to the smaller first vessel, and then to the smaller second" {
+  expect rounded(100, [("bowl", 200), ("cup", 100)]) == "2/2 cup"
+  expect rounded(130, [("bowl", 100), ("cup", 60), ("ladle", 30)]) == "2/2 bowl + 2/2 ladle"
+}
+
+test "ways that differ, however slightly or in however many scoops, aren't tied" {
+  size = 1 << 40
+  expect rounded(size, [("near", 2 * size - 2), ("far", size + 2)]) == "1/2 near, 1 short"
+  expect rounded(1 << 60, [("spoon", 2), ("pot", 1024)]) == "{1 << 51}/2 pot"
+}
+
 type Volume = Int where 1 <= it <= 5_000
 type Half = Int where 1 <= it <= 300
 
@@ -113,24 +124,25 @@ fn Tried.is_obvious(self, wanted: Int, halves: [Int]) -> Bool {
 
 fn Tried.scoops(self) -> Int { @main_halves.ceil_div(2) + @rest_halves.ceil_div(2) }
 
-// The recipe is written in the kit's first vessel.
-fn preferred(ways: [Tried], wanted: Int, over_wins_ties: Bool) -> Tried? {
+// The recipe is written in the kit's first vessel, and the kit is in the book's order.
+fn preferred(ways: [Tried], wanted: Int, halves: [Int]) -> Tried? {
   least = try ways.map(way => way.over_by.abs()).min()
   close = ways.filter(way => 50 * way.over_by.abs() <= wanted or way.over_by.abs() == least)
   fewest = try close.map(way => way.scoops()).min()
   close.min_by(way => {
     is_tedious = way.scoops() > 12 and way.scoops() > 2 * fewest
     order = (is_tedious, way.over_by != 0, way.rest_halves > 0, way.main != 0, way.scoops())
-    (order, way.over_by.abs(), over_wins_ties and way.over_by < 0)
+    tie = (way.over_by < 0, halves[way.main], -way.main_halves, halves[way.rest])
+    (order, way.over_by.abs(), tie, way.main, way.rest)
   })
 }
 
 fn modeled(wanted: Int, halves: [Int]) -> Tried? {
   ways = every_way(wanted, halves)
-  obvious = try preferred(ways.filter(way => way.is_obvious(wanted, halves)), wanted, false)
+  obvious = try preferred(ways.filter(way => way.is_obvious(wanted, halves)), wanted, halves)
   miss = obvious.over_by.abs()
   is_beaten = 50 * miss > wanted and ways.any(way => way.over_by.abs() < miss)
-  if is_beaten { preferred(ways, wanted, true) } else { obvious }
+  if is_beaten { preferred(ways, wanted, halves) } else { obvious }
 }
 
 fn Tried.text(self) -> Text {
@@ -149,8 +161,8 @@ fn Tried.text(self) -> Text {
 type SmallHalf = Int where 4 <= it <= 20
 
 // Beyond 25 halves of a vessel, the nearest half is always within 2%.
-test "the measure is the one that the notes say, for every amount" (halves: [SmallHalf; 3]) {
-  kit: [(Str, Int)] = [("0", 2 * halves[0]), ("1", 2 * halves[1]), ("2", 2 * halves[2])]
+test "the measure is the one that the notes say, for every amount" (halves: [SmallHalf; 4]) {
+  kit = [0, 1, 2, 3].map(at => (["0", "1", "2", "3"][at], 2 * halves[at]))
   for wanted in 1..=26 * (halves.min() else 0) {
     expected = modeled(wanted, halves.map(half => Int(half)))?.text() else "too little"
     expect (wanted, rounded(wanted, kit, written_in: "0")) == (wanted, expected)
