@@ -28,6 +28,7 @@ Converting:
 - No ingredient is rounded away to nothing.
 - There are enough potfuls to hold what's measured into the pot, and not one more. That goes for a pot that the cook chose too.
 - Choosing a pot for one serving changes no other serving's card, and no recipe.
+- The same packed vessels give the same cards and the same load, however they were ticked.
 - Planning a trip or its meals, or viewing a recipe for it, never alters the original.
 
 Loading:
@@ -44,7 +45,9 @@ Loading:
 - An ingredient is measured with one or two vessels. The larger is written first, and any difference is given in the smaller.
 - The measure is first chosen from the obvious ways. Those are the nearest half of one vessel, or as many whole measures or as many halves of one as fit, made up to the nearest half of a smaller one. If that choice is within 2% it stands, even where a fussier way would be exact.
 - If it's out by more than 2% and any way is closer, the measure is chosen again from all the ways, however little of the larger vessel they take. If none is closer, it stands.
-- Each choice is among the ways that are within 2%, or else the closest. The order of preference is: not tedious, exact, one vessel, the recipe's own vessel as the only or the larger one, fewest scoops, closest. A way is tedious if it takes over a dozen scoops, and over twice as many as another of those ways. If the second choice ends in a tie, a way that's over beats one that's short.
+- Each choice is among the ways that are within 2%, or else the closest. The order of preference is: not tedious, exact, one vessel, the recipe's own vessel as the only or the larger one, fewest scoops, closest. A way is tedious if it takes over a dozen scoops, and over twice as many as another of those ways.
+- In a tie, a way that's over beats one that's short. After that it goes to the smaller first vessel, then to more of it, and then to the smaller second vessel.
+- Where two vessels of one size do equally well, for a measure, a pinch or as pots, the one that was added to the book first wins, or is listed first.
 - An amount that's midway between two halves is rounded up. A difference of over 10% is highlighted.
 - An amount under a quarter of the smallest usable vessel is given as a fraction of that vessel, to be judged by eye. So is under a quarter of a thing that's counted. The fraction is exact if it's 1/N or its bottom is at most 16. Otherwise it's "about 1/N", where N is how many times the amount goes into the vessel, to the nearest whole number, with a tie going up. Such a pinch shows no difference.
 - An amount that can't be converted is scaled, and left in the recipe's own vessel.
@@ -87,7 +90,7 @@ The load:
 - Needs are added exactly. A line's parts are, in this order: what's counted, each group of vessels that comparisons join to a packed one, each vessel that isn't converted, and "to taste". Two vessels that aren't converted stay apart, even if they've been compared with each other.
 - Each part is rounded once, upward. What's counted goes up to a whole number, and what isn't converted to a half of its own vessel, however little there is. That's marked.
 - The rest is in whole and half measures of one or two packed vessels. The choice is among the ways that are enough and at most 5% over, or else the least over. The order of preference is: one vessel in at most twelve scoops, fewest scoops, one vessel, least over. A half measure is a scoop.
-- Any other tie goes to the larger vessel, then to more of it, and then to the larger second vessel. Of two vessels of one size it's the one that was added to the book first. The order of the ticks doesn't matter.
+- Any other tie goes to the larger vessel, then to more of it, and then to the larger second vessel. Of two vessels of one size it's the one that was added to the book first.
 - Any excess above the need is shown as on a card.
 - Under a quarter of the smallest usable vessel, it's 1/N of that vessel, by eye, with the largest N that's enough, and no excess shown. As on a card, 1/4 and 1/8 are written ¼ and ⅛.
 - A food that's marked "found on the way" keeps its amount, and is listed under that heading at the end. Only a food that's in the load can be marked. The mark is for that trip, and lasts until it's taken off, even if the food leaves the menu and comes back.

@@ -32,3 +32,7 @@ pub data VesselDetails { name: VesselName, kind: Kind, color: Color, note: Remar
 
 // A vessel as every screen shows it.
 pub data Vessel { key id: Text, details: VesselDetails }
+
+// Sorts vessels by when they were added. Ids have 32 digits, and rise with time. But the sample
+// camp's were once words such as "mug", and it's only ever loaded into an empty book.
+pub fn place_in_book(id: Str) -> (Bool, Text) { (id.size == 32, id) }

@@ -164,7 +164,7 @@ spec fn is_rewriting(card: Card, saved: SavedRecipe, db: State, trip: SavedTrip)
 }
 
 spec fn is_kit_for(kit: Kit, db: State, trip: SavedTrip) -> Bool {
-  kit.packed == trip.packed
+  is_permutation(kit.packed, trip.packed)
     and (every id: Text { kit.camp.get(id)?.details == db.vessels.row(id)?.details })
     and every link: Link {
       kit.links.has(link)

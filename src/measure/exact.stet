@@ -22,6 +22,11 @@ pub fn is_same(a: Nat, b: Nat) -> Bool {
   a == b
 }
 
+// A Nat has no `<`. This does, in the same order, so it can be part of a key.
+pub type Sortable = (Int, List<u64>)
+
+pub fn sortable(a: Nat) -> Sortable { (a.limbs.size, a.limbs.reversed()) }
+
 pub fn larger(a: Nat, b: Nat) -> Nat {
   if is_less(a, b) { b } else { a }
 }
@@ -57,3 +62,7 @@ pub fn divide_nearest(a: Nat, b: Nat) -> Nat {
 
 expect [0, 4, 5, 10, 11].map(n => "{divide_up(nat(n), nat(10))}") == ["0", "1", "1", "1", "2"]
 expect [4, 5, 14, 15].map(n => "{divide_nearest(nat(n), nat(10))}") == ["0", "1", "1", "2"]
+
+test "numbers sort by their values, however long they are" (a: Nat, b: Nat) {
+  expect (sortable(a) < sortable(b)) == is_less(a, b)
+}

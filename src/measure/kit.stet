@@ -1,7 +1,7 @@
 // The vessels that are packed for a trip, and what the confirmed comparisons join them to.
 import big { Nat }
 import ../../share/amount { parts_in_one }
-import ../../share/vessel { Vessel }
+import ../../share/vessel { place_in_book, Vessel }
 import ./ratios { in_ratio }
 import ./rounding { Measure }
 import ./scale { Scale }
@@ -10,7 +10,8 @@ import ./truth { Truth, are_joined }
 
 part proofs/kit
 
-// `links` are the comparisons that the families were worked out from.
+// `packed` is in the order that the vessels were added to the book, so that a tie goes to the
+// first of them. `links` are the comparisons that the families were worked out from.
 pub type Kit {
   pub readonly camp: Map<Text, Vessel>,
   pub readonly packed: List<Text>,
@@ -24,12 +25,13 @@ pub type Kit {
   }
   claim every family in @families { @packed.has(family.members[0].vessel) }
 
-// `camp` has all the vessels, and `packed` the ids of some of them.
-pub fn Kit.new(camp: [Vessel], packed: [Text], links: [Link]) -> Kit {
-  claim result.packed == packed and result.links == links
+// `camp` has all the vessels, and `ticked` the ids of some of them, in any order.
+pub fn Kit.new(camp: [Vessel], ticked: [Text], links: [Link]) -> Kit {
+  claim is_permutation(result.packed, ticked) and result.links == links
   claim every _, vessel in result.camp { camp.has(vessel) }
   claim every vessel in camp { result.camp.has(vessel.id) }
 
+  packed = ticked.sorted_by(id => place_in_book(id))
   Kit {
     camp: Map.of(camp, it => (it.id, it)),
     packed: copy packed,

@@ -1,5 +1,8 @@
+import ../../share/vessel { VesselDetails }
 import ../recipes { written }
 import ./lines { kit_of, usual }
+import ./loading { Serving }
+import ./sizes { links }
 
 // The recipe is for 4. A pot holds 8 bowls, and a big pot 20.
 fn card_for(ingredients: [Str], riders: Int, packed: [Text], chosen: Text? = none) -> Card {
@@ -168,4 +171,28 @@ test "a card is copied with its differences, for the meal or for each potful" {
     "- curds (not in the pot): ½ × bowl — over by 1/12 × bowl (20%)",
     "- onions: 1½ — over by ¼ (20%)",
   ]
+}
+
+// In books from the first releases, the sample's ids are words, which sort after any newer id.
+test "of two vessels of one size, an old sample's is used before one that was added later" {
+  later = "0668a13e0934b04e672fb4e8114c3841"
+  camp = ["small-pot", later].map(id => Vessel {
+    id,
+    details: VesselDetails { name: id, kind: :pot, color: :tin },
+  })
+
+  comparisons = links(["1 {later} = 1 small-pot", "100 spoon = 1 small-pot"])
+  spoon = Vessel {
+    id: "spoon",
+    details: VesselDetails { name: "Spoon", kind: :spoon, color: :tin },
+  }
+
+  kit = Kit(camp + [spoon], [later, "small-pot"], comparisons)
+  soup = written("Soup", 4, ["50 spoon water", "1 spoon salt"])
+  card = rewrite(soup, kit, 4, none)
+  expect card.potfuls.pots().map(pot => pot.id) == ["small-pot", later]
+  expect card.whole_meal.lines.map(it => it.quantity.text())
+    == ["½ × small-pot", "1/100 × small-pot"]
+  load = loading.total([Serving { recipe: soup, riders: 4, pot: none }], kit)
+  expect load.map(it => it.parts[0].quantity.text()) == ["1/100 × small-pot", "½ × small-pot"]
 }

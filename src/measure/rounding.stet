@@ -1,7 +1,9 @@
 // The one place where a card's amount is rounded. It's given an exact volume, and chooses whole and
 // half measures of one or two vessels to make it up. All the volumes here are in one unit.
 import big { Nat }
-import ./exact { distance, divide_down, divide_nearest, is_less, nat, times }
+import ./exact {
+  Sortable, distance, divide_down, divide_nearest, is_less, larger, nat, sortable, times,
+}
 
 // A packed vessel, and the volume of half of it.
 pub data Measure { vessel: Text, half: Nat } where not half.is_zero()
@@ -25,6 +27,13 @@ pub fn Way.volume(self) -> Nat {
   if @rest is some(rest) { @main.volume().add(rest.volume()) } else { @main.volume() }
 }
 
+// A half measure is a scoop too.
+pub fn Way.scoops(self) -> Nat {
+  if @rest is some(rest) { @main.scoops().add(rest.scoops()) } else { @main.scoops() }
+}
+
+fn Portion.scoops(self) -> Nat { @halves.add(nat(1)).shr(1) }
+
 pub fn Way.gap(self, wanted: Nat) -> Gap {
   claim match result {
     :exact => measured(self) == wanted.value()
@@ -46,7 +55,8 @@ fn Way.miss(self, wanted: Nat) -> Nat {
 }
 
 // Returns none if `wanted` is so little that it would round to nothing. `written_in` is the vessel
-// that the recipe names, which is kept where it does as well as any other.
+// that the recipe names, which is kept where it does as well as any other. If two vessels of one
+// size do equally well, the one that's first in `measures` is used.
 pub fn round(wanted: Nat, measures: [Measure], written_in: Str) -> Way? {
   claim (result is none)
     == (every measure in measures { 2 * wanted.value() < measure.half.value() })
@@ -87,13 +97,11 @@ fn closer_way(wanted: Nat, measures: [Measure], miss: Nat, written_in: Str) -> W
   claim if 50 * reached > wanted.value() { none_closer(reached, wanted, measures) }
 
   mains = measures.flat_map(measure => every_portion(wanted, measure))
-  var ways = pairs(mains, wanted, measures, miss)
+  ways = pairs(mains, wanted, measures, miss)
   prove every main: Portion {
     if measures.has(main.measure) { has_tried(ways, main, wanted, measures, miss.value()) }
   }
 
-  // Those that are over come first, so that a tie goes up.
-  ways.sort_by(way => way.gap(wanted) is :short(_))
   best = choose(ways, wanted, written_in)
 
   spec least = if best is some(way) { error(way, wanted) } else { miss.value() }
@@ -274,24 +282,24 @@ fn allowed_miss(wanted: Nat, ways: [Way]) -> Nat {
 fn handiest(ways: [Way], wanted: Nat, written_in: Str) -> Way? {
   claim if result is some(way) { ways.has(way) } else { ways.is_empty() }
 
-  fewest = try ways.map(scoops).min()
+  fewest = try ways.map(way => way.scoops()).min_by(sortable)
+  bearable = larger(nat(few_scoops), times(fewest, 2))
   ways.min_by(way => {
-    is_tedious = scoops(way) > max(few_scoops, 2 * fewest)
-    is_inexact = not way.miss(wanted).is_zero()
+    (scoops, miss) = (way.scoops(), way.miss(wanted))
+    (is_tedious, is_inexact) = (is_less(bearable, scoops), not miss.is_zero())
     is_reworded = way.main.measure.vessel != written_in
-    closeness = millionths(way.miss(wanted), wanted)
-    (is_tedious, is_inexact, way.rest is not none, is_reworded, scoops(way), closeness)
+    handiness = (is_tedious, is_inexact, way.rest is not none, is_reworded, sortable(scoops))
+    (handiness, sortable(miss), place_in_tie(way, wanted))
   })
 }
 
-fn scoops(way: Way) -> Int {
-  (capped(way.main.halves) + 1) / 2 + (way.rest.map(rest => capped(rest.halves) + 1) else 0) / 2
+// Over beats short, and then the smaller first vessel wins, since half a big one is hard to judge.
+// The ways that are left come to the same, so more of that vessel means less of the second.
+fn place_in_tie(way: Way, wanted: Nat) -> (Bool, [Sortable; 3]) {
+  is_short = is_less(way.volume(), wanted)
+  (rest, rest_half) = (way.rest?.volume() else nat(0), way.rest?.measure.half else nat(0))
+  (is_short, [sortable(way.main.measure.half), sortable(rest), sortable(rest_half)])
 }
-
-fn millionths(part: Nat, whole: Nat) -> Int { capped(divide_down(times(part, 1_000_000), whole)) }
-
-// These numbers only rank the ways, so a huge one needn't be exact.
-fn capped(number: Nat) -> Int { Int(min(number.to_u64() else u64.max_value(), 1 << 40)) }
 
 // ## What the claims mean
 

@@ -84,7 +84,7 @@ test "no count of one vessel is closer, beyond the tolerance" (wanted: Volume, h
     return
   }
 
-  miss = capped(way.miss(nat(wanted)))
+  miss = Int(way.miss(nat(wanted)).to_u64() else panic("it's small"))
   for half in halves {
     for count in 1..=wanted / half + 1 {
       expect 50 * miss <= wanted or miss <= (count * half - wanted).abs()

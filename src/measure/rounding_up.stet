@@ -1,6 +1,7 @@
 // Rounds a total for the load. That always goes up, where rounding.stet takes a card's amount to
 // what's nearest. All the volumes here are in one unit.
 import big { Nat }
+import ../../share/vessel { place_in_book }
 import ./exact { distance, divide_down, divide_up, is_less, is_same, nat, times }
 import ./rounding { Measure, Portion, Way, every_portion, few_scoops, holds, measured, uses_only }
 
@@ -33,7 +34,7 @@ pub fn round(wanted: Nat, measures: [Measure]) -> Rounded {
   }
 
   // A tie goes to what's found first, so the order mustn't be that in which they were ticked.
-  var ordered = measures.sorted_by(measure => measure.vessel[..])
+  var ordered = measures.sorted_by(measure => place_in_book(measure.vessel))
   ordered.sort_with((a, b) => is_less(b.half, a.half))
 
   prove every measure: Measure { ordered.has(measure) == measures.has(measure) }
@@ -133,18 +134,13 @@ fn choose(ways: [Way], limit: Nat) -> Way {
 
 fn is_handier(a: Way, b: Way) -> Bool {
   if is_simple(a) != is_simple(b) { return is_simple(a) }
-  if not is_same(scoops(a), scoops(b)) { return is_less(scoops(a), scoops(b)) }
+  if not is_same(a.scoops(), b.scoops()) { return is_less(a.scoops(), b.scoops()) }
   if (a.rest is none) != (b.rest is none) { return a.rest is none }
   is_less(a.volume(), b.volume())
 }
 
 fn is_simple(way: Way) -> Bool {
-  way.rest is none and not is_less(nat(few_scoops), scoops(way))
-}
-
-fn scoops(way: Way) -> Nat {
-  main = divide_up(way.main.halves, nat(2))
-  if way.rest is some(rest) { main.add(divide_up(rest.halves, nat(2))) } else { main }
+  way.rest is none and not is_less(nat(few_scoops), way.scoops())
 }
 
 // ## What the claims mean
