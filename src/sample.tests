@@ -1,7 +1,8 @@
-import calls { Seen }
+import calls { Edit, Seen }
 import test_tabs { css }
 import server/scenarios { TestClient, anonymous }
 import ../share/figures { Figures }
+import ../share/recipe { Ingredient }
 import ./account { joined, signed_in }
 import ./comparisons { compare, confirm_as, seen }
 import ./main { play }
@@ -273,6 +274,52 @@ test "of two pots of one size, the one that was added first is suggested" with s
     for ticks in every_order("Twin pot", "Small pot", "Tin mug") {
       expect ticked_card(ann, "Bantan", 4, ticks)[1]
         == "1 potful in Small pot. It's 52% full. Or 1 potful in Twin pot."
+    }
+  })
+}
+
+// ## Why potfuls are unknown
+
+test "a card blames just the measures that keep its potfuls from being counted"
+    with scenarios, test_tabs {
+  play(() => {
+    ann = sample_camp()
+    kettle = add_vessel(ann, "Kettle", :pot)
+    ingredients: List<Ingredient> = [
+      Ingredient { id: 1, name: "Water", amount: amount("½"), vessel: kettle },
+      Ingredient { id: 2, name: "Milk", amount: amount("2"), vessel: vessel_id(ann, "Tin mug") },
+    ]
+    tea = RecipeDetails { title: "Tea", course: :drink, serves: 4, ingredients }
+    id = ann.send(Server.recipes.add(tea))
+    orders = every_order("Kettle", "Small pot", "Tin mug")
+    for ticks in orders {
+      expect ticked_card(ann, "Tea", 4, ticks)[1]
+        == "Potfuls unknown. No confirmed comparison leads from the measure of Water to the measure of Milk."
+    }
+
+    tab = ann.open_tab("/trips/{plan(ann, 4, orders[0])}")
+    tab.type("Search", "Tea")
+    expect tab.texts(css(".potfuls.unknown strong, .potfuls.unknown small")) == [
+      "Potfuls unknown",
+      "No confirmed comparison leads from the measure of Water to the measure of Milk.",
+    ]
+    tab.click(css("label.tick", text: "Kettle"))
+    expect tab.texts(css(".potfuls.unknown small"))
+      == ["No confirmed comparison leads from the measure of Water to a packed pot."]
+
+    red_bowl = vessel_id(ann, "Red tea bowl")
+    var buttered = copy tea
+    buttered.ingredients.push(Ingredient {
+      id: 3,
+      name: "Butter",
+      amount: amount("1"),
+      vessel: red_bowl,
+    })
+
+    _ = ann.send(Server.recipes.update(id, Edit.of(tea, buttered)))
+    for ticks in orders {
+      expect ticked_card(ann, "Tea", 4, ticks)[1]
+        == "Potfuls unknown. No confirmed comparison leads from the measure of Butter to a packed pot."
     }
   })
 }
