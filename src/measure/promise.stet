@@ -7,7 +7,7 @@ import ../../share/line { Count, Difference, Line, Measured, Quantity }
 import ../../share/recipe { Ingredient, RecipeDetails }
 import ./kit { Kit }
 import ./ratios { in_ratio }
-import ./truth { Truth }
+import ./truth { Truth, are_joined }
 import ./wording { halves_in, spelled }
 
 part proofs/promise
@@ -195,8 +195,11 @@ pub spec fn Cooking.says_what_is_left_out(
 }
 
 pub spec fn names_counted(names: [Text], ingredients: [Ingredient]) -> Bool {
-  counted = ingredients.filter(it => it.amount is not none and it.vessel is none)
-  names.size == counted.size and every at, name in names { name == counted[at].name }
+  are_names_of(names, ingredients.filter(it => it.amount is not none and it.vessel is none))
+}
+
+spec fn are_names_of(names: [Text], ingredients: [Ingredient]) -> Bool {
+  names.size == ingredients.size and every at, name in names { name == ingredients[at].name }
 }
 
 pub spec fn potted_of(ingredients: [Ingredient]) -> [Ingredient] {
@@ -214,11 +217,31 @@ pub spec fn Cooking.are_potfuls_for(
   match potfuls {
     :nothing_in_pot => potted.is_empty()
     :no_pot | :unknown(_) => not potted.is_empty()
+      and is_true_reason(potfuls, potted, @kit)
       and every pot: Text { not can_count(@kit, pot, potted) }
     :counted(choice) => not potted.is_empty()
       and @is_just_enough(potted, choice.used)
       and @is_wanted(potted, chosen, choice.used)
       and every other in choice.others { @is_just_enough(potted, other) }
+  }
+}
+
+// The card blames just the ingredients that it should.
+pub spec fn is_true_reason(potfuls: Potfuls, potted: [Ingredient], kit: Kit) -> Bool {
+  opaque
+  is_pot_packed = any pot: Text { kit.has_pot(pot) }
+  stranded = potted.filter(it => not leads_to_a_pot(it, kit))
+  match potfuls {
+    :no_pot => not is_pot_packed
+    :unknown(names) => is_pot_packed and not stranded.is_empty() and are_names_of(names, stranded)
+    :nothing_in_pot | :counted(_) => false
+  }
+}
+
+// Its measure is a packed pot, or confirmed comparisons lead from that to one.
+pub spec fn leads_to_a_pot(ingredient: Ingredient, kit: Kit) -> Bool {
+  any pot: Text {
+    kit.has_pot(pot) and are_joined(ingredient.vessel else "", pot, kit.links)
   }
 }
 

@@ -247,7 +247,7 @@ fn in_order(take fits: List<Fit>, chosen: Text?) -> List<Fit> {
 }
 
 fn describe(fits: [Fit], potted: [Ingredient], ingredients: [Ingredient], kit: Kit) -> Potfuls {
-  claim describes(result, fits, potted)
+  claim describes(result, fits, potted, kit)
   claim if result is :counted(choice) { notes_room(choice, fits[0], ingredients) }
 
   if potted.is_empty() { return :nothing_in_pot }

@@ -14,7 +14,7 @@ proof fn card_is_right(
   spec ingredients = recipe.ingredients
   spec potted = potted_of(ingredients)
 
-  require whole.serves.value() == recipe.serves and describes(card.potfuls, fits, potted)
+  require whole.serves.value() == recipe.serves and describes(card.potfuls, fits, potted, kit)
   require if potted.is_empty() {
     fits.is_empty()
   } else {
@@ -541,10 +541,11 @@ spec fn tells(use: PotUse, fit: Fit) -> Bool {
   use.pot.id == fit.pot.id and count_of(use) == fit.count.value()
 }
 
-spec fn describes(potfuls: Potfuls, fits: [Fit], potted: [Ingredient]) -> Bool {
+spec fn describes(potfuls: Potfuls, fits: [Fit], potted: [Ingredient], kit: Kit) -> Bool {
   match potfuls {
     :nothing_in_pot => potted.is_empty()
-    :no_pot | :unknown(_) => not potted.is_empty() and fits.is_empty()
+    :no_pot | :unknown(_) =>
+      not potted.is_empty() and fits.is_empty() and promise.is_true_reason(potfuls, potted, kit)
     :counted(choice) => not potted.is_empty()
       and fits.size == choice.others.size + 1
       and tells(choice.used, fits[0])
@@ -560,7 +561,7 @@ proof fn potfuls_are_right(
   scale: Scale,
   chosen: Text?,
 ) {
-  require describes(potfuls, fits, potted)
+  require describes(potfuls, fits, potted, kit)
     and (potted.is_empty() or are_all_fits(fits, potted, kit, scale, chosen))
   claim every truth: Truth {
     if truth.bears_out_all(kit.links) {
