@@ -27,6 +27,7 @@ Converting:
 - If an ingredient's whole and half measures for the potfuls come to over 2% more than its measure for the whole meal, the whole meal's line says just how much they take.
 - No ingredient is rounded away to nothing.
 - There are enough potfuls to hold what's measured into the pot, and not one more. That goes for a pot that the cook chose too.
+- The reason that a card gives for unknown potfuls is true.
 - Choosing a pot for one serving changes no other serving's card, and no recipe.
 - The same packed vessels give the same cards and the same load, however they were ticked.
 - Planning a trip or its meals, or viewing a recipe for it, never alters the original.
@@ -55,7 +56,8 @@ Loading:
 - Where a card says how full the pot is, it names every ingredient that's counted, in the recipe's order and separated by commas: "Each is 99% full, not counting Onions." It doesn't name what's to taste, or what's measured and isn't in the pot.
 - A potful is as full as the pot was when it was compared, with no extra room for boiling. If the exact amounts fill the card's pot to more than 90%, the card adds "That leaves little room to boil.", before any other pots. So 90.2% gets that, though it's shown as 90%.
 - Potfuls are counted from the exact amounts. If the rounded ones would overflow, the card warns of it, and says by what percentage.
-- The suggested pot takes the fewest potfuls, and is the smallest such pot. If an ingredient can't be compared with any packed pot, the potfuls are unknown.
+- The suggested pot takes the fewest potfuls, and is the smallest such pot.
+- If no one packed pot can be compared with all that goes in, the potfuls are unknown. The card says that no pot is packed, or else names just the ingredients in the pot whose measure neither is a packed pot nor leads to one. If there are none, it names the first that's measured into the pot, and the first that can't be compared with it.
 - Amounts for each potful are rounded from the exact share, so they may not add up to the whole meal's. If they come to more than 2% above it, the whole meal's line adds "by the potful it takes … in all", after any shortfall or excess. That's the potful's own measure, with each number multiplied by the number of potfuls, and it isn't converted or rounded again.
 - That remark is also made of what's counted or isn't in the pot. It's never made on a potful's line, or if either amount is to taste, too little to measure or not converted.
 - A recipe's steps are copied as they're written, so amounts in them aren't converted.

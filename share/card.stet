@@ -19,8 +19,10 @@ pub type Potfuls =
   | counted(PotChoice)
   | nothing_in_pot
   | no_pot
-  // These ingredients' vessels haven't been compared with a packed pot.
+  // These ingredients' vessels haven't been compared with any packed pot.
   | unknown(List<Text>)
+  // Each ingredient can be compared with some pot, but these two can't be with each other.
+  | apart(first: Text, other: Text)
 
 // The exact amounts fit the potfuls. If the rounded ones don't, `overflow` is the percentage that
 // they're over by.
@@ -63,7 +65,7 @@ pub fn Potfuls.headline(self) -> Text {
   match self {
     :counted(choice) => choice.used.text()
     :nothing_in_pot => "No potfuls"
-    :no_pot | :unknown(_) => "Potfuls unknown"
+    :no_pot | :unknown(_) | :apart(_, _) => "Potfuls unknown"
   }
 }
 
@@ -74,6 +76,8 @@ pub fn Potfuls.detail(self) -> Text {
     :no_pot => "No pot is packed."
     :unknown(names) =>
       "No confirmed comparison leads from the measure of {names.join(", ")} to a packed pot."
+    :apart(first, other) =>
+      "No confirmed comparison leads from the measure of {first} to the measure of {other}."
   }
 }
 

@@ -24,7 +24,7 @@ pub view CardBody(card: Card, by_potful: Bool) {
 }
 
 view PotfulsNote(potfuls: Potfuls) {
-  <div class="potfuls" class.unknown={potfuls is :no_pot | :unknown(_)}>
+  <div class="potfuls" class.unknown={potfuls is :no_pot | :unknown(_) | :apart(_, _)}>
     if potfuls is :counted(choice) {
       <span class="pots">
         for _ in 0..min(choice.used.count.to_int() else 1, 5) {

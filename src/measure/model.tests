@@ -220,34 +220,43 @@ fn Batch.amounts(self, pot: Int?) -> Amounts {
 
 fn Batch.packed_pots(self) -> List<Int> { @camp.packed().filter(at => @camp.vessels[at].is_pot) }
 
-// The names of the ingredients that go in the pot, but can't be compared with this one.
-fn Batch.uncompared_with(self, pot: Int) -> List<Text> {
+// The names of the ingredients that go in the pot, but can't be compared with any of these vessels.
+fn Batch.uncompared_with(self, vessels: [Int]) -> List<Text> {
   var names = List<Text>()
   for id, drawn in @ingredients {
-    if drawn.use is :in_pot and not @camp.are_joined(drawn.vessel, pot) { names.push("food {id}") }
+    if drawn.use is :in_pot and not vessels.any(at => @camp.are_joined(drawn.vessel, at)) {
+      names.push("food {id}")
+    }
   }
 
   names
 }
 
+fn Batch.reason(self) -> Potfuls {
+  if @packed_pots().is_empty() { return :no_pot }
+  stranded = @uncompared_with(@packed_pots())
+  if not stranded.is_empty() { return :unknown(stranded) }
+  first = @ingredients.find_where(it => it.use is :in_pot) else panic("something goes in")
+  :apart("food {first}", @uncompared_with([@ingredients[first].vessel])[0])
+}
+
 // The cook's choice comes first, or else the best.
 fn Batch.usable_pots(self) -> List<Int> {
   if @potted().is_empty() { return [] }
-  pots = @packed_pots().filter(pot => @uncompared_with(pot).is_empty())
+  pots = @packed_pots().filter(pot => @uncompared_with([pot]).is_empty())
   usual = pots.sorted_by(pot => (@potfuls_in(pot), @camp.holds(pot)))
   usual.filter(pot => pot == @chosen) + usual.filter(pot => pot != @chosen)
 }
 
 fn Batch.potfuls(self) -> Potfuls {
   if @potted().is_empty() { return :nothing_in_pot }
-  nearest = @packed_pots().min_by(pot => @uncompared_with(pot).size) else return :no_pot
   uses = @usable_pots().map(pot => PotUse {
     pot: @camp.vessel(pot),
     count: "{@potfuls_in(pot)}",
     fullness: wording.percent(nat(@food()), nat(@potfuls_in(pot) * @whole(pot))),
   })
 
-  used = uses.first() else return :unknown(@uncompared_with(nearest))
+  used = uses.first() else return @reason()
   pot = @usable_pots()[0]
   has_little_room = 10 * @food() > 9 * @potfuls_in(pot) * @whole(pot)
   var left_out = List<Text>()

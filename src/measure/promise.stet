@@ -216,7 +216,7 @@ pub spec fn Cooking.are_potfuls_for(
   opaque
   match potfuls {
     :nothing_in_pot => potted.is_empty()
-    :no_pot | :unknown(_) => not potted.is_empty()
+    :no_pot | :unknown(_) | :apart(_, _) => not potted.is_empty()
       and is_true_reason(potfuls, potted, @kit)
       and every pot: Text { not can_count(@kit, pot, potted) }
     :counted(choice) => not potted.is_empty()
@@ -234,6 +234,12 @@ pub spec fn is_true_reason(potfuls: Potfuls, potted: [Ingredient], kit: Kit) -> 
   match potfuls {
     :no_pot => not is_pot_packed
     :unknown(names) => is_pot_packed and not stranded.is_empty() and are_names_of(names, stranded)
+    :apart(first, other) => stranded.is_empty()
+      and potted.first() is some(lead)
+      and first == lead.name
+      and potted.first_where(
+        it => not are_joined(it.vessel else "", lead.vessel else "", kit.links)
+      )?.name == other
     :nothing_in_pot | :counted(_) => false
   }
 }

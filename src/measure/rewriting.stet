@@ -266,9 +266,25 @@ fn describe(fits: [Fit], potted: [Ingredient], ingredients: [Ingredient], kit: K
     })
   }
 
-  // The pot that's nearest to being usable says best what's left to compare.
-  missing =
-    kit.pots().map(pot => potted.filter(it => kit.size_beside(it.vessel else "", pot.id) is none))
-  fewest = missing.min_by(it => it.size) else return :no_pot
-  :unknown(fewest.map(ingredient => Text(ingredient.name)))
+  why_unknown(potted, kit)
+}
+
+// For when no one pot can be compared with all that goes in.
+fn why_unknown(potted: [Ingredient], kit: Kit) -> Potfuls {
+  claim promise.is_true_reason(result, potted, kit)
+
+  pots = kit.pots()
+  if pots.is_empty() { return :no_pot }
+  stranded = potted.filter(it => not pots.any(pot => can_compare(it, pot, kit)))
+  if not stranded.is_empty() { return :unknown(stranded.map(it => Text(it.name))) }
+
+  // What can't be compared with the first ingredient is what can't be compared with its pot.
+  its_pot = pots.first_where(pot => can_compare(potted[0], pot, kit)) else panic("none is stranded")
+  other =
+    potted.first_where(it => not can_compare(it, its_pot, kit)) else panic("that pot won't do")
+  :apart(potted[0].name, other.name)
+}
+
+fn can_compare(ingredient: Ingredient, pot: Vessel, kit: Kit) -> Bool {
+  kit.size_beside(ingredient.vessel else "", pot.id) is not none
 }

@@ -133,6 +133,17 @@ test "potfuls aren't guessed" {
     == "Potfuls unknown. No confirmed comparison leads from the measure of oil to a packed pot."
 }
 
+test "of ingredients that lead to different pots, the first and the first that differs are named" {
+  meal: [Str] = [
+    "2 onions", "1 flask oil aside", "4 bowl water", "1 cup milk", "1 tiny-pot tea",
+    "1 tiny-pot salt",
+  ]
+  expect potfuls_for(meal, 4, ["tiny-pot", "pot"])
+    == "Potfuls unknown. No confirmed comparison leads from the measure of water to the measure of tea."
+  expect potfuls_for(meal + ["1 flask butter", "1 dipper curds"], 4, ["tiny-pot", "pot"])
+    == "Potfuls unknown. No confirmed comparison leads from the measure of butter, curds to a packed pot."
+}
+
 test "there's a warning if rounding takes the meal over the brim" {
   // 3¾ and 4¼ bowls fill the pot, but both round up. So do the halves of 7½ and 8½.
   meal: [Str] = ["3¾ bowl water", "4¼ bowl milk"]

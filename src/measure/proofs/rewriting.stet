@@ -544,7 +544,7 @@ spec fn tells(use: PotUse, fit: Fit) -> Bool {
 spec fn describes(potfuls: Potfuls, fits: [Fit], potted: [Ingredient], kit: Kit) -> Bool {
   match potfuls {
     :nothing_in_pot => potted.is_empty()
-    :no_pot | :unknown(_) =>
+    :no_pot | :unknown(_) | :apart(_, _) =>
       not potted.is_empty() and fits.is_empty() and promise.is_true_reason(potfuls, potted, kit)
     :counted(choice) => not potted.is_empty()
       and fits.size == choice.others.size + 1
