@@ -235,13 +235,16 @@ pub spec fn is_true_reason(potfuls: Potfuls, potted: [Ingredient], kit: Kit) -> 
     :no_pot => not is_pot_packed
     :unknown(names) => is_pot_packed and not stranded.is_empty() and are_names_of(names, stranded)
     :apart(first, other) => stranded.is_empty()
-      and potted.first() is some(lead)
-      and first == lead.name
-      and potted.first_where(
-        it => not are_joined(it.vessel else "", lead.vessel else "", kit.links)
-      )?.name == other
+      and potted.first()?.name == first
+      and first_apart(potted, kit)?.name == other
     :nothing_in_pot | :counted(_) => false
   }
+}
+
+// No confirmed comparisons lead from its measure to that of the first ingredient.
+pub spec fn first_apart(potted: [Ingredient], kit: Kit) -> Ingredient? {
+  first = try potted.first()
+  potted.first_where(it => not are_joined(it.vessel else "", first.vessel else "", kit.links))
 }
 
 // Its measure is a packed pot, or confirmed comparisons lead from that to one.

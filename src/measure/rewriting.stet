@@ -12,7 +12,7 @@ import ./load_promise { most_taken }
 import ./promise { Cooking, can_count, count_of, is_card_for, potted_of }
 import ./ratios { in_ratio }
 import ./scale { Scale }
-import ./truth { Truth }
+import ./truth { Truth, are_joined }
 import ./wording
 
 part proofs/rewriting
@@ -273,18 +273,34 @@ fn describe(fits: [Fit], potted: [Ingredient], ingredients: [Ingredient], kit: K
 fn why_unknown(potted: [Ingredient], kit: Kit) -> Potfuls {
   claim promise.is_true_reason(result, potted, kit)
 
-  pots = kit.pots()
-  if pots.is_empty() { return :no_pot }
-  stranded = potted.filter(it => not pots.any(pot => can_compare(it, pot, kit)))
+  if kit.pots().is_empty() { return :no_pot }
+  stranded = potted.filter(it => pot_for(it, kit) is none)
+  proof filter_same(
+    potted,
+    it => pot_for(it, kit) is none,
+    it => not promise.leads_to_a_pot(it, kit),
+  )
   if not stranded.is_empty() { return :unknown(stranded.map(it => Text(it.name))) }
-
-  // What can't be compared with the first ingredient is what can't be compared with its pot.
-  its_pot = pots.first_where(pot => can_compare(potted[0], pot, kit)) else panic("none is stranded")
-  other =
-    potted.first_where(it => not can_compare(it, its_pot, kit)) else panic("that pot won't do")
-  :apart(potted[0].name, other.name)
+  :apart(potted[0].name, first_apart(potted, kit) else panic("else its pot would do for all"))
 }
 
-fn can_compare(ingredient: Ingredient, pot: Vessel, kit: Kit) -> Bool {
-  kit.size_beside(ingredient.vessel else "", pot.id) is not none
+// Names the first ingredient that can't be compared with `potted[0]`, going by that one's pot.
+fn first_apart(potted: [Ingredient], kit: Kit) -> Text? {
+  claim if result is some(name) { promise.first_apart(potted, kit)?.name == name }
+
+  pot = try pot_for(try potted.first(), kit)
+  prove every it in potted {
+    (kit.size_beside(it.vessel else "", pot) is not none)
+      == are_joined(it.vessel else "", potted[0].vessel else "", kit.links)
+  }
+
+  Text(try potted.first_where(it => kit.size_beside(it.vessel else "", pot) is none)?.name)
+}
+
+// The id of a packed pot that the ingredient can be compared with.
+fn pot_for(ingredient: Ingredient, kit: Kit) -> Text? {
+  claim (result is not none) == promise.leads_to_a_pot(ingredient, kit)
+  claim if result is some(pot) { kit.can_measure(pot, ingredient.vessel else "") }
+
+  kit.pots().first_where(pot => kit.size_beside(ingredient.vessel else "", pot.id) is not none)?.id
 }
