@@ -38,6 +38,7 @@ Of accounts:
 - A request to join is always refused.
 - An account is added only by an invitation, or for the head cook in the settings. That rests on the list, in src/main.stet, of the library's ways to add one. That only a head cook can invite is only tested.
 - An account that was never given a role isn't a head cook. That inviting someone, or changing her role, gives her the right one is only tested.
+- An invitation is only ever recorded in the name of whoever is making the change. That its sender is still an enabled head cook isn't proved, but is checked as each change is saved. That every new invitation is recorded is only tested.
 
 Of every change to the book or to a trip:
 - Only a recipe's author or a head cook changes or deletes it, and its author never changes. A change to a trip changes no recipe.
@@ -50,6 +51,8 @@ These rules, in src/rules.stet, are also checked as each change is saved. Data t
 
 A *card* is a recipe that's rewritten for the cook's own trip, or in Days for one meal's riders and her choice of pot. A *usable* vessel, for an ingredient, is a packed one that's the recipe's own, or that a chain of confirmed comparisons leads to. The rest holds whatever size the vessels really are, so long as those comparisons are true.
 
+Cards and the load are worked out from one *kit*, which is the very same whatever order its vessels were ticked in.
+
 Of every card's lines:
 - Each ingredient has its line. It's converted just when it has a usable vessel. Otherwise it's scaled, and marked as not converted.
 - What's converted is in whole and half measures of one or two usable vessels, and is never nothing. Under a quarter of the smallest, it's a *pinch*, which is marked as too little and given as a share of that vessel. Things that are counted, such as onions, are rounded the same way.
@@ -58,7 +61,8 @@ Of every card's lines:
 - A cook who asks for one card is refused only if the recipe doesn't exist or she has no such trip.
 
 Of every card's potfuls:
-- A pot *can be used* if it's packed, something is measured into it, and it can be compared with all of that. Potfuls are counted just when some pot can be used. If they aren't, the reason that the card gives is only tested.
+- A pot *can be used* if it's packed, something is measured into it, and it can be compared with all of that. Potfuls are counted just when some pot can be used.
+- If they aren't, the card's reason is true. It says that no pot is packed just when none is. Otherwise it names just the ingredients in the pot whose measure neither is a packed pot nor leads to one. If there are none, it names the first in the pot, and the first that can't be compared with it. The sentence around those names is only tested.
 - They hold the exact amounts of what's measured into the pot, and one fewer wouldn't. Things that are counted are given no room. The card names just those as left out, in the recipe's order.
 - In Days they're in the pot that she chose, whenever it can be used. Otherwise they're in the pot that takes the fewest, and the smallest such pot.
 - The card is marked as having little room to boil just when the exact amounts fill its pot to more than 90%.
@@ -80,9 +84,10 @@ Of the load, which counts every dish at each meal, and once a dish that's in no 
 - A cook who asks for her load is refused only if she has no such trip.
 
 ## What's only tested
-- Which close-enough measure is chosen, for a card or for the load. A test compares it with a model that tries every way.
+- Which close-enough measure is chosen, for a card or for the load, and how a tie is settled. A test compares it with a model that tries every way.
+- That of two vessels of one size, the one that was added first wins. That relies on ids rising with time.
 - How fractions and percentages are worded, and how a typed amount is read. Tests read drawn numbers back.
-- The rest of a card, such as its title, the sentences around its figures, the number of riders that it states, the vessels' names, how full a pot is, which other pots are listed and in what order, and which ingredients are named as uncompared, and the text that's copied. So is that a choice of pot leaves the whole meal's measures as they were. A test draws camps, recipes and choices, and compares whole cards with a model.
+- The rest of a card, such as its title, the sentences around its figures, the number of riders that it states, the vessels' names, how full a pot is, which other pots are listed and in what order, and the text that's copied. So is that a choice of pot leaves the whole meal's measures as they were. A test draws camps, orders of ticks, recipes and choices, and compares whole cards with a model.
 - Which names are one food, how its line is spelled and ordered, which names it lists, that no line or part is there twice or without need, and what's found on the way. A test draws camps and servings, and compares whole loads with a model.
 - Serving a dish, taking it out, a meal's own riders, and what leaves with a dish. A test draws such steps, and compares the server with a plain list.
 - That a choice of pot lasts through other changes, and is forgotten when its dish leaves the meal or its pot is deleted. A test draws choices, packing and serving, and compares Days with a plain list.
@@ -90,6 +95,8 @@ Of the load, which counts every dish at each meal, and once a dish that's in no 
 - That people can do what they're allowed to. A test draws what three cooks do with comparisons, and compares the server with a plain list.
 - That a late decision on a comparison doesn't undo a newer one, and that a comparison is replaced only by one that disagrees with it.
 - That a visitor is refused by every route but those for signing in and choosing a password, that only head cooks manage accounts, and that no reply gives away a trip or an email address.
+- That a head cook's unaccepted invitations end when she's disabled or made a cook, and no others do. A test draws invitations, roles and restarts, and compares Cooks and the links with a plain list.
+- That a dish in a meal isn't unticked without a question, and that a Copy or Print that's held back says so. Tests find those controls by themselves. They can't see whether the browser prints.
 - That a stranger is sent no mail, and that a cook who joined by herself still gets in.
 - The limits of the book and of a trip, and that no two vessels have the same name. The mutations check those.
 - That what's deleted stays out of the trips that had it, which relies on no id being used twice.
