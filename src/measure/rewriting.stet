@@ -275,11 +275,6 @@ fn why_unknown(potted: [Ingredient], kit: Kit) -> Potfuls {
 
   if kit.pots().is_empty() { return :no_pot }
   stranded = potted.filter(it => pot_for(it, kit) is none)
-  proof filter_same(
-    potted,
-    it => pot_for(it, kit) is none,
-    it => not promise.leads_to_a_pot(it, kit),
-  )
   if not stranded.is_empty() { return :unknown(stranded.map(it => Text(it.name))) }
   :apart(potted[0].name, first_apart(potted, kit) else panic("else its pot would do for all"))
 }
