@@ -6,7 +6,7 @@ None.
 ## Rules that must always hold
 Who may do what:
 - Nobody gets a new account unless a head cook invited them, apart from the head cook that the server is started with.
-- An invitation works only while its sender is an enabled head cook. That leaves out those from before senders were recorded.
+- An invitation works only while its sender is an enabled head cook. One that was sent before senders were recorded is exempt.
 - A visitor sees nothing but the forms for signing in and choosing a password.
 - Every cook can read every recipe, vessel and comparison, and can add their own.
 - Only a recipe's author or a head cook can change or delete it, and its author never changes.

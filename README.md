@@ -51,7 +51,7 @@ These rules, in src/rules.stet, are also checked as each change is saved. Data t
 
 A *card* is a recipe that's rewritten for the cook's own trip, or in Days for one meal's riders and her choice of pot. A *usable* vessel, for an ingredient, is a packed one that's the recipe's own, or that a chain of confirmed comparisons leads to. The rest holds whatever size the vessels really are, so long as those comparisons are true.
 
-Cards and the load are worked out from one *kit*, which is the very same whatever order its vessels were ticked in.
+A trip's packed vessels make the very same *kit* whatever order they were ticked in, and so the same cards in Days. Other cards and the load are worked out from that kit too, but that they come out the same is only tested.
 
 Of every card's lines:
 - Each ingredient has its line. It's converted just when it has a usable vessel. Otherwise it's scaled, and marked as not converted.

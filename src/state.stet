@@ -191,7 +191,7 @@ pub State is saved_state.Stored {
     )
     proved require kept_senders
 
-    // This one isn't proved, since the library makes no claims about the accounts that it keeps.
+    // This one is about the library's accounts too, and is checked on each change but not proved.
     tx.guard_rule(
       "an invitation's sender is an enabled head cook",
       rules.senders_are_in_charge(after, tx),
