@@ -3,20 +3,22 @@ import server/access_test { Customer }
 import server/scenarios { TestClient, anonymous }
 import server/two_worlds
 import ../share/meal { Sitting }
-import ./account { joined, signed_in }
-import ./comparisons { compare, confirm_as, entry, replace_as, seen }
-import ./main { play }
-import ./meals { meal_time }
-import ./people { invited }
-import ./recipes { add_recipe, delete_recipe, rename }
-import ./trips { plan }
-import ./vessels { add_vessel, vessel_id }
+import ./account
+import ./comparisons
+import ./helpers {
+  add_recipe, add_vessel, compare, confirm_as, delete_recipe, entry, invited, joined, meal_time,
+  plan, rename, replace_as, seen, signed_in, vessel_id,
+}
 import ./loads
+import ./main { play }
+import ./meals
+import ./people
 import ./shelf
+import ./trips
+import ./vessels
 
 // This fails if a user can see or change what's another's, or use what's only for head cooks. It
-// finds each export by itself, so keep it when you replace the example. If the app is meant to
-// share something, list that here.
+// finds each export by itself. If the app is meant to share something, list that here.
 test "each route keeps users apart" with scenarios {
   set_time_limit(5m)
   access_test.run(play, set_up_users, [
@@ -45,9 +47,9 @@ test "each route keeps users apart" with scenarios {
   ])
 }
 
-// The test above lets a `:shared` route send anything. This one plays a scene twice, changing only
-// a secret, and fails if any route then sends an outsider something different. Copy it for each
-// thing that your app hides, such as a private title or a bid.
+// The test above lets a `:shared` route send anything. Each of the next two plays a scene twice,
+// changing only a secret, and fails if any route then sends an outsider something different. Add
+// one for anything else that the app comes to hide.
 test "only a head cook can tell what a cook's email address is" with scenarios {
   set_time_limit(5m)
   two_worlds.run(play, worlds => {

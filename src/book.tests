@@ -1,18 +1,14 @@
 // A server that refused everything would keep every rule that's proved. So this draws what three
 // cooks do, and expects each request to be accepted just when NOTES.md allows it.
-import calls { Seen }
 import server/scenarios { TestClient, kill, start }
 import ../share/amount { amount }
 import ../share/figures { Figures }
-import ./account { joined }
-import ./comparisons { entry, replace_as, seen, small_camp }
-import ./main { play }
-import ./recipes { add_recipe }
-import ./state { Status }
-import ./trips { plan }
-import ./vessels { vessel_id }
 import ./cards
+import ./comparisons
+import ./helpers { add_recipe, entry, joined, plan, replace_as, seen, small_camp, vessel_id }
+import ./main { play }
 import ./shelf
+import ./state { Status }
 
 type Who = ann | bo | head
 

@@ -1,12 +1,14 @@
 import test_tabs { BrowserTab, css }
 import server/scenarios { TestClient, becomes_true, wait }
-import ./account { joined }
-import ./comparisons { compare, confirm_as, seen, small_camp }
-import ./loads { available_buttons, not_copied, not_printed, press_anyway }
+import ./comparisons
+import ./helpers {
+  add_recipe, available_buttons, compare, confirm_as, dinner, joined, plan, press_anyway, seen,
+  small_camp,
+}
+import ./loads { not_copied, not_printed }
 import ./main { play }
-import ./meals { dinner }
-import ./recipes { add_recipe }
-import ./trips { plan }
+import ./meals
+import ./trips
 
 // In Ann's camp 5 ladles fill a bowl and 8 bowls a pot. Returns her, and her soup's id.
 fn soup_camp() -> (TestClient, Text) {

@@ -1,45 +1,11 @@
 import tasks
 import test_tabs { css }
-import server/scenarios { TestClient, becomes_true, wait }
-import ./account { joined, signed_in }
+import server/scenarios { becomes_true, wait }
+import ./helpers {
+  add_vessel, compare, confirm_as, entry, invited, joined, replace_as, seen, small_camp, vessel_id,
+}
 import ./main { play }
-import ./measure/sizes { figures }
-import ./people { invited }
-import ./vessels { add_vessel, vessel_id }
-
-// Records a comparison such as "5 ladle = 1 bowl", between vessels that have those names.
-pub fn compare(cook: TestClient, text: Str) -> Text {
-  named = figures(text)
-  (poured, filled) = (vessel_id(cook, named.poured), vessel_id(cook, named.filled))
-  cook.send(Server.comparisons.record(Figures { ..named, poured, filled }))
-}
-
-pub fn entry(cook: TestClient, id: Str) -> Entry {
-  entries = cook.send(Server.comparisons.list())
-  copy (entries.first_where(it => it.version.id == id) else panic("it isn't listed"))
-}
-
-pub fn seen(cook: TestClient, id: Str) -> Seen<Version> { Seen.of(entry(cook, id).version) }
-
-pub fn confirm_as(head: TestClient, id: Str) {
-  head.send(Server.comparisons.confirm(seen(head, id)))
-}
-
-// The entries are as the head cook saw them, which may be some time ago.
-pub fn replace_as(head: TestClient, newer: Entry, rival: Entry) {
-  head.send(Server.comparisons.replace(Seen.of(newer.version), Seen.of(rival.version)))
-}
-
-// Returns Ann and the head cook, with a ladle, a bowl and a pot that Ann has added.
-pub fn small_camp() -> (TestClient, TestClient) {
-  ann = joined("ann")
-  _ = (
-    add_vessel(ann, "ladle", :ladle),
-    add_vessel(ann, "bowl", :bowl),
-    add_vessel(ann, "pot", :pot),
-  )
-  (ann, signed_in("admin"))
-}
+import ./measure/shorthand { figures }
 
 test "a cook can't confirm a comparison or set one aside, even her own" with scenarios {
   play(() => {

@@ -2,16 +2,17 @@ import calls { Edit }
 import tasks
 import test_tabs { BrowserTab, css }
 import server/scenarios { TestClient, becomes_true, kill, start, wait }
-import ./cards
-import ./account { joined, signed_in }
-import ./comparisons { confirm_as }
+import ../share/recipe { RecipeDetails, Riders }
+import ./comparisons
+import ./helpers {
+  add_recipe, add_vessel, available_buttons, choose, confirm_as, delete_recipe, dinner, dish_id,
+  joined, meal_time, plan, plan_with_both_pots, press_anyway, sample_camp, serve_at, signed_in,
+  usual_kit, vessel_id,
+}
 import ./main { play }
-import ./meals { choose, dinner, dish_id, meal_time, plan_with_both_pots, serve_at, usual_kit }
-import ./recipes { add_recipe, delete_recipe, written }
-import ./sample { sample_camp }
-import ./trips { plan }
-import ./vessels { add_vessel, vessel_id }
-import ../share/recipe { RecipeDetails }
+import ./meals
+import ./measure/shorthand { written }
+import ./recipes
 
 fn loaded(cook: TestClient, trip: Str) -> List<Text> {
   cook.send(Server.loads.list(trip)).lines.map(line => line.text())
@@ -354,18 +355,6 @@ test "the days and the load fit a phone, however long the names" with scenarios,
 
 pub const not_copied = "Not copied. The trip is still being saved, so try again in a moment."
 pub const not_printed = "Not printed. The trip is still being saved, so try again in a moment."
-
-// Those that print or copy a whole tab.
-pub fn available_buttons(tab: BrowserTab) -> List<Text> {
-  tab.texts(css(".panel > .row button:enabled:not([aria-disabled=true])"))
-}
-
-// A person can press a button that looks unavailable, which `click` refuses to.
-pub fn press_anyway(tab: BrowserTab, button: Str) {
-  tab.hover(button)
-  tab.pointer_down()
-  tab.pointer_up()
-}
 
 test "Copy says that it did nothing, when it's pressed straight from Riders"
     with scenarios, test_tabs {

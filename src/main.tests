@@ -1,9 +1,8 @@
 // Scenes run the real main on a simulated network, disk and clock.
 import server/scenarios { anonymous, checkpoint, kill, start }
 import server/verbs { Verbs }
-import ./account { joined, mailed_code, signed_in }  // so that stet eval has them
-import ./people { accepts, invited }
-import ./trips { plan }
+import ./helpers { accepts, invited, joined, mailed_code, plan, signed_in }
+import ./trips
 
 // Starts the server and runs a scene.
 pub fn play(scene: fn()) {

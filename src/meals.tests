@@ -2,38 +2,21 @@ import calls { Edit, Seen }
 import tasks
 import test_tabs { BrowserTab, css }
 import server/scenarios { TestClient, becomes_true, kill, power_loss, start, wait }
-import ../share/meal { Sitting }
 import ../share/amount { amount }
 import ../share/card { Card }
 import ../share/figures { Figures }
+import ../share/meal { Sitting }
 import ../share/vessel { VesselDetails }
-import ./account { joined, signed_in }
-import ./comparisons { confirm_as, seen }
-import ./loads { available_buttons }
+import ./comparisons
+import ./helpers {
+  add_recipe, add_vessel, available_buttons, choose, confirm_as, delete_recipe, dinner, dish_id,
+  joined, meal_time, plan, plan_with_both_pots, sample_camp, seen, serve_at, signed_in, usual_kit,
+  vessel_id,
+}
 import ./main { play }
-import ./recipes { add_recipe, delete_recipe }
-import ./sample { sample_camp }
-import ./trips { plan }
-import ./vessels { add_vessel, vessel_id }
-import ./cards
+import ./recipes
 import ./shelf
-
-pub fn meal_time(day: Int, sitting: Sitting) -> MealTime { MealTime { day, sitting } }
-
-pub fn dinner(day: Int) -> MealTime { meal_time(day, :dinner) }
-
-pub const usual_kit: [Str] = ["Horn spoon", "Birch ladle", "Tin mug", "Blue bowl", "Small pot"]
-
-pub fn dish_id(cook: TestClient, title: Str) -> Text {
-  cook.send(Server.recipes.list()).first_where(it => it.title == title)?.id else panic("misspelled")
-}
-
-pub fn serve_at(cook: TestClient, trip: Str, title: Str, sitting: Sitting, days: [Int]) {
-  dish = dish_id(cook, title)
-  for day in days {
-    cook.send(Server.meals.serve(trip, meal_time(day, sitting), dish))
-  }
-}
+import ./vessels
 
 fn meals_of(cook: TestClient, id: Str) -> List<Meal> { cook.send(Server.trips.one(id)).meals }
 
@@ -117,16 +100,6 @@ test "a trip isn't deleted from a screen that hasn't shown its latest meal" with
 }
 
 // ## Choosing a pot
-
-pub fn plan_with_both_pots(cook: TestClient, riders: Int) -> Text {
-  plan(cook, riders, usual_kit + ["Iron pot"])
-}
-
-// It's for the first day's dinner.
-pub fn choose(cook: TestClient, trip: Str, title: Str, pot: Str?) {
-  id = pot.map(name => vessel_id(cook, name))
-  cook.send(Server.meals.choose_pot(trip, dinner(1), dish_id(cook, title), id))
-}
 
 fn dinner_and_breakfast(cook: TestClient) -> Text {
   trip = plan_with_both_pots(cook, 12)

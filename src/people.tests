@@ -1,24 +1,9 @@
 import tasks
-import test_tabs { css, open_tab }
-import server/scenarios { TestClient, anonymous, checkpoint, kill, start }
-import ./account { mailed_code, signed_in }
+import test_tabs { css }
+import server/scenarios { anonymous, checkpoint, kill, start }
+import ./helpers { accepts, account_id, invite_as, invited, mailed_code, signed_in }
 import ./main { play }
-import ./people
 import ./reset
-import ./roles { Role }
-
-// Returns someone whom the head cook has invited, and their account's id.
-pub fn invited(name: Str, role: Role = :cook) -> (TestClient, Text) {
-  (admin, since) = (signed_in("admin"), checkpoint())
-  admin.send(Server.people.invite(name, "{name}@example.com", role))
-  anonymous().send(Server.reset.set_password(mailed_code(name, since), "a-password"))
-  (signed_in(name), id_of(admin, name))
-}
-
-fn id_of(staff: TestClient, name: Str) -> Text {
-  everyone = staff.send(Server.people.list())
-  copy (everyone.first_where(it => it.email == "{name}@example.com") else panic("not listed")).id
-}
 
 test "a head cook invites another, demotes them, and disables them" with scenarios, test_tabs {
   play(() => {
@@ -52,24 +37,13 @@ test "a cook can't invite anyone, give a role or disable an account" with scenar
 test "a head cook can disable another, even the first, but not themselves" with scenarios {
   play(() => {
     ((ann, ann_id), first) = (invited("ann", :head_cook), signed_in("admin"))
-    ann.send(Server.people.set_disabled(id_of(ann, "admin"), true))
+    ann.send(Server.people.set_disabled(account_id(ann, "admin"), true))
     expect first.send(Server.people.list()) fails e and e.kind is :signed_out
     expect ann.send(Server.people.set_disabled(ann_id, true)) fails e and e.kind is :forbidden
   })
 }
 
 // ## Whose invitations work
-
-// Returns the code in the link that they're mailed.
-fn invite_as(sender: TestClient, name: Str, role: Role) -> Text {
-  since = checkpoint()
-  sender.send(Server.people.invite(name, "{name}@example.com", role))
-  mailed_code(name, since)
-}
-
-pub fn accepts(code: Str) -> Bool {
-  anonymous().send(Server.reset.set_password(code, "a-password")) succeeds
-}
 
 test "a head cook's unaccepted invitations end when she's disabled or made a cook"
     with scenarios, test_tabs {
@@ -130,15 +104,15 @@ fn carry_out(act: Act, by: Int, name: Str, noted: Noted?) -> Noted? {
       return Noted { role: account.role }
     }
     :withdraw if is_waiting => {
-      head.send(Server.people.withdraw(id_of(head, name)))
+      head.send(Server.people.withdraw(account_id(head, name)))
       return none
     }
     :set_role(role) => {
-      head.send(Server.people.set_role(id_of(head, name), role))
+      head.send(Server.people.set_role(account_id(head, name), role))
       account.role = role
     }
     :set_disabled(is_disabled) => {
-      head.send(Server.people.set_disabled(id_of(head, name), is_disabled))
+      head.send(Server.people.set_disabled(account_id(head, name), is_disabled))
       account.is_disabled = is_disabled
       if is_disabled { account.code = none }
     }

@@ -1,49 +1,10 @@
 import test_tabs { css }
-import server/scenarios { TestClient, kill, start, wait }
+import server/scenarios { kill, start, wait }
 import ../share/amount { amount }
-import ../share/recipe { Ingredient }
-import ./account { joined }
-import ./comparisons { small_camp }
+import ../share/recipe { Ingredient, Riders }
+import ./helpers { add_recipe, delete_recipe, joined, rename, small_camp, vessel_id }
 import ./main { play }
-import ./vessels { vessel_id }
-
-// Each line is such as "2 bowl rice", "3 onions" or "salt", and names its vessel. One that ends in
-// "aside" doesn't go in the pot.
-pub fn written(title: Str, serves: Int, lines: [Str]) -> RecipeDetails {
-  ingredients = List.filled_by(lines.size, id => match lines[id].words().list() {
-    [name] => Ingredient { id, name }
-    [count, name] => Ingredient { id, name, amount: amount(count) }
-    [count, vessel, name] => Ingredient { id, name, amount: amount(count), vessel }
-    [count, vessel, name, "aside"] => Ingredient {
-      id,
-      name,
-      amount: amount(count),
-      vessel,
-      in_pot: false,
-    }
-    else => panic("misspelled")
-  })
-
-  RecipeDetails { title, course: :main, serves, ingredients, method: "Boil.\n\n Serve." }
-}
-
-pub fn add_recipe(cook: TestClient, title: Str, serves: Int, lines: [Str]) -> Text {
-  var details = written(title, serves, lines)
-  for edit ingredient in details.ingredients {
-    ingredient.vessel = ingredient.vessel.map(name => vessel_id(cook, name))
-  }
-
-  cook.send(Server.recipes.add(details))
-}
-
-pub fn rename(cook: TestClient, id: Str, title: Str) {
-  details = cook.send(Server.recipes.one(id)).details
-  _ = cook.send(Server.recipes.update(id, Edit.of(details, RecipeDetails { ..details, title })))
-}
-
-pub fn delete_recipe(cook: TestClient, id: Str) {
-  cook.send(Server.recipes.delete(Seen.of(cook.send(Server.recipes.one(id)).version)))
-}
+import ./measure/shorthand { written }
 
 test "only a recipe's author or the head cook can change or delete it" with scenarios {
   play(() => {

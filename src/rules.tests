@@ -4,8 +4,7 @@ import server/members
 import server/private_rows { Private }
 import server/saved_state
 import ../share/vessel { VesselDetails }
-import ./measure/sizes { figures }
-import ./recipes { written }
+import ./measure/shorthand { figures, written }
 import ./roles { Role }
 import ./state { database, SavedComparison, SavedRecipe, SavedTrip, SavedVessel, Status }
 

@@ -1,18 +1,15 @@
 import calls { Edit, Seen }
 import test_tabs { css }
 import server/scenarios { TestClient, anonymous }
-import ../share/figures { Figures }
 import ../share/recipe { Ingredient }
-import ./account { joined, signed_in }
-import ./comparisons { compare, confirm_as, seen }
-import ./main { play }
-import ./meals { serve_at }
-import ./recipes { add_recipe, delete_recipe }
-import ./trips { plan }
-import ./vessels { add_vessel, vessel_id }
 import ./cards
+import ./helpers {
+  add_recipe, add_vessel, compare, confirm_as, delete_recipe, joined, plan, sample_camp, seen,
+  serve_at, signed_in, vessel_id,
+}
 import ./loads
-import ./vessels
+import ./main { play }
+import ./trips
 
 test "only the head cook can load the sample, and only into an empty book"
     with scenarios, test_tabs {
@@ -29,12 +26,6 @@ test "only the head cook can load the sample, and only into an empty book"
     expect tab.count(css(".tile")) == 5 and tab.texts(css("nav .badge")) == ["2"]
     expect head.send(Server.sample.load()) fails e and e.message.contains("an empty book")
   })
-}
-
-// Returns a cook in the sample camp.
-pub fn sample_camp() -> TestClient {
-  signed_in("admin").send(Server.sample.load())
-  joined("ann")
 }
 
 fn empty_book(head: TestClient) {

@@ -1,9 +1,10 @@
+import calls { Edit }
 import test_tabs { css }
 import server/scenarios
 import ../share/vessel { VesselDetails }
-import ./comparisons { compare, confirm_as, small_camp }
+import ./helpers { add_vessel, compare, confirm_as, small_camp }
 import ./main { play }
-import ./vessels { add_vessel }
+import ./vessels
 
 test "the shelf is in order of size, going by confirmed comparisons alone"
     with scenarios, test_tabs {

@@ -1,22 +1,10 @@
 import tasks
 import test_tabs { css }
 import server/scenarios { TestClient, power_loss, start, wait }
-import ./account { joined }
-import ./comparisons { small_camp }
+import ./helpers { add_recipe, add_vessel, delete_recipe, joined, plan, small_camp, vessel_id }
 import ./main { play }
-import ./recipes { add_recipe, delete_recipe }
-import ./vessels { add_vessel, vessel_id }
 import ./shelf
-
-// Plans a trip with the vessels that have these names.
-pub fn plan(cook: TestClient, riders: Int, packed: [Str]) -> Text {
-  id = cook.send(Server.trips.add("Orkhon", riders))
-  for name in packed {
-    cook.send(Server.trips.set_packed(vessel_id(cook, name), id, true))
-  }
-
-  id
-}
+import ./vessels
 
 fn packed_names(cook: TestClient, id: Str) -> List<Text> {
   cook.send(Server.trips.one(id)).packed.map(it => Text(it.details.name)).sorted()

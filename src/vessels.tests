@@ -1,19 +1,8 @@
 import test_tabs { css, open_tab }
-import server/scenarios { TestClient, anonymous }
-import ../share/vessel { Kind }
-import ./account { joined, sign_in_by_form }
-import ./comparisons { compare, small_camp }
+import server/scenarios { anonymous }
+import ./helpers { add_vessel, compare, joined, sign_in_by_form, small_camp, vessel_id }
 import ./main { play }
 import ./shelf
-
-pub fn add_vessel(cook: TestClient, name: Str, kind: Kind) -> Text {
-  cook.send(Server.vessels.add(VesselDetails { name, kind, color: :blue }))
-}
-
-pub fn vessel_id(cook: TestClient, name: Str) -> Text {
-  all = cook.send(Server.vessels.list())
-  copy (all.first_where(it => it.details.name == name) else panic("there's no such vessel")).id
-}
 
 test "two vessels can't have the same name, however it's typed" with scenarios {
   play(() => {

@@ -1,24 +1,4 @@
-import ../../share/vessel { Kind, Vessel, VesselDetails }
-import ../recipes { written }
-import ./sizes { links }
-
-// Each vessel's id is its name, and it's a pot if that ends in "pot".
-pub fn kit_of(packed: [Text], confirmed: [Str]) -> Kit {
-  names: List<Text> = [
-    "spoon", "ladle", "dipper", "cup", "bowl", "flask", "pot", "big-pot", "tiny-pot",
-  ]
-  camp = names.map(name => {
-    kind = if name.ends_with("pot") { Kind.pot } else { Kind.bowl }
-    Vessel { id: name, details: VesselDetails { name, kind, color: :tin } }
-  })
-
-  Kit(camp, packed, links(confirmed))
-}
-
-// In spoons, a ladle is 6, a cup 10, a bowl 30, a pot 240 and a big pot 600. The flask is unknown.
-pub const usual: [Str] = [
-  "6 spoon = 1 ladle", "5 ladle = 1 bowl", "3 cup = 1 bowl", "8 bowl = 1 pot", "2 big-pot = 5 pot",
-]
+import ./shorthand { halves_in, kit_of, usual, written }
 
 // The line is from a recipe for 4.
 fn rewritten(line: Str, riders: Int, packed: [Text]) -> Text {
@@ -77,13 +57,6 @@ test "things that are counted are scaled and rounded to halves" {
   expect rewritten("3 onions", 7, []) == "5½; over by ¼ (5%)"
   expect rewritten("½ onions", 1, []).starts_with("⅛; too little")
   expect rewritten("salt", 7, []) == "to taste"
-}
-
-// Panics unless it's a whole number or a half, such as "3" or "1½".
-pub fn halves_in(number: Str) -> Int {
-  whole =
-    "0{number.strip_suffix("½") else number}".to_int() else panic("that isn't a whole or a half")
-  2 * whole + if number.ends_with("½") { 1 } else { 0 }
 }
 
 type Small = Int where 1 <= it <= 40

@@ -10,11 +10,11 @@ import ../../share/recipe { Ingredient, RecipeDetails }
 import ../../share/vessel { Kind, Vessel, VesselDetails }
 import ./exact { nat }
 import ./kit { Kit }
-import ./lines { halves_in }
 import ./loading { Serving }
 import ./rewriting
 import ./rounding { Measure, Portion }
 import ./rounding_up
+import ./shorthand { halves_in }
 import ./sizes { Link }
 import ./wording
 

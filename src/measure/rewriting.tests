@@ -1,8 +1,6 @@
 import ../../share/vessel { VesselDetails }
-import ../recipes { written }
-import ./lines { kit_of, usual }
 import ./loading { Serving }
-import ./sizes { links }
+import ./shorthand { kit_of, links, usual, written }
 
 // The recipe is for 4. A pot holds 8 bowls, and a big pot 20.
 fn card_for(ingredients: [Str], riders: Int, packed: [Text], chosen: Text? = none) -> Card {

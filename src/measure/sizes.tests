@@ -1,14 +1,5 @@
-import ../../share/amount { amount }
+import ./shorthand { links }
 import ./wording
-
-// Reads figures such as "5 ladle = 1 bowl".
-pub fn figures(text: Str) -> Figures {
-  [poured_count, poured, "=", filled_count, filled] = text.words().list() else panic("misspelled")
-  Figures { poured_count: amount(poured_count), poured, filled_count: amount(filled_count), filled }
-}
-
-// Each link's id is its text.
-pub fn links(texts: [Str]) -> List<Link> { texts.map(id => Link { id, figures: figures(id) }) }
 
 // How many of `unit` fill `vessel`.
 fn count(vessel: Str, unit: Str, known: [Link]) -> Text? {

@@ -1,0 +1,61 @@
+// Lets a test write out a comparison, a recipe or a kit in a few words, with no server.
+import ../../share/amount { amount }
+import ../../share/figures { Figures }
+import ../../share/recipe { Ingredient, RecipeDetails }
+import ../../share/vessel { Kind, Vessel, VesselDetails }
+import ./kit { Kit }
+import ./sizes { Link }
+
+// Reads figures such as "5 ladle = 1 bowl".
+pub fn figures(text: Str) -> Figures {
+  [poured_count, poured, "=", filled_count, filled] = text.words().list() else panic("misspelled")
+  Figures { poured_count: amount(poured_count), poured, filled_count: amount(filled_count), filled }
+}
+
+// Each link's id is its text.
+pub fn links(texts: [Str]) -> List<Link> { texts.map(id => Link { id, figures: figures(id) }) }
+
+// Each line is such as "2 bowl rice", "3 onions" or "salt", and names its vessel. One that ends in
+// "aside" doesn't go in the pot.
+pub fn written(title: Str, serves: Int, lines: [Str]) -> RecipeDetails {
+  ingredients = List.filled_by(lines.size, id => match lines[id].words().list() {
+    [name] => Ingredient { id, name }
+    [count, name] => Ingredient { id, name, amount: amount(count) }
+    [count, vessel, name] => Ingredient { id, name, amount: amount(count), vessel }
+    [count, vessel, name, "aside"] => Ingredient {
+      id,
+      name,
+      amount: amount(count),
+      vessel,
+      in_pot: false,
+    }
+    else => panic("misspelled")
+  })
+
+  RecipeDetails { title, course: :main, serves, ingredients, method: "Boil.\n\n Serve." }
+}
+
+// Each vessel's id is its name, and it's a pot if that ends in "pot".
+pub fn kit_of(packed: [Text], confirmed: [Str]) -> Kit {
+  names: List<Text> = [
+    "spoon", "ladle", "dipper", "cup", "bowl", "flask", "pot", "big-pot", "tiny-pot",
+  ]
+  camp = names.map(name => {
+    kind = if name.ends_with("pot") { Kind.pot } else { Kind.bowl }
+    Vessel { id: name, details: VesselDetails { name, kind, color: :tin } }
+  })
+
+  Kit(camp, packed, links(confirmed))
+}
+
+// In spoons, a ladle is 6, a cup 10, a bowl 30, a pot 240 and a big pot 600. The flask is unknown.
+pub const usual: [Str] = [
+  "6 spoon = 1 ladle", "5 ladle = 1 bowl", "3 cup = 1 bowl", "8 bowl = 1 pot", "2 big-pot = 5 pot",
+]
+
+// Panics unless it's a whole number or a half, such as "3" or "1½".
+pub fn halves_in(number: Str) -> Int {
+  whole =
+    "0{number.strip_suffix("½") else number}".to_int() else panic("that isn't a whole or a half")
+  2 * whole + if number.ends_with("½") { 1 } else { 0 }
+}
