@@ -1,11 +1,11 @@
 // A server that refused everything would keep every rule that's proved. So this draws what three
 // cooks do, and expects each request to be accepted just when NOTES.md allows it.
 import server/scenarios { TestClient, kill, start }
-import ../share/amount { amount }
-import ../share/figures { Figures }
 import ./cards
 import ./comparisons
-import ./helpers { add_recipe, entry, joined, plan, replace_as, seen, small_camp, vessel_id }
+import ./helpers {
+  add_recipe, compare, entry, joined, plan, replace_as, seen, small_camp, vessel_id,
+}
 import ./main { play }
 import ./shelf
 import ./state { Status }
@@ -100,15 +100,8 @@ fn send(cooks: [TestClient], book: [Noted], action: Action) {
 fn picked(book: [Noted], pick: Pick) -> Text { book[pick % book.size].id }
 
 fn record(cooks: [TestClient], by: Who, pair: Pair, doublings: Int) -> Noted {
-  cook = cooks[Int(by)]
-  ids = ["ladle", "bowl", "pot"].map(name => vessel_id(cook, name))
-  id = cook.send(Server.comparisons.record(Figures {
-    poured_count: amount("{1 << doublings}"),
-    poured: ids[pair.poured],
-    filled_count: amount("1"),
-    filled: ids[pair.filled],
-  }))
-
+  names = ["ladle", "bowl", "pot"]
+  id = compare(cooks[Int(by)], "{1 << doublings} {names[pair.poured]} = 1 {names[pair.filled]}")
   Noted { id, by, pair, doublings }
 }
 

@@ -12,6 +12,7 @@ import ../share/meal { MealTime, Sitting }
 import ../share/recipe { RecipeDetails }
 import ../share/vessel { Kind, VesselDetails }
 import ./account
+import ./cards
 import ./comparisons { Entry, Version }
 import ./meals
 import ./measure/shorthand { written }
@@ -100,7 +101,7 @@ pub fn vessel_id(cook: TestClient, name: Str) -> Text {
   copy (all.first_where(it => it.details.name == name) else panic("there's no such vessel")).id
 }
 
-// Records a comparison such as "5 ladle = 1 bowl", between vessels that have those names.
+// Records a comparison such as "7 Blue bowl = 1 Small pot", between vessels that have those names.
 pub fn compare(cook: TestClient, text: Str) -> Text {
   named = shorthand.figures(text)
   (poured, filled) = (vessel_id(cook, named.poured), vessel_id(cook, named.filled))
@@ -123,13 +124,18 @@ pub fn replace_as(head: TestClient, newer: Entry, rival: Entry) {
   head.send(Server.comparisons.replace(Seen.of(newer.version), Seen.of(rival.version)))
 }
 
-pub fn add_recipe(cook: TestClient, title: Str, serves: Int, lines: [Str]) -> Text {
+// It's as `written` reads it, in the vessels that have those names.
+pub fn recipe_of(cook: TestClient, title: Str, serves: Int, lines: [Str]) -> RecipeDetails {
   var details = written(title, serves, lines)
   for edit ingredient in details.ingredients {
     ingredient.vessel = ingredient.vessel.map(name => vessel_id(cook, name))
   }
 
-  cook.send(Server.recipes.add(details))
+  details
+}
+
+pub fn add_recipe(cook: TestClient, title: Str, serves: Int, lines: [Str]) -> Text {
+  cook.send(Server.recipes.add(recipe_of(cook, title, serves, lines)))
 }
 
 pub fn dish_id(cook: TestClient, title: Str) -> Text {
@@ -178,6 +184,13 @@ pub fn serve_at(cook: TestClient, trip: Str, title: Str, sitting: Sitting, days:
 pub fn choose(cook: TestClient, trip: Str, title: Str, pot: Str?) {
   id = pot.map(name => vessel_id(cook, name))
   cook.send(Server.meals.choose_pot(trip, dinner(1), dish_id(cook, title), id))
+}
+
+// The lines of a dish's card as it's copied, for a new trip with just these vessels, ticked in
+// order.
+pub fn card_lines(cook: TestClient, dish: Str, riders: Int, ticks: [Str]) -> List<Text> {
+  trip = plan(cook, riders, ticks)
+  cook.send(Server.cards.book(trip, dish, 1)).cards[0].card.text(false).lines().map(it => Text(it))
 }
 
 // ## The page

@@ -6,12 +6,11 @@ import ../share/recipe { RecipeDetails, Riders }
 import ./comparisons
 import ./helpers {
   add_recipe, add_vessel, available_buttons, choose, confirm_as, delete_recipe, dinner, dish_id,
-  joined, meal_time, plan, plan_with_both_pots, press_anyway, sample_camp, serve_at, signed_in,
-  usual_kit, vessel_id,
+  joined, meal_time, plan, plan_with_both_pots, press_anyway, recipe_of, sample_camp, serve_at,
+  signed_in, usual_kit, vessel_id,
 }
 import ./main { play }
 import ./meals
-import ./measure/shorthand { written }
 import ./recipes
 
 fn loaded(cook: TestClient, trip: Str) -> List<Text> {
@@ -232,9 +231,7 @@ test "one food can have several parts, and the open list follows the recipes"
     ann = sample_camp()
     trip = three_days(ann)
     tab = ann.open_tab("/trips/{trip}?show=load")
-    var details = written("Relish", 12, ["1 ladle onions", "onions"])
-    details.ingredients[0].name = "ONIONS, fried"
-    details.ingredients[0].vessel = vessel_id(ann, "Birch ladle")
+    details = recipe_of(ann, "Relish", 12, ["1 Birch ladle of ONIONS, fried", "onions"])
     relish = ann.send(Server.recipes.add(details))
     ann.send(Server.meals.serve(trip, dinner(1), relish))
     var expected = three_days_load

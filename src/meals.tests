@@ -2,16 +2,14 @@ import calls { Edit, Seen }
 import tasks
 import test_tabs { BrowserTab, css }
 import server/scenarios { TestClient, becomes_true, kill, power_loss, start, wait }
-import ../share/amount { amount }
 import ../share/card { Card }
-import ../share/figures { Figures }
 import ../share/meal { Sitting }
 import ../share/vessel { VesselDetails }
 import ./comparisons
 import ./helpers {
-  add_recipe, add_vessel, available_buttons, choose, confirm_as, delete_recipe, dinner, dish_id,
-  joined, meal_time, plan, plan_with_both_pots, sample_camp, seen, serve_at, signed_in, usual_kit,
-  vessel_id,
+  add_recipe, add_vessel, available_buttons, choose, compare, confirm_as, delete_recipe, dinner,
+  dish_id, joined, meal_time, plan, plan_with_both_pots, sample_camp, seen, serve_at, signed_in,
+  usual_kit, vessel_id,
 }
 import ./main { play }
 import ./recipes
@@ -204,14 +202,7 @@ test "her choice waits while the pot can't be compared or isn't a pot, and goes 
     (ann, head) = (sample_camp(), signed_in("admin"))
     (trip, wok) = (dinner_and_breakfast(ann), add_vessel(ann, "Wok", :pot))
     ann.send(Server.trips.set_packed(wok, trip, true))
-    figures = Figures {
-      poured_count: amount("2"),
-      poured: vessel_id(ann, "Copper jug"),
-      filled_count: amount("1"),
-      filled: wok,
-    }
-
-    comparison = ann.send(Server.comparisons.record(figures))
+    comparison = compare(ann, "2 Copper jug = 1 Wok")
     confirm_as(head, comparison)
     choose(ann, trip, "Bantan", "Wok")
     hers = first_potfuls(ann, trip)

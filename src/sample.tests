@@ -1,11 +1,10 @@
 import calls { Edit, Seen }
 import test_tabs { css }
 import server/scenarios { TestClient, anonymous }
-import ../share/recipe { Ingredient }
 import ./cards
 import ./helpers {
-  add_recipe, add_vessel, compare, confirm_as, delete_recipe, joined, plan, sample_camp, seen,
-  serve_at, signed_in, vessel_id,
+  add_recipe, add_vessel, card_lines, compare, confirm_as, delete_recipe, joined, plan, recipe_of,
+  sample_camp, seen, serve_at, signed_in,
 }
 import ./loads
 import ./main { play }
@@ -75,24 +74,19 @@ test "no way of filling the book uses an id twice" with scenarios {
   })
 }
 
-// The lines of a dish's card as it's copied, for a new trip with the small pot and these vessels.
-fn card_lines(cook: TestClient, dish: Str, riders: Int, packed: [Str]) -> List<Text> {
-  ticked_card(cook, dish, riders, packed + ["Small pot"])
-}
-
 test "a card finds the measure that fits, however little of the larger vessel it takes"
     with scenarios {
   play(() => {
     ann = sample_camp()
-    expect card_lines(ann, "Guriltai", 8, ["Tin mug", "Blue bowl"])[5..7] == [
+    expect card_lines(ann, "Guriltai", 8, ["Tin mug", "Blue bowl", "Small pot"])[5..7] == [
       "- Borts, crumbled: ½ × Blue bowl + 1½ × Tin mug — by the potful it takes 3 × Tin mug in all",
       "- Flour, for the noodles: 2 × Blue bowl + 1½ × Tin mug — short by 1/18 × Tin mug (under 1%); by the potful it takes 1 × Blue bowl + 4 × Tin mug in all",
     ]
-    expect card_lines(ann, "Boortsog", 14, ["Blue bowl", "Copper jug"])[7]
+    expect card_lines(ann, "Boortsog", 14, ["Blue bowl", "Copper jug", "Small pot"])[7]
       == "- Tallow, for frying: ½ × Copper jug + 1½ × Blue bowl — short by 1/70 × Blue bowl (under 1%)"
 
     // Nothing is within 2% here, so it's the closest.
-    expect card_lines(ann, "Boortsog", 9, ["Blue bowl", "Copper jug"])[4]
+    expect card_lines(ann, "Boortsog", 9, ["Blue bowl", "Copper jug", "Small pot"])[4]
       == "- Flour (not in the pot): ½ × Copper jug + 1½ × Blue bowl — over by about 1/12 × Blue bowl (3%)"
   })
 }
@@ -100,9 +94,9 @@ test "a card finds the measure that fits, however little of the larger vessel it
 test "a measure stays if nothing is closer, or if it's just 2% out" with scenarios {
   play(() => {
     ann = sample_camp()
-    expect card_lines(ann, "Tsuivan", 3, ["Birch ladle", "Blue bowl"])[7]
+    expect card_lines(ann, "Tsuivan", 3, ["Birch ladle", "Blue bowl", "Small pot"])[7]
       == "- Water: 2½ × Birch ladle — over by ¼ × Birch ladle (11%)"
-    expect card_lines(ann, "Guriltai", 10, ["Birch ladle", "Tin mug"])[5]
+    expect card_lines(ann, "Guriltai", 10, ["Birch ladle", "Tin mug", "Small pot"])[5]
       == "- Borts, crumbled: 7 × Birch ladle — short by 1/7 × Birch ladle (2%); by the potful it takes 7½ × Birch ladle in all"
   })
 }
@@ -110,15 +104,14 @@ test "a measure stays if nothing is closer, or if it's just 2% out" with scenari
 test "a card says how far over the brim its rounding goes" with scenarios {
   play(() => {
     ann = sample_camp()
-    card = ann.send(Server.cards.book(plan(ann, 14, ["Iron pot"]), "Tsuivan", 1)).cards[0].card
 
     // The mutton and the flour are ½ pot each, which leaves no room for 1/5, 3/25 and 1/50 more.
-    expect card.text(false).lines()[10]
+    expect card_lines(ann, "Tsuivan", 14, ["Iron pot"])[10]
       == "Rounded like this it goes over the brim by 34%, so hold some back."
   })
 }
 
-const small_kit: [Str] = ["Horn spoon", "Tin mug", "Blue bowl"]
+const small_kit: [Str] = ["Horn spoon", "Tin mug", "Blue bowl", "Small pot"]
 
 test "a card says what its potfuls leave out" with scenarios {
   play(() => {
@@ -127,7 +120,8 @@ test "a card says what its potfuls leave out" with scenarios {
       == "3 potfuls in Small pot. Each is 99% full, not counting Onions. That leaves little room to boil."
     expect card_lines(ann, "Guriltai", 14, small_kit + ["Birch ladle", "Iron pot"])[1]
       == "2 potfuls in Iron pot. Each is 59% full, not counting Onions. Or 3 potfuls in Small pot."
-    expect card_lines(ann, "Tsuivan", 24, [])[1] == "5 potfuls in Small pot. Each is 84% full."
+    expect card_lines(ann, "Tsuivan", 24, ["Small pot"])[1]
+      == "5 potfuls in Small pot. Each is 84% full."
     expect card_lines(ann, "Bantan", 7, small_kit)[1]
       == "1 potful in Small pot. It's 91% full. That leaves little room to boil."
   })
@@ -139,7 +133,7 @@ test "a card says when its potfuls take more than the whole meal" with scenarios
     soup = card_lines(ann, "Guriltai", 14, small_kit + ["Birch ladle"])
     expect not soup.any(line => line.contains("by the potful"))
 
-    tsuivan = card_lines(ann, "Tsuivan", 24, [])
+    tsuivan = card_lines(ann, "Tsuivan", 24, ["Small pot"])
     more = "by the potful it takes 2½ × Small pot in all"
     expect tsuivan.filter(line => line.contains("by the potful")) == [
       "- Mutton, sliced: 1½ × Small pot — over by 3/14 × Small pot (17%); {more}",
@@ -160,7 +154,7 @@ test "what the potfuls leave out and use up is on the screen, copied and printed
     with scenarios, test_tabs {
   play(() => {
     ann = sample_camp()
-    trip = plan(ann, 14, small_kit + ["Birch ladle", "Small pot", "Iron pot"])
+    trip = plan(ann, 14, small_kit + ["Birch ladle", "Iron pot"])
     tab = ann.open_tab("/trips/{trip}")
     for step in ["Guriltai shöl is on the menu", "Menu (1)", "Copy the menu"] { tab.click(step) }
     fullness = "Each is 59% full, not counting Onions. Or 3 potfuls in Small pot."
@@ -225,12 +219,6 @@ fn every_order(a: Str, b: Str, c: Str) -> List<List<Str>> {
   [[a, b, c], [a, c, b], [b, a, c], [b, c, a], [c, a, b], [c, b, a]]
 }
 
-// The lines of a dish's card as it's copied, for a new trip whose vessels are ticked in this order.
-fn ticked_card(cook: TestClient, dish: Str, riders: Int, ticks: [Str]) -> List<Text> {
-  trip = plan(cook, riders, ticks)
-  cook.send(Server.cards.book(trip, dish, 1)).cards[0].card.text(false).lines().map(it => Text(it))
-}
-
 test "over beats short in a tie, whichever vessel was ticked first" with scenarios {
   play(() => {
     ann = sample_camp()
@@ -250,7 +238,7 @@ test "a tie that's left goes to the smaller first vessel" with scenarios {
   play(() => {
     ann = sample_camp()
     for ticks in every_order("Tin mug", "Copper jug", "Small pot") {
-      expect ticked_card(ann, "Guriltai", 12, ticks)[4]
+      expect card_lines(ann, "Guriltai", 12, ticks)[4]
         .starts_with("- Water: 4½ × Copper jug + 1 × Tin mug")
     }
   })
@@ -259,11 +247,10 @@ test "a tie that's left goes to the smaller first vessel" with scenarios {
 test "of two pots of one size, the one that was added first is suggested" with scenarios {
   play(() => {
     ann = sample_camp()
-    (poured, filled) = (add_vessel(ann, "Twin pot", :pot), vessel_id(ann, "Small pot"))
-    figures = Figures { poured_count: amount("1"), poured, filled_count: amount("1"), filled }
-    confirm_as(signed_in("admin"), ann.send(Server.comparisons.record(figures)))
+    _ = add_vessel(ann, "Twin pot", :pot)
+    confirm_as(signed_in("admin"), compare(ann, "1 Twin pot = 1 Small pot"))
     for ticks in every_order("Twin pot", "Small pot", "Tin mug") {
-      expect ticked_card(ann, "Bantan", 4, ticks)[1]
+      expect card_lines(ann, "Bantan", 4, ticks)[1]
         == "1 potful in Small pot. It's 52% full. Or 1 potful in Twin pot."
     }
   })
@@ -275,16 +262,13 @@ test "a card blames just the measures that keep its potfuls from being counted"
     with scenarios, test_tabs {
   play(() => {
     ann = sample_camp()
-    kettle = add_vessel(ann, "Kettle", :pot)
-    ingredients: List<Ingredient> = [
-      Ingredient { id: 1, name: "Water", amount: amount("½"), vessel: kettle },
-      Ingredient { id: 2, name: "Milk", amount: amount("2"), vessel: vessel_id(ann, "Tin mug") },
-    ]
-    tea = RecipeDetails { title: "Tea", course: :drink, serves: 4, ingredients }
+    _ = add_vessel(ann, "Kettle", :pot)
+    lines: [Str] = ["½ Kettle of Water", "2 Tin mug of Milk"]
+    tea = recipe_of(ann, "Tea", 4, lines)
     id = ann.send(Server.recipes.add(tea))
     orders = every_order("Kettle", "Small pot", "Tin mug")
     for ticks in orders {
-      expect ticked_card(ann, "Tea", 4, ticks)[1]
+      expect card_lines(ann, "Tea", 4, ticks)[1]
         == "Potfuls unknown. No confirmed comparison leads from the measure of Water to the measure of Milk."
     }
 
@@ -298,18 +282,10 @@ test "a card blames just the measures that keep its potfuls from being counted"
     expect tab.texts(css(".potfuls.unknown small"))
       == ["No confirmed comparison leads from the measure of Water to a packed pot."]
 
-    red_bowl = vessel_id(ann, "Red tea bowl")
-    var buttered = copy tea
-    buttered.ingredients.push(Ingredient {
-      id: 3,
-      name: "Butter",
-      amount: amount("1"),
-      vessel: red_bowl,
-    })
-
+    buttered = recipe_of(ann, "Tea", 4, lines + ["1 Red tea bowl of Butter"])
     _ = ann.send(Server.recipes.update(id, Edit.of(tea, buttered)))
     for ticks in orders {
-      expect ticked_card(ann, "Tea", 4, ticks)[1]
+      expect card_lines(ann, "Tea", 4, ticks)[1]
         == "Potfuls unknown. No confirmed comparison leads from the measure of Butter to a packed pot."
     }
   })

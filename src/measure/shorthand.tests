@@ -1,24 +1,41 @@
 // Lets a test write out a comparison, a recipe or a kit in a few words, with no server.
-import ../../share/amount { amount }
+import ../../share/amount { Amount, amount }
 import ../../share/figures { Figures }
 import ../../share/recipe { Ingredient, RecipeDetails }
 import ../../share/vessel { Kind, Vessel, VesselDetails }
 import ./kit { Kit }
 import ./sizes { Link }
 
-// Reads figures such as "5 ladle = 1 bowl".
+// Reads figures such as "5 ladle = 1 bowl" or "7 Blue bowl = 1 Small pot".
 pub fn figures(text: Str) -> Figures {
-  [poured_count, poured, "=", filled_count, filled] = text.words().list() else panic("misspelled")
-  Figures { poured_count: amount(poured_count), poured, filled_count: amount(filled_count), filled }
+  (left, some(right)) = text.cut_text(" = ") else panic("misspelled")
+  ((poured_count, poured), (filled_count, filled)) = (so_many(left), so_many(right))
+  Figures { poured_count, poured, filled_count, filled }
+}
+
+// Reads "2½ Small pot" as an amount and a vessel's name.
+fn so_many(text: Str) -> (Amount, Text) {
+  (count, some(vessel)) = text.cut(' ') else panic("misspelled")
+  (amount(count), vessel)
 }
 
 // Each link's id is its text.
 pub fn links(texts: [Str]) -> List<Link> { texts.map(id => Link { id, figures: figures(id) }) }
 
-// Each line is such as "2 bowl rice", "3 onions" or "salt", and names its vessel. One that ends in
-// "aside" doesn't go in the pot.
+// Each line is such as "2 bowl rice", "3 onions" or "salt". One that ends in "aside" doesn't go in
+// the pot. With "of", names can have several words, as in "2 Tin mug of Sugar, burnt".
 pub fn written(title: Str, serves: Int, lines: [Str]) -> RecipeDetails {
-  ingredients = List.filled_by(lines.size, id => match lines[id].words().list() {
+  ingredients = List.filled_by(lines.size, id => ingredient(id, lines[id]))
+  RecipeDetails { title, course: :main, serves, ingredients, method: "Boil.\n\n Serve." }
+}
+
+fn ingredient(id: Int, line: Str) -> Ingredient {
+  if line.cut_text(" of ") is (measure, some(name)) {
+    (count, vessel) = so_many(measure)
+    return Ingredient { id, name, amount: count, vessel }
+  }
+
+  match line.words().list() {
     [name] => Ingredient { id, name }
     [count, name] => Ingredient { id, name, amount: amount(count) }
     [count, vessel, name] => Ingredient { id, name, amount: amount(count), vessel }
@@ -30,9 +47,7 @@ pub fn written(title: Str, serves: Int, lines: [Str]) -> RecipeDetails {
       in_pot: false,
     }
     else => panic("misspelled")
-  })
-
-  RecipeDetails { title, course: :main, serves, ingredients, method: "Boil.\n\n Serve." }
+  }
 }
 
 // Each vessel's id is its name, and it's a pot if that ends in "pot".
