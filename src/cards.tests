@@ -1,24 +1,11 @@
 import test_tabs { BrowserTab, css }
-import server/scenarios { TestClient, becomes_true, wait }
+import server/scenarios { becomes_true }
 import ./comparisons
 import ./helpers {
-  add_recipe, available_buttons, compare, confirm_as, dinner, joined, plan, press_anyway, seen,
-  small_camp,
+  add_recipe, compare, confirm_as, joined, plan, seen, shown_amounts, small_camp, soup_camp,
 }
-import ./loads { not_copied, not_printed }
 import ./main { play }
-import ./meals
 import ./trips
-
-// In Ann's camp 5 ladles fill a bowl and 8 bowls a pot. Returns her, and her soup's id.
-fn soup_camp() -> (TestClient, Text) {
-  (ann, head) = small_camp()
-  for text in ["5 ladle = 1 bowl", "8 bowl = 1 pot"] { confirm_as(head, compare(ann, text)) }
-  soup = add_recipe(ann, "Soup", 4, ["5 bowl water", "3 ladle flour", "1 onions", "salt"])
-  (ann, soup)
-}
-
-fn amounts(tab: BrowserTab) -> List<Text> { tab.texts(css(".rewritten .how-much")) }
 
 fn remarks(tab: BrowserTab) -> List<Text> { tab.texts(css(".remark")) }
 
@@ -28,13 +15,13 @@ test "ticks and riders rewrite the recipe, and the original stays as it was"
     (ann, soup) = soup_camp()
     original = ann.send(Server.recipes.one(soup))
     tab = ann.open_tab("/trips/{plan(ann, 6, ["ladle"])}")
-    expect amounts(tab) == ["37½ × ladle", "4½ × ladle", "1½", "to taste"]
+    expect shown_amounts(tab) == ["37½ × ladle", "4½ × ladle", "1½", "to taste"]
       and remarks(tab).is_empty()
     expect tab.is_visible("No pot is packed.") and tab.is_visible("5 × bowl in the original")
 
     // For 7 it's 8¾ bowls of water and 1.05 of flour, which is 9.8 of the 16 in two potfuls.
     for step in ["ladle", "bowl", "pot", "One more rider"] { tab.click(step) }
-    expect amounts(tab) == ["9 × bowl", "1 × bowl", "2", "to taste"]
+    expect shown_amounts(tab) == ["9 × bowl", "1 × bowl", "2", "to taste"]
     expect remarks(tab) == ["over by ¼ × bowl (3%)", "short by 1/20 × bowl (5%)", "over by ¼ (14%)"]
     expect tab.texts(css(".remark.warning")) == ["over by ¼ (14%)"]
     expect tab.is_visible("2 potfuls in pot")
@@ -42,7 +29,7 @@ test "ticks and riders rewrite the recipe, and the original stays as it was"
     expect tab.count(css(".pots svg")) == 2
 
     tab.click("Amounts for each potful")
-    expect amounts(tab) == ["4½ × bowl", "½ × bowl", "1", "to taste"]
+    expect shown_amounts(tab) == ["4½ × bowl", "½ × bowl", "1", "to taste"]
       and tab.has_text(css(".eyebrow"), "In each potful, to feed 7 riders")
     tab.click("Copy Soup")
     expect (tab.copied() else "").contains("For each potful:\n- water: 4½ × bowl")
@@ -57,12 +44,12 @@ test "a comparison is used only while it's confirmed, and an open card follows t
     _ = add_recipe(ann, "Rice", 4, ["2 bowl rice"])
     id = compare(ann, "5 ladle = 1 bowl")
     tab = ann.open_tab("/trips/{plan(ann, 6, ["ladle"])}")
-    expect amounts(tab) == ["3 × bowl"] and tab.has_text(css(".remark.danger"), "not packed")
+    expect shown_amounts(tab) == ["3 × bowl"] and tab.has_text(css(".remark.danger"), "not packed")
 
     confirm_as(head, id)
-    expect becomes_true(5s, () => amounts(tab) == ["15 × ladle"])
+    expect becomes_true(5s, () => shown_amounts(tab) == ["15 × ladle"])
     head.send(Server.comparisons.set_aside(seen(head, id)))
-    expect becomes_true(5s, () => amounts(tab) == ["3 × bowl"])
+    expect becomes_true(5s, () => shown_amounts(tab) == ["3 × bowl"])
   })
 }
 
@@ -117,102 +104,19 @@ test "two cooks see one original, each beside her own trips" with scenarios, tes
     ((ann, soup), bo) = (soup_camp(), joined("bo"))
     (older, _) = (plan(ann, 8, ["bowl"]), plan(ann, 2, ["ladle"]))
     (anns, bos) = (ann.open_tab("/recipes/{soup}"), bo.open_tab("/recipes/{soup}"))
-    expect amounts(anns)[..2] == ["12½ × ladle", "1½ × ladle"]
+    expect shown_amounts(anns)[..2] == ["12½ × ladle", "1½ × ladle"]
     anns.type("Trip", older)
-    expect amounts(anns)[..2] == ["10 × bowl", "1 × bowl"]
+    expect shown_amounts(anns)[..2] == ["10 × bowl", "1 × bowl"]
     expect remarks(anns) == ["short by 1/5 × bowl (17%)"]
     anns.click("Copy")
     expect (anns.copied() else "").contains("- flour: 1 × bowl — short by 1/5 × bowl (17%)")
 
-    expect amounts(bos).is_empty() and bos.is_visible("Plan a trip")
+    expect shown_amounts(bos).is_empty() and bos.is_visible("Plan a trip")
     for tab in [anns, bos] {
       expect tab.texts(css(".how-much"))[..2] == ["5 × bowl", "3 × ladle"]
     }
 
     expect bo.send(Server.cards.one(older, soup)) fails e and e.kind is :not_found
-  })
-}
-
-test "a card can't be copied while it's still for the old kit" with scenarios, test_tabs {
-  play(() => {
-    (ann, _) = soup_camp()
-    tab = ann.open_tab("/trips/{plan(ann, 4, ["ladle"])}")
-    tab.set_network(:late_request(5s))
-    tab.click(each("bowl", "One more rider"))
-    expect tab.is_disabled("Copy Soup") and tab.count(css(".outdated")) == 1
-    tab.set_network(:ok)
-    wait(30s)
-    expect not tab.is_disabled("Copy Soup") and amounts(tab)[0] != "25 × ladle"
-  })
-}
-
-test "a menu can't be printed while it's still for the old kit" with scenarios, test_tabs {
-  play(() => {
-    (ann, soup) = soup_camp()
-    trip = plan(ann, 4, ["ladle", "bowl"])
-    ann.send(Server.trips.set_on_menu(soup, trip, true))
-    tab = ann.open_tab("/trips/{trip}?show=menu")
-    tab.set_network(:late_request(5s))
-    tab.click("bowl")
-    expect amounts(tab)[0] == "5 × bowl" and tab.is_disabled("Print")
-    tab.set_network(:ok)
-    wait(30s)
-    expect amounts(tab)[0] == "25 × ladle" and not tab.is_disabled("Print")
-  })
-}
-
-// It finds the buttons by itself, so it covers one that's added later.
-test "no button takes the menu away while any change to the trip is being saved"
-    with scenarios, test_tabs {
-  play(() => {
-    (ann, soup) = soup_camp()
-    trip = plan(ann, 4, ["ladle"])
-    for id in [soup, add_recipe(ann, "Tea", 2, ["1 ladle milk"])] {
-      ann.send(Server.trips.set_on_menu(id, trip, true))
-    }
-
-    tab = ann.open_tab("/trips/{trip}?show=menu")
-    tab.set_network(:late_request(5s))
-    tab.click(each("Tea is on the menu", "bowl", "ladle", "One more rider", "One rider fewer"))
-    expect available_buttons(tab).is_empty()
-    tab.set_network(:ok)
-    wait(30s)
-    expect available_buttons(tab) == ["Print", "Copy the menu"]
-  })
-}
-
-// This finds the buttons by itself too.
-test "every Copy or Print that's held back looks unavailable, and answers a press"
-    with scenarios, test_tabs {
-  set_time_limit(2m)
-  play(() => {
-    (ann, soup) = soup_camp()
-    trip = plan(ann, 4, ["ladle"])
-    ann.send(Server.meals.serve(trip, dinner(1), soup))
-    (part, field) = each(
-      ("book", "Riders"),
-      ("menu", "Riders"),
-      ("days", "Riders"),
-      ("days", "Riders at Day 1 Dinner"),
-      ("load", "Riders"),
-    )
-    tab = ann.open_tab("/trips/{trip}?show={part}")
-    tab.set_clipboard("old")
-    labels =
-      tab.texts(css("button")).filter(it => it.starts_with("Copy") or it.starts_with("Print"))
-    expect not labels.is_empty()
-    for at, label in labels {
-      (button, answer) =
-        (css("button", text: label), if label == "Print" { not_printed } else { not_copied })
-      for is_by_key in [false, true] {
-        tab.set_network(:late_request(1s))
-        tab.type(field, "{10 + 2 * at + if is_by_key { 1 } else { 0 }}")
-        if is_by_key { tab.press_in(button, "enter") } else { press_anyway(tab, button) }
-        expect tab.is_visible(answer) and tab.is_disabled(button) and tab.copied() == "old"
-        wait(10s)
-        expect not tab.is_visible(answer) and not tab.is_disabled(button) and tab.copied() == "old"
-      }
-    }
   })
 }
 

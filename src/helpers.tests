@@ -90,6 +90,14 @@ pub fn small_camp() -> (TestClient, TestClient) {
   (ann, signed_in("admin"))
 }
 
+// In Ann's camp 5 ladles fill a bowl and 8 bowls a pot. Returns her, and her soup's id.
+pub fn soup_camp() -> (TestClient, Text) {
+  (ann, head) = small_camp()
+  for text in ["5 ladle = 1 bowl", "8 bowl = 1 pot"] { confirm_as(head, compare(ann, text)) }
+  soup = add_recipe(ann, "Soup", 4, ["5 bowl water", "3 ladle flour", "1 onions", "salt"])
+  (ann, soup)
+}
+
 // ## The book
 
 pub fn add_vessel(cook: TestClient, name: Str, kind: Kind) -> Text {
@@ -180,6 +188,34 @@ pub fn serve_at(cook: TestClient, trip: Str, title: Str, sitting: Sitting, days:
   }
 }
 
+pub fn three_days(cook: TestClient) -> Text {
+  trip = plan(cook, 12, usual_kit)
+  serve_at(cook, trip, "Guriltai shöl", :dinner, [3, 1, 2])
+  serve_at(cook, trip, "Bantan", :breakfast, [2, 3])
+  trip
+}
+
+pub const three_days_load: List<Text> = [
+  "Borts: 12 × Tin mug",
+  "Flour: 2 × Small pot + 1 × Blue bowl — over by about 0.41 × Blue bowl (3%)",
+  "Mutton: 8½ × Tin mug — over by 1/10 × Tin mug (1%)",
+  "Onions: 14 — over by ½ (4%)",
+  "Salt: ½ × Blue bowl — over by 1/80 × Blue bowl (3%)",
+  "Water: 7½ × Small pot — over by about 0.15 × Small pot (2%)",
+  "Wild chives: to taste",
+]
+
+pub fn dinner_and_breakfast(cook: TestClient) -> Text {
+  trip = plan_with_both_pots(cook, 12)
+  for title in ["Bantan", "Tsuivan"] { serve_at(cook, trip, title, :dinner, [1]) }
+  serve_at(cook, trip, "Bantan", :breakfast, [2])
+  trip
+}
+
+// What Bantan's card says of its pots on that trip.
+pub const in_small_pot = "2 potfuls in Small pot. Each is 78% full. Or 1 potful in Iron pot."
+pub const in_iron_pot = "1 potful in Iron pot. It's 62% full. Or 2 potfuls in Small pot."
+
 // It's for the first day's dinner.
 pub fn choose(cook: TestClient, trip: Str, title: Str, pot: Str?) {
   id = pot.map(name => vessel_id(cook, name))
@@ -195,14 +231,31 @@ pub fn card_lines(cook: TestClient, dish: Str, riders: Int, ticks: [Str]) -> Lis
 
 // ## The page
 
-// Those that print or copy a whole tab.
-pub fn available_buttons(tab: BrowserTab) -> List<Text> {
-  tab.texts(css(".panel > .row button:enabled:not([aria-disabled=true])"))
+// What each line of the cards on the screen says to measure.
+pub fn shown_amounts(tab: BrowserTab) -> List<Text> { tab.texts(css(".rewritten .how-much")) }
+
+// What the first card on the screen says of its pots.
+pub fn shown_potfuls(tab: BrowserTab) -> Text {
+  "{tab.texts(css(".potfuls strong"))[0]}. {tab.texts(css(".potfuls small"))[0]}"
 }
 
-// A person can press a button that looks unavailable, which `click` refuses to.
-pub fn press_anyway(tab: BrowserTab, button: Str) {
-  tab.hover(button)
-  tab.pointer_down()
-  tab.pointer_up()
+// Each line of the load on the screen, put together as it's copied.
+pub fn shown_load(tab: BrowserTab, list: Str = "[aria-label='To load']") -> List<Text> {
+  names = tab.texts(css("{list} .what"))
+  List.filled_by(names.size, at => {
+    row: Text = "{list} li:nth-child({at + 1})"
+    parts = List.filled_by(tab.count(css("{row} .how-much")), n => {
+      part: Text = "{row} .parts > :nth-child({n + 1})"
+      (amount, remarks) = (tab.texts(css("{part} .how-much"))[0], tab.texts(css("{part} .remark")))
+      if remarks.is_empty() { amount } else { "{amount} — {remarks.join("; ")}" }
+    })
+
+    "{names[at]}: {parts.join("; plus ")}"
+  })
+}
+
+pub const bantan_pot = "Pot for Bantan at Day 1 Dinner"
+
+pub fn pick_pot(tab: BrowserTab, cook: TestClient, pot: Str?) {
+  tab.type(bantan_pot, pot.map(name => vessel_id(cook, name)) else "")
 }

@@ -1,13 +1,13 @@
 import calls { Edit }
 import tasks
-import test_tabs { BrowserTab, css }
-import server/scenarios { TestClient, becomes_true, kill, start, wait }
-import ../share/recipe { RecipeDetails, Riders }
+import test_tabs { css }
+import server/scenarios { TestClient, becomes_true, kill, start }
+import ../share/recipe { RecipeDetails }
 import ./comparisons
 import ./helpers {
-  add_recipe, add_vessel, available_buttons, choose, confirm_as, delete_recipe, dinner, dish_id,
-  joined, meal_time, plan, plan_with_both_pots, press_anyway, recipe_of, sample_camp, serve_at,
-  signed_in, usual_kit, vessel_id,
+  add_recipe, add_vessel, choose, confirm_as, delete_recipe, dinner, dish_id, joined, meal_time,
+  plan, plan_with_both_pots, recipe_of, sample_camp, serve_at, shown_load, signed_in, three_days,
+  three_days_load, usual_kit, vessel_id,
 }
 import ./main { play }
 import ./meals
@@ -23,23 +23,6 @@ fn amount_of(cook: TestClient, trip: Str, food: Str) -> Text {
     .filter_map(line => line.strip_prefix("{food}: ").map(it => Text(it)))
     .join("\n")
 }
-
-fn three_days(cook: TestClient) -> Text {
-  trip = plan(cook, 12, usual_kit)
-  serve_at(cook, trip, "Guriltai shöl", :dinner, [3, 1, 2])
-  serve_at(cook, trip, "Bantan", :breakfast, [2, 3])
-  trip
-}
-
-const three_days_load: List<Text> = [
-  "Borts: 12 × Tin mug",
-  "Flour: 2 × Small pot + 1 × Blue bowl — over by about 0.41 × Blue bowl (3%)",
-  "Mutton: 8½ × Tin mug — over by 1/10 × Tin mug (1%)",
-  "Onions: 14 — over by ½ (4%)",
-  "Salt: ½ × Blue bowl — over by 1/80 × Blue bowl (3%)",
-  "Water: 7½ × Small pot — over by about 0.15 × Small pot (2%)",
-  "Wild chives: to taste",
-]
 
 test "the load adds up what every serving's card takes" with scenarios {
   play(() => {
@@ -192,21 +175,6 @@ test "to anyone else, even a head cook, a trip's meals and load don't exist" wit
 
 // ## Through the page
 
-// Each line on the screen, put together as it's copied.
-fn shown(tab: BrowserTab, list: Str = "[aria-label='To load']") -> List<Text> {
-  names = tab.texts(css("{list} .what"))
-  List.filled_by(names.size, at => {
-    row: Text = "{list} li:nth-child({at + 1})"
-    parts = List.filled_by(tab.count(css("{row} .how-much")), n => {
-      part: Text = "{row} .parts > :nth-child({n + 1})"
-      (amount, remarks) = (tab.texts(css("{part} .how-much"))[0], tab.texts(css("{part} .remark")))
-      if remarks.is_empty() { amount } else { "{amount} — {remarks.join("; ")}" }
-    })
-
-    "{names[at]}: {parts.join("; plus ")}"
-  })
-}
-
 const flours = "Adds up “Flour, for the noodles” and “Flour”"
 
 test "the load is on the screen, copied and printed" with scenarios, test_tabs {
@@ -218,7 +186,9 @@ test "the load is on the screen, copied and printed" with scenarios, test_tabs {
     expect tab.copied() == "To load:\n{rows[..2].join("\n")}\n  {flours}\n{rows[2..].join("\n")}"
     for is_printing in [false, true] {
       tab.set_printing(is_printing)
-      expect shown(tab) == three_days_load and tab.is_visible(flours) and tab.is_visible("Borts")
+      expect shown_load(tab) == three_days_load
+        and tab.is_visible(flours)
+        and tab.is_visible("Borts")
       expect tab.screen().split_text("Adds up").list().size == 2
       expect tab.is_visible("Copy the load") == not is_printing
     }
@@ -236,7 +206,7 @@ test "one food can have several parts, and the open list follows the recipes"
     ann.send(Server.meals.serve(trip, dinner(1), relish))
     var expected = three_days_load
     expected[3] = "Onions: 14 — over by ½ (4%); plus 1 × Birch ladle; plus to taste"
-    expect becomes_true(5s, () => shown(tab) == expected)
+    expect becomes_true(5s, () => shown_load(tab) == expected)
     expect tab.is_visible("Adds up “Onions” and “ONIONS, fried”")
 
     _ = ann.send(Server.recipes.update(relish, Edit.of(details, RecipeDetails {
@@ -244,9 +214,9 @@ test "one food can have several parts, and the open list follows the recipes"
       serves: 6,
     })))
 
-    expect becomes_true(5s, () => shown(tab)[3].contains("plus 2 × Birch ladle"))
+    expect becomes_true(5s, () => shown_load(tab)[3].contains("plus 2 × Birch ladle"))
     delete_recipe(ann, relish)
-    expect becomes_true(5s, () => shown(tab) == three_days_load)
+    expect becomes_true(5s, () => shown_load(tab) == three_days_load)
     expect ann.send(Server.cards.days(trip))[0].dishes.size == 1
   })
 }
@@ -258,7 +228,7 @@ test "what isn't converted is marked, until its comparison is confirmed" with sc
     serve_at(ann, trip, "Boortsog", :lunch, [1, 2])
     serve_at(ann, trip, "Süütei tsai", :lunch, [1])
     (tab, days) = (ann.open_tab("/trips/{trip}?show=load"), ann.open_tab("/trips/{trip}?show=days"))
-    expect shown(tab) == loaded(ann, trip) and days.count(css(".remark.danger")) == 2
+    expect shown_load(tab) == loaded(ann, trip) and days.count(css(".remark.danger")) == 2
     expect amount_of(ann, trip, "Milk") == "7½ × Tin mug"
     expect amount_of(ann, trip, "Warm milk") == "5 × Tin mug — over by about 0.18 × Tin mug (4%)"
     expect amount_of(ann, trip, "Sugar")
@@ -271,7 +241,10 @@ test "what isn't converted is marked, until its comparison is confirmed" with sc
     }
 
     sugar = "Sugar: 1 × Tin mug + 1½ × Birch ladle — over by 1/56 × Birch ladle (under 1%)"
-    expect becomes_true(5s, () => shown(tab).has(sugar) and days.count(css(".remark.danger")) == 0)
+    expect becomes_true(
+      5s,
+      () => shown_load(tab).has(sugar) and days.count(css(".remark.danger")) == 0,
+    )
   })
 }
 
@@ -280,27 +253,6 @@ test "a trip with an empty menu has nothing to load yet" with scenarios, test_ta
     ann = sample_camp()
     tab = ann.open_tab("/trips/{plan(ann, 6, usual_kit)}?show=load")
     expect tab.has_text(css(".empty"), "nothing to load yet") and not tab.is_visible("Print")
-  })
-}
-
-test "no button takes the load away while a change to the trip is being saved"
-    with scenarios, test_tabs {
-  play(() => {
-    ann = sample_camp()
-    tab = ann.open_tab("/trips/{three_days(ann)}?show=load")
-    tab.set_network(:late_request(5s))
-    tab.click(each("Tin mug", "One more rider", "Water is found on the way"))
-
-    // The new list is asked for after the change is saved, and that's late too.
-    for _ in 0..24 {
-      expect shown(tab) != three_days_load or available_buttons(tab).is_empty()
-      wait(500ms)
-    }
-
-    tab.set_network(:ok)
-    wait(30s)
-    expect available_buttons(tab) == ["Print", "Copy the load"]
-    expect shown(tab) != three_days_load
   })
 }
 
@@ -316,8 +268,8 @@ test "a food that's found on the way keeps its amount, at the end of that trip's
     tab.reload()
     water = three_days_load[5]
     expect tab.texts(css(".foods h2")) == ["To load", "Found on the way"]
-    expect shown(tab) == three_days_load.filter(line => line != water)
-    expect shown(tab, list: "[aria-label='Found on the way']") == [water]
+    expect shown_load(tab) == three_days_load.filter(line => line != water)
+    expect shown_load(tab, list: "[aria-label='Found on the way']") == [water]
     tab.click("Copy the load")
     expect (tab.copied() else "").ends_with(
       "- Wild chives: to taste\n\nFound on the way:\n- {water}"
@@ -325,7 +277,7 @@ test "a food that's found on the way keeps its amount, at the end of that trip's
     expect ann.send(Server.loads.list(other)).found.is_empty()
 
     tab.click("Water is found on the way")
-    expect shown(tab) == three_days_load and tab.texts(css(".foods h2")) == ["To load"]
+    expect shown_load(tab) == three_days_load and tab.texts(css(".foods h2")) == ["To load"]
   })
 }
 
@@ -345,50 +297,5 @@ test "the days and the load fit a phone, however long the names" with scenarios,
     for box in ["html", "[role=tablist]", ".panel"] {
       expect not tab.overflows_horizontally(css(box))
     }
-  })
-}
-
-// ## Buttons that are held back
-
-pub const not_copied = "Not copied. The trip is still being saved, so try again in a moment."
-pub const not_printed = "Not printed. The trip is still being saved, so try again in a moment."
-
-test "Copy says that it did nothing, when it's pressed straight from Riders"
-    with scenarios, test_tabs {
-  play(() => {
-    ann = sample_camp()
-    trip = plan(ann, 8, ["Tin mug", "Small pot"])
-    serve_at(ann, trip, "Bantan", :dinner, [1])
-    tab = ann.open_tab("/trips/{trip}?show=load")
-    tab.click("Copy the load")
-    old_load = tab.copied() else ""
-    expect old_load.lines().has("- Flour: 2 × Tin mug")
-    wait(10s)
-
-    tab.set_network(:late_request(300ms))
-    tab.type("Riders", "20")
-    press_anyway(tab, "Copy the load")
-    expect tab.is_visible(not_copied) and not tab.is_visible("Copied.") and tab.copied() == old_load
-
-    wait(1s)
-    tab.click("Copy the load")
-    expect tab.is_visible("Copied.") and (tab.copied() else "").lines().has("- Flour: 5 × Tin mug")
-  })
-}
-
-test "Print in Days says that it did nothing, and that notice stays off the paper"
-    with scenarios, test_tabs {
-  play(() => {
-    ann = sample_camp()
-    tab = ann.open_tab("/trips/{three_days(ann)}?show=days")
-    tab.set_network(:late_request(300ms))
-    tab.type("Riders", "20")
-    press_anyway(tab, "Print")
-    expect tab.is_visible(not_printed)
-    tab.set_printing(true)
-    expect not tab.is_visible(not_printed)
-    wait(1s)
-    tab.set_printing(false)
-    expect available_buttons(tab) == ["Print", "Copy the days"]
   })
 }

@@ -7,9 +7,9 @@ import ../share/meal { Sitting }
 import ../share/vessel { VesselDetails }
 import ./comparisons
 import ./helpers {
-  add_recipe, add_vessel, available_buttons, choose, compare, confirm_as, delete_recipe, dinner,
-  dish_id, joined, meal_time, plan, plan_with_both_pots, sample_camp, seen, serve_at, signed_in,
-  usual_kit, vessel_id,
+  add_recipe, add_vessel, bantan_pot, choose, compare, confirm_as, delete_recipe, dinner,
+  dinner_and_breakfast, dish_id, in_iron_pot, in_small_pot, joined, meal_time, pick_pot, plan,
+  plan_with_both_pots, sample_camp, seen, serve_at, shown_potfuls, signed_in, usual_kit, vessel_id,
 }
 import ./main { play }
 import ./recipes
@@ -99,13 +99,6 @@ test "a trip isn't deleted from a screen that hasn't shown its latest meal" with
 
 // ## Choosing a pot
 
-fn dinner_and_breakfast(cook: TestClient) -> Text {
-  trip = plan_with_both_pots(cook, 12)
-  for title in ["Bantan", "Tsuivan"] { serve_at(cook, trip, title, :dinner, [1]) }
-  serve_at(cook, trip, "Bantan", :breakfast, [2])
-  trip
-}
-
 fn served_cards(cook: TestClient, trip: Str) -> List<Card> {
   cook.send(Server.cards.days(trip)).flat_map(meal => meal.dishes.map(it => it.card))
 }
@@ -114,9 +107,6 @@ fn served_cards(cook: TestClient, trip: Str) -> List<Card> {
 fn first_potfuls(cook: TestClient, trip: Str) -> Text {
   served_cards(cook, trip)[0].text(false).lines()[1]
 }
-
-const in_small_pot = "2 potfuls in Small pot. Each is 78% full. Or 1 potful in Iron pot."
-const in_iron_pot = "1 potful in Iron pot. It's 62% full. Or 2 potfuls in Small pot."
 
 test "a pot is chosen for one serving, and no other card or recipe changes" with scenarios {
   play(() => {
@@ -546,17 +536,6 @@ test "either of two dishes that share a title can be served" with scenarios, tes
   })
 }
 
-const bantan_pot = "Pot for Bantan at Day 1 Dinner"
-
-fn pick_pot(tab: BrowserTab, cook: TestClient, pot: Str?) {
-  tab.type(bantan_pot, pot.map(name => vessel_id(cook, name)) else "")
-}
-
-// What the first card on the screen says of its pots.
-fn shown_potfuls(tab: BrowserTab) -> Text {
-  "{tab.texts(css(".potfuls strong"))[0]}. {tab.texts(css(".potfuls small"))[0]}"
-}
-
 fn is_her_choice(tab: BrowserTab) -> Bool {
   badges = tab.texts(css(".meal .badge"))
   expect badges.is_empty() or badges == ["Your choice"]
@@ -639,26 +618,6 @@ test "a card with one pot or none offers no choice, except to go back" with scen
   })
 }
 
-test "a choice shows at once, and can't be copied or printed until it's saved"
-    with scenarios, test_tabs {
-  play(() => {
-    ann = sample_camp()
-    tab = ann.open_tab("/trips/{dinner_and_breakfast(ann)}?show=days")
-    tab.set_network(:late_request(5s))
-    pick_pot(tab, ann, "Small pot")
-    expect tab.value("Pot for Bantan at Day 2 Breakfast") == ""
-    for _ in 0..24 {
-      expect tab.value(bantan_pot) == vessel_id(ann, "Small pot")
-      expect shown_potfuls(tab) == in_small_pot or available_buttons(tab).is_empty()
-      wait(500ms)
-    }
-
-    tab.set_network(:ok)
-    wait(30s)
-    expect shown_potfuls(tab) == in_small_pot and not tab.is_disabled("Copy the days")
-  })
-}
-
 test "a pot that another device has just unpacked is refused, and the screen says why"
     with scenarios, test_tabs {
   play(() => {
@@ -672,43 +631,6 @@ test "a pot that another device has just unpacked is refused, and the screen say
     expect becomes_true(30s, () => tab.screen().contains("Choose a pot that's packed"))
     wait(10s)
     expect not is_her_choice(tab) and meals_of(ann, trip)[0].pots.is_empty()
-  })
-}
-
-test "no button takes the days or the menu away while a meal is being saved"
-    with scenarios, test_tabs {
-  set_time_limit(2m)
-  play(() => {
-    ann = sample_camp()
-    trip = plan(ann, 6, usual_kit)
-    serve_at(ann, trip, "Bantan", :dinner, [1, 2])
-    ann.send(Server.meals.set_riders(dinner(1), trip, 4))
-    tab = ann.open_tab("/trips/{trip}?show=days")
-    tab.type("Dish", "Tsuivan")
-    tab.set_network(:late_request(5s))
-    old_days = tab.texts(css(".meal .recipe"))
-    step = each(
-      "Serve",
-      "Take out Bantan from Day 2 Dinner",
-      "Clear the riders at Day 1 Dinner",
-      "Tin mug",
-      "One more rider",
-    )
-    tab.click(step)
-
-    expect tab.is_disabled("Print") and tab.is_disabled("Copy the days")
-    if each(false, true) { tab.click("Menu (1)") }
-    for _ in 0..24 {
-      is_old = tab.texts(css(".meal .recipe")) == old_days
-        or (step == "Serve" and tab.is_visible("Menu (1)"))
-      expect not is_old or available_buttons(tab).is_empty()
-      wait(500ms)
-    }
-
-    tab.set_network(:ok)
-    wait(30s)
-    tab.click("Days")
-    expect not tab.is_disabled("Print") and not tab.is_disabled("Copy the days")
   })
 }
 

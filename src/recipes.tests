@@ -1,7 +1,7 @@
 import test_tabs { css }
 import server/scenarios { kill, start, wait }
 import ../share/amount { amount }
-import ../share/recipe { Ingredient, Riders }
+import ../share/recipe { Ingredient }
 import ./helpers { add_recipe, delete_recipe, joined, rename, small_camp, vessel_id }
 import ./main { play }
 import ./measure/shorthand { written }
