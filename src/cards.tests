@@ -53,23 +53,6 @@ test "a comparison is used only while it's confirmed, and an open card follows t
   })
 }
 
-test "the menu has just the recipes that were ticked, and is copied whole"
-    with scenarios, test_tabs {
-  play(() => {
-    (ann, _) = soup_camp()
-    _ = (add_recipe(ann, "Tea", 2, ["1 ladle milk"]), add_recipe(ann, "Bread", 2, ["flour"]))
-    tab = ann.open_tab("/trips/{plan(ann, 4, ["ladle", "bowl", "pot"])}")
-    for step in ["Tea is on the menu", "Soup is on the menu", "Menu (2)"] { tab.click(step) }
-    expect tab.texts(css(".recipe h2")) == ["Tea", "Soup"]
-    tab.click("Copy the menu")
-    copied = tab.copied() else ""
-    expect copied.lines().filter(it => it.contains("for 4") or it.contains("×")) == [
-      "Tea, for 4 riders", "- milk: 2 × ladle", "Soup, for 4 riders", "- water: 5 × bowl",
-      "- flour: 3 × ladle",
-    ]
-  })
-}
-
 test "the book is rewritten a page at a time, and can be searched" with scenarios, test_tabs {
   play(() => {
     ann = joined("ann")

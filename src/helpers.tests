@@ -8,7 +8,7 @@ import server/scenarios {
   Checkpoint, TestClient, anonymous, as_user, becomes_true, checkpoint, last_as_reply,
 }
 import ../share/figures { Figures }
-import ../share/meal { MealTime, Sitting }
+import ../share/meal { Meal, MealTime, Sitting }
 import ../share/recipe { RecipeDetails }
 import ../share/vessel { Kind, VesselDetails }
 import ./account
@@ -23,6 +23,7 @@ import ./roles { Role }
 import ./sample
 import ./trips
 import ./vessels
+import ../share/card { Card }
 
 // ## People
 
@@ -146,6 +147,10 @@ pub fn add_recipe(cook: TestClient, title: Str, serves: Int, lines: [Str]) -> Te
   cook.send(Server.recipes.add(recipe_of(cook, title, serves, lines)))
 }
 
+pub fn add_dishes(cook: TestClient, count: Int) -> List<Text> {
+  List.filled_by(count, n => add_recipe(cook, "Dish {n}", 2, ["salt"]))
+}
+
 pub fn dish_id(cook: TestClient, title: Str) -> Text {
   cook.send(Server.recipes.list()).first_where(it => it.title == title)?.id else panic("misspelled")
 }
@@ -222,6 +227,12 @@ pub fn choose(cook: TestClient, trip: Str, title: Str, pot: Str?) {
   cook.send(Server.meals.choose_pot(trip, dinner(1), dish_id(cook, title), id))
 }
 
+pub fn meals_of(cook: TestClient, id: Str) -> List<Meal> { cook.send(Server.trips.one(id)).meals }
+
+pub fn served_cards(cook: TestClient, trip: Str) -> List<Card> {
+  cook.send(Server.cards.days(trip)).flat_map(meal => meal.dishes.map(it => it.card))
+}
+
 // The lines of a dish's card as it's copied, for a new trip with just these vessels, ticked in
 // order.
 pub fn card_lines(cook: TestClient, dish: Str, riders: Int, ticks: [Str]) -> List<Text> {
@@ -259,3 +270,14 @@ pub const bantan_pot = "Pot for Bantan at Day 1 Dinner"
 pub fn pick_pot(tab: BrowserTab, cook: TestClient, pot: Str?) {
   tab.type(bantan_pot, pot.map(name => vessel_id(cook, name)) else "")
 }
+
+pub fn serve_by_form(tab: BrowserTab, title: Str, sitting: Sitting, days: [Int]) {
+  tab.type("Dish", title)
+  tab.type("Meal", sitting.name)
+  for day in days {
+    tab.type("Day", "{day}")
+    tab.click("Serve")
+  }
+}
+
+pub fn meal_headings(tab: BrowserTab) -> List<Text> { tab.texts(css(".meal h2")) }

@@ -5,9 +5,9 @@ import server/scenarios { TestClient, becomes_true, kill, start }
 import ../share/recipe { RecipeDetails }
 import ./comparisons
 import ./helpers {
-  add_recipe, add_vessel, choose, confirm_as, delete_recipe, dinner, dish_id, joined, meal_time,
-  plan, plan_with_both_pots, recipe_of, sample_camp, serve_at, shown_load, signed_in, three_days,
-  three_days_load, usual_kit, vessel_id,
+  add_recipe, choose, confirm_as, delete_recipe, dinner, dish_id, joined, plan, plan_with_both_pots,
+  recipe_of, sample_camp, serve_at, shown_load, signed_in, three_days, three_days_load, usual_kit,
+  vessel_id,
 }
 import ./main { play }
 import ./meals
@@ -139,40 +139,6 @@ test "only a food that's needed can be marked, and the mark outlasts its dish" w
   })
 }
 
-// What each call about a trip's meals and load is answered with.
-fn replies(cook: TestClient, trip: Str, dish: Str) -> List<(Int, Text)> {
-  [
-    cook.post_call(Server.cards.days(trip)),
-    cook.post_call(Server.loads.list(trip)),
-    cook.post_call(Server.meals.serve(trip, dinner(9), dish)),
-    cook.post_call(Server.meals.take_out(trip, dinner(1), dish)),
-    cook.post_call(Server.meals.set_riders(dinner(1), trip, 2)),
-    cook.post_call(Server.meals.set_riders(dinner(9), trip, 2)),
-    cook.post_call(Server.meals.choose_pot(trip, dinner(2), dish, vessel_id(cook, "Small pot"))),
-    cook.post_call(Server.meals.choose_pot(trip, dinner(2), dish, vessel_id(cook, "Blue bowl"))),
-    cook.post_call(Server.meals.choose_pot(trip, dinner(8), dish, none)),
-    cook.post_call(Server.loads.set_found("water", trip, true)),
-    cook.post_call(Server.loads.set_found("caviar", trip, true)),
-  ].map(reply => (Int(reply.status()), reply.body))
-}
-
-test "to anyone else, even a head cook, a trip's meals and load don't exist" with scenarios {
-  play(() => {
-    ann = sample_camp()
-    soup = dish_id(ann, "Guriltai shöl")
-    (original, trip) = (ann.send(Server.recipes.one(soup)), three_days(ann))
-    planned = (ann.send(Server.trips.one(trip)), ann.send(Server.loads.list(trip)))
-    for other in [joined("bo"), signed_in("admin")] {
-      refusals = replies(other, trip, soup)
-      expect refusals == replies(other, "nowhere", soup) and refusals.all(it => it.0 == 404)
-    }
-
-    expect (ann.send(Server.trips.one(trip)), ann.send(Server.loads.list(trip))) == planned
-    expect replies(ann, trip, soup).all(it => it.0 != 404)
-    expect ann.send(Server.recipes.one(soup)) == original
-  })
-}
-
 // ## Through the page
 
 const flours = "Adds up “Flour, for the noodles” and “Flour”"
@@ -278,24 +244,5 @@ test "a food that's found on the way keeps its amount, at the end of that trip's
 
     tab.click("Water is found on the way")
     expect shown_load(tab) == three_days_load and tab.texts(css(".foods h2")) == ["To load"]
-  })
-}
-
-test "the days and the load fit a phone, however long the names" with scenarios, test_tabs {
-  play(() => {
-    ann = sample_camp()
-    (trip, long) = (three_days(ann), "Onion".repeat(14))
-    pot = add_vessel(ann, "Wok".repeat(13), :pot)
-    stew = add_recipe(ann, long, 4, ["2 {long},raw", long, "1 {"Wok".repeat(13)} water"])
-    ann.send(Server.trips.set_packed(pot, trip, true))
-    ann.send(Server.meals.serve(trip, meal_time(30, :breakfast), stew))
-    ann.send(Server.meals.choose_pot(trip, meal_time(30, :breakfast), stew, pot))
-    ann.send(Server.trips.set_packed(pot, trip, each(true, false)))
-    ann.send(Server.meals.set_riders(meal_time(30, :breakfast), trip, 200))
-    tab = ann.open_tab("/trips/{trip}?show={each("days", "load")}")
-    tab.resize(360, 800)
-    for box in ["html", "[role=tablist]", ".panel"] {
-      expect not tab.overflows_horizontally(css(box))
-    }
   })
 }

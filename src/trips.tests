@@ -1,8 +1,15 @@
 import tasks
 import test_tabs { css }
 import server/scenarios { TestClient, power_loss, start, wait }
-import ./helpers { add_recipe, add_vessel, delete_recipe, joined, plan, small_camp, vessel_id }
+import ./cards
+import ./helpers {
+  add_dishes, add_recipe, add_vessel, delete_recipe, dinner, dish_id, joined, plan, sample_camp,
+  seen, signed_in, small_camp, three_days, vessel_id,
+}
+import ./loads
 import ./main { play }
+import ./meals
+import ./recipes
 import ./shelf
 import ./vessels
 
@@ -24,6 +31,51 @@ test "nobody else can see or change a trip, not even the head cook" with scenari
     }
 
     expect ann.send(Server.trips.mine()) == [trip]
+  })
+}
+
+// What each call about a trip's meals and load is answered with.
+fn replies(cook: TestClient, trip: Str, dish: Str) -> List<(Int, Text)> {
+  [
+    cook.post_call(Server.cards.days(trip)),
+    cook.post_call(Server.loads.list(trip)),
+    cook.post_call(Server.meals.serve(trip, dinner(9), dish)),
+    cook.post_call(Server.meals.take_out(trip, dinner(1), dish)),
+    cook.post_call(Server.meals.set_riders(dinner(1), trip, 2)),
+    cook.post_call(Server.meals.set_riders(dinner(9), trip, 2)),
+    cook.post_call(Server.meals.choose_pot(trip, dinner(2), dish, vessel_id(cook, "Small pot"))),
+    cook.post_call(Server.meals.choose_pot(trip, dinner(2), dish, vessel_id(cook, "Blue bowl"))),
+    cook.post_call(Server.meals.choose_pot(trip, dinner(8), dish, none)),
+    cook.post_call(Server.loads.set_found("water", trip, true)),
+    cook.post_call(Server.loads.set_found("caviar", trip, true)),
+  ].map(reply => (Int(reply.status()), reply.body))
+}
+
+test "to anyone else, even a head cook, a trip's meals and load don't exist" with scenarios {
+  play(() => {
+    ann = sample_camp()
+    soup = dish_id(ann, "Guriltai shöl")
+    (original, trip) = (ann.send(Server.recipes.one(soup)), three_days(ann))
+    planned = (ann.send(Server.trips.one(trip)), ann.send(Server.loads.list(trip)))
+    for other in [joined("bo"), signed_in("admin")] {
+      refusals = replies(other, trip, soup)
+      expect refusals == replies(other, "nowhere", soup) and refusals.all(it => it.0 == 404)
+    }
+
+    expect (ann.send(Server.trips.one(trip)), ann.send(Server.loads.list(trip))) == planned
+    expect replies(ann, trip, soup).all(it => it.0 != 404)
+    expect ann.send(Server.recipes.one(soup)) == original
+  })
+}
+
+test "a trip isn't deleted from a screen that hasn't shown its latest meal" with scenarios {
+  play(() => {
+    ann = joined("ann")
+    (id, tea) = (plan(ann, 6, []), add_dishes(ann, 1)[0])
+    ann.send(Server.trips.set_on_menu(tea, id, true))
+    seen = Seen.of(ann.send(Server.trips.one(id)))
+    ann.send(Server.meals.serve(id, dinner(1), tea))
+    expect ann.send(Server.trips.delete(seen)) fails _
   })
 }
 
