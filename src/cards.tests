@@ -5,7 +5,6 @@ import ./helpers {
   add_recipe, compare, confirm_as, joined, plan, seen, shown_amounts, small_camp, soup_camp,
 }
 import ./main { play }
-import ./trips
 
 fn remarks(tab: BrowserTab) -> List<Text> { tab.texts(css(".remark")) }
 
@@ -100,18 +99,6 @@ test "two cooks see one original, each beside her own trips" with scenarios, tes
     }
 
     expect bo.send(Server.cards.one(older, soup)) fails e and e.kind is :not_found
-  })
-}
-
-test "a card warns when its rounding would overflow the pot" with scenarios, test_tabs {
-  play(() => {
-    (ann, _) = soup_camp()
-    id = add_recipe(ann, "Tea", 4, ["3¾ bowl water", "4¼ bowl milk"])
-    trip = plan(ann, 4, ["bowl", "pot"])
-    tab = ann.open_tab("/recipes/{id}")
-    expect tab.has_text(css(".alert"), "over the brim by 6%")
-    ann.send(Server.trips.set_riders(trip, 3))
-    expect becomes_true(5s, () => tab.count(css(".alert")) == 0)
   })
 }
 

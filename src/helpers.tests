@@ -7,6 +7,7 @@ import test_tabs { BrowserTab, css }
 import server/scenarios {
   Checkpoint, TestClient, anonymous, as_user, becomes_true, checkpoint, last_as_reply,
 }
+import ../share/card { Card }
 import ../share/figures { Figures }
 import ../share/meal { Meal, MealTime, Sitting }
 import ../share/recipe { RecipeDetails }
@@ -23,7 +24,6 @@ import ./roles { Role }
 import ./sample
 import ./trips
 import ./vessels
-import ../share/card { Card }
 
 // ## People
 
@@ -233,8 +233,12 @@ pub fn served_cards(cook: TestClient, trip: Str) -> List<Card> {
   cook.send(Server.cards.days(trip)).flat_map(meal => meal.dishes.map(it => it.card))
 }
 
-// The lines of a dish's card as it's copied, for a new trip with just these vessels, ticked in
-// order.
+// Every order that three vessels can be ticked in.
+pub fn every_order(a: Str, b: Str, c: Str) -> List<List<Str>> {
+  [[a, b, c], [a, c, b], [b, a, c], [b, c, a], [c, a, b], [c, b, a]]
+}
+
+// The lines of a dish's card as it's copied, for a new trip with just these ticks, in this order.
 pub fn card_lines(cook: TestClient, dish: Str, riders: Int, ticks: [Str]) -> List<Text> {
   trip = plan(cook, riders, ticks)
   cook.send(Server.cards.book(trip, dish, 1)).cards[0].card.text(false).lines().map(it => Text(it))
