@@ -3,9 +3,9 @@
 import test_tabs { BrowserTab, css }
 import server/scenarios { wait }
 import ./helpers {
-  add_recipe, bantan_pot, dinner, dinner_and_breakfast, in_small_pot, pick_pot, plan, sample_camp,
-  serve_at, shown_amounts, shown_load, shown_potfuls, soup_camp, three_days, three_days_load,
-  usual_kit, vessel_id,
+  add_recipe, bantan_card, bantan_pot, bantan_trip, dinner, dinner_and_breakfast, in_small_pot,
+  pick_pot, plan, put_on_menu, sample_camp, serve_at, shown_amounts, shown_load, shown_potfuls,
+  soup_camp, three_days, three_days_load, usual_kit, vessel_id,
 }
 import ./main { play }
 import ./meals
@@ -73,6 +73,23 @@ test "no button takes the menu away while any change to the trip is being saved"
     tab.set_network(:ok)
     wait(30s)
     expect available_buttons(tab) == ["Print", "Copy the menu"]
+  })
+}
+
+test "one card's own Copy isn't held back by a change to the menu" with scenarios, test_tabs {
+  play(() => {
+    ann = sample_camp()
+    trip = bantan_trip(ann)
+    put_on_menu(ann, trip, "Tsuivan")
+    tab = ann.open_tab("/trips/{trip}?show=menu")
+    tab.set_network(:late_request(5s))
+    tab.click("Tsuivan is on the menu")
+    tab.click("Copy Bantan")
+    expect tab.is_visible("Copied.") and tab.copied() == bantan_card
+    expect tab.is_disabled("Print") and tab.is_disabled("Copy the menu")
+    tab.set_network(:ok)
+    wait(30s)
+    expect tab.is_visible("Menu (1)") and available_buttons(tab) == ["Print", "Copy the menu"]
   })
 }
 

@@ -15,6 +15,7 @@ import ../share/vessel { Kind, VesselDetails }
 import ./account
 import ./cards
 import ./comparisons { Entry, Version }
+import ./loads
 import ./meals
 import ./measure/shorthand { written }
 import ./people
@@ -182,6 +183,10 @@ pub fn plan_with_both_pots(cook: TestClient, riders: Int) -> Text {
   plan(cook, riders, usual_kit + ["Iron pot"])
 }
 
+pub fn put_on_menu(cook: TestClient, trip: Str, title: Str) {
+  cook.send(Server.trips.set_on_menu(dish_id(cook, title), trip, true))
+}
+
 pub fn meal_time(day: Int, sitting: Sitting) -> MealTime { MealTime { day, sitting } }
 
 pub fn dinner(day: Int) -> MealTime { meal_time(day, :dinner) }
@@ -192,6 +197,28 @@ pub fn serve_at(cook: TestClient, trip: Str, title: Str, sitting: Sitting, days:
     cook.send(Server.meals.serve(trip, meal_time(day, sitting), dish))
   }
 }
+
+// This is the trip in README.md.
+pub fn bantan_trip(cook: TestClient) -> Text {
+  trip = plan(cook, 10, ["Birch ladle", "Blue bowl", "Small pot"])
+  put_on_menu(cook, trip, "Bantan")
+  trip
+}
+
+pub const bantan_card = """
+  Bantan, for 10 riders
+  2 potfuls in Small pot. Each is 65% full.
+
+  For the whole meal:
+  - Water: 6½ × Blue bowl — over by 1/14 × Blue bowl (1%)
+  - Mutton, chopped small: 7½ × Birch ladle — by the potful it takes 8 × Birch ladle in all
+  - Flour: 5½ × Birch ladle — over by 1/7 × Birch ladle (3%)
+  - Salt: ½ × Birch ladle — over by 3/16 × Birch ladle (60%)
+
+  1. Simmer the mutton in the salted water.
+  2. Rub the flour with wet hands until it makes crumbs.
+  3. Stir them in slowly, and cook until it's thick.
+  """
 
 pub fn three_days(cook: TestClient) -> Text {
   trip = plan(cook, 12, usual_kit)
@@ -231,6 +258,10 @@ pub fn meals_of(cook: TestClient, id: Str) -> List<Meal> { cook.send(Server.trip
 
 pub fn served_cards(cook: TestClient, trip: Str) -> List<Card> {
   cook.send(Server.cards.days(trip)).flat_map(meal => meal.dishes.map(it => it.card))
+}
+
+pub fn loaded(cook: TestClient, trip: Str) -> List<Text> {
+  cook.send(Server.loads.list(trip)).lines.map(line => line.text())
 }
 
 // Every order that three vessels can be ticked in.

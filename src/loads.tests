@@ -5,17 +5,13 @@ import server/scenarios { TestClient, becomes_true, kill, start }
 import ../share/recipe { RecipeDetails }
 import ./comparisons
 import ./helpers {
-  add_recipe, choose, confirm_as, delete_recipe, dinner, dish_id, joined, plan, plan_with_both_pots,
-  recipe_of, sample_camp, serve_at, shown_load, signed_in, three_days, three_days_load, usual_kit,
-  vessel_id,
+  add_recipe, add_vessel, bantan_trip, choose, compare, confirm_as, delete_recipe, dinner, dish_id,
+  joined, loaded, plan, plan_with_both_pots, put_on_menu, recipe_of, sample_camp, serve_at,
+  shown_load, signed_in, three_days, three_days_load, usual_kit, vessel_id,
 }
 import ./main { play }
 import ./meals
 import ./recipes
-
-fn loaded(cook: TestClient, trip: Str) -> List<Text> {
-  cook.send(Server.loads.list(trip)).lines.map(line => line.text())
-}
 
 // What the line for this food says to load.
 fn amount_of(cook: TestClient, trip: Str, food: Str) -> Text {
@@ -116,6 +112,62 @@ test "foods are in alphabetical order, and spelled as they first come on the men
     expect lines.map(it => it.name) == [",more", "oil", "Öröm", "Pepper", "rice", "salt"]
     expect lines[4].ingredients == ["rice,washed", "Rice"] and lines[5].ingredients == ["salt"]
   })
+}
+
+test "Cyrillic names follow Latin ones, and Ө follows Я" with scenarios {
+  play(() => {
+    ann = sample_camp()
+    trip = plan(ann, 4, [])
+    _ = add_recipe(ann, "Platter", 4, ["Өрөм", "Ямаа", "Zucchini", "Айраг"])
+    put_on_menu(ann, trip, "Platter")
+    expect ann.send(Server.loads.list(trip)).lines.map(it => it.name)
+      == ["Zucchini", "Айраг", "Ямаа", "Өрөм"]
+  })
+}
+
+test "two vessels that aren't converted stay apart, until either is packed" with scenarios {
+  play(() => {
+    ann = sample_camp()
+    _ = add_vessel(ann, "Flask", :bowl)
+    confirm_as(signed_in("admin"), compare(ann, "2 Red tea bowl = 1 Flask"))
+    _ = add_recipe(ann, "Toffee", 4, ["1 Red tea bowl of Sugar", "1 Flask of Sugar, burnt"])
+    trip = plan(ann, 5, ["Tin mug"])
+    put_on_menu(ann, trip, "Toffee")
+    mark = "not converted, since no confirmed comparison leads to what's packed"
+    expect amount_of(ann, trip, "Sugar").split_text("; plus ").list() == [
+      "1½ × Red tea bowl — over by ¼ × Red tea bowl (20%); {mark}",
+      "1½ × Flask — over by ¼ × Flask (20%); {mark}",
+    ]
+
+    ann.send(Server.trips.set_packed(vessel_id(ann, "Red tea bowl"), trip, true))
+    expect loaded(ann, trip) == ["Sugar: 4 × Red tea bowl"]
+  })
+}
+
+test "a mark goes by the food's name, so it follows only a renaming that keeps that"
+    with scenarios {
+  play(() => {
+    (ann, head) = (sample_camp(), signed_in("admin"))
+    (trip, bantan) = (bantan_trip(ann), dish_id(ann, "Bantan"))
+    ann.send(Server.loads.set_found("water", trip, true))
+
+    rename_first_ingredient(head, bantan, "Spring water")
+    renamed = ann.send(Server.loads.list(trip)).text()
+    expect renamed.ends_with("\n- Spring water: 6½ × Blue bowl")
+      and not renamed.contains("Found on the way")
+
+    rename_first_ingredient(head, bantan, "WATER, cold")
+    expect ann.send(Server.loads.list(trip))
+      .text()
+      .ends_with("\n\nFound on the way:\n- WATER: 6½ × Blue bowl")
+  })
+}
+
+fn rename_first_ingredient(cook: TestClient, recipe: Str, name: Str) {
+  details = cook.send(Server.recipes.one(recipe)).details
+  var changed = copy details
+  changed.ingredients[0].name = name
+  _ = cook.send(Server.recipes.update(recipe, Edit.of(details, changed)))
 }
 
 test "only a food that's needed can be marked, and the mark outlasts its dish" with scenarios {

@@ -2,7 +2,10 @@
 import test_tabs { css }
 import server/scenarios
 import ./cards
-import ./helpers { card_lines, every_order, plan, sample_camp, serve_at }
+import ./helpers {
+  add_recipe, add_vessel, card_lines, compare, confirm_as, every_order, loaded, plan, put_on_menu,
+  sample_camp, serve_at, signed_in,
+}
 import ./loads
 import ./main { play }
 
@@ -90,6 +93,22 @@ test "a tie that's left goes to the smaller first vessel" with scenarios {
     for ticks in every_order("Tin mug", "Copper jug", "Small pot") {
       expect card_lines(ann, "Guriltai", 12, ticks)[4]
         .starts_with("- Water: 4½ × Copper jug + 1 × Tin mug")
+    }
+  })
+}
+
+test "of two mugs of one size the older wins, but a card keeps its recipe's own" with scenarios {
+  play(() => {
+    ann = sample_camp()
+    _ = add_vessel(ann, "Alloy mug", :cup)
+    confirm_as(signed_in("admin"), compare(ann, "1 Alloy mug = 1 Tin mug"))
+    _ = add_recipe(ann, "Hot milk", 4, ["2 Alloy mug of Milk"])
+    for ticks in every_order("Alloy mug", "Tin mug", "Small pot") {
+      trip = plan(ann, 8, ticks)
+      for title in ["Hot milk", "Bantan"] { put_on_menu(ann, trip, title) }
+      expect ann.send(Server.cards.menu(trip)).map(it => Text(it.card.text(false).lines()[4]))
+        == ["- Milk: 4 × Alloy mug", "- Water: 12 × Tin mug"]
+      expect loaded(ann, trip).has("Milk: 4 × Tin mug")
     }
   })
 }

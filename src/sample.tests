@@ -1,8 +1,9 @@
 import calls { Seen }
-import test_tabs { css }
+import test_tabs { css, open_tab }
 import server/scenarios { TestClient, anonymous }
 import ./helpers {
-  add_recipe, add_vessel, compare, delete_recipe, joined, plan, sample_camp, seen, signed_in,
+  add_recipe, add_vessel, bantan_card, compare, delete_recipe, joined, plan, sample_camp, seen,
+  sign_in_by_form, signed_in,
 }
 import ./main { play }
 import ./trips
@@ -68,5 +69,29 @@ test "no way of filling the book uses an id twice" with scenarios {
     deleted = fill_book(head, each(false, true))
     empty_book(head)
     expect fill_book(head, each(false, true)).filter(id => deleted.has(id)) == []
+  })
+}
+
+test "README.md's steps lead from an empty book to its card and its load"
+    with scenarios, test_tabs {
+  play(() => {
+    tab = open_tab("/")
+    sign_in_by_form(tab, "admin", "a-password")
+    for step in ["Load a sample camp", "My trips"] { tab.click(step) }
+    tab.type("Where to", "Orkhon Valley")
+    tab.type("Riders", "10")
+    for step in ["Start packing", "Birch ladle", "Blue bowl", "Small pot", "Copy Bantan"] {
+      tab.click(step)
+    }
+
+    expect tab.copied() == bantan_card
+    for step in ["Bantan is on the menu", "To load", "Copy the load"] { tab.click(step) }
+    expect tab.copied() == """
+      To load:
+      - Flour: 5½ × Birch ladle
+      - Mutton: 8 × Birch ladle
+      - Salt: ½ × Birch ladle
+      - Water: 6½ × Blue bowl
+      """
   })
 }

@@ -3,8 +3,8 @@ import test_tabs { css }
 import server/scenarios { TestClient, power_loss, start, wait }
 import ./cards
 import ./helpers {
-  add_dishes, add_recipe, add_vessel, delete_recipe, dinner, dish_id, joined, plan, sample_camp,
-  seen, signed_in, small_camp, three_days, vessel_id,
+  add_dishes, add_recipe, add_vessel, delete_recipe, dinner, dish_id, joined, loaded, meal_time,
+  plan, sample_camp, seen, serve_at, served_cards, signed_in, small_camp, three_days, vessel_id,
 }
 import ./loads
 import ./main { play }
@@ -107,6 +107,28 @@ test "a vessel or a recipe that's deleted leaves the trips that had it" with sce
       and e.message == "That vessel has been deleted."
     expect bo.send(Server.trips.set_on_menu(tea, id, true)) fails e
       and e.message == "That recipe has been deleted."
+  })
+}
+
+test "a deleted recipe leaves another cook's meals, and a meal's riders go with it" with scenarios {
+  play(() => {
+    (ann, bo) = (sample_camp(), joined("bo"))
+    curds = add_recipe(ann, "Curds", 4, ["1 Tin mug of Curds"])
+    trip = plan(bo, 8, ["Tin mug", "Small pot"])
+    for title in ["Bantan", "Curds"] { serve_at(bo, trip, title, :dinner, [1]) }
+    serve_at(bo, trip, "Curds", :lunch, [2])
+    bo.send(Server.meals.set_riders(meal_time(2, :lunch), trip, 12))
+    expect loaded(bo, trip).has("Curds: 5 × Tin mug")
+
+    delete_recipe(ann, curds)
+    days = bo.send(Server.cards.days(trip))
+    expect days.map(it => it.time) == [dinner(1)]
+    expect days[0].dishes.map(it => it.card.title) == ["Bantan"]
+    expect not loaded(bo, trip).any(line => line.contains("Curds"))
+
+    serve_at(bo, trip, "Bantan", :lunch, [2])
+    expect served_cards(bo, trip).map(card => card.riders) == [8, 8]
+    expect loaded(bo, trip).has("Flour: 4 × Tin mug")
   })
 }
 
