@@ -3,10 +3,10 @@ import big { Nat }
 import ../../share/amount { parts_in_one }
 import ../../share/vessel { place_in_book, Vessel }
 import ./ratios { in_ratio }
-import ./rounding { Measure }
 import ./scale { Scale }
 import ./sizes { Family, Link, Member }
 import ./truth { Truth, are_joined }
+import ./ways { Measure }
 
 part proofs/kit
 

@@ -7,9 +7,10 @@ import ./exact { is_less, nat, times }
 import ./kit { Kit, are_true }
 import ./promise { Cooking, Need, Style, id_of, says }
 import ./ratios { in_ratio }
-import ./rounding { Measure, Portion, Way }
+import ./rounding
 import ./scale { Scale }
 import ./truth { Truth }
+import ./ways { Measure, Portion, Way }
 import ./wording
 
 part proofs/lines
@@ -119,7 +120,7 @@ fn measure_out(wanted: Nat, measures: [Measure], written_in: Str, kit: Kit) -> W
   claim spells_all(result.quantity, result.portions)
 
   way = rounding.round(wanted, measures, written_in) else {
-    least = rounding.smallest(measures)
+    least = ways.smallest(measures)
     pinch = by_eye(wanted, least, kit)
     proof pinch_meets_need(wanted, measures, least, pinch)
     return Worked { quantity: :too_little(pinch), volume: wanted }
@@ -144,8 +145,8 @@ fn portions_of(way: Way) -> List<Portion> {
 
 // It's given in the smaller vessel, which is the one that the cook is holding at the end.
 fn difference(way: Way, wanted: Nat, kit: Kit) -> Difference? {
-  claim (result is none) == (rounding.measured(way) == wanted.value())
-  claim if result is some(shown) { shown.is_short == (rounding.measured(way) < wanted.value()) }
+  claim (result is none) == (ways.measured(way) == wanted.value())
+  claim if result is some(shown) { shown.is_short == (ways.measured(way) < wanted.value()) }
   claim if wanted.value() > 0 { is_difference(result, way, wanted) }
 
   (is_short, by) = match way.gap(wanted) {

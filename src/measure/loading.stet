@@ -13,10 +13,10 @@ import ./load_promise { Trek, are_alike, card_of, food_of, is_load_for, line_tak
 import ./promise { Cooking, Need }
 import ./ratios { in_ratio }
 import ./rewriting
-import ./rounding { Measure, Portion, Way }
 import ./rounding_up
 import ./scale { Scale }
 import ./truth { Truth, are_joined }
+import ./ways { Measure, Portion, Way }
 import ./wording
 
 part proofs/loading

@@ -12,10 +12,11 @@ import ./exact { nat }
 import ./kit { Kit }
 import ./loading { Serving }
 import ./rewriting
-import ./rounding { Measure, Portion }
+import ./rounding
 import ./rounding_up
 import ./shorthand { halves_in }
 import ./sizes { Link }
+import ./ways { Measure, Portion }
 import ./wording
 
 // A vessel's id is its place in the camp, which is the order that they were added in.

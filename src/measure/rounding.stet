@@ -4,55 +4,10 @@ import big { Nat }
 import ./exact {
   Sortable, distance, divide_down, divide_nearest, is_less, larger, nat, sortable, times,
 }
-
-// A packed vessel, and the volume of half of it.
-pub data Measure { vessel: Text, half: Nat } where not half.is_zero()
-
-pub data Portion { measure: Measure, halves: Nat } where not halves.is_zero()
-
-// One way to measure out a volume. `main` is the larger vessel, if there are two.
-pub data Way { main: Portion, rest: Portion? = none }
-
-pub type Gap = exact | short(Nat) | over(Nat)
+import ./ways { Measure, Portion, Way, error, every_portion, few_scoops, holds, uses_only }
 
 // A way that's this close, in percent, may be chosen over a closer one that's more work.
 const tolerance = 2
-
-// Nobody minds this many scoops, so below it the count matters less than being exact.
-pub const few_scoops = 12
-
-pub fn Portion.volume(self) -> Nat { @halves.mul(@measure.half) }
-
-pub fn Way.volume(self) -> Nat {
-  if @rest is some(rest) { @main.volume().add(rest.volume()) } else { @main.volume() }
-}
-
-// A half measure is a scoop too.
-pub fn Way.scoops(self) -> Nat {
-  if @rest is some(rest) { @main.scoops().add(rest.scoops()) } else { @main.scoops() }
-}
-
-fn Portion.scoops(self) -> Nat { @halves.add(nat(1)).shr(1) }
-
-pub fn Way.gap(self, wanted: Nat) -> Gap {
-  claim match result {
-    :exact => measured(self) == wanted.value()
-    :short(by) => by.value() > 0 and measured(self) + by.value() == wanted.value()
-    :over(by) => by.value() > 0 and measured(self) - by.value() == wanted.value()
-  }
-
-  match @volume().compare(wanted) {
-    0 => :exact
-    -1 => :short(@miss(wanted))
-    else => :over(@miss(wanted))
-  }
-}
-
-fn Way.miss(self, wanted: Nat) -> Nat {
-  claim result.value() == error(self, wanted)
-
-  distance(@volume(), wanted)
-}
 
 // Returns none if `wanted` is so little that it would round to nothing. `written_in` is the vessel
 // that the recipe names, which is kept where it does as well as any other. If two vessels of one
@@ -201,51 +156,6 @@ fn fullest_portions(wanted: Nat, measure: Measure) -> List<Portion> {
   counts.filter(halves => not halves.is_zero()).map(halves => Portion { measure, halves })
 }
 
-// Every number of halves that fits in `wanted`. It's only asked for when one vessel alone isn't
-// within the tolerance, so there are fewer than 25.
-pub fn every_portion(wanted: Nat, measure: Measure) -> List<Portion> {
-  claim every portion in result {
-    portion.measure == measure and holds(portion) <= wanted.value()
-  }
-
-  claim every portion: Portion {
-    if portion.measure == measure and holds(portion) <= wanted.value() {
-      any it in result { holds(it) == holds(portion) }
-    }
-  }
-
-  var portions = List<Portion>(), next = Portion { measure, halves: nat(1) }
-  while not is_less(wanted, next.volume()) {
-    invariant next.measure == measure
-    invariant every portion in portions {
-      portion.measure == measure and holds(portion) <= wanted.value()
-    }
-
-    invariant every portion: Portion {
-      if portion.measure == measure and portion.halves.value() < next.halves.value() {
-        any it in portions { holds(it) == holds(portion) }
-      }
-    }
-
-    portions.push(next)
-    next.halves = next.halves.add(nat(1))
-  }
-
-  portions
-}
-
-pub fn smallest(measures: [Measure]) -> Measure {
-  claim measures.has(result)
-  claim every measure in measures { result.half.value() <= measure.half.value() }
-
-  var least = measures[0]
-  for measure in measures {
-    if is_less(measure.half, least.half) { least = measure }
-  }
-
-  least
-}
-
 // ## Choosing among ways
 
 // The handiest of those that are within the tolerance, or else of the closest.
@@ -302,18 +212,6 @@ fn place_in_tie(way: Way, wanted: Nat) -> (Bool, [Sortable; 3]) {
 }
 
 // ## What the claims mean
-
-pub spec fn holds(portion: Portion) -> Int { portion.halves.value() * portion.measure.half.value() }
-
-pub spec fn measured(way: Way) -> Int {
-  holds(way.main) + if way.rest is some(rest) { holds(rest) } else { 0 }
-}
-
-pub spec fn error(way: Way, wanted: Nat) -> Int { (measured(way) - wanted.value()).abs() }
-
-pub spec fn uses_only(way: Way, measures: [Measure]) -> Bool {
-  measures.has(way.main.measure) and if way.rest is some(rest) { measures.has(rest.measure) }
-}
 
 // No whole and half measures of one or two of the vessels are out by less than `miss`.
 pub spec fn none_closer(miss: Int, wanted: Nat, measures: [Measure]) -> Bool {

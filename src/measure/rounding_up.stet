@@ -3,7 +3,9 @@
 import big { Nat }
 import ../../share/vessel { place_in_book }
 import ./exact { distance, divide_down, divide_up, is_less, is_same, nat, times }
-import ./rounding { Measure, Portion, Way, every_portion, few_scoops, holds, measured, uses_only }
+import ./ways {
+  Measure, Portion, Way, every_portion, few_scoops, holds, measured, smallest, uses_only,
+}
 
 // A way that's at most this far over, in percent, may be chosen over a closer one that's more work.
 const tolerance = 5
@@ -38,7 +40,7 @@ pub fn round(wanted: Nat, measures: [Measure]) -> Rounded {
   ordered.sort_with((a, b) => is_less(b.half, a.half))
 
   prove every measure: Measure { ordered.has(measure) == measures.has(measure) }
-  least = rounding.smallest(ordered)
+  least = smallest(ordered)
   if is_less(times(wanted, 2), least.half) {
     return :share(least, divide_down(times(least.half, 2), wanted))
   }

@@ -120,12 +120,12 @@ proof fn pinch_meets_need(wanted: Nat, measures: [Measure], least: Measure, pinc
 // ## An amount that's rounded
 
 proof fn way_meets_need(wanted: Nat, measures: [Measure], way: Way, measured: Measured) {
-  require rounding.uses_only(way, measures) and is_best(way, wanted, measures)
+  require ways.uses_only(way, measures) and is_best(way, wanted, measures)
   require spells_way(measured.counts, way)
   require if wanted.value() > 0 { is_difference(measured.difference, way, wanted) }
   claim every need: Need {
     if is_given(need, wanted, measures) {
-      meets(need, wanted, :measured(measured), rounding.measured(way))
+      meets(need, wanted, :measured(measured), ways.measured(way))
     }
   } by {
     if is_given(need, wanted, measures) {
@@ -139,7 +139,7 @@ proof fn way_meets_need(wanted: Nat, measures: [Measure], way: Way, measured: Me
 
 // This is what `rounding.round` claims.
 spec fn is_best(way: Way, wanted: Nat, measures: [Measure]) -> Bool {
-  error = rounding.error(way, wanted)
+  error = ways.error(way, wanted)
   50 * error <= wanted.value()
     or (rounding.none_closer(error, wanted, measures)
       and every measure in measures { 2 * error <= measure.half.value() })
@@ -152,16 +152,16 @@ pub spec fn really(need: Need, way: Way) -> Int {
 }
 
 pub proof fn way_is_true(need: Need, wanted: Nat, measures: [Measure], way: Way) {
-  require is_given(need, wanted, measures) and rounding.uses_only(way, measures)
-  claim in_ratio(rounding.measured(way), really(need, way), wanted.value(), need.exact)
+  require is_given(need, wanted, measures) and ways.uses_only(way, measures)
+  claim in_ratio(ways.measured(way), really(need, way), wanted.value(), need.exact)
   claim in_ratio(
-    rounding.error(way, wanted),
+    ways.error(way, wanted),
     (really(need, way) - need.exact).abs(),
     wanted.value(),
     need.exact,
   )
-  claim (rounding.measured(way) < wanted.value()) == (really(need, way) < need.exact)
-  claim (rounding.measured(way) == wanted.value()) == (really(need, way) == need.exact)
+  claim (ways.measured(way) < wanted.value()) == (really(need, way) < need.exact)
+  claim (ways.measured(way) == wanted.value()) == (really(need, way) == need.exact)
 
   (main, base, exact) = (way.main, wanted.value(), need.exact)
   ratios.multiply(
@@ -183,12 +183,12 @@ pub proof fn way_is_true(need: Need, wanted: Nat, measures: [Measure], way: Way)
 }
 
 proof fn way_is_close(need: Need, wanted: Nat, measures: [Measure], way: Way) {
-  require is_given(need, wanted, measures) and rounding.uses_only(way, measures)
+  require is_given(need, wanted, measures) and ways.uses_only(way, measures)
 
   require is_best(way, wanted, measures)
   claim need.is_close((really(need, way) - need.exact).abs())
 
-  error = rounding.error(way, wanted)
+  error = ways.error(way, wanted)
   (miss, base, exact) = ((really(need, way) - need.exact).abs(), wanted.value(), need.exact)
   way_is_true(need, wanted, measures, way)
   if 50 * error > base {
@@ -226,7 +226,7 @@ proof fn pair_is_no_closer(
       other = Way { main: Portion { measure: a, halves: m }, rest }
       way_is_true(need, wanted, measures, other)
       ratios.keep_order(
-        rounding.error(other, wanted),
+        ways.error(other, wanted),
         (really(need, other) - need.exact).abs(),
         error,
         miss,
@@ -258,16 +258,16 @@ spec fn spells_all(quantity: Quantity, portions: [Portion]) -> Bool {
 }
 
 proof fn counts_are_right(need: Need, wanted: Nat, measures: [Measure], way: Way, counts: [Count]) {
-  require is_given(need, wanted, measures) and rounding.uses_only(way, measures)
+  require is_given(need, wanted, measures) and ways.uses_only(way, measures)
   require spells_way(counts, way)
   claim need.is_in_halves(counts) and need.poured(counts) == really(need, way)
 }
 
 spec fn is_difference(difference: Difference?, way: Way, wanted: Nat) -> Bool {
-  (last, error) = ((way.rest else way.main).measure, rounding.error(way, wanted))
+  (last, error) = ((way.rest else way.main).measure, ways.error(way, wanted))
   shown = difference else return error == 0
   error != 0
-    and shown.is_short == (rounding.measured(way) < wanted.value())
+    and shown.is_short == (ways.measured(way) < wanted.value())
     and shown.is_large == (10 * error > wanted.value())
     and id_of(shown.by) == last.vessel
     and says(:fraction, shown.by.number, error, 2 * last.half.value())
@@ -281,12 +281,12 @@ proof fn difference_is_right(
   way: Way,
   difference: Difference?,
 ) {
-  require is_given(need, wanted, measures) and rounding.uses_only(way, measures)
+  require is_given(need, wanted, measures) and ways.uses_only(way, measures)
   require is_difference(difference, way, wanted)
   claim need.is_shown(difference, really(need, way) - need.exact)
 
   way_is_true(need, wanted, measures, way)
-  (error, miss) = (rounding.error(way, wanted), (really(need, way) - need.exact).abs())
+  (error, miss) = (ways.error(way, wanted), (really(need, way) - need.exact).abs())
   if difference is some(shown) {
     share_is_true(
       :fraction,
@@ -313,7 +313,7 @@ pub proof fn wording_is_true(
   way: Way,
   measured: Measured,
 ) {
-  require is_given(need, wanted, measures) and rounding.uses_only(way, measures)
+  require is_given(need, wanted, measures) and ways.uses_only(way, measures)
   require is_wording(measured, way, wanted)
   claim need.is_in_halves(measured.counts) and need.poured(measured.counts) == really(need, way)
   claim need.is_shown(measured.difference, really(need, way) - need.exact)

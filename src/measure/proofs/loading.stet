@@ -277,9 +277,7 @@ proof fn own_part_is_right(
   require main.measure.vessel == base_of(stock)
     and main.measure.half.value() == serves * parts_in_one
   require main.halves.value() % step == 0
-  require rounding.holds(main) - step * main.measure.half.value()
-    < total.value()
-    <= rounding.holds(main)
+  require ways.holds(main) - step * main.measure.half.value() < total.value() <= ways.holds(main)
   claim is_part_of(part, stock, total.value(), kit, serves)
 
   prove every wanted: Ingredient, servings: List<Serving>, truth: Truth {
@@ -306,9 +304,7 @@ proof fn step_is_next(need: Need, part: Part, main: Portion, step: Int, total: N
   require lines.is_given(need, total, [main.measure]) and need.usable.size == 1 and 1 <= step <= 2
   require part.quantity is :measured(measured) and lines.is_wording(measured, Way { main }, total)
   require main.halves.value() % step == 0
-  require rounding.holds(main) - step * main.measure.half.value()
-    < total.value()
-    <= rounding.holds(main)
+  require ways.holds(main) - step * main.measure.half.value() < total.value() <= ways.holds(main)
   claim load_promise.is_next_up(need, part, step)
 
   if part.quantity is :measured(measured) {
@@ -376,7 +372,7 @@ proof fn converted_part_is_right(
 }
 
 proof fn way_covers(measured: Measured, way: Way, wanted: Nat, measures: [Measure]) {
-  spec volume = rounding.measured(way)
+  spec volume = ways.measured(way)
 
   require lines.is_wording(measured, way, wanted) and rounding_up.is_enough(way, wanted, measures)
   require 20 * volume <= 21 * wanted.value() or rounding_up.is_least(volume, wanted, measures)
@@ -440,7 +436,7 @@ proof fn pair_is_no_less(
       way = Way { main: Portion { measure: a, halves: m }, rest }
       lines.way_is_true(need, wanted, measures, way)
       ratios.keep_order(
-        rounding.measured(way),
+        ways.measured(way),
         lines.really(need, way),
         volume,
         real,
