@@ -27,6 +27,9 @@ pub type Sortable = (Int, List<u64>)
 
 pub fn sortable(a: Nat) -> Sortable { (a.limbs.size, a.limbs.reversed()) }
 
+// The same, in the opposite order.
+pub fn largest_first(a: Nat) -> Sortable { (-a.limbs.size, a.limbs.reversed().map(limb => ~limb)) }
+
 pub fn larger(a: Nat, b: Nat) -> Nat {
   if is_less(a, b) { b } else { a }
 }
@@ -65,4 +68,5 @@ expect [4, 5, 14, 15].map(n => "{divide_nearest(nat(n), nat(10))}") == ["0", "1"
 
 test "numbers sort by their values, however long they are" (a: Nat, b: Nat) {
   expect (sortable(a) < sortable(b)) == is_less(a, b)
+  expect (largest_first(a) < largest_first(b)) == is_less(b, a)
 }

@@ -4,7 +4,9 @@ import big { Nat }
 import ./exact {
   Sortable, distance, divide_down, divide_nearest, is_less, larger, nat, sortable, times,
 }
-import ./ways { Measure, Portion, Way, error, every_portion, few_scoops, holds, uses_only }
+import ./ways {
+  Measure, Portion, Way, close_enough, error, every_portion, few_scoops, holds, uses_only,
+}
 
 // A way that's this close, in percent, may be chosen over a closer one that's more work.
 const tolerance = 2
@@ -165,29 +167,10 @@ fn choose(take ways: List<Way>, wanted: Nat, written_in: Str) -> Way? {
     every other in old ways { error(way, wanted) <= error(other, wanted) }
   }
 
-  if ways.is_empty() { return none }
-  allowed = allowed_miss(wanted, ways)
-  handiest(ways.filter(way => not is_less(allowed, way.miss(wanted))), wanted, written_in)
+  handiest(close_enough(ways, wanted, tolerated(wanted)), wanted, written_in)
 }
 
 fn tolerated(wanted: Nat) -> Nat { divide_down(times(wanted, tolerance), nat(100)) }
-
-// The tolerance, unless none of the ways is that close. Then it's what the closest one misses by.
-fn allowed_miss(wanted: Nat, ways: [Way]) -> Nat {
-  require ways.size > 0
-  claim any way in ways { error(way, wanted) <= result.value() }
-  claim 50 * result.value() <= wanted.value()
-    or every way in ways { result.value() <= error(way, wanted) }
-
-  var least = ways[0].miss(wanted)
-  for way in ways {
-    invariant any it in ways { error(it, wanted) == least.value() }
-
-    if is_less(way.miss(wanted), least) { least = way.miss(wanted) }
-  }
-
-  if is_less(least, tolerated(wanted)) { tolerated(wanted) } else { least }
-}
 
 fn handiest(ways: [Way], wanted: Nat, written_in: Str) -> Way? {
   claim if result is some(way) { ways.has(way) } else { ways.is_empty() }

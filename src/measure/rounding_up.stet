@@ -1,10 +1,12 @@
 // Rounds a total for the load. That always goes up, where rounding.stet takes a card's amount to
 // what's nearest. All the volumes here are in one unit.
 import big { Nat }
-import ../../share/vessel { place_in_book }
-import ./exact { distance, divide_down, divide_up, is_less, is_same, nat, times }
+import ./exact {
+  Sortable, distance, divide_down, divide_up, is_less, largest_first, nat, sortable, times,
+}
 import ./ways {
-  Measure, Portion, Way, every_portion, few_scoops, holds, measured, smallest, uses_only,
+  Measure, Portion, Way, close_enough, every_portion, few_scoops, holds, measured, smallest,
+  uses_only,
 }
 
 // A way that's at most this far over, in percent, may be chosen over a closer one that's more work.
@@ -27,6 +29,7 @@ pub fn to_wholes(wanted: Nat, measure: Measure) -> Portion {
   Portion { measure, halves: times(divide_up(wanted, times(measure.half, 2)), 2) }
 }
 
+// If two vessels of one size do equally well, the one that's first in `measures` is used.
 pub fn round(wanted: Nat, measures: [Measure]) -> Rounded {
   claim match result {
     :way(way) => is_enough(way, wanted, measures)
@@ -35,24 +38,19 @@ pub fn round(wanted: Nat, measures: [Measure]) -> Rounded {
     :share(least, one_in) => is_least_share(least, one_in.value(), wanted, measures)
   }
 
-  // A tie goes to what's found first, so the order mustn't be that in which they were ticked.
-  var ordered = measures.sorted_by(measure => place_in_book(measure.vessel))
-  ordered.sort_with((a, b) => is_less(b.half, a.half))
-
-  prove every measure: Measure { ordered.has(measure) == measures.has(measure) }
-  least = smallest(ordered)
+  least = smallest(measures)
   if is_less(times(wanted, 2), least.half) {
     return :share(least, divide_down(times(least.half, 2), wanted))
   }
 
-  limit = divide_down(times(wanted, 100 + tolerance), nat(100))
-  :way(best_way(wanted, ordered, limit))
+  :way(best_way(wanted, measures))
 }
 
-fn best_way(wanted: Nat, measures: [Measure], limit: Nat) -> Way {
+fn best_way(wanted: Nat, measures: [Measure]) -> Way {
   claim is_enough(result, wanted, measures)
-  claim measured(result) <= limit.value() or is_least(measured(result), wanted, measures)
+  claim 20 * measured(result) <= 21 * wanted.value() or is_least(measured(result), wanted, measures)
 
+  limit = wanted.add(tolerated(wanted))
   var ways = List<Way>()
   for at, measure in measures {
     invariant every way in ways { is_enough(way, wanted, measures) }
@@ -62,9 +60,10 @@ fn best_way(wanted: Nat, measures: [Measure], limit: Nat) -> Way {
     ways.append(ways_with(measure, wanted, measures, limit))
   }
 
-  best = choose(ways, limit)
+  spec tried = ways
+  best = choose(ways, wanted) else panic("there's a vessel to measure with")
   proof if measured(best) > limit.value() {
-    none_overlooked(measured(best), ways, wanted, measures)
+    none_overlooked(measured(best), tried, wanted, measures)
   }
 
   best
@@ -81,7 +80,7 @@ fn ways_with(measure: Measure, wanted: Nat, measures: [Measure], limit: Nat) -> 
 
   var ways: List<Way> = [Way { main: to_halves(wanted, measure) }]
   if not is_less(limit, ways[0].volume()) { return ways }
-  mains = every_portion(wanted, measure).reversed()
+  mains = every_portion(wanted, measure)
   for at, main in mains {
     invariant has_filled(ways, 0, measure, wanted)
     invariant every it in mains[..at] { has_topped_up(ways, holds(it), measure, wanted, measures) }
@@ -113,36 +112,37 @@ fn topped_up(main: Portion, wanted: Nat, measures: [Measure]) -> List<Way> {
   ways
 }
 
-// The handiest of those that are within the limit, or else of the least over.
-fn choose(ways: [Way], limit: Nat) -> Way {
-  claim ways.has(result)
-  claim measured(result) <= limit.value() or every way in ways { measured(result) <= measured(way) }
+// ## Choosing among ways
 
-  var best = 0, best_volume = ways[0].volume()
-  for at, way in ways {
-    invariant 0 <= best < ways.size and best_volume.value() == measured(ways[best])
-    invariant best_volume.value() <= limit.value()
-      or every it in ways[..at] { best_volume.value() <= measured(it) }
-
-    volume = way.volume()
-    are_as_good =
-      is_same(volume, best_volume) or not (is_less(limit, volume) or is_less(limit, best_volume))
-    is_better = if are_as_good { is_handier(way, ways[best]) } else { is_less(volume, best_volume) }
-    if is_better { (best, best_volume) = (at, volume) }
+// The handiest of those that are within the tolerance, or else of the least over.
+fn choose(take ways: List<Way>, wanted: Nat) -> Way? {
+  proved require every way in ways { measured(way) >= wanted.value() }
+  claim if result is some(way) { (old ways).has(way) } else { (old ways).is_empty() }
+  claim if result is some(way) and 20 * measured(way) > 21 * wanted.value() {
+    every other in old ways { measured(way) <= measured(other) }
   }
 
-  ways[best]
+  handiest(close_enough(ways, wanted, tolerated(wanted)))
 }
 
-fn is_handier(a: Way, b: Way) -> Bool {
-  if is_simple(a) != is_simple(b) { return is_simple(a) }
-  if not is_same(a.scoops(), b.scoops()) { return is_less(a.scoops(), b.scoops()) }
-  if (a.rest is none) != (b.rest is none) { return a.rest is none }
-  is_less(a.volume(), b.volume())
+fn tolerated(wanted: Nat) -> Nat { divide_down(times(wanted, tolerance), nat(100)) }
+
+// These preferences differ from a card's on purpose.
+fn handiest(ways: [Way]) -> Way? {
+  claim if result is some(way) { ways.has(way) } else { ways.is_empty() }
+
+  ways.min_by(way => {
+    (scoops, is_pair) = (way.scoops(), way.rest is not none)
+    is_fussy = is_pair or is_less(nat(few_scoops), scoops)
+    handiness = (is_fussy, sortable(scoops), is_pair)
+    (handiness, sortable(way.volume()), place_in_tie(way))
+  })
 }
 
-fn is_simple(way: Way) -> Bool {
-  way.rest is none and not is_less(nat(few_scoops), way.scoops())
+// The larger first vessel wins, then more of it, and then the larger second vessel.
+fn place_in_tie(way: Way) -> [Sortable; 3] {
+  (main, rest_half) = (way.main, way.rest?.measure.half else nat(0))
+  [largest_first(main.measure.half), largest_first(main.halves), largest_first(rest_half)]
 }
 
 // ## What the claims mean

@@ -1,3 +1,5 @@
+import ./kit { Kit }
+
 // Each vessel is given by its name and its whole size, which has to be even.
 fn rounded(wanted: Int, kit: [(Str, Int)]) -> Text {
   match round(nat(wanted), kit.map(((vessel, size)) => Measure { vessel, half: nat(size / 2) })) {
@@ -85,10 +87,10 @@ type Half = Int where 3 <= it <= 16
 
 // Beyond 20 halves of the largest vessel, that one alone is always within 5%.
 test "the measure is the one that the notes say, in any order of ticks" (halves: [Half; 3]) {
-  kit: [(Str, Int)] = [("0", 2 * halves[0]), ("1", 2 * halves[1]), ("2", 2 * halves[2])]
   for wanted in 1..=22 * (halves.max() else 0) {
-    ticked = if wanted % 2 == 0 { kit.reversed() } else { [kit[1], kit[0], kit[2]] }
-    expect (wanted, some(rounded(wanted, ticked)))
+    packed = Kit([], if wanted % 2 == 0 { ["2", "1", "0"] } else { ["1", "0", "2"] }, []).packed
+    sized = packed.map(id => (id[..], 2 * halves[id.to_int() else panic("it's a place")]))
+    expect (wanted, some(rounded(wanted, sized)))
       == (wanted, modeled(wanted, halves.map(half => Int(half))))
   }
 }

@@ -2,7 +2,7 @@
 // chooses among them for a card, and rounding_up.stet for the load. All the volumes are in one
 // unit.
 import big { Nat }
-import ./exact { distance, is_less, nat }
+import ./exact { distance, is_less, larger, nat }
 
 // A packed vessel, and the volume of half of it.
 pub data Measure { vessel: Text, half: Nat } where not half.is_zero()
@@ -90,6 +90,37 @@ pub fn smallest(measures: [Measure]) -> Measure {
   var least = measures[0]
   for measure in measures {
     if is_less(measure.half, least.half) { least = measure }
+  }
+
+  least
+}
+
+// The ways that miss by no more than `tolerated`, or if there are none, the closest.
+pub fn close_enough(take ways: List<Way>, wanted: Nat, tolerated: Nat) -> List<Way> {
+  claim result.is_empty() == (old ways).is_empty()
+  claim every way in result {
+    (old ways).has(way)
+      and (error(way, wanted) <= tolerated.value()
+        or every other in old ways { error(way, wanted) <= error(other, wanted) })
+  }
+
+  if ways.is_empty() { return ways }
+  allowed = larger(tolerated, least_miss(ways, wanted))
+  ways.retain(way => not is_less(allowed, way.miss(wanted)))
+  ways
+}
+
+fn least_miss(ways: [Way], wanted: Nat) -> Nat {
+  require ways.size > 0
+  claim any way in ways { error(way, wanted) == result.value() }
+  claim every way in ways { result.value() <= error(way, wanted) }
+
+  var least = ways[0].miss(wanted)
+  for way in ways {
+    invariant any it in ways { error(it, wanted) == least.value() }
+
+    miss = way.miss(wanted)
+    if is_less(miss, least) { least = miss }
   }
 
   least
