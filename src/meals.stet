@@ -6,8 +6,8 @@ import ../share/meal { Meal, MealTime }
 import ../share/recipe { Riders }
 import ./access
 import ./cards
+import ./measure/fitting
 import ./measure/promise { is_usable }
-import ./measure/rewriting
 import ./state { SavedTrip, State }
 import ./trips { own }
 
@@ -106,11 +106,7 @@ export mutation choose_pot(
   }
 
   if pot is some(chosen)
-      and not rewriting.can_use(
-        chosen,
-        access.recipe(db, recipe).details,
-        cards.kit_for(db, trip),
-      ) {
+      and not fitting.can_use(chosen, access.recipe(db, recipe).details, cards.kit_for(db, trip)) {
     fail calls.invalid("Choose a pot that's packed, and can be compared with all that goes in it.")
   }
 

@@ -9,6 +9,7 @@ import ../../share/load { Part }
 import ../../share/recipe { Ingredient, RecipeDetails }
 import ../../share/vessel { Kind, Vessel, VesselDetails }
 import ./exact { nat }
+import ./fitting
 import ./kit { Kit }
 import ./loading { Serving }
 import ./rewriting
@@ -303,8 +304,7 @@ test "a whole card is what the vessels' true sizes give" (
   kit = camp.kit()
   for riders in [1, 3, 8, 13, 40, 200] {
     meal = Batch { camp, ingredients, riders, serves, batches: 1 }
-    expect places.filter(at => rewriting.can_use("{at}", recipe, kit))
-      == meal.usable_pots().sorted()
+    expect places.filter(at => fitting.can_use("{at}", recipe, kit)) == meal.usable_pots().sorted()
     for chosen in [none, meal.usable_pots().last(), some(Int(any_vessel))] {
       card = rewriting.rewrite(recipe, kit, riders, id_at(chosen))
       expect card == Batch { ..meal, chosen }.card(recipe)

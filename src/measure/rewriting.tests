@@ -1,62 +1,6 @@
-import ../../share/vessel { VesselDetails }
+import ../../share/vessel { Vessel, VesselDetails }
 import ./loading { Serving }
-import ./shorthand { kit_of, links, usual, written }
-
-// The recipe is for 4. A pot holds 8 bowls, and a big pot 20.
-fn card_for(ingredients: [Str], riders: Int, packed: [Text], chosen: Text? = none) -> Card {
-  rewrite(written("Soup", 4, ingredients), kit_of(packed, usual), riders, chosen)
-}
-
-fn potfuls_for(ingredients: [Str], riders: Int, packed: [Text], chosen: Text? = none) -> Text {
-  potfuls = card_for(ingredients, riders, packed, chosen: chosen).potfuls
-  "{potfuls.headline()}. {potfuls.detail()}"
-}
-
-test "a pot that's exactly full is one potful, and a drop more is two" {
-  expect potfuls_for(["7 bowl water", "5 ladle milk"], 4, ["pot"])
-    == "1 potful in pot. It's 100% full. That leaves little room to boil."
-  expect potfuls_for(["8 bowl water", "¼ spoon salt"], 4, ["pot"])
-    == "2 potfuls in pot. Each is 50% full."
-}
-
-test "only what's measured into the pot counts" {
-  meal: [Str] = ["6 bowl water", "9 bowl dough aside", "1 flask oil aside", "40 onions", "salt"]
-  expect potfuls_for(meal, 4, ["pot", "bowl"])
-    == "1 potful in pot. It's 75% full, not counting onions."
-  expect potfuls_for(meal[1..], 4, ["pot"]) == "No potfuls. Nothing is measured into a pot."
-}
-
-test "everything that's counted is named, in the recipe's order" {
-  meal: [Str] = ["2 turnips", "4 bowl water", "salt", "1 cup curds aside", "⅛ garlic", "3 eggs"]
-  var recipe = written("Soup", 4, meal)
-
-  // The form keeps this if an ingredient's vessel is taken away, though it no longer shows it.
-  recipe.ingredients[5].in_pot = false
-  expect rewrite(recipe, kit_of(["pot"], usual), 4, none).potfuls.detail()
-    == "It's 50% full, not counting turnips, garlic, eggs."
-}
-
-// Ten cups fill the pot, and the recipe is for 1.
-fn milk_for(riders: Int) -> Card {
-  kit = kit_of(["cup", "pot"], ["10 cup = 1 pot"])
-  rewrite(written("Milk", 1, ["1 cup milk"]), kit, riders, none)
-}
-
-test "a pot that's more than 90% full has little room to boil" {
-  expect milk_for(27).text(false).lines()[1] == "3 potfuls in pot. Each is 90% full."
-  expect milk_for(28).text(false).lines()[1]
-    == "3 potfuls in pot. Each is 93% full. That leaves little room to boil."
-}
-
-test "the room to boil goes by the exact amounts, and by the suggested pot" {
-  // 216 spoons are 90% of the pot.
-  expect potfuls_for(["216.1 spoon water"], 4, ["pot"])
-    == "1 potful in pot. It's 90% full. That leaves little room to boil."
-  expect potfuls_for(["19 bowl water"], 4, ["pot", "big-pot"])
-    == "1 potful in big-pot. It's 95% full. That leaves little room to boil. Or 3 potfuls in pot."
-  expect potfuls_for(["16 bowl water"], 4, ["pot", "big-pot"])
-    == "1 potful in big-pot. It's 80% full. Or 2 potfuls in pot."
-}
+import ./shorthand { card_for, links, milk_for, written }
 
 test "the whole meal's line says so if the potfuls take over 2% more" {
   // Three times 8½ cups is exactly 2% over the 25 that fill 2½ pots.
@@ -82,23 +26,6 @@ test "what isn't in whole and half measures has no remark about the potfuls" {
   expect card.whole_meal.lines[1..].all(line => line.all_potfuls is none)
 }
 
-test "the best pot takes the fewest potfuls, and is the smaller in a tie" {
-  packed: List<Text> = each(["pot", "big-pot"], ["big-pot", "pot"])
-  expect potfuls_for(["4 bowl water"], 4, packed)
-    == "1 potful in pot. It's 50% full. Or 1 potful in big-pot."
-  expect potfuls_for(["4 bowl water"], 25, packed)
-    == "2 potfuls in big-pot. Each is 63% full. Or 4 potfuls in pot."
-}
-
-test "a chosen pot comes first, and the others follow in their usual order" {
-  kit = kit_of(["pot", "big-pot", "tiny-pot"], usual + ["4 tiny-pot = 1 pot"])
-  soup = written("Soup", 4, ["5 bowl water"])
-  expect rewrite(soup, kit, 4, "tiny-pot").text(false).lines()[1]
-    == "3 potfuls in tiny-pot. Each is 83% full. Or 1 potful in pot. Or 1 potful in big-pot."
-  expect rewrite(soup, kit, 4, "big-pot").text(false).lines()[1]
-    == "1 potful in big-pot. It's 25% full. Or 1 potful in pot. Or 3 potfuls in tiny-pot."
-}
-
 test "the remarks and warnings are for the chosen pot, and the whole meal's measures stay" {
   meal: [Str] = ["3¾ bowl water", "4¼ bowl milk"]
   packed: List<Text> = ["pot", "big-pot", "bowl"]
@@ -115,31 +42,6 @@ test "the remarks and warnings are for the chosen pot, and the whole meal's meas
   expect hers.whole_meal.lines.map(it => it.quantity)
     == suggested.whole_meal.lines.map(it => it.quantity)
   expect hers.whole_meal.lines[1].potfuls_remark() == "by the potful it takes 9 × bowl in all"
-}
-
-test "a choice that the card doesn't list changes nothing" {
-  packed: List<Text> = ["big-pot", "bowl", "tiny-pot"]
-  meal: [Str] = each(["9 bowl water"], ["1 flask oil"], ["2 onions"])
-  chosen: Text = each("pot", "bowl", "tiny-pot", "")
-  expect card_for(meal, 4, packed, chosen: chosen) == card_for(meal, 4, packed)
-  expect not can_use(chosen, written("Soup", 4, meal), kit_of(packed, usual))
-}
-
-test "potfuls aren't guessed" {
-  expect potfuls_for(["4 bowl water"], 4, ["bowl"]) == "Potfuls unknown. No pot is packed."
-  expect potfuls_for(["4 bowl water", "1 flask oil"], 4, ["pot", "flask"])
-    == "Potfuls unknown. No confirmed comparison leads from the measure of oil to a packed pot."
-}
-
-test "of ingredients that lead to different pots, the first and the first that differs are named" {
-  meal: [Str] = [
-    "2 onions", "1 flask oil aside", "4 bowl water", "1 cup milk", "1 tiny-pot tea",
-    "1 tiny-pot salt",
-  ]
-  expect potfuls_for(meal, 4, ["tiny-pot", "pot"])
-    == "Potfuls unknown. No confirmed comparison leads from the measure of water to the measure of tea."
-  expect potfuls_for(meal + ["1 flask butter", "1 dipper curds"], 4, ["tiny-pot", "pot"])
-    == "Potfuls unknown. No confirmed comparison leads from the measure of butter, curds to a packed pot."
 }
 
 test "there's a warning if rounding takes the meal over the brim" {

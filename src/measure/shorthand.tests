@@ -1,9 +1,11 @@
-// Lets a test write out a comparison, a recipe or a kit in a few words, with no server.
+// Lets a test write out a comparison, a recipe, a kit or a card in a few words, with no server.
 import ../../share/amount { Amount, amount }
+import ../../share/card { Card }
 import ../../share/figures { Figures }
 import ../../share/recipe { Ingredient, RecipeDetails }
 import ../../share/vessel { Kind, Vessel, VesselDetails }
 import ./kit { Kit }
+import ./rewriting
 import ./sizes { Link }
 
 // Reads figures such as "5 ladle = 1 bowl" or "7 Blue bowl = 1 Small pot".
@@ -67,6 +69,22 @@ pub fn kit_of(packed: [Text], confirmed: [Str]) -> Kit {
 pub const usual: [Str] = [
   "6 spoon = 1 ladle", "5 ladle = 1 bowl", "3 cup = 1 bowl", "8 bowl = 1 pot", "2 big-pot = 5 pot",
 ]
+
+// The recipe is for 4. A pot holds 8 bowls, and a big pot 20.
+pub fn card_for(ingredients: [Str], riders: Int, packed: [Text], chosen: Text? = none) -> Card {
+  rewriting.rewrite(written("Soup", 4, ingredients), kit_of(packed, usual), riders, chosen)
+}
+
+pub fn potfuls_for(ingredients: [Str], riders: Int, packed: [Text], chosen: Text? = none) -> Text {
+  potfuls = card_for(ingredients, riders, packed, chosen: chosen).potfuls
+  "{potfuls.headline()}. {potfuls.detail()}"
+}
+
+// Ten cups fill the pot, and the recipe is for 1.
+pub fn milk_for(riders: Int) -> Card {
+  kit = kit_of(["cup", "pot"], ["10 cup = 1 pot"])
+  rewriting.rewrite(written("Milk", 1, ["1 cup milk"]), kit, riders, none)
+}
 
 // Panics unless it's a whole number or a half, such as "3" or "1½".
 pub fn halves_in(number: Str) -> Int {

@@ -1,4 +1,4 @@
-// The lemmas behind the claim in rewriting.stet. What's "counted" here is in the kit's own unit.
+// The lemmas behind the claim in rewriting.stet.
 part of rewriting
 
 // ## The whole card
@@ -15,12 +15,7 @@ proof fn card_is_right(
   spec potted = potted_of(ingredients)
 
   require whole.serves.value() == recipe.serves and describes(card.potfuls, fits, potted, kit)
-  require if potted.is_empty() {
-    fits.is_empty()
-  } else {
-    are_all_fits(fits, potted, kit, whole, chosen)
-  }
-
+  require are_all_fits(fits, potted, kit, whole, chosen)
   require lists(card.whole_meal, ingredients, kit, whole, fits.first()?.room)
   require (card.each_potful is not none) == (fits.size > 0 and fits[0].count.value() != 1)
   require if card.each_potful is some(amounts) {
@@ -483,243 +478,5 @@ proof fn brim_is_right(
         lines.says_in_any_unit(:percent, percent, excess, real_excess, limit, real_limit)
       }
     }
-  }
-}
-
-// ## The potfuls
-
-spec fn counted_food(potted: [Ingredient], kit: Kit, scale: Scale) -> Int {
-  potted.sum(it => if it.amount is some(amount) {
-    2 * amount.parts * scale.riders * kit.size_of(it.vessel else "")
-  } else {
-    0
-  })
-}
-
-spec fn counted_room(pot: Str, potfuls: Int, kit: Kit, scale: Scale) -> Int {
-  potfuls * 2 * kit.size_of(pot) * scale.serves.value() * parts_in_one
-}
-
-spec fn is_fit(fit: Fit, potted: [Ingredient], kit: Kit, scale: Scale) -> Bool {
-  opaque
-  (pot, count) = (fit.pot.id, fit.count.value())
-  can_count(kit, pot, potted)
-    and fit.food.value() == counted_food(potted, kit, scale)
-    and fit.room.value() == counted_room(pot, count, kit, scale)
-    and counted_room(pot, count - 1, kit, scale)
-      < counted_food(potted, kit, scale)
-      <= fit.room.value()
-}
-
-spec fn is_no_worse(a: Fit, b: Fit) -> Bool {
-  a.count.value() < b.count.value()
-    or (a.count.value() == b.count.value() and a.room.value() <= b.room.value())
-}
-
-spec fn may_come_before(a: Fit, b: Fit, chosen: Text?) -> Bool {
-  a.pot.id == chosen or (b.pot.id != chosen and is_no_worse(a, b))
-}
-
-spec fn are_all_fits(
-  fits: [Fit],
-  potted: [Ingredient],
-  kit: Kit,
-  scale: Scale,
-  chosen: Text?,
-) -> Bool {
-  (every it in fits {
-    is_fit(it, potted, kit, scale) and may_come_before(fits[0], it, chosen)
-  })
-    and every pot: Text {
-      if can_count(kit, pot, potted) {
-        any it in fits { it.pot.id == pot }
-      }
-    }
-}
-
-spec fn tells(use: PotUse, fit: Fit) -> Bool {
-  use.pot.id == fit.pot.id and count_of(use) == fit.count.value()
-}
-
-spec fn describes(potfuls: Potfuls, fits: [Fit], potted: [Ingredient], kit: Kit) -> Bool {
-  match potfuls {
-    :nothing_in_pot => potted.is_empty()
-    :no_pot | :unknown(_) | :apart(_, _) =>
-      not potted.is_empty() and fits.is_empty() and promise.is_true_reason(potfuls, potted, kit)
-    :counted(choice) => not potted.is_empty()
-      and fits.size == choice.others.size + 1
-      and tells(choice.used, fits[0])
-      and every at, other in choice.others { tells(other, fits[at + 1]) }
-  }
-}
-
-proof fn potfuls_are_right(
-  potfuls: Potfuls,
-  fits: [Fit],
-  potted: [Ingredient],
-  kit: Kit,
-  scale: Scale,
-  chosen: Text?,
-) {
-  require describes(potfuls, fits, potted, kit)
-    and (potted.is_empty() or are_all_fits(fits, potted, kit, scale, chosen))
-  claim every truth: Truth {
-    if truth.bears_out_all(kit.links) {
-      cooking(kit, scale, truth).are_potfuls_for(potted, chosen, potfuls)
-    }
-  } by {
-    meal = cooking(kit, scale, truth)
-    if truth.bears_out_all(kit.links) and potfuls is :counted(choice) {
-      fit_is_enough(choice.used, fits[0], potted, kit, scale, truth)
-      prove every at, other in choice.others { meal.is_just_enough(potted, other) } by {
-        fit_is_enough(other, fits[at + 1], potted, kit, scale, truth)
-      }
-
-      if fits[0].pot.id != chosen {
-        prove every it in fits {
-          meal.is_no_better(it.pot.id, potted, fits[0].pot.id, fits[0].count.value())
-        } by {
-          first_is_best(fits[0], it, potted, kit, scale, truth)
-        }
-      }
-    }
-  }
-}
-
-spec fn notes_room(choice: PotChoice, best: Fit, ingredients: [Ingredient]) -> Bool {
-  promise.names_counted(choice.left_out, ingredients)
-    and choice.has_little_room == (10 * best.food.value() > 9 * best.room.value())
-}
-
-proof fn room_is_noted(
-  choice: PotChoice,
-  best: Fit,
-  ingredients: [Ingredient],
-  kit: Kit,
-  scale: Scale,
-  truth: Truth,
-) {
-  spec potted = potted_of(ingredients)
-
-  require notes_room(choice, best, ingredients) and tells(choice.used, best)
-  require is_fit(best, potted, kit, scale)
-    and not potted.is_empty()
-    and truth.bears_out_all(kit.links)
-
-  claim cooking(kit, scale, truth).says_what_is_left_out(ingredients, choice)
-
-  (meal, food, room) = (cooking(kit, scale, truth), best.food.value(), best.room.value())
-  (real_food, real_room) = (meal.food(potted), meal.room(best.pot.id, best.count.value()))
-  room_is_true(best.pot.id, best.count.value(), potted, kit, scale, truth)
-  ratios.multiply(9, room, real_room, food, real_food)
-  ratios.keep_order(9 * room, 9 * real_room, 10 * food, 10 * real_food, food, real_food)
-}
-
-proof fn fit_is_enough(
-  use: PotUse,
-  fit: Fit,
-  potted: [Ingredient],
-  kit: Kit,
-  scale: Scale,
-  truth: Truth,
-) {
-  require tells(use, fit)
-    and is_fit(fit, potted, kit, scale)
-    and not potted.is_empty()
-    and truth.bears_out_all(kit.links)
-  claim cooking(kit, scale, truth).is_just_enough(potted, use)
-
-  room_is_true(fit.pot.id, fit.count.value(), potted, kit, scale, truth)
-  room_is_true(fit.pot.id, fit.count.value() - 1, potted, kit, scale, truth)
-}
-
-proof fn first_is_best(
-  best: Fit,
-  other: Fit,
-  potted: [Ingredient],
-  kit: Kit,
-  scale: Scale,
-  truth: Truth,
-) {
-  require is_fit(best, potted, kit, scale)
-    and is_fit(other, potted, kit, scale)
-    and is_no_worse(best, other)
-  require not potted.is_empty() and truth.bears_out_all(kit.links)
-  claim cooking(kit, scale, truth)
-    .is_no_better(other.pot.id, potted, best.pot.id, best.count.value())
-
-  unfold is_fit(other, potted, kit, scale)
-  (meal, pot, count) = (cooking(kit, scale, truth), other.pot.id, best.count.value())
-  room_is_true(pot, other.count.value() - 1, potted, kit, scale, truth)
-  room_grows(meal, pot, count - 1, other.count.value() - 1)
-  if count == other.count.value() {
-    room_is_true(pot, count, potted, kit, scale, truth)
-    room_is_true(best.pot.id, count, potted, kit, scale, truth)
-    ratios.keep_order(
-      other.room.value(),
-      meal.room(pot, count),
-      best.room.value(),
-      meal.room(best.pot.id, count),
-      counted_food(potted, kit, scale),
-      meal.food(potted),
-    )
-    smaller_room(meal, best.pot.id, pot, count)
-  }
-}
-
-proof fn room_grows(meal: Cooking, pot: Text, few: Int, many: Int) {
-  require meal.serves > 0 and few <= many
-  claim meal.room(pot, few) <= meal.room(pot, many)
-}
-
-proof fn smaller_room(meal: Cooking, a: Text, b: Text, count: Int) {
-  require meal.serves > 0 and count >= 0 and 0 < meal.room(a, count) <= meal.room(b, count)
-  claim meal.truth.holds(a) <= meal.truth.holds(b)
-}
-
-// So many potfuls are to the food, in the kit's unit, as they really are.
-proof fn room_is_true(
-  pot: Text,
-  potfuls: Int,
-  potted: [Ingredient],
-  kit: Kit,
-  scale: Scale,
-  truth: Truth,
-) {
-  require can_count(kit, pot, potted) and not potted.is_empty() and truth.bears_out_all(kit.links)
-
-  spec room = counted_room(pot, potfuls, kit, scale)
-  spec real_room = cooking(kit, scale, truth).room(pot, potfuls)
-  spec food = counted_food(potted, kit, scale)
-  spec real_food = cooking(kit, scale, truth).food(potted)
-  claim food > 0 and real_food > 0 and in_ratio(room, real_room, food, real_food)
-  claim (room < food) == (real_room < real_food)
-
-  (size, held) = (kit.size_of(pot), truth.holds(pot))
-  food_is_true(pot, potted, kit, scale, truth)
-  prove in_ratio(room, real_room, size, held)
-}
-
-proof fn food_is_true(pot: Text, potted: [Ingredient], kit: Kit, scale: Scale, truth: Truth) {
-  require can_count(kit, pot, potted) and truth.bears_out_all(kit.links)
-
-  spec food = counted_food(potted, kit, scale)
-  spec real_food = cooking(kit, scale, truth).food(potted)
-  claim in_ratio(food, real_food, kit.size_of(pot), truth.holds(pot))
-  claim food >= potted.size and real_food >= potted.size
-
-  if potted.last() is some(last) and last.amount is some(amount) and last.vessel is some(vessel) {
-    (rest, size, held) = (potted[..potted.size - 1], kit.size_of(pot), truth.holds(pot))
-    factor = 2 * amount.parts * scale.riders
-    food_is_true(pot, rest, kit, scale, truth)
-    kit.has_true_sizes(pot, vessel, truth)
-    ratios.add(
-      counted_food(rest, kit, scale),
-      cooking(kit, scale, truth).food(rest),
-      factor * kit.size_of(vessel),
-      factor * truth.holds(vessel),
-      size,
-      held,
-    )
   }
 }
