@@ -12,9 +12,9 @@ import ./lines { pieces }
 import ./load_promise { Trek, are_alike, card_of, food_of, is_load_for, line_takes, most_taken }
 import ./promise { Cooking, Need }
 import ./ratios { in_ratio }
-import ./rewriting
 import ./rounding_up
 import ./scale { Scale }
+import ./taking
 import ./truth { Truth, are_joined }
 import ./ways { Measure, Portion, Way }
 import ./wording
@@ -81,8 +81,7 @@ fn all_uses(servings: [Serving], kit: Kit, serves: Nat) -> List<Use> {
 fn uses_of(serving: Serving, kit: Kit, serves: Nat) -> List<Use> {
   claim are_lines_of(result, serving, kit, serves.value())
 
-  cooked = rewriting.cook(serving.recipe, kit, serving.riders, serving.pot)
-  prove identical(cooked.card, card_of(serving, kit))
+  taken = taking.volumes(serving, kit)
   factor = divide_down(serves, nat(serving.recipe.serves))
   var uses = List<Use>()
   for at, ingredient in serving.recipe.ingredients {
@@ -93,10 +92,10 @@ fn uses_of(serving: Serving, kit: Kit, serves: Nat) -> List<Use> {
       food: food_id(ingredient),
       name: ingredient.name,
       stock: stock_of(ingredient, kit),
-      volume: cooked.taken[at].mul(factor),
+      volume: taken[at].mul(factor),
     }
 
-    proof use_is_true(use, cooked.taken[at], factor.value(), serving, at, kit, serves.value())
+    proof use_is_true(use, taken[at], factor.value(), serving, at, kit, serves.value())
     uses.push(use)
   }
 

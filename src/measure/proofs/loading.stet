@@ -187,15 +187,7 @@ proof fn use_is_true(
 
   require is_use_of(use, ingredient, kit) and use.volume.value() == factor * taken.value()
   require factor == serves / serving.recipe.serves
-  require rewriting.is_taken(
-    taken,
-    ingredient,
-    card_of(serving, kit),
-    at,
-    kit,
-    serving.riders,
-    serving.recipe.serves,
-  )
+  require taking.is_taken_by(serving, taken, at, kit)
 
   claim is_line_of(use, serving, at, kit, serves)
 

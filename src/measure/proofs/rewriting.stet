@@ -3,298 +3,54 @@ part of rewriting
 
 // ## The whole card
 
+// The card has the batches' own lines, and their number of potfuls.
+pub spec fn shows(card: Card, batches: Batches) -> Bool {
+  has_lines_of(card.whole_meal, batches.whole_meal)
+    and if batches.potful is some(potful) {
+      card.each_potful is some(amounts)
+        and has_lines_of(amounts, potful)
+        and card.potfuls is :counted(choice)
+        and count_of(choice.used) == batches.fits.first()?.count.value()
+    } else {
+      card.each_potful is none
+    }
+}
+
+spec fn has_lines_of(amounts: Amounts, batch: Batch) -> Bool {
+  amounts.lines.size == batch.lines.size
+    and every at, line in amounts.lines { identical(line, batch.lines[at].line) }
+}
+
 proof fn card_is_right(
   card: Card,
+  batches: Batches,
   recipe: RecipeDetails,
-  fits: [Fit],
   kit: Kit,
-  whole: Scale,
+  riders: Int,
   chosen: Text?,
 ) {
-  spec ingredients = recipe.ingredients
+  spec (ingredients, fits, scale) = (recipe.ingredients, batches.fits, batches.whole_meal.scale)
   spec potted = potted_of(ingredients)
 
-  require whole.serves.value() == recipe.serves and describes(card.potfuls, fits, potted, kit)
-  require are_all_fits(fits, potted, kit, whole, chosen)
-  require lists(card.whole_meal, ingredients, kit, whole, fits.first()?.room)
-  require (card.each_potful is not none) == (fits.size > 0 and fits[0].count.value() != 1)
-  require if card.each_potful is some(amounts) {
-    any share: Scale {
-      is_share(share, whole, fits[0]) and lists(amounts, ingredients, kit, share, fits[0].room)
-    }
-  }
-
+  require batches.are_for(recipe, kit, riders, chosen) and shows(card, batches)
+  require describes(card.potfuls, fits, potted, kit)
   require if card.potfuls is :counted(choice) { notes_room(choice, fits[0], ingredients) }
-  require if card.each_potful is some(amounts) {
-    are_told(card.whole_meal.lines, amounts.lines, fits[0].count.value(), ingredients, kit, whole)
-  } else {
-    every line in card.whole_meal.lines { line.all_potfuls is none }
+  require lists(card.whole_meal, ingredients, kit, scale, fits.first()?.room)
+  require if card.each_potful is some(amounts) and batches.potful is some(potful) {
+    lists(amounts, ingredients, kit, potful.scale, fits[0].room)
   }
 
   claim every truth: Truth {
-    if truth.bears_out_all(kit.links) {
-      is_card_for(card, recipe, kit, whole.riders, chosen, truth)
-    }
+    if truth.bears_out_all(kit.links) { is_card_for(card, recipe, kit, riders, chosen, truth) }
   } by {
-    potfuls_are_right(card.potfuls, fits, potted, kit, whole, chosen)
+    potfuls_are_right(card.potfuls, fits, potted, kit, scale, chosen)
     if truth.bears_out_all(kit.links) and card.potfuls is :counted(choice) {
-      (best, meal) = (fits[0], cooking(kit, whole, truth))
-      room_is_noted(choice, best, ingredients, kit, whole, truth)
-      brim_is_right(
-        card.whole_meal,
-        ingredients,
-        best.room,
-        best.pot.id,
-        best.count.value(),
-        kit,
-        whole,
-        truth,
-      )
-      if card.each_potful is some(amounts) {
-        prove every share: Scale {
-          if is_share(share, whole, best) and lists(amounts, ingredients, kit, share, best.room) {
-            meal.is_each_potful(ingredients, amounts, choice.used)
-          }
-        } by {
-          if is_share(share, whole, best) and lists(amounts, ingredients, kit, share, best.room) {
-            brim_is_right(amounts, ingredients, best.room, best.pot.id, 1, kit, share, truth)
-          }
-        }
+      (pot, count, room) = (fits[0].pot.id, fits[0].count.value(), fits[0].room)
+      room_is_noted(choice, fits[0], ingredients, kit, scale, truth)
+      brim_is_right(card.whole_meal, ingredients, room, pot, count, kit, scale, truth)
+      if card.each_potful is some(amounts) and batches.potful is some(potful) {
+        brim_is_right(amounts, ingredients, room, pot, 1, kit, potful.scale, truth)
       }
-    }
-  }
-}
-
-spec fn is_share(share: Scale, whole: Scale, fit: Fit) -> Bool {
-  share.riders == whole.riders and share.serves.value() == whole.serves.value() * fit.count.value()
-}
-
-// ## What the potfuls use up
-
-spec fn are_rewritten(
-  rewritten: [Rewritten],
-  ingredients: [Ingredient],
-  kit: Kit,
-  scale: Scale,
-) -> Bool {
-  rewritten.size == ingredients.size
-    and every at, it in rewritten { lines.is_rewritten(it, ingredients[at], kit, scale) }
-}
-
-// Nothing else about the line has changed.
-spec fn gains_all_potfuls(it: Rewritten, plain: Rewritten, each: Rewritten, potfuls: Int) -> Bool {
-  identical(it, Rewritten {
-    ..plain,
-    line: Line { ..plain.line, all_potfuls: it.line.all_potfuls },
-  }) and lines.is_all_potfuls(it.line.all_potfuls, plain, each, potfuls)
-}
-
-spec fn are_told(
-  meal: [Line],
-  each: [Line],
-  potfuls: Int,
-  ingredients: [Ingredient],
-  kit: Kit,
-  whole: Scale,
-) -> Bool {
-  meal.size == ingredients.size and each.size == ingredients.size and every at, line in meal {
-    each[at].all_potfuls is none and is_told(line, each[at], potfuls, ingredients[at], kit, whole)
-  }
-}
-
-spec fn is_told(
-  line: Line,
-  each: Line,
-  potfuls: Int,
-  ingredient: Ingredient,
-  kit: Kit,
-  whole: Scale,
-) -> Bool {
-  every truth: Truth {
-    if truth.bears_out_all(kit.links) {
-      cooking(kit, whole, truth).tells_all_potfuls(ingredient, line, each.quantity, potfuls)
-    }
-  }
-}
-
-proof fn potfuls_are_told(
-  meal: [Rewritten],
-  plain: [Rewritten],
-  each: [Rewritten],
-  potfuls: Int,
-  ingredients: [Ingredient],
-  kit: Kit,
-  whole: Scale,
-  share: Scale,
-) {
-  require are_rewritten(plain, ingredients, kit, whole)
-    and are_rewritten(each, ingredients, kit, share)
-  require share.riders == whole.riders and share.serves.value() == whole.serves.value() * potfuls
-  require meal.size == plain.size
-    and every at, it in meal { gains_all_potfuls(it, plain[at], each[at], potfuls) }
-  claim are_rewritten(meal, ingredients, kit, whole)
-  claim every at, it in meal {
-    is_told(it.line, each[at].line, potfuls, ingredients[at], kit, whole)
-  } by {
-    prove every truth: Truth {
-      if truth.bears_out_all(kit.links) {
-        cooking(kit, whole, truth)
-          .tells_all_potfuls(ingredients[at], it.line, each[at].line.quantity, potfuls)
-      }
-    } by {
-      if truth.bears_out_all(kit.links) {
-        lines.all_potfuls_are_told(it, each[at], potfuls, ingredients[at], kit, whole, share, truth)
-      }
-    }
-  }
-}
-
-// ## The most that a cook takes
-
-// The volume is to its vessel's size as what's really taken is to what that vessel holds.
-pub spec fn is_taken(
-  volume: Nat,
-  ingredient: Ingredient,
-  card: Card,
-  at: Int,
-  kit: Kit,
-  riders: Int,
-  serves: Int,
-) -> Bool {
-  every truth: Truth {
-    if truth.bears_out_all(kit.links) and ingredient.amount is not none {
-      in_ratio(
-        volume.value(),
-        most_taken(Cooking { kit, riders, serves, truth }, ingredient, card, at),
-        own_size(ingredient, kit),
-        truth.holds(ingredient.vessel else ""),
-      )
-    }
-  }
-}
-
-pub spec fn own_size(ingredient: Ingredient, kit: Kit) -> Int {
-  vessel = ingredient.vessel else return 1
-  if any id in kit.packed { kit.can_measure(id, vessel) } { kit.size_of(vessel) } else { 1 }
-}
-
-proof fn line_is_taken(
-  it: Rewritten,
-  ingredient: Ingredient,
-  kit: Kit,
-  scale: Scale,
-  truth: Truth,
-) {
-  require lines.is_rewritten(it, ingredient, kit, scale) and truth.bears_out_all(kit.links)
-  claim own_size(ingredient, kit) > 0
-  claim if ingredient.amount is some(amount) {
-    in_ratio(
-      it.volume.value(),
-      cooking(kit, scale, truth).need(amount, ingredient.vessel).taken_by(it.line.quantity),
-      own_size(ingredient, kit),
-      truth.holds(ingredient.vessel else ""),
-    ) and if it.line.quantity is :measured(measured) { 1 <= measured.counts.size <= 2 }
-  }
-
-  unfold cooking(kit, scale, truth).is_right(ingredient, it.line.quantity)
-  if ingredient.vessel is some(vessel)
-      and kit.packed.first_where(id => kit.can_measure(id, vessel)) is some(id) {
-    kit.has_true_sizes(id, vessel, truth)
-  }
-
-  if ingredient.amount is some(amount) {
-    need = cooking(kit, scale, truth).need(amount, ingredient.vessel)
-    (size, held) = (own_size(ingredient, kit), truth.holds(ingredient.vessel else ""))
-    ratios.cancel(
-      2 * amount.parts * scale.riders,
-      it.volume.value(),
-      need.taken_by(it.line.quantity),
-      size,
-      held,
-    )
-  }
-}
-
-proof fn whole_is_taken(
-  meal: Rewritten,
-  ingredient: Ingredient,
-  card: Card,
-  at: Int,
-  kit: Kit,
-  whole: Scale,
-) {
-  require lines.is_rewritten(meal, ingredient, kit, whole) and card.each_potful is none
-  require 0 <= at < card.whole_meal.lines.size and identical(card.whole_meal.lines[at], meal.line)
-  claim is_taken(meal.volume, ingredient, card, at, kit, whole.riders, whole.serves.value())
-
-  prove every truth: Truth {
-    if truth.bears_out_all(kit.links) and ingredient.amount is not none {
-      in_ratio(
-        meal.volume.value(),
-        most_taken(cooking(kit, whole, truth), ingredient, card, at),
-        own_size(ingredient, kit),
-        truth.holds(ingredient.vessel else ""),
-      )
-    }
-  } by {
-    if truth.bears_out_all(kit.links) { line_is_taken(meal, ingredient, kit, whole, truth) }
-  }
-}
-
-proof fn more_is_taken(
-  volume: Nat,
-  meal: Rewritten,
-  each: Rewritten,
-  ingredient: Ingredient,
-  card: Card,
-  at: Int,
-  kit: Kit,
-  whole: Scale,
-  share: Scale,
-) {
-  require lines.is_rewritten(meal, ingredient, kit, whole)
-    and lines.is_rewritten(each, ingredient, kit, share)
-  require 0 <= at < card.whole_meal.lines.size and identical(card.whole_meal.lines[at], meal.line)
-  require card.each_potful is some(amounts)
-    and at < amounts.lines.size
-    and identical(amounts.lines[at], each.line)
-  require card.potfuls is :counted(choice)
-    and share.serves.value() == whole.serves.value() * count_of(choice.used)
-  require share.riders == whole.riders
-    and volume.value() == max(meal.volume.value(), each.volume.value())
-  claim is_taken(volume, ingredient, card, at, kit, whole.riders, whole.serves.value())
-
-  prove every truth: Truth {
-    if truth.bears_out_all(kit.links) and ingredient.amount is not none {
-      in_ratio(
-        volume.value(),
-        most_taken(cooking(kit, whole, truth), ingredient, card, at),
-        own_size(ingredient, kit),
-        truth.holds(ingredient.vessel else ""),
-      )
-    }
-  } by {
-    if truth.bears_out_all(kit.links)
-        and ingredient.amount is some(amount)
-        and card.potfuls is :counted(choice) {
-      need = cooking(kit, whole, truth).need(amount, ingredient.vessel)
-      part = cooking(kit, share, truth).need(amount, ingredient.vessel)
-      line_is_taken(meal, ingredient, kit, whole, truth)
-      line_is_taken(each, ingredient, kit, share, truth)
-      if each.line.quantity is :measured(measured) {
-        lines.shares_add_up(need, part, measured.counts, count_of(choice.used))
-      }
-
-      (real_meal, real_each) =
-        (need.taken_by(meal.line.quantity), part.taken_by(each.line.quantity))
-      ratios.keep_order(
-        meal.volume.value(),
-        real_meal,
-        each.volume.value(),
-        real_each,
-        own_size(ingredient, kit),
-        truth.holds(ingredient.vessel else ""),
-      )
     }
   }
 }
