@@ -6,8 +6,8 @@
 import calls
 import server/backend { Tx, User }
 import server/private_rows
-import ../share/meal { Meal }
 import ./roles
+import ./saved_trips { is_current, plans_the_same }
 import ./state { SavedComparison, SavedRecipe, SavedTrip, SavedVessel, State }
 
 // Whoever is asking. Only this module can make one, so an export can't ask as someone else.
@@ -106,8 +106,7 @@ pub fn recipe_to_change(db: State, cook: Cook, id: Str) -> SavedRecipe {
 
 // ## Trips
 
-// This is the only way to look inside a trip. Deleting a vessel or a recipe can't reach into other
-// cooks' trips, so those that have gone are left out here.
+// This is the only way to look inside a trip.
 pub fn own_trip(db: State, cook: Cook, id: Str) -> SavedTrip {
   claim if succeeds { db.trips.get((cook.id, id))?.owner == cook.id }
   claim if succeeds
@@ -117,41 +116,18 @@ pub fn own_trip(db: State, cook: Cook, id: Str) -> SavedTrip {
     }
   }
 
-  claim if succeeds {
-    every dish in result.menu { db.recipes.has(dish) }
-  }
-
-  claim if succeeds {
-    every meal in result.meals, dish in meal.dishes { result.menu.has(dish) }
-  }
-
-  claim if succeeds { result.is_current(db) }
+  claim if succeeds { is_current(result, db) }
 
   // A trip that has nothing to leave out is read as it was saved.
   claim if db.trips.get((cook.id, id))?.read(private_rows.read_as(cook.id)) is some(saved)
-      and saved.is_current(db) {
-    succeeds and result.plans_the_same(saved)
+      and is_current(saved, db) {
+    succeeds and plans_the_same(result, saved)
   }
 
   missing = "You have no such trip. It may have been deleted."
   stored = db.trips.get((cook.id, id)) else fail calls.not_found(missing)
   trip = stored.read(private_rows.read_as(cook.id)) else fail calls.not_found(missing)
-  SavedTrip {
-    ..trip,
-    packed: trip.packed.filter(vessel => db.vessels.has(vessel)),
-    menu: trip.menu.filter(recipe => db.recipes.has(recipe)),
-    meals: trip.meals.map(meal => without_deleted_pots(db, meal)),
-  }.tidied()
-}
-
-fn without_deleted_pots(db: State, meal: Meal) -> Meal {
-  claim identical(result, Meal { ..meal, pots: result.pots })
-  claim every dish: Text {
-    result.pots.get(dish)
-      == if meal.pots.get(dish) is some(pot) and db.vessels.has(pot) { some(pot) } else { none }
-  }
-
-  Meal { ..meal, pots: meal.pots.filter((_, pot) => db.vessels.has(pot)) }
+  saved_trips.without_deleted(db, trip)
 }
 
 // ## The sample camp

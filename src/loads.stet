@@ -7,6 +7,7 @@ import ./cards
 import ./measure/load_promise { is_load_for }
 import ./measure/loading { Serving }
 import ./names
+import ./saved_trips { save }
 import ./state { SavedTrip, State }
 import ./trips
 
@@ -34,7 +35,7 @@ export mutation set_found(
     fail calls.invalid("Nothing on the menu needs that food now.")
   }
 
-  trips.save(edit db, tx, id, SavedTrip { ..trip, found: trips.ticked(trip.found, food, is_found) })
+  save(edit db, tx, id, SavedTrip { ..trip, found: trips.ticked(trip.found, food, is_found) })
 }
 
 fn all_servings(db: State, trip: SavedTrip) -> List<Serving> {
@@ -70,7 +71,7 @@ spec fn is_right(load: Load, db: State, user: User, trip_id: Text) -> Bool {
   is_load_for(load.lines, planned(db, trip, trip.menu), cards.kit_for(db, trip))
 }
 
-// `own_trip` claims that every meal's dishes are on the menu, so none is left out.
+// A trip that's read is tidy, so every meal's dishes are on the menu, and none is left out.
 spec fn planned(db: State, trip: SavedTrip, menu: [Text]) -> [Serving] {
   menu.flat_map(id => planned_of(db, trip, id))
 }

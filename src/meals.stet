@@ -8,8 +8,9 @@ import ./access
 import ./cards
 import ./measure/fitting
 import ./measure/promise { is_usable }
+import ./saved_trips { NewPot, is_current, own, plans_the_same_but, save }
 import ./state { SavedTrip, State }
-import ./trips { own }
+import ./trips
 
 const max_servings = 150
 
@@ -36,7 +37,7 @@ export mutation serve(
     fail calls.invalid("A trip can have up to {max_servings} servings.")
   }
 
-  trips.save(edit db, tx, id, trip)
+  save(edit db, tx, id, trip)
 }
 
 // The dish stays on the menu.
@@ -53,7 +54,7 @@ export mutation take_out(
     if meal.time == time { meal.dishes.retain(dish => dish != recipe) }
   }
 
-  trips.save(edit db, tx, id, trip)
+  save(edit db, tx, id, trip)
 }
 
 // With none, the meal follows the trip's riders again.
@@ -69,7 +70,7 @@ export mutation set_riders(
   at = trip.meals.find_where(meal => meal.time == time)
     else fail calls.invalid("{time.text()} has no dishes. Serve one first.")
   trip.meals[at].riders = riders
-  trips.save(edit db, tx, id, trip)
+  save(edit db, tx, id, trip)
 }
 
 // With none, the dish goes back to the suggested pot.
@@ -97,7 +98,7 @@ export mutation choose_pot(
   claim if succeeds {
     own(old db, tx, id) is some(was)
       and own(db, tx, id) is some(now)
-      and has_only_new_pot(now, was, time, recipe, pot)
+      and plans_the_same_but(NewPot { time, dish: recipe, pot }, now, was)
   }
 
   trip = access.own_trip(db, access.writer(tx), id)
@@ -111,12 +112,12 @@ export mutation choose_pot(
   }
 
   changed = with_pot(trip, time, recipe, pot)
-  prove changed.is_current(db)
-  trips.save(edit db, tx, id, changed)
+  prove is_current(changed, db)
+  save(edit db, tx, id, changed)
 }
 
 fn with_pot(take trip: SavedTrip, time: MealTime, recipe: Text, pot: Text?) -> SavedTrip {
-  claim has_only_new_pot(result, old trip, time, recipe, pot)
+  claim plans_the_same_but(NewPot { time, dish: recipe, pot }, result, old trip)
 
   for edit meal in trip.meals {
     if meal.time != time { continue }
@@ -132,28 +133,4 @@ spec fn may_choose(db: State, tx: Tx, id: Text, time: MealTime, recipe: Text, po
   (some(trip), some(saved)) = (own(db, tx, id), db.recipes.row(recipe)) else return false
   (any meal in trip.meals { meal.time == time and meal.dishes.has(recipe) })
     and if pot is some(chosen) { is_usable(chosen, saved.details, cards.kit_for(db, trip)) }
-}
-
-// The trip is as it was, except that this one serving has this pot.
-spec fn has_only_new_pot(
-  trip: SavedTrip,
-  was: SavedTrip,
-  time: MealTime,
-  recipe: Text,
-  pot: Text?,
-) -> Bool {
-  trip.riders == was.riders
-    and trip.packed == was.packed
-    and trip.menu == was.menu
-    and trip.meals.size == was.meals.size
-    and every at, meal in trip.meals {
-      earlier = was.meals[at]
-      meal.time == earlier.time
-        and meal.riders == earlier.riders
-        and meal.dishes == earlier.dishes
-        and every dish in meal.dishes {
-          meal.pots.get(dish)
-            == if meal.time == time and dish == recipe { pot } else { earlier.pots.get(dish) }
-        }
-    }
 }

@@ -73,24 +73,6 @@ pub data SavedTrip {
   found: List<Text> = [],
 }
 
-// A dish that has left the menu leaves every meal, and a meal goes with its last dish. The choice
-// of a pot goes with its dish.
-pub fn SavedTrip.tidied(take self) -> SavedTrip {
-  claim identical(result, SavedTrip { ..old self, meals: result.meals })
-  claim every meal in result.meals, dish in meal.dishes { result.menu.has(dish) }
-  claim result.is_tidy() and if (old self).is_tidy() { result.plans_the_same(old self) }
-  claim every meal in result.meals, dish in meal.dishes {
-    any earlier in old @meals { meal.pots.get(dish) == earlier.pots.get(dish) }
-  }
-
-  meals = @meals.map(meal => {
-    dishes = meal.dishes.filter(dish => @menu.has(dish))
-    Meal { ..meal, dishes, pots: meal.pots.filter((dish, _) => dishes.has(dish)) }
-  })
-
-  SavedTrip { ..self, meals: meals.filter(meal => not meal.dishes.is_empty()) }
-}
-
 // Each table is keyed by id, and the trips by their cook's id and then their own.
 pub type State {
   // Show these to other cooks, and not email addresses.
@@ -284,37 +266,6 @@ pub State is saved_state.Stored {
 }
 
 // ## What the claims mean
-
-pub spec fn SavedTrip.is_tidy(self) -> Bool {
-  every meal in @meals {
-    not meal.dishes.is_empty() and every dish in meal.dishes { @menu.has(dish) }
-  }
-}
-
-// It's tidy, and names nothing that has been deleted.
-pub spec fn SavedTrip.is_current(self, db: State) -> Bool {
-  @is_tidy()
-    and (every vessel in @packed { db.vessels.has(vessel) })
-    and (every dish in @menu { db.recipes.has(dish) })
-    and every meal in @meals, dish in meal.dishes {
-      if meal.pots.get(dish) is some(pot) { db.vessels.has(pot) }
-    }
-}
-
-// They agree in all that a card or the load depends on.
-pub spec fn SavedTrip.plans_the_same(self, other: SavedTrip) -> Bool {
-  @riders == other.riders
-    and @packed == other.packed
-    and @menu == other.menu
-    and @meals.size == other.meals.size
-    and every at, meal in @meals {
-      twin = other.meals[at]
-      meal.time == twin.time
-        and meal.riders == twin.riders
-        and meal.dishes == twin.dishes
-        and every dish in meal.dishes { meal.pots.get(dish) == twin.pots.get(dish) }
-    }
-}
 
 // A comparison or a recipe names this vessel. It's said of the rows, and not of their indexes.
 spec fn State.mentions(self, vessel: Str) -> Bool {

@@ -1,11 +1,11 @@
 // A cook's own trips. Each has its riders, the vessels that she's packing, a menu and meals.
 import calls { Edit, Seen }
 import server/backend { Tx, User }
-import server/private_rows { Private }
 import ../share/meal { Meal }
 import ../share/recipe { Riders, Title }
 import ../share/vessel { Vessel }
 import ./access
+import ./saved_trips { save }
 import ./state { SavedTrip, State }
 
 // These bound the work of rewriting a menu, which grows with the square of what's packed.
@@ -134,20 +134,4 @@ export mutation delete(_user: User, edit db: State, edit tx: Tx, seen: Seen<Trip
 pub fn ticked(ids: [Text], id: Str, is_ticked: Bool) -> List<Text> {
   if is_ticked and not ids.has(id) { return ids + [Text(id)] }
   ids.filter(other => is_ticked or other != id)
-}
-
-pub fn save(edit db: State, tx: Tx, id: Str, trip: SavedTrip) {
-  claim if trip.is_current(old db) { own(db, tx, id) is some(now) and now.plans_the_same(trip) }
-
-  tidy = trip.tidied()
-  spec stored = tidy
-  db.trips.put((tx.user_id, id), Private(tx.user_id, tidy))
-  prove if trip.is_current(old db) { stored.is_current(db) }
-  prove if trip.is_current(old db) { own(db, tx, id) is some(now) and now.plans_the_same(stored) }
-}
-
-// ## What the claims mean
-
-pub spec fn own(db: State, tx: Tx, id: Str) -> SavedTrip? {
-  access.own_trip(db, access.writer(tx), id) catch _ { return none }
 }
