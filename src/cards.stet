@@ -15,7 +15,7 @@ import ./measure/rewriting
 import ./measure/sizes { Link }
 import ./measure/truth { Truth }
 import ./recipes
-import ./state { SavedRecipe, SavedTrip, State }
+import ./state { SavedTrip, State }
 
 const page_size = 10
 
@@ -42,7 +42,7 @@ export query book(user: User, db: State, trip_id: Text, search: Text, page: Int)
   page_count = max(1, found.size.ceil_div(page_size))
   number = page.clamp(1, page_count)
   rows = found[(number - 1) * page_size..min(number * page_size, found.size)]
-  CardPage { cards: rewrite(kit_for(db, trip), trip.riders, rows), number, page_count }
+  CardPage { cards: recipe_cards(db, trip, rows.map(row => row.0)), number, page_count }
 }
 
 // They're in the order that they were put on the menu.
@@ -52,24 +52,38 @@ export query menu(user: User, db: State, trip_id: Text) -> List<RecipeCard> {
   }
 
   trip = access.own_trip(db, access.reader(user), trip_id)
-  rewrite(kit_for(db, trip), trip.riders, trip.menu.map(id => (id, access.recipe(db, id))))
+  recipe_cards(db, trip, trip.menu)
+}
+
+fn recipe_cards(db: State, trip: SavedTrip, ids: [Text]) -> List<RecipeCard> {
+  claim if succeeds {
+    result.size == ids.size and every at, it in result {
+      it.id == ids[at] and is_card(it.card, db, kit_for(db, trip), it.id, trip.riders, none)
+    }
+  }
+
+  kit = kit_for(db, trip)
+  ids.map(id => RecipeCard { id, card: card_for(db, kit, id, trip.riders, none) })
 }
 
 export query days(user: User, db: State, trip_id: Text) -> List<MealCards> {
   claim if succeeds { are_days(result, db, user, trip_id) }
 
   trip = access.own_trip(db, access.reader(user), trip_id)
-  packed = kit_for(db, trip)
-  trip.meals.map(meal => meal_cards(db, packed, meal, meal.riders else trip.riders))
+  kit = kit_for(db, trip)
+  trip.meals.map(meal => meal_cards(db, kit, meal, meal.riders else trip.riders))
 }
 
-fn meal_cards(db: State, packed: Kit, meal: Meal, riders: Riders) -> MealCards {
-  claim if succeeds { is_meal(result, db, packed, meal, riders) }
+fn meal_cards(db: State, kit: Kit, meal: Meal, riders: Riders) -> MealCards {
+  claim if succeeds { is_meal(result, db, kit, meal, riders) }
 
   dishes = meal.dishes.map(id => {
     pot = meal.pots.get(id)
-    card = rewriting.rewrite(access.recipe(db, id).details, packed, riders, pot)
-    ServedCard { id, card, chosen: pot.map(it => db.vessel(it)) }
+    ServedCard {
+      id,
+      card: card_for(db, kit, id, riders, pot),
+      chosen: pot.map(it => db.vessel(it)),
+    }
   })
 
   MealCards { time: meal.time, riders: meal.riders, dishes }
@@ -81,33 +95,21 @@ export query one(user: User, db: State, trip_id: Text, recipe: Text) -> Card {
   claim if succeeds { is_right(result, db, user, trip_id, recipe) }
 
   trip = access.own_trip(db, access.reader(user), trip_id)
-  rewrite(kit_for(db, trip), trip.riders, [(recipe, access.recipe(db, recipe))])[0].card
+  card_for(db, kit_for(db, trip), recipe, trip.riders, none)
+}
+
+// Every card is made by this. `pot` is the cook's own choice, which only Days has.
+fn card_for(db: State, kit: Kit, recipe: Text, riders: Riders, pot: Text?) -> Card {
+  claim succeeds == db.recipes.has(recipe)
+  claim if succeeds { is_card(result, db, kit, recipe, riders, pot) }
+
+  rewriting.rewrite(access.recipe(db, recipe).details, kit, riders, pot)
 }
 
 pub fn kit_for(db: State, trip: SavedTrip) -> Kit {
   claim is_kit_for(result, db, trip)
 
   Kit(db.all_vessels(), trip.packed, db.confirmed_links())
-}
-
-fn rewrite(packed: Kit, riders: Riders, rows: [(Text, SavedRecipe)]) -> List<RecipeCard> {
-  claim result.size == rows.size
-  claim every at, it in result {
-    identical(it.card, card_of(Serving { recipe: rows[at].1.details, riders, pot: none }, packed))
-  }
-
-  claim every at, it in result {
-    it.id == rows[at].0 and every truth: Truth {
-      if truth.bears_out_all(packed.links) {
-        is_card_for(it.card, rows[at].1.details, packed, riders, none, truth)
-      }
-    }
-  }
-
-  rows.map(((id, saved)) => RecipeCard {
-    id,
-    card: rewriting.rewrite(saved.details, packed, riders, none),
-  })
 }
 
 // ## What the claims mean
@@ -118,15 +120,23 @@ pub proof fn ticks_leave_no_trace(db: State, trip: SavedTrip, reticked: SavedTri
   claim identical(kit_for(db, trip), kit_for(db, reticked))
 }
 
-// The card is for this saved recipe, and for the riders and the vessels of the user's own trip. It
-// has the suggested pot.
-spec fn is_right(card: Card, db: State, user: User, trip_id: Text, recipe: Text) -> Bool {
-  saved = db.recipes.row(recipe) else return false
-  trip = access.own_trip(db, access.reader(user), trip_id) catch _ { return false }
-  is_rewriting(card, saved, db, trip)
+// It's this saved recipe's card, the very one that the load is claimed for. It's right for any
+// sizes that the kit's comparisons allow, and State's invariants say that there always are some.
+spec fn is_card(card: Card, db: State, kit: Kit, id: Text, riders: Riders, pot: Text?) -> Bool {
+  recipe = db.recipes.row(id)?.details else return false
+  identical(card, card_of(Serving { recipe, riders, pot }, kit)) and every truth: Truth {
+    if truth.bears_out_all(kit.links) { is_card_for(card, recipe, kit, riders, pot, truth) }
+  }
 }
 
-// Each of the trip's meals has its cards, which are the very ones that the load is claimed for.
+// The card is for the riders and the vessels of the user's own trip, and has the suggested pot.
+spec fn is_right(card: Card, db: State, user: User, trip_id: Text, recipe: Text) -> Bool {
+  trip = access.own_trip(db, access.reader(user), trip_id) catch _ { return false }
+  kit = kit_for(db, trip)
+  is_kit_for(kit, db, trip) and is_card(card, db, kit, recipe, trip.riders, none)
+}
+
+// Each of the trip's meals has its cards, for its own riders and the cook's own pots.
 spec fn are_days(shown: [MealCards], db: State, user: User, trip_id: Text) -> Bool {
   trip = access.own_trip(db, access.reader(user), trip_id) catch _ { return false }
   kit = kit_for(db, trip)
@@ -139,33 +149,18 @@ spec fn is_meal(shown: MealCards, db: State, kit: Kit, meal: Meal, riders: Rider
   shown.time == meal.time
     and shown.dishes.size == meal.dishes.size
     and every at, it in shown.dishes {
+      pot = meal.pots.get(it.id)
       it.id == meal.dishes[at]
-        and it.chosen?.id == meal.pots.get(it.id)
-        and db.recipes.row(it.id)?.details is some(recipe)
-        and identical(it.card, card_of(Serving { recipe, riders, pot: meal.pots.get(it.id) }, kit))
-        and every truth: Truth {
-          if truth.bears_out_all(kit.links) {
-            is_card_for(it.card, recipe, kit, riders, meal.pots.get(it.id), truth)
-          }
-        }
+        and it.chosen?.id == pot
+        and is_card(it.card, db, kit, it.id, riders, pot)
     }
 }
 
-// It's right for any sizes that the confirmed comparisons allow. State's invariants say that there
-// always are some.
-spec fn is_rewriting(card: Card, saved: SavedRecipe, db: State, trip: SavedTrip) -> Bool {
-  any kit: Kit {
-    is_kit_for(kit, db, trip) and every truth: Truth {
-      if db.could_be(truth) {
-        is_card_for(card, saved.details, kit, trip.riders, none, truth)
-      }
-    }
-  }
-}
-
+// It has what's packed, and just the confirmed comparisons, so it allows the sizes that they do.
 spec fn is_kit_for(kit: Kit, db: State, trip: SavedTrip) -> Bool {
   is_permutation(kit.packed, trip.packed)
     and (every id: Text { kit.camp.get(id)?.details == db.vessels.row(id)?.details })
+    and (every truth: Truth { truth.bears_out_all(kit.links) == db.could_be(truth) })
     and every link: Link {
       kit.links.has(link)
         == (db.comparisons.row(link.id) is some(saved)
