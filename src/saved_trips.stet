@@ -104,11 +104,12 @@ pub spec fn plans_the_same_but(change: NewPot?, trip: SavedTrip, was: SavedTrip)
         and meal.riders == earlier.riders
         and meal.dishes == earlier.dishes
         and every dish in meal.dishes {
-          meal.pots.get(dish) == if change is some(it) and it.time == meal.time and it.dish == dish {
-            it.pot
-          } else {
-            earlier.pots.get(dish)
-          }
+          meal.pots.get(dish)
+            == if change is some(it) and it.time == meal.time and it.dish == dish {
+              it.pot
+            } else {
+              earlier.pots.get(dish)
+            }
         }
     }
 }

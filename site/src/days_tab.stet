@@ -7,7 +7,8 @@ import ../../src/cards { MealCards, ServedCard }
 import ../../src/meals
 import ../../src/recipes { Summary }
 import ../../src/trips { Trip }
-import ./card_view { CardBody, PotfulSwitch, PrintAndCopy }
+import ./card_view { CardBody, PotfulSwitch }
+import ./copy_and_print { PrintAndCopy }
 import ./layout { Field }
 import ./recipe_screen { Steps }
 

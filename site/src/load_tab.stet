@@ -2,7 +2,9 @@
 import ../../share/load { FoodLine }
 import ../../src/loads
 import ../../src/trips { Trip }
-import ./card_view { HowMuch, is_trip_changing, PrintAndCopy }
+import ./card_view { HowMuch }
+import ./copy_and_print { PrintAndCopy }
+import ./unsaved
 
 pub view ToLoad(trip: Trip) {
   live load = Server.loads.list(trip.id)
@@ -23,7 +25,7 @@ pub view ToLoad(trip: Trip) {
   for section in shown.sections() {
     <article class="card stack foods" aria-label={section.heading}>
       <h2>{section.heading}</h2>
-      <ul class="lines" class.outdated={is_trip_changing()}>
+      <ul class="lines" class.outdated={unsaved.is_tab_outdated}>
         for line in section.lines {
           <FoodRow trip={trip} line={line} is_found={shown.found.has(line.id)}/>
         }

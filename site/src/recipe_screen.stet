@@ -8,7 +8,8 @@ import ../../share/vessel { Vessel }
 import ../../src/recipes { Recipe }
 import ../../src/cards
 import ../../src/trips { Trip }
-import ./card_view { CardBody, CopyButton, PotfulSwitch }
+import ./card_view { CardBody, PotfulSwitch }
+import ./copy_and_print { CopyCard }
 import ./drawing { VesselName }
 import ./layout { Shell }
 
@@ -76,7 +77,7 @@ view Rewritten(id: Text, trip: Trip, choices: [Trip], on.choose: Text) {
     if @rewritten is some(card) {
       <CardBody card={card} by_potful={@by_potful}/>
       <div class="row no-print">
-        <CopyButton class="primary" text={card.text(@by_potful)}>"Copy"</CopyButton>
+        <CopyCard class="primary" text={card.text(@by_potful)}/>
         <a class="button" href="/trips/{trip.id}">"Change the kit"</a>
         if card.each_potful is not none { <PotfulSwitch by_potful={edit @by_potful}/> }
       </div>

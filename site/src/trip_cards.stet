@@ -4,7 +4,8 @@ import widgets/dialog
 import ../../src/cards { RecipeCard }
 import ../../src/meals
 import ../../src/trips { Trip }
-import ./card_view { CardBody, CopyButton, PotfulSwitch, PrintAndCopy }
+import ./card_view { CardBody, PotfulSwitch }
+import ./copy_and_print { CopyCard, PrintAndCopy }
 import ./recipe_screen { Steps }
 
 pub view BookCards(trip: Trip, edit by_potful: Bool) {
@@ -92,9 +93,7 @@ view TripCard(trip: Trip, item: RecipeCard, by_potful: Bool, has_steps: Bool) {
           />
           "On the menu"
         </label>
-        <CopyButton class="small" aria-label="Copy {@title}" text={item.card.text(by_potful)}>
-          "Copy"
-        </CopyButton>
+        <CopyCard class="small" aria-label="Copy {@title}" text={item.card.text(by_potful)}/>
       </div>
     </div>
     <CardBody card={item.card} by_potful={by_potful}/>
