@@ -9,12 +9,6 @@ pub type Parts = Int where 1 <= it <= largest * parts_in_one
 
 pub type Amount { pub readonly parts: Parts }
 
-pub fn Amount.whole(count: Int) -> Amount {
-  require 1 <= count <= largest
-
-  Amount { parts: count * parts_in_one }
-}
-
 pub Amount is Shown {
   fn text(self) -> Text {
     mixed_number("{@parts / parts_in_one}", @parts % parts_in_one, parts_in_one)

@@ -10,7 +10,7 @@ import ../../src/trips { Trip }
 import ./card_view { CardBody, PotfulSwitch }
 import ./copy_and_print { PrintAndCopy }
 import ./layout { Field }
-import ./recipe_screen { Steps }
+import ./steps { Steps }
 
 // The list draws every dish that it's given, and typing finds the rest.
 const dishes_offered = 100
@@ -34,7 +34,7 @@ pub view Days(trip: Trip, edit by_potful: Bool) {
     <MealList meals={planned}/>
   }
   for meal in planned {
-    <div class="stack meal" id="day-{meal.time.day}-{meal.time.sitting.name}">
+    <div class="stack meal" id={anchor_of(meal.time)}>
       <MealHeader trip={trip} meal={meal}/>
       for dish in meal.dishes {
         <DishCard trip={trip} time={meal.time} dish={dish} by_potful={@by_potful}/>
@@ -42,6 +42,8 @@ pub view Days(trip: Trip, edit by_potful: Bool) {
     </div>
   }
 }
+
+fn anchor_of(time: MealTime) -> HtmlName { "day-{time.day}-{time.sitting.name}" }
 
 fn meal_text(meal: MealCards, by_potful: Bool) -> Text {
   "{meal.time.text()}\n\n{meal.dishes.map(it => it.card.text(by_potful)).join("\n\n")}"
@@ -52,7 +54,7 @@ view MealList(meals: [MealCards]) {
   <ol class="card contents" aria-label="Meals">
     for meal in meals {
       <li>
-        <a href="#day-{meal.time.day}-{meal.time.sitting.name}">
+        <a href="#{anchor_of(meal.time)}">
           <strong>{meal.time.text()}</strong>
           <span>
             {meal.dishes.map(it => it.card.title).join(", ")}

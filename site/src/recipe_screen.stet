@@ -3,7 +3,7 @@ import calls
 import router
 import widgets/dialog
 import widgets/relative_time { RelativeTime }
-import ../../share/recipe { Ingredient, steps_of }
+import ../../share/recipe { Ingredient }
 import ../../share/vessel { Vessel }
 import ../../src/recipes { Recipe }
 import ../../src/cards
@@ -12,6 +12,7 @@ import ./card_view { CardBody, PotfulSwitch }
 import ./copy_and_print { CopyCard }
 import ./drawing { VesselName }
 import ./layout { Shell }
+import ./steps { Steps }
 
 view RecipeScreen(id: Text, edit trip: Text = "") at "/recipes/{id}" in Shell {
   live original = await Server.recipes.one(id)
@@ -119,10 +120,4 @@ view IngredientLine(ingredient: Ingredient, vessels: [Vessel]) {
       }
     </span>
   </li>
-}
-
-pub view Steps(method: Str) {
-  <ol class="steps">
-    for at, step in steps_of(method) key at { <li>{step}</li> }
-  </ol>
 }

@@ -6,7 +6,7 @@ import ../../src/meals
 import ../../src/trips { Trip }
 import ./card_view { CardBody, PotfulSwitch }
 import ./copy_and_print { CopyCard, PrintAndCopy }
-import ./recipe_screen { Steps }
+import ./steps { Steps }
 
 pub view BookCards(trip: Trip, edit by_potful: Bool) {
   var search = ""
