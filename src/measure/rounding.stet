@@ -167,7 +167,8 @@ fn choose(take ways: List<Way>, wanted: Nat, written_in: Str) -> Way? {
     every other in old ways { error(way, wanted) <= error(other, wanted) }
   }
 
-  handiest(close_enough(ways, wanted, tolerated(wanted)), wanted, written_in)
+  misses = ways.map(way => way.miss(wanted))
+  handiest(close_enough(ways, misses, tolerated(wanted)), wanted, written_in)
 }
 
 fn tolerated(wanted: Nat) -> Nat { divide_down(times(wanted, tolerance), nat(100)) }

@@ -43,14 +43,14 @@ pub fn round(wanted: Nat, measures: [Measure]) -> Rounded {
     return :share(least, divide_down(times(least.half, 2), wanted))
   }
 
-  :way(best_way(wanted, measures))
+  limit = divide_down(times(wanted, 100 + tolerance), nat(100))
+  :way(best_way(wanted, measures, limit))
 }
 
-fn best_way(wanted: Nat, measures: [Measure]) -> Way {
+fn best_way(wanted: Nat, measures: [Measure], limit: Nat) -> Way {
   claim is_enough(result, wanted, measures)
-  claim 20 * measured(result) <= 21 * wanted.value() or is_least(measured(result), wanted, measures)
+  claim measured(result) <= limit.value() or is_least(measured(result), wanted, measures)
 
-  limit = wanted.add(tolerated(wanted))
   var ways = List<Way>()
   for at, measure in measures {
     invariant every way in ways { is_enough(way, wanted, measures) }
@@ -61,7 +61,7 @@ fn best_way(wanted: Nat, measures: [Measure]) -> Way {
   }
 
   spec tried = ways
-  best = choose(ways, wanted) else panic("there's a vessel to measure with")
+  best = choose(ways, limit) else panic("there's a vessel to measure with")
   proof if measured(best) > limit.value() {
     none_overlooked(measured(best), tried, wanted, measures)
   }
@@ -114,18 +114,16 @@ fn topped_up(main: Portion, wanted: Nat, measures: [Measure]) -> List<Way> {
 
 // ## Choosing among ways
 
-// The handiest of those that are within the tolerance, or else of the least over.
-fn choose(take ways: List<Way>, wanted: Nat) -> Way? {
-  proved require every way in ways { measured(way) >= wanted.value() }
+// The handiest of those that are within the limit, or else of the least over.
+fn choose(take ways: List<Way>, limit: Nat) -> Way? {
   claim if result is some(way) { (old ways).has(way) } else { (old ways).is_empty() }
-  claim if result is some(way) and 20 * measured(way) > 21 * wanted.value() {
+  claim if result is some(way) and measured(way) > limit.value() {
     every other in old ways { measured(way) <= measured(other) }
   }
 
-  handiest(close_enough(ways, wanted, tolerated(wanted)))
+  volumes = ways.map(way => way.volume())
+  handiest(close_enough(ways, volumes, limit))
 }
-
-fn tolerated(wanted: Nat) -> Nat { divide_down(times(wanted, tolerance), nat(100)) }
 
 // These preferences differ from a card's on purpose.
 fn handiest(ways: [Way]) -> Way? {

@@ -95,32 +95,33 @@ pub fn smallest(measures: [Measure]) -> Measure {
   least
 }
 
-// The ways that miss by no more than `tolerated`, or if there are none, the closest.
-pub fn close_enough(take ways: List<Way>, wanted: Nat, tolerated: Nat) -> List<Way> {
+// The ways whose scores are at most `limit`, or if there are none, those with the lowest. There's a
+// score for each way, which rises with how far out it is.
+pub fn close_enough(take ways: List<Way>, scores: [Nat], limit: Nat) -> List<Way> {
+  proved require scores.size == ways.size
   claim result.is_empty() == (old ways).is_empty()
   claim every way in result {
-    (old ways).has(way)
-      and (error(way, wanted) <= tolerated.value()
-        or every other in old ways { error(way, wanted) <= error(other, wanted) })
+    any at, it in old ways { it == way and is_close_enough(scores[at], scores, limit) }
   }
 
   if ways.is_empty() { return ways }
-  allowed = larger(tolerated, least_miss(ways, wanted))
-  ways.retain(way => not is_less(allowed, way.miss(wanted)))
-  ways
+  allowed = larger(limit, lowest(scores))
+  var close = List<Way>()
+  for at, way in take ways {
+    if not is_less(allowed, scores[at]) { close.push(way) }
+  }
+
+  close
 }
 
-fn least_miss(ways: [Way], wanted: Nat) -> Nat {
-  require ways.size > 0
-  claim any way in ways { error(way, wanted) == result.value() }
-  claim every way in ways { result.value() <= error(way, wanted) }
+fn lowest(scores: [Nat]) -> Nat {
+  require scores.size > 0
+  claim any score in scores { score.value() == result.value() }
+  claim every score in scores { result.value() <= score.value() }
 
-  var least = ways[0].miss(wanted)
-  for way in ways {
-    invariant any it in ways { error(it, wanted) == least.value() }
-
-    miss = way.miss(wanted)
-    if is_less(miss, least) { least = miss }
+  var least = scores[0]
+  for score in scores {
+    if is_less(score, least) { least = score }
   }
 
   least
@@ -138,4 +139,8 @@ pub spec fn error(way: Way, wanted: Nat) -> Int { (measured(way) - wanted.value(
 
 pub spec fn uses_only(way: Way, measures: [Measure]) -> Bool {
   measures.has(way.main.measure) and if way.rest is some(rest) { measures.has(rest.measure) }
+}
+
+spec fn is_close_enough(score: Nat, scores: [Nat], limit: Nat) -> Bool {
+  score.value() <= limit.value() or every other in scores { score.value() <= other.value() }
 }
