@@ -16,6 +16,9 @@ import ./truth { Truth }
 
 part proofs/rewriting
 
+// A card, and the exact volumes behind its words.
+pub data WorkedCard { card: Card, batches: Batches }
+
 // `chosen` is the id of the cook's own choice of pot. If that can't be used, it's ignored.
 pub fn rewrite(recipe: RecipeDetails, kit: Kit, riders: Riders, chosen: Text?) -> Card {
   // Whatever the vessels really hold, if the comparisons are true of them then the card is right.
@@ -23,8 +26,17 @@ pub fn rewrite(recipe: RecipeDetails, kit: Kit, riders: Riders, chosen: Text?) -
     if truth.bears_out_all(kit.links) { is_card_for(result, recipe, kit, riders, chosen, truth) }
   }
 
-  // So the load can go by the batches, and needn't make the card.
-  claim shows(result, Batches(recipe, kit, riders, chosen))
+  work_out(recipe, kit, riders, chosen).card
+}
+
+pub fn work_out(recipe: RecipeDetails, kit: Kit, riders: Riders, chosen: Text?) -> WorkedCard {
+  claim every truth: Truth {
+    if truth.bears_out_all(kit.links) {
+      is_card_for(result.card, recipe, kit, riders, chosen, truth)
+    }
+  }
+
+  claim result.batches.are_for(recipe, kit, riders, chosen) and shows(result.card, result.batches)
 
   batches = Batches(recipe, kit, riders, chosen)
   room = batches.fits.first()?.room
@@ -39,7 +51,7 @@ pub fn rewrite(recipe: RecipeDetails, kit: Kit, riders: Riders, chosen: Text?) -
   }
 
   proof card_is_right(card, batches, recipe, kit, riders, chosen)
-  card
+  WorkedCard { card, batches }
 }
 
 // `room` is the volume of the batch's potfuls, if those are counted.

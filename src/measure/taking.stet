@@ -21,11 +21,12 @@ pub fn volumes(serving: Serving, kit: Kit) -> List<Nat> {
   claim result.size == serving.recipe.ingredients.size
   claim every at, volume in result { is_taken_by(serving, volume, at, kit) }
 
-  batches = Batches(serving.recipe, kit, serving.riders, serving.pot)
-  prove rewriting.shows(card_of(serving, kit), batches)
-  taken = List.filled_by(serving.recipe.ingredients.size, at => most_of(batches, at))
+  // Only the batches are read, but the claim is about the card, so that has to be made too.
+  worked = rewriting.work_out(serving.recipe, kit, serving.riders, serving.pot)
+  prove identical(worked.card, card_of(serving, kit))
+  taken = List.filled_by(serving.recipe.ingredients.size, at => most_of(worked.batches, at))
   prove every at, volume in taken { is_taken_by(serving, volume, at, kit) } by {
-    most_is_taken(serving, volume, at, batches, kit)
+    most_is_taken(serving, volume, at, worked.batches, kit)
   }
 
   taken

@@ -108,6 +108,9 @@ pub fn close_enough(take ways: List<Way>, scores: [Nat], limit: Nat) -> List<Way
   allowed = larger(limit, lowest(scores))
   var close = List<Way>()
   for at, way in take ways {
+    invariant not close.is_empty()
+      or every score in scores[..at] { allowed.value() < score.value() }
+
     if not is_less(allowed, scores[at]) { close.push(way) }
   }
 
