@@ -32,9 +32,7 @@ The book:
 - An amount is a number above 0 and up to 999, in 120ths. One such as 0.33 or 1/7 is refused, and not rounded.
 - No two vessels have the same name, whatever its case, its spaces or any invisible characters.
 - Anyone can start a recipe of their own from someone else's.
-- A vessel or a recipe that's deleted drops out of the trips that had it.
-- The book holds up to 300 vessels, 500 comparisons and 500 recipes of 30 ingredients. A cook has up to 100 trips, each with up to 200 riders, 20 vessels, 30 recipes on its menu and 150 servings.
-- A head cook can load the sample camp only while the book has no vessels and no recipes.
+- A vessel that's deleted drops out of the trips that had it.
 
 A card's measures:
 - An ingredient is measured with one or two vessels. The larger is written first, and any difference is given in the smaller. A difference of over 10% is highlighted.
@@ -42,7 +40,6 @@ A card's measures:
 - Each choice is among the ways that are within 2%, or else the closest. The order of preference is: not tedious, exact, one vessel, the recipe's own vessel as the only or the larger one, fewest scoops, closest, over rather than short, the smaller first vessel, more of it, the smaller second vessel. A half measure is a scoop. A way is tedious if it takes over a dozen scoops, and over twice as many as another of those ways.
 - An amount under a quarter of the smallest usable vessel, or of a thing that's counted, is a pinch. It's given as a fraction of that, to be judged by eye, with no difference shown. The fraction is exact if it's 1/N or its bottom is at most 16. Otherwise it's "about 1/N" for the nearest N, with a tie going to the larger N.
 - An amount that can't be converted is scaled, and left in the recipe's own vessel. Things that are counted, such as onions, are scaled and rounded to halves.
-- A recipe's steps are copied as they're written, so amounts in them aren't converted.
 
 Potfuls:
 - Only what's measured into the pot takes room. Where a card says how full the pot is, it names just the ingredients that are counted, in the recipe's order: "Each is 99% full, not counting Onions."
@@ -56,16 +53,15 @@ Potfuls:
 Meals:
 - A meal is Breakfast, Lunch or Dinner on a day from 1 to 30. A dish is in a meal once at most, and serving it there again changes nothing.
 - A meal follows the trip's riders unless it has its own number, from 1 to 200. That stays even if it's the same as the trip's, until it's cleared or the meal's last dish goes. A meal with no dish can't be given one.
-- Serving a dish puts it on the menu, and taking it out of a meal leaves it there. A dish that leaves the menu leaves every meal, and ticking it again brings none back.
+- Serving a dish puts it on the menu, within the menu's limit, and taking it out of a meal leaves it there. A dish that leaves the menu leaves every meal, and ticking it again brings none back.
 - Unticking a dish that's in a meal first asks, and says how many meals it will leave. If another device has served it and her screen hasn't shown that yet, it stays on the menu, and she's told why.
 - Days shows the meals in order, and a meal's dishes in the order that they were served. Above their cards is a row for each meal, with its dishes and any riders of its own, which jumps to it. That list is printed, but not copied.
 - Until a change to a trip is saved, Print and the buttons that copy a whole tab look unavailable. One card's own Copy waits only for the trip's riders and vessels. A press is answered with "Not copied." or "Not printed.", and "The trip is still being saved, so try again in a moment."
 
 The load:
 - It totals every serving. A dish that's on the menu but in no meal counts once, for the trip's riders.
-- There's one line for each food, alphabetically, whatever its case or accents. A food is an ingredient's name before its first comma, or the whole name if that's blank, matched as vessels' names are.
-- A food is spelled as it first comes on the menu. Its line lists the names that it adds up if there are several, and "Salt" and "salt" are one name.
-- A serving needs the whole meal's measure or all its potfuls' measures, whichever is more, even within 2%. Those are the potfuls on its card in Days, so choosing a pot can change the load. A pinch or an unconverted amount counts at its exact value.
+- Each food has one line, in alphabetical order, and is spelled as it first comes on the menu. Its line lists the names that it adds up if there are several, and "Salt" and "salt" are one name.
+- A serving needs the whole meal's measure or all its potfuls' measures, whichever is more, even within 2%. Those are the potfuls on its card in Days, so choosing a pot can change the load.
 - A line's parts are, in this order: what's counted, each group of vessels that comparisons join to a packed one, each vessel that isn't converted, and "to taste". Two vessels that aren't converted stay apart, even if they've been compared with each other.
 - Each part is rounded upward, and any excess is shown as on a card. What's counted goes up to a whole number. What isn't converted is marked, and goes up to a half of its own vessel, however little there is.
 - The rest is in whole and half measures of one or two packed vessels. The choice is among the ways that are enough and at most 5% over, or else the least over. The order of preference is: one vessel in at most twelve scoops, fewest scoops, one vessel, least over, the larger first vessel, more of it, the larger second vessel.
