@@ -1,5 +1,4 @@
-// What keeps a trip in order, as it's saved and as it's read back. Whose trip it is is for
-// access.stet to say.
+// What keeps a trip in order as it's saved and read back. access.stet says who may open one.
 import server/backend { Tx }
 import server/private_rows { Private }
 import ../share/meal { Meal, MealTime }

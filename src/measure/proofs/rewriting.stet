@@ -1,4 +1,4 @@
-// The lemmas behind the claim in rewriting.stet.
+// The lemmas behind the claims in rewriting.stet.
 part of rewriting
 
 // ## The whole card
